@@ -1,0 +1,117 @@
+import ./hold { Price, Terms }
+
+pub fn march(day: Int) -> Date { Date.of(2027, 3, day) else panic("that isn't in March") }
+
+// These three make a trip of 6,000 + 8,000 + 910 = 14,910.
+pub fn hotel() -> Terms {
+  Terms {
+    name: "Hotel",
+    supplier: "Tivoli",
+    quantity: 10,
+    price: 600,
+    held_until: march(3),
+    fallback: 725.50,
+  }
+}
+
+pub fn tram_tour() -> Terms {
+  Terms {
+    kind: :tour,
+    name: "Tram tour",
+    supplier: "Carris",
+    quantity: 20,
+    price: 45.50,
+    held_until: march(5),
+    is_essential: false,
+  }
+}
+
+pub fn flights() -> Terms {
+  Terms {
+    kind: :flight,
+    name: "Flights",
+    supplier: "TAP",
+    quantity: 20,
+    price: 400,
+    held_until: march(9),
+  }
+}
+
+pub fn held(pieces: [Terms]) -> List<Hold> { pieces.map(terms => Hold { id: terms.name, terms }) }
+
+fn lisbon() -> List<Hold> { held([flights(), hotel(), tram_tour()]) }
+
+test "a held price lasts through its date, and then the fallback applies" {
+  expect total(lisbon(), march(3)) == some(14_910)
+  expect total(lisbon(), march(4)) == some(16_165)
+}
+
+test "an optional piece with no fallback drops out, and an essential one stops the trip" {
+  expect total(lisbon(), march(each(6, 9))) == some(15_255)
+  expect total(lisbon(), march(10)) is none
+}
+
+test "a trip with nothing in it can't be booked" {
+  expect total([], march(1)) is none
+  expect total(held([tram_tour()]), march(6)) is none
+}
+
+test "the next expiry leaves out the holds that have already ended" {
+  expect next_expiry(lisbon(), march(3)) == march(3)
+  expect next_expiry(lisbon(), march(4)) == march(5)
+  expect next_expiry(lisbon(), march(10)) is none
+}
+
+test "the staircase has a step after each expiry" {
+  expect staircase(lisbon(), march(1), march(20)) == [
+    Step { first: march(1), last: march(3), total: 14_910 },
+    Step { first: march(4), last: march(5), total: 16_165 },
+    Step { first: march(6), last: march(9), total: 15_255 },
+    Step { first: march(10), last: march(20), total: none },
+  ]
+}
+
+test "the staircase stops at its last day, even the last that there is" {
+  expect staircase(lisbon(), march(4), march(4)).map(step => step.last) == [march(4)]
+  expect staircase(lisbon(), march(5), march(4)).is_empty()
+  end = Date.of(9999, 12, 31) else never
+  expect staircase(held([Terms { ..hotel(), held_until: end }]), march(1), end).size == 1
+}
+
+type Day = Int where 1 <= it <= 12
+data Piece { price: Price, fallback: Price?, until: Day, is_essential: Bool }
+
+// This works the total out again in whole cents, with none of the code above.
+fn plain_total(pieces: [Piece], day: Int) -> Int? {
+  var cents = 0, count = 0
+  for piece in pieces {
+    price = if day > piece.until { piece.fallback } else { some(piece.price) }
+    if price is some(each_one) {
+      cents += each_one.units * 10
+      count += 1
+    } else if piece.is_essential {
+      return none
+    }
+  }
+
+  if count > 0 { cents } else { none }
+}
+
+test "each day is on one step, at the total that a plain model gives" (
+  pieces: List<Piece>,
+  today: Day,
+) {
+  holds = held(pieces.map(piece => Terms {
+    ..hotel(),
+    price: piece.price,
+    fallback: piece.fallback,
+    held_until: march(piece.until),
+    is_essential: piece.is_essential,
+  }))
+
+  steps = staircase(holds, march(today), march(14))
+  for day in today..=14 {
+    covering = steps.filter(step => step.first <= march(day) <= step.last)
+    expect covering.map(step => step.total?.units) == [plain_total(pieces, day)]
+  }
+}
