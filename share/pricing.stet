@@ -40,17 +40,64 @@ pub fn next_expiry(holds: [Hold], today: Date) -> Date? {
 // Days on which the trip has one total, or on which it can't be booked.
 pub data Step { first: Date, last: Date, total: Money? }
 
+pub fn Step.has(self, day: Date) -> Bool { @first <= day <= @last }
+
 // The trip's price from `today` through `last_day`. A new step begins after each expiry, until the
 // trip can't be booked.
 pub fn staircase(holds: [Hold], today: Date, last_day: Date) -> List<Step> {
+  // Every day is on a step, and a step's total is the trip's on each of its days.
+  claim every day: Date {
+    if today <= day <= last_day {
+      any step in result { step.has(day) }
+    }
+  }
+
+  claim every step in result {
+    every day: Date {
+      if step.has(day) and total(holds, day) returns price { price == step.total }
+    }
+  }
+
   var steps = List<Step>(), first = today
   while first <= last_day {
-    price = total(holds, first)
-    expiry = if price is none { none } else { next_expiry(holds, first) }
-    last = min(expiry else last_day, last_day)
-    steps.push(Step { first, last, total: price })
-    first = last.plus_days(1) else break
+    invariant every day: Date {
+      if today <= day < first {
+        any step in steps { step.has(day) }
+      }
+    }
+
+    invariant every step in steps {
+      every day: Date {
+        if step.has(day) and total(holds, day) returns price { price == step.total }
+      }
+    }
+
+    step = step_from(holds, first, last_day)
+    steps.push(step)
+    first = day_after(step.last) else break
   }
 
   steps
+}
+
+fn step_from(holds: [Hold], first: Date, last_day: Date) -> Step {
+  claim result.first == first
+  claim every day: Date {
+    if result.has(day) and total(holds, day) returns sum { sum == result.total }
+  }
+
+  price = total(holds, first)
+  if price is not none and next_expiry(holds, first) is some(expiry) and expiry < last_day {
+    return Step { first, last: expiry, total: price }
+  }
+
+  Step { first, last: last_day, total: price }
+}
+
+pub fn day_after(day: Date) -> Date? {
+  claim every later: Date {
+    if day < later { result is some(next) and next <= later }
+  }
+
+  day.plus_days(1)
 }
