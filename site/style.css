@@ -12,3 +12,4 @@
 fieldset[name=code] { display: contents }
 
 .me { display: flex; align-items: center; gap: 0.5rem; color: inherit; text-decoration: none }
+form.short { max-width: 30rem }

@@ -1,6 +1,6 @@
 // These tests break each rule in `State.rules` on purpose. The mutations never do, so nothing else
 // would notice if a rule were weakened or removed. The same works for a rule that you add.
-import ./trips { choir }
+import ./trips { choir, date }
 
 // Returns whether the rules let `user_id` make this edit, starting from a State in which Ann has
 // one trip.
@@ -21,4 +21,19 @@ test "only a supervisor can set someone else's name" {
 
 test "no trip is ever deleted" {
   expect not is_allowed("ann", Role.admin.rank(), current => current.trips.remove("1"))
+}
+
+test "only an admin changes the agency's settings, and not the currency of its trips" {
+  (supervisor, admin) = (Role.supervisor.rank(), Role.admin.rank())
+  expect is_allowed("al", admin, current => current.agency.time_zone = "Asia/Tokyo")
+  expect not is_allowed("sue", supervisor, current => current.agency.time_zone = "Asia/Tokyo")
+  expect not is_allowed("al", admin, current => current.agency.currency = :eur)
+}
+
+test "the day changes at midnight in the agency's time zone" {
+  new_york = Agency { time_zone: "America/New_York" }
+  midnight = date("2027-03-02").start_of_day() + 5h
+  expect new_york.today(midnight - 1ms) == date("2027-03-01")
+  expect new_york.today(midnight) == date("2027-03-02")
+  expect Agency {}.today(midnight - 1ms) == date("2027-03-02")
 }

@@ -2,6 +2,8 @@
 import avatar { Avatar }
 import icons { Icon }
 import router
+import widgets/dialog
+import widgets/toasts
 import ../../src/account
 import ./sign_in { SignInAgain }
 
@@ -26,6 +28,7 @@ pub view Lobby(children: view()) in Layout {
 pub view Shell(children: view()) in Layout {
   live name = await Server.account.my_name()
   live is_supervisor = await Server.account.is_supervisor()
+  live is_admin = await Server.account.is_admin()
 
   // This brings in colleagues' changes, and the new day at midnight.
   task live { await Server.follow_changes() }
@@ -37,6 +40,9 @@ pub view Shell(children: view()) in Layout {
         <a href="/" aria-current={if_in("")}><Icon name={icons.luggage}/>"Trips"</a>
         if @is_supervisor {
           <a href="/people" aria-current={if_in("people")}><Icon name={icons.users}/>"People"</a>
+        }
+        if @is_admin {
+          <a href="/agency" aria-current={if_in("agency")}><Icon name={icons.settings}/>"Agency"</a>
         }
       </nav>
       <div class="row">
@@ -50,6 +56,8 @@ pub view Shell(children: view()) in Layout {
     </header>
     <main class="flow">children()</main>
   </div>
+  <dialog.ConfirmDialog/>
+  <toasts.ToastList/>
 }
 
 // Gives `aria-current` for a link to this section of the app.
