@@ -13,3 +13,15 @@ fieldset[name=code] { display: contents }
 
 .me { display: flex; align-items: center; gap: 0.5rem; color: inherit; text-decoration: none }
 form.short { max-width: 30rem }
+form.medium { max-width: 44rem }
+dialog.medium { width: 44rem }
+
+.fields { display: grid; gap: 1rem; grid-template-columns: repeat(2, minmax(0, 1fr)); align-items: start }
+.fields.three { grid-template-columns: repeat(3, minmax(0, 1fr)) }
+
+address { display: grid; gap: 0.4rem; font-style: normal; overflow-wrap: anywhere }
+address a { display: flex; align-items: center; gap: 0.5rem }
+
+@media (width < 40rem) {
+  .fields, .fields.three { grid-template-columns: minmax(0, 1fr) }
+}

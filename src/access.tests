@@ -1,9 +1,11 @@
-import server/access_test { Customer }
-import server/scenarios { anonymous }
+import calls { Edit }
+import server/access_test
+import server/scenarios { TestClient, anonymous }
 import server/two_worlds
 import ./account { joined, signed_in }
 import ./main { play }
 import ./people { invited }
+import ./trips { Details, choir }
 
 // This fails if a user can see or change what's another's, or use what's only for staff. It finds
 // each export by itself, so keep it when you replace the example. If the app is meant to share
@@ -13,7 +15,8 @@ test "each route keeps users apart" with scenarios {
   access_test.run(play, set_up_users, [
     :shared("/_calls/account/join"),
     :shared("/_calls/reset/*"),
-    :shared("/_calls/trips/list"),
+    :shared("/_calls/trip_list/list"),
+    :shared("/_calls/trips/one"),
   ])
 }
 
@@ -33,6 +36,20 @@ test "only a supervisor can tell what an agent's email address is" with scenario
   })
 }
 
+test "a colleague can't tell who a trip's customer is" with scenarios {
+  set_time_limit(5m)
+  two_worlds.run(play, worlds => {
+    (ann, bo) = (joined("ann"), joined("bo"))
+    other = Details { ..choir(), customer: Customer { name: "Nuno", phone: "555-0111" } }
+    _ = worlds.secretly_either(
+      owner: ann,
+      outsiders: [bo, anonymous()],
+      () => ann.post_call(Server.trips.start(choir())),
+      () => ann.post_call(Server.trips.start(other)),
+    )
+  })
+}
+
 // List what a lower role may use after `except`, so that a route that's added later is refused too.
 const only_for_admins = """
   /_calls/agency/* /_calls/people/* except /_calls/people/list /_calls/people/invite /_calls/people/withdraw
@@ -41,16 +58,24 @@ const only_for_admins = """
 
 // This is called for each of two users, on one server. If the test can't make an export work, it
 // prints a line to add here, and a release waits for that.
-fn set_up_users(name: Str) -> Customer {
+fn set_up_users(name: Str) -> access_test.Customer {
   (user, signed_out, admin) = (joined(name), joined("old-{name}"), signed_in("admin"))
   expect signed_out.post("/_calls/sign_out", "").status() == 204
   ((clerk, _), (leaver, leaver_id)) =
     (invited("clerk-{name}", :supervisor), invited("left-{name}", :supervisor))
-  Customer {
+  work_on_a_trip(user, name)
+  access_test.Customer {
     people: [user],
     staff: [copy admin, copy clerk],  // They may see every user's data.
     staff_only: ["/_calls/agency/*", "/_calls/people/*"],
     refused: [(signed_out, "/_calls/account/my_name"), (clerk, only_for_admins)],
     leavers: [(leaver, admin.new_call(Server.people.set_disabled(leaver_id, true)))],
   }
+}
+
+// These calls have to agree with what's saved, so the test can't make them up.
+fn work_on_a_trip(agent: TestClient, name: Str) {
+  details = Details { ..choir(), customer: Customer { name: "{name}'s customer" } }
+  id = agent.send(Server.trips.start(details))
+  _ = agent.send(Server.trips.update(id, Edit.of(details, details)))
 }

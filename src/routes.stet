@@ -7,6 +7,7 @@ import ./agency
 import ./people
 import ./reset
 import ./state { database }
+import ./trip_list
 import ./trips
 
 // To keep one user from filling the server, add `calls_per_tenant` (`stet doc OVERLOAD`).
@@ -22,6 +23,7 @@ pub fn add(edit router: backend.Router) {
   agency.add_routes(edit router)
   people.add_routes(edit router)
   reset.add_routes(edit router)
+  trip_list.add_routes(edit router)
   trips.add_routes(edit router)
   backend.add_sign_out(edit router, database)
   router.background(() => account_mail.send_codes(database))

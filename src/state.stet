@@ -3,9 +3,11 @@
 import time { Date }
 import tzdata
 import server/members
+import server/private_rows { Private }
 import server/saved_state
 import server/store
 import ../share/currency { Currency }
+import ../share/customer { Customer }
 import ../share/plan { Plan }
 import ./roles { Role }
 
@@ -24,12 +26,18 @@ pub fn Agency.today(self, now: Moment) -> Date {
 
 pub data Trip { plan: Plan, agent_id: Text }
 
+// A page is sent only `contact`, so a field that's added here stays on the server.
+pub data SavedCustomer { contact: Customer }
+
 pub type State {
   pub agency: Agency = Agency {},
 
   // By user id. Show these to others, and not email addresses.
   pub names: store.Table<Text, UserName> = store.Table(),
   pub trips: store.Table<Text, Trip> = store.Table(),  // by id
+
+  // By trip id. Each of these rows is owned by its trip, and only access.open_row can read one.
+  pub customers: store.Table<Text, Private<SavedCustomer>> = store.Table(),
 }
 
 pub State is store.Tables
@@ -56,7 +64,7 @@ pub State is saved_state.Stored {
   // nothing is saved. To add a rule, copy one of these, and test it in state.tests.
   fn rules(before: State, after: State, edit tx: saved_state.Tx) {
     // A new table won't compile until it's listed here. Give it a rule, or write `name: _`.
-    State { agency, names, trips } = after
+    State { agency, names, trips, customers } = after
 
     only_own_name = names.all_changes(before.names, (member_id, _, _) => member_id == tx.user_id)
     tx.guard_rule(
@@ -72,5 +80,23 @@ pub State is saved_state.Stored {
 
     none_removed = trips.all_changes(before.trips, (_, _, trip) => trip is not none)
     tx.guard_rule("no trip is ever deleted", none_removed)
+
+    is_supervisor = tx.role >= Role.supervisor.rank()
+    plan_by_agent = trips.all_changes(before.trips, (_, old_trip, new_trip) => {
+      old_trip is none or old_trip?.plan == new_trip?.plan or old_trip?.agent_id == tx.user_id
+    })
+
+    customer_by_agent = customers.all_changes(before.customers, (trip_id, _, _) => {
+      trips.get(trip_id)?.agent_id == tx.user_id
+    })
+
+    tx.guard_rule(
+      "only its agent or a supervisor handles a trip's customer",
+      is_supervisor or (plan_by_agent and customer_by_agent),
+    )
+
+    owned_by_trip =
+      customers.all_changes(before.customers, (trip_id, _, row) => row?.owner == trip_id)
+    tx.guard_rule("a private row belongs to its own trip", owned_by_trip)
   }
 }

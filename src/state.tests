@@ -6,7 +6,7 @@ import ./trips { choir, date }
 // one trip.
 fn is_allowed(user_id: Str, role: Int = 0, make_edit: fn(edit State)) -> Bool {
   var before = State {}
-  before.trips.insert("1", Trip { plan: choir(), agent_id: "ann" })
+  before.trips.insert("1", Trip { plan: choir().plan, agent_id: "ann" })
   var after = copy before, tx = saved_state.fake_tx(user_id, Moment.epoch(), role)
   make_edit(edit after)
   saved_state.run_rules(before, after, edit tx)
@@ -36,4 +36,22 @@ test "the day changes at midnight in the agency's time zone" {
   expect new_york.today(midnight - 1ms) == date("2027-03-01")
   expect new_york.today(midnight) == date("2027-03-02")
   expect Agency {}.today(midnight - 1ms) == date("2027-03-02")
+}
+
+fn edit_trip(edit current: State, make_edit: fn(edit Trip)) {
+  _ = current.trips.update("1", trip => make_edit(edit trip))
+}
+
+test "only its agent or a supervisor handles a trip's customer" {
+  (person, role, may) = each(("ann", 0, true), ("sue", 1, true), ("bo", 0, false))
+  customer = Private("1", SavedCustomer { contact: choir().customer })
+  expect may == is_allowed(person, role, current => current.customers.put("1", customer))
+  expect may
+    == is_allowed(person, role, current => edit_trip(edit current, trip => trip.plan.travelers = 3))
+}
+
+test "a private row belongs to its own trip" {
+  expect not is_allowed("ann", current => current.customers.put("1", Private("2", SavedCustomer {
+    contact: choir().customer,
+  })))
 }

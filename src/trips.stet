@@ -1,24 +1,67 @@
-// Starting a trip, and listing them all.
-import fields
-import server/backend { Tx, User }
+// Starting a trip, reading it, and changing who and what it's for.
+import calls { Edit }
+import time { Date }
+import server/backend { Now, Tx, User }
+import server/private_rows { Private }
+import ../share/currency { Currency }
+import ../share/customer { Customer }
 import ../share/plan { Plan }
+import ./access { Viewer }
 import ./account
-import ./state { State, Trip }
+import ./state { SavedCustomer, State, Trip }
 
-pub data Listed { key id: Text, plan: Plan, agent: Text }
-
-pub Listed is fields.Fields
-
-export query list(_user: User, db: State) -> List<Listed> {
-  db.trips.all().map(row => Listed {
-    id: row.key(),
-    plan: row.value().plan,
-    agent: account.name_of(db, row.value().agent_id),
-  })
+// A trip as one person sees it today. `customer` is none unless they may handle the customer.
+pub data ShownTrip {
+  key id: Text,
+  plan: Plan,
+  agent: Text,
+  customer: Customer?,
+  today: Date,
+  currency: Currency,
 }
 
-export mutation start(edit db: State, edit tx: Tx, plan: Plan) -> Text {
+pub fn shown(db: State, viewer: Viewer, id: Str, trip: Trip, today: Date) -> ShownTrip {
+  ShownTrip {
+    id,
+    plan: trip.plan,
+    agent: account.name_of(db, trip.agent_id),
+    customer: access.customer(db, viewer, id),
+    today,
+    currency: db.agency.currency,
+  }
+}
+
+export query one(user: User, db: State, now: Now, id: Text) -> ShownTrip {
+  viewer = access.viewer(user)
+  shown(db, viewer, id, access.trip(db, viewer, id, :see), db.agency.today(now))
+}
+
+pub data Details { plan: Plan, customer: Customer }
+
+export mutation start(edit db: State, edit tx: Tx, details: Details) -> Text {
+  check_departure(details.plan, db.agency.today(tx.now))
   id = tx.new_id()
-  db.trips.insert(id, Trip { plan, agent_id: tx.user_id })
+  db.trips.insert(id, Trip { plan: details.plan, agent_id: tx.user_id })
+  db.customers.insert(id, Private(id, SavedCustomer { contact: details.customer }))
   id
+}
+
+export mutation update(edit db: State, edit tx: Tx, id: Text, change: Edit<Details>) -> Details {
+  writer = access.writer(tx)
+  trip = access.trip(db, writer, id, :handle_customer)
+  customer = access.customer(db, writer, id) else panic("every trip has a customer")
+  details = change.over(Details { plan: trip.plan, customer })
+  if details.plan.departs != trip.plan.departs {
+    check_departure(details.plan, db.agency.today(tx.now))
+  }
+
+  db.trips.put(id, Trip { ..trip, plan: details.plan })
+  db.customers.put(id, Private(id, SavedCustomer { contact: details.customer }))
+  details
+}
+
+fn check_departure(plan: Plan, today: Date) {
+  if plan.departs < today {
+    fail calls.invalid("That date has already passed.", field: "plan.departs")
+  }
 }

@@ -1,21 +1,78 @@
 import test_tabs { css }
-import time
-import server/scenarios { anonymous }
+import server/scenarios { TestClient, anonymous }
 import ./account { joined }
 import ./main { play }
+import ./people { invited }
+import ./trip_list
 
-pub fn date(text: Str) -> time.Date { time.Date.parse(text) else panic("that isn't a date") }
+with scenarios
 
-pub fn choir() -> Plan {
-  Plan { group: "Choir", destination: "Lisbon", departs: date("2027-06-10"), travelers: 20 }
+pub fn date(text: Str) -> Date { Date.parse(text) else panic("that isn't a date") }
+
+pub fn choir() -> Details {
+  Details {
+    plan: Plan {
+      group: "Choir",
+      destination: "Lisbon",
+      departs: date("2027-06-10"),
+      travelers: 20,
+    },
+    customer: Customer { name: "Maria", phone: "555-0100", email: "maria@example.org" },
+  }
 }
 
-test "a new trip is listed for everyone at the agency, and for nobody else"
-    with scenarios, test_tabs {
+pub fn trip_of(person: TestClient, id: Str) -> ShownTrip { person.send(Server.trips.one(id)) }
+
+test "an agent starts a trip, and is told if its date has passed" with test_tabs {
   play(() => {
-    _ = joined("ann").send(Server.trips.start(choir()))
+    tab = joined("ann").open_tab("/")
+    tab.click("New trip")
+    tab.type("Group", "Choir")
+    tab.type("Destination", "Lisbon")
+    tab.type("Departs", "2027-02-28")
+    tab.type("Travelers", "20")
+    tab.type("Name", "Maria")
+    tab.click("Start the trip")
+    expect tab.texts(css(".field-error")) == ["That date has already passed."]
+
+    tab.type("Departs", "2027-06-10")
+    tab.click("Start the trip")
+    expect tab.is_visible("Lisbon · Jun 10, 2027 · 20 travelers · Agent: ann")
+    expect tab.texts(css("address")) == ["Maria"]
+  })
+}
+
+test "a supervisor corrects a trip's details" with test_tabs {
+  play(() => {
+    ann = joined("ann")
+    id = ann.send(Server.trips.start(choir()))
+    tab = invited("sue", :supervisor).0.open_tab("/trips/{id}")
+    tab.click("Edit details")
+    tab.type("Travelers", "24")
+    tab.type("Phone", "555-0199")
+    tab.click("Save")
+    expect tab.attribute("555-0199", "href") == "tel:555-0199"
+    expect trip_of(ann, id).plan.travelers == 24
+  })
+}
+
+test "a colleague sees the trip, but can't see or change its customer" with test_tabs {
+  play(() => {
+    (id, bo) = (joined("ann").send(Server.trips.start(choir())), joined("bo"))
+    tab = bo.open_tab("/trips/{id}")
+    expect tab.texts(css("h1")) == ["Choir"] and not tab.is_visible("Edit details")
+    expect not tab.received_text().contains("Maria")
+    expect bo.send(Server.trips.update(id, Edit.of(choir(), choir()))) fails e
+      and e.message == "Only this trip's agent or a supervisor can do that."
+  })
+}
+
+test "a new trip is listed for everyone at the agency, and for nobody else" with test_tabs {
+  play(() => {
+    id = joined("ann").send(Server.trips.start(choir()))
     tab = joined("bo").open_tab("/")
     expect tab.texts(css("tbody td")) == ["Choir", "Lisbon", "Jun 10, 2027", "ann"]
-    expect anonymous().send(Server.trips.list()) fails e and e.kind is :signed_out
+    expect anonymous().send(Server.trip_list.list()) fails e and e.kind is :signed_out
+    expect trip_of(anonymous(), id) fails e and e.kind is :signed_out
   })
 }

@@ -8,6 +8,8 @@ import ./agency_screen
 import ./people_screen
 import ./reset_screens
 import ./sign_in { SignInForm }
+import ./trip_forms
+import ./trip_screen
 import ./trips_screen
 
 // The page's settings, which an ordinary app leaves as they are.

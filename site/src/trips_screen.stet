@@ -1,11 +1,11 @@
 // Every trip at the agency.
 import locale
 import extra/data_table { DataTable }
-import ../../src/trips
+import ../../src/trip_list
 import ./layout { Shell }
 
 view TripsScreen() at "/" in Shell {
-  live trips = await Server.trips.list()
+  live trips = await Server.trip_list.list()
   live columns = [
     data_table.column("plan.group", "Group"),
     data_table.column("plan.destination", "Destination"),
@@ -15,10 +15,11 @@ view TripsScreen() at "/" in Shell {
   live table = data_table.table(@trips, trip => trip.id, @columns)
 
   <title>"All trips"</title>
-  <h1>"All trips"</h1>
+  <header><h1>"All trips"</h1><a class="button primary" href="/new-trip">"New trip"</a></header>
   <DataTable table={@table} label="Trips" empty="There are no trips yet.">
     view cell(trip, field) {
       match field {
+        "plan.group" => <a class="row-link" href="/trips/{trip.id}">{trip.plan.group}</a>
         "plan.departs" => "{locale.date(trip.plan.departs)}"
         else => "{@table.cell_text(trip, field)}"
       }

@@ -1,0 +1,68 @@
+// One trip, with all that an agent needs while the customer is on the phone.
+import icons { Icon }
+import locale
+import ../../share/customer { Customer }
+import ../../src/trips { Details, ShownTrip }
+import ./layout { Shell }
+import ./trip_forms { DetailsDialog }
+
+view TripScreen(id: Text) at "/trips/{id}" in Shell {
+  live trip = await Server.trips.one(id)
+
+  <title>{@trip.plan.group}</title>
+  <TripHeader trip={@trip}/>
+  <CustomerCard trip={@trip}/>
+}
+
+view TripHeader(trip: ShownTrip) {
+  var is_editing = false
+  live plan = trip.plan
+
+  <header>
+    <hgroup>
+      <h1>{@plan.group}</h1>
+      <p>
+        "{@plan.destination} · {locale.date(@plan.departs)} · "
+        "{@plan.travelers.with_noun("traveler", "travelers")} · Agent: {trip.agent}"
+      </p>
+    </hgroup>
+    if trip.customer is some(customer) {
+      <button class="ghost" on.click={@is_editing = true}>
+        <Icon name={icons.pencil}/>
+        "Edit details"
+      </button>
+      if @is_editing {
+        <DetailsDialog
+          trip_id={trip.id}
+          details={Details { plan: @plan, customer }}
+          on.close={@is_editing = false}
+        />
+      }
+    }
+  </header>
+}
+
+view CustomerCard(trip: ShownTrip) {
+  <section class="card stack customer">
+    <h2>"Customer"</h2>
+    if trip.customer is some(customer) {
+      <Contact customer={customer}/>
+    } else {
+      <p class="muted">
+        "This is {trip.agent}'s customer. You can update the holds, but only they or a supervisor can see who to call, or record an answer."
+      </p>
+    }
+  </section>
+}
+
+view Contact(customer: Customer) {
+  <address>
+    <strong>{customer.name}</strong>
+    if not customer.phone.is_blank() {
+      <a href="tel:{customer.phone}"><Icon name={icons.phone}/>{customer.phone}</a>
+    }
+    if not customer.email.is_blank() {
+      <a href="mailto:{customer.email}"><Icon name={icons.mail}/>{customer.email}</a>
+    }
+  </address>
+}
