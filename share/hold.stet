@@ -1,4 +1,5 @@
 // A room, a flight or a tour that a supplier holds at a price until a stated date.
+import fields
 import time { Date }
 import ./plan { Count, Name }
 
@@ -27,6 +28,11 @@ pub data Terms {
 }
 
 pub data Hold { key id: Text, terms: Terms }
+
+pub Hold is fields.Fields
+
+// The most that one trip can have. They're saved together, so this keeps each change small.
+pub const max_holds = 100
 
 // A piece that expires with no fallback price is `lost` if it's essential, and otherwise `dropped`.
 pub type Standing = held | at_fallback | dropped | lost

@@ -22,6 +22,12 @@ dialog.medium { width: 44rem }
 address { display: grid; gap: 0.4rem; font-style: normal; overflow-wrap: anywhere }
 address a { display: flex; align-items: center; gap: 0.5rem }
 
+.lines { display: grid; gap: 0.1rem }
+.lines small:not(.danger) { color: var(--muted-foreground) }
+.piece { display: flex; align-items: center; gap: 0.75rem }
+.kind { display: grid; flex: none; place-items: center; width: 2.1rem; height: 2.1rem; border-radius: var(--radius); background: var(--selected); color: var(--primary-text) }
+.expired { color: var(--muted-foreground); text-decoration: line-through }
+
 @media (width < 40rem) {
   .fields, .fields.three { grid-template-columns: minmax(0, 1fr) }
 }

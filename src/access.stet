@@ -17,14 +17,14 @@ pub fn writer(tx: Tx) -> Viewer { Viewer { id: tx.user_id, rank: tx.role } }
 
 fn Viewer.is_supervisor(self) -> Bool { @rank >= Role.supervisor.rank() }
 
-pub type Action = see | handle_customer
+pub type Action = see | change_holds | handle_customer
 
 // Returns why someone may not do this, or none if they may. The first row that matches wins.
 table refusal(action: Action, is_own_trip: Bool, is_supervisor: Bool) -> Str? {
-  _                | _     | true => none
-  :see             | _     | _    => none
-  :handle_customer | true  | _    => none
-  :handle_customer | false | _    => "Only this trip's agent or a supervisor can do that."
+  _                     | _     | true => none
+  :see or :change_holds | _     | _    => none
+  :handle_customer      | true  | _    => none
+  :handle_customer      | false | _    => "Only this trip's agent or a supervisor can do that."
 }
 
 // The screens ask this, so that they offer only what the server would allow.

@@ -1,8 +1,10 @@
-import calls { Edit }
+import calls { Edit, Seen }
 import server/access_test
 import server/scenarios { TestClient, anonymous }
 import server/two_worlds
+import ../share/pricing { flights, hotel }
 import ./account { joined, signed_in }
+import ./holds { change_hold, hold_named }
 import ./main { play }
 import ./people { invited }
 import ./trips { Details, choir }
@@ -15,6 +17,7 @@ test "each route keeps users apart" with scenarios {
   access_test.run(play, set_up_users, [
     :shared("/_calls/account/join"),
     :shared("/_calls/reset/*"),
+    :shared("/_calls/holds/*"),
     :shared("/_calls/trip_list/list"),
     :shared("/_calls/trips/one"),
   ])
@@ -78,4 +81,7 @@ fn work_on_a_trip(agent: TestClient, name: Str) {
   details = Details { ..choir(), customer: Customer { name: "{name}'s customer" } }
   id = agent.send(Server.trips.start(details))
   _ = agent.send(Server.trips.update(id, Edit.of(details, details)))
+  for terms in [flights(), hotel()] { agent.send(Server.holds.add(id, terms)) }
+  change_hold(agent, id, hotel())
+  agent.send(Server.holds.remove(id, Seen.of(hold_named(agent, id, "Hotel"))))
 }

@@ -8,6 +8,7 @@ import server/saved_state
 import server/store
 import ../share/currency { Currency }
 import ../share/customer { Customer }
+import ../share/hold { Hold }
 import ../share/plan { Plan }
 import ./roles { Role }
 
@@ -24,7 +25,7 @@ pub fn Agency.today(self, now: Moment) -> Date {
   zone.to_local(now).date
 }
 
-pub data Trip { plan: Plan, agent_id: Text }
+pub data Trip { plan: Plan, agent_id: Text, holds: List<Hold> = [] }
 
 // A page is sent only `contact`, so a field that's added here stays on the server.
 pub data SavedCustomer { contact: Customer }

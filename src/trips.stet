@@ -5,6 +5,7 @@ import server/backend { Now, Tx, User }
 import server/private_rows { Private }
 import ../share/currency { Currency }
 import ../share/customer { Customer }
+import ../share/hold { Hold }
 import ../share/plan { Plan }
 import ./access { Viewer }
 import ./account
@@ -16,6 +17,7 @@ pub data ShownTrip {
   plan: Plan,
   agent: Text,
   customer: Customer?,
+  holds: List<Hold>,
   today: Date,
   currency: Currency,
 }
@@ -26,6 +28,7 @@ pub fn shown(db: State, viewer: Viewer, id: Str, trip: Trip, today: Date) -> Sho
     plan: trip.plan,
     agent: account.name_of(db, trip.agent_id),
     customer: access.customer(db, viewer, id),
+    holds: trip.holds,
     today,
     currency: db.agency.currency,
   }

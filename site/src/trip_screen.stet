@@ -3,6 +3,7 @@ import icons { Icon }
 import locale
 import ../../share/customer { Customer }
 import ../../src/trips { Details, ShownTrip }
+import ./hold_table { HoldTable }
 import ./layout { Shell }
 import ./trip_forms { DetailsDialog }
 
@@ -12,6 +13,7 @@ view TripScreen(id: Text) at "/trips/{id}" in Shell {
   <title>{@trip.plan.group}</title>
   <TripHeader trip={@trip}/>
   <CustomerCard trip={@trip}/>
+  <HoldTable trip={@trip}/>
 }
 
 view TripHeader(trip: ShownTrip) {

@@ -1,0 +1,94 @@
+// Adding a hold, and changing one.
+import editing { Draft }
+import widgets/dialog { AlertDialog }
+import ../../share/currency { Currency }
+import ../../share/hold { Hold, Kind, Terms }
+import ../../src/holds
+import ../../src/trips { ShownTrip }
+import ./layout { Field }
+
+pub view NewHoldDialog(trip: ShownTrip, on.close) {
+  var draft = Draft<Terms>.blank()
+
+  <AlertDialog class="medium" aria-label="New hold" on.close={on.close()}>
+    <h2>"New hold"</h2>
+    <form
+      edits={edit @draft}
+      key={trip.id}
+      on.submit={
+        await Server.holds.add(trip.id, form)
+        on.close()
+      }
+    >
+      <TermsFields terms={edit @draft} currency={trip.currency}/>
+      <footer>
+        <button type="button" on.click={on.close()}>"Cancel"</button>
+        <button class="primary">"Save"</button>
+      </footer>
+    </form>
+  </AlertDialog>
+}
+
+pub view EditHoldDialog(trip: ShownTrip, hold: Hold, on.close) {
+  var draft = Draft.of(hold.terms)
+
+  <AlertDialog class="medium" aria-label="Edit hold" on.close={on.close()}>
+    <h2>"Edit hold"</h2>
+    <form
+      edits={edit @draft}
+      key={hold.id}
+      on.submit={
+        await Server.holds.update(trip.id, hold.id, form)
+        on.close()
+      }
+    >
+      <TermsFields terms={edit @draft} currency={trip.currency}/>
+      <footer>
+        <button type="button" on.click={on.close()}>"Cancel"</button>
+        <button class="primary">"Save"</button>
+      </footer>
+    </form>
+  </AlertDialog>
+}
+
+view TermsFields(edit terms: Draft<Terms>, currency: Currency) {
+  <div class="fields">
+    <Field label="What's held" value={edit @terms.name} required autofocus/>
+    <label>
+      "Kind"
+      <select value={edit @terms.kind}>
+        for kind in Kind.all { <option value={kind.name}>{kind.label}</option> }
+      </select>
+    </label>
+    <Field label="Supplier" value={edit @terms.supplier} required/>
+    <Field label="Their reference, if any" value={edit @terms.reference}/>
+    <Field label="How many" inputmode="numeric" value={edit @terms.quantity} required/>
+    <Field label="Held until the end of" type="date" value={edit @terms.held_until} required/>
+    <Field
+      label="Held price, each ({currency.code})"
+      inputmode="decimal"
+      value={edit @terms.price}
+      required
+    />
+    <Field
+      label="Fallback price, each ({currency.code})"
+      inputmode="decimal"
+      placeholder="Not known"
+      value={edit @terms.fallback}
+    />
+  </div>
+  <label>
+    <input type="checkbox" checked={edit @terms.is_essential}/>
+    "The trip can't go without this"
+  </label>
+  <p class="muted outcome">
+    "When this hold expires, "
+    if not @terms.fallback.text().is_blank() {
+      "its fallback price applies."
+    } else if @terms.is_essential.value() == true {
+      "the trip can't be booked, unless you enter a fallback price."
+    } else {
+      "it drops out of the trip, unless you enter a fallback price."
+    }
+  </p>
+}

@@ -1,0 +1,136 @@
+// A trip's holds, in the order that they expire.
+import calls
+import icons { Icon }
+import time { Date }
+import extra/data_table
+import widgets/dialog
+import ../../share/currency { Currency }
+import ../../share/hold { Hold, Kind, Terms, max_holds }
+import ../../src/holds
+import ../../src/trips { ShownTrip }
+import ./hold_form { EditHoldDialog, NewHoldDialog }
+import ./words
+
+pub view HoldTable(trip: ShownTrip) {
+  var is_adding = false
+  var editing: Hold? = none
+  var query = data_table.Query { page_size: max_holds }
+  live columns = [
+    data_table.column("terms.name", "Piece", cell_class: "wrap"),
+    data_table.column("terms.held_until", "Held until"),
+    data_table.column("terms.price", "Held price"),
+    data_table.column("terms.fallback", "After that"),
+    data_table.column("cost", "Cost today", numeric: true, has_data: false),
+    data_table.actions_column("Change", width: 96),
+  ]
+  live table = data_table.table(
+    trip.holds,
+    hold => hold.id,
+    @columns,
+    @query,
+    default_sort: "terms.held_until",
+    on.query: @query = value,
+  )
+
+  <section class="holds">
+    <header>
+      <h2>"Holds"</h2>
+      <button on.click={@is_adding = true}><Icon name={icons.plus}/>"Add a hold"</button>
+    </header>
+    <data_table.Table
+      table={@table}
+      label="Holds"
+      empty="Add the rooms, flights and tours that suppliers are holding for this group."
+    >
+      view cell(hold, field) {
+        if field == "actions" {
+          <HoldButtons trip_id={trip.id} hold={hold} on.edit={@editing = hold}/>
+        } else {
+          <HoldCell terms={hold.terms} field={field} today={trip.today} currency={trip.currency}/>
+        }
+      }
+    </data_table.Table>
+  </section>
+  if @is_adding {
+    <NewHoldDialog trip={trip} on.close={@is_adding = false}/>
+  }
+
+  // If a colleague removes the hold meanwhile, the form stays, and saving it says what happened.
+  if @editing is some(opened) {
+    latest = trip.holds.first_where(hold => hold.id == opened.id) else opened
+    <EditHoldDialog trip={trip} hold={latest} on.close={@editing = none}/>
+  }
+}
+
+view HoldCell(terms: Terms, field: Str, today: Date, currency: Currency) {
+  live has_expired = terms.standing(today) is not :held
+
+  match field {
+    "terms.name" => <Piece terms={terms}/>
+    "terms.held_until" => <div class="lines">
+      {words.day(terms.held_until, today)}
+      <small class.danger={terms.held_until <= today}>
+        {words.countdown(terms.held_until, today)}
+      </small>
+    </div>
+    "terms.price" => <span class.expired={@has_expired}>
+      "{terms.quantity} × {words.money(terms.price, currency)}"
+    </span>
+    "terms.fallback" => if terms.fallback is some(fallback) {
+      "{terms.quantity} × {words.money(fallback, currency)}"
+    } else if terms.is_essential {
+      <span class="badge danger">"Stops the trip"</span>
+    } else {
+      <span class="badge">"Drops out"</span>
+    }
+    else => match terms.standing(today) {
+      :lost => <strong class="danger">"Lost"</strong>
+      :dropped => <span class="muted">"Dropped"</span>
+      else => <strong>{words.money(terms.cost_on(today), currency)}</strong>
+    }
+  }
+}
+
+view Piece(terms: Terms) {
+  <div class="piece">
+    <KindIcon kind={terms.kind}/>
+    <div class="lines">
+      <strong>{terms.name}</strong>
+      <small>
+        {terms.supplier}
+        if not terms.reference.is_blank() { " · {terms.reference}" }
+        if not terms.is_essential { " · Optional" }
+      </small>
+    </div>
+  </div>
+}
+
+view KindIcon(kind: Kind) {
+  <span class="kind" role="img" aria-label={kind.label}>
+    match kind {
+      :room => <Icon name={icons.bed_double}/>
+      :flight => <Icon name={icons.plane}/>
+      :tour => <Icon name={icons.map}/>
+    }
+  </span>
+}
+
+view HoldButtons(trip_id: Text, hold: Hold, on.edit) {
+  live decision = calls.deciding_on(hold)
+  live name = hold.terms.name
+
+  <button class="ghost icon small" aria-label="Edit {@name}" on.click={on.edit()}>
+    <Icon name={icons.pencil}/>
+  </button>
+  <button
+    class="ghost icon small"
+    aria-label="Remove {@name}"
+    on.click={
+      if await dialog.confirm("Remove {@name}?", accept: "Remove", is_destructive: true) {
+        await Server.holds.remove(trip_id, @decision.seen)
+      }
+    }
+  >
+    <Icon name={icons.trash}/>
+  </button>
+}

@@ -1,0 +1,57 @@
+// Recording what suppliers hold. Anyone at the agency may, since a supplier talks to whoever picks
+// up the phone.
+import calls { Edit, Seen }
+import time { Date }
+import server/backend { Tx }
+import ../share/hold { Hold, Terms, max_holds }
+import ./access
+import ./state { State, Trip }
+
+export mutation add(edit db: State, edit tx: Tx, trip_id: Text, terms: Terms) {
+  var trip = access.trip(db, access.writer(tx), trip_id, :change_holds)
+  check_running(terms, db.agency.today(tx.now))
+  if trip.holds.size >= max_holds {
+    fail calls.invalid("A trip can have up to {max_holds} holds. Remove one first.")
+  }
+
+  trip.holds.push(Hold { id: tx.new_id(), terms })
+  db.trips.put(trip_id, trip)
+}
+
+export mutation update(
+  edit db: State,
+  edit tx: Tx,
+  trip_id: Text,
+  hold_id: Text,
+  change: Edit<Terms>,
+) -> Terms {
+  var trip = access.trip(db, access.writer(tx), trip_id, :change_holds)
+  index = index_of(trip, hold_id)
+  was = copy trip.holds[index].terms
+  terms = change.over(was)
+
+  // An expired hold can keep its date, as when its fallback price has only just become known.
+  if terms.held_until != was.held_until { check_running(terms, db.agency.today(tx.now)) }
+  trip.holds[index].terms = terms
+  db.trips.put(trip_id, trip)
+  terms
+}
+
+export mutation remove(edit db: State, edit tx: Tx, trip_id: Text, seen: Seen<Hold>) {
+  var trip = access.trip(db, access.writer(tx), trip_id, :change_holds)
+  index = index_of(trip, seen.value.id)
+  seen.check_unchanged(trip.holds[index])
+  _ = trip.holds.remove(index)
+  db.trips.put(trip_id, trip)
+}
+
+fn index_of(trip: Trip, hold_id: Str) -> Size {
+  trip.holds.find_where(hold => hold.id == hold_id)
+    else fail calls.not_found("Someone has removed that hold.")
+}
+
+fn check_running(terms: Terms, today: Date) {
+  if terms.held_until < today {
+    fail calls.invalid("That date has already passed.", field: "held_until")
+  }
+}

@@ -1,0 +1,128 @@
+import test_tabs { css }
+import server/scenarios { TestClient, becomes_true, wait }
+import ../share/plan { Name }
+import ../share/pricing { flights, hotel, march, tram_tour }
+import ./account { joined }
+import ./main { play }
+import ./trips { choir, trip_of }
+
+with scenarios
+
+// Starts a trip that has these holds, and returns its id.
+pub fn trip_with(agent: TestClient, pieces: [Terms], group: Name = "Choir") -> Text {
+  var details = choir()
+  details.plan.group = group
+  id = agent.send(Server.trips.start(details))
+  for terms in pieces { agent.send(Server.holds.add(id, terms)) }
+  id
+}
+
+// A scene starts on March 1. This trip costs 14,910 through the 3rd, 16,165 through the 5th and
+// 15,255 through the 9th. After that it can't be booked.
+pub fn lisbon(agent: TestClient) -> Text { trip_with(agent, [flights(), hotel(), tram_tour()]) }
+
+pub fn hold_named(person: TestClient, trip_id: Str, name: Str) -> Hold {
+  holds = trip_of(person, trip_id).holds
+  holds.first_where(hold => hold.terms.name == name) else panic("there's no such hold")
+}
+
+// Changes the hold that has the same name.
+pub fn change_hold(person: TestClient, trip_id: Str, terms: Terms) {
+  was = hold_named(person, trip_id, terms.name)
+  _ = person.send(Server.holds.update(trip_id, was.id, Edit.of(was.terms, terms)))
+}
+
+test "an agent records a hold, and is told about each mistake" with test_tabs {
+  play(() => {
+    ann = joined("ann")
+    id = trip_with(ann, [])
+    tab = ann.open_tab("/trips/{id}")
+    tab.click("Add a hold")
+    tab.type("What's held", "Hotel")
+    tab.type("Supplier", "Tivoli")
+    tab.type("How many", "10")
+    tab.type("Held until the end of", "2027-02-28")
+    tab.type("Held price, each (USD)", "-600")
+    expect tab.has_text(css(".outcome"), "the trip can't be booked")
+    tab.type("Fallback price, each (USD)", "725.50")
+    expect tab.has_text(css(".outcome"), "its fallback price applies")
+    tab.click("Save")
+    expect tab.texts(css(".field-error")) == ["Enter a price from 0 to 1,000,000."]
+
+    tab.type("Held price, each (USD)", "600")
+    tab.click("Save")
+    expect tab.texts(css(".field-error")) == ["That date has already passed."]
+
+    tab.type("Held until the end of", "2027-03-03")
+    tab.click("Save")
+    expect trip_of(ann, id).holds.map(hold => hold.terms) == [hotel()]
+  })
+}
+
+test "the holds are listed by expiry, each at what it costs today" with test_tabs {
+  play(() => {
+    ann = joined("ann")
+    id = lisbon(ann)
+    wait(24h * 7)
+    tab = ann.open_tab("/trips/{id}")
+    expect tab.texts(css(".piece strong")) == ["Hotel", "Tram tour", "Flights"]
+    expect tab.texts(css(".holds td:nth-child(2) small")) == ["Expired", "Expired", "Ends tomorrow"]
+    expect tab.texts(css(".holds td:nth-child(3)")) == ["10 × $600", "20 × $45.50", "20 × $400"]
+    expect tab.texts(css(".holds td:nth-child(4)"))
+      == ["10 × $725.50", "Drops out", "Stops the trip"]
+    expect tab.texts(css(".holds td:nth-child(5)")) == ["$7,255", "Dropped", "$8,000"]
+  })
+}
+
+test "a colleague extends one hold and removes another, and the agent's screen follows"
+    with test_tabs {
+  play(() => {
+    ann = joined("ann")
+    address = "/trips/{lisbon(ann)}"
+    (anns, bos) = (ann.open_tab(address), joined("bo").open_tab(address))
+    bos.click("Edit Hotel")
+    bos.type("Held until the end of", "2027-03-12")
+    bos.click("Save")
+    wait(1s)
+    bos.click("Remove Tram tour")
+    bos.click("Remove")
+    expect becomes_true(5s, () => anns.texts(css(".piece strong")) == ["Flights", "Hotel"])
+  })
+}
+
+test "an expired hold can be given a fallback price, but not another date in the past" {
+  play(() => {
+    ann = joined("ann")
+    id = lisbon(ann)
+    wait(24h * 10)
+    change_hold(ann, id, Terms { ..flights(), fallback: 520 })
+    expect change_hold(ann, id, Terms { ..flights(), held_until: march(10) }) fails e
+      and e.message == "That date has already passed."
+    change_hold(ann, id, Terms { ..flights(), held_until: march(11) })
+  })
+}
+
+test "a screen that's out of date can't overwrite or remove a colleague's change" {
+  play(() => {
+    (ann, bo) = (joined("ann"), joined("bo"))
+    id = lisbon(ann)
+    seen = hold_named(ann, id, "Hotel")
+    change_hold(bo, id, Terms { ..hotel(), price: 640 })
+    late_edit = Server.holds.update(id, seen.id, Edit.of(hotel(), Terms { ..hotel(), quantity: 9 }))
+    expect ann.send(late_edit) fails e and e.code == "changed_elsewhere"
+    expect ann.send(Server.holds.remove(id, Seen.of(seen))) fails e
+      and e.code == "changed_elsewhere"
+
+    bo.send(Server.holds.remove(id, Seen.of(hold_named(bo, id, "Hotel"))))
+    expect ann.send(late_edit) fails e and e.message == "Someone has removed that hold."
+  })
+}
+
+test "a trip can be filled with the dearest holds that there are, and no more" {
+  play(() => {
+    ann = joined("ann")
+    dearest = Terms { ..hotel(), quantity: 9_999, price: 1_000_000 }
+    id = trip_with(ann, List.filled(max_holds, dearest))
+    expect ann.send(Server.holds.add(id, dearest)) fails e and e.message.contains("up to 100 holds")
+  })
+}
