@@ -28,6 +28,16 @@ address a { display: flex; align-items: center; gap: 0.5rem }
 .kind { display: grid; flex: none; place-items: center; width: 2.1rem; height: 2.1rem; border-radius: var(--radius); background: var(--selected); color: var(--primary-text) }
 .expired { color: var(--muted-foreground); text-decoration: line-through }
 
+.columns { align-items: start }
+.what-if { display: grid; grid-template-columns: 1fr 1fr; gap: 0.5rem 1.5rem; align-items: center; padding: 0.75rem 1rem; border-radius: var(--radius); background: var(--muted) }
+.what-if strong { font-size: 1.2rem }
+.steps { margin: 0; padding: 0; list-style: none }
+.steps li { display: grid; grid-template-columns: 13rem 1fr auto; gap: 0.1rem 1rem; margin: 0; padding-block: 0.55rem }
+.steps li + li { border-top: 1px solid var(--border) }
+.steps strong { font-variant-numeric: tabular-nums }
+
 @media (width < 40rem) {
-  .fields, .fields.three { grid-template-columns: minmax(0, 1fr) }
+  .steps li { grid-template-columns: 1fr auto }
+  .steps .why { grid-area: 2 / 1 / auto / -1 }
+  .fields, .fields.three, .what-if { grid-template-columns: minmax(0, 1fr) }
 }

@@ -126,3 +126,71 @@ test "a trip can be filled with the dearest holds that there are, and no more" {
     expect ann.send(Server.holds.add(id, dearest)) fails e and e.message.contains("up to 100 holds")
   })
 }
+
+// ## What the holds add up to
+
+test "a trip's page shows today's total, its deadline and each step after that" with test_tabs {
+  play(() => {
+    ann = joined("ann")
+    tab = ann.open_tab("/trips/{lisbon(ann)}")
+    expect tab.texts(css(".stats dd"))
+      == ["$14,910", "$745.50 a traveler", "Wed, Mar 3", "Ends in 2 days", "$16,165", "$1,255 more"]
+    expect tab.texts(css(".steps .when")) == [
+      "Today to Wed, Mar 3",
+      "Thu, Mar 4 to Fri, Mar 5",
+      "Sat, Mar 6 to Tue, Mar 9",
+      "Wed, Mar 10 onward",
+    ]
+    expect tab.texts(css(".steps .why"))
+      == ["Today's price", "Hotel: $1,255 more", "Tram tour: drops out", "Flights: lost"]
+    expect tab.texts(css(".steps strong")) == ["$14,910", "$16,165", "$15,255", "Can't be booked"]
+  })
+}
+
+test "each step is drawn as wide as its days, and as high as its total" with test_tabs {
+  play(() => {
+    ann = joined("ann")
+    tab = ann.open_tab("/trips/{lisbon(ann)}")
+    expect tab.texts(css(".step .price")) == ["$14,910", "$16,165", "$15,255", "Can't be booked"]
+    expect tab.texts(css(".axis span"))
+      == ["Today", "Mar 3", "Mar 5", "Mar 7", "Mar 9", "Mar 11", "Mar 13"]
+
+    (frame, steps) = (tab.bounding_box(css(".staircase")), tab.bounding_boxes(css(".step")))
+    expect steps.map(step => (14.0 * step.width / frame.width).round()) == [3.0, 2.0, 4.0, 5.0]
+
+    // The third step is 345 above the first, and the second is 1,255 above it.
+    share = (steps[2].height - steps[0].height) / (steps[1].height - steps[0].height)
+    expect steps[1].height > steps[0].height and (share - 345.0 / 1_255.0).abs() < 0.01
+
+    marker = tab.bounding_box(css(".marker"))
+    expect (14.0 * (marker.x - frame.x) / frame.width).floor() == 0.0
+  })
+}
+
+test "the slider says what answering on a later day would cost" with test_tabs {
+  play(() => {
+    ann = joined("ann")
+    tab = ann.open_tab("/trips/{lisbon(ann)}")
+    for (days, day, total, cost) in [
+      ("2", "Wed, Mar 3", "$14,910", "No extra cost"),
+      ("3", "Thu, Mar 4", "$16,165", "$1,255 more"),
+      ("8", "Tue, Mar 9", "$15,255", "Goes without Tram tour, and pays $1,255 more for the rest"),
+      ("9", "Wed, Mar 10", "Can't be booked", "Loses Flights"),
+    ] {
+      tab.type("Days until they answer", days)
+      expect tab.has_text(css(".what-if label"), day)
+      expect tab.texts(css(".what-if output > *")) == [total, cost]
+    }
+  })
+}
+
+test "a trip that has lost an essential piece says which, and shows no price" with test_tabs {
+  play(() => {
+    ann = joined("ann")
+    id = lisbon(ann)
+    wait(24h * 9)
+    tab = ann.open_tab("/trips/{id}")
+    expect tab.is_visible("Flights expired with no fallback price.")
+    expect tab.count(css(".stats, .staircase")) == 0
+  })
+}

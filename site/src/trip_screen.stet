@@ -5,6 +5,8 @@ import ../../share/customer { Customer }
 import ../../src/trips { Details, ShownTrip }
 import ./hold_table { HoldTable }
 import ./layout { Shell }
+import ./price_panel { PricePanel }
+import ./trip_figures { TripFigures, obstacle }
 import ./trip_forms { DetailsDialog }
 
 view TripScreen(id: Text) at "/trips/{id}" in Shell {
@@ -12,7 +14,15 @@ view TripScreen(id: Text) at "/trips/{id}" in Shell {
 
   <title>{@trip.plan.group}</title>
   <TripHeader trip={@trip}/>
-  <CustomerCard trip={@trip}/>
+  if obstacle(@trip) is none { <TripFigures trip={@trip}/> }
+  <div class="columns">
+    if obstacle(@trip) is some(reason) {
+      <Unbookable trip={@trip} reason={reason}/>
+    } else {
+      <PricePanel trip={@trip}/>
+    }
+    <CustomerCard trip={@trip}/>
+  </div>
   <HoldTable trip={@trip}/>
 }
 
@@ -42,6 +52,21 @@ view TripHeader(trip: ShownTrip) {
       }
     }
   </header>
+}
+
+view Unbookable(trip: ShownTrip, reason: Str) {
+  <section class="card stack wide unbookable">
+    if trip.holds.is_empty() {
+      <h2>"No price yet"</h2>
+      <p>"Add a hold below, and you'll see what the trip costs today and on the days ahead."</p>
+    } else {
+      <h2 class="danger">"This trip can't be booked"</h2>
+      <p>{reason}</p>
+      if trip.plan.departs >= trip.today {
+        <p class="muted">"Ask the supplier for a new hold or a price, and record it below."</p>
+      }
+    }
+  </section>
 }
 
 view CustomerCard(trip: ShownTrip) {

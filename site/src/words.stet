@@ -1,12 +1,18 @@
-// How the screens write amounts and days.
+// How the screens write amounts, days and the cost of waiting.
 import locale
 import time { Date }
 import ../../share/currency { Currency }
-import ../../share/hold { Money }
+import ../../share/hold { Money, Terms }
+import ../../share/pricing { Step }
+import ../../share/waiting { Cost }
 
 // A whole amount is written without its cents. Nothing is rounded.
 pub fn money(amount: Money, currency: Currency) -> Text {
   locale.money(amount, currency.code, decimals: if amount.units % 100 == 0 { 0 } else { 2 })
+}
+
+pub fn total(amount: Money?, currency: Currency) -> Text {
+  money(amount else return "Can't be booked", currency)
 }
 
 // Gives "Wed, Mar 3", or "Mar 3, 2028" in another year.
@@ -23,4 +29,35 @@ pub fn countdown(last_day: Date, today: Date) -> Text {
     days if days < 0 => "Expired"
     days => "Ends in {days} days"
   }
+}
+
+pub fn days_of(step: Step, today: Date, departs: Date) -> Text {
+  first = if step.first == today { "Today" } else { day(step.first, today) }
+  if step.last == step.first { return first }
+  if step.last == departs { "{first} onward" } else { "{first} to {day(step.last, today)}" }
+}
+
+// Says what becomes of a piece when its hold expires.
+pub fn expiry(terms: Terms, currency: Currency) -> Text {
+  if terms.fallback is not none {
+    return "{terms.name}: {difference(waiting.rise(terms), currency)}"
+  }
+
+  if terms.is_essential { "{terms.name}: lost" } else { "{terms.name}: drops out" }
+}
+
+pub fn cost_of_waiting(cost: Cost, currency: Currency) -> Text {
+  if not cost.lost.is_empty() { return "Loses {locale.list(cost.lost)}" }
+  if cost.dropped.is_empty() {
+    return if cost.extra == 0 { "No extra cost" } else { difference(cost.extra, currency) }
+  }
+
+  dropped = locale.list(cost.dropped)
+  if cost.extra == 0 { return "Goes without {dropped}" }
+  "Goes without {dropped}, and pays {difference(cost.extra, currency)} for the rest"
+}
+
+fn difference(amount: Money, currency: Currency) -> Text {
+  if amount == 0 { return "same price" }
+  "{money(amount.abs(), currency)} {if amount > 0 { "more" } else { "less" }}"
 }

@@ -1,0 +1,13 @@
+import ./pricing { flights, held, hotel, march, tram_tour }
+
+test "waiting costs each rise since today, and a piece that goes isn't a saving" {
+  holds = held([flights(), hotel(), tram_tour()])
+  expect cost(holds, march(1), march(3)) == Cost { extra: 0, dropped: [], lost: [] }
+  expect cost(holds, march(3), march(4)) == Cost { extra: 1_255, dropped: [], lost: [] }
+  expect cost(holds, march(1), march(6)) == Cost { extra: 1_255, dropped: ["Tram tour"], lost: [] }
+  expect cost(holds, march(6), march(10)) == Cost { extra: 0, dropped: [], lost: ["Flights"] }
+}
+
+test "a fallback price that's lower is a real saving" {
+  expect cost(held([Terms { ..hotel(), fallback: 550 }]), march(1), march(4)).extra == -500
+}
