@@ -36,6 +36,9 @@ address a { display: flex; align-items: center; gap: 0.5rem }
 .steps li + li { border-top: 1px solid var(--border) }
 .steps strong { font-variant-numeric: tabular-nums }
 
+.history { display: grid; gap: 0.75rem; margin: 0; padding: 0; list-style: none; overflow-wrap: anywhere }
+.history li { margin: 0; padding-inline-start: 0.75rem; border-inline-start: 2px solid var(--border) }
+
 @media (width < 40rem) {
   .steps li { grid-template-columns: 1fr auto }
   .steps .why { grid-area: 2 / 1 / auto / -1 }

@@ -2,6 +2,7 @@ import calls { Edit, Seen }
 import server/access_test
 import server/scenarios { TestClient, anonymous }
 import server/two_worlds
+import ../share/hold { Terms }
 import ../share/pricing { flights, hotel }
 import ./account { joined, signed_in }
 import ./holds { change_hold, hold_named }
@@ -79,9 +80,9 @@ fn set_up_users(name: Str) -> access_test.Customer {
 // These calls have to agree with what's saved, so the test can't make them up.
 fn work_on_a_trip(agent: TestClient, name: Str) {
   details = Details { ..choir(), customer: Customer { name: "{name}'s customer" } }
-  id = agent.send(Server.trips.start(details))
-  _ = agent.send(Server.trips.update(id, Edit.of(details, details)))
+  id = agent.send(Server.trips.start(choir()))
+  _ = agent.send(Server.trips.update(id, Edit.of(choir(), details)))
   for terms in [flights(), hotel()] { agent.send(Server.holds.add(id, terms)) }
-  change_hold(agent, id, hotel())
+  change_hold(agent, id, Terms { ..hotel(), quantity: 9 })
   agent.send(Server.holds.remove(id, Seen.of(hold_named(agent, id, "Hotel"))))
 }

@@ -15,7 +15,7 @@ export mutation add(edit db: State, edit tx: Tx, trip_id: Text, terms: Terms) {
   }
 
   trip.holds.push(Hold { id: tx.new_id(), terms })
-  db.trips.put(trip_id, trip)
+  db.save_trip(edit tx, trip_id, trip, :hold_added(terms))
 }
 
 export mutation update(
@@ -33,7 +33,10 @@ export mutation update(
   // An expired hold can keep its date, as when its fallback price has only just become known.
   if terms.held_until != was.held_until { check_running(terms, db.agency.today(tx.now)) }
   trip.holds[index].terms = terms
-  db.trips.put(trip_id, trip)
+  if terms != was {
+    db.save_trip(edit tx, trip_id, trip, :hold_changed(was, terms))
+  }
+
   terms
 }
 
@@ -41,8 +44,8 @@ export mutation remove(edit db: State, edit tx: Tx, trip_id: Text, seen: Seen<Ho
   var trip = access.trip(db, access.writer(tx), trip_id, :change_holds)
   index = index_of(trip, seen.value.id)
   seen.check_unchanged(trip.holds[index])
-  _ = trip.holds.remove(index)
-  db.trips.put(trip_id, trip)
+  removed = trip.holds.remove(index)
+  db.save_trip(edit tx, trip_id, trip, :hold_removed(removed.terms))
 }
 
 fn index_of(trip: Trip, hold_id: Str) -> Size {

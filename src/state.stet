@@ -8,6 +8,7 @@ import server/saved_state
 import server/store
 import ../share/currency { Currency }
 import ../share/customer { Customer }
+import ../share/event { Event }
 import ../share/hold { Hold }
 import ../share/plan { Plan }
 import ./roles { Role }
@@ -30,6 +31,8 @@ pub data Trip { plan: Plan, agent_id: Text, holds: List<Hold> = [] }
 // A page is sent only `contact`, so a field that's added here stays on the server.
 pub data SavedCustomer { contact: Customer }
 
+pub data Entry { at: Moment, author_id: Text, event: Event }
+
 pub type State {
   pub agency: Agency = Agency {},
 
@@ -37,8 +40,22 @@ pub type State {
   pub names: store.Table<Text, UserName> = store.Table(),
   pub trips: store.Table<Text, Trip> = store.Table(),  // by id
 
-  // By trip id. Each of these rows is owned by its trip, and only access.open_row can read one.
-  pub customers: store.Table<Text, Private<SavedCustomer>> = store.Table(),
+  // Each of these rows is owned by its trip, and only access.open_row can read one.
+  pub customers: store.Table<Text, Private<SavedCustomer>> = store.Table(),  // by trip id
+  pub history: store.Table<(Text, Text), Private<Entry>> = store.Table(),    // by trip id and id
+}
+
+// Every change to a trip comes through here, so that its history says what happened.
+pub fn State.save_trip(
+  edit self,
+  edit tx: saved_state.Tx,
+  id: Str,
+  take trip: Trip,
+  take event: Event,
+) {
+  @trips.put(id, trip)
+  entry = Entry { at: tx.now, author_id: tx.user_id, event }
+  @history.insert((id, tx.new_id()), Private(id, entry))
 }
 
 pub State is store.Tables
@@ -65,7 +82,7 @@ pub State is saved_state.Stored {
   // nothing is saved. To add a rule, copy one of these, and test it in state.tests.
   fn rules(before: State, after: State, edit tx: saved_state.Tx) {
     // A new table won't compile until it's listed here. Give it a rule, or write `name: _`.
-    State { agency, names, trips, customers } = after
+    State { agency, names, trips, customers, history } = after
 
     only_own_name = names.all_changes(before.names, (member_id, _, _) => member_id == tx.user_id)
     tx.guard_rule(
@@ -96,8 +113,19 @@ pub State is saved_state.Stored {
       is_supervisor or (plan_by_agent and customer_by_agent),
     )
 
-    owned_by_trip =
-      customers.all_changes(before.customers, (trip_id, _, row) => row?.owner == trip_id)
+    owned_by_trip = customers.all_changes(
+      before.customers,
+      (trip_id, _, row) => row?.owner == trip_id,
+    ) and history.all_changes(before.history, (key, _, row) => row?.owner == key.0)
     tx.guard_rule("a private row belongs to its own trip", owned_by_trip)
+
+    is_recorded = trips.all_changes(before.trips, (id, _, _) => {
+      history.count_under(id) > before.history.count_under(id)
+    })
+
+    tx.guard_rule("every change to a trip goes in its history", is_recorded)
+
+    history_is_fixed = history.all_old_rows(before.history, _ => false)
+    tx.guard_rule("nobody rewrites a trip's history", history_is_fixed)
   }
 }

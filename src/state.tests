@@ -7,6 +7,7 @@ import ./trips { choir, date }
 fn is_allowed(user_id: Str, role: Int = 0, make_edit: fn(edit State)) -> Bool {
   var before = State {}
   before.trips.insert("1", Trip { plan: choir().plan, agent_id: "ann" })
+  before.history.insert(("1", "a"), entry("1", :started))
   var after = copy before, tx = saved_state.fake_tx(user_id, Moment.epoch(), role)
   make_edit(edit after)
   saved_state.run_rules(before, after, edit tx)
@@ -20,7 +21,10 @@ test "only a supervisor can set someone else's name" {
 }
 
 test "no trip is ever deleted" {
-  expect not is_allowed("ann", Role.admin.rank(), current => current.trips.remove("1"))
+  expect not is_allowed("ann", Role.admin.rank(), current => {
+    edit_trip(edit current, _ => {})
+    current.trips.remove("1")
+  })
 }
 
 test "only an admin changes the agency's settings, and not the currency of its trips" {
@@ -38,8 +42,14 @@ test "the day changes at midnight in the agency's time zone" {
   expect Agency {}.today(midnight - 1ms) == date("2027-03-02")
 }
 
+// Changes Ann's trip as a mutation would, with a line in its history.
 fn edit_trip(edit current: State, make_edit: fn(edit Trip)) {
   _ = current.trips.update("1", trip => make_edit(edit trip))
+  current.history.put(("1", "b"), entry("1", :details_changed))
+}
+
+fn entry(trip_id: Str, event: Event) -> Private<Entry> {
+  Private(trip_id, Entry { at: Moment.epoch(), author_id: "ann", event })
 }
 
 test "only its agent or a supervisor handles a trip's customer" {
@@ -54,4 +64,23 @@ test "a private row belongs to its own trip" {
   expect not is_allowed("ann", current => current.customers.put("1", Private("2", SavedCustomer {
     contact: choir().customer,
   })))
+}
+
+test "every change to a trip goes in its history, which nobody rewrites" {
+  admin = Role.admin.rank()
+  expect not is_allowed("ann", current => {
+    _ = current.trips.update("1", trip => { trip.plan.travelers = 3 })
+  })
+
+  expect not is_allowed("al", admin, current => current.history.remove(("1", "a")))
+  expect not is_allowed(
+    "al",
+    admin,
+    current => current.history.put(("1", "a"), entry("1", :details_changed)),
+  )
+  expect not is_allowed(
+    "al",
+    admin,
+    current => current.history.put(("1", "b"), entry("2", :started)),
+  )
 }

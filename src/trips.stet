@@ -44,7 +44,7 @@ pub data Details { plan: Plan, customer: Customer }
 export mutation start(edit db: State, edit tx: Tx, details: Details) -> Text {
   check_departure(details.plan, db.agency.today(tx.now))
   id = tx.new_id()
-  db.trips.insert(id, Trip { plan: details.plan, agent_id: tx.user_id })
+  db.save_trip(edit tx, id, Trip { plan: details.plan, agent_id: tx.user_id }, :started)
   db.customers.insert(id, Private(id, SavedCustomer { contact: details.customer }))
   id
 }
@@ -53,12 +53,14 @@ export mutation update(edit db: State, edit tx: Tx, id: Text, change: Edit<Detai
   writer = access.writer(tx)
   trip = access.trip(db, writer, id, :handle_customer)
   customer = access.customer(db, writer, id) else panic("every trip has a customer")
-  details = change.over(Details { plan: trip.plan, customer })
+  was = Details { plan: trip.plan, customer }
+  details = change.over(was)
+  if details == was { return details }
   if details.plan.departs != trip.plan.departs {
     check_departure(details.plan, db.agency.today(tx.now))
   }
 
-  db.trips.put(id, Trip { ..trip, plan: details.plan })
+  db.save_trip(edit tx, id, Trip { ..trip, plan: details.plan }, :details_changed)
   db.customers.put(id, Private(id, SavedCustomer { contact: details.customer }))
   details
 }

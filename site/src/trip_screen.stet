@@ -2,7 +2,9 @@
 import icons { Icon }
 import locale
 import ../../share/customer { Customer }
+import ../../src/history
 import ../../src/trips { Details, ShownTrip }
+import ./history_list { HistoryList }
 import ./hold_table { HoldTable }
 import ./layout { Shell }
 import ./price_panel { PricePanel }
@@ -11,6 +13,7 @@ import ./trip_forms { DetailsDialog }
 
 view TripScreen(id: Text) at "/trips/{id}" in Shell {
   live trip = await Server.trips.one(id)
+  live entries = await Server.history.of_trip(id)
 
   <title>{@trip.plan.group}</title>
   <TripHeader trip={@trip}/>
@@ -21,7 +24,12 @@ view TripScreen(id: Text) at "/trips/{id}" in Shell {
     } else {
       <PricePanel trip={@trip}/>
     }
-    <CustomerCard trip={@trip}/>
+    <div class="stack">
+      <CustomerCard trip={@trip}/>
+      if not @entries.is_empty() {
+        <HistoryList entries={@entries} currency={@trip.currency}/>
+      }
+    </div>
   </div>
   <HoldTable trip={@trip}/>
 }

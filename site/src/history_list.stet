@@ -1,0 +1,64 @@
+// A trip's history, in words.
+import locale
+import widgets/relative_time { RelativeTime }
+import ../../share/currency { Currency }
+import ../../share/event { Event }
+import ../../share/hold { Terms }
+import ../../src/history { ShownEntry }
+import ./words
+
+const first_shown = 5
+
+pub view HistoryList(entries: List<ShownEntry>, currency: Currency) {
+  var shows_all = false
+
+  <section class="card stack">
+    <h2>"History"</h2>
+    <ol class="history">
+      for i, entry in entries if @shows_all or i < first_shown {
+        <li class="lines">
+          <p>{describe(entry.event, currency)}</p>
+          <small>"{entry.author} · " <RelativeTime at={entry.at} is_past={true}/></small>
+        </li>
+      }
+    </ol>
+    if not @shows_all and entries.size > first_shown {
+      <button class="ghost small" on.click={@shows_all = true}>"Show all {entries.size}"</button>
+    }
+  </section>
+}
+
+fn describe(event: Event, currency: Currency) -> Text {
+  match event {
+    :started => "Started the trip"
+    :details_changed => "Edited the trip's details"
+    :hold_added(terms) =>
+      "Added {terms.name}, {terms.quantity} × {words.money(terms.price, currency)}"
+    :hold_changed(was, now) => "Changed {now.name}: {differences(was, now, currency).join(", ")}"
+    :hold_removed(terms) => "Removed {terms.name}"
+  }
+}
+
+fn differences(was: Terms, now: Terms, currency: Currency) -> List<Text> {
+  (before, after) = (parts(was, currency), parts(now, currency))
+  var found = List<Text>()
+  for i, (label, value) in after {
+    if value != before[i].1 { found.push("{label} from {before[i].1} to {value}") }
+  }
+
+  found
+}
+
+fn parts(terms: Terms, currency: Currency) -> List<(Text, Text)> {
+  [
+    ("name", terms.name),
+    ("kind", terms.kind.name),
+    ("supplier", terms.supplier),
+    ("reference", if terms.reference.is_empty() { "none" } else { terms.reference }),
+    ("quantity", "{terms.quantity}"),
+    ("held price", words.money(terms.price, currency)),
+    ("last day", locale.date(terms.held_until)),
+    ("fallback", terms.fallback.map(price => words.money(price, currency)) else "none"),
+    ("need", if terms.is_essential { "essential" } else { "optional" }),
+  ]
+}
