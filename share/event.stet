@@ -1,5 +1,7 @@
 // What can happen to a trip. Each change is kept in its history as one of these.
-import ./hold { Terms }
+import ./hold { Money, Terms }
+
+pub type Note = Text where it.char_count() <= 1_000, "Keep the note to 1,000 characters."
 
 pub type Event =
   | started
@@ -7,3 +9,6 @@ pub type Event =
   | hold_added(Terms)
   | hold_changed(was: Terms, now: Terms)
   | hold_removed(Terms)
+  | accepted(Money)
+  | declined(Note)
+  | reopened

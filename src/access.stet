@@ -17,33 +17,43 @@ pub fn writer(tx: Tx) -> Viewer { Viewer { id: tx.user_id, rank: tx.role } }
 
 fn Viewer.is_supervisor(self) -> Bool { @rank >= Role.supervisor.rank() }
 
-pub type Action = see | change_holds | handle_customer
+pub type Action = see | change_holds | handle_customer | reopen
 
 // Returns why someone may not do this, or none if they may. The first row that matches wins.
-table refusal(action: Action, is_own_trip: Bool, is_supervisor: Bool) -> Str? {
-  _                     | _     | true => none
-  :see or :change_holds | _     | _    => none
-  :handle_customer      | true  | _    => none
-  :handle_customer      | false | _    => "Only this trip's agent or a supervisor can do that."
+table refusal(action: Action, is_supervisor: Bool, is_own_trip: Bool, is_accepted: Bool) -> Str? {
+  _                     | true | _     | _    => none
+  :see or :change_holds | _    | _     | _    => none
+  :reopen               | _    | _     | true => "Only a supervisor can take back an acceptance."
+  _                     | _    | true  | _    => none
+  _                     | _    | false | _    => "Only this trip's agent or a supervisor can do that."
+}
+
+fn Viewer.refusal_of(self, action: Action, trip: Trip) -> Str? {
+  refusal(action, @is_supervisor(), trip.agent_id == @id, trip.status is :accepted(_, _))
 }
 
 // The screens ask this, so that they offer only what the server would allow.
-pub fn Viewer.may(self, action: Action, trip: Trip) -> Bool {
-  refusal(action, trip.agent_id == @id, @is_supervisor()) is none
-}
+pub fn Viewer.may(self, action: Action, trip: Trip) -> Bool { @refusal_of(action, trip) is none }
 
 // Returns the trip if the viewer may do `action` to it.
 pub fn trip(db: State, viewer: Viewer, id: Str, action: Action) -> Trip {
   saved = db.trips.get(id) else fail calls.not_found("There's no such trip.")
-  if refusal(action, saved.agent_id == viewer.id, viewer.is_supervisor()) is some(reason) {
-    fail calls.forbidden(reason)
-  }
-
+  if viewer.refusal_of(action, saved) is some(reason) { fail calls.forbidden(reason) }
   saved
 }
 
+// The same, for what can only be done while the trip is waiting for an answer.
+pub fn open_trip(db: State, viewer: Viewer, id: Str, action: Action) -> Trip {
+  saved = trip(db, viewer, id, action)
+  match saved.status {
+    :open => saved
+    :accepted(_, _) => fail calls.invalid("The customer has already accepted this trip.")
+    :declined(_) => fail calls.invalid("The customer has declined this trip. Reopen it first.")
+  }
+}
+
 // Looks inside a private row. Its owner is a trip, so it follows that trip to a new agent.
-pub fn open_row<T>(db: State, viewer: Viewer, row: Private<T>) -> read T? {
+pub fn read_row<T>(db: State, viewer: Viewer, row: Private<T>) -> read T? {
   from row
   claim (result is not none)
     == (db.trips.row(row.owner) is some(owner)
@@ -57,5 +67,5 @@ pub fn open_row<T>(db: State, viewer: Viewer, row: Private<T>) -> read T? {
 // This is none for a colleague who may not see the trip's customer.
 pub fn customer(db: State, viewer: Viewer, trip_id: Str) -> Customer? {
   row = try db.customers.get(trip_id)
-  open_row(db, viewer, row)?.contact
+  read_row(db, viewer, row)?.contact
 }

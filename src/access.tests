@@ -5,6 +5,7 @@ import server/two_worlds
 import ../share/hold { Terms }
 import ../share/pricing { flights, hotel }
 import ./account { joined, signed_in }
+import ./answers { acceptance, reopen_trip }
 import ./holds { change_hold, hold_named }
 import ./main { play }
 import ./people { invited }
@@ -85,4 +86,7 @@ fn work_on_a_trip(agent: TestClient, name: Str) {
   for terms in [flights(), hotel()] { agent.send(Server.holds.add(id, terms)) }
   change_hold(agent, id, Terms { ..hotel(), quantity: 9 })
   agent.send(Server.holds.remove(id, Seen.of(hold_named(agent, id, "Hotel"))))
+  agent.send(Server.answers.decline(id, "{name} says no"))
+  reopen_trip(agent, id)
+  agent.send(acceptance(agent, id))
 }

@@ -13,7 +13,7 @@ export query of_trip(user: User, db: State, trip_id: Text) -> List<ShownEntry> {
   var entries = List<ShownEntry>()
   for row in db.history.all().under(trip_id).reversed() {
     saved = row.value()
-    entry = access.open_row(db, viewer, saved) else return []
+    entry = access.read_row(db, viewer, saved) else return []
     entries.push(ShownEntry {
       id: row.key().1,
       at: entry.at,

@@ -8,7 +8,7 @@ import ./access
 import ./state { State, Trip }
 
 export mutation add(edit db: State, edit tx: Tx, trip_id: Text, terms: Terms) {
-  var trip = access.trip(db, access.writer(tx), trip_id, :change_holds)
+  var trip = access.open_trip(db, access.writer(tx), trip_id, :change_holds)
   check_running(terms, db.agency.today(tx.now))
   if trip.holds.size >= max_holds {
     fail calls.invalid("A trip can have up to {max_holds} holds. Remove one first.")
@@ -25,7 +25,7 @@ export mutation update(
   hold_id: Text,
   change: Edit<Terms>,
 ) -> Terms {
-  var trip = access.trip(db, access.writer(tx), trip_id, :change_holds)
+  var trip = access.open_trip(db, access.writer(tx), trip_id, :change_holds)
   index = index_of(trip, hold_id)
   was = copy trip.holds[index].terms
   terms = change.over(was)
@@ -41,7 +41,7 @@ export mutation update(
 }
 
 export mutation remove(edit db: State, edit tx: Tx, trip_id: Text, seen: Seen<Hold>) {
-  var trip = access.trip(db, access.writer(tx), trip_id, :change_holds)
+  var trip = access.open_trip(db, access.writer(tx), trip_id, :change_holds)
   index = index_of(trip, seen.value.id)
   seen.check_unchanged(trip.holds[index])
   removed = trip.holds.remove(index)

@@ -17,8 +17,8 @@ import ./people
 import ./routes
 import ./state { database }
 
-// Only access.open_row can look inside a private row. This doesn't cover a copy of what it read.
-claim never uses private_rows.read_as except [access.open_row]
+// Only access.read_row can look inside a private row. This doesn't cover a copy of what it read.
+claim never uses private_rows.read_as except [access.read_row]
 
 fn main() {
   system.private_file_modes()  // so that this machine's other users can't read what it saves

@@ -4,6 +4,7 @@ import server/http
 import ./account
 import ./account_mail
 import ./agency
+import ./answers
 import ./history
 import ./holds
 import ./people
@@ -23,6 +24,7 @@ pub fn config() -> http.Config {
 pub fn add(edit router: backend.Router) {
   account.add_routes(edit router)
   agency.add_routes(edit router)
+  answers.add_routes(edit router)
   history.add_routes(edit router)
   holds.add_routes(edit router)
   people.add_routes(edit router)

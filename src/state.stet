@@ -10,6 +10,7 @@ import ../share/currency { Currency }
 import ../share/customer { Customer }
 import ../share/event { Event }
 import ../share/hold { Hold }
+import ../share/offer { Offer, Status }
 import ../share/plan { Plan }
 import ./roles { Role }
 
@@ -26,7 +27,9 @@ pub fn Agency.today(self, now: Moment) -> Date {
   zone.to_local(now).date
 }
 
-pub data Trip { plan: Plan, agent_id: Text, holds: List<Hold> = [] }
+pub data Trip { plan: Plan, agent_id: Text, holds: List<Hold> = [], status: Status = :open }
+
+pub fn Trip.offer(self, today: Date) -> Offer? { Offer.on(today, @plan, @holds) }
 
 // A page is sent only `contact`, so a field that's added here stays on the server.
 pub data SavedCustomer { contact: Customer }
@@ -40,7 +43,7 @@ pub type State {
   pub names: store.Table<Text, UserName> = store.Table(),
   pub trips: store.Table<Text, Trip> = store.Table(),  // by id
 
-  // Each of these rows is owned by its trip, and only access.open_row can read one.
+  // Each of these rows is owned by its trip, and only access.read_row can read one.
   pub customers: store.Table<Text, Private<SavedCustomer>> = store.Table(),  // by trip id
   pub history: store.Table<(Text, Text), Private<Entry>> = store.Table(),    // by trip id and id
 }
@@ -100,8 +103,9 @@ pub State is saved_state.Stored {
     tx.guard_rule("no trip is ever deleted", none_removed)
 
     is_supervisor = tx.role >= Role.supervisor.rank()
-    plan_by_agent = trips.all_changes(before.trips, (_, old_trip, new_trip) => {
-      old_trip is none or old_trip?.plan == new_trip?.plan or old_trip?.agent_id == tx.user_id
+    trip_by_agent = trips.all_changes(before.trips, (_, old_trip, new_trip) => {
+      (some(was), some(now)) = (old_trip, new_trip) else return true
+      was.agent_id == tx.user_id or (now.plan == was.plan and now.status == was.status)
     })
 
     customer_by_agent = customers.all_changes(before.customers, (trip_id, _, _) => {
@@ -110,8 +114,32 @@ pub State is saved_state.Stored {
 
     tx.guard_rule(
       "only its agent or a supervisor handles a trip's customer",
-      is_supervisor or (plan_by_agent and customer_by_agent),
+      is_supervisor or (trip_by_agent and customer_by_agent),
     )
+
+    at_current_price = trips.all_changes(before.trips, (_, old_trip, new_trip) => {
+      trip = new_trip else return true
+      :accepted(offer, _) = trip.status else return true
+      old_trip?.status == trip.status or trip.offer(agency.today(tx.now)) == offer
+    })
+
+    tx.guard_rule("a trip is only accepted at what it costs that day", at_current_price)
+
+    stays_answered = trips.all_changes(before.trips, (_, old_trip, new_trip) => {
+      (some(was), some(now)) = (old_trip, new_trip) else return true
+      was.status is :open
+        or (now.plan == was.plan
+          and now.holds == was.holds
+          and (now.status == was.status or now.status is :open))
+    })
+
+    tx.guard_rule("an answered trip stays as it was until it's reopened", stays_answered)
+
+    stays_accepted = trips.all_changes(before.trips, (_, old_trip, new_trip) => {
+      old_trip?.status is not some(:accepted(_, _)) or new_trip?.status == old_trip?.status
+    })
+
+    tx.guard_rule("only a supervisor takes back an acceptance", is_supervisor or stays_accepted)
 
     owned_by_trip = customers.all_changes(
       before.customers,

@@ -1,17 +1,27 @@
 // These tests break each rule in `State.rules` on purpose. The mutations never do, so nothing else
 // would notice if a rule were weakened or removed. The same works for a rule that you add.
+import ../share/pricing { held, hotel, march }
 import ./trips { choir, date }
 
-// Returns whether the rules let `user_id` make this edit, starting from a State in which Ann has
-// one trip.
-fn is_allowed(user_id: Str, role: Int = 0, make_edit: fn(edit State)) -> Bool {
+// Returns whether the rules let `user_id` make this edit on March 4, starting from a State in which
+// Ann has one trip. Its hotel's hold ended the day before.
+fn is_allowed(
+  user_id: Str,
+  role: Int = 0,
+  status: Status = :open,
+  make_edit: fn(edit State),
+) -> Bool {
   var before = State {}
-  before.trips.insert("1", Trip { plan: choir().plan, agent_id: "ann" })
+  before.trips.insert("1", Trip { ..anns_trip(), status })
   before.history.insert(("1", "a"), entry("1", :started))
-  var after = copy before, tx = saved_state.fake_tx(user_id, Moment.epoch(), role)
+  var after = copy before, tx = saved_state.fake_tx(user_id, march(4).start_of_day(), role)
   make_edit(edit after)
   saved_state.run_rules(before, after, edit tx)
-  tx.broken_rule is none  // It's an Error, whose text() is the rule's message, or else its name.
+  tx.broken_rule is none
+}
+
+fn anns_trip() -> Trip {
+  Trip { plan: choir().plan, agent_id: "ann", holds: held([hotel()]) }
 }
 
 test "only a supervisor can set someone else's name" {
@@ -83,4 +93,41 @@ test "every change to a trip goes in its history, which nobody rewrites" {
     admin,
     current => current.history.put(("1", "b"), entry("2", :started)),
   )
+}
+
+fn accepted_as_on(day: Int) -> Status {
+  :accepted(anns_trip().offer(march(day)) else never, march(4))
+}
+
+fn set_status(edit current: State, status: Status) {
+  edit_trip(edit current, trip => trip.status = status)
+}
+
+test "a trip is only accepted at what it costs that day, and not by a colleague" {
+  expect is_allowed("ann", current => set_status(edit current, accepted_as_on(4)))
+  expect not is_allowed("ann", current => set_status(edit current, accepted_as_on(3)))
+  expect not is_allowed("bo", current => set_status(edit current, accepted_as_on(4)))
+}
+
+test "an answered trip stays as it was until it's reopened" {
+  status = each(accepted_as_on(3), Status.declined(march(2)))
+  expect is_allowed("sue", 1, status, current => set_status(edit current, :open))
+  expect not is_allowed("sue", 1, status, current => set_status(edit current, accepted_as_on(4)))
+  expect not is_allowed(
+    "sue",
+    1,
+    status,
+    current => edit_trip(edit current, trip => trip.holds.clear()),
+  )
+  expect not is_allowed(
+    "sue",
+    1,
+    status,
+    current => edit_trip(edit current, trip => trip.plan.travelers = 3),
+  )
+}
+
+test "only a supervisor takes back an acceptance" {
+  expect is_allowed("ann", 0, :declined(march(2)), current => set_status(edit current, :open))
+  expect not is_allowed("ann", 0, accepted_as_on(3), current => set_status(edit current, :open))
 }

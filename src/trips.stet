@@ -6,6 +6,7 @@ import server/private_rows { Private }
 import ../share/currency { Currency }
 import ../share/customer { Customer }
 import ../share/hold { Hold }
+import ../share/offer { Status }
 import ../share/plan { Plan }
 import ./access { Viewer }
 import ./account
@@ -18,6 +19,7 @@ pub data ShownTrip {
   agent: Text,
   customer: Customer?,
   holds: List<Hold>,
+  status: Status,
   today: Date,
   currency: Currency,
 }
@@ -29,6 +31,7 @@ pub fn shown(db: State, viewer: Viewer, id: Str, trip: Trip, today: Date) -> Sho
     agent: account.name_of(db, trip.agent_id),
     customer: access.customer(db, viewer, id),
     holds: trip.holds,
+    status: trip.status,
     today,
     currency: db.agency.currency,
   }
@@ -51,7 +54,7 @@ export mutation start(edit db: State, edit tx: Tx, details: Details) -> Text {
 
 export mutation update(edit db: State, edit tx: Tx, id: Text, change: Edit<Details>) -> Details {
   writer = access.writer(tx)
-  trip = access.trip(db, writer, id, :handle_customer)
+  trip = access.open_trip(db, writer, id, :handle_customer)
   customer = access.customer(db, writer, id) else panic("every trip has a customer")
   was = Details { plan: trip.plan, customer }
   details = change.over(was)

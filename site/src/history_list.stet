@@ -36,7 +36,14 @@ fn describe(event: Event, currency: Currency) -> Text {
       "Added {terms.name}, {terms.quantity} × {words.money(terms.price, currency)}"
     :hold_changed(was, now) => "Changed {now.name}: {differences(was, now, currency).join(", ")}"
     :hold_removed(terms) => "Removed {terms.name}"
+    :accepted(total) => "Accepted at {words.money(total, currency)}"
+    :declined(note) => with_note("Declined", note)
+    :reopened => "Reopened the trip"
   }
+}
+
+fn with_note(summary: Str, note: Str) -> Text {
+  if note.is_blank() { summary } else { "{summary}: “{note.trim()}”" }
 }
 
 fn differences(was: Terms, now: Terms, currency: Currency) -> List<Text> {

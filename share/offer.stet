@@ -1,0 +1,40 @@
+// What a customer says yes to.
+import time { Date }
+import ./hold { Hold, Money, Price }
+import ./plan { Count, Plan }
+import ./pricing
+
+pub data Line { name: Text, supplier: Text, quantity: Count, price: Price }
+
+// This has all that the customer's answer depends on. It leaves out what can change harmlessly,
+// such as a hold's date or its reference.
+pub data Offer {
+  destination: Text,
+  departs: Date,
+  travelers: Count,
+  lines: List<Line>,
+  total: Money,
+}
+
+// Returns none if the trip can't be booked on this day.
+pub fn Offer.on(day: Date, plan: Plan, holds: [Hold]) -> Offer? {
+  claim result?.total == if day <= plan.departs { pricing.total(holds, day) } else { none }
+
+  if day > plan.departs { return none }
+  Offer {
+    destination: plan.destination,
+    departs: plan.departs,
+    travelers: plan.travelers,
+    lines: holds.filter_map(hold => line_for(hold, day)),
+    total: try pricing.total(holds, day),
+  }
+}
+
+fn line_for(hold: Hold, day: Date) -> Line? {
+  terms = hold.terms
+  price = try terms.price_on(day)
+  Line { name: terms.name, supplier: terms.supplier, quantity: terms.quantity, price }
+}
+
+// A trip is open until its customer has said yes or no.
+pub type Status = open | accepted(offer: Offer, day: Date) | declined(day: Date)

@@ -1,0 +1,45 @@
+// Recording the customer's answer.
+import calls { Seen }
+import server/backend { Tx }
+import ../share/event { Note }
+import ../share/offer { Offer, Status }
+import ./access
+import ./state { State }
+
+// `seen` is only compared. What's saved is worked out from the holds as they are now.
+export mutation accept(edit db: State, edit tx: Tx, trip_id: Text, seen: Seen<Offer>) {
+  claim if succeeds {
+    db.trips.row(trip_id)?.status is some(:accepted(saved, _)) and saved.total == seen.value.total
+  }
+
+  var trip = access.open_trip(db, access.writer(tx), trip_id, :handle_customer)
+  today = db.agency.today(tx.now)
+  offer = trip.offer(today)
+    else fail calls.invalid("This trip can't be booked as it stands, so it wasn't accepted.")
+  seen.check_unchanged(offer, message: what_changed(seen.value, offer))
+  trip.status = :accepted(offer, today)
+  db.save_trip(edit tx, trip_id, trip, :accepted(offer.total))
+}
+
+fn what_changed(seen: Offer, current: Offer) -> Str {
+  if seen.total != current.total {
+    "The total has changed since you saw it, so the trip wasn't accepted. Check the new total with the customer."
+  } else {
+    "What's in the trip has changed since you saw it, so it wasn't accepted. Check it with the customer."
+  }
+}
+
+export mutation decline(edit db: State, edit tx: Tx, trip_id: Text, note: Note) {
+  var trip = access.open_trip(db, access.writer(tx), trip_id, :handle_customer)
+  trip.status = :declined(db.agency.today(tx.now))
+  db.save_trip(edit tx, trip_id, trip, :declined(note))
+}
+
+// A reopened trip is priced afresh, so any hold that has expired meanwhile counts.
+export mutation reopen(edit db: State, edit tx: Tx, trip_id: Text, seen: Seen<Status>) {
+  var trip = access.trip(db, access.writer(tx), trip_id, :reopen)
+  if trip.status is :open { fail calls.invalid("This trip is already open.") }
+  seen.check_unchanged(trip.status)
+  trip.status = :open
+  db.save_trip(edit tx, trip_id, trip, :reopened)
+}

@@ -1,0 +1,193 @@
+import calls { Edit, ExportCall }
+import tasks
+import server/scenarios { TestClient, kill, start, wait }
+import ../share/hold { Money, Price, Terms }
+import ../share/plan { Plan }
+import ../share/pricing { flights, hotel, march, tram_tour }
+import ./account { joined, signed_in }
+import ./agency { set_up_agency }
+import ./holds { change_hold, hold_named, lisbon, trip_with }
+import ./main { play }
+import ./people { invited }
+import ./trips { Details, choir, trip_of }
+import ./history
+
+with scenarios
+
+fn offer_of(person: TestClient, id: Str) -> Offer {
+  trip = trip_of(person, id)
+  Offer.on(trip.today, trip.plan, trip.holds) else panic("it can't be booked")
+}
+
+// The call that a screen would send if it were drawn now.
+pub fn acceptance(person: TestClient, id: Str) -> ExportCall<()> {
+  Server.answers.accept(id, Seen.of(offer_of(person, id)))
+}
+
+pub fn reopen_trip(person: TestClient, id: Str) {
+  person.send(Server.answers.reopen(id, Seen.of(trip_of(person, id).status)))
+}
+
+pub fn accepted_total(person: TestClient, id: Str) -> Money? {
+  if trip_of(person, id).status is :accepted(offer, _) { offer.total } else { none }
+}
+
+test "an accepted trip keeps its total after its holds expire, and can't be changed" {
+  play(() => {
+    ann = joined("ann")
+    id = lisbon(ann)
+    accepting = acceptance(ann, id)
+    ann.send(accepting)
+    wait(24h * 12)
+    expect accepted_total(ann, id) == some(14_910)
+
+    moved = Details { ..choir(), plan: Plan { ..choir().plan, travelers: 5 } }
+    closed = "The customer has already accepted this trip."
+    expect ann.send(accepting) fails e and e.message == closed
+    expect ann.send(Server.answers.decline(id, "")) fails e and e.message == closed
+    expect ann.send(Server.holds.add(id, hotel())) fails e and e.message == closed
+    expect change_hold(ann, id, Terms { ..hotel(), price: 1 }) fails e and e.message == closed
+    expect ann.send(Server.holds.remove(id, Seen.of(hold_named(ann, id, "Hotel")))) fails e
+      and e.message == closed
+    expect ann.send(Server.trips.update(id, Edit.of(choir(), moved))) fails e
+      and e.message == closed
+  })
+}
+
+test "an acceptance is refused if a colleague has changed the total, up or down" {
+  play(() => {
+    (ann, bo) = (joined("ann"), joined("bo"))
+    id = lisbon(ann)
+    stale = acceptance(ann, id)
+    (price, total): (Price, Money) = each((600.01, 14_910.10), (500, 13_910))
+    change_hold(bo, id, Terms { ..hotel(), price })
+    expect ann.send(stale) fails e and e.message.starts_with("The total has changed")
+    expect accepted_total(ann, id) is none
+    ann.send(acceptance(ann, id))
+    expect accepted_total(ann, id) == total
+  })
+}
+
+test "an acceptance is refused if the total is the same, but the pieces aren't" {
+  play(() => {
+    ann = joined("ann")
+    id = lisbon(ann)
+    stale = acceptance(ann, id)
+    change_hold(joined("bo"), id, Terms { ..hotel(), quantity: 5, price: 1_200 })
+    expect ann.send(stale) fails e and e.message.starts_with("What's in the trip has changed")
+  })
+}
+
+test "an acceptance goes through after a change or an expiry that makes no difference" {
+  play(() => {
+    ann = joined("ann")
+    id = trip_with(ann, [flights(), Terms { ..hotel(), fallback: 600 }])
+    earlier = acceptance(ann, id)
+    change_hold(joined("bo"), id, Terms { ..flights(), held_until: march(20), reference: "X1" })
+    wait(24h * 4)
+    ann.send(earlier)
+    expect accepted_total(ann, id) == some(14_000)
+  })
+}
+
+test "a hold can be accepted until midnight at the agency, and not after" {
+  play(() => {
+    set_up_agency(signed_in("admin"), "America/New_York")
+    ann = joined("ann")
+    (first, second) = (lisbon(ann), lisbon(ann))
+    (in_time, too_late) = (acceptance(ann, first), acceptance(ann, second))
+
+    // That's from 04:00 on March 1 in New York to 23:58 on March 3.
+    wait(67h + 58m)
+    ann.send(in_time)
+    wait(2m)
+    expect ann.send(too_late) fails e and e.message.starts_with("The total has changed")
+    expect offer_of(ann, second).total == 16_165
+  })
+}
+
+test "a trip can't be accepted once it has lost an essential piece, or has departed" {
+  play(() => {
+    ann = joined("ann")
+    (lost, departed) = (lisbon(ann), trip_with(ann, [Terms { ..hotel(), fallback: 600 }]))
+    wait(24h * 8)
+    (at_last_price, unchanged) = (acceptance(ann, lost), acceptance(ann, departed))
+    wait(24h)
+    expect ann.send(at_last_price) fails e and e.message.contains("can't be booked")
+    wait(24h * 93)
+    expect signed_in("ann").send(unchanged) fails e and e.message.contains("can't be booked")
+  })
+}
+
+test "a caller can't name their own total" {
+  play(() => {
+    ann = joined("ann")
+    id = lisbon(ann)
+    cheap = Offer { ..offer_of(ann, id), total: 1 }
+    expect ann.send(Server.answers.accept(id, Seen.of(cheap))) fails e
+      and e.code == "changed_elsewhere"
+  })
+}
+
+test "a colleague can't answer for someone else's customer" {
+  play(() => {
+    (ann, bo) = (joined("ann"), joined("bo"))
+    id = lisbon(ann)
+    expect bo.send(acceptance(bo, id)) fails e and e.kind is :forbidden
+    expect bo.send(Server.answers.decline(id, "")) fails e and e.kind is :forbidden
+    ann.send(Server.answers.decline(id, ""))
+    expect reopen_trip(bo, id) fails e and e.kind is :forbidden
+  })
+}
+
+test "an agent can reopen a declined trip, but only a supervisor can take back an acceptance" {
+  play(() => {
+    (ann, (sue, _)) = (joined("ann"), invited("sue", :supervisor))
+    id = lisbon(ann)
+    ann.send(Server.answers.decline(id, "Too dear"))
+    declined = trip_of(sue, id).status
+    reopen_trip(ann, id)
+    ann.send(acceptance(ann, id))
+    expect reopen_trip(ann, id) fails e
+      and e.message == "Only a supervisor can take back an acceptance."
+    expect sue.send(Server.answers.reopen(id, Seen.of(declined))) fails e
+      and e.code == "changed_elsewhere"
+    reopen_trip(sue, id)
+    expect trip_of(ann, id).status is :open
+  })
+}
+
+test "of an acceptance and a new price that are sent at once, just one is saved" {
+  play(() => {
+    (ann, bo) = (joined("ann"), joined("bo"))
+    id = lisbon(ann)
+    dearer = Edit.of(hotel(), Terms { ..hotel(), price: 700 })
+    repricing = Server.holds.update(id, hold_named(bo, id, "Hotel").id, dearer)
+    accepting = acceptance(ann, id)
+    statuses = simulate(only: [], () => tasks.map_index(2, i => {
+      if i == 0 { ann.post_call(accepting).status() } else { bo.post_call(repricing).status() }
+    }))
+
+    expect statuses.count(status => status == 200) == 1
+    price = hold_named(ann, id, "Hotel").terms.price
+    if statuses[0] == 200 {
+      expect accepted_total(ann, id) == some(14_910) and price == 600
+    } else {
+      expect accepted_total(ann, id) is none and price == 700
+    }
+  })
+}
+
+test "an acceptance is saved once, even if the server crashes or its disk fails" {
+  play(() => {
+    ann = joined("ann")
+    id = trip_with(ann, [tram_tour()])
+    (same_call, accepting) = (ann.with_header("idempotency-key", "yes"), acceptance(ann, id))
+    _ = simulate(() => same_call.post_call(accepting))
+    same_call.send(accepting)
+    kill()
+    start([])
+    expect accepted_total(ann, id) == some(910)
+    expect ann.send(Server.history.of_trip(id)).count(entry => entry.event is :accepted(_)) == 1
+  })
+}
