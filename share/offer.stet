@@ -6,6 +6,8 @@ import ./pricing
 
 pub data Line { name: Text, supplier: Text, quantity: Count, price: Price }
 
+pub fn Line.cost(self) -> Money { Money.units(@price.units * @quantity) }
+
 // This has all that the customer's answer depends on. It leaves out what can change harmlessly,
 // such as a hold's date or its reference.
 pub data Offer {
@@ -38,3 +40,11 @@ fn line_for(hold: Hold, day: Date) -> Line? {
 
 // A trip is open until its customer has said yes or no.
 pub type Status = open | accepted(offer: Offer, day: Date) | declined(day: Date)
+
+// The day of the customer's answer, if they've given one.
+pub fn Status.answered_on(self) -> Date? {
+  match self {
+    :open => none
+    :accepted(_, day) | :declined(day) => day
+  }
+}

@@ -39,6 +39,9 @@ address a { display: flex; align-items: center; gap: 0.5rem }
 .history { display: grid; gap: 0.75rem; margin: 0; padding: 0; list-style: none; overflow-wrap: anywhere }
 .history li { margin: 0; padding-inline-start: 0.75rem; border-inline-start: 2px solid var(--border) }
 
+.answers { display: grid; gap: 0.5rem }
+.receipt .total { font-size: 1.15rem; font-weight: 600 }
+
 @media (width < 40rem) {
   .steps li { grid-template-columns: 1fr auto }
   .steps .why { grid-area: 2 / 1 / auto / -1 }

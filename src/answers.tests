@@ -1,6 +1,7 @@
 import calls { Edit, ExportCall }
 import tasks
-import server/scenarios { TestClient, kill, start, wait }
+import test_tabs { css }
+import server/scenarios { TestClient, becomes_true, kill, start, wait }
 import ../share/hold { Money, Price, Terms }
 import ../share/plan { Plan }
 import ../share/pricing { flights, hotel, march, tram_tour }
@@ -189,5 +190,80 @@ test "an acceptance is saved once, even if the server crashes or its disk fails"
     start([])
     expect accepted_total(ann, id) == some(910)
     expect ann.send(Server.history.of_trip(id)).count(entry => entry.event is :accepted(_)) == 1
+  })
+}
+
+// ## Through the page
+
+test "an agent reads out the trip as it is today, and accepts it" with test_tabs {
+  play(() => {
+    ann = joined("ann")
+    id = lisbon(ann)
+    wait(24h * 5)
+    tab = ann.open_tab("/trips/{id}")
+    tab.click("They accept")
+    expect tab.texts(css(".receipt small")) == ["TAP · 20 × $400", "Tivoli · 10 × $725.50"]
+    expect tab.texts(css(".receipt .number")) == ["$8,000", "$7,255", "$15,255"]
+    tab.set_network(each(:ok, :lost_reply(1)))
+    tab.click("Accept at $15,255")
+    expect becomes_true(45s, () => tab.is_visible("Accepted on Sat, Mar 6"))
+    tab.close()
+
+    wait(24h * 6)
+    later = ann.open_tab("/trips/{id}")
+    expect later.texts(css(".receipt .number")) == ["$8,000", "$7,255", "$15,255"]
+    expect later.texts(css(".holds td:nth-child(5)")) == ["$7,255", "Dropped", "$8,000"]
+    expect later.texts(css(".history p"))[..2]
+      == ["Accepted at $15,255", "Added Tram tour, 20 × $45.50"]
+    for button in ["Add a hold", "Edit Hotel", "Edit details", "They accept", "Reopen the trip"] {
+      expect not later.is_visible(button)
+    }
+  })
+}
+
+test "an agent who is reading out a total is stopped when a colleague changes it" with test_tabs {
+  play(() => {
+    (ann, bo) = (joined("ann"), joined("bo"))
+    id = lisbon(ann)
+    tab = ann.open_tab("/trips/{id}")
+    tab.click("They accept")
+    change_hold(bo, id, Terms { ..hotel(), price: 640 })
+    expect becomes_true(5s, () => tab.is_disabled("Accept at $14,910"))
+    expect tab.is_visible("The total has just changed to $15,310. Check it with the customer.")
+    wait(1s)
+    tab.click("Show the trip as it is now")
+    tab.click("Accept at $15,310")
+    expect accepted_total(ann, id) == some(15_310)
+  })
+}
+
+test "an acceptance that arrives just after midnight is refused, and says why" with test_tabs {
+  play(() => {
+    ann = joined("ann")
+    id = lisbon(ann)
+    wait(62h + 59m + 45s)
+    tab = ann.open_tab("/trips/{id}")
+    tab.click("They accept")
+    tab.set_network(:offline)
+    tab.click("Accept at $14,910")
+    wait(16s)
+    tab.set_network(:ok)
+    expect becomes_true(40s, () => tab.has_text(css("dialog"), "so the trip wasn't accepted"))
+    expect becomes_true(20s, () => tab.has_text(css("dialog"), "has just changed to $16,165"))
+    expect accepted_total(ann, id) is none
+  })
+}
+
+test "a declined trip is reopened from its page" with test_tabs {
+  play(() => {
+    ann = joined("ann")
+    tab = ann.open_tab("/trips/{lisbon(ann)}")
+    tab.click("They decline")
+    tab.type("Why, if they said", "Going to Porto")
+    tab.click("Save as declined")
+    expect tab.is_visible("Declined on Mon, Mar 1") and tab.is_visible("Declined: “Going to Porto”")
+    tab.click("Reopen the trip")
+    tab.click("Reopen")
+    expect tab.is_enabled("They accept")
   })
 }

@@ -20,6 +20,7 @@ pub data ShownTrip {
   customer: Customer?,
   holds: List<Hold>,
   status: Status,
+  may_reopen: Bool,
   today: Date,
   currency: Currency,
 }
@@ -32,6 +33,7 @@ pub fn shown(db: State, viewer: Viewer, id: Str, trip: Trip, today: Date) -> Sho
     customer: access.customer(db, viewer, id),
     holds: trip.holds,
     status: trip.status,
+    may_reopen: viewer.may(:reopen, trip),
     today,
     currency: db.agency.currency,
   }

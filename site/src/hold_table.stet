@@ -1,10 +1,8 @@
 // A trip's holds, in the order that they expire.
 import calls
 import icons { Icon }
-import time { Date }
 import extra/data_table
 import widgets/dialog
-import ../../share/currency { Currency }
 import ../../share/hold { Hold, Kind, Terms, max_holds }
 import ../../src/holds
 import ../../src/trips { ShownTrip }
@@ -15,12 +13,18 @@ pub view HoldTable(trip: ShownTrip) {
   var is_adding = false
   var editing: Hold? = none
   var query = data_table.Query { page_size: max_holds }
+  live is_open = trip.status is :open
   live columns = [
     data_table.column("terms.name", "Piece", cell_class: "wrap"),
     data_table.column("terms.held_until", "Held until"),
     data_table.column("terms.price", "Held price"),
     data_table.column("terms.fallback", "After that"),
-    data_table.column("cost", "Cost today", numeric: true, has_data: false),
+    data_table.column(
+      "cost",
+      if @is_open { "Cost today" } else { "Cost when answered" },
+      numeric: true,
+      has_data: false,
+    ),
     data_table.actions_column("Change", width: 96),
   ]
   live table = data_table.table(
@@ -35,7 +39,9 @@ pub view HoldTable(trip: ShownTrip) {
   <section class="holds">
     <header>
       <h2>"Holds"</h2>
-      <button on.click={@is_adding = true}><Icon name={icons.plus}/>"Add a hold"</button>
+      if @is_open {
+        <button on.click={@is_adding = true}><Icon name={icons.plus}/>"Add a hold"</button>
+      }
     </header>
     <data_table.Table
       table={@table}
@@ -43,10 +49,10 @@ pub view HoldTable(trip: ShownTrip) {
       empty="Add the rooms, flights and tours that suppliers are holding for this group."
     >
       view cell(hold, field) {
-        if field == "actions" {
+        if field != "actions" {
+          <HoldCell trip={trip} terms={hold.terms} field={field}/>
+        } else if @is_open {
           <HoldButtons trip_id={trip.id} hold={hold} on.edit={@editing = hold}/>
-        } else {
-          <HoldCell terms={hold.terms} field={field} today={trip.today} currency={trip.currency}/>
         }
       }
     </data_table.Table>
@@ -62,31 +68,35 @@ pub view HoldTable(trip: ShownTrip) {
   }
 }
 
-view HoldCell(terms: Terms, field: Str, today: Date, currency: Currency) {
-  live has_expired = terms.standing(today) is not :held
+view HoldCell(trip: ShownTrip, terms: Terms, field: Str) {
+  // A trip that has been answered is shown as it was on that day.
+  live priced_on = trip.status.answered_on() else trip.today
+  live standing = terms.standing(@priced_on)
 
   match field {
     "terms.name" => <Piece terms={terms}/>
     "terms.held_until" => <div class="lines">
-      {words.day(terms.held_until, today)}
-      <small class.danger={terms.held_until <= today}>
-        {words.countdown(terms.held_until, today)}
-      </small>
+      {words.day(terms.held_until, trip.today)}
+      if trip.status is :open {
+        <small class.danger={terms.held_until <= trip.today}>
+          {words.countdown(terms.held_until, trip.today)}
+        </small>
+      }
     </div>
-    "terms.price" => <span class.expired={@has_expired}>
-      "{terms.quantity} × {words.money(terms.price, currency)}"
+    "terms.price" => <span class.expired={@standing is not :held}>
+      "{terms.quantity} × {words.money(terms.price, trip.currency)}"
     </span>
     "terms.fallback" => if terms.fallback is some(fallback) {
-      "{terms.quantity} × {words.money(fallback, currency)}"
+      "{terms.quantity} × {words.money(fallback, trip.currency)}"
     } else if terms.is_essential {
       <span class="badge danger">"Stops the trip"</span>
     } else {
       <span class="badge">"Drops out"</span>
     }
-    else => match terms.standing(today) {
+    else => match @standing {
       :lost => <strong class="danger">"Lost"</strong>
       :dropped => <span class="muted">"Dropped"</span>
-      else => <strong>{words.money(terms.cost_on(today), currency)}</strong>
+      else => <strong>{words.money(terms.cost_on(@priced_on), trip.currency)}</strong>
     }
   }
 }

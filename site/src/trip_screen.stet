@@ -1,15 +1,17 @@
 // One trip, with all that an agent needs while the customer is on the phone.
 import icons { Icon }
 import locale
-import ../../share/customer { Customer }
 import ../../src/history
 import ../../src/trips { Details, ShownTrip }
+import ./accept_dialog { OfferLines }
+import ./customer_card { CustomerCard }
 import ./history_list { HistoryList }
 import ./hold_table { HoldTable }
 import ./layout { Shell }
 import ./price_panel { PricePanel }
 import ./trip_figures { TripFigures, obstacle }
 import ./trip_forms { DetailsDialog }
+import ./words
 
 view TripScreen(id: Text) at "/trips/{id}" in Shell {
   live trip = await Server.trips.one(id)
@@ -17,13 +19,9 @@ view TripScreen(id: Text) at "/trips/{id}" in Shell {
 
   <title>{@trip.plan.group}</title>
   <TripHeader trip={@trip}/>
-  if obstacle(@trip) is none { <TripFigures trip={@trip}/> }
+  if @trip.status is :open and obstacle(@trip) is none { <TripFigures trip={@trip}/> }
   <div class="columns">
-    if obstacle(@trip) is some(reason) {
-      <Unbookable trip={@trip} reason={reason}/>
-    } else {
-      <PricePanel trip={@trip}/>
-    }
+    <MainPanel trip={@trip}/>
     <div class="stack">
       <CustomerCard trip={@trip}/>
       if not @entries.is_empty() {
@@ -46,7 +44,7 @@ view TripHeader(trip: ShownTrip) {
         "{@plan.travelers.with_noun("traveler", "travelers")} · Agent: {trip.agent}"
       </p>
     </hgroup>
-    if trip.customer is some(customer) {
+    if trip.status is :open and trip.customer is some(customer) {
       <button class="ghost" on.click={@is_editing = true}>
         <Icon name={icons.pencil}/>
         "Edit details"
@@ -62,6 +60,25 @@ view TripHeader(trip: ShownTrip) {
   </header>
 }
 
+view MainPanel(trip: ShownTrip) {
+  match trip.status {
+    :open => if obstacle(trip) is some(reason) {
+      <Unbookable trip={trip} reason={reason}/>
+    } else {
+      <PricePanel trip={trip}/>
+    }
+    :accepted(offer, day) => <section class="card stack wide">
+      <h2 class="success">"Accepted on {words.day(day, trip.today)}"</h2>
+      <OfferLines offer={offer} currency={trip.currency}/>
+      <p class="muted">"Confirm each piece with its supplier before its hold ends."</p>
+    </section>
+    :declined(day) => <section class="card stack wide">
+      <h2>"Declined on {words.day(day, trip.today)}"</h2>
+      <p class="muted">"Let the suppliers know that they can release their holds."</p>
+    </section>
+  }
+}
+
 view Unbookable(trip: ShownTrip, reason: Str) {
   <section class="card stack wide unbookable">
     if trip.holds.is_empty() {
@@ -75,29 +92,4 @@ view Unbookable(trip: ShownTrip, reason: Str) {
       }
     }
   </section>
-}
-
-view CustomerCard(trip: ShownTrip) {
-  <section class="card stack customer">
-    <h2>"Customer"</h2>
-    if trip.customer is some(customer) {
-      <Contact customer={customer}/>
-    } else {
-      <p class="muted">
-        "This is {trip.agent}'s customer. You can update the holds, but only they or a supervisor can see who to call, or record an answer."
-      </p>
-    }
-  </section>
-}
-
-view Contact(customer: Customer) {
-  <address>
-    <strong>{customer.name}</strong>
-    if not customer.phone.is_blank() {
-      <a href="tel:{customer.phone}"><Icon name={icons.phone}/>{customer.phone}</a>
-    }
-    if not customer.email.is_blank() {
-      <a href="mailto:{customer.email}"><Icon name={icons.mail}/>{customer.email}</a>
-    }
-  </address>
 }
