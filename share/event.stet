@@ -1,7 +1,16 @@
 // What can happen to a trip. Each change is kept in its history as one of these.
+import time { Date }
 import ./hold { Money, Terms }
 
 pub type Note = Text where it.char_count() <= 1_000, "Keep the note to 1,000 characters."
+
+pub table Outcome | label: Str {
+  deciding        | "Still deciding"
+  no_answer       | "No answer"
+}
+
+// A call that ended with no decision.
+pub data PhoneCall { day: Date, outcome: Outcome, call_back: Date? }
 
 pub type Event =
   | started
@@ -9,6 +18,7 @@ pub type Event =
   | hold_added(Terms)
   | hold_changed(was: Terms, now: Terms)
   | hold_removed(Terms)
+  | called(call: PhoneCall, note: Note)
   | accepted(Money)
   | declined(Note)
   | reopened

@@ -42,6 +42,10 @@ address a { display: flex; align-items: center; gap: 0.5rem }
 .answers { display: grid; gap: 0.5rem }
 .receipt .total { font-size: 1.15rem; font-weight: 600 }
 
+.last-call { display: grid; gap: 0.1rem }
+.by-then { padding: 0.75rem 1rem; border-radius: var(--radius); background: var(--muted) }
+.by-then.late { background: var(--warning-soft) }
+
 @media (width < 40rem) {
   .steps li { grid-template-columns: 1fr auto }
   .steps .why { grid-area: 2 / 1 / auto / -1 }

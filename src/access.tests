@@ -55,6 +55,21 @@ test "a colleague can't tell who a trip's customer is" with scenarios {
   })
 }
 
+test "a colleague can't tell what a customer said" with scenarios {
+  set_time_limit(5m)
+  two_worlds.run(play, worlds => {
+    (ann, bo) = (joined("ann"), joined("bo"))
+    id = ann.send(Server.trips.start(choir()))
+    _ = worlds.secretly_either(
+      owner: ann,
+      outsiders: [bo, anonymous()],
+      () => ann.post_call(Server.answers.log_call(id, :deciding, none, "Would pay more")),
+      () => ann.post_call(Server.answers.log_call(id, :deciding, none, "Has a rival quote")),
+    )
+    expect reopen_trip(bo, id) fails e and e.kind is :forbidden
+  })
+}
+
 // List what a lower role may use after `except`, so that a route that's added later is refused too.
 const only_for_admins = """
   /_calls/agency/* /_calls/people/* except /_calls/people/list /_calls/people/invite /_calls/people/withdraw
@@ -86,6 +101,7 @@ fn work_on_a_trip(agent: TestClient, name: Str) {
   for terms in [flights(), hotel()] { agent.send(Server.holds.add(id, terms)) }
   change_hold(agent, id, Terms { ..hotel(), quantity: 9 })
   agent.send(Server.holds.remove(id, Seen.of(hold_named(agent, id, "Hotel"))))
+  agent.send(Server.answers.log_call(id, :deciding, none, "{name} says maybe"))
   agent.send(Server.answers.decline(id, "{name} says no"))
   reopen_trip(agent, id)
   agent.send(acceptance(agent, id))

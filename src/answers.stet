@@ -1,7 +1,8 @@
 // Recording the customer's answer.
 import calls { Seen }
+import time { Date }
 import server/backend { Tx }
-import ../share/event { Note }
+import ../share/event { Note, Outcome, PhoneCall }
 import ../share/offer { Offer, Status }
 import ./access
 import ./state { State }
@@ -33,6 +34,27 @@ export mutation decline(edit db: State, edit tx: Tx, trip_id: Text, note: Note) 
   var trip = access.open_trip(db, access.writer(tx), trip_id, :handle_customer)
   trip.status = :declined(db.agency.today(tx.now))
   db.save_trip(edit tx, trip_id, trip, :declined(note))
+}
+
+// A customer may ask for longer than a hold lasts. That's saved as they said it, and the page
+// warns.
+export mutation log_call(
+  edit db: State,
+  edit tx: Tx,
+  trip_id: Text,
+  outcome: Outcome,
+  call_back: Date?,
+  note: Note,
+) {
+  var trip = access.open_trip(db, access.writer(tx), trip_id, :handle_customer)
+  today = db.agency.today(tx.now)
+  if call_back is some(day) and day < today {
+    fail calls.invalid("That date has already passed.", field: "call_back")
+  }
+
+  call = PhoneCall { day: today, outcome, call_back }
+  trip.last_call = call
+  db.save_trip(edit tx, trip_id, trip, :called(call, note))
 }
 
 // A reopened trip is priced afresh, so any hold that has expired meanwhile counts.

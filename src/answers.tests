@@ -136,6 +136,8 @@ test "a colleague can't answer for someone else's customer" {
     id = lisbon(ann)
     expect bo.send(acceptance(bo, id)) fails e and e.kind is :forbidden
     expect bo.send(Server.answers.decline(id, "")) fails e and e.kind is :forbidden
+    expect bo.send(Server.answers.log_call(id, :deciding, none, "")) fails e
+      and e.kind is :forbidden
     ann.send(Server.answers.decline(id, ""))
     expect reopen_trip(bo, id) fails e and e.kind is :forbidden
   })
@@ -265,5 +267,46 @@ test "a declined trip is reopened from its page" with test_tabs {
     tab.click("Reopen the trip")
     tab.click("Reopen")
     expect tab.is_enabled("They accept")
+  })
+}
+
+test "a customer asks for time, and the agent sees what that would cost" with test_tabs {
+  play(() => {
+    ann = joined("ann")
+    tab = ann.open_tab("/trips/{lisbon(ann)}")
+    expect tab.texts(css(".last-call > *")) == ["Not called yet"]
+    tab.click("No decision yet")
+    tab.type("Call again on", "2027-02-28")
+    tab.click("Save the call")
+    expect tab.is_visible("That date has already passed.")
+
+    tab.type("Call again on", "2027-03-04")
+    expect tab.texts(css(".by-then > *"))
+      == ["If they answer on Thu, Mar 4", "$16,165", "$1,255 more"]
+    tab.type("Note", "The committee meets on Wednesday")
+    tab.click("Save the call")
+    expect tab.texts(css(".last-call > *"))
+      == ["Still deciding, today", "Call again Thu, Mar 4, but a hold ends first"]
+    expect tab.texts(css(".history p"))[0]
+      == "Still deciding, call again on Mar 4: “The committee meets on Wednesday”"
+  })
+}
+
+test "an unanswered call keeps the date that was promised, which then falls due" with test_tabs {
+  play(() => {
+    ann = joined("ann")
+    id = lisbon(ann)
+    ann.send(Server.answers.log_call(id, :deciding, march(3), ""))
+    tab = ann.open_tab("/trips/{id}")
+    tab.click("No decision yet")
+    tab.click("No answer")
+    tab.click("Save the call")
+    expect tab.texts(css(".last-call > *")) == ["No answer, today", "Call again Wed, Mar 3"]
+    tab.close()
+
+    (days, reminder) = each((2, "Call again today"), (3, "A call was due Wed, Mar 3"))
+    wait(24h * days)
+    expect ann.open_tab("/trips/{id}").texts(css(".last-call > *"))
+      == ["No answer, Mon, Mar 1", reminder]
   })
 }

@@ -8,7 +8,7 @@ import server/saved_state
 import server/store
 import ../share/currency { Currency }
 import ../share/customer { Customer }
-import ../share/event { Event }
+import ../share/event { Event, PhoneCall }
 import ../share/hold { Hold }
 import ../share/offer { Offer, Status }
 import ../share/plan { Plan }
@@ -27,7 +27,13 @@ pub fn Agency.today(self, now: Moment) -> Date {
   zone.to_local(now).date
 }
 
-pub data Trip { plan: Plan, agent_id: Text, holds: List<Hold> = [], status: Status = :open }
+pub data Trip {
+  plan: Plan,
+  agent_id: Text,
+  holds: List<Hold> = [],
+  status: Status = :open,
+  last_call: PhoneCall? = none,
+}
 
 pub fn Trip.offer(self, today: Date) -> Offer? { Offer.on(today, @plan, @holds) }
 
@@ -105,7 +111,8 @@ pub State is saved_state.Stored {
     is_supervisor = tx.role >= Role.supervisor.rank()
     trip_by_agent = trips.all_changes(before.trips, (_, old_trip, new_trip) => {
       (some(was), some(now)) = (old_trip, new_trip) else return true
-      was.agent_id == tx.user_id or (now.plan == was.plan and now.status == was.status)
+      was.agent_id == tx.user_id
+        or (now.plan == was.plan and now.status == was.status and now.last_call == was.last_call)
     })
 
     customer_by_agent = customers.all_changes(before.customers, (trip_id, _, _) => {

@@ -5,6 +5,7 @@ import server/backend { Now, Tx, User }
 import server/private_rows { Private }
 import ../share/currency { Currency }
 import ../share/customer { Customer }
+import ../share/event { PhoneCall }
 import ../share/hold { Hold }
 import ../share/offer { Status }
 import ../share/plan { Plan }
@@ -20,6 +21,7 @@ pub data ShownTrip {
   customer: Customer?,
   holds: List<Hold>,
   status: Status,
+  last_call: PhoneCall?,
   may_reopen: Bool,
   today: Date,
   currency: Currency,
@@ -33,6 +35,7 @@ pub fn shown(db: State, viewer: Viewer, id: Str, trip: Trip, today: Date) -> Sho
     customer: access.customer(db, viewer, id),
     holds: trip.holds,
     status: trip.status,
+    last_call: trip.last_call,
     may_reopen: viewer.may(:reopen, trip),
     today,
     currency: db.agency.currency,

@@ -6,9 +6,11 @@ import ../../share/offer { Offer }
 import ../../src/answers
 import ../../src/trips { ShownTrip }
 import ./accept_dialog { AcceptDialog }
+import ./call_dialog { CallDialog }
 
 pub view AnswerButtons(trip: ShownTrip) {
   var accepting: Offer? = none
+  var is_logging = false
   var is_declining = false
   live offer = Offer.on(trip.today, trip.plan, trip.holds)
 
@@ -17,10 +19,14 @@ pub view AnswerButtons(trip: ShownTrip) {
       <Icon name={icons.check}/>
       "They accept"
     </button>
+    <button on.click={@is_logging = true}><Icon name={icons.clock}/>"No decision yet"</button>
     <button on.click={@is_declining = true}><Icon name={icons.x}/>"They decline"</button>
   </div>
   if @accepting is some(quoted) {
     <AcceptDialog trip={trip} opened_with={quoted} on.close={@accepting = none}/>
+  }
+  if @is_logging {
+    <CallDialog key={trip.id} trip={trip} on.close={@is_logging = false}/>
   }
   if @is_declining {
     <DeclineDialog trip_id={trip.id} on.close={@is_declining = false}/>

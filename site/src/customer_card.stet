@@ -3,6 +3,7 @@ import icons { Icon }
 import ../../share/customer { Customer }
 import ../../src/trips { ShownTrip }
 import ./answer_buttons { AnswerButtons, ReopenButton }
+import ./call_dialog { LastCall }
 
 pub view CustomerCard(trip: ShownTrip) {
   <section class="card stack customer">
@@ -10,6 +11,7 @@ pub view CustomerCard(trip: ShownTrip) {
     if trip.customer is some(customer) {
       <Contact customer={customer}/>
       if trip.status is :open {
+        <LastCall trip={trip}/>
         <AnswerButtons trip={trip}/>
       } else if trip.may_reopen {
         <ReopenButton trip={trip}/>

@@ -2,7 +2,7 @@
 import locale
 import widgets/relative_time { RelativeTime }
 import ../../share/currency { Currency }
-import ../../share/event { Event }
+import ../../share/event { Event, PhoneCall }
 import ../../share/hold { Terms }
 import ../../src/history { ShownEntry }
 import ./words
@@ -36,10 +36,16 @@ fn describe(event: Event, currency: Currency) -> Text {
       "Added {terms.name}, {terms.quantity} × {words.money(terms.price, currency)}"
     :hold_changed(was, now) => "Changed {now.name}: {differences(was, now, currency).join(", ")}"
     :hold_removed(terms) => "Removed {terms.name}"
+    :called(call, note) => with_note(describe_call(call), note)
     :accepted(total) => "Accepted at {words.money(total, currency)}"
     :declined(note) => with_note("Declined", note)
     :reopened => "Reopened the trip"
   }
+}
+
+fn describe_call(call: PhoneCall) -> Text {
+  day = call.call_back else return call.outcome.label
+  "{call.outcome.label}, call again on {locale.date(day, :month_and_day)}"
 }
 
 fn with_note(summary: Str, note: Str) -> Text {

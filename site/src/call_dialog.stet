@@ -1,0 +1,80 @@
+// Recording a call that ended with no decision.
+import time { Date }
+import widgets/dialog { AlertDialog }
+import ../../share/pricing
+import ../../src/answers
+import ../../src/trips { ShownTrip }
+import ./price_panel { PriceOnDay }
+import ./words
+
+pub view CallDialog(trip: ShownTrip, on.close) {
+  var call_back: Date? = still_promised(trip)
+
+  <AlertDialog aria-label="Log a call" on.close={on.close()}>
+    <h2>"Log a call about {trip.plan.group}"</h2>
+    <form
+      on.submit={
+        await Server.answers.log_call(trip.id, form)
+        on.close()
+      }
+    >
+      <fieldset class="row" aria-label="How it went">
+        <label>
+          <input type="radio" name="outcome" value="deciding" checked/> "Still deciding"
+        </label>
+        <label><input type="radio" name="outcome" value="no_answer"/> "No answer"</label>
+      </fieldset>
+      <div>
+        <label>"Call again on" <input name="call_back" type="date" value={edit @call_back}/></label>
+      </div>
+      if @call_back is some(day) and day >= trip.today and not trip.holds.is_empty() {
+        <output class="lines by-then" class.late={is_after_expiry(trip, day)}>
+          <small>"If they answer on {words.day(day, trip.today)}"</small>
+          <PriceOnDay trip={trip} day={day}/>
+        </output>
+      }
+      <div><label>"Note" <textarea name="note"></textarea></label></div>
+      <footer>
+        <button type="button" on.click={on.close()}>"Cancel"</button>
+        <button class="primary">"Save the call"</button>
+      </footer>
+    </form>
+  </AlertDialog>
+}
+
+// A date that's still ahead is offered again, so that an unanswered call doesn't erase it.
+fn still_promised(trip: ShownTrip) -> Date? {
+  day = try trip.last_call?.call_back
+  if day > trip.today { day } else { none }
+}
+
+fn is_after_expiry(trip: ShownTrip, day: Date) -> Bool {
+  pricing.next_expiry(trip.holds, trip.today) is some(expiry) and expiry < day
+}
+
+// How the last call went, and when the next is due.
+pub view LastCall(trip: ShownTrip) {
+  <div class="last-call">
+    if trip.last_call is some(call) {
+      when = if call.day == trip.today { "today" } else { words.day(call.day, trip.today) }
+      <span class="status" class.success={call.day == trip.today}>
+        "{call.outcome.label}, {when}"
+      </span>
+      if call.call_back is some(day) { <CallBack trip={trip} day={day}/> }
+    } else {
+      <span class="status">"Not called yet"</span>
+    }
+  </div>
+}
+
+view CallBack(trip: ShownTrip, day: Date) {
+  if day < trip.today {
+    <small class="danger">"A call was due {words.day(day, trip.today)}"</small>
+  } else if day == trip.today {
+    <small class="warning">"Call again today"</small>
+  } else if is_after_expiry(trip, day) {
+    <small class="danger">"Call again {words.day(day, trip.today)}, but a hold ends first"</small>
+  } else {
+    <small class="muted">"Call again {words.day(day, trip.today)}"</small>
+  }
+}
