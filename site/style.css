@@ -23,7 +23,7 @@ address { display: grid; gap: 0.4rem; font-style: normal; overflow-wrap: anywher
 address a { display: flex; align-items: center; gap: 0.5rem }
 
 .lines { display: grid; gap: 0.1rem }
-.lines small:not(.danger) { color: var(--muted-foreground) }
+.lines small:not(.danger, .warning) { color: var(--muted-foreground) }
 .piece { display: flex; align-items: center; gap: 0.75rem }
 .kind { display: grid; flex: none; place-items: center; width: 2.1rem; height: 2.1rem; border-radius: var(--radius); background: var(--selected); color: var(--primary-text) }
 .expired { color: var(--muted-foreground); text-decoration: line-through }
@@ -45,6 +45,24 @@ address a { display: flex; align-items: center; gap: 0.5rem }
 .last-call { display: grid; gap: 0.1rem }
 .by-then { padding: 0.75rem 1rem; border-radius: var(--radius); background: var(--muted) }
 .by-then.late { background: var(--warning-soft) }
+
+.due { gap: 0.6rem; padding-top: 0; border-top: 0 }
+.due-today h2 { color: var(--destructive) }
+.calls { display: grid; gap: 0.5rem; margin: 0; padding: 0; list-style: none }
+.calls > li { display: grid; grid-template-columns: minmax(0, 5fr) minmax(0, 3fr) 8rem minmax(0, 4fr) minmax(0, 4.4fr); gap: 0.6rem 1.25rem; align-items: center; margin: 0; padding: 0.8rem 1rem; border: 1px solid var(--border); border-inline-start: 4px solid var(--urgency, var(--border)); border-radius: var(--radius); background: var(--card); overflow-wrap: anywhere }
+.due-today { --urgency: var(--destructive) }
+.due-tomorrow { --urgency: var(--warning-mark) }
+.due-this_week { --urgency: var(--chart-1) }
+.calls .title { color: var(--foreground); font-size: 1.05rem; font-weight: 600; text-decoration: none }
+.calls .title:hover { text-decoration: underline }
+.calls .blocked { grid-column: span 2 }
+.follow-up { display: flex; gap: 0.5rem; align-items: center; justify-content: space-between }
+.follow-up > button { flex: none }
+
+@media (width < 62rem) {
+  .calls > li { grid-template-columns: minmax(0, 2fr) minmax(0, 3fr) }
+  .calls .who, .calls .deadline, .calls .follow-up { grid-column: 1 / -1 }
+}
 
 @media (width < 40rem) {
   .steps li { grid-template-columns: 1fr auto }

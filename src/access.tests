@@ -19,6 +19,7 @@ test "each route keeps users apart" with scenarios {
   access_test.run(play, set_up_users, [
     :shared("/_calls/account/join"),
     :shared("/_calls/reset/*"),
+    :shared("/_calls/call_list/calls"),
     :shared("/_calls/holds/*"),
     :shared("/_calls/trip_list/list"),
     :shared("/_calls/trips/one"),

@@ -5,6 +5,7 @@ import ./account
 import ./account_mail
 import ./agency
 import ./answers
+import ./call_list
 import ./history
 import ./holds
 import ./people
@@ -25,6 +26,7 @@ pub fn add(edit router: backend.Router) {
   account.add_routes(edit router)
   agency.add_routes(edit router)
   answers.add_routes(edit router)
+  call_list.add_routes(edit router)
   history.add_routes(edit router)
   holds.add_routes(edit router)
   people.add_routes(edit router)

@@ -37,6 +37,15 @@ pub data Trip {
 
 pub fn Trip.offer(self, today: Date) -> Offer? { Offer.on(today, @plan, @holds) }
 
+// `open` finds the trips that are waiting for an answer, by their agent.
+pub data TripIndexes { open: store.Index<Text> }
+
+pub TripIndexes is store.Indexes<Text, Trip> {
+  fn add_keys(edit self, _id: Text, trip: Trip) {
+    if trip.status is :open { @open.add(trip.agent_id) }
+  }
+}
+
 // A page is sent only `contact`, so a field that's added here stays on the server.
 pub data SavedCustomer { contact: Customer }
 
@@ -47,11 +56,17 @@ pub type State {
 
   // By user id. Show these to others, and not email addresses.
   pub names: store.Table<Text, UserName> = store.Table(),
-  pub trips: store.Table<Text, Trip> = store.Table(),  // by id
+  pub trips: store.Table<Text, Trip, store.InMemory, TripIndexes> = store.Table(),  // by id
 
   // Each of these rows is owned by its trip, and only access.read_row can read one.
   pub customers: store.Table<Text, Private<SavedCustomer>> = store.Table(),  // by trip id
   pub history: store.Table<(Text, Text), Private<Entry>> = store.Table(),    // by trip id and id
+}
+
+pub fn State.open_trips(self) -> List<(Text, Trip)> { @trips.all_by(it => it.open).to_list() }
+
+pub fn State.open_trips_of(self, agent_id: Str) -> List<(Text, Trip)> {
+  @trips.all_with_key(it => it.open, agent_id).to_list()
 }
 
 // Every change to a trip comes through here, so that its history says what happened.

@@ -70,7 +70,7 @@ test "a colleague sees the trip, but can't see or change its customer" with test
 test "a new trip is listed for everyone at the agency, and for nobody else" with test_tabs {
   play(() => {
     id = joined("ann").send(Server.trips.start(choir()))
-    tab = joined("bo").open_tab("/")
+    tab = joined("bo").open_tab("/trips")
     expect tab.texts(css("tbody td")) == ["Choir", "Lisbon", "Jun 10, 2027", "ann"]
     expect anonymous().send(Server.trip_list.list()) fails e and e.kind is :signed_out
     expect trip_of(anonymous(), id) fails e and e.kind is :signed_out

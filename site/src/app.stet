@@ -5,6 +5,7 @@ import site
 import ./layout { Lobby }
 import ./account_screen
 import ./agency_screen
+import ./calls_screen
 import ./people_screen
 import ./reset_screens
 import ./sign_in { SignInForm }
@@ -23,6 +24,6 @@ view ErrorPage(error: CallError) at else in Lobby {
     <SignInForm/>
   } else {
     <h1>{error.message}</h1>
-    <a href="/">"Go to the first screen"</a>
+    <a href="/">"Go to your calls"</a>
   }
 }

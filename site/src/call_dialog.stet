@@ -1,9 +1,9 @@
 // Recording a call that ended with no decision.
 import time { Date }
 import widgets/dialog { AlertDialog }
-import ../../share/pricing
 import ../../src/answers
 import ../../src/trips { ShownTrip }
+import ./outlook
 import ./price_panel { PriceOnDay }
 import ./words
 
@@ -27,7 +27,7 @@ pub view CallDialog(trip: ShownTrip, on.close) {
       <div>
         <label>"Call again on" <input name="call_back" type="date" value={edit @call_back}/></label>
       </div>
-      if @call_back is some(day) and day >= trip.today and not trip.holds.is_empty() {
+      if @call_back is some(day) and day >= trip.today and outlook.obstacle(trip) is none {
         <output class="lines by-then" class.late={is_after_expiry(trip, day)}>
           <small>"If they answer on {words.day(day, trip.today)}"</small>
           <PriceOnDay trip={trip} day={day}/>
@@ -49,7 +49,7 @@ fn still_promised(trip: ShownTrip) -> Date? {
 }
 
 fn is_after_expiry(trip: ShownTrip, day: Date) -> Bool {
-  pricing.next_expiry(trip.holds, trip.today) is some(expiry) and expiry < day
+  outlook.next_expiry(trip) is some(expiry) and expiry < day
 }
 
 // How the last call went, and when the next is due.

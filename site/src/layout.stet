@@ -37,7 +37,8 @@ pub view Shell(children: view()) in Layout {
     <header>
       <a class="brand" href="/"><Icon name={icons.hourglass}/>"Before the Holds Run Out"</a>
       <nav>
-        <a href="/" aria-current={if_in("")}><Icon name={icons.luggage}/>"Trips"</a>
+        <a href="/" aria-current={if_in("")}><Icon name={icons.phone}/>"Calls"</a>
+        <a href="/trips" aria-current={if_in("trips")}><Icon name={icons.luggage}/>"Trips"</a>
         if @is_supervisor {
           <a href="/people" aria-current={if_in("people")}><Icon name={icons.users}/>"People"</a>
         }

@@ -3,6 +3,7 @@ import time { Date }
 import ../../share/pricing { Step }
 import ../../share/waiting
 import ../../src/trips { ShownTrip }
+import ./outlook
 import ./staircase { DayAxis, Staircase }
 import ./words
 
@@ -49,10 +50,10 @@ fn last_drawn_day(steps: [Step]) -> Date {
 }
 
 pub view PriceOnDay(trip: ShownTrip, day: Date) {
-  live total = pricing.total(trip.holds, day)
+  live total = outlook.total_on(trip, day)
 
   <strong class.danger={@total is none}>{words.total(@total, trip.currency)}</strong>
-  <small>{words.cost_of_waiting(waiting.cost(trip.holds, trip.today, day), trip.currency)}</small>
+  <small>{outlook.cost_of_waiting(trip, day)}</small>
 }
 
 // `since` is the first day of the step before.

@@ -8,8 +8,9 @@ import ./customer_card { CustomerCard }
 import ./history_list { HistoryList }
 import ./hold_table { HoldTable }
 import ./layout { Shell }
+import ./outlook { obstacle }
 import ./price_panel { PricePanel }
-import ./trip_figures { TripFigures, obstacle }
+import ./trip_figures { TripFigures }
 import ./trip_forms { DetailsDialog }
 import ./words
 
@@ -19,7 +20,7 @@ view TripScreen(id: Text) at "/trips/{id}" in Shell {
 
   <title>{@trip.plan.group}</title>
   <TripHeader trip={@trip}/>
-  if @trip.status is :open and obstacle(@trip) is none { <TripFigures trip={@trip}/> }
+  if @trip.status is :open { <TripFigures trip={@trip}/> }
   <div class="columns">
     <MainPanel trip={@trip}/>
     <div class="stack">

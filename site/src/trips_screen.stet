@@ -4,7 +4,7 @@ import extra/data_table { DataTable }
 import ../../src/trip_list
 import ./layout { Shell }
 
-view TripsScreen() at "/" in Shell {
+view TripsScreen() at "/trips" in Shell {
   live trips = await Server.trip_list.list()
   live columns = [
     data_table.column("plan.group", "Group"),

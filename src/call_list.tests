@@ -1,0 +1,115 @@
+import test_tabs { css }
+import server/scenarios { TestClient, becomes_true, wait }
+import ../share/hold { Terms }
+import ../share/pricing { flights, hotel, march, tram_tour }
+import ./account { joined, signed_in }
+import ./agency { set_up_agency }
+import ./answers { acceptance }
+import ./holds { trip_with }
+import ./main { play }
+
+with scenarios, test_tabs
+
+// These are started out of order, and with their holds out of order.
+fn start_trips(ann: TestClient) {
+  _ = trip_with(ann, [], "Empty")
+  _ = trip_with(ann, [Terms { ..flights(), held_until: march(20) }], "Rowers")
+  _ = trip_with(ann, [flights(), tram_tour()], "Painters")
+  _ = trip_with(ann, [flights(), hotel()], "Choir")
+  _ = trip_with(ann, [Terms { ..hotel(), fallback: 900 }], "Golfers")
+  _ = trip_with(ann, [Terms { ..flights(), held_until: march(3) }], "Scouts")
+  _ = trip_with(ann, [Terms { ..flights(), held_until: march(1) }], "Dancers")
+}
+
+test "calls go by the next expiry, and on one day by how much is at stake" {
+  play(() => {
+    ann = joined("ann")
+    start_trips(ann)
+    tab = ann.open_tab("/")
+    expect tab.texts(css(".calls .title"))
+      == ["Dancers", "Scouts", "Golfers", "Choir", "Painters", "Rowers", "Empty"]
+    expect tab.texts(css(".due h2"))
+      == ["A hold ends today", "Within a week", "Later", "No hold running"]
+    expect tab.texts(css(".due-this_week .deadline > *")) == [
+      "Wed, Mar 3", "Flights", "Wed, Mar 3", "Hotel", "Wed, Mar 3", "Hotel", "Fri, Mar 5",
+      "Tram tour",
+    ]
+    expect tab.texts(css(".due-this_week .stakes > *")) == [
+      "$8,000", "After that: Loses Flights",
+      "$6,000", "After that: $3,000 more",
+      "$14,000", "After that: $1,255 more",
+      "$8,910", "After that: Goes without Tram tour",
+    ]
+    expect tab.attribute(css(".due-this_week li:nth-child(3) .staircase"), "aria-label")
+      == "$14,000 from Mar 1, then $15,255 from Mar 4, then Can't be booked from Mar 10"
+    expect tab.texts(css(".stats dd"))
+      == ["1", "1 still to call", "$52,910", "In 6 trips", "1", "Of 7 open trips"]
+  })
+}
+
+test "at midnight an open list puts itself in the new day's order" {
+  play(() => {
+    ann = joined("ann")
+    start_trips(ann)
+    wait(62h + 59m + 50s)
+    tab = ann.open_tab("/")
+    expect tab.texts(css(".due-today .title")) == ["Scouts", "Golfers", "Choir"]
+    expect becomes_true(20s, () => tab.is_visible("Thursday, March 4, 2027"))
+    expect tab.texts(css(".due-tomorrow .title")) == ["Painters"]
+    expect tab.texts(css(".due-this_week .stakes > *")) == ["$15,255", "After that: Loses Flights"]
+    expect tab.texts(css(".due-no_deadline .stakes small")) == [
+      "It has no holds yet.",
+      "At fallback prices",
+      "Flights expired with no fallback price.",
+      "Flights expired with no fallback price.",
+    ]
+  })
+}
+
+test "a call is logged from the list, and an answered trip leaves it" {
+  play(() => {
+    ann = joined("ann")
+    ending = [Terms { ..hotel(), held_until: march(1) }]
+    (choir, scouts) = (trip_with(ann, ending), trip_with(ann, ending, "Scouts"))
+    tab = ann.open_tab("/")
+    tab.click("Log a call about Scouts")
+    tab.click("Save the call")
+    expect tab.texts(css(".calls .status")) == ["Not called yet", "Still deciding, today"]
+    expect tab.texts(css(".stats dd"))[..2] == ["2", "1 still to call"]
+
+    ann.send(acceptance(ann, choir))
+    ann.send(Server.answers.decline(scouts, ""))
+    expect becomes_true(5s, () => tab.count(css(".empty")) == 1)
+  })
+}
+
+test "everyone's list has colleagues' trips too, without their customers" {
+  play(() => {
+    (ann, bo) = (joined("ann"), joined("bo"))
+    _ = (trip_with(ann, [flights()], "Rowers"), trip_with(bo, [hotel()], "Scouts"))
+    tab = ann.open_tab("/")
+    expect tab.texts(css(".calls .title")) == ["Rowers"]
+    tab.click("Everyone's")
+    expect tab.texts(css(".who > *")) == [
+      "Scouts",
+      "Lisbon · 20 travelers · bo",
+      "Rowers",
+      "Lisbon · 20 travelers · ann",
+      "Maria · 555-0100",
+    ]
+    expect not tab.is_visible("Log a call about Scouts")
+  })
+}
+
+test "an admin is reminded to choose a time zone until they have" {
+  play(() => {
+    admin = signed_in("admin")
+    tab = admin.open_tab("/")
+    expect tab.is_visible("Set your agency's time zone and currency")
+    set_up_agency(admin, "Pacific/Honolulu", :eur)
+    expect becomes_true(5s, () => tab.is_visible("Sunday, February 28, 2027"))
+    expect not tab.is_visible("Set your agency's time zone and currency")
+    _ = trip_with(admin, [flights()])
+    expect becomes_true(5s, () => tab.texts(css(".stakes strong")) == ["€8,000"])
+  })
+}
