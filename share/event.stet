@@ -22,3 +22,4 @@ pub type Event =
   | accepted(Money)
   | declined(Note)
   | reopened
+  | reassigned(from_name: Text, to_name: Text)

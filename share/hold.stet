@@ -46,6 +46,9 @@ pub fn Terms.standing(self, day: Date) -> Standing {
   if @is_essential { :lost } else { :dropped }
 }
 
+// Whether the trip can't be booked once this hold has expired.
+pub fn Terms.stops_trip(self) -> Bool { @is_essential and @fallback is none }
+
 // The price of one on this day, or none if it can no longer be had.
 pub fn Terms.price_on(self, day: Date) -> Price? {
   claim if day <= @held_until { result == @price } else { result == @fallback }

@@ -37,6 +37,16 @@ pub fn next_expiry(holds: [Hold], today: Date) -> Date? {
   holds.map(hold => hold.terms.held_until).filter(day => day >= today).min()
 }
 
+// The last day before the trip loses an essential piece, if it ever does. That may have passed.
+pub fn first_loss(holds: [Hold]) -> Date? {
+  claim every day: Date {
+    (any hold in holds { hold.terms.standing(day) is :lost })
+      == (result is some(last) and last < day)
+  }
+
+  holds.filter(hold => hold.terms.stops_trip()).map(hold => hold.terms.held_until).min()
+}
+
 // Days on which the trip has one total, or on which it can't be booked.
 pub data Step { first: Date, last: Date, total: Money? }
 

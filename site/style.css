@@ -53,11 +53,16 @@ address a { display: flex; align-items: center; gap: 0.5rem }
 .due-today { --urgency: var(--destructive) }
 .due-tomorrow { --urgency: var(--warning-mark) }
 .due-this_week { --urgency: var(--chart-1) }
-.calls .title { color: var(--foreground); font-size: 1.05rem; font-weight: 600; text-decoration: none }
-.calls .title:hover { text-decoration: underline }
+a.title { color: var(--foreground); font-weight: 600; text-decoration: none }
+a.title:hover { text-decoration: underline }
+.calls .title { font-size: 1.05rem }
 .calls .blocked { grid-column: span 2 }
 .follow-up { display: flex; gap: 0.5rem; align-items: center; justify-content: space-between }
 .follow-up > button { flex: none }
+
+.team { display: grid; grid-template-columns: repeat(auto-fill, minmax(14rem, 1fr)); gap: 0.75rem; margin: 0; padding: 0; list-style: none }
+.team li { display: flex; gap: 0.75rem; align-items: center; margin: 0; padding: 0.75rem 1rem }
+dialog.reassign { text-align: start; white-space: normal }
 
 @media (width < 62rem) {
   .calls > li { grid-template-columns: minmax(0, 2fr) minmax(0, 3fr) }

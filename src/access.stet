@@ -1,7 +1,7 @@
 // Who may do what. Queries and mutations get their rows from these functions, and don't test the
 // user themselves.
 import calls
-import server/backend { Tx, User }
+import server/backend { Staff, Tx, User }
 import server/private_rows { Private }
 import ../share/customer { Customer }
 import ./roles { Role }
@@ -12,17 +12,20 @@ pub check Viewer { pub readonly id: Text, rank: Int }
 
 pub fn viewer(user: User) -> Viewer { Viewer { id: user.id, rank: user.role } }
 
+pub fn supervisor(staff: Staff) -> Viewer { Viewer { id: staff.id, rank: staff.role } }
+
 // A mutation asks with its `tx`, since that's who `State.rules` will judge.
 pub fn writer(tx: Tx) -> Viewer { Viewer { id: tx.user_id, rank: tx.role } }
 
 fn Viewer.is_supervisor(self) -> Bool { @rank >= Role.supervisor.rank() }
 
-pub type Action = see | change_holds | handle_customer | reopen
+pub type Action = see | change_holds | handle_customer | reopen | reassign
 
 // Returns why someone may not do this, or none if they may. The first row that matches wins.
 table refusal(action: Action, is_supervisor: Bool, is_own_trip: Bool, is_accepted: Bool) -> Str? {
   _                     | true | _     | _    => none
   :see or :change_holds | _    | _     | _    => none
+  :reassign             | _    | _     | _    => "Only a supervisor can reassign a trip."
   :reopen               | _    | _     | true => "Only a supervisor can take back an acceptance."
   _                     | _    | true  | _    => none
   _                     | _    | false | _    => "Only this trip's agent or a supervisor can do that."

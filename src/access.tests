@@ -6,9 +6,10 @@ import ../share/hold { Terms }
 import ../share/pricing { flights, hotel }
 import ./account { joined, signed_in }
 import ./answers { acceptance, reopen_trip }
-import ./holds { change_hold, hold_named }
+import ./holds { change_hold, hold_named, lisbon }
 import ./main { play }
 import ./people { invited }
+import ./supervision { hand_over }
 import ./trips { Details, choir }
 
 // This fails if a user can see or change what's another's, or use what's only for staff. It finds
@@ -85,10 +86,11 @@ fn set_up_users(name: Str) -> access_test.Customer {
   ((clerk, _), (leaver, leaver_id)) =
     (invited("clerk-{name}", :supervisor), invited("left-{name}", :supervisor))
   work_on_a_trip(user, name)
+  hand_over(admin, lisbon(user), leaver_id)
   access_test.Customer {
     people: [user],
     staff: [copy admin, copy clerk],  // They may see every user's data.
-    staff_only: ["/_calls/agency/*", "/_calls/people/*"],
+    staff_only: ["/_calls/agency/*", "/_calls/people/*", "/_calls/supervision/*"],
     refused: [(signed_out, "/_calls/account/my_name"), (clerk, only_for_admins)],
     leavers: [(leaver, admin.new_call(Server.people.set_disabled(leaver_id, true)))],
   }

@@ -11,6 +11,7 @@ import ./holds
 import ./people
 import ./reset
 import ./state { database }
+import ./supervision
 import ./trip_list
 import ./trips
 
@@ -31,6 +32,7 @@ pub fn add(edit router: backend.Router) {
   holds.add_routes(edit router)
   people.add_routes(edit router)
   reset.add_routes(edit router)
+  supervision.add_routes(edit router)
   trip_list.add_routes(edit router)
   trips.add_routes(edit router)
   backend.add_sign_out(edit router, database)

@@ -139,6 +139,12 @@ pub State is saved_state.Stored {
       is_supervisor or (trip_by_agent and customer_by_agent),
     )
 
+    same_agent = trips.all_changes(before.trips, (_, old_trip, new_trip) => {
+      new_trip?.agent_id == (old_trip?.agent_id else tx.user_id)
+    })
+
+    tx.guard_rule("only a supervisor reassigns a trip", is_supervisor or same_agent)
+
     at_current_price = trips.all_changes(before.trips, (_, old_trip, new_trip) => {
       trip = new_trip else return true
       :accepted(offer, _) = trip.status else return true

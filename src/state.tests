@@ -131,3 +131,9 @@ test "only a supervisor takes back an acceptance" {
   expect is_allowed("ann", 0, :declined(march(2)), current => set_status(edit current, :open))
   expect not is_allowed("ann", 0, accepted_as_on(3), current => set_status(edit current, :open))
 }
+
+test "only a supervisor reassigns a trip" {
+  (person, role, may) = each(("sue", 1, true), ("ann", 0, false), ("bo", 0, false))
+  expect may
+    == is_allowed(person, role, current => edit_trip(edit current, trip => trip.agent_id = "bo"))
+}

@@ -17,12 +17,14 @@ import ./state { SavedCustomer, State, Trip }
 pub data ShownTrip {
   key id: Text,
   plan: Plan,
+  agent_id: Text,
   agent: Text,
   customer: Customer?,
   holds: List<Hold>,
   status: Status,
   last_call: PhoneCall?,
   may_reopen: Bool,
+  may_reassign: Bool,
   today: Date,
   currency: Currency,
 }
@@ -31,12 +33,14 @@ pub fn shown(db: State, viewer: Viewer, id: Str, trip: Trip, today: Date) -> Sho
   ShownTrip {
     id,
     plan: trip.plan,
+    agent_id: trip.agent_id,
     agent: account.name_of(db, trip.agent_id),
     customer: access.customer(db, viewer, id),
     holds: trip.holds,
     status: trip.status,
     last_call: trip.last_call,
     may_reopen: viewer.may(:reopen, trip),
+    may_reassign: viewer.may(:reassign, trip),
     today,
     currency: db.agency.currency,
   }

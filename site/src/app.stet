@@ -5,6 +5,7 @@ import site
 import ./layout { Lobby }
 import ./account_screen
 import ./agency_screen
+import ./at_risk_screen
 import ./calls_screen
 import ./people_screen
 import ./reset_screens

@@ -40,6 +40,7 @@ fn describe(event: Event, currency: Currency) -> Text {
     :accepted(total) => "Accepted at {words.money(total, currency)}"
     :declined(note) => with_note("Declined", note)
     :reopened => "Reopened the trip"
+    :reassigned(from_name, to_name) => "Reassigned from {from_name} to {to_name}"
   }
 }
 

@@ -40,6 +40,9 @@ pub view Shell(children: view()) in Layout {
         <a href="/" aria-current={if_in("")}><Icon name={icons.phone}/>"Calls"</a>
         <a href="/trips" aria-current={if_in("trips")}><Icon name={icons.luggage}/>"Trips"</a>
         if @is_supervisor {
+          <a href="/at-risk" aria-current={if_in("at-risk")}>
+            <Icon name={icons.triangle_alert}/>"At risk"
+          </a>
           <a href="/people" aria-current={if_in("people")}><Icon name={icons.users}/>"People"</a>
         }
         if @is_admin {

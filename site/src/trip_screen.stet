@@ -10,6 +10,7 @@ import ./hold_table { HoldTable }
 import ./layout { Shell }
 import ./outlook { obstacle }
 import ./price_panel { PricePanel }
+import ./reassign { ReassignButton }
 import ./trip_figures { TripFigures }
 import ./trip_forms { DetailsDialog }
 import ./words
@@ -45,6 +46,7 @@ view TripHeader(trip: ShownTrip) {
         "{@plan.travelers.with_noun("traveler", "travelers")} · Agent: {trip.agent}"
       </p>
     </hgroup>
+    if trip.may_reassign { <ReassignButton class="ghost" trip={trip}/> }
     if trip.status is :open and trip.customer is some(customer) {
       <button class="ghost" on.click={@is_editing = true}>
         <Icon name={icons.pencil}/>

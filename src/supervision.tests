@@ -1,0 +1,126 @@
+import tasks
+import test_tabs { css }
+import server/scenarios { TestClient, becomes_true, wait }
+import ../share/hold { Terms }
+import ../share/pricing { flights, hotel, march, tram_tour }
+import ./account { joined, signed_in }
+import ./answers { acceptance }
+import ./holds { change_hold, lisbon, trip_with }
+import ./main { play }
+import ./people { invited }
+import ./trips { trip_of }
+import ./call_list
+import ./history
+
+with scenarios
+
+fn flights_until(day: Int) -> Terms { Terms { ..flights(), held_until: march(day) } }
+
+pub fn hand_over(person: TestClient, trip_id: Str, agent_id: Str) {
+  seen = Seen.of(trip_of(person, trip_id).agent_id)
+  person.send(Server.supervision.reassign(trip_id, seen, agent_id))
+}
+
+test "a supervisor sees just the open trips that are losing an essential piece" with test_tabs {
+  play(() => {
+    (ann, bo, (sue, _)) = (joined("ann"), joined("bo"), invited("sue", :supervisor))
+    _ = trip_with(ann, [flights_until(2), hotel()], "Lost")
+    _ = trip_with(ann, [hotel(), tram_tour()], "Only dearer")
+    _ = trip_with(ann, [flights_until(6)], "Fourth day")
+    third_day = trip_with(bo, [hotel(), flights_until(5)], "Third day")
+    _ = trip_with(
+      ann,
+      [flights_until(3), Terms { ..hotel(), held_until: march(4), fallback: none }],
+      "Today",
+    )
+    ann.send(acceptance(ann, trip_with(ann, [flights_until(3)], "Accepted")))
+    wait(48h)
+
+    tab = sue.open_tab("/at-risk")
+    expect tab.texts(css("td .title")) == ["Today", "Third day", "Lost"]
+    expect tab.texts(css("td:nth-child(2)")) == ["Flights", "Flights", "Flights"]
+    expect tab.texts(css("td:nth-child(3) small"))
+      == ["Ends today", "Ends in 2 days", "Already lost"]
+    expect tab.texts(css("td:nth-child(4)")) == ["$14,000", "$14,000", "Can't be booked"]
+    expect tab.texts(css("td:nth-child(5)")) == ["ann", "bo", "ann"]
+    expect tab.texts(css(".team .lines > *")) == [
+      "Admin", "0 open · 0 at risk", "ann", "4 open · 2 at risk", "bo", "1 open · 1 at risk", "sue",
+      "0 open · 0 at risk",
+    ]
+
+    tab.click("7 days")
+    expect tab.texts(css("td .title")) == ["Today", "Third day", "Fourth day", "Lost"]
+    change_hold(bo, third_day, Terms { ..flights_until(5), fallback: 480 })
+    expect becomes_true(5s, () => tab.texts(css("td .title")) == ["Today", "Fourth day", "Lost"])
+  })
+}
+
+test "a reassigned trip takes its calls, its customer and its history to the new agent"
+    with test_tabs {
+  play(() => {
+    (ann, (bo, bo_id), (sue, _)) = (joined("ann"), invited("bo"), invited("sue", :supervisor))
+    id = trip_with(ann, [flights_until(2)])
+    late_acceptance = acceptance(ann, id)
+    tab = sue.open_tab("/at-risk")
+    tab.click("Reassign Choir")
+    expect tab.texts(css("dialog option"))
+      == ["Choose someone", "Admin (0 open trips)", "bo (0 open trips)", "sue (0 open trips)"]
+    tab.type("New agent", bo_id)
+    tab.click("Hand it over")
+    expect tab.texts(css("td:nth-child(5)")) == ["bo"]
+
+    expect bo.open_tab("/").texts(css(".calls .title")) == ["Choir"]
+    expect bo.open_tab("/trips/{id}").texts(css(".history p"))[0] == "Reassigned from ann to bo"
+    expect trip_of(bo, id).customer?.name == "Maria" and trip_of(ann, id).customer is none
+    expect ann.send(Server.call_list.calls(false)).trips.is_empty()
+    expect ann.send(Server.history.of_trip(id)).is_empty()
+    expect ann.send(late_acceptance) fails e and e.kind is :forbidden
+  })
+}
+
+test "an agent can't reassign a trip, even their own, or see the supervisor's screen"
+    with test_tabs {
+  play(() => {
+    (ann, (bo, bo_id)) = (joined("ann"), invited("bo"))
+    id = lisbon(ann)
+    expect hand_over(ann, id, bo_id) fails e and e.kind is :forbidden
+    expect hand_over(bo, id, bo_id) fails e and e.kind is :forbidden
+    expect ann.send(Server.supervision.at_risk(3)) fails e and e.kind is :forbidden
+    tab = ann.open_tab("/trips/{id}")
+    expect not tab.is_visible("Reassign Choir") and not tab.is_visible("At risk")
+    expect signed_in("admin").open_tab("/trips/{id}").is_visible("Reassign Choir")
+  })
+}
+
+test "a trip is never given to someone who can't sign in, and a leaver's trips are pointed out"
+    with test_tabs {
+  play(() => {
+    (admin, (ann, ann_id), bo) = (signed_in("admin"), invited("ann"), joined("bo"))
+    (_, bos_trip) = (lisbon(ann), lisbon(bo))
+    admin.send(Server.people.set_disabled(ann_id, true))
+    admin.send(Server.people.invite("cy", "cy@example.com", :agent))
+    cy = admin.send(Server.people.list()).first_where(it => it.is_invited) else never
+    for agent_id in [ann_id, copy cy.id, "nobody"] {
+      expect hand_over(admin, bos_trip, agent_id) fails e and e.message.contains("can't sign in")
+    }
+
+    tab = admin.open_tab("/at-risk")
+    expect tab.texts(css(".team li:nth-child(2) .lines > *"))
+      == ["ann", "1 open · 0 at risk", "Has left, so nobody is calling these"]
+  })
+}
+
+test "of two supervisors who reassign a trip at once, the second is told" {
+  play(() => {
+    (ann, ann_id) = invited("ann")
+    supervisors = [invited("sue", :supervisor), invited("sam", :supervisor)]
+    id = lisbon(ann)
+    replies = simulate(only: [], () => tasks.map(supervisors, ((person, own_id)) => {
+      person.post_call(Server.supervision.reassign(id, Seen.of(ann_id), own_id))
+    }))
+
+    winner = replies.find_where(reply => reply.status() == 200) else panic("neither was saved")
+    expect replies[1 - winner].contains("Someone else has just reassigned this trip.")
+    expect trip_of(ann, id).agent_id == supervisors[winner].1
+  })
+}
