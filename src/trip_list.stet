@@ -1,18 +1,112 @@
 // Every trip at the agency, a page at a time.
 import fields
-import server/backend { User }
-import ../share/plan { Plan }
+import text_search
+import time { Date }
+import extra/data_table { FilterOption, Query, ServerPage }
+import extra/text_order
+import server/backend { Now, User }
+import ../share/currency { Currency }
+import ../share/hold { Money }
+import ./access { Viewer }
 import ./account
-import ./state { State }
+import ./state { State, Trip }
 
-pub data Listed { key id: Text, plan: Plan, agent: Text }
+pub table Stage | label: Str {
+  open          | "Open"
+  accepted      | "Accepted"
+  declined      | "Declined"
+}
+
+// `total` is today's for an open trip, and the agreed one for an accepted trip.
+pub data Listed {
+  key id: Text,
+  group: Text,
+  destination: Text,
+  departs: Date,
+  travelers: Int,
+  agent: Text,
+  status: Stage,
+  total: Money?,
+}
 
 pub Listed is fields.Fields
 
-export query list(_user: User, db: State) -> List<Listed> {
-  db.trips.all().map(row => Listed {
-    id: row.key(),
-    plan: row.value().plan,
-    agent: account.name_of(db, row.value().agent_id),
-  })
+pub data Found { page: ServerPage<Listed>, agents: List<FilterOption>, currency: Currency }
+
+export query list(user: User, db: State, now: Now, query: Query) -> Found {
+  (viewer, today) = (access.viewer(user), db.agency.today(now))
+  (agents, stages) = (query.filter_values("agent"), query.filter_values("status"))
+  words = query.search_words()
+  var rows = List<Listed>()
+  for row in db.trips.all() {
+    (id, trip) = (row.key(), row.value())
+    if not (allows(agents, trip.agent_id) and allows(stages, stage(trip).name)) { continue }
+    if not words.is_empty() and not has_words(searched_text(db, viewer, id, trip), words) {
+      continue
+    }
+
+    rows.push(listed(db, id, trip, today))
+  }
+
+  sort(edit rows, query)
+  Found {
+    page: query.page_of(rows),
+    agents: db.names.all().map(row => FilterOption { value: row.key(), label: row.value() }),
+    currency: db.agency.currency,
+  }
+}
+
+fn allows(chosen: [Text], value: Str) -> Bool { chosen.is_empty() or chosen.has(value) }
+
+fn has_words(text: Str, words: [Text]) -> Bool {
+  words.all(word => text_search.contains(text, word))
+}
+
+// A supplier who calls gives a reference, and a customer gives their name.
+fn searched_text(db: State, viewer: Viewer, id: Str, trip: Trip) -> Text {
+  holds = trip.holds.map(hold => "{hold.terms.name} {hold.terms.supplier} {hold.terms.reference}")
+  customer = access.customer(db, viewer, id)?.name else ""
+  "{trip.plan.group} {trip.plan.destination} {customer} {holds.join(" ")}"
+}
+
+fn stage(trip: Trip) -> Stage {
+  match trip.status {
+    :open => :open
+    :accepted(_, _) => :accepted
+    :declined(_) => :declined
+  }
+}
+
+fn listed(db: State, id: Str, trip: Trip, today: Date) -> Listed {
+  Listed {
+    id,
+    group: trip.plan.group,
+    destination: trip.plan.destination,
+    departs: trip.plan.departs,
+    travelers: trip.plan.travelers,
+    agent: account.name_of(db, trip.agent_id),
+    status: stage(trip),
+    total: match trip.status {
+      :open => trip.offer(today)?.total
+      :accepted(offer, _) => offer.total
+      :declined(_) => none
+    },
+  }
+}
+
+// With no order chosen, the newest trip comes first.
+fn sort(edit rows: List<Listed>, query: Query) {
+  order = query.order("-id")
+  match order.field {
+    "group" => text_order.sort_by(edit rows, row => row.group)
+    "destination" => text_order.sort_by(edit rows, row => row.destination)
+    "agent" => text_order.sort_by(edit rows, row => row.agent)
+    "departs" => rows.sort_by(row => row.departs)
+    "travelers" => rows.sort_by(row => row.travelers)
+    "status" => rows.sort_by(row => Int(row.status))
+    "total" => rows.sort_by(row => row.total?.units else -1)
+    else => {}
+  }
+
+  if order.is_descending { rows.reverse() }
 }

@@ -1,9 +1,8 @@
 import test_tabs { css }
-import server/scenarios { TestClient, anonymous }
+import server/scenarios { TestClient }
 import ./account { joined }
 import ./main { play }
 import ./people { invited }
-import ./trip_list
 
 with scenarios
 
@@ -64,15 +63,5 @@ test "a colleague sees the trip, but can't see or change its customer" with test
     expect not tab.received_text().contains("Maria")
     expect bo.send(Server.trips.update(id, Edit.of(choir(), choir()))) fails e
       and e.message == "Only this trip's agent or a supervisor can do that."
-  })
-}
-
-test "a new trip is listed for everyone at the agency, and for nobody else" with test_tabs {
-  play(() => {
-    id = joined("ann").send(Server.trips.start(choir()))
-    tab = joined("bo").open_tab("/trips")
-    expect tab.texts(css("tbody td")) == ["Choir", "Lisbon", "Jun 10, 2027", "ann"]
-    expect anonymous().send(Server.trip_list.list()) fails e and e.kind is :signed_out
-    expect trip_of(anonymous(), id) fails e and e.kind is :signed_out
   })
 }

@@ -1,28 +1,84 @@
-// Every trip at the agency.
+// Every trip at the agency, to search, filter and sort.
+import icons { Icon }
 import locale
-import extra/data_table { DataTable }
-import ../../src/trip_list
+import extra/data_table { DataTable, FilterOption, Query }
+import ../../share/currency { Currency }
+import ../../src/trip_list { Listed, Stage }
 import ./layout { Shell }
+import ./words
 
-view TripsScreen() at "/trips" in Shell {
-  live trips = await Server.trip_list.list()
+view TripsScreen(
+  edit search: Text = "",
+  edit filter: Text = "",
+  edit sort: Text = "",
+  edit page: Int = 1,
+  edit page_size: Int = 25,
+) at "/trips" in Shell {
+  live query = Query {
+    search: @search,
+    filter: @filter,
+    sort: @sort,
+    page: @page,
+    page_size: @page_size,
+  }
+
+  live found = await Server.trip_list.list(Query {
+    search: @search,
+    filter: @filter,
+    sort: @sort,
+    page: @page,
+    page_size: @page_size,
+  })
+
+  live stages = Stage.all.map(stage => FilterOption { value: stage.name, label: stage.label })
   live columns = [
-    data_table.column("plan.group", "Group"),
-    data_table.column("plan.destination", "Destination"),
-    data_table.column("plan.departs", "Departs"),
-    data_table.column("agent", "Agent"),
+    data_table.column("group", "Group", cell_class: "wrap"),
+    data_table.column("destination", "Destination", cell_class: "wrap"),
+    data_table.column("departs", "Departs"),
+    data_table.column("travelers", "Travelers"),
+    data_table.column("agent", "Agent", options: @found.agents),
+    data_table.column("status", "Status", options: @stages),
+    data_table.column("total", "Total"),
   ]
-  live table = data_table.table(@trips, trip => trip.id, @columns)
+  live table = data_table.table(
+    @found.page.rows,
+    trip => trip.id,
+    @columns,
+    @query,
+    server_total: @found.page.total,
+    is_loading: @found.page.query != @query,
+    on.query: (@search, @filter, @sort, @page, @page_size) = value.parts(),
+  )
 
   <title>"All trips"</title>
-  <header><h1>"All trips"</h1><a class="button primary" href="/new-trip">"New trip"</a></header>
+  <header>
+    <hgroup>
+      <h1>"All trips"</h1>
+      <p>"Search by group, destination, customer, supplier or a supplier's reference."</p>
+    </hgroup>
+    <a class="button primary" href="/new-trip"><Icon name={icons.plus}/>"New trip"</a>
+  </header>
   <DataTable table={@table} label="Trips" empty="There are no trips yet.">
     view cell(trip, field) {
       match field {
-        "plan.group" => <a class="row-link" href="/trips/{trip.id}">{trip.plan.group}</a>
-        "plan.departs" => "{locale.date(trip.plan.departs)}"
+        "group" => <a class="row-link title" href="/trips/{trip.id}">{trip.group}</a>
+        "departs" => "{locale.date(trip.departs)}"
+        "status" => <span
+          class="badge"
+          class.primary={trip.status is :open}
+          class.success={trip.status is :accepted}
+        >
+          {trip.status.label}
+        </span>
+        "total" => <Total trip={trip} currency={@found.currency}/>
         else => "{@table.cell_text(trip, field)}"
       }
     }
   </DataTable>
+}
+
+view Total(trip: Listed, currency: Currency) {
+  if trip.status is not :declined {
+    <span class.danger={trip.total is none}>{words.total(trip.total, currency)}</span>
+  }
 }
