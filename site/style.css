@@ -3,7 +3,15 @@
 /* The build works out the page's colors from this one. `stet doc PAGE-PARTS.look` has the other settings, and the classes. */
 @palette { color: #1d4e89 }
 
+:root { --extra-cost: light-dark(#fcd581, #a87a1c) }
+
+.lobby { padding: 10vh 1rem 2rem }
 .sign-in { width: 100%; max-width: 24rem; margin-inline: auto }
+.emblem { display: flex; gap: 2px; align-items: end; height: 4rem }
+.emblem span { flex: 1; height: 25%; border-top: 3px solid var(--chart-1); background: var(--selected) }
+.emblem span:nth-child(n + 2) { height: 50%; background: var(--extra-cost) }
+.emblem span:nth-child(3) { height: 75% }
+.emblem span:nth-child(4) { height: 100%; border-color: var(--destructive); background: var(--destructive-soft) }
 .signed-out { visibility: hidden }
 .sign-in-again { width: 26rem; border: 0; background: none; box-shadow: none }
 .sign-in-again[open] { display: grid; gap: 1rem }
@@ -26,6 +34,8 @@ address a { display: flex; align-items: center; gap: 0.5rem }
 .lines small:not(.danger, .warning) { color: var(--muted-foreground) }
 .piece { display: flex; align-items: center; gap: 0.75rem }
 .kind { display: grid; flex: none; place-items: center; width: 2.1rem; height: 2.1rem; border-radius: var(--radius); background: var(--selected); color: var(--primary-text) }
+.hold-buttons { display: flex; justify-content: end; gap: 0.25rem }
+.hold-buttons button { margin: 0 }
 .expired { color: var(--muted-foreground); text-decoration: line-through }
 
 .columns { align-items: start }
@@ -36,10 +46,14 @@ address a { display: flex; align-items: center; gap: 0.5rem }
 .steps li + li { border-top: 1px solid var(--border) }
 .steps strong { font-variant-numeric: tabular-nums }
 
-.history { display: grid; gap: 0.75rem; margin: 0; padding: 0; list-style: none; overflow-wrap: anywhere }
-.history li { margin: 0; padding-inline-start: 0.75rem; border-inline-start: 2px solid var(--border) }
+.history { margin: 0; padding: 0; list-style: none; overflow-wrap: anywhere }
+.history li { display: flex; justify-content: space-between; flex-wrap: wrap; gap: 0.1rem 1.5rem; align-items: baseline; margin: 0; padding-block: 0.5rem; border-bottom: 1px solid var(--border) }
+.history p { flex: 1 1 20rem; margin: 0 }
+button.more { margin-top: 0.75rem; align-self: start; justify-self: start }
 
+.customer blockquote { margin: 0; padding: 0.6rem 0.75rem; border-radius: var(--radius); background: var(--muted); color: inherit; overflow-wrap: anywhere }
 .answers { display: grid; gap: 0.5rem }
+.receipt { margin: 0 }
 .receipt .total { font-size: 1.15rem; font-weight: 600 }
 
 .last-call { display: grid; gap: 0.1rem }
@@ -60,6 +74,7 @@ a.title:hover { text-decoration: underline }
 .follow-up { display: flex; gap: 0.5rem; align-items: center; justify-content: space-between }
 .follow-up > button { flex: none }
 
+.people > li { column-gap: 0.75rem; align-items: center }
 .team { display: grid; grid-template-columns: repeat(auto-fill, minmax(14rem, 1fr)); gap: 0.75rem; margin: 0; padding: 0; list-style: none }
 .team li { display: flex; gap: 0.75rem; align-items: center; margin: 0; padding: 0.75rem 1rem }
 dialog.reassign { text-align: start; white-space: normal }

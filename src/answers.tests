@@ -287,6 +287,7 @@ test "a customer asks for time, and the agent sees what that would cost" with te
     tab.click("Save the call")
     expect tab.texts(css(".last-call > *"))
       == ["Still deciding, today", "Call again Thu, Mar 4, but a hold ends first"]
+    expect tab.texts(css("blockquote")) == ["The committee meets on Wednesday"]
     expect tab.texts(css(".history p"))[0]
       == "Still deciding, call again on Mar 4: “The committee meets on Wednesday”"
   })

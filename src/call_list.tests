@@ -5,7 +5,7 @@ import ../share/pricing { flights, hotel, march, tram_tour }
 import ./account { joined, signed_in }
 import ./agency { set_up_agency }
 import ./answers { acceptance }
-import ./holds { trip_with }
+import ./holds { change_hold, trip_with }
 import ./main { play }
 
 with scenarios, test_tabs
@@ -43,7 +43,7 @@ test "calls go by the next expiry, and on one day by how much is at stake" {
     expect tab.attribute(css(".due-this_week li:nth-child(3) .staircase"), "aria-label")
       == "$14,000 from Mar 1, then $15,255 from Mar 4, then Can't be booked from Mar 10"
     expect tab.texts(css(".stats dd"))
-      == ["1", "1 still to call", "$52,910", "In 6 trips", "1", "Of 7 open trips"]
+      == ["1", "1 not reached yet", "$52,910", "In 6 trips", "1", "Of 7 open trips"]
   })
 }
 
@@ -75,7 +75,9 @@ test "a call is logged from the list, and an answered trip leaves it" {
     tab.click("Log a call about Scouts")
     tab.click("Save the call")
     expect tab.texts(css(".calls .status")) == ["Not called yet", "Still deciding, today"]
-    expect tab.texts(css(".stats dd"))[..2] == ["2", "1 still to call"]
+    ann.send(Server.answers.log_call(choir, :no_answer, none, ""))
+    expect becomes_true(5s, () => tab.is_visible("No answer, today"))
+    expect tab.texts(css(".stats dd"))[..2] == ["2", "1 not reached yet"]
 
     ann.send(acceptance(ann, choir))
     ann.send(Server.answers.decline(scouts, ""))
@@ -111,5 +113,18 @@ test "an admin is reminded to choose a time zone until they have" {
     expect not tab.is_visible("Set your agency's time zone and currency")
     _ = trip_with(admin, [flights()])
     expect becomes_true(5s, () => tab.texts(css(".stakes strong")) == ["€8,000"])
+  })
+}
+
+test "a note that's being typed stays when a colleague moves its trip down the list" {
+  play(() => {
+    ann = joined("ann")
+    id = trip_with(ann, [hotel()])
+    tab = ann.open_tab("/")
+    tab.click("Log a call about Choir")
+    tab.type("Note", "Wants sea views")
+    change_hold(joined("bo"), id, Terms { ..hotel(), held_until: march(20) })
+    expect becomes_true(5s, () => tab.count(css(".due-later li")) == 1)
+    expect tab.value("Note") == "Wants sea views"
   })
 }

@@ -57,7 +57,11 @@ pub view LastCall(trip: ShownTrip) {
   <div class="last-call">
     if trip.last_call is some(call) {
       when = if call.day == trip.today { "today" } else { words.day(call.day, trip.today) }
-      <span class="status" class.success={call.day == trip.today}>
+      <span
+        class="status"
+        class.success={outlook.was_reached_today(trip)}
+        class.warning={call.outcome is :no_answer}
+      >
         "{call.outcome.label}, {when}"
       </span>
       if call.call_back is some(day) { <CallBack trip={trip} day={day}/> }

@@ -3,14 +3,12 @@ import icons { Icon }
 import locale
 import ../../share/pricing
 import ../../src/trips { ShownTrip }
-import ./call_dialog { CallDialog, LastCall }
+import ./call_dialog { LastCall }
 import ./outlook
 import ./staircase { Staircase }
 import ./words
 
-pub view CallRow(trip: ShownTrip, shows_agent: Bool) {
-  var is_logging = false
-
+pub view CallRow(trip: ShownTrip, shows_agent: Bool, on.log_call) {
   <li>
     <Who trip={trip} shows_agent={shows_agent}/>
     <Deadline trip={trip}/>
@@ -29,15 +27,12 @@ pub view CallRow(trip: ShownTrip, shows_agent: Bool) {
           class="icon"
           title="Log a call"
           aria-label="Log a call about {trip.plan.group}"
-          on.click={@is_logging = true}
+          on.click={on.log_call()}
         >
           <Icon name={icons.notebook_pen}/>
         </button>
       }
     </div>
-    if @is_logging {
-      <CallDialog key={trip.id} trip={trip} on.close={@is_logging = false}/>
-    }
   </li>
 }
 

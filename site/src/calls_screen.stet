@@ -6,6 +6,7 @@ import time
 import ../../src/account
 import ../../src/call_list { CallList }
 import ../../src/trips { ShownTrip }
+import ./call_dialog { CallDialog }
 import ./call_row { CallRow }
 import ./layout { Shell }
 import ./outlook
@@ -32,6 +33,7 @@ fn due(trip: ShownTrip) -> Due {
 view CallsScreen(everyone: Bool = false) at "/" in Shell {
   live list = await Server.call_list.calls(everyone)
   live is_admin = await Server.account.is_admin()
+  var logging_id: Text? = none
 
   <title>"Calls"</title>
   <header>
@@ -48,13 +50,13 @@ view CallsScreen(everyone: Bool = false) at "/" in Shell {
     <a class="button primary" href="/new-trip"><Icon name={icons.plus}/>"New trip"</a>
   </header>
   if @is_admin and @list.needs_setup {
-    <p class="alert warning">
+    <div class="alert warning">
       <span>
         "Holds expire at midnight UTC, and prices are in {@list.currency.code}. "
         <a href="/agency">"Set your agency's time zone and currency"</a>
         " before the first trip."
       </span>
-    </p>
+    </div>
   }
   if @list.trips.is_empty() {
     <div class="empty">
@@ -72,22 +74,29 @@ view CallsScreen(everyone: Bool = false) at "/" in Shell {
     <section class="due due-{group.name}">
       <h2>{group.heading}</h2>
       <ul class="calls">
-        for trip in members { <CallRow trip={trip} shows_agent={everyone}/> }
+        for trip in members {
+          <CallRow trip={trip} shows_agent={everyone} on.log_call={@logging_id = trip.id}/>
+        }
       </ul>
     </section>
+  }
+
+  // This isn't in the trip's row, which is drawn afresh if the trip moves under another heading.
+  if @list.trips.first_where(trip => trip.id == @logging_id) is some(trip) {
+    <CallDialog key={trip.id} trip={trip} on.close={@logging_id = none}/>
   }
 }
 
 view Summary(list: CallList) {
   live ending = list.trips.filter(trip => due(trip) is :today)
-  live uncalled = @ending.count(trip => trip.last_call?.day != list.today)
+  live unreached = @ending.count(trip => not outlook.was_reached_today(trip))
   live totals = list.trips.filter_map(trip => outlook.total_on(trip, list.today))
 
   <dl class="stats">
     <div>
       <dt>"Answers needed today"</dt>
       <dd>"{@ending.size}"</dd>
-      <dd class.danger={@uncalled > 0}>"{@uncalled} still to call"</dd>
+      <dd class.danger={@unreached > 0}>"{@unreached} not reached yet"</dd>
     </div>
     <div>
       <dt>"On offer today"</dt>

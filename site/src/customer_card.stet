@@ -5,13 +5,14 @@ import ../../src/trips { ShownTrip }
 import ./answer_buttons { AnswerButtons, ReopenButton }
 import ./call_dialog { LastCall }
 
-pub view CustomerCard(trip: ShownTrip) {
+pub view CustomerCard(trip: ShownTrip, last_note: Text?) {
   <section class="card stack customer">
     <h2>"Customer"</h2>
     if trip.customer is some(customer) {
       <Contact customer={customer}/>
       if trip.status is :open {
         <LastCall trip={trip}/>
+        if last_note is some(note) { <blockquote>{note}</blockquote> }
         <AnswerButtons trip={trip}/>
       } else if trip.may_reopen {
         <ReopenButton trip={trip}/>

@@ -12,20 +12,32 @@ const first_shown = 5
 pub view HistoryList(entries: List<ShownEntry>, currency: Currency) {
   var shows_all = false
 
-  <section class="card stack">
+  <section>
     <h2>"History"</h2>
     <ol class="history">
       for i, entry in entries if @shows_all or i < first_shown {
-        <li class="lines">
+        <li>
           <p>{describe(entry.event, currency)}</p>
-          <small>"{entry.author} · " <RelativeTime at={entry.at} is_past={true}/></small>
+          <small class="muted">
+            "{entry.author} · " <RelativeTime at={entry.at} is_past={true}/>
+          </small>
         </li>
       }
     </ol>
     if not @shows_all and entries.size > first_shown {
-      <button class="ghost small" on.click={@shows_all = true}>"Show all {entries.size}"</button>
+      <button class="link more" on.click={@shows_all = true}>"Show all {entries.size}"</button>
     }
   </section>
+}
+
+// What was written down most recently at a call, if anything has been.
+pub fn last_note(entries: [ShownEntry]) -> Text? {
+  for entry in entries {
+    :called(_, note) = entry.event else continue
+    if not note.is_blank() { return note }
+  }
+
+  none
 }
 
 fn describe(event: Event, currency: Currency) -> Text {

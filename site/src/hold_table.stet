@@ -52,7 +52,9 @@ pub view HoldTable(trip: ShownTrip) {
         if field != "actions" {
           <HoldCell trip={trip} terms={hold.terms} field={field}/>
         } else if @is_open {
-          <HoldButtons trip_id={trip.id} hold={hold} on.edit={@editing = hold}/>
+          <div class="hold-buttons">
+            <HoldButtons trip_id={trip.id} hold={hold} on.edit={@editing = hold}/>
+          </div>
         }
       }
     </data_table.Table>

@@ -21,7 +21,7 @@ pub view Layout(children: view()) {
 
 // Goes around the screens that need no account.
 pub view Lobby(children: view()) in Layout {
-  <main class="flow narrow">children()</main>
+  <main class="flow narrow lobby">children()</main>
 }
 
 // Goes around the screens that need an account.

@@ -20,6 +20,9 @@ pub view PricePanel(trip: ShownTrip) {
     <div>
       <Staircase steps={@drawn} currency={trip.currency} marked={@answer_day}/>
       <DayAxis steps={@drawn}/>
+      <small class="muted">
+        "Yellow is what's over today's price. The heights don't start from zero."
+      </small>
     </div>
     <div class="what-if">
       <label>

@@ -2,7 +2,7 @@
 
 .step { position: relative; container-type: inline-size; border-top: 3px solid var(--chart-1); background: color-mix(in oklab, var(--chart-1) 16%, transparent) }
 .step + .step { box-shadow: inset 1px 0 var(--card) }
-.extra { background: light-dark(#fcd581, #8a6116) }
+.extra { background: var(--extra-cost) }
 .price { position: absolute; inset: auto 0 calc(100% + 0.4rem); font-weight: 600; font-variant-numeric: tabular-nums; text-align: center }
 
 .unbookable { border-top: 0; background: repeating-linear-gradient(135deg, var(--destructive-soft) 0 7px, color-mix(in oklab, var(--destructive) 16%, var(--card)) 7px 9px) }

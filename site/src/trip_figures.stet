@@ -17,7 +17,7 @@ pub view TripFigures(trip: ShownTrip) {
     if outlook.next_expiry(trip) is some(expiry) {
       after = pricing.day_after(expiry) else expiry
       <div>
-        <dt>"Answer needed by"</dt>
+        <dt>"This price holds until"</dt>
         <dd>{words.day(expiry, trip.today)}</dd>
         <dd class.danger={expiry == trip.today}>{words.countdown(expiry, trip.today)}</dd>
       </div>
@@ -28,7 +28,7 @@ pub view TripFigures(trip: ShownTrip) {
       </div>
     } else {
       <div>
-        <dt>"Answer needed by"</dt>
+        <dt>"This price holds until"</dt>
         <dd>"No deadline"</dd>
         <dd>"Every hold has expired, so these are fallback prices"</dd>
       </div>

@@ -5,7 +5,7 @@ import ../../src/history
 import ../../src/trips { Details, ShownTrip }
 import ./accept_dialog { OfferLines }
 import ./customer_card { CustomerCard }
-import ./history_list { HistoryList }
+import ./history_list { HistoryList, last_note }
 import ./hold_table { HoldTable }
 import ./layout { Shell }
 import ./outlook { obstacle }
@@ -24,14 +24,12 @@ view TripScreen(id: Text) at "/trips/{id}" in Shell {
   if @trip.status is :open { <TripFigures trip={@trip}/> }
   <div class="columns">
     <MainPanel trip={@trip}/>
-    <div class="stack">
-      <CustomerCard trip={@trip}/>
-      if not @entries.is_empty() {
-        <HistoryList entries={@entries} currency={@trip.currency}/>
-      }
-    </div>
+    <CustomerCard trip={@trip} last_note={last_note(@entries)}/>
   </div>
   <HoldTable trip={@trip}/>
+  if not @entries.is_empty() {
+    <HistoryList entries={@entries} currency={@trip.currency}/>
+  }
 }
 
 view TripHeader(trip: ShownTrip) {
