@@ -194,3 +194,19 @@ test "a trip that has lost an essential piece says which, and shows no price" wi
     expect tab.count(css(".stats, .staircase")) == 0
   })
 }
+
+test "the staircase can be copied into a message for the customer" with test_tabs {
+  play(() => {
+    ann = joined("ann")
+    tab = ann.open_tab("/trips/{lisbon(ann)}")
+    tab.click("Copy for the customer")
+    expect tab.copied() == """
+      Choir: Lisbon, Jun 10, 2027, for 20 travelers
+
+      Answer by Wed, Mar 3: $14,910
+      From Thu, Mar 4: $16,165. $1,255 more.
+      From Sat, Mar 6: $15,255. Goes without Tram tour, and pays $1,255 more for the rest.
+      From Wed, Mar 10: Can't be booked. Loses Flights.
+      """
+  })
+}

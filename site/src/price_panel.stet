@@ -5,6 +5,7 @@ import ../../share/waiting
 import ../../src/trips { ShownTrip }
 import ./outlook
 import ./staircase { DayAxis, Staircase }
+import ./summary { CopySummaryButton }
 import ./words
 
 // The trip has to be one that can be booked today.
@@ -16,7 +17,10 @@ pub view PricePanel(trip: ShownTrip) {
   live answer_day = @days[min(@days_waited, @days.size - 1)]
 
   <section class="card stack wide">
-    <h2>"What waiting would cost"</h2>
+    <div class="row">
+      <h2>"What waiting would cost"</h2>
+      <CopySummaryButton trip={trip}/>
+    </div>
     <div>
       <Staircase steps={@drawn} currency={trip.currency} marked={@answer_day}/>
       <DayAxis steps={@drawn}/>
