@@ -85,6 +85,7 @@ fn set_up_users(name: Str) -> access_test.Customer {
   expect signed_out.post("/_calls/sign_out", "").status() == 204
   ((clerk, _), (leaver, leaver_id)) =
     (invited("clerk-{name}", :supervisor), invited("left-{name}", :supervisor))
+  _ = user.send(Server.account.rename(Edit.of(user.send(Server.account.my_name()), "Agent")))
   work_on_a_trip(user, name)
   hand_over(admin, lisbon(user), leaver_id)
   access_test.Customer {

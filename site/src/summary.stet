@@ -33,6 +33,9 @@ fn summary(trip: ShownTrip) -> Text {
 
 fn line(trip: ShownTrip, step: Step) -> Text {
   price = words.total(step.total, trip.currency)
-  if step.first == trip.today { return "Answer by {words.day(step.last, trip.today)}: {price}" }
+  if step.first == trip.today {
+    return "Answer by {words.day(step.last, trip.today)}: {price}"
+  }
+
   "From {words.day(step.first, trip.today)}: {price}. {outlook.cost_of_waiting(trip, step.first)}."
 }
