@@ -21,21 +21,31 @@ pub data Offer {
 // Returns none if the trip can't be booked on this day.
 pub fn Offer.on(day: Date, plan: Plan, holds: [Hold]) -> Offer? {
   claim result?.total == if day <= plan.departs { pricing.total(holds, day) } else { none }
+  claim if result is some(offer) { offer.lines.sum(line => line.cost()) == offer.total }
 
   if day > plan.departs { return none }
   Offer {
     destination: plan.destination,
     departs: plan.departs,
     travelers: plan.travelers,
-    lines: holds.filter_map(hold => line_for(hold, day)),
+    lines: lines_on(day, holds),
     total: try pricing.total(holds, day),
   }
 }
 
-fn line_for(hold: Hold, day: Date) -> Line? {
-  terms = hold.terms
-  price = try terms.price_on(day)
-  Line { name: terms.name, supplier: terms.supplier, quantity: terms.quantity, price }
+fn lines_on(day: Date, holds: [Hold]) -> List<Line> {
+  claim result.sum(line => line.cost()) == holds.sum(hold => hold.terms.cost_on(day))
+
+  var lines = List<Line>()
+  for i, hold in holds {
+    invariant lines.sum(line => line.cost()) == holds[..i].sum(it => it.terms.cost_on(day))
+
+    terms = hold.terms
+    price = terms.price_on(day) else continue
+    lines.push(Line { name: terms.name, supplier: terms.supplier, quantity: terms.quantity, price })
+  }
+
+  lines
 }
 
 // A trip is open until its customer has said yes or no.

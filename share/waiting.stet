@@ -7,6 +7,15 @@ import ./hold { Hold, Money, Terms }
 pub data Cost { extra: Money, dropped: List<Text>, lost: List<Text> }
 
 pub fn cost(holds: [Hold], from: Date, until: Date) -> Cost {
+  // The pieces that remain cost exactly `extra` more than they did.
+  claim if from <= until {
+    result.extra == holds.sum(hold => if hold.terms.price_on(until) is none {
+      0
+    } else {
+      hold.terms.cost_on(until) - hold.terms.cost_on(from)
+    })
+  }
+
   expiring = expiring_between(holds, from, until)
   Cost {
     extra: expiring.sum(terms => rise(terms)),

@@ -5,13 +5,21 @@ import server/backend { Tx }
 import ../share/event { Note, Outcome, PhoneCall }
 import ../share/offer { Offer, Status }
 import ./access
+import ./roles { Role }
 import ./state { State }
 
 // `seen` is only compared. What's saved is worked out from the holds as they are now.
 export mutation accept(edit db: State, edit tx: Tx, trip_id: Text, seen: Seen<Offer>) {
   claim if succeeds {
-    db.trips.row(trip_id)?.status is some(:accepted(saved, _)) and saved.total == seen.value.total
+    db.trips.row(trip_id)?.status is some(:accepted(saved, _)) and saved == seen.value
   }
+
+  // Refusing everything would keep that claim, so this says exactly when it goes through.
+  claim succeeds
+    == ((old db).trips.row(trip_id) is some(was)
+      and was.status is :open
+      and (was.agent_id == tx.user_id or tx.role >= Role.supervisor.rank())
+      and was.offer((old db).agency.today(tx.now)) == seen.value)
 
   var trip = access.open_trip(db, access.writer(tx), trip_id, :handle_customer)
   today = db.agency.today(tx.now)

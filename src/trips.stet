@@ -56,6 +56,7 @@ pub data Details { plan: Plan, customer: Customer }
 export mutation start(edit db: State, edit tx: Tx, details: Details) -> Text {
   check_departure(details.plan, db.agency.today(tx.now))
   id = tx.new_id()
+  if db.trips.has(id) { panic("a new id is never in use") }
   db.save_trip(edit tx, id, Trip { plan: details.plan, agent_id: tx.user_id }, :started)
   db.customers.insert(id, Private(id, SavedCustomer { contact: details.customer }))
   id

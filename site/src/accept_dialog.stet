@@ -19,6 +19,7 @@ pub view AcceptDialog(trip: ShownTrip, opened_with: Offer, on.close) {
     <h2>"Record an acceptance"</h2>
     <form
       on.submit={
+        // allow(unchecked-edit): no refresh changes `quoted`, only the agent's own press does.
         await Server.answers.accept(trip.id, Seen.of(@quoted))
         toasts.show("The acceptance is saved.", kind: :success)
         on.close()

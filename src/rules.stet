@@ -1,0 +1,115 @@
+// The rules that every change has to follow, whichever mutation, job or sign-up makes it. If one is
+// broken, nothing is saved. `stet prove` shows that no mutation can break one that's followed by
+// `proved require`, and state.tests shows that each refuses what it should.
+part of state
+
+pub State is saved_state.Stored {
+  keeps_members = true
+  keeps_jobs = true
+  staff_role = Role.supervisor.rank()  // The lowest rank for an export that takes `Staff`.
+
+  fn rules(before: State, after: State, edit tx: saved_state.Tx) {
+    // A new table won't compile until it's listed here.
+    State { agency, names, trips, customers, history } = after
+    is_supervisor = tx.role >= Role.supervisor.rank()
+
+    // ## Prices and answers
+
+    at_current_price = trips.all_changes(before.trips, (_, was, now) => {
+      is_priced_right(was, now, agency, tx.now)
+    })
+
+    kept_price =
+      tx.keeps_rule("a trip is only accepted at what it costs that day", at_current_price)
+    proved require kept_price
+
+    stays_answered = trips.all_changes(before.trips, (_, was, now) => keeps_answer(was, now))
+    kept_answers =
+      tx.keeps_rule("an answered trip stays as it was until it's reopened", stays_answered)
+    proved require kept_answers
+
+    same_currency = agency.currency == before.agency.currency or before.trips.size() == 0
+    kept_currency = tx.keeps_rule("the currency is fixed once there's a trip", same_currency)
+    proved require kept_currency
+
+    // ## Who may do what
+
+    by_agent = trips.all_changes(before.trips, (_, was, now) => is_open_to(tx.user_id, was, now))
+      and customers.all_changes(
+        before.customers,
+        (id, _, _) => trips.get(id)?.agent_id == tx.user_id,
+      )
+    kept_customers = tx.keeps_rule(
+      "only its agent or a supervisor handles a trip's customer",
+      is_supervisor or by_agent,
+    )
+    proved require kept_customers
+
+    same_agent = trips.all_changes(before.trips, (_, was, now) => {
+      now?.agent_id == (was?.agent_id else tx.user_id)
+    })
+
+    kept_agents = tx.keeps_rule("only a supervisor reassigns a trip", is_supervisor or same_agent)
+    proved require kept_agents
+
+    stays_accepted = trips.all_changes(before.trips, (_, was, now) => {
+      was?.status is not some(:accepted(_, _)) or now?.status == was?.status
+    })
+
+    kept_acceptances =
+      tx.keeps_rule("only a supervisor takes back an acceptance", is_supervisor or stays_accepted)
+    proved require kept_acceptances
+
+    by_admin = agency == before.agency or tx.role >= Role.admin.rank()
+    kept_settings = tx.keeps_rule("only an admin changes the agency's settings", by_admin)
+    proved require kept_settings
+
+    own_name = names.all_changes(before.names, (member_id, _, _) => member_id == tx.user_id)
+    tx.guard_rule("only a supervisor can set someone else's name", is_supervisor or own_name)
+
+    owned_by_trip = customers.all_changes(before.customers, (id, _, row) => row?.owner == id)
+      and history.all_changes(before.history, (key, _, row) => row?.owner == key.0)
+    kept_owners = tx.keeps_rule("a private row belongs to its own trip", owned_by_trip)
+    proved require kept_owners
+
+    // ## The record
+
+    none_removed = trips.all_changes(before.trips, (_, _, now) => now is not none)
+    kept_trips = tx.keeps_rule("no trip is ever deleted", none_removed)
+    proved require kept_trips
+
+    is_recorded = trips.all_changes(before.trips, (id, _, _) => {
+      history.count_under(id) > before.history.count_under(id)
+    })
+
+    kept_record = tx.keeps_rule("every change to a trip goes in its history", is_recorded)
+    proved require kept_record
+
+    history_is_fixed = history.all_old_rows(before.history, _ => false)
+    kept_history = tx.keeps_rule("nobody rewrites a trip's history", history_is_fixed)
+    proved require kept_history
+  }
+}
+
+// Each of these is given a trip before and after a change. It's none before the trip is started.
+
+// A new acceptance has to be of the offer that the holds make at this moment.
+fn is_priced_right(was: Trip?, now: Trip?, agency: Agency, at: Moment) -> Bool {
+  trip = now else return true
+  :accepted(offer, _) = trip.status else return true
+  was?.status == trip.status or trip.offer(agency.today(at)) == offer
+}
+
+fn keeps_answer(was: Trip?, now: Trip?) -> Bool {
+  (some(before), some(after)) = (was, now) else return true
+  if before.status is :open { return true }
+  after.plan == before.plan
+    and after.holds == before.holds
+    and (after.status == before.status or after.status is :open)
+}
+
+// On someone else's trip, an agent may change only the holds.
+fn is_open_to(agent_id: Str, was: Trip?, now: Trip?) -> Bool {
+  (some(before), some(after)) = (was, now) else return true
+  before.agent_id == agent_id or after == Trip { ..before, holds: after.holds }
+}
