@@ -48,6 +48,20 @@ fn lines_on(day: Date, holds: [Hold]) -> List<Line> {
   lines
 }
 
+// The last day at today's price, if a hold is running. That's the next expiry, unless the group has
+// to leave before then.
+pub fn deadline(today: Date, plan: Plan, holds: [Hold]) -> Date? {
+  claim result
+    == if today <= plan.departs and pricing.next_expiry(holds, today) is some(expiry) {
+      some(min(expiry, plan.departs))
+    } else {
+      none
+    }
+
+  if plan.departs < today { return none }
+  min(try pricing.next_expiry(holds, today), plan.departs)
+}
+
 // A trip is open until its customer has said yes or no.
 pub type Status = open | accepted(offer: Offer, day: Date) | declined(day: Date)
 

@@ -5,16 +5,17 @@ import server/two_worlds
 import ../share/hold { Terms }
 import ../share/pricing { flights, hotel }
 import ./account { joined, signed_in }
+import ./agency { set_up_agency }
 import ./answers { acceptance, reopen_trip }
 import ./holds { change_hold, hold_named, lisbon }
 import ./main { play }
 import ./people { invited }
 import ./supervision { hand_over }
 import ./trips { Details, choir }
+import ./call_list
 
 // This fails if a user can see or change what's another's, or use what's only for staff. It finds
-// each export by itself, so keep it when you replace the example. If the app is meant to share
-// something, list that here.
+// each export by itself. The whole agency shares its trips and their holds, so those are listed.
 test "each route keeps users apart" with scenarios {
   set_time_limit(5m)
   access_test.run(play, set_up_users, [
@@ -27,9 +28,8 @@ test "each route keeps users apart" with scenarios {
   ])
 }
 
-// The test above lets a `:shared` route send anything. This one plays a scene twice, changing only
-// a secret, and fails if any route then sends an outsider something different. Copy it for each
-// thing that your app hides, such as a private title or a bid.
+// The test above lets a `:shared` route send anything. Each of these plays a scene twice, changing
+// only a secret, and fails if any route then sends an outsider something different.
 test "only a supervisor can tell what an agent's email address is" with scenarios {
   set_time_limit(5m)
   two_worlds.run(play, worlds => {
@@ -40,6 +40,7 @@ test "only a supervisor can tell what an agent's email address is" with scenario
       () => admin.post_call(Server.people.invite("Ann", "ann@example.com", :agent)),
       () => admin.post_call(Server.people.invite("Ann", "amy@example.com", :agent)),
     )
+    try_exact_calls(bo, admin.send(Server.trips.start(choir())))
   })
 }
 
@@ -54,6 +55,7 @@ test "a colleague can't tell who a trip's customer is" with scenarios {
       () => ann.post_call(Server.trips.start(choir())),
       () => ann.post_call(Server.trips.start(other)),
     )
+    try_exact_calls(bo, ann.send(Server.call_list.calls(false)).trips[0].id)
   })
 }
 
@@ -68,8 +70,15 @@ test "a colleague can't tell what a customer said" with scenarios {
       () => ann.post_call(Server.answers.log_call(id, :deciding, none, "Would pay more")),
       () => ann.post_call(Server.answers.log_call(id, :deciding, none, "Has a rival quote")),
     )
-    expect reopen_trip(bo, id) fails e and e.kind is :forbidden
+    try_exact_calls(bo, id)
   })
+}
+
+// two_worlds makes up an outsider's other calls by itself, but can't find arguments for these.
+fn try_exact_calls(outsider: TestClient, trip_id: Str) {
+  expect reopen_trip(outsider, trip_id) fails e and e.kind is :forbidden
+  expect set_up_agency(outsider, "Asia/Tokyo") fails e and e.kind is :forbidden
+  _ = outsider.send(Server.account.rename(Edit.of("bo", "Bo")))
 }
 
 // List what a lower role may use after `except`, so that a route that's added later is refused too.

@@ -2,6 +2,7 @@
 import time { Date }
 import server/backend { Now, User }
 import ../share/currency { Currency }
+import ../share/offer
 import ../share/pricing
 import ../share/waiting
 import ./access
@@ -25,8 +26,8 @@ fn in_call_order(take open: List<ShownTrip>) -> List<ShownTrip> {
   // No trip is left out, and none comes after one that has longer to go.
   claim is_permutation(result, old open)
   claim every i in 1..result.size {
-    if next_expiry(result[i]) is some(later) {
-      next_expiry(result[i - 1]) is some(earlier) and earlier <= later
+    if deadline(result[i]) is some(later) {
+      deadline(result[i - 1]) is some(earlier) and earlier <= later
     }
   }
 
@@ -34,12 +35,12 @@ fn in_call_order(take open: List<ShownTrip>) -> List<ShownTrip> {
   open
 }
 
-fn next_expiry(trip: ShownTrip) -> Date? { pricing.next_expiry(trip.holds, trip.today) }
+fn deadline(trip: ShownTrip) -> Date? { offer.deadline(trip.today, trip.plan, trip.holds) }
 
 // Trips with no hold running go last. Of those that share a day, one that would lose an essential
 // piece goes first, and then the one whose price would rise most.
 fn urgency(trip: ShownTrip) -> (Bool, Date, Bool, Int) {
-  expiry = next_expiry(trip) else return (true, trip.plan.departs, false, 0)
+  expiry = deadline(trip) else return (true, trip.plan.departs, false, 0)
   cost = waiting.cost(trip.holds, trip.today, pricing.day_after(expiry) else expiry)
   (false, expiry, cost.lost.is_empty(), -cost.extra.units)
 }

@@ -7,6 +7,7 @@ import ./agency { set_up_agency }
 import ./answers { acceptance }
 import ./holds { change_hold, trip_with }
 import ./main { play }
+import ./trips { choir }
 
 with scenarios, test_tabs
 
@@ -70,16 +71,16 @@ test "a call is logged from the list, and an answered trip leaves it" {
   play(() => {
     ann = joined("ann")
     ending = [Terms { ..hotel(), held_until: march(1) }]
-    (choir, scouts) = (trip_with(ann, ending), trip_with(ann, ending, "Scouts"))
+    (singers, scouts) = (trip_with(ann, ending), trip_with(ann, ending, "Scouts"))
     tab = ann.open_tab("/")
     tab.click("Log a call about Scouts")
     tab.click("Save the call")
     expect tab.texts(css(".calls .status")) == ["Not called yet", "Still deciding, today"]
-    ann.send(Server.answers.log_call(choir, :no_answer, none, ""))
+    ann.send(Server.answers.log_call(singers, :no_answer, none, ""))
     expect becomes_true(5s, () => tab.is_visible("No answer, today"))
     expect tab.texts(css(".stats dd"))[..2] == ["2", "1 not reached yet"]
 
-    ann.send(acceptance(ann, choir))
+    ann.send(acceptance(ann, singers))
     ann.send(Server.answers.decline(scouts, ""))
     expect becomes_true(5s, () => tab.count(css(".empty")) == 1)
   })
@@ -126,5 +127,17 @@ test "a note that's being typed stays when a colleague moves its trip down the l
     change_hold(joined("bo"), id, Terms { ..hotel(), held_until: march(20) })
     expect becomes_true(5s, () => tab.count(css(".due-later li")) == 1)
     expect tab.value("Note") == "Wants sea views"
+  })
+}
+
+test "a group that leaves before its first hold ends is called by the day that it leaves" {
+  play(() => {
+    ann = joined("ann")
+    _ = trip_with(ann, [hotel()], "Rowers")
+    var details = choir()
+    details.plan.departs = march(2)
+    ann.send(Server.holds.add(ann.send(Server.trips.start(details)), flights()))
+    expect ann.open_tab("/").texts(css(".deadline > *"))
+      == ["Tue, Mar 2", "The group leaves", "Wed, Mar 3", "Hotel"]
   })
 }

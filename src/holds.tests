@@ -4,7 +4,7 @@ import ../share/plan { Name }
 import ../share/pricing { flights, hotel, march, tram_tour }
 import ./account { joined }
 import ./main { play }
-import ./trips { choir, trip_of }
+import ./trips { choir, date, trip_of }
 
 with scenarios
 
@@ -208,5 +208,52 @@ test "the staircase can be copied into a message for the customer" with test_tab
       From Sat, Mar 6: $15,255. Goes without Tram tour, and pays $1,255 more for the rest.
       From Wed, Mar 10: Can't be booked. Loses Flights.
       """
+  })
+}
+
+test "a trip is drawn on its day of departure, and can't be booked once that's over"
+    with test_tabs {
+  play(() => {
+    ann = joined("ann")
+    var details = choir()
+    details.plan.departs = march(1)
+    id = ann.send(Server.trips.start(details))
+    ann.send(Server.holds.add(id, hotel()))
+    wait(14h + 59m + 50s)
+    tab = ann.open_tab("/trips/{id}")
+    expect tab.texts(css(".steps li > *")) == ["Today", "Today's price", "$6,000"]
+    expect tab.texts(css(".stats dd"))[2..]
+      == ["Mon, Mar 1", "Ends today", "Can't be booked", "That's after the departure date"]
+    expect becomes_true(20s, () => tab.is_visible("Its departure date has passed."))
+    expect tab.is_disabled("They accept")
+  })
+}
+
+test "an expiry that's years away is listed, and the drawing stops after three months"
+    with test_tabs {
+  play(() => {
+    ann = joined("ann")
+    var details = choir()
+    details.plan.departs = date("9999-12-31")
+    id = ann.send(Server.trips.start(details))
+    ann.send(Server.holds.add(id, Terms { ..hotel(), held_until: date("2030-01-01") }))
+    ann.send(Server.holds.add(id, Terms { ..flights(), held_until: date("9999-12-31") }))
+    tab = ann.open_tab("/trips/{id}")
+    expect tab.texts(css(".steps .when")) == ["Today to Jan 1, 2030", "Jan 2, 2030 onward"]
+    expect tab.attribute("Days until they answer", "max") == "90"
+    expect tab.count(css(".step")) == 1
+  })
+}
+
+test "a price can be typed with a comma for its thousands" with test_tabs {
+  play(() => {
+    ann = joined("ann")
+    id = lisbon(ann)
+    tab = ann.open_tab("/trips/{id}")
+    tab.click("Edit Hotel")
+    tab.type("Held price, each (USD)", "1,200")
+    tab.click("Save")
+    expect tab.texts(css(".field-error")) == []
+    expect hold_named(ann, id, "Hotel").terms.price == 1_200
   })
 }

@@ -1,6 +1,12 @@
 // Scenes run the real main on a simulated network, disk and clock.
-import server/scenarios
-import ./account { joined }  // so that stet eval has it
+import test_tabs { css }
+import server/scenarios { anonymous }
+import ../share/hold { Terms }
+import ../share/plan { Name }
+import ../share/pricing { flights, hotel }
+import ./account { joined, signed_in }
+import ./call_list
+import ./holds { lisbon, trip_with }
 
 // Starts the server and runs a scene. Put any settings that the server needs here, as in "LIMIT=5".
 pub fn play(scene: fn()) {
@@ -13,4 +19,36 @@ pub fn play(scene: fn()) {
   ]
 
   scenarios.run(main, settings: settings, scene)
+}
+
+test "the server starts with no settings and no data, and lets nobody in" with scenarios {
+  scenarios.run(main, settings: [], () => {
+    expect anonymous().get("/").status() == 200
+    expect anonymous().send(Server.call_list.calls(true)) fails e and e.kind is :signed_out
+  })
+}
+
+test "no screen breaks, whatever a supervisor presses" with scenarios, test_tabs {
+  set_time_limit(5m)
+  play(() => {
+    id = lisbon(joined("ann"))
+    address: Text = each("/?everyone=true", "/trips", "/trips/{id}", "/at-risk?days=14")
+    signed_in("admin").open_tab(address).run_random_steps(40)
+  })
+}
+
+test "every screen fits a phone" with scenarios, test_tabs {
+  set_time_limit(2m)
+  play(() => {
+    admin = signed_in("admin")
+    long_name: Name = "The Northumberland and Durham Amateur Philharmonic Society"
+    dear = Terms { ..flights(), name: long_name, quantity: 400, price: 2_345.67 }
+    id = trip_with(admin, [dear, hotel()], long_name)
+    tab = admin.open_tab("/")
+    tab.resize(360, 740)
+    for address in ["/", "/trips", "/trips/{id}", "/new-trip", "/at-risk?days=14", "/people"] {
+      tab.visit(address)
+      expect not tab.overflows_horizontally(css("html"))
+    }
+  })
 }

@@ -49,7 +49,7 @@ fn still_promised(trip: ShownTrip) -> Date? {
 }
 
 fn is_after_expiry(trip: ShownTrip, day: Date) -> Bool {
-  outlook.next_expiry(trip) is some(expiry) and expiry < day
+  outlook.deadline(trip) is some(expiry) and expiry < day
 }
 
 // How the last call went, and when the next is due.

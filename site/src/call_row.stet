@@ -56,10 +56,13 @@ view Who(trip: ShownTrip, shows_agent: Bool) {
 
 view Deadline(trip: ShownTrip) {
   <div class="lines deadline">
-    if outlook.next_expiry(trip) is some(expiry) {
+    if outlook.deadline(trip) is some(expiry) {
       ending = trip.holds.filter(hold => hold.terms.held_until == expiry)
       <strong>{words.day(expiry, trip.today)}</strong>
-      <small>{locale.list(ending.map(hold => hold.terms.name))}</small>
+      <small>
+        if ending.is_empty() { "The group leaves" }
+        {locale.list(ending.map(hold => hold.terms.name))}
+      </small>
     } else {
       <span class="muted">"No deadline"</span>
     }
@@ -77,7 +80,7 @@ view Stakes(trip: ShownTrip) {
   />
   <div class="lines stakes">
     <strong>{words.total(outlook.total_on(trip, trip.today), trip.currency)}</strong>
-    if outlook.next_expiry(trip) is some(expiry) {
+    if outlook.deadline(trip) is some(expiry) {
       after = pricing.day_after(expiry) else expiry
       <small class={if outlook.total_on(trip, after) is none { "danger" } else { "warning" }}>
         "After that: {outlook.cost_of_waiting(trip, after)}"

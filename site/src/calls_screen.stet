@@ -21,7 +21,7 @@ table Due     | heading: Str {
 }
 
 fn due(trip: ShownTrip) -> Due {
-  expiry = outlook.next_expiry(trip) else return :no_deadline
+  expiry = outlook.deadline(trip) else return :no_deadline
   match time.days_between(trip.today, expiry) {
     0 => :today
     1 => :tomorrow

@@ -13,7 +13,7 @@ pub fn total_on(trip: ShownTrip, day: Date) -> Money? {
   Offer.on(day, trip.plan, trip.holds)?.total
 }
 
-pub fn next_expiry(trip: ShownTrip) -> Date? { pricing.next_expiry(trip.holds, trip.today) }
+pub fn deadline(trip: ShownTrip) -> Date? { offer.deadline(trip.today, trip.plan, trip.holds) }
 
 pub fn cost_of_waiting(trip: ShownTrip, until: Date) -> Text {
   if until > trip.plan.departs { return "That's after the departure date" }

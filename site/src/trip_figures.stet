@@ -14,7 +14,7 @@ pub view TripFigures(trip: ShownTrip) {
       <dd>{words.money(total, trip.currency)}</dd>
       <dd>"{words.money(each_traveler, trip.currency)} a traveler"</dd>
     </div>
-    if outlook.next_expiry(trip) is some(expiry) {
+    if outlook.deadline(trip) is some(expiry) {
       after = pricing.day_after(expiry) else expiry
       <div>
         <dt>"This price holds until"</dt>
