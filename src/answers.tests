@@ -297,12 +297,14 @@ test "an unanswered call keeps the date that was promised, which then falls due"
   play(() => {
     ann = joined("ann")
     id = lisbon(ann)
-    ann.send(Server.answers.log_call(id, :deciding, march(3), ""))
+    ann.send(Server.answers.log_call(id, :deciding, none, "An older note"))
+    ann.send(Server.answers.log_call(id, :deciding, march(3), "Asking the others"))
     tab = ann.open_tab("/trips/{id}")
     tab.click("No decision yet")
     tab.click("No answer")
     tab.click("Save the call")
     expect tab.texts(css(".last-call > *")) == ["No answer, today", "Call again Wed, Mar 3"]
+    expect tab.texts(css("blockquote")) == ["Asking the others"]
     tab.close()
 
     (days, reminder) = each((2, "Call again today"), (3, "A call was due Wed, Mar 3"))

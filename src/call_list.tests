@@ -67,6 +67,19 @@ test "at midnight an open list puts itself in the new day's order" {
   })
 }
 
+test "a week ahead is the seventh day from now, and no later" {
+  play(() => {
+    ann = joined("ann")
+    for day in [8, 9] {
+      _ = trip_with(ann, [Terms { ..hotel(), held_until: march(day) }])
+    }
+
+    tab = ann.open_tab("/")
+    expect tab.texts(css(".due-this_week .deadline strong")) == ["Mon, Mar 8"]
+    expect tab.texts(css(".due-later .deadline strong")) == ["Tue, Mar 9"]
+  })
+}
+
 test "a call is logged from the list, and an answered trip leaves it" {
   play(() => {
     ann = joined("ann")

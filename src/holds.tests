@@ -162,8 +162,16 @@ test "each step is drawn as wide as its days, and as high as its total" with tes
     share = (steps[2].height - steps[0].height) / (steps[1].height - steps[0].height)
     expect steps[1].height > steps[0].height and (share - 345.0 / 1_255.0).abs() < 0.01
 
+    // Only the part that's over today's price is yellow.
+    for i, extra in tab.bounding_boxes(
+      css(".step:nth-child(2) .extra, .step:nth-child(3) .extra")
+    ) {
+      expect (extra.height - (steps[i + 1].height - steps[0].height)).abs() < 3.0
+    }
+
+    tab.type("Days until they answer", "6")
     marker = tab.bounding_box(css(".marker"))
-    expect (14.0 * (marker.x - frame.x) / frame.width).floor() == 0.0
+    expect (14.0 * (marker.x - frame.x) / frame.width).floor() == 6.0
   })
 }
 
@@ -181,6 +189,21 @@ test "the slider says what answering on a later day would cost" with test_tabs {
       expect tab.has_text(css(".what-if label"), day)
       expect tab.texts(css(".what-if output > *")) == [total, cost]
     }
+  })
+}
+
+test "a fallback may be lower or the same, and a traveler's share is rounded to the nearest cent"
+    with test_tabs {
+  play(() => {
+    ann = joined("ann")
+    id = trip_with(ann, [
+      Terms { ..hotel(), price: 600.01, fallback: 550 },
+      Terms { ..flights(), fallback: 400 },
+    ])
+    tab = ann.open_tab("/trips/{id}")
+    expect tab.texts(css(".stats dd"))[..2] == ["$14,000.10", "$700.01 a traveler"]
+    expect tab.texts(css(".steps .why"))
+      == ["Today's price", "Hotel: $500.10 less", "Flights: same price"]
   })
 }
 

@@ -24,7 +24,7 @@ pub fn hand_over(person: TestClient, trip_id: Str, agent_id: Str) {
 test "a supervisor sees just the open trips that are losing an essential piece" with test_tabs {
   play(() => {
     (ann, bo, (sue, _)) = (joined("ann"), joined("bo"), invited("sue", :supervisor))
-    _ = trip_with(ann, [flights_until(2), hotel()], "Lost")
+    _ = trip_with(ann, [flights_until(2), Terms { ..hotel(), held_until: march(2) }], "Lost")
     _ = trip_with(ann, [hotel(), tram_tour()], "Only dearer")
     _ = trip_with(ann, [flights_until(6)], "Fourth day")
     third_day = trip_with(bo, [hotel(), flights_until(5)], "Third day")
@@ -107,6 +107,9 @@ test "a trip is never given to someone who can't sign in, and a leaver's trips a
     tab = admin.open_tab("/at-risk")
     expect tab.texts(css(".team li:nth-child(2) .lines > *"))
       == ["ann", "1 open · 0 at risk", "Has left, so nobody is calling these"]
+    tab.visit("/trips/{bos_trip}")
+    tab.click("Reassign Choir")
+    expect tab.texts(css("dialog option")) == ["Choose someone", "Admin (0 open trips)"]
   })
 }
 
