@@ -52,7 +52,7 @@ pub view Shell(children: view()) in Layout {
       <div class="row">
         <a class="me" href="/account" aria-label="Your account">
           <Avatar name={@name}/>
-          <span class="wide-only">{@name}</span>
+          <span class="name">{@name}</span>
         </a>
         // This waits for unfinished saves itself, and holds even if the tab is closed meanwhile.
         <button class="ghost small" on.click={Server.sign_out("/")}>"Sign out"</button>

@@ -81,7 +81,7 @@ view MainPanel(trip: ShownTrip) {
 }
 
 view Unbookable(trip: ShownTrip, reason: Str) {
-  <section class="card stack wide unbookable">
+  <section class="card stack wide no-price">
     if trip.holds.is_empty() {
       <h2>"No price yet"</h2>
       <p>"Add a hold below, and you'll see what the trip costs today and on the days ahead."</p>
