@@ -9,14 +9,15 @@ The brief leaves these open. Each says what the app does until the owner decides
 3. **Is an acceptance refused if the trip has changed, but its total hasn't?** Yes, if a piece, its quantity or price, the departure date or the number of travelers differs, since the customer agreed to those too.
 4. **Which colleagues may change a trip?** Anyone at the agency may change its holds, since a supplier talks to whoever picks up the phone. The customer belongs to the trip's agent.
 5. **How soon is "about to lose"?** Within three days, counting today. A supervisor can look 7 or 14 days ahead instead.
+6. **Should the app follow a trip after it's accepted?** It doesn't. The trip leaves the call list, and its page reminds the agent to confirm with each supplier before the holds end.
 
 ## Rules that always hold
 
 ### Who may see and do what
 
 - Nobody gets in without an invitation. A visitor sees only the sign-in form.
-- An **agent** sees every trip and its holds, starts trips of their own, and may add, change or remove the holds of any open trip.
-- Only a trip's own agent, or a supervisor, sees the customer's contact details and the trip's history, changes its details, or records the customer's answer.
+- An **agent** sees every trip, with its holds and how its last call went, starts trips of their own, and may add, change or remove the holds of any open trip.
+- Only a trip's own agent, or a supervisor, sees the customer's contact details and the trip's history with its notes, changes its details, or records the customer's answer.
 - A **supervisor** also sees which trips are about to lose an essential piece. Only a supervisor can reassign a trip or take back an acceptance. They can invite and disable agents.
 - An **admin** is a supervisor who also gives out roles, and sets the agency's time zone and currency.
 
@@ -25,7 +26,7 @@ The brief leaves these open. Each says what the app does until the owner decides
 - A piece costs its held price through the last day of its hold, and its fallback price after that.
 - A trip can't be booked once an essential piece has expired with no fallback price.
 - The staircase shows, for each day, the total at which the trip could be accepted on that day.
-- Calls are listed by the next hold to expire, soonest first.
+- Calls are listed by the next hold to expire, soonest first, or by the departure date if that's earlier.
 
 ### Answers
 
@@ -34,3 +35,17 @@ The brief leaves these open. Each says what the app does until the owner decides
 - A trip that's accepted or declined stays as it was, whatever expires later, until it's reopened.
 - No trip is ever deleted. Every change to one goes in its history, which nobody can rewrite.
 - Prices never change their currency: it's fixed once there's a trip.
+
+## Other rules that a user would notice
+
+- On one day's calls, a trip that would lose an essential piece comes first, and then the one whose price would rise most. Trips with no hold running come last.
+- A call-back date doesn't move a trip in the list. The list warns if a hold ends before it.
+- A call with no answer doesn't count as reaching the customer.
+- A trip can't be booked after its departure date.
+- No hold, departure or call-back can be given a date that has passed. An expired hold can still be edited if its date is left alone.
+- Prices are for one room, seat or place, from 0 to 1,000,000, times a quantity of up to 9,999. Changing the number of travelers doesn't change a quantity. A trip has up to 100 holds.
+- A trip's agent can reopen it if it was declined. A reopened trip is priced afresh.
+- At risk also lists open trips that have already lost an essential piece, after those that can still be saved.
+- A trip can only be reassigned to someone who can sign in. A disabled agent keeps their trips until then, and At risk points them out.
+- A trip's staircase is drawn for two weeks to three months, and the list under it has every step. On the call list it's two weeks. Neither goes past the departure date.
+- Until an admin chooses otherwise, the time zone is UTC and the currency is US dollars. A new time zone applies at once to every hold.
