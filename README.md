@@ -21,8 +21,8 @@ Sign in at http://127.0.0.1:8080, choose the time zone and the currency under Ag
 - **Prices.** A piece has its held price through its date and its fallback after that. A trip's total is the sum of its pieces, and it has none once an essential piece is lost. Each day of the staircase has that day's total. The extra cost of waiting is the rise in the pieces that remain.
 - **Acceptances.** An acceptance is saved exactly when the trip is open, the caller is its agent or a supervisor, and what they sent is the trip's offer that day. What's saved is what they sent, and its lines add up to its total. Working out which day it is at the agency is only tested, and so is the page's sending the offer that it showed.
 - **Every mutation.** None accepts a trip at any other price, changes an answered trip's plan or holds, deletes a trip, changes one without adding to its history, or rewrites that history. None lets an agent reassign a trip, take back an acceptance, or change more than the holds of a colleague's trip. Only an admin changes the settings, and never the currency once there's a trip.
-- **The order of calls.** Sorting them drops none, and puts none after one with a later deadline. Finding the open trips, and the order within a day, are only tested.
-- **Customers.** One function can read a saved customer or a history, and only for the trip's agent or a supervisor. That no reply gives away a copy is only tested.
+- **The order of calls.** Sorting them drops none, and puts none after one with a later deadline. Finding the open trips, reading each one's deadline from its own holds, and the order within a day are only tested.
+- **Customers.** One function can read a saved customer or a history, and only for the trip's agent or a supervisor. That each query asks as the right person, and that no reply gives away a copy, are only tested.
 
 The proofs are about calls that return, and take Stet's store on trust.
 

@@ -14,6 +14,7 @@ import ../share/event { Event, PhoneCall }
 import ../share/hold { Hold }
 import ../share/offer { Offer, Status }
 import ../share/plan { Plan }
+import ../share/pricing
 import ./roles { Role }
 
 // A form shows the message that follows each `where`.
@@ -37,7 +38,14 @@ pub data Trip {
   last_call: PhoneCall? = none,
 }
 
-pub fn Trip.offer(self, today: Date) -> Offer? { Offer.on(today, @plan, @holds) }
+pub fn Trip.offer(self, today: Date) -> Offer? {
+  // The rules and the code both call this, so only this claim would notice a mistake in it.
+  claim if result is some(offer) {
+    today <= @plan.departs and pricing.total(@holds, today) == offer.total
+  }
+
+  Offer.on(today, @plan, @holds)
+}
 
 // `open` finds the trips that are waiting for an answer, by their agent.
 pub data TripIndexes { open: store.Index<Text> }
