@@ -1,6 +1,6 @@
 // What a customer says yes to.
 import time { Date }
-import ./hold { Hold, Money, Price }
+import ./hold { Hold, Money, Price, Terms }
 import ./plan { Count, Plan }
 import ./pricing
 
@@ -23,6 +23,23 @@ pub fn Offer.on(day: Date, plan: Plan, holds: [Hold]) -> Offer? {
   claim result?.total == if day <= plan.departs { pricing.total(holds, day) } else { none }
   claim if result is some(offer) { offer.lines.sum(line => line.cost()) == offer.total }
 
+  // It's an offer of this trip, with each piece that can still be had and no other.
+  claim if result is some(offer) {
+    offer.destination == plan.destination
+      and offer.departs == plan.departs
+      and offer.travelers == plan.travelers
+      and offer.lines == holds.filter_map(hold => line_for(hold.terms, day))
+  }
+
+  // Whatever the rules above say, a group is never offered a trip without something that it needs.
+  claim if result is some(offer) {
+    every hold in holds {
+      if hold.terms.is_essential {
+        any line in offer.lines { line.name == hold.terms.name and line.quantity == hold.terms.quantity }
+      }
+    }
+  }
+
   if day > plan.departs { return none }
   Offer {
     destination: plan.destination,
@@ -33,7 +50,15 @@ pub fn Offer.on(day: Date, plan: Plan, holds: [Hold]) -> Offer? {
   }
 }
 
+// What an offer has to say of a piece. This is written from the brief, and shares no code with
+// `lines_on`.
+spec fn line_for(terms: Terms, day: Date) -> Line? {
+  price = if day <= terms.held_until { terms.price } else { try terms.fallback }
+  Line { name: terms.name, supplier: terms.supplier, quantity: terms.quantity, price }
+}
+
 fn lines_on(day: Date, holds: [Hold]) -> List<Line> {
+  claim result == holds.filter_map(hold => line_for(hold.terms, day))
   claim result.sum(line => line.cost()) == holds.sum(hold => hold.terms.cost_on(day))
 
   var lines = List<Line>()

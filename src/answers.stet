@@ -19,7 +19,7 @@ export mutation accept(edit db: State, edit tx: Tx, trip_id: Text, seen: Seen<Of
     == ((old db).trips.row(trip_id) is some(was)
       and was.status is :open
       and (was.agent_id == tx.user_id or tx.role >= Role.supervisor.rank())
-      and was.offer((old db).agency.today(tx.now)) == seen.value)
+      and Offer.on((old db).agency.today(tx.now), was.plan, was.holds) == seen.value)
 
   var trip = access.open_trip(db, access.writer(tx), trip_id, :handle_customer)
   today = db.agency.today(tx.now)

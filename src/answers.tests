@@ -10,7 +10,7 @@ import ./agency { set_up_agency }
 import ./holds { change_hold, hold_named, lisbon, trip_with }
 import ./main { play }
 import ./people { invited }
-import ./trips { Details, choir, trip_of }
+import ./trips { Details, choir, date, trip_of }
 import ./history
 
 with scenarios
@@ -75,6 +75,45 @@ test "an acceptance is refused if the total is the same, but the pieces aren't" 
     id = lisbon(ann)
     stale = acceptance(ann, id)
     change_hold(joined("bo"), id, Terms { ..hotel(), quantity: 5, price: 1_200 })
+    expect ann.send(stale) fails e and e.message.starts_with("What's in the trip has changed")
+  })
+}
+
+test "an acceptance is refused if just the destination, the date or the travelers have changed" {
+  play(() => {
+    ann = joined("ann")
+    id = lisbon(ann)
+    stale = acceptance(ann, id)
+    plan = each(
+      Plan { ..choir().plan, destination: "Porto" },
+      Plan { ..choir().plan, departs: date("2027-06-11") },
+      Plan { ..choir().plan, travelers: 21 },
+    )
+    _ = signed_in("admin")
+      .send(Server.trips.update(id, Edit.of(choir(), Details { ..choir(), plan })))
+    expect ann.send(stale) fails e and e.message.starts_with("What's in the trip has changed")
+    expect trip_of(ann, id).status is :open
+
+    ann.send(acceptance(ann, id))
+    :accepted(saved, _) = trip_of(ann, id).status else panic("it wasn't accepted")
+    expect (saved.destination, saved.departs, saved.travelers, saved.total)
+      == (plan.destination, plan.departs, plan.travelers, 14_910)
+  })
+}
+
+test "an acceptance is refused if a piece has another name or supplier, or a free one has gone" {
+  play(() => {
+    ann = joined("ann")
+    free_tour = Terms { ..tram_tour(), price: 0, held_until: march(1) }
+    id = trip_with(ann, [hotel(), free_tour])
+    (stale, hotel_id) = (acceptance(ann, id), hold_named(ann, id, "Hotel").id)
+    (terms, delay) = each(
+      (Terms { ..hotel(), name: "Hostel" }, 1h),
+      (Terms { ..hotel(), supplier: "Ibis" }, 1h),
+      (hotel(), 24h),
+    )
+    _ = joined("bo").send(Server.holds.update(id, hotel_id, Edit.of(hotel(), terms)))
+    wait(delay)
     expect ann.send(stale) fails e and e.message.starts_with("What's in the trip has changed")
   })
 }

@@ -97,7 +97,7 @@ pub State is saved_state.Stored {
 fn is_priced_right(was: Trip?, now: Trip?, agency: Agency, at: Moment) -> Bool {
   trip = now else return true
   :accepted(offer, _) = trip.status else return true
-  was?.status == trip.status or trip.offer(agency.today(at)) == offer
+  was?.status == trip.status or Offer.on(agency.today(at), trip.plan, trip.holds) == offer
 }
 
 fn keeps_answer(was: Trip?, now: Trip?) -> Bool {

@@ -39,7 +39,6 @@ pub data Trip {
 }
 
 pub fn Trip.offer(self, today: Date) -> Offer? {
-  // The rules and the code both call this, so only this claim would notice a mistake in it.
   claim if result is some(offer) {
     today <= @plan.departs and pricing.total(@holds, today) == offer.total
   }
