@@ -39,6 +39,7 @@ pub type Standing = held | at_fallback | dropped | lost
 
 pub fn Terms.standing(self, day: Date) -> Standing {
   claim (result is :held) == (day <= @held_until)
+  claim (result is :at_fallback) == (day > @held_until and @fallback is not none)
   claim (result is :lost) == (day > @held_until and @is_essential and @fallback is none)
 
   if day <= @held_until { return :held }

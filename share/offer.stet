@@ -35,7 +35,9 @@ pub fn Offer.on(day: Date, plan: Plan, holds: [Hold]) -> Offer? {
   claim if result is some(offer) {
     every hold in holds {
       if hold.terms.is_essential {
-        any line in offer.lines { line.name == hold.terms.name and line.quantity == hold.terms.quantity }
+        any line in offer.lines {
+          line.name == hold.terms.name and line.quantity == hold.terms.quantity
+        }
       }
     }
   }

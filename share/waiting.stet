@@ -1,6 +1,7 @@
 // What it costs a customer to put off their answer from one day to a later one.
 import time { Date }
 import ./hold { Hold, Money, Terms }
+import ./pricing
 
 // `extra` is how much more the pieces that remain will cost. The rest are the names of those that
 // go.
@@ -16,12 +17,49 @@ pub fn cost(holds: [Hold], from: Date, until: Date) -> Cost {
     })
   }
 
+  claim result.lost == names_gone(holds, from, until, true)
+  claim result.dropped == names_gone(holds, from, until, false)
+
+  // Whatever the rules above say, a customer who is told that nothing goes can still book on the
+  // later day, and pays just `extra` more. One who is told that a piece is lost can't book.
+  claim if from <= until
+      and result.lost.is_empty()
+      and result.dropped.is_empty()
+      and pricing.total(holds, from) is some(before) {
+    pricing.total(holds, until) is some(after) and after == before + result.extra
+  }
+
+  claim if not result.lost.is_empty() { pricing.total(holds, until) is none }
+
   expiring = expiring_between(holds, from, until)
+  proof names_agree(holds, from, until)
   Cost {
     extra: expiring.sum(terms => rise(terms)),
     dropped: expiring.filter(terms => terms.standing(until) is :dropped).map(terms => terms.name),
     lost: expiring.filter(terms => terms.standing(until) is :lost).map(terms => terms.name),
   }
+}
+
+// The essential pieces, or the optional ones, that can be had on `from` and not on `until`.
+spec fn names_gone(holds: [Hold], from: Date, until: Date, are_essential: Bool) -> [Text] {
+  gone = holds.filter(hold => {
+    hold.terms.is_essential == are_essential
+      and hold.terms.price_on(from) is not none
+      and hold.terms.price_on(until) is none
+  })
+
+  gone.map(hold => hold.terms.name)
+}
+
+// `cost` picks the names out in two passes, and `names_gone` in one.
+proof fn names_agree(holds: [Hold], from: Date, until: Date) {
+  spec expiring = holds.map(hold => hold.terms).filter(terms => from <= terms.held_until < until)
+  claim expiring.filter(terms => terms.standing(until) is :lost).map(terms => terms.name)
+    == names_gone(holds, from, until, true)
+  claim expiring.filter(terms => terms.standing(until) is :dropped).map(terms => terms.name)
+    == names_gone(holds, from, until, false)
+
+  if holds.size > 0 { names_agree(holds[..holds.size - 1], from, until) }
 }
 
 // The holds that are running on `from`, and have expired by `until`.

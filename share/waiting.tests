@@ -11,3 +11,12 @@ test "waiting costs each rise since today, and a piece that goes isn't a saving"
 test "a fallback price that's lower is a real saving" {
   expect cost(held([Terms { ..hotel(), fallback: 550 }]), march(1), march(4)).extra == -500
 }
+
+test "every piece that goes is named, even two with one name, but none that had gone already" {
+  boat = Terms { ..tram_tour(), name: "Boat", held_until: march(4) }
+  coach = Terms { ..flights(), name: "Coach", held_until: march(3) }
+  holds = held([tram_tour(), flights(), boat, coach, flights()])
+  expect cost(holds, march(3), march(10))
+    == Cost { extra: 0, dropped: ["Tram tour", "Boat"], lost: ["Flights", "Coach", "Flights"] }
+  expect cost(holds, march(5), march(9)) == Cost { extra: 0, dropped: ["Tram tour"], lost: [] }
+}
