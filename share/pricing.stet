@@ -2,6 +2,8 @@
 // the staircase that's drawn comes from the same code as the total that's accepted.
 import time { Date }
 import ./hold { Hold, Money }
+import ./offer { Offer }
+import ./plan { Plan }
 
 // The price of the whole trip on this day, or none if it can't be booked then.
 pub fn total(holds: [Hold], day: Date) -> Money? {
@@ -52,24 +54,36 @@ pub data Step { first: Date, last: Date, total: Money? }
 
 pub fn Step.has(self, day: Date) -> Bool { @first <= day <= @last }
 
-// The trip's price from `today` through `last_day`. A new step begins after each expiry, until the
-// trip can't be booked.
-pub fn staircase(holds: [Hold], today: Date, last_day: Date) -> List<Step> {
-  // Every day is on a step, and a step's total is the trip's on each of its days.
+// The trip's price from `today` through `until`, or through its departure if that's earlier. A new
+// step begins after each expiry, until the trip can't be booked.
+pub fn staircase(plan: Plan, holds: [Hold], today: Date, until: Date) -> List<Step> {
+  // The steps have just those days.
   claim every day: Date {
-    if today <= day <= last_day {
-      any step in result { step.has(day) }
-    }
+    (any step in result { step.has(day) }) == (today <= day <= until and day <= plan.departs)
   }
 
+  // They're in order, and none is empty or overlaps another.
+  claim every step in result { step.first <= step.last }
+  claim every i in 0..result.size {
+    every j in 0..i { result[j].last < result[i].first }
+  }
+
+  // On each of a step's days, its total is the one at which the trip could be accepted.
   claim every step in result {
     every day: Date {
-      if step.has(day) and total(holds, day) returns price { price == step.total }
+      if step.has(day) and Offer.on(day, plan, holds) returns offer { offer?.total == step.total }
     }
   }
 
+  // Nobody is hurried by a made-up deadline: each step but the last ends as a hold does.
+  claim every i in 1..result.size {
+    any hold in holds { hold.terms.held_until == result[i - 1].last }
+  }
+
+  last_day = min(until, plan.departs)
   var steps = List<Step>(), first = today
   while first <= last_day {
+    invariant today <= first
     invariant every day: Date {
       if today <= day < first {
         any step in steps { step.has(day) }
@@ -77,9 +91,22 @@ pub fn staircase(holds: [Hold], today: Date, last_day: Date) -> List<Step> {
     }
 
     invariant every step in steps {
+      today <= step.first <= step.last <= last_day and step.last < first
+    }
+
+    invariant every i in 0..steps.size {
+      every j in 0..i { steps[j].last < steps[i].first }
+    }
+
+    invariant every step in steps {
       every day: Date {
         if step.has(day) and total(holds, day) returns price { price == step.total }
       }
+    }
+
+    invariant every i in 0..steps.size {
+      (i == steps.size - 1 and steps[i].last == last_day)
+        or any hold in holds { hold.terms.held_until == steps[i].last }
     }
 
     step = step_from(holds, first, last_day)
@@ -92,6 +119,8 @@ pub fn staircase(holds: [Hold], today: Date, last_day: Date) -> List<Step> {
 
 fn step_from(holds: [Hold], first: Date, last_day: Date) -> Step {
   claim result.first == first
+  claim if first <= last_day { first <= result.last <= last_day }
+  claim result.last == last_day or any hold in holds { hold.terms.held_until == result.last }
   claim every day: Date {
     if result.has(day) and total(holds, day) returns sum { sum == result.total }
   }
@@ -105,6 +134,7 @@ fn step_from(holds: [Hold], first: Date, last_day: Date) -> Step {
 }
 
 pub fn day_after(day: Date) -> Date? {
+  claim if result is some(next) { day < next }
   claim every later: Date {
     if day < later { result is some(next) and next <= later }
   }

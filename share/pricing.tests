@@ -41,6 +41,10 @@ pub fn held(pieces: [Terms]) -> List<Hold> { pieces.map(terms => Hold { id: term
 
 fn lisbon() -> List<Hold> { held([flights(), hotel(), tram_tour()]) }
 
+fn leaving(departs: Date) -> Plan {
+  Plan { group: "Choir", destination: "Lisbon", departs, travelers: 20 }
+}
+
 test "a held price lasts through its date, and then the fallback applies" {
   expect total(lisbon(), march(3)) == some(14_910)
   expect total(lisbon(), march(4)) == some(16_165)
@@ -63,7 +67,7 @@ test "the next expiry leaves out the holds that have already ended" {
 }
 
 test "the staircase has a step after each expiry" {
-  expect staircase(lisbon(), march(1), march(20)) == [
+  expect staircase(leaving(march(31)), lisbon(), march(1), march(20)) == [
     Step { first: march(1), last: march(3), total: 14_910 },
     Step { first: march(4), last: march(5), total: 16_165 },
     Step { first: march(6), last: march(9), total: 15_255 },
@@ -72,10 +76,20 @@ test "the staircase has a step after each expiry" {
 }
 
 test "the staircase stops at its last day, even the last that there is" {
-  expect staircase(lisbon(), march(4), march(4)).map(step => step.last) == [march(4)]
-  expect staircase(lisbon(), march(5), march(4)).is_empty()
+  expect staircase(leaving(march(31)), lisbon(), march(4), march(4)).map(step => step.last)
+    == [march(4)]
+  expect staircase(leaving(march(31)), lisbon(), march(5), march(4)).is_empty()
   end = Date.of(9999, 12, 31) else never
-  expect staircase(held([Terms { ..hotel(), held_until: end }]), march(1), end).size == 1
+  expect staircase(leaving(end), held([Terms { ..hotel(), held_until: end }]), march(1), end).size
+    == 1
+}
+
+test "the staircase stops on the day that the group leaves" {
+  expect staircase(leaving(march(4)), lisbon(), march(1), march(20)) == [
+    Step { first: march(1), last: march(3), total: 14_910 },
+    Step { first: march(4), last: march(4), total: 16_165 },
+  ]
+  expect staircase(leaving(march(4)), lisbon(), march(5), march(20)).is_empty()
 }
 
 type Day = Int where 1 <= it <= 12
@@ -109,7 +123,7 @@ test "each day is on one step, at the total that a plain model gives" (
     is_essential: piece.is_essential,
   }))
 
-  steps = staircase(holds, march(today), march(14))
+  steps = staircase(leaving(march(31)), holds, march(today), march(14))
   for day in today..=14 {
     covering = steps.filter(step => step.first <= march(day) <= step.last)
     expect covering.map(step => step.total?.units) == [plain_total(pieces, day)]

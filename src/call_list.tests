@@ -150,7 +150,9 @@ test "a group that leaves before its first hold ends is called by the day that i
     var details = choir()
     details.plan.departs = march(2)
     ann.send(Server.holds.add(ann.send(Server.trips.start(details)), flights()))
-    expect ann.open_tab("/").texts(css(".deadline > *"))
+    tab = ann.open_tab("/")
+    expect tab.texts(css(".deadline > *"))
       == ["Tue, Mar 2", "The group leaves", "Wed, Mar 3", "Hotel"]
+    expect tab.attribute(css(".due-tomorrow .staircase"), "aria-label") == "$8,000 from Mar 1"
   })
 }

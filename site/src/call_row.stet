@@ -71,11 +71,11 @@ view Deadline(trip: ShownTrip) {
 
 // Every row draws the same two weeks, so that they can be compared at a glance.
 view Stakes(trip: ShownTrip) {
-  live last_day = min(trip.today.plus_days(13) else trip.today, trip.plan.departs)
+  live last_day = trip.today.plus_days(13) else trip.today
 
   <Staircase
     class="small"
-    steps={pricing.staircase(trip.holds, trip.today, @last_day)}
+    steps={pricing.staircase(trip.plan, trip.holds, trip.today, @last_day)}
     currency={trip.currency}
   />
   <div class="lines stakes">

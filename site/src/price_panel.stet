@@ -11,9 +11,9 @@ import ./words
 // The trip has to be one that can be booked today.
 pub view PricePanel(trip: ShownTrip) {
   var days_waited = 0
-  live steps = pricing.staircase(trip.holds, trip.today, trip.plan.departs)
+  live steps = pricing.staircase(trip.plan, trip.holds, trip.today, trip.plan.departs)
   live days = trip.today.through(last_drawn_day(@steps))
-  live drawn = pricing.staircase(trip.holds, trip.today, last_drawn_day(@steps))
+  live drawn = pricing.staircase(trip.plan, trip.holds, trip.today, last_drawn_day(@steps))
   live answer_day = @days[min(@days_waited, @days.size - 1)]
 
   <section class="card stack wide">

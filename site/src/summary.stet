@@ -27,7 +27,7 @@ pub view CopySummaryButton(trip: ShownTrip) {
 fn summary(trip: ShownTrip) -> Text {
   plan = trip.plan
   heading = "{plan.group}: {plan.destination}, {locale.date(plan.departs)}, for {plan.travelers.with_noun("traveler", "travelers")}"
-  steps = pricing.staircase(trip.holds, trip.today, plan.departs)
+  steps = pricing.staircase(plan, trip.holds, trip.today, plan.departs)
   "{heading}\n\n{steps.map(step => line(trip, step)).join("\n")}"
 }
 
