@@ -24,6 +24,10 @@ pub State is saved_state.Stored {
     proved require kept_price
 
     stays_answered = trips.all_changes(before.trips, (_, was, now) => keeps_answer(was, now))
+      and customers.all_changes(before.customers, (id, _, _) => {
+        before.trips.get(id)?.status is none | some(:open)
+      })
+
     kept_answers =
       tx.keeps_rule("an answered trip stays as it was until it's reopened", stays_answered)
     proved require kept_answers
@@ -78,9 +82,13 @@ pub State is saved_state.Stored {
     kept_trips = tx.keeps_rule("no trip is ever deleted", none_removed)
     proved require kept_trips
 
-    is_recorded = trips.all_changes(before.trips, (id, _, _) => {
-      history.count_under(id) > before.history.count_under(id)
-    })
+    has_customer =
+      trips.all_changes(before.trips, (id, was, _) => was is not none or customers.has(id))
+    kept_contacts = tx.keeps_rule("a trip is started with a customer", has_customer)
+    proved require kept_contacts
+
+    is_recorded = trips.all_changes(before.trips, (id, _, _) => adds_history(before, after, id))
+      and customers.all_changes(before.customers, (id, _, _) => adds_history(before, after, id))
 
     kept_record = tx.keeps_rule("every change to a trip goes in its history", is_recorded)
     proved require kept_record
@@ -89,6 +97,10 @@ pub State is saved_state.Stored {
     kept_history = tx.keeps_rule("nobody rewrites a trip's history", history_is_fixed)
     proved require kept_history
   }
+}
+
+fn adds_history(before: State, after: State, trip_id: Str) -> Bool {
+  after.history.count_under(trip_id) > before.history.count_under(trip_id)
 }
 
 // Each of these is given a trip before and after a change. It's none before the trip is started.
@@ -103,8 +115,9 @@ fn is_priced_right(was: Trip?, now: Trip?, agency: Agency, at: Moment) -> Bool {
 fn keeps_answer(was: Trip?, now: Trip?) -> Bool {
   (some(before), some(after)) = (was, now) else return true
   if before.status is :open { return true }
-  after.plan == before.plan
-    and after.holds == before.holds
+
+  // It can still be handed to another agent.
+  after == Trip { ..before, agent_id: after.agent_id, status: after.status }
     and (after.status == before.status or after.status is :open)
 }
 

@@ -1,5 +1,6 @@
 // These tests break each rule in `State.rules` on purpose. The mutations never do, so nothing else
 // would notice if a rule were weakened or removed. The same works for a rule that you add.
+import ../share/plan { Name }
 import ../share/pricing { held, hotel, march }
 import ./trips { choir, date }
 
@@ -13,6 +14,7 @@ fn is_allowed(
 ) -> Bool {
   var before = State {}
   before.trips.insert("1", Trip { ..anns_trip(), status })
+  before.customers.insert("1", customer_named("Maria"))
   before.history.insert(("1", "a"), entry("1", :started))
   var after = copy before, tx = saved_state.fake_tx(user_id, march(4).start_of_day(), role)
   make_edit(edit after)
@@ -22,6 +24,10 @@ fn is_allowed(
 
 fn anns_trip() -> Trip {
   Trip { plan: choir().plan, agent_id: "ann", holds: held([hotel()]) }
+}
+
+fn customer_named(name: Name) -> Private<SavedCustomer> {
+  Private("1", SavedCustomer { contact: Customer { name } })
 }
 
 test "only a supervisor can set someone else's name" {
@@ -58,22 +64,43 @@ fn edit_trip(edit current: State, make_edit: fn(edit Trip)) {
   current.history.put(("1", "b"), entry("1", :details_changed))
 }
 
+fn change_customer(edit current: State) {
+  current.customers.put("1", customer_named("Nuno"))
+  edit_trip(edit current, _ => {})
+}
+
 fn entry(trip_id: Str, event: Event) -> Private<Entry> {
   Private(trip_id, Entry { at: Moment.epoch(), author_id: "ann", event })
 }
 
 test "only its agent or a supervisor handles a trip's customer" {
   (person, role, may) = each(("ann", 0, true), ("sue", 1, true), ("bo", 0, false))
-  customer = Private("1", SavedCustomer { contact: choir().customer })
-  expect may == is_allowed(person, role, current => current.customers.put("1", customer))
+  expect may == is_allowed(person, role, current => change_customer(edit current))
   expect may
     == is_allowed(person, role, current => edit_trip(edit current, trip => trip.plan.travelers = 3))
 }
 
 test "a private row belongs to its own trip" {
-  expect not is_allowed("ann", current => current.customers.put("1", Private("2", SavedCustomer {
-    contact: choir().customer,
-  })))
+  expect not is_allowed("ann", current => {
+    change_customer(edit current)
+    current.customers.put("1", Private("2", SavedCustomer { contact: choir().customer }))
+  })
+}
+
+test "a trip is started with a customer, and keeps one" {
+  has_customer = each(true, false)
+  expect has_customer == is_allowed("ann", current => {
+    current.trips.insert("2", anns_trip())
+    current.history.insert(("2", "a"), entry("2", :started))
+    if has_customer {
+      current.customers.insert("2", Private("2", SavedCustomer { contact: choir().customer }))
+    }
+  })
+
+  expect not is_allowed("ann", current => {
+    change_customer(edit current)
+    current.customers.remove("1")
+  })
 }
 
 test "every change to a trip goes in its history, which nobody rewrites" {
@@ -82,6 +109,7 @@ test "every change to a trip goes in its history, which nobody rewrites" {
     _ = current.trips.update("1", trip => { trip.plan.travelers = 3 })
   })
 
+  expect not is_allowed("ann", current => current.customers.put("1", customer_named("Nuno")))
   expect not is_allowed("al", admin, current => current.history.remove(("1", "a")))
   expect not is_allowed(
     "al",
@@ -124,6 +152,24 @@ test "an answered trip stays as it was until it's reopened" {
     1,
     status,
     current => edit_trip(edit current, trip => trip.plan.travelers = 3),
+  )
+}
+
+test "an answered trip keeps its customer and its last call, but can be reassigned" {
+  status = each(accepted_as_on(3), Status.declined(march(2)))
+  call = PhoneCall { day: march(4), outcome: :no_answer, call_back: none }
+  expect not is_allowed("sue", 1, status, current => change_customer(edit current))
+  expect not is_allowed(
+    "sue",
+    1,
+    status,
+    current => edit_trip(edit current, trip => trip.last_call = call),
+  )
+  expect is_allowed(
+    "sue",
+    1,
+    status,
+    current => edit_trip(edit current, trip => trip.agent_id = "bo"),
   )
 }
 
