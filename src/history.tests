@@ -1,12 +1,15 @@
 import calls { Edit, Seen }
 import test_tabs { css }
-import server/scenarios
+import time
+import server/scenarios { wait }
 import ../share/hold { Terms }
 import ../share/pricing { hotel, march }
-import ./account { joined }
-import ./holds { change_hold, hold_named, lisbon }
+import ./account { joined, signed_in }
+import ./agency { set_up_agency }
+import ./answers { acceptance }
+import ./holds { change_hold, hold_named, lisbon, trip_with }
 import ./main { play }
-import ./trips { choir }
+import ./trips { choir, trip_of }
 
 with scenarios
 
@@ -30,6 +33,23 @@ test "the history says who changed what, newest first" with test_tabs {
     ]
     expect tab.texts(css(".history small"))[..2] == ["ann · now", "bo · now"]
     expect bo.send(Server.history.of_trip(id)).is_empty()
+  })
+}
+
+test "each entry has who made it and when, and an answer has the agency's date" {
+  play(() => {
+    (ann, admin) = (joined("ann"), signed_in("admin"))
+    set_up_agency(admin, "Pacific/Honolulu")
+    id = trip_with(ann, [hotel()])
+    wait(24h)
+    is_accepted = each(true, false)
+    admin.send(if is_accepted { acceptance(admin, id) } else { Server.answers.decline(id, "") })
+
+    // It's 09:00 on March 2 in UTC, and 23:00 on March 1 in Honolulu.
+    expect trip_of(ann, id).status.answered_on() == march(1)
+    entries = ann.send(Server.history.of_trip(id))
+    expect entries.map(entry => (entry.author, time.date(entry.at)))
+      == [("Admin", march(2)), ("ann", march(1)), ("ann", march(1))]
   })
 }
 

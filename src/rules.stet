@@ -23,6 +23,12 @@ pub State is saved_state.Stored {
       tx.keeps_rule("a trip is only accepted at what it costs that day", at_current_price)
     proved require kept_price
 
+    dated_today =
+      trips.all_changes(before.trips, (_, was, now) => { is_dated_right(was, now, agency, tx.now) })
+
+    kept_days = tx.keeps_rule("an answer or a call is saved with the day it's made", dated_today)
+    proved require kept_days
+
     stays_answered = trips.all_changes(before.trips, (_, was, now) => keeps_answer(was, now))
       and customers.all_changes(before.customers, (id, _, _) => {
         before.trips.get(id)?.status is none | some(:open)
@@ -93,6 +99,18 @@ pub State is saved_state.Stored {
     kept_record = tx.keeps_rule("every change to a trip goes in its history", is_recorded)
     proved require kept_record
 
+    // The history says who made each change, and when. This is only proved, and not also checked at
+    // each change, so that the rules needn't be let inside private rows.
+    if not tx.skips_proof {
+      proved require every key: (Text, Text) {
+        if before.history.row(key) is none and history.row(key) is some(row) {
+          any event: Event {
+            identical(row, Private(key.0, Entry { at: tx.now, author_id: tx.user_id, event }))
+          }
+        }
+      }
+    }
+
     history_is_fixed = history.all_old_rows(before.history, _ => false)
     kept_history = tx.keeps_rule("nobody rewrites a trip's history", history_is_fixed)
     proved require kept_history
@@ -110,6 +128,18 @@ fn is_priced_right(was: Trip?, now: Trip?, agency: Agency, at: Moment) -> Bool {
   trip = now else return true
   :accepted(offer, _) = trip.status else return true
   was?.status == trip.status or Offer.on(agency.today(at), trip.plan, trip.holds) == offer
+}
+
+fn is_dated_right(was: Trip?, now: Trip?, agency: Agency, at: Moment) -> Bool {
+  trip = now else return true
+  if trip.last_call is some(call) and was?.last_call != call and call.day != agency.today(at) {
+    return false
+  }
+
+  match trip.status {
+    :open => true
+    :accepted(_, day) | :declined(day) => was?.status == trip.status or day == agency.today(at)
+  }
 }
 
 fn keeps_answer(was: Trip?, now: Trip?) -> Bool {

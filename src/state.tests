@@ -1,53 +1,67 @@
 // These tests break each rule in `State.rules` on purpose. The mutations never do, so nothing else
-// would notice if a rule were weakened or removed. The same works for a rule that you add.
+// would notice if a rule were weakened or removed. Each names the rule that it expects to refuse
+// the change, since another could refuse it for a different reason.
+import server/saved_state { Tx }
 import ../share/plan { Name }
 import ../share/pricing { held, hotel, march }
 import ./trips { choir, date }
 
-// Returns whether the rules let `user_id` make this edit on March 4, starting from a State in which
-// Ann has one trip. Its hotel's hold ended the day before.
-fn is_allowed(
-  user_id: Str,
-  role: Int = 0,
-  status: Status = :open,
-  make_edit: fn(edit State),
-) -> Bool {
-  var before = State {}
+table Person | role: Role {
+  ann        | :agent
+  bo         | :agent
+  sue        | :supervisor
+  al         | :admin
+}
+
+// Returns the rule that stops `person` from making this edit, or "" if none does. It's 03:00 on
+// March 5 in UTC, but still March 4 at the agency. Ann has one trip, whose hotel's hold ended the
+// day before.
+fn refusal(person: Person, status: Status = :open, make_edit: fn(edit State, edit Tx)) -> Text {
+  var before = State { agency: Agency { time_zone: "America/New_York" } }
   before.trips.insert("1", Trip { ..anns_trip(), status })
-  before.customers.insert("1", customer_named("Maria"))
-  before.history.insert(("1", "a"), entry("1", :started))
-  var after = copy before, tx = saved_state.fake_tx(user_id, march(4).start_of_day(), role)
-  make_edit(edit after)
+  before.customers.insert("1", customer("1", "Maria"))
+  before.history.insert(("1", "a"), entry("1", "ann", Moment.epoch()))
+  var after = copy before
+  var tx = saved_state.fake_tx(person.name, march(5).start_of_day() + 3h, person.role.rank())
+  make_edit(edit after, edit tx)
   saved_state.run_rules(before, after, edit tx)
-  tx.broken_rule is none
+  tx.broken_rule?.text() else ""
+}
+
+// The same for a change to Ann's trip that's saved as a mutation would save it.
+fn trip_refusal(person: Person, status: Status = :open, make_edit: fn(edit Trip)) -> Text {
+  refusal(person, status, (db, tx) => {
+    var trip = db.trips.get("1") else never
+    make_edit(edit trip)
+    db.save_trip(edit tx, "1", trip, :details_changed)
+  })
+}
+
+fn customer_refusal(person: Person, row: Private<SavedCustomer>?, status: Status = :open) -> Text {
+  refusal(person, status, (db, tx) => {
+    if row is some(changed) { db.customers.put("1", changed) } else { db.customers.remove("1") }
+    db.history.insert(("1", "b"), entry("1", tx.user_id, tx.now))
+  })
 }
 
 fn anns_trip() -> Trip {
   Trip { plan: choir().plan, agent_id: "ann", holds: held([hotel()]) }
 }
 
-fn customer_named(name: Name) -> Private<SavedCustomer> {
-  Private("1", SavedCustomer { contact: Customer { name } })
+fn customer(trip_id: Str, name: Name) -> Private<SavedCustomer> {
+  Private(trip_id, SavedCustomer { contact: Customer { name } })
 }
 
-test "only a supervisor can set someone else's name" {
-  expect is_allowed("ann", current => current.names.put("ann", "Ann"))
-  expect not is_allowed("bo", current => current.names.put("ann", "Ann"))
-  expect is_allowed("bo", Role.supervisor.rank(), current => current.names.put("ann", "Ann"))
+fn entry(trip_id: Str, author_id: Str, at: Moment) -> Private<Entry> {
+  Private(trip_id, Entry { at, author_id, event: :details_changed })
 }
 
-test "no trip is ever deleted" {
-  expect not is_allowed("ann", Role.admin.rank(), current => {
-    edit_trip(edit current, _ => {})
-    current.trips.remove("1")
-  })
-}
+fn offer_on(day: Int) -> Offer { anns_trip().offer(march(day)) else never }
 
-test "only an admin changes the agency's settings, and not the currency of its trips" {
-  (supervisor, admin) = (Role.supervisor.rank(), Role.admin.rank())
-  expect is_allowed("al", admin, current => current.agency.time_zone = "Asia/Tokyo")
-  expect not is_allowed("sue", supervisor, current => current.agency.time_zone = "Asia/Tokyo")
-  expect not is_allowed("al", admin, current => current.agency.currency = :eur)
+fn accepted_as_on(day: Int) -> Status { :accepted(offer_on(day), march(4)) }
+
+fn call_on(day: Int) -> PhoneCall {
+  PhoneCall { day: march(day), outcome: :no_answer, call_back: none }
 }
 
 test "the day changes at midnight in the agency's time zone" {
@@ -58,128 +72,128 @@ test "the day changes at midnight in the agency's time zone" {
   expect Agency {}.today(midnight - 1ms) == date("2027-03-02")
 }
 
-// Changes Ann's trip as a mutation would, with a line in its history.
-fn edit_trip(edit current: State, make_edit: fn(edit Trip)) {
-  _ = current.trips.update("1", trip => make_edit(edit trip))
-  current.history.put(("1", "b"), entry("1", :details_changed))
+test "midnight follows the clocks when they change, and can be half an hour off or a day ahead" {
+  (time_zone, day, after_utc_midnight): (Text, Int, Duration) = each(
+    ("America/New_York", 14, 5h),
+    ("America/New_York", 15, 4h),
+    ("Asia/Kolkata", 15, -5h - 30m),
+    ("Pacific/Kiritimati", 15, -14h),
+  )
+  midnight = march(day).start_of_day() + after_utc_midnight
+  expect Agency { time_zone }.today(midnight - 1ms) == march(day - 1)
+  expect Agency { time_zone }.today(midnight) == march(day)
 }
 
-fn change_customer(edit current: State) {
-  current.customers.put("1", customer_named("Nuno"))
-  edit_trip(edit current, _ => {})
+// ## Prices and answers
+
+test "a trip is only accepted at what it costs that day, and not by a colleague" {
+  expect trip_refusal(:ann, trip => trip.status = accepted_as_on(4)) == ""
+  expect trip_refusal(:bo, trip => trip.status = accepted_as_on(4))
+    == "only its agent or a supervisor handles a trip's customer"
+
+  offer = each(
+    offer_on(3),
+    Offer { ..offer_on(4), total: 1 },
+    Offer { ..offer_on(4), travelers: 21 },
+    Offer { ..offer_on(4), departs: march(31) },
+    Offer { ..offer_on(4), lines: [] },
+  )
+  expect trip_refusal(:ann, trip => trip.status = :accepted(offer, march(4)))
+    == "a trip is only accepted at what it costs that day"
 }
 
-fn entry(trip_id: Str, event: Event) -> Private<Entry> {
-  Private(trip_id, Entry { at: Moment.epoch(), author_id: "ann", event })
+test "an answer or a call is saved with the agency's date" {
+  day = each(3, 4, 5)
+  rule = if day == 4 { "" } else { "an answer or a call is saved with the day it's made" }
+  expect trip_refusal(:ann, trip => trip.status = :accepted(offer_on(4), march(day))) == rule
+  expect trip_refusal(:ann, trip => trip.status = :declined(march(day))) == rule
+  expect trip_refusal(:ann, trip => trip.last_call = call_on(day)) == rule
 }
+
+test "an answered trip stays as it was until it's reopened, but can be reassigned" {
+  status = each(accepted_as_on(3), Status.declined(march(2)))
+  expect trip_refusal(:sue, status, trip => trip.status = :open) == ""
+  expect trip_refusal(:sue, status, trip => trip.agent_id = "bo") == ""
+
+  rule = "an answered trip stays as it was until it's reopened"
+  expect trip_refusal(:sue, status, trip => trip.status = accepted_as_on(4)) == rule
+  expect trip_refusal(:sue, status, trip => trip.status = :declined(march(4))) == rule
+  expect trip_refusal(:sue, status, trip => trip.holds.clear()) == rule
+  expect trip_refusal(:sue, status, trip => trip.plan.travelers = 3) == rule
+  expect trip_refusal(:sue, status, trip => trip.last_call = call_on(4)) == rule
+  expect customer_refusal(:sue, customer("1", "Nuno"), status) == rule
+}
+
+// ## Who may do what
 
 test "only its agent or a supervisor handles a trip's customer" {
-  (person, role, may) = each(("ann", 0, true), ("sue", 1, true), ("bo", 0, false))
-  expect may == is_allowed(person, role, current => change_customer(edit current))
-  expect may
-    == is_allowed(person, role, current => edit_trip(edit current, trip => trip.plan.travelers = 3))
+  person = each(Person.ann, :sue, :bo)
+  rule = if person is :bo { "only its agent or a supervisor handles a trip's customer" } else { "" }
+  expect customer_refusal(person, customer("1", "Nuno")) == rule
+  expect trip_refusal(person, trip => trip.plan.travelers = 3) == rule
+  expect trip_refusal(person, trip => trip.last_call = call_on(4)) == rule
+  expect trip_refusal(person, trip => trip.holds.clear()) == ""
+}
+
+test "only a supervisor reassigns a trip" {
+  expect trip_refusal(:sue, trip => trip.agent_id = "bo") == ""
+  expect trip_refusal(:ann, trip => trip.agent_id = "bo") == "only a supervisor reassigns a trip"
+  expect trip_refusal(:bo, trip => trip.agent_id = "bo")
+    == "only its agent or a supervisor handles a trip's customer"
+}
+
+test "only a supervisor takes back an acceptance" {
+  expect trip_refusal(:ann, :declined(march(2)), trip => trip.status = :open) == ""
+  expect trip_refusal(:ann, accepted_as_on(3), trip => trip.status = :open)
+    == "only a supervisor takes back an acceptance"
+}
+
+test "only an admin changes the agency's settings, and not the currency of its trips" {
+  expect refusal(:al, (db, _) => db.agency.time_zone = "Asia/Tokyo") == ""
+  expect refusal(:sue, (db, _) => db.agency.time_zone = "Asia/Tokyo")
+    == "only an admin changes the agency's settings"
+  expect refusal(:al, (db, _) => db.agency.currency = :eur)
+    == "the currency is fixed once there's a trip"
+}
+
+test "only a supervisor can set someone else's name" {
+  person = each(Person.ann, :sue, :bo)
+  expect refusal(person, (db, _) => db.names.put("ann", "Ann"))
+    == if person is :bo { "only a supervisor can set someone else's name" } else { "" }
 }
 
 test "a private row belongs to its own trip" {
-  expect not is_allowed("ann", current => {
-    change_customer(edit current)
-    current.customers.put("1", Private("2", SavedCustomer { contact: choir().customer }))
-  })
+  rule = "a private row belongs to its own trip"
+  expect customer_refusal(:ann, customer("2", "Maria")) == rule
+  expect refusal(:al, (db, tx) => db.history.put(("1", "b"), entry("2", "al", tx.now))) == rule
+}
+
+// ## The record
+
+test "no trip is ever deleted" {
+  expect refusal(:al, (db, tx) => {
+    db.save_trip(edit tx, "1", anns_trip(), :details_changed)
+    db.trips.remove("1")
+  }) == "no trip is ever deleted"
 }
 
 test "a trip is started with a customer, and keeps one" {
   has_customer = each(true, false)
-  expect has_customer == is_allowed("ann", current => {
-    current.trips.insert("2", anns_trip())
-    current.history.insert(("2", "a"), entry("2", :started))
-    if has_customer {
-      current.customers.insert("2", Private("2", SavedCustomer { contact: choir().customer }))
-    }
-  })
+  expect refusal(:ann, (db, tx) => {
+    db.save_trip(edit tx, "2", anns_trip(), :started)
+    if has_customer { db.customers.insert("2", customer("2", "Nuno")) }
+  }) == if has_customer { "" } else { "a trip is started with a customer" }
 
-  expect not is_allowed("ann", current => {
-    change_customer(edit current)
-    current.customers.remove("1")
-  })
+  expect customer_refusal(:ann, none) == "a private row belongs to its own trip"
 }
 
-test "every change to a trip goes in its history, which nobody rewrites" {
-  admin = Role.admin.rank()
-  expect not is_allowed("ann", current => {
-    _ = current.trips.update("1", trip => { trip.plan.travelers = 3 })
-  })
+test "every change to a trip or its customer goes in its history, which nobody rewrites" {
+  rule = "every change to a trip goes in its history"
+  expect refusal(:ann, (db, _) => db.trips.put("1", Trip { ..anns_trip(), holds: [] })) == rule
+  expect refusal(:ann, (db, _) => db.customers.put("1", customer("1", "Nuno"))) == rule
 
-  expect not is_allowed("ann", current => current.customers.put("1", customer_named("Nuno")))
-  expect not is_allowed("al", admin, current => current.history.remove(("1", "a")))
-  expect not is_allowed(
-    "al",
-    admin,
-    current => current.history.put(("1", "a"), entry("1", :details_changed)),
-  )
-  expect not is_allowed(
-    "al",
-    admin,
-    current => current.history.put(("1", "b"), entry("2", :started)),
-  )
-}
-
-fn accepted_as_on(day: Int) -> Status {
-  :accepted(anns_trip().offer(march(day)) else never, march(4))
-}
-
-fn set_status(edit current: State, status: Status) {
-  edit_trip(edit current, trip => trip.status = status)
-}
-
-test "a trip is only accepted at what it costs that day, and not by a colleague" {
-  expect is_allowed("ann", current => set_status(edit current, accepted_as_on(4)))
-  expect not is_allowed("ann", current => set_status(edit current, accepted_as_on(3)))
-  expect not is_allowed("bo", current => set_status(edit current, accepted_as_on(4)))
-}
-
-test "an answered trip stays as it was until it's reopened" {
-  status = each(accepted_as_on(3), Status.declined(march(2)))
-  expect is_allowed("sue", 1, status, current => set_status(edit current, :open))
-  expect not is_allowed("sue", 1, status, current => set_status(edit current, accepted_as_on(4)))
-  expect not is_allowed(
-    "sue",
-    1,
-    status,
-    current => edit_trip(edit current, trip => trip.holds.clear()),
-  )
-  expect not is_allowed(
-    "sue",
-    1,
-    status,
-    current => edit_trip(edit current, trip => trip.plan.travelers = 3),
-  )
-}
-
-test "an answered trip keeps its customer and its last call, but can be reassigned" {
-  status = each(accepted_as_on(3), Status.declined(march(2)))
-  call = PhoneCall { day: march(4), outcome: :no_answer, call_back: none }
-  expect not is_allowed("sue", 1, status, current => change_customer(edit current))
-  expect not is_allowed(
-    "sue",
-    1,
-    status,
-    current => edit_trip(edit current, trip => trip.last_call = call),
-  )
-  expect is_allowed(
-    "sue",
-    1,
-    status,
-    current => edit_trip(edit current, trip => trip.agent_id = "bo"),
-  )
-}
-
-test "only a supervisor takes back an acceptance" {
-  expect is_allowed("ann", 0, :declined(march(2)), current => set_status(edit current, :open))
-  expect not is_allowed("ann", 0, accepted_as_on(3), current => set_status(edit current, :open))
-}
-
-test "only a supervisor reassigns a trip" {
-  (person, role, may) = each(("sue", 1, true), ("ann", 0, false), ("bo", 0, false))
-  expect may
-    == is_allowed(person, role, current => edit_trip(edit current, trip => trip.agent_id = "bo"))
+  expect refusal(:al, (db, _) => db.history.remove(("1", "a")))
+    == "a private row belongs to its own trip"
+  expect refusal(:al, (db, tx) => db.history.put(("1", "a"), entry("1", "al", tx.now)))
+    == "nobody rewrites a trip's history"
 }
