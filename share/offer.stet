@@ -85,6 +85,16 @@ pub fn deadline(today: Date, plan: Plan, holds: [Hold]) -> Date? {
       none
     }
 
+  // Whatever the rule above says, a call that's made by the deadline is never too late: no piece
+  // has changed its price by then, and the group hasn't left.
+  claim if result is some(last) {
+    today <= last <= plan.departs and every hold in holds {
+      every day: Date {
+        if today <= day <= last { hold.terms.price_on(day) == hold.terms.price_on(today) }
+      }
+    }
+  }
+
   if plan.departs < today { return none }
   min(try pricing.next_expiry(holds, today), plan.departs)
 }

@@ -72,9 +72,35 @@ pub type State {
   pub history: store.Table<(Text, Text), Private<Entry>> = store.Table(),    // by trip id and id
 }
 
-pub fn State.open_trips(self) -> List<(Text, Trip)> { @trips.all_by(it => it.open).to_list() }
+pub fn State.open_trips(self) -> List<(Text, Trip)> {
+  claim every id: Text {
+    if @trips.row(id)?.status is some(:open) {
+      any row in result { row.0 == id }
+    }
+  }
+
+  claim every (id, trip) in result {
+    identical(@trips.row(id), some(trip)) and trip.status is :open
+  }
+
+  @trips.all_by(it => it.open).to_list()
+}
 
 pub fn State.open_trips_of(self, agent_id: Str) -> List<(Text, Trip)> {
+  claim every id: Text {
+    if @trips.row(id) is some(trip) and trip.status is :open and trip.agent_id == agent_id {
+      any row in result { row.0 == id }
+    }
+  }
+
+  claim every (id, trip) in result {
+    identical(@trips.row(id), some(trip)) and trip.status is :open and trip.agent_id == agent_id
+  }
+
+  claim every i in 0..result.size {
+    every j in 0..i { result[j].0 != result[i].0 }
+  }
+
   @trips.all_with_key(it => it.open, agent_id).to_list()
 }
 

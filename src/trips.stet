@@ -29,7 +29,18 @@ pub data ShownTrip {
   currency: Currency,
 }
 
+// Whether this has all that the page prices the trip from, as it's saved.
+pub spec fn ShownTrip.shows(self, trip: Trip, today: Date) -> Bool {
+  @plan == trip.plan
+    and @holds == trip.holds
+    and @status == trip.status
+    and @agent_id == trip.agent_id
+    and @today == today
+}
+
 pub fn shown(db: State, viewer: Viewer, id: Str, trip: Trip, today: Date) -> ShownTrip {
+  claim result.id == id and result.shows(trip, today)
+
   ShownTrip {
     id,
     plan: trip.plan,
@@ -47,6 +58,11 @@ pub fn shown(db: State, viewer: Viewer, id: Str, trip: Trip, today: Date) -> Sho
 }
 
 export query one(user: User, db: State, now: Now, id: Text) -> ShownTrip {
+  claim succeeds == (db.trips.row(id) is not none)
+  claim if succeeds {
+    result.id == id and db.trips.row(id) is some(trip) and result.shows(trip, db.agency.today(now))
+  }
+
   viewer = access.viewer(user)
   shown(db, viewer, id, access.trip(db, viewer, id, :see), db.agency.today(now))
 }
