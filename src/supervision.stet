@@ -5,10 +5,11 @@ import time { Date }
 import server/backend { Now, Staff, Tx }
 import server/members { Member }
 import ../share/event { Event }
+import ../share/hold { Hold }
 import ../share/pricing
-import ./access
+import ./access { Viewer }
 import ./account
-import ./state { State, database }
+import ./state { State, Trip, database }
 import ./trips { ShownTrip }
 
 // `pieces` are the essential ones that are lost after `last_day`, or that have been lost already.
@@ -19,25 +20,80 @@ pub Risk is fields.Fields
 // The open trips that lose an essential piece within `days`, counting today, or have lost one.
 // Those that can still be saved come first.
 export query at_risk(staff: Staff, db: State, now: Now, days: Int) -> List<Risk> {
-  (viewer, today) = (access.supervisor(staff), db.agency.today(now))
-  var risks = List<Risk>()
-  for (id, trip) in db.open_trips() {
-    last_day = pricing.first_loss(trip.holds) else continue
-    if time.days_between(today, last_day) >= days { continue }
-    going = trip.holds.filter(hold => {
-      hold.terms.stops_trip()
-        and (hold.terms.held_until == last_day or hold.terms.held_until < today)
-    })
-
-    risks.push(Risk {
-      trip: trips.shown(db, viewer, id, trip, today),
-      last_day,
-      pieces: going.map(hold => hold.terms.name),
-    })
+  // It has each such trip, and no other.
+  claim succeeds and every id: Text {
+    if db.trips.row(id) is some(trip)
+        and trip.status is :open
+        and is_losing(trip, db.agency.today(now), days) {
+      any risk in result { risk.trip.id == id }
+    }
   }
 
+  claim succeeds and every risk in result {
+    db.trips.row(risk.trip.id) is some(trip)
+      and trip.status is :open
+      and is_losing(trip, db.agency.today(now), days)
+      and risk.describes(trip, db.agency.today(now))
+  }
+
+  claim succeeds
+    and every i in 1..result.size { may_precede(result[i - 1], result[i], db.agency.today(now)) }
+
+  (viewer, today) = (access.supervisor(staff), db.agency.today(now))
+  var risks = db.open_trips().filter_map(((id, trip)) => risk_of(db, viewer, id, trip, today, days))
   risks.sort_by(risk => (risk.last_day < today, risk.last_day))
   risks
+}
+
+fn risk_of(db: State, viewer: Viewer, id: Str, trip: Trip, today: Date, days: Int) -> Risk? {
+  claim (result is not none) == is_losing(trip, today, days)
+  claim if result is some(risk) { risk.trip.id == id and risk.describes(trip, today) }
+
+  last_day = try pricing.first_loss(trip.holds)
+  if today <= last_day and time.days_between(today, last_day) >= days { return none }
+  going = trip.holds.filter(hold => {
+    hold.terms.stops_trip() and (hold.terms.held_until == last_day or hold.terms.held_until < today)
+  })
+
+  Risk {
+    trip: trips.shown(db, viewer, id, trip, today),
+    last_day,
+    pieces: going.map(hold => hold.terms.name),
+  }
+}
+
+// These are written from the brief, and share no code with `risk_of`.
+
+spec fn is_irreplaceable(hold: Hold) -> Bool {
+  hold.terms.is_essential and hold.terms.fallback is none
+}
+
+spec fn is_losing(trip: Trip, today: Date, days: Int) -> Bool {
+  any hold in trip.holds {
+    is_irreplaceable(hold)
+      and (hold.terms.held_until < today or time.days_between(today, hold.terms.held_until) < days)
+  }
+}
+
+// It gives the day of the first loss, and names each piece that has gone once that day is over.
+spec fn Risk.describes(self, trip: Trip, today: Date) -> Bool {
+  gone = trip.holds.filter(hold => {
+    is_irreplaceable(hold) and (hold.terms.held_until <= @last_day or hold.terms.held_until < today)
+  })
+
+  @trip.shows(trip, today)
+    and (any hold in trip.holds {
+      is_irreplaceable(hold) and hold.terms.held_until == @last_day
+    })
+    and (every hold in trip.holds {
+      if is_irreplaceable(hold) { @last_day <= hold.terms.held_until }
+    })
+    and @pieces == gone.map(hold => hold.terms.name)
+}
+
+spec fn may_precede(first: Risk, second: Risk, today: Date) -> Bool {
+  if (first.last_day < today) != (second.last_day < today) { return today <= first.last_day }
+  first.last_day <= second.last_day
 }
 
 pub data Colleague { key id: Text, name: Text, open_trips: Int, can_take_trips: Bool }

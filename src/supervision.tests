@@ -55,6 +55,16 @@ test "a supervisor sees just the open trips that are losing an essential piece" 
   })
 }
 
+test "a trip that has lost an essential piece is listed, whatever the address says of days" {
+  play(() => {
+    admin = signed_in("admin")
+    for day in [1, 2] { _ = trip_with(admin, [flights_until(day)]) }
+    wait(24h)
+    risks = admin.send(Server.supervision.at_risk(each(0, -1, -5)))
+    expect risks.map(risk => risk.last_day) == [march(1)]
+  })
+}
+
 test "a reassigned trip takes its calls, its customer and its history to the new agent"
     with test_tabs {
   play(() => {
