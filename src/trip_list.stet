@@ -35,25 +35,45 @@ pub data Found { page: ServerPage<Listed>, agents: List<FilterOption>, currency:
 
 export query list(user: User, db: State, now: Now, query: Query) -> Found {
   (viewer, today) = (access.viewer(user), db.agency.today(now))
-  (agents, stages) = (query.filter_values("agent"), query.filter_values("status"))
-  words = query.search_words()
-  var rows = List<Listed>()
-  for row in db.trips.all() {
-    (id, trip) = (row.key(), row.value())
-    if not (allows(agents, trip.agent_id) and allows(stages, stage(trip).name)) { continue }
-    if not words.is_empty() and not has_words(searched_text(db, viewer, id, trip), words) {
-      continue
-    }
-
-    rows.push(listed(db, id, trip, today))
-  }
-
+  wanted = Wanted.of(query)
+  var rows = db.trips.all().keys().filter_map(id => listed_if_wanted(db, viewer, id, wanted, today))
   sort(edit rows, query)
   Found {
     page: query.page_of(rows),
     agents: db.names.all().map(row => FilterOption { value: row.key(), label: row.value() }),
     currency: db.agency.currency,
   }
+}
+
+// What a query's filters and search ask for.
+pub data Wanted { agents: List<Text>, stages: List<Text>, words: List<Text> }
+
+pub fn Wanted.of(query: Query) -> Wanted {
+  Wanted {
+    agents: query.filter_values("agent"),
+    stages: query.filter_values("status"),
+    words: query.search_words(),
+  }
+}
+
+pub fn listed_if_wanted(
+  db: State,
+  viewer: Viewer,
+  id: Str,
+  wanted: Wanted,
+  today: Date,
+) -> Listed? {
+  trip = try db.trips.get(id)
+  if not (allows(wanted.agents, trip.agent_id) and allows(wanted.stages, stage(trip).name)) {
+    return none
+  }
+
+  if not wanted.words.is_empty()
+      and not has_words(searched_text(db, viewer, id, trip), wanted.words) {
+    return none
+  }
+
+  listed(db, id, trip, today)
 }
 
 fn allows(chosen: [Text], value: Str) -> Bool { chosen.is_empty() or chosen.has(value) }
