@@ -95,18 +95,19 @@ pub fn search_keeps_secrets(
 
   // The same trips are searched, and each gives the same row.
   (viewer, today, wanted) = (access.viewer(user), db.agency.today(now), Wanted.of(query))
-  (ids_before, ids) = (was.trips.all().keys(), db.trips.all().keys())
-  prove identical(ids_before, ids)
-  prove every id in ids {
+  (all_before, all) = (was.trips.all().to_list(), db.trips.all().to_list())
+  prove identical(all_before, all)
+  prove every (id, _) in all {
     identical(access.customer(was, viewer, id), access.customer(db, viewer, id))
   }
 
-  rows_before = ids_before.filter_map(id => listed_if_wanted(was, viewer, id, wanted, today))
-  rows = ids.filter_map(id => listed_if_wanted(db, viewer, id, wanted, today))
-  prove every id in ids {
+  rows_before =
+    all_before.filter_map(((id, trip)) => listed_if_wanted(was, viewer, id, trip, wanted, today))
+  rows = all.filter_map(((id, trip)) => listed_if_wanted(db, viewer, id, trip, wanted, today))
+  prove every (id, trip) in all {
     identical(
-      listed_if_wanted(was, viewer, id, wanted, today),
-      listed_if_wanted(db, viewer, id, wanted, today),
+      listed_if_wanted(was, viewer, id, trip, wanted, today),
+      listed_if_wanted(db, viewer, id, trip, wanted, today),
     )
   }
 

@@ -36,7 +36,9 @@ pub data Found { page: ServerPage<Listed>, agents: List<FilterOption>, currency:
 export query list(user: User, db: State, now: Now, query: Query) -> Found {
   (viewer, today) = (access.viewer(user), db.agency.today(now))
   wanted = Wanted.of(query)
-  var rows = db.trips.all().keys().filter_map(id => listed_if_wanted(db, viewer, id, wanted, today))
+  var rows = db.trips.all()
+    .to_list()
+    .filter_map(((id, trip)) => listed_if_wanted(db, viewer, id, trip, wanted, today))
   sort(edit rows, query)
   Found {
     page: query.page_of(rows),
@@ -60,10 +62,10 @@ pub fn listed_if_wanted(
   db: State,
   viewer: Viewer,
   id: Str,
+  trip: Trip,
   wanted: Wanted,
   today: Date,
 ) -> Listed? {
-  trip = try db.trips.get(id)
   if not (allows(wanted.agents, trip.agent_id) and allows(wanted.stages, stage(trip).name)) {
     return none
   }
