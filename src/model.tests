@@ -1,0 +1,398 @@
+// Runs generated days at the agency on the server and on a plain model, and compares them after
+// each step. The model is written from NOTES.md, in whole dollars and days of March. It mustn't
+// call the code that it checks.
+import calls { Edit, Seen }
+import time { Date }
+import server/scenarios { TestClient, kill, start, wait }
+import ../share/event { Event }
+import ../share/hold { Money, Price, Terms }
+import ../share/offer { Line, Offer }
+import ../share/plan { Name, Plan }
+import ../share/pricing { march }
+import ./main { play }
+import ./people { invited }
+import ./supervision { hand_over }
+import ./trips { Details, choir, trip_of }
+import ./answers { reopen_trip }
+import ./call_list
+import ./history
+import ./holds
+
+// Sue is a supervisor. With so few values, trips often tie and steps often meet.
+type Person = ann | bo | sue
+type Pick = Int where 0 <= it <= 2
+type Ahead = Int where -1 <= it <= 4
+type Dollars = Int where 0 <= it <= 3
+
+data Quote { price: Dollars, fallback: Dollars?, ahead: Ahead, is_essential: Bool }
+
+type Act =
+  | add_hold(Quote)
+  | change_hold(Pick, Quote)
+  | remove_hold(Pick)
+  | move_departure(Ahead)
+  | log_call(Ahead)
+  | accept_as_now
+  | accept_as_on_first_day
+  | decline
+  | reopen
+  | reassign(Person)
+
+type Step = act(Person, Pick, Act) | next_day | restart
+type Steps = List<Step> where it.size <= 20
+
+// ## The model
+
+data Piece { name: Text, price: Int, fallback: Int?, until: Int, is_essential: Bool }
+
+// What a customer agrees to: the day of departure, and each piece's name and price.
+data Deal { departs: Int, prices: List<(Text, Int)> }
+
+type Answer = waiting | yes(Deal, Int) | no(Int)
+
+data Sale {
+  agent: Person,
+  departs: Int,
+  pieces: List<Piece>,
+  answer: Answer = :waiting,
+  history: List<Text> = [],
+}
+
+fn Quote.piece(self, name: Str, today: Int) -> Piece {
+  Piece {
+    name,
+    price: @price,
+    fallback: @fallback,
+    until: today + @ahead,
+    is_essential: @is_essential,
+  }
+}
+
+fn Piece.is_vital(self) -> Bool { @is_essential and @fallback is none }
+
+fn Sale.deal(self, day: Int) -> Deal? {
+  var prices = List<(Text, Int)>()
+  for piece in @pieces {
+    price = if day > piece.until { piece.fallback } else { some(piece.price) }
+    if price is some(dollars) {
+      prices.push((copy piece.name, dollars))
+    } else if piece.is_essential {
+      return none
+    }
+  }
+
+  if prices.is_empty() or day > @departs { none } else { Deal { departs: @departs, prices } }
+}
+
+// Calls are made in this order, lowest first.
+fn Sale.rank(self, today: Int) -> (Int, Int, Int) {
+  if @departs < today { return (99, 0, 0) }
+  expiry = @pieces.map(it => it.until).filter(day => day >= today).min() else return (99, 0, 0)
+  deadline = min(expiry, @departs)
+  ending = @pieces.filter(it => it.until == deadline)
+  rise = ending.sum(it => (it.fallback else it.price) - it.price)
+  (deadline, if ending.any(it => it.is_vital()) { 0 } else { 1 }, -rise)
+}
+
+// Returns whether it's allowed. `first_deal` is the one on a screen that has been open all along.
+fn Sale.apply(edit self, person: Person, act: Act, today: Int, first_deal: Deal) -> Bool {
+  is_open = @answer is :waiting
+  handles = person == @agent or person is :sue
+  var event = ""
+  match act {
+    :add_hold(quote) => {
+      if not is_open or quote.ahead < 0 { return false }
+      @pieces.push(quote.piece("Piece {@history.size}", today))
+      event = "hold_added"
+    }
+    :change_hold(at, quote) => {
+      was = copy (@pieces.get(at) else return false)
+      piece = quote.piece(was.name, today)
+      if not is_open or (piece.until < today and piece.until != was.until) { return false }
+      if piece == was { return true }
+      @pieces[at] = piece
+      event = "hold_changed"
+    }
+    :remove_hold(at) => {
+      if not is_open or at >= @pieces.size { return false }
+      _ = @pieces.remove(at)
+      event = "hold_removed"
+    }
+    :move_departure(ahead) => {
+      if not (is_open and handles) { return false }
+      if today + ahead == @departs { return true }
+      if ahead < 0 { return false }
+      @departs = today + ahead
+      event = "details_changed"
+    }
+    :log_call(ahead) => {
+      if not (is_open and handles) or ahead < 0 { return false }
+      event = "called"
+    }
+    :accept_as_now | :accept_as_on_first_day => {
+      deal = @deal(today) else return false
+      if not (is_open and handles) or (act is :accept_as_on_first_day and deal != first_deal) {
+        return false
+      }
+
+      event = "accepted at {deal.offer().total}"
+      @answer = :yes(deal, today)
+    }
+    :decline => {
+      if not (is_open and handles) { return false }
+      @answer = :no(today)
+      event = "declined"
+    }
+    :reopen => {
+      if is_open or not handles or (@answer is :yes(_, _) and person is not :sue) { return false }
+      @answer = :waiting
+      event = "reopened"
+    }
+    :reassign(agent) => {
+      if person is not :sue { return false }
+      if agent == @agent { return true }
+      @agent = agent
+      event = "reassigned"
+    }
+  }
+
+  @history.push("{person.name}: {event}")
+  true
+}
+
+// ## The model's values as the server writes them
+
+// The model's day 1 is March 1, and its day 0 is the day before.
+fn date_of(day: Int) -> Date { march(1).plus_days(day - 1) else never }
+
+fn price_of(dollars: Int) -> Price { Price.of(Money.units(dollars * 100)) else never }
+
+fn Piece.terms(self) -> Terms {
+  Terms {
+    name: Name.of(@name) else never,
+    supplier: "Tivoli",
+    quantity: 10,
+    price: price_of(@price),
+    held_until: date_of(@until),
+    fallback: @fallback.map(dollars => price_of(dollars)),
+    is_essential: @is_essential,
+  }
+}
+
+fn Deal.offer(self) -> Offer {
+  Offer {
+    destination: "Lisbon",
+    departs: date_of(@departs),
+    travelers: 20,
+    lines: @prices.map(((name, dollars)) => Line {
+      name,
+      supplier: "Tivoli",
+      quantity: 10,
+      price: price_of(dollars),
+    }),
+    total: Money.units(@prices.sum(it => it.1) * 1_000),
+  }
+}
+
+fn details_of(departs: Int) -> Details {
+  Details { ..choir(), plan: Plan { ..choir().plan, departs: date_of(departs) } }
+}
+
+fn word_for(event: Event) -> Text {
+  match event {
+    :started => "started"
+    :details_changed => "details_changed"
+    :hold_added(_) => "hold_added"
+    :hold_changed(_, _) => "hold_changed"
+    :hold_removed(_) => "hold_removed"
+    :called(_, _) => "called"
+    :accepted(total) => "accepted at {total}"
+    :declined(_) => "declined"
+    :reopened => "reopened"
+    :reassigned(_, _) => "reassigned"
+  }
+}
+
+// ## Both together
+
+type World {
+  people: List<(TestClient, Text)>,
+  ids: List<Text> = [],
+  sales: List<Sale> = [],
+  first_deals: List<Deal> = [],
+  today: Int = 1,
+}
+
+fn World.client(self, person: Person) -> TestClient { @people[Int(person)].0 }
+
+// The trips start out tied on March 2, where each stands to lose something different.
+fn World.new() -> World {
+  var world = World { people: [invited("ann"), invited("bo"), invited("sue", :supervisor)] }
+  hotel = Quote { price: 1, fallback: 2, ahead: 1, is_essential: true }
+  world.start_trip(:ann, [hotel, Quote { ..hotel, fallback: none, ahead: 3 }])
+  world.start_trip(:bo, [
+    Quote { ..hotel, fallback: none, is_essential: false },
+    Quote { ..hotel, fallback: 3 },
+  ])
+  world.start_trip(:ann, [Quote { ..hotel, fallback: none }])
+  world
+}
+
+fn World.start_trip(edit self, agent: Person, quotes: [Quote]) {
+  at = @ids.size
+  @ids.push(@client(agent).send(Server.trips.start(details_of(6))))
+  @sales.push(Sale { agent, departs: 6, pieces: [], history: ["{agent.name}: started"] })
+  @first_deals.push(Deal { departs: 6, prices: [] })
+  for quote in quotes { @act(agent, at, :add_hold(quote)) }
+  @first_deals[at] = @sales[at].deal(1) else never
+}
+
+fn World.take_step(edit self, step: Step) {
+  match step {
+    :act(person, at, act) => @act(person, at, act)
+    :next_day => {
+      wait(24h)
+      @today += 1
+    }
+    :restart => {
+      kill()
+      start([])
+    }
+  }
+}
+
+fn World.act(edit self, person: Person, at: Int, act: Act) {
+  is_saved = @send(person, at, act) catch refusal {
+    // A 500 would mean that the mutation let it through, and only a rule stopped it.
+    expect refusal.kind is :forbidden | :invalid | :not_found
+    false
+  }
+
+  expect is_saved == @sales[at].apply(person, act, @today, @first_deals[at])
+}
+
+fn World.send(self, person: Person, at: Int, act: Act) -> Bool {
+  (client, id, sale) = (@client(person), @ids[at], @sales[at])
+  saved = trip_of(client, id)
+  match act {
+    :add_hold(quote) =>
+      client.send(Server.holds.add(id, quote.piece("Piece {sale.history.size}", @today).terms()))
+    :change_hold(index, quote) => {
+      hold = saved.holds.get(index) else return false
+      change = Edit.of(hold.terms, quote.piece(hold.terms.name, @today).terms())
+      _ = client.send(Server.holds.update(id, hold.id, change))
+    }
+    :remove_hold(index) =>
+      client.send(Server.holds.remove(id, Seen.of(saved.holds.get(index) else return false)))
+    :move_departure(ahead) => {
+      change = Edit.of(details_of(sale.departs), details_of(@today + ahead))
+      _ = client.send(Server.trips.update(id, change))
+    }
+    :log_call(ahead) =>
+      client.send(Server.answers.log_call(id, :deciding, date_of(@today + ahead), ""))
+    :accept_as_now => {
+      deal = sale.deal(@today) else @first_deals[at]
+      client.send(Server.answers.accept(id, Seen.of(deal.offer())))
+    }
+    :accept_as_on_first_day =>
+      client.send(Server.answers.accept(id, Seen.of(@first_deals[at].offer())))
+    :decline => client.send(Server.answers.decline(id, ""))
+    :reopen => reopen_trip(client, id)
+    :reassign(agent) => hand_over(client, id, @people[Int(agent)].1)
+  }
+
+  true
+}
+
+fn World.compare(self) {
+  for at in 0..@ids.size { @compare_trip(at) }
+  for person in Person.all { @compare_calls(person, false) }
+  @compare_calls(:bo, true)
+  for days in [1, 3] { @compare_risks(days) }
+}
+
+fn World.compare_trip(self, at: Int) {
+  (sue, sale) = (@client(:sue), @sales[at])
+  trip = trip_of(sue, @ids[at])
+  expect (trip.agent, trip.plan.departs, trip.today)
+    == (sale.agent.name, date_of(sale.departs), date_of(@today))
+  expect trip.holds.map(hold => hold.terms) == sale.pieces.map(piece => piece.terms())
+  expect trip.status == match sale.answer {
+    :waiting => :open
+    :yes(deal, day) => :accepted(deal.offer(), date_of(day))
+    :no(day) => :declined(date_of(day))
+  }
+
+  entries = sue.send(Server.history.of_trip(trip.id)).reversed()
+  expect entries.map(entry => "{entry.author}: {word_for(entry.event)}") == sale.history
+}
+
+fn World.open_trips(self, is_wanted: fn(Sale) -> Bool) -> List<Text> {
+  @ids.filter(id => @sale(id).answer is :waiting and is_wanted(@sale(id))).sorted()
+}
+
+fn World.sale(self, id: Str) -> Sale { @sales[@ids.find_where(it => it == id) else never] }
+
+fn World.compare_calls(self, person: Person, everyone: Bool) {
+  listed = @client(person).send(Server.call_list.calls(everyone)).trips
+  expect listed.map(trip => trip.id).sorted()
+    == @open_trips(sale => everyone or sale.agent == person)
+  ranks = listed.map(trip => @sale(trip.id).rank(@today))
+  expect ranks == ranks.sorted()
+  expect listed.all(trip => (trip.customer is not none) == (@sale(trip.id).agent == person))
+}
+
+fn World.compare_risks(self, days: Int) {
+  risks = @client(:sue).send(Server.supervision.at_risk(days))
+  expect risks.map(risk => risk.trip.id).sorted()
+    == @open_trips(sale => sale.pieces.any(it => it.is_vital() and it.until < @today + days))
+}
+
+test "the server agrees with a plain model of the agency" (steps: Steps) with scenarios {
+  set_time_limit(5m)
+  play(() => {
+    var world = World()
+    world.compare()
+    for step in steps {
+      world.take_step(step)
+      world.compare()
+    }
+  })
+}
+
+// Generated steps seldom get far, so this tries every act by everyone from each of these places.
+test "each act by each person agrees with the model, wherever a trip has got to" with scenarios {
+  set_time_limit(5m)
+  lead_up: List<Step> = each(
+    [],
+    [:next_day, :next_day],
+    [:next_day, :next_day, :next_day, :next_day],
+    [:act(:ann, 0, :accept_as_now), :next_day, :next_day],
+    [:act(:ann, 0, :decline), :next_day, :next_day],
+    [:act(:sue, 0, :reassign(:bo)), :restart],
+  )
+  dearer = Quote { price: 1, fallback: 3, ahead: 0, is_essential: true }
+  act: Act = each(
+    :add_hold(dearer),
+    :add_hold(Quote { ..dearer, ahead: -1 }),
+    :change_hold(0, dearer),
+    :change_hold(0, Quote { ..dearer, ahead: -1 }),
+    :remove_hold(1),
+    :move_departure(0),
+    :move_departure(-1),
+    :log_call(0),
+    :log_call(-1),
+    :accept_as_now,
+    :accept_as_on_first_day,
+    :decline,
+    :reopen,
+    :reassign(:bo),
+  )
+  person = each(Person.ann, :bo, :sue)
+  play(() => {
+    var world = World()
+    for step in lead_up { world.take_step(step) }
+    world.act(person, 0, act)
+    world.compare()
+  })
+}
