@@ -220,6 +220,25 @@ test "of an acceptance and a new price that are sent at once, just one is saved"
   })
 }
 
+test "of an acceptance and new details that are sent at once, just one is saved" {
+  play(() => {
+    (ann, admin) = (joined("ann"), signed_in("admin"))
+    id = trip_with(ann, [hotel()])
+    var details = choir()
+    details.plan.travelers = 21
+    details.customer.name = "Nuno"
+    (accepting, editing) = (acceptance(ann, id), Server.trips.update(id, Edit.of(choir(), details)))
+    statuses = simulate(only: [], () => tasks.map_index(2, i => {
+      if i == 0 { ann.post_call(accepting).status() } else { admin.post_call(editing).status() }
+    }))
+
+    expect statuses.count(status => status == 200) == 1
+    trip = trip_of(ann, id)
+    saved = (accepted_total(ann, id), trip.plan.travelers, trip.customer?.name else "")
+    expect saved == if statuses[0] == 200 { (some(6_000), 20, "Maria") } else { (none, 21, "Nuno") }
+  })
+}
+
 test "an acceptance is saved once, even if the server crashes or its disk fails" {
   play(() => {
     ann = joined("ann")
@@ -275,6 +294,31 @@ test "an agent who is reading out a total is stopped when a colleague changes it
     tab.click("Show the trip as it is now")
     tab.click("Accept at $15,310")
     expect accepted_total(ann, id) == some(15_310)
+  })
+}
+
+test "an agent who is reading out a trip is stopped when just its date or its travelers change"
+    with test_tabs {
+  play(() => {
+    ann = joined("ann")
+    id = lisbon(ann)
+    tab = ann.open_tab("/trips/{id}")
+    tab.click("They accept")
+    (plan, heading) = each(
+      (Plan { ..choir().plan, departs: date("2027-06-11") }, "Jun 11, 2027, for 20 travelers"),
+      (Plan { ..choir().plan, travelers: 21 }, "Jun 10, 2027, for 21 travelers"),
+    )
+    _ = signed_in("admin")
+      .send(Server.trips.update(id, Edit.of(choir(), Details { ..choir(), plan })))
+    expect becomes_true(5s, () => tab.is_disabled("Accept at $14,910"))
+    expect tab.has_text(css("dialog"), "The total is the same, but the trip has just changed.")
+    expect tab.has_text(css("dialog"), "Jun 10, 2027, for 20 travelers")
+    wait(1s)
+    tab.click("Show the trip as it is now")
+    expect tab.has_text(css("dialog"), heading)
+    tab.click("Accept at $14,910")
+    expect trip_of(ann, id).status is :accepted(saved, _)
+      and (saved.departs, saved.travelers) == (plan.departs, plan.travelers)
   })
 }
 
