@@ -367,6 +367,7 @@ test "each act by each person agrees with the model, wherever a trip has got to"
     [],
     [:next_day, :next_day],
     [:next_day, :next_day, :next_day, :next_day],
+    [:act(:ann, 0, :move_departure(0)), :next_day],
     [:act(:ann, 0, :accept_as_now), :next_day, :next_day],
     [:act(:ann, 0, :decline), :next_day, :next_day],
     [:act(:sue, 0, :reassign(:bo)), :restart],

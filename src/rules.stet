@@ -1,6 +1,6 @@
 // The rules that every change has to follow, whichever mutation, job or sign-up makes it. If one is
-// broken, nothing is saved. `stet prove` shows that no mutation can break one that's followed by
-// `proved require`, and state.tests shows that each refuses what it should.
+// broken, nothing is saved. `stet prove` shows that no mutation can break one, and state.tests
+// shows that each `keeps_rule` refuses what it should.
 part of state
 
 pub State is saved_state.Stored {
@@ -75,7 +75,9 @@ pub State is saved_state.Stored {
     proved require kept_settings
 
     own_name = names.all_changes(before.names, (member_id, _, _) => member_id == tx.user_id)
-    tx.guard_rule("only a supervisor can set someone else's name", is_supervisor or own_name)
+    kept_names =
+      tx.keeps_rule("only a supervisor can set someone else's name", is_supervisor or own_name)
+    proved require kept_names
 
     owned_by_trip = customers.all_changes(before.customers, (id, _, row) => row?.owner == id)
       and history.all_changes(before.history, (key, _, row) => row?.owner == key.0)
