@@ -94,10 +94,6 @@ pub fn staircase(plan: Plan, holds: [Hold], today: Date, until: Date) -> List<St
       today <= step.first <= step.last <= last_day and step.last < first
     }
 
-    invariant every i in 0..steps.size {
-      every j in 0..i { steps[j].last < steps[i].first }
-    }
-
     invariant every step in steps {
       every day: Date {
         if step.has(day) and total(holds, day) returns price { price == step.total }

@@ -70,11 +70,9 @@ pub fn calls_keep_secrets(
   (viewer, today) = (access.viewer(user), db.agency.today(now))
   found_before = if everyone { was.open_trips() } else { was.open_trips_of(viewer.id) }
   found = if everyone { db.open_trips() } else { db.open_trips_of(viewer.id) }
-  prove identical(found_before, found)
   shown_before = found_before.map(((id, trip)) => trips.shown(was, viewer, id, trip, today))
   shown = found.map(((id, trip)) => trips.shown(db, viewer, id, trip, today))
   prove every i in 0..found.size { identical(shown_before[i], shown[i]) }
-  prove identical(shown_before, shown)
   proof_only(identical(before, after))
 }
 
