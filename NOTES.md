@@ -10,6 +10,7 @@ The brief leaves these open. Each says what the app does until the owner decides
 4. **Which colleagues may change a trip?** Anyone at the agency may change its holds, since a supplier talks to whoever picks up the phone. The customer belongs to the trip's agent.
 5. **How soon is "about to lose"?** Within three days, counting today. A supervisor can look 7 or 14 days ahead instead.
 6. **Should the app follow a trip after it's accepted?** It doesn't. The trip leaves the call list, and its page reminds the agent to confirm with each supplier before the holds end.
+7. **Should At risk leave out a trip whose group leaves before the hold ends, or has left already?** It doesn't. It goes by the holds alone, so such a trip is listed until someone answers it or changes it.
 
 ## Rules that always hold
 
@@ -26,14 +27,16 @@ The brief leaves these open. Each says what the app does until the owner decides
 - A piece costs its held price through the last day of its hold, and its fallback price after that.
 - A trip can't be booked once an essential piece has expired with no fallback price.
 - The staircase shows, for each day, the total at which the trip could be accepted on that day.
-- Calls are listed by the next hold to expire, soonest first, or by the departure date if that's earlier.
+- An agent's calls are all of their open trips. They're listed by the next hold to expire, soonest first, or by the departure date if that's earlier.
+- At risk lists every open trip that's about to lose an essential piece.
 
 ### Answers
 
 - An acceptance is saved only at the total that the agent saw. It's refused if a colleague or an expiry has changed that total.
 - Nobody accepts a trip that can't be booked.
-- A trip that's accepted or declined stays as it was, whatever expires later, until it's reopened.
-- No trip is ever deleted. Every change to one goes in its history, which nobody can rewrite.
+- An answer or a call is saved with the agency's date on the day that it's recorded.
+- A trip that's accepted or declined stays as it was, and so do its customer's details, whatever expires later, until it's reopened. It can still be reassigned.
+- No trip is ever deleted. Every change to one or to its customer goes in its history, with who made it and when. Nobody can rewrite that.
 - Prices never change their currency: it's fixed once there's a trip.
 
 ## Other rules that a user would notice

@@ -18,22 +18,40 @@ Sign in at http://127.0.0.1:8080, choose the time zone and the currency under Ag
 
 ## What's proved
 
-- **Prices.** A piece has its held price through its date and its fallback after that. A trip's total is the sum of its pieces, and it has none once an essential piece is lost. Each day of the staircase has that day's total. The extra cost of waiting is the rise in the pieces that remain.
-- **Acceptances.** An acceptance is saved exactly when the trip is open, the caller is its agent or a supervisor, and what they sent is the trip's offer that day. What's saved is what they sent, and its lines add up to its total. Working out which day it is at the agency is only tested, and so is the page's sending the offer that it showed.
-- **Every mutation.** None accepts a trip at any other price, changes an answered trip's plan or holds, deletes a trip, changes one without adding to its history, or rewrites that history. None lets an agent reassign a trip, take back an acceptance, or change more than the holds of a colleague's trip. Only an admin changes the settings, and never the currency once there's a trip.
-- **The order of calls.** Sorting them drops none, and puts none after one with a later deadline. Finding the open trips, reading each one's deadline from its own holds, and the order within a day are only tested.
-- **Customers.** One function can read a saved customer or a history, and only for the trip's agent or a supervisor. That each query asks as the right person, and that no reply gives away a copy, are only tested.
+- **Prices.** A piece has its held price through its date and its fallback after that. A trip's total is the sum of its pieces, and it has none once an essential piece is lost.
+- **Offers.** An offer has the trip's destination, departure date and travelers, and a line for each piece that can still be had, at that day's price. Its lines add up to its total, no essential piece is missing, and there's no offer after the departure.
+- **The staircase.** Its steps are in order, and cover each day asked for just once, up to the departure. Each day's total is the one at which the trip could be accepted that day. Each step but the last ends as a hold does. Which days a screen asks for, and the drawing, are only tested.
+- **The cost of waiting.** The extra cost is the rise in the pieces that remain, and it names just the pieces that go, as lost or dropped. If it names none, a trip that can be booked now still has a total on the later day, which is higher by exactly that extra. Putting this in words, and saying when that day is after the departure, are only tested.
+- **Acceptances.** An acceptance is saved exactly when the trip is open, the caller is its agent or a supervisor, and what they sent is the trip's offer that day. What's saved is what they sent. That the page sends the offer that it showed is only tested.
+- **Calls.** The list has each of the caller's open trips, or of everyone's, and no other, with the plan and holds that are saved. None comes after one with a later deadline, and no price changes before a trip's deadline. An agent's own list repeats no trip. The same for everyone's list, and the order within a day, are only tested.
+- **At risk.** It has each open trip that loses an essential piece within the days asked for, or has lost one, and no other. Each has the day of its first loss and the pieces concerned. Those that can be saved come first, soonest first. That none is repeated, and that only a supervisor can ask, are only tested.
+- **Every mutation,** including any that's added later:
+  - None accepts a trip at any other price, or saves an answer or a call with another day's date.
+  - None changes an answered trip's plan, holds, last call or customer before it's reopened.
+  - None deletes a trip, starts one with no customer, changes a trip or its customer without adding to its history, or rewrites that history. Each new entry has the person who made the change, and its time. What the entry says happened is only tested.
+  - None lets an agent reassign a trip, take back an acceptance, change more than the holds of a colleague's trip, or set someone else's name.
+  - Only an admin changes the settings, and never the currency once there's a trip.
+- **Customers.** One function can read a saved customer or a history, and only for the trip's agent or a supervisor. Another agent is sent an empty history. Changing that customer, or an entry in that history, makes no difference to what they get from a trip's page, the calls or the search, even in a count or a refusal. That the other queries and the mutations give nothing away is only tested.
 
-The proofs are about calls that return, and take Stet's store on trust.
+### Where the proofs stop
+
+- They're about calls that return, and take Stet's store and its sign-in on trust.
+- "Today" is whatever `Agency.today` returns. That it's the date at the agency is only tested.
+- The rules are about changes, so they say nothing of rows that were saved before a rule was added. The proofs about customers suppose that each private row belongs to its own trip, which every change keeps true.
+- Nothing is claimed of how long a reply takes.
+
+The rules for every mutation are also checked at run time, apart from the one on an entry's author and time. No change may skip their proof.
 
 ## What's only tested
 
-Everything on the page, the list of trips at risk, the search, and the accounts. The tests read back the figures and the drawing, and try screens that are out of date, people acting at once, lost replies, midnight, crashes and strangers.
+Besides what's named above: everything on the page, what the search finds, the accounts, the limit on holds, refusing a date that has passed, and that a valid change other than an acceptance goes through.
+
+src/model.tests compares the server with a plain model of the agency after each generated step, and for every act by every person. The other tests read back the figures and the drawing, and try screens that are out of date, people acting at once, lost replies, midnight, crashes and strangers.
 
 ## Finding your way
 
 - share/ has the holds and their prices, which the server and the page both use. Start at hold.stet and pricing.stet.
-- src/ is the server. state.stet has the data, rules.stet how it may change, and access.stet who may do what.
+- src/ is the server. state.stet has the data, rules.stet how it may change, and access.stet who may do what. privacy.stet has only proofs.
 - site/ is the page, which starts in site/src/app.stet.
 
 The page uses Stet's look, data tables, dialogs, toasts, combobox, avatars and icons. Stet has no chart, so the staircase is drawn by hand. The call list isn't a data table, since its order is the point and mustn't be changed, and nor are the short lists of steps, agreed prices and people. The switches on Calls and At risk are the look's segmented buttons and not tabs, since they filter one list. An agent is picked from a plain select, since there are few.
