@@ -5,7 +5,7 @@ import ../share/pricing { flights, hotel, march, tram_tour }
 import ./account { joined, signed_in }
 import ./agency { set_up_agency }
 import ./answers { acceptance }
-import ./holds { change_hold, trip_with }
+import ./holds { change_hold, trip_leaving, trip_with }
 import ./main { play }
 import ./trips { choir }
 
@@ -154,5 +154,23 @@ test "a group that leaves before its first hold ends is called by the day that i
     expect tab.texts(css(".deadline > *"))
       == ["Tue, Mar 2", "The group leaves", "Wed, Mar 3", "Hotel"]
     expect tab.attribute(css(".due-tomorrow .staircase"), "aria-label") == "$8,000 from Mar 1"
+  })
+}
+
+test "a trip that's at its fallback prices is still called by the day that it leaves" {
+  play(() => {
+    ann = joined("ann")
+    _ = trip_with(ann, [tram_tour()], "Painters")
+    id = trip_leaving(ann, march(4), [hotel()])
+    wait(72h)
+    tab = ann.open_tab("/")
+    expect tab.texts(css(".calls .title")) == ["Choir", "Painters"]
+    expect tab.texts(css(".due h2")) == ["Today", "Tomorrow"]
+    expect tab.texts(css(".stats dd"))[..2] == ["1", "1 not reached yet"]
+
+    ann.send(Server.answers.log_call(id, :deciding, march(8), ""))
+    tab.visit("/trips/{id}")
+    expect tab.texts(css(".stats dd"))[2..4] == ["Thu, Mar 4", "Ends today"]
+    expect tab.is_visible("Call again Mon, Mar 8, but the group leaves first")
   })
 }

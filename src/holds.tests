@@ -17,6 +17,14 @@ pub fn trip_with(agent: TestClient, pieces: [Terms], group: Name = "Choir") -> T
   id
 }
 
+pub fn trip_leaving(agent: TestClient, departs: Date, pieces: [Terms]) -> Text {
+  var details = choir()
+  details.plan.departs = departs
+  id = agent.send(Server.trips.start(details))
+  for terms in pieces { agent.send(Server.holds.add(id, terms)) }
+  id
+}
+
 // A scene starts on March 1. This trip costs 14,910 through the 3rd, 16,165 through the 5th and
 // 15,255 through the 9th. After that it can't be booked.
 pub fn lisbon(agent: TestClient) -> Text { trip_with(agent, [flights(), hotel(), tram_tour()]) }
