@@ -95,6 +95,9 @@ pub fn deadline(today: Date, plan: Plan, holds: [Hold]) -> Date? {
     }
   }
 
+  // Nor does a sale lapse with no warning: a trip that can be booked today has a deadline.
+  claim if Offer.on(today, plan, holds) is not none { result is not none }
+
   if plan.departs < today { return none }
   min(try pricing.next_expiry(holds, today), plan.departs)
 }
