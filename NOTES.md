@@ -27,7 +27,7 @@ The brief leaves these open. Each says what the app does until the owner decides
 - A piece costs its held price through the last day of its hold, and its fallback price after that.
 - A trip can't be booked once an essential piece has expired with no fallback price.
 - The staircase shows, for each day, the total at which the trip could be accepted on that day.
-- An agent's calls are all of their open trips. They're listed by the next hold to expire, soonest first, or by the departure date if that's earlier.
+- An agent's calls are all of their open trips. They're listed by the next hold to expire, soonest first, or by the departure date if that's earlier or no hold is left running. Every trip that can be booked has such a deadline.
 - At risk lists every open trip that's about to lose an essential piece.
 
 ### Answers
@@ -41,8 +41,8 @@ The brief leaves these open. Each says what the app does until the owner decides
 
 ## Other rules that a user would notice
 
-- On one day's calls, a trip that would lose an essential piece comes first, and then the one whose price would rise most. Trips with no hold running come last.
-- A call-back date doesn't move a trip in the list. The list warns if a hold ends before it.
+- On one day's calls, a trip that would lose an essential piece comes first, and then the one whose price would rise most. Last come the trips with no deadline: those that have left, and those that can't be booked and have no hold running.
+- A call-back date doesn't move a trip in the list. The list warns if a hold ends or the group leaves before it.
 - A call with no answer doesn't count as reaching the customer.
 - A trip can't be booked after its departure date.
 - No hold, departure or call-back can be given a date that has passed. An expired hold can still be edited if its date is left alone.

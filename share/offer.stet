@@ -75,14 +75,14 @@ fn lines_on(day: Date, holds: [Hold]) -> List<Line> {
   lines
 }
 
-// The last day at today's price, if a hold is running. That's the next expiry, unless the group has
-// to leave before then.
+// The last day at today's price: the next expiry or the departure, whichever comes first. It's none
+// if the group has left, or if the trip can't be booked and has no hold running.
 pub fn deadline(today: Date, plan: Plan, holds: [Hold]) -> Date? {
   claim result
     == if today <= plan.departs and pricing.next_expiry(holds, today) is some(expiry) {
       some(min(expiry, plan.departs))
     } else {
-      none
+      Offer.on(today, plan, holds)?.departs
     }
 
   // Whatever the rule above says, a call that's made by the deadline is never too late: no piece
@@ -99,7 +99,8 @@ pub fn deadline(today: Date, plan: Plan, holds: [Hold]) -> Date? {
   claim if Offer.on(today, plan, holds) is not none { result is not none }
 
   if plan.departs < today { return none }
-  min(try pricing.next_expiry(holds, today), plan.departs)
+  if pricing.next_expiry(holds, today) is some(expiry) { return min(expiry, plan.departs) }
+  if pricing.total(holds, today) is none { none } else { plan.departs }
 }
 
 // A trip is open until its customer has said yes or no.

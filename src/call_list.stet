@@ -68,7 +68,7 @@ fn in_call_order(take open: List<ShownTrip>) -> List<ShownTrip> {
 
 fn deadline(trip: ShownTrip) -> Date? { offer.deadline(trip.today, trip.plan, trip.holds) }
 
-// Trips with no hold running go last. Of those that share a day, one that would lose an essential
+// Trips with no deadline go last. Of those that share a day, one that would lose an essential
 // piece goes first, and then the one whose price would rise most.
 fn urgency(trip: ShownTrip) -> (Bool, Date, Bool, Int) {
   expiry = deadline(trip) else return (true, trip.plan.departs, false, 0)

@@ -7,7 +7,6 @@ import ./agency { set_up_agency }
 import ./answers { acceptance }
 import ./holds { change_hold, trip_leaving, trip_with }
 import ./main { play }
-import ./trips { choir }
 
 with scenarios, test_tabs
 
@@ -29,8 +28,7 @@ test "calls go by the next expiry, and on one day by how much is at stake" {
     tab = ann.open_tab("/")
     expect tab.texts(css(".calls .title"))
       == ["Dancers", "Scouts", "Golfers", "Choir", "Painters", "Rowers", "Empty"]
-    expect tab.texts(css(".due h2"))
-      == ["A hold ends today", "Within a week", "Later", "No hold running"]
+    expect tab.texts(css(".due h2")) == ["Today", "Within a week", "Later", "No deadline"]
     expect tab.texts(css(".due-this_week .deadline > *")) == [
       "Wed, Mar 3", "Flights", "Wed, Mar 3", "Hotel", "Wed, Mar 3", "Hotel", "Fri, Mar 5",
       "Tram tour",
@@ -58,9 +56,10 @@ test "at midnight an open list puts itself in the new day's order" {
     expect becomes_true(20s, () => tab.is_visible("Thursday, March 4, 2027"))
     expect tab.texts(css(".due-tomorrow .title")) == ["Painters"]
     expect tab.texts(css(".due-this_week .stakes > *")) == ["$15,255", "After that: Loses Flights"]
+    expect tab.texts(css(".due-later .deadline > *"))
+      == ["Sat, Mar 20", "Flights", "Thu, Jun 10", "The group leaves"]
     expect tab.texts(css(".due-no_deadline .stakes small")) == [
       "It has no holds yet.",
-      "At fallback prices",
       "Flights expired with no fallback price.",
       "Flights expired with no fallback price.",
     ]
@@ -147,9 +146,7 @@ test "a group that leaves before its first hold ends is called by the day that i
   play(() => {
     ann = joined("ann")
     _ = trip_with(ann, [hotel()], "Rowers")
-    var details = choir()
-    details.plan.departs = march(2)
-    ann.send(Server.holds.add(ann.send(Server.trips.start(details)), flights()))
+    _ = trip_leaving(ann, march(2), [flights()])
     tab = ann.open_tab("/")
     expect tab.texts(css(".deadline > *"))
       == ["Tue, Mar 2", "The group leaves", "Wed, Mar 3", "Hotel"]

@@ -87,8 +87,9 @@ fn Sale.deal(self, day: Int) -> Deal? {
 // Calls are made in this order, lowest first.
 fn Sale.rank(self, today: Int) -> (Int, Int, Int) {
   if @departs < today { return (99, 0, 0) }
-  expiry = @pieces.map(it => it.until).filter(day => day >= today).min() else return (99, 0, 0)
-  deadline = min(expiry, @departs)
+  expiry = @pieces.map(it => it.until).filter(day => day >= today).min()
+  if expiry is none and @deal(today) is none { return (99, 0, 0) }
+  deadline = min(expiry else @departs, @departs)
   ending = @pieces.filter(it => it.until == deadline)
   rise = ending.sum(it => (it.fallback else it.price) - it.price)
   (deadline, if ending.any(it => it.is_vital()) { 0 } else { 1 }, -rise)

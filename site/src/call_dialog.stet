@@ -28,7 +28,7 @@ pub view CallDialog(trip: ShownTrip, on.close) {
         <label>"Call again on" <input name="call_back" type="date" value={edit @call_back}/></label>
       </div>
       if @call_back is some(day) and day >= trip.today and outlook.obstacle(trip) is none {
-        <output class="lines by-then" class.late={is_after_expiry(trip, day)}>
+        <output class="lines by-then" class.late={is_after_deadline(trip, day)}>
           <small>"If they answer on {words.day(day, trip.today)}"</small>
           <PriceOnDay trip={trip} day={day}/>
         </output>
@@ -48,8 +48,8 @@ fn still_promised(trip: ShownTrip) -> Date? {
   if day > trip.today { day } else { none }
 }
 
-fn is_after_expiry(trip: ShownTrip, day: Date) -> Bool {
-  outlook.deadline(trip) is some(expiry) and expiry < day
+fn is_after_deadline(trip: ShownTrip, day: Date) -> Bool {
+  outlook.deadline(trip) is some(last) and last < day
 }
 
 // How the last call went, and when the next is due.
@@ -76,8 +76,9 @@ view CallBack(trip: ShownTrip, day: Date) {
     <small class="danger">"A call was due {words.day(day, trip.today)}"</small>
   } else if day == trip.today {
     <small class="warning">"Call again today"</small>
-  } else if is_after_expiry(trip, day) {
-    <small class="danger">"Call again {words.day(day, trip.today)}, but a hold ends first"</small>
+  } else if is_after_deadline(trip, day) {
+    what = if outlook.deadline(trip) == trip.plan.departs { "the group leaves" } else { "a hold ends" }
+    <small class="danger">"Call again {words.day(day, trip.today)}, but {what} first"</small>
   } else {
     <small class="muted">"Call again {words.day(day, trip.today)}"</small>
   }

@@ -85,8 +85,6 @@ view Stakes(trip: ShownTrip) {
       <small class={if outlook.total_on(trip, after) is none { "danger" } else { "warning" }}>
         "After that: {outlook.cost_of_waiting(trip, after)}"
       </small>
-    } else {
-      <small>"At fallback prices"</small>
     }
   </div>
 }

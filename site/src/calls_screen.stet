@@ -13,11 +13,11 @@ import ./outlook
 import ./words
 
 table Due     | heading: Str {
-  today       | "A hold ends today"
+  today       | "Today"
   tomorrow    | "Tomorrow"
   this_week   | "Within a week"
   later       | "Later"
-  no_deadline | "No hold running"
+  no_deadline | "No deadline"
 }
 
 fn due(trip: ShownTrip) -> Due {

@@ -6,6 +6,8 @@ import ./words
 
 pub view TripFigures(trip: ShownTrip) {
   total = outlook.total_on(trip, trip.today) else return
+  expiry = outlook.deadline(trip) else panic("a trip that can be booked has a deadline")
+  after = pricing.day_after(expiry) else expiry
   each_traveler = total.div(trip.plan.travelers, :half_up)
 
   <dl class="stats">
@@ -14,24 +16,15 @@ pub view TripFigures(trip: ShownTrip) {
       <dd>{words.money(total, trip.currency)}</dd>
       <dd>"{words.money(each_traveler, trip.currency)} a traveler"</dd>
     </div>
-    if outlook.deadline(trip) is some(expiry) {
-      after = pricing.day_after(expiry) else expiry
-      <div>
-        <dt>"This price holds until"</dt>
-        <dd>{words.day(expiry, trip.today)}</dd>
-        <dd class.danger={expiry == trip.today}>{words.countdown(expiry, trip.today)}</dd>
-      </div>
-      <div>
-        <dt>"The day after"</dt>
-        <dd>{words.total(outlook.total_on(trip, after), trip.currency)}</dd>
-        <dd>{outlook.cost_of_waiting(trip, after)}</dd>
-      </div>
-    } else {
-      <div>
-        <dt>"This price holds until"</dt>
-        <dd>"No deadline"</dd>
-        <dd>"Every hold has expired, so these are fallback prices"</dd>
-      </div>
-    }
+    <div>
+      <dt>"This price holds until"</dt>
+      <dd>{words.day(expiry, trip.today)}</dd>
+      <dd class.danger={expiry == trip.today}>{words.countdown(expiry, trip.today)}</dd>
+    </div>
+    <div>
+      <dt>"The day after"</dt>
+      <dd>{words.total(outlook.total_on(trip, after), trip.currency)}</dd>
+      <dd>{outlook.cost_of_waiting(trip, after)}</dd>
+    </div>
   </dl>
 }
