@@ -5,7 +5,7 @@ import ../share/hold { Terms }
 import ../share/pricing { flights, hotel, march, tram_tour }
 import ./account { joined, signed_in }
 import ./answers { acceptance }
-import ./holds { change_hold, lisbon, trip_with }
+import ./holds { change_hold, lisbon, trip_leaving, trip_with }
 import ./main { play }
 import ./people { invited }
 import ./trips { trip_of }
@@ -62,6 +62,16 @@ test "a trip that has lost an essential piece is listed, whatever the address sa
     wait(24h)
     risks = admin.send(Server.supervision.at_risk(each(0, -1, -5)))
     expect risks.map(risk => risk.last_day) == [march(1)]
+  })
+}
+
+test "a piece that's held until the group leaves isn't at risk, before they go or after" {
+  play(() => {
+    ann = joined("ann")
+    ids = [3, 4, 9].map(day => trip_leaving(ann, march(4), [flights_until(day)]))
+    wait(24h * each(0, 5, 12))
+    risks = signed_in("admin").send(Server.supervision.at_risk(14))
+    expect risks.map(risk => risk.trip.id) == [ids[0]]
   })
 }
 
