@@ -49,6 +49,14 @@ fn risk_of(db: State, viewer: Viewer, id: Str, trip: Trip, today: Date, days: In
   claim (result is not none) == is_losing(trip, today, days)
   claim if result is some(risk) { risk.trip.id == id and risk.describes(trip, today) }
 
+  // Whatever the rules above say, it's no false alarm: the day that the supervisor is given comes
+  // before the group leaves, and after it the trip can't be booked.
+  claim if result is some(risk) {
+    risk.last_day < trip.plan.departs and every day: Date {
+      if risk.last_day < day { pricing.total(trip.holds, day) is none }
+    }
+  }
+
   last_day = try pricing.first_loss(trip.holds)
   if today <= last_day and time.days_between(today, last_day) >= days { return none }
   going = trip.holds.filter(hold => {
