@@ -10,7 +10,7 @@ The brief leaves these open. Each says what the app does until the owner decides
 4. **Which colleagues may change a trip?** Anyone at the agency may change its holds, since a supplier talks to whoever picks up the phone. The customer belongs to the trip's agent.
 5. **How soon is "about to lose"?** Within three days, counting today. A supervisor can look 7 or 14 days ahead instead.
 6. **Should the app follow a trip after it's accepted?** It doesn't. The trip leaves the call list, and its page reminds the agent to confirm with each supplier before the holds end.
-7. **Should At risk leave out a trip whose group leaves before the hold ends, or has left already?** It doesn't. It goes by the holds alone, so such a trip is listed until someone answers it or changes it.
+7. **What becomes of an open trip whose group has left?** It stays at the end of the calls until someone declines it or moves its date, and on At risk too if it had lost a piece. A trip isn't at risk just because its departure is near.
 
 ## Rules that always hold
 
@@ -28,7 +28,7 @@ The brief leaves these open. Each says what the app does until the owner decides
 - A trip can't be booked once an essential piece has expired with no fallback price.
 - The staircase shows, for each day, the total at which the trip could be accepted on that day.
 - An agent's calls are all of their open trips. They're listed by the next hold to expire, soonest first, or by the departure date if that's earlier or no hold is left running. Every trip that can be booked has such a deadline.
-- At risk lists every open trip that's about to lose an essential piece.
+- At risk lists every open trip that's about to lose an essential piece. A piece that's held through the departure date is never lost.
 
 ### Answers
 

@@ -24,7 +24,7 @@ Sign in at http://127.0.0.1:8080, choose the time zone and the currency under Ag
 - **The cost of waiting.** The extra cost is the rise in the pieces that remain, and it names just the pieces that go, as lost or dropped. If it names none, a trip that can be booked now still has a total on the later day, which differs by exactly that extra. Putting this in words, and saying when that day is after the departure, are only tested.
 - **Acceptances.** An acceptance is saved exactly when the trip is open, the caller is its agent or a supervisor, and what they sent is the trip's offer that day. What's saved is what they sent. That the page sends the offer that it showed is only tested.
 - **Calls.** The list has each of the caller's open trips, or of everyone's, and no other, with the plan and holds that are saved. None comes after one with a later deadline, each trip that can be booked has a deadline, and no price changes before it. An agent's own list repeats no trip. The same for everyone's list, and the order within a day, are only tested.
-- **At risk.** It has each open trip that loses an essential piece within the days asked for, or has lost one, and no other. Each has the day of its first loss and the pieces concerned. Those that can be saved come first, soonest first. That none is repeated, and that only a supervisor can ask, are only tested.
+- **At risk.** It has each open trip that loses an essential piece within the days asked for, or has lost one, and no other. Only a loss by the departure date counts. Each has the day of its first loss and the pieces concerned. Those that can be saved come first, soonest first. That none is repeated, and that only a supervisor can ask, are only tested.
 - **Every mutation,** including any that's added later:
   - None accepts a trip at any other price, or saves an answer or a call with another day's date.
   - None changes an answered trip's plan, holds, last call or customer before it's reopened.

@@ -345,8 +345,9 @@ fn World.compare_calls(self, person: Person, everyone: Bool) {
 
 fn World.compare_risks(self, days: Int) {
   risks = @client(:sue).send(Server.supervision.at_risk(days))
-  expect risks.map(risk => risk.trip.id).sorted()
-    == @open_trips(sale => sale.pieces.any(it => it.is_vital() and it.until < @today + days))
+  expect risks.map(risk => risk.trip.id).sorted() == @open_trips(sale => {
+    sale.pieces.any(it => it.is_vital() and it.until < min(@today + days, sale.departs))
+  })
 }
 
 test "the server agrees with a plain model of the agency" (steps: Steps) with scenarios {

@@ -18,7 +18,7 @@ pub data Risk { trip: ShownTrip, last_day: Date, pieces: List<Text> }
 pub Risk is fields.Fields
 
 // The open trips that lose an essential piece within `days`, counting today, or have lost one.
-// Those that can still be saved come first.
+// A piece that's held until the group leaves is never lost. Those that can be saved come first.
 export query at_risk(staff: Staff, db: State, now: Now, days: Int) -> List<Risk> {
   // It has each such trip, and no other.
   claim succeeds and every id: Text {
@@ -58,9 +58,12 @@ fn risk_of(db: State, viewer: Viewer, id: Str, trip: Trip, today: Date, days: In
   }
 
   last_day = try pricing.first_loss(trip.holds)
+  if last_day >= trip.plan.departs { return none }
   if today <= last_day and time.days_between(today, last_day) >= days { return none }
   going = trip.holds.filter(hold => {
-    hold.terms.stops_trip() and (hold.terms.held_until == last_day or hold.terms.held_until < today)
+    hold.terms.stops_trip()
+      and hold.terms.held_until < trip.plan.departs
+      and (hold.terms.held_until == last_day or hold.terms.held_until < today)
   })
 
   Risk {
@@ -72,13 +75,15 @@ fn risk_of(db: State, viewer: Viewer, id: Str, trip: Trip, today: Date, days: In
 
 // These are written from the brief, and share no code with `risk_of`.
 
-spec fn is_irreplaceable(hold: Hold) -> Bool {
-  hold.terms.is_essential and hold.terms.fallback is none
+spec fn can_be_lost(hold: Hold, trip: Trip) -> Bool {
+  hold.terms.is_essential
+    and hold.terms.fallback is none
+    and hold.terms.held_until < trip.plan.departs
 }
 
 spec fn is_losing(trip: Trip, today: Date, days: Int) -> Bool {
   any hold in trip.holds {
-    is_irreplaceable(hold)
+    can_be_lost(hold, trip)
       and (hold.terms.held_until < today or time.days_between(today, hold.terms.held_until) < days)
   }
 }
@@ -86,15 +91,16 @@ spec fn is_losing(trip: Trip, today: Date, days: Int) -> Bool {
 // It gives the day of the first loss, and names each piece that has gone once that day is over.
 spec fn Risk.describes(self, trip: Trip, today: Date) -> Bool {
   gone = trip.holds.filter(hold => {
-    is_irreplaceable(hold) and (hold.terms.held_until <= @last_day or hold.terms.held_until < today)
+    can_be_lost(hold, trip)
+      and (hold.terms.held_until <= @last_day or hold.terms.held_until < today)
   })
 
   @trip.shows(trip, today)
     and (any hold in trip.holds {
-      is_irreplaceable(hold) and hold.terms.held_until == @last_day
+      can_be_lost(hold, trip) and hold.terms.held_until == @last_day
     })
     and (every hold in trip.holds {
-      if is_irreplaceable(hold) { @last_day <= hold.terms.held_until }
+      if can_be_lost(hold, trip) { @last_day <= hold.terms.held_until }
     })
     and @pieces == gone.map(hold => hold.terms.name)
 }
