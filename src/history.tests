@@ -62,3 +62,13 @@ test "saving a form as it was adds nothing to the history" {
     expect ann.send(Server.history.of_trip(id)).size == 4
   })
 }
+
+test "a colleague can't put their change down to someone else by taking that person's name" {
+  play(() => {
+    (ann, bo) = (joined("ann"), joined("bo"))
+    id = trip_with(ann, [hotel()])
+    change_hold(bo, id, Terms { ..hotel(), price: 1 })
+    _ = bo.post_call(Server.account.rename(Edit.of("bo", "ann")))
+    expect ann.send(Server.history.of_trip(id)).map(entry => entry.author) == ["bo", "ann", "ann"]
+  })
+}
