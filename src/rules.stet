@@ -79,6 +79,15 @@ pub State is saved_state.Stored {
       tx.keeps_rule("only a supervisor can set someone else's name", is_supervisor or own_name)
     proved require kept_names
 
+    // The screens show people by their names alone, as in a history or when a trip is reassigned.
+    means_one_person = names.all_new_values(
+      before.names,
+      name => name_key(name),
+      key => names.count_by(it => it.name_key, key) <= 1,
+    )
+    kept_apart = tx.keeps_rule("nobody takes a name that someone else has", means_one_person)
+    proved require kept_apart
+
     owned_by_trip = customers.all_changes(before.customers, (id, _, row) => row?.owner == id)
       and history.all_changes(before.history, (key, _, row) => row?.owner == key.0)
     kept_owners = tx.keeps_rule("a private row belongs to its own trip", owned_by_trip)

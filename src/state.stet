@@ -4,6 +4,7 @@ part rules
 
 import time { Date }
 import tzdata
+import unicode
 import server/members
 import server/private_rows { Private }
 import server/saved_state
@@ -20,6 +21,22 @@ import ./roles { Role }
 // A form shows the message that follows each `where`.
 pub type UserName = Text
   where not it.is_blank() and it.char_count() <= 100, "Enter a name of up to 100 characters."
+
+// Names that differ only in case, spacing or invisible characters have the same key.
+fn name_key(name: Str) -> Text {
+  var visible = ""
+  for char in unicode.nfkc(name).chars {
+    if not char.is_space() and not unicode.is_default_ignorable(char) { visible.push_char(char) }
+  }
+
+  unicode.name_key(visible)
+}
+
+pub data NameIndexes { name_key: store.Index<Text> }
+
+pub NameIndexes is store.Indexes<Text, UserName> {
+  fn add_keys(edit self, _id: Text, name: UserName) { @name_key.add(name_key(name)) }
+}
 
 // The time zone is none until an admin has chosen one.
 pub data Agency { time_zone: Text? = none, currency: Currency = :usd }
@@ -64,7 +81,7 @@ pub type State {
   pub agency: Agency = Agency {},
 
   // By user id. Show these to others, and not email addresses.
-  pub names: store.Table<Text, UserName> = store.Table(),
+  pub names: store.Table<Text, UserName, store.InMemory, NameIndexes> = store.Table(),
   pub trips: store.Table<Text, Trip, store.InMemory, TripIndexes> = store.Table(),  // by id
 
   // Each of these rows is owned by its trip, and only access.read_row can read one.

@@ -162,6 +162,21 @@ test "only a supervisor can set someone else's name" {
     == if person is :bo { "only a supervisor can set someone else's name" } else { "" }
 }
 
+test "nobody takes a name that someone else has, however it's typed" {
+  (name, is_taken): (UserName, Bool) = each(
+    ("Zoë Lee", true),
+    (" ZOË  lee", true),
+    ("Zoe\u{308}\u{a0}Lee", true),
+    ("Zo\u{200b}ë \u{ff2c}ee", true),
+    ("Zoe Lee", false),
+    ("Zoë Lee B", false),
+  )
+  expect refusal(:al, (db, _) => {
+    db.names.put("ann", "Zoë Lee")
+    db.names.put("bo", name)
+  }) == if is_taken { "nobody takes a name that someone else has" } else { "" }
+}
+
 test "a private row belongs to its own trip" {
   rule = "a private row belongs to its own trip"
   expect customer_refusal(:ann, customer("2", "Maria")) == rule
