@@ -21,6 +21,7 @@ The brief leaves these open. Each says what the app does until the owner decides
 - Only a trip's own agent, or a supervisor, sees the customer's contact details and the trip's history with its notes, changes its details, or records the customer's answer.
 - A **supervisor** also sees which trips are about to lose an essential piece. Only a supervisor can reassign a trip or take back an acceptance. They can invite and disable agents.
 - An **admin** is a supervisor who also gives out roles, and sets the agency's time zone and currency.
+- Nobody takes a name that someone else has, even someone who has left. Case, spacing and invisible characters make no difference.
 
 ### Prices
 
@@ -51,4 +52,5 @@ The brief leaves these open. Each says what the app does until the owner decides
 - At risk also lists open trips that have already lost an essential piece, after those that can still be saved.
 - A trip can only be reassigned to someone who can sign in. A disabled agent keeps their trips until then, and At risk points them out.
 - A trip's staircase is drawn for two weeks to three months, and the list under it has every step. On the call list it's two weeks. Neither goes past the departure date.
+- An admin who is added by the server's settings is called Admin, or Admin 2 and so on if that's taken.
 - Until an admin chooses otherwise, the time zone is UTC and the currency is US dollars. A new time zone applies at once to every hold.

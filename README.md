@@ -30,6 +30,7 @@ Sign in at http://127.0.0.1:8080, choose the time zone and the currency under Ag
   - None changes an answered trip's plan, holds, last call or customer before it's reopened.
   - None deletes a trip, starts one with no customer, changes a trip or its customer without adding to its history, or rewrites that history. Each new entry has the person who made the change, and its time. What the entry says happened is only tested.
   - None lets an agent reassign a trip, take back an acceptance, change more than the holds of a colleague's trip, or set someone else's name.
+  - None gives anyone a name that someone else has. Which spellings count as the same name is only tested.
   - Only an admin changes the settings, and never the currency once there's a trip.
 - **Customers.** One function can read a saved customer or a history, and only for the trip's agent or a supervisor. Another agent is sent an empty history. Changing that customer, or an entry in that history, makes no difference to what they get from a trip's page, the calls or the search, even in a count or a refusal. That the other queries and the mutations give nothing away is only tested.
 

@@ -4,7 +4,7 @@ import server/scenarios { TestClient, anonymous }
 import server/two_worlds
 import ../share/hold { Terms }
 import ../share/pricing { flights, hotel }
-import ./account { joined, signed_in }
+import ./account { UserName, joined, signed_in }
 import ./agency { set_up_agency }
 import ./answers { acceptance, reopen_trip }
 import ./holds { change_hold, hold_named, lisbon }
@@ -94,7 +94,8 @@ fn set_up_users(name: Str) -> access_test.Customer {
   expect signed_out.post("/_calls/sign_out", "").status() == 204
   ((clerk, _), (leaver, leaver_id)) =
     (invited("clerk-{name}", :supervisor), invited("left-{name}", :supervisor))
-  _ = user.send(Server.account.rename(Edit.of(user.send(Server.account.my_name()), "Agent")))
+  agent_name = UserName.of("Agent {name}") else never
+  _ = user.send(Server.account.rename(Edit.of(user.send(Server.account.my_name()), agent_name)))
   work_on_a_trip(user, name)
   hand_over(admin, lisbon(user), leaver_id)
   access_test.Customer {

@@ -18,7 +18,7 @@ export query my_name(user: User, db: State) -> UserName { own_name(db, user.id) 
 
 export mutation rename(edit db: State, edit tx: Tx, change: Edit<UserName>) -> UserName {
   name = change.over(own_name(db, tx.user_id))
-  db.names.put(tx.user_id, name)
+  db.set_name(tx.user_id, name)
   name
 }
 
@@ -41,7 +41,7 @@ export mutation join(
   if not anyone_may_join { fail calls.forbidden("You need an invitation to join.") }
   account_mail.check_can_send()
   backend.sign_up_with_code(edit session, email, password, code, database, (draft, user) => {
-    draft.state.names.insert(user.id, name)
+    draft.state.set_name(user.id, name)
   })
 }
 

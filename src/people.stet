@@ -22,8 +22,19 @@ pub fn add_first_admin() {
     "ADMIN_PASSWORD",
     database,
     Role.admin.rank(),
-    (draft, admin) => { draft.state.names.insert(admin.id, "Admin") },
+    (draft, admin) => { draft.state.set_name(admin.id, admin_name(draft.state)) },
   )
+}
+
+// An admin who is added later is "Admin 2", and so on.
+fn admin_name(db: State) -> UserName {
+  var name: Text = "Admin", number = 1
+  while db.is_name_taken(name) {
+    number += 1
+    name = "Admin {number}"
+  }
+
+  UserName.of(name) else panic("that's a short name")
 }
 
 pub data Person {
@@ -64,7 +75,7 @@ Invitation is backend.Change {
     if @role is not :agent { roles.check_at_least(staff.role, :admin) }
     member = password_reset.invite(edit tx, @email, members.as_staff(staff), database)
     members.set_role(edit tx, member.id, @role.rank(), members.as_staff(staff), database)
-    db.names.put(member.id, @name)
+    db.set_name(member.id, @name)
   }
 }
 

@@ -1,3 +1,5 @@
+import calls { Edit }
+import tasks
 import test_tabs { open_tab }
 import server/scenarios { TestClient, anonymous, checkpoint }
 import ./account { mailed_code, signed_in }
@@ -56,4 +58,38 @@ test "an admin can disable another, even the first, but not themselves" with sce
     expect first.send(Server.people.list()) fails e and e.kind is :signed_out
     expect ann.send(Server.people.set_disabled(ann_id, true)) fails e and e.kind is :forbidden
   })
+}
+
+test "a name that's taken is refused, but its owner can retype it" with scenarios {
+  play(() => {
+    (admin, (ann, _)) = (signed_in("admin"), invited("ann"))
+    expect admin.send(Server.people.invite("Ann", "other@example.com", :agent)) fails e
+      and e.message.starts_with("Someone else has that name.")
+    expect admin.send(Server.people.list()).size == 2
+    expect ann.send(Server.account.rename(Edit.of("ann", "admin"))) fails e
+      and e.message.starts_with("Someone else has that name.")
+
+    expect ann.send(Server.account.rename(Edit.of("ann", "Ann"))) == "Ann"
+    for _ in 0..2 {
+      admin.send(Server.people.invite("Cy", "cy@example.com", :agent))
+    }
+  })
+}
+
+test "of two people who take a name at once, just one gets it" with scenarios {
+  play(() => {
+    agents = [invited("ann").0, invited("bo").0]
+    renames = [Edit<UserName>.of("ann", "Lee"), Edit<UserName>.of("bo", "Lee")]
+    statuses = simulate(only: [], () => tasks.map_index(2, i => {
+      agents[i].post_call(Server.account.rename(renames[i])).status()
+    }))
+
+    expect statuses.count(status => status == 200) == 1 and statuses.all(status => status < 500)
+  })
+}
+
+test "an admin who is added later gets a name of their own" {
+  var db = State {}
+  for id in ["1", "2", "3"] { db.set_name(id, admin_name(db)) }
+  expect db.names.all().values() == ["Admin", "Admin 2", "Admin 3"]
 }

@@ -2,6 +2,7 @@
 // the reply is sent. rules.stet says how they may change.
 part rules
 
+import error
 import time { Date }
 import tzdata
 import unicode
@@ -119,6 +120,19 @@ pub fn State.open_trips_of(self, agent_id: Str) -> List<(Text, Trip)> {
   }
 
   @trips.all_with_key(it => it.open, agent_id).to_list()
+}
+
+pub fn State.is_name_taken(self, name: Str) -> Bool {
+  @names.count_by(it => it.name_key, name_key(name)) > 0
+}
+
+pub fn State.set_name(edit self, user_id: Str, name: UserName) {
+  is_own = @names.get(user_id) is some(own) and name_key(own) == name_key(name)
+  if not is_own and @is_name_taken(name) {
+    fail error.conflict("Someone else has that name. Add an initial or a surname.")
+  }
+
+  @names.put(user_id, name)
 }
 
 // Every change to a trip comes through here, so that its history says what happened.
