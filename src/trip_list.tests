@@ -56,3 +56,15 @@ test "a visitor sees no trips" {
     expect trip_of(anonymous(), id) fails e and e.kind is :signed_out
   })
 }
+
+test "a search, a filter or an order that's far too long to be meant is refused" {
+  play(() => {
+    many = List.filled_by(5_000, i => "agent:{i}")
+    query = each(
+      Query { search: many.join(" ") },
+      Query { filter: many.join(",") },
+      Query { sort: many.join(",") },
+    )
+    expect groups(joined("ann"), query) fails e and e.kind is :invalid
+  })
+}
