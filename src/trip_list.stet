@@ -33,7 +33,19 @@ pub Listed is fields.Fields
 
 pub data Found { page: ServerPage<Listed>, agents: List<FilterOption>, currency: Currency }
 
+// Reading a query takes time that grows with the square of its length. This has room to filter by
+// 400 agents at once.
+spec fn is_short(query: Query) -> Bool {
+  query.search.size + query.filter.size + query.sort.size <= 20_000
+}
+
 export query list(user: User, db: State, now: Now, query: Query) -> Found {
+  // No query that's long enough to keep the server busy is read, and no other is refused.
+  claim before Query.search_words(asked) { is_short(asked) }
+  claim before Query.filter_values(asked) { is_short(asked) }
+  claim before Query.order(asked) { is_short(asked) }
+  claim if is_short(query) { succeeds }
+
   (viewer, today) = (access.viewer(user), db.agency.today(now))
   wanted = Wanted.of(query)
   var rows = db.trips.all()
