@@ -25,6 +25,7 @@ Sign in at http://127.0.0.1:8080, choose the time zone and the currency under Ag
 - **Acceptances.** An acceptance is saved exactly when the trip is open, the caller is its agent or a supervisor, and what they sent is the trip's offer that day. What's saved is what they sent. That the page sends the offer that it showed is only tested.
 - **Calls.** The list has each of the caller's open trips, or of everyone's, and no other, with the plan and holds that are saved. None comes after one with a later deadline, each trip that can be booked has a deadline, and no price changes before it. An agent's own list repeats no trip. The same for everyone's list, and the order within a day, are only tested.
 - **At risk.** It has each open trip that loses an essential piece within the days asked for, or has lost one, and no other. Only a loss by the departure date counts. Each has the day of its first loss and the pieces concerned. Those that can be saved come first, soonest first. That none is repeated, and that only a supervisor can ask, are only tested.
+- **The search** refuses a query of over 20,000 bytes before it reads any of it, and refuses no other.
 - **Every mutation,** including any that's added later:
   - None accepts a trip at any other price, or saves an answer or a call with another day's date.
   - None changes an answered trip's plan, holds, last call or customer before it's reopened.

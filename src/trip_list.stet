@@ -1,4 +1,5 @@
 // Every trip at the agency, a page at a time.
+import calls
 import fields
 import text_search
 import time { Date }
@@ -35,8 +36,10 @@ pub data Found { page: ServerPage<Listed>, agents: List<FilterOption>, currency:
 
 // Reading a query takes time that grows with the square of its length. This has room to filter by
 // 400 agents at once.
+const max_query_size = 20_000
+
 spec fn is_short(query: Query) -> Bool {
-  query.search.size + query.filter.size + query.sort.size <= 20_000
+  query.search.size + query.filter.size + query.sort.size <= max_query_size
 }
 
 export query list(user: User, db: State, now: Now, query: Query) -> Found {
@@ -45,6 +48,10 @@ export query list(user: User, db: State, now: Now, query: Query) -> Found {
   claim before Query.filter_values(asked) { is_short(asked) }
   claim before Query.order(asked) { is_short(asked) }
   claim if is_short(query) { succeeds }
+
+  if query.search.size + query.filter.size + query.sort.size > max_query_size {
+    fail calls.invalid("That search is too long.")
+  }
 
   (viewer, today) = (access.viewer(user), db.agency.today(now))
   wanted = Wanted.of(query)
@@ -92,8 +99,10 @@ pub fn listed_if_wanted(
 
 fn allows(chosen: [Text], value: Str) -> Bool { chosen.is_empty() or chosen.has(value) }
 
+// The words are folded already.
 fn has_words(text: Str, words: [Text]) -> Bool {
-  words.all(word => text_search.contains(text, word))
+  folded = text_search.fold(text)
+  words.all(word => folded.contains(word))
 }
 
 // A supplier who calls gives a reference, and a customer gives their name.

@@ -49,6 +49,28 @@ test "anyone finds a trip by a supplier's reference, but by its customer only if
   })
 }
 
+test "a search ignores case and accents, in the trip and in what's typed" {
+  play(() => {
+    ann = joined("ann")
+    _ = (trip_with(ann, [], "Chœur de Nîmes"), trip_with(ann, [], "Rowers"))
+    expect groups(ann, Query { search: each("nimes", "NÎMES lísbon", "chœur") })
+      == ["Chœur de Nîmes"]
+  })
+}
+
+test "the trips can be filtered by 400 agents at once" {
+  play(() => {
+    (ann, ann_id) = invited("ann")
+    _ = trip_with(ann, [])
+    var query = Query { search: "lisbon", sort: "-total" }.with_filter("agent", ann_id, true)
+    for i in 1..400 {
+      query = query.with_filter("agent", i.zero_pad(ann_id.size), true)
+    }
+
+    expect groups(ann, query) == ["Choir"]
+  })
+}
+
 test "a visitor sees no trips" {
   play(() => {
     id = trip_with(joined("ann"), [])
