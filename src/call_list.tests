@@ -4,7 +4,7 @@ import ../share/hold { Terms }
 import ../share/pricing { flights, hotel, march, tram_tour }
 import ./account { joined, signed_in }
 import ./agency { set_up_agency }
-import ./answers { acceptance }
+import ./answers { acceptance, reopen_trip }
 import ./holds { change_hold, trip_leaving, trip_with }
 import ./main { play }
 
@@ -169,5 +169,19 @@ test "a trip that's at its fallback prices is still called by the day that it le
     tab.visit("/trips/{id}")
     expect tab.texts(css(".stats dd"))[2..4] == ["Thu, Mar 4", "Ends today"]
     expect tab.is_visible("Call again Mon, Mar 8, but the group leaves first")
+  })
+}
+
+test "a call that was being logged doesn't pop up again when its trip is reopened" {
+  play(() => {
+    (ann, admin) = (joined("ann"), signed_in("admin"))
+    id = trip_with(ann, [hotel()])
+    tab = ann.open_tab("/")
+    tab.click("Log a call about Choir")
+    admin.send(Server.answers.decline(id, ""))
+    expect becomes_true(5s, () => tab.count(css(".empty")) == 1)
+    reopen_trip(admin, id)
+    expect becomes_true(5s, () => tab.count(css(".calls li")) == 1)
+    expect tab.count(css("dialog[open]")) == 0
   })
 }
