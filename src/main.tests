@@ -1,12 +1,15 @@
 // Scenes run the real main on a simulated network, disk and clock.
 import test_tabs { css }
-import server/scenarios { anonymous }
+import server/scenarios { anonymous, wait }
 import ../share/hold { Terms }
 import ../share/plan { Name }
 import ../share/pricing { flights, hotel }
 import ./account { joined, signed_in }
+import ./answers { reopen_trip }
 import ./call_list
 import ./holds { lisbon, trip_with }
+import ./people { invited }
+import ./supervision { hand_over }
 
 // Starts the server and runs a scene. Put any settings that the server needs here, as in "LIMIT=5".
 pub fn play(scene: fn()) {
@@ -50,5 +53,38 @@ test "every screen fits a phone" with scenarios, test_tabs {
       tab.visit(address)
       expect not tab.overflows_horizontally(css("html"))
     }
+  })
+}
+
+test "no dialog opens by itself when a trip goes away and comes back" with scenarios, test_tabs {
+  (is_on_calls, button) = each(
+    (true, "Log a call about Choir"),
+    (false, "Edit details"),
+    (false, "They accept"),
+    (false, "No decision yet"),
+    (false, "They decline"),
+    (false, "Add a hold"),
+    (false, "Edit Hotel"),
+  )
+  is_reassigned = each(false, true)
+  play(() => {
+    ((ann, ann_id), (sue, sue_id)) = (invited("ann"), invited("sue", :supervisor))
+    id = lisbon(ann)
+    address: Text = if is_on_calls { "/" } else { "/trips/{id}" }
+    tab = ann.open_tab(address)
+    tab.click(button)
+    expect tab.count(css("dialog[open]")) == 1
+
+    if is_reassigned {
+      hand_over(sue, id, sue_id)
+    } else {
+      sue.send(Server.answers.decline(id, ""))
+    }
+
+    wait(5s)
+    while_away = tab.count(css("dialog[open]"))
+    if is_reassigned { hand_over(sue, id, ann_id) } else { reopen_trip(sue, id) }
+    wait(5s)
+    expect tab.count(css("dialog[open]")) == while_away
   })
 }
