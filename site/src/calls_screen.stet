@@ -34,6 +34,14 @@ view CallsScreen(everyone: Bool = false) at "/" in Shell {
   live list = await Server.call_list.calls(everyone)
   live is_admin = await Server.account.is_admin()
   var logging_id: Text? = none
+  live logging = @list.trips.first_where(trip => trip.id == @logging_id)
+
+  // Otherwise the dialog would open again if its trip came back to the list.
+  task forget_trip {
+    run while @logging_id is not none and @logging is none
+
+    @logging_id = none
+  }
 
   <title>"Calls"</title>
   <header>
@@ -82,7 +90,7 @@ view CallsScreen(everyone: Bool = false) at "/" in Shell {
   }
 
   // This isn't in the trip's row, which is drawn afresh if the trip moves under another heading.
-  if @list.trips.first_where(trip => trip.id == @logging_id) is some(trip) {
+  if @logging is some(trip) {
     <CallDialog key={trip.id} trip={trip} on.close={@logging_id = none}/>
   }
 }

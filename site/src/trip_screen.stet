@@ -33,7 +33,6 @@ view TripScreen(id: Text) at "/trips/{id}" in Shell {
 }
 
 view TripHeader(trip: ShownTrip) {
-  var is_editing = false
   live plan = trip.plan
 
   <header>
@@ -46,19 +45,21 @@ view TripHeader(trip: ShownTrip) {
     </hgroup>
     if trip.may_reassign { <ReassignButton class="ghost" trip={trip}/> }
     if trip.status is :open and trip.customer is some(customer) {
-      <button class="ghost" on.click={@is_editing = true}>
-        <Icon name={icons.pencil}/>
-        "Edit details"
-      </button>
-      if @is_editing {
-        <DetailsDialog
-          trip_id={trip.id}
-          details={Details { plan: @plan, customer }}
-          on.close={@is_editing = false}
-        />
-      }
+      <EditDetailsButton trip_id={trip.id} details={Details { plan: @plan, customer }}/>
     }
   </header>
+}
+
+view EditDetailsButton(trip_id: Text, details: Details) {
+  var is_editing = false
+
+  <button class="ghost" on.click={@is_editing = true}>
+    <Icon name={icons.pencil}/>
+    "Edit details"
+  </button>
+  if @is_editing {
+    <DetailsDialog trip_id={trip_id} details={details} on.close={@is_editing = false}/>
+  }
 }
 
 view MainPanel(trip: ShownTrip) {
