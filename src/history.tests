@@ -72,3 +72,13 @@ test "a colleague can't put their change down to someone else by taking that per
     expect ann.send(Server.history.of_trip(id)).map(entry => entry.author) == ["bo", "ann", "ann"]
   })
 }
+
+test "the history shows the day and the time of each change" with test_tabs {
+  play(() => {
+    ann = joined("ann")
+    id = trip_with(ann, [])
+    wait(24h * 20)
+    tab = ann.open_tab("/trips/{id}")
+    expect tab.has_text(css(".history small"), "Mar 1, 2027, 9:00")
+  })
+}
