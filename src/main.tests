@@ -88,3 +88,23 @@ test "no dialog opens by itself when a trip goes away and comes back" with scena
     expect tab.count(css("dialog[open]")) == while_away
   })
 }
+
+test "no screen has a tooltip on something that a keyboard can't reach" with scenarios, test_tabs {
+  play(() => {
+    admin = signed_in("admin")
+    id = lisbon(admin)
+    tab = admin.open_tab("/account")
+    for address in [
+      "/",
+      "/trips",
+      "/trips/{id}",
+      "/new-trip",
+      "/at-risk?days=14",
+      "/people",
+      "/agency",
+    ] {
+      tab.visit(address)
+      expect tab.texts(css("[title]:not(a):not(button)")) == []
+    }
+  })
+}
