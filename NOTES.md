@@ -52,6 +52,7 @@ The brief leaves these open. Each says what the app does until the owner decides
 - At risk also lists open trips that have already lost an essential piece, after those that can still be saved.
 - A trip can only be reassigned to someone who can sign in. A disabled agent keeps their trips until then, and At risk points them out.
 - A trip's staircase is drawn for two weeks to three months, and the list under it has every step. On the call list it's two weeks. Neither goes past the departure date.
+- A history shows each person by the name that they have now, and each time by the reader's own clock.
 - A search of the trips, with its filters and its order, can be up to 20,000 bytes long.
 - An admin who is added by the server's settings is called Admin, or Admin 2 and so on if that's taken.
 - Until an admin chooses otherwise, the time zone is UTC and the currency is US dollars. A new time zone applies at once to every hold.

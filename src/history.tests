@@ -31,7 +31,8 @@ test "the history says who changed what, newest first" with test_tabs {
       "Added Flights, 20 × $400",
       "Started the trip",
     ]
-    expect tab.texts(css(".history small"))[..2] == ["ann · now", "bo · now"]
+    expect tab.texts(css(".history small"))[..2]
+      == ["ann · Mar 1, 2027, 9:00 AM", "bo · Mar 1, 2027, 9:00 AM"]
     expect bo.send(Server.history.of_trip(id)).is_empty()
   })
 }

@@ -1,6 +1,5 @@
 // A trip's history, in words.
 import locale
-import widgets/relative_time { RelativeTime }
 import ../../share/currency { Currency }
 import ../../share/event { Event, PhoneCall }
 import ../../share/hold { Terms }
@@ -18,9 +17,7 @@ pub view HistoryList(entries: List<ShownEntry>, currency: Currency) {
       for i, entry in entries if @shows_all or i < first_shown {
         <li>
           <p>{describe(entry.event, currency)}</p>
-          <small class="muted">
-            "{entry.author} · " <RelativeTime at={entry.at} is_past={true}/>
-          </small>
+          <small class="muted">"{entry.author} · {locale.date_time(entry.at)}"</small>
         </li>
       }
     </ol>
