@@ -44,10 +44,9 @@ spec fn is_short(query: Query) -> Bool {
 
 export query list(user: User, db: State, now: Now, query: Query) -> Found {
   // No query that's long enough to keep the server busy is read, and no other is refused.
-  claim before Query.search_words(asked) { is_short(asked) }
-  claim before Query.filter_values(asked) { is_short(asked) }
-  claim before Query.order(asked) { is_short(asked) }
-  claim if is_short(query) { succeeds }
+  claim before Wanted.of(asked) { is_short(asked) }
+  claim before sort(_, asked) { is_short(asked) }
+  claim succeeds == is_short(query)
 
   if query.search.size + query.filter.size + query.sort.size > max_query_size {
     fail calls.invalid("That search is too long.")

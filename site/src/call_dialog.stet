@@ -77,7 +77,11 @@ view CallBack(trip: ShownTrip, day: Date) {
   } else if day == trip.today {
     <small class="warning">"Call again today"</small>
   } else if is_after_deadline(trip, day) {
-    what = if outlook.deadline(trip) == trip.plan.departs { "the group leaves" } else { "a hold ends" }
+    what = if outlook.deadline(trip) == trip.plan.departs {
+      "the group leaves"
+    } else {
+      "a hold ends"
+    }
     <small class="danger">"Call again {words.day(day, trip.today)}, but {what} first"</small>
   } else {
     <small class="muted">"Call again {words.day(day, trip.today)}"</small>
