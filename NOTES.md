@@ -6,11 +6,14 @@ The brief leaves these open. Each says what the app does until the owner decides
 
 1. **What happens to an optional piece that expires with no fallback price?** It drops out of the trip, and the total falls. The app names the piece that goes, and never calls that a saving. A trip with no pieces left can't be booked.
 2. **When on its date does a hold expire?** It lasts through that whole day, in the agency's time zone. If a supplier's deadline is earlier in the day, record the day before.
-3. **Is an acceptance refused if the trip has changed, but its total hasn't?** Yes, if a piece, its quantity or price, the departure date or the number of travelers differs, since the customer agreed to those too.
-4. **Which colleagues may change a trip?** Anyone at the agency may change its holds, since a supplier talks to whoever picks up the phone. The customer belongs to the trip's agent.
+3. **Is an acceptance refused if the trip has changed, but its total hasn't?** Yes, if a piece, its quantity or price, the departure date or the number of travelers differs, since the customer agreed to those too. It isn't refused if only the group's name, the customer's details or a hold's kind has changed, so a yes can be saved under a contact whom a supervisor has just put in.
+4. **Which colleagues may change a trip?** Anyone at the agency may change its holds, since a supplier talks to whoever picks up the phone. So any agent can remove an essential piece that's been lost, which makes the trip bookable without it. The customer belongs to the trip's agent.
 5. **How soon is "about to lose"?** Within three days, counting today. A supervisor can look 7 or 14 days ahead instead.
-6. **Should the app follow a trip after it's accepted?** It doesn't. The trip leaves the call list, and its page reminds the agent to confirm with each supplier before the holds end.
+6. **Should the app follow a trip after it's accepted?** It doesn't. The trip leaves the call list, and its page reminds the agent to confirm with each supplier before the holds end. Nothing warns anyone if they forget.
 7. **What becomes of an open trip whose group has left?** It stays at the end of the calls until someone declines it or moves its date, and on At risk too if it had lost a piece. A trip isn't at risk just because its departure is near.
+8. **Should people choose their own names?** They do, if nobody else has the name. A look-alike from another alphabet still gets through, so an agent who is set on it can pass for a colleague in a history. The alternative is that only a supervisor changes a name.
+9. **May a new time zone bring back a hold that has expired?** It may, if it's still yesterday there, and the trip can then be accepted at the held price. The alternative is to fix the zone once there's a trip, as the currency is.
+10. **Should there be a limit on what one person can save?** There's none on trips or on history, and nothing is deleted. So a script with an agent's password could fill the server's memory.
 
 ## Rules that always hold
 

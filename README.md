@@ -27,13 +27,13 @@ Sign in at http://127.0.0.1:8080, choose the time zone and the currency under Ag
 - **At risk.** It has each open trip that loses an essential piece within the days asked for, or has lost one, and no other. Only a loss by the departure date counts. Each has the day of its first loss and the pieces concerned. Those that can be saved come first, soonest first. That none is repeated, and that only a supervisor can ask, are only tested.
 - **The search** refuses a query of over 20,000 bytes before it reads any of it, and refuses no other.
 - **Every mutation,** including any that's added later:
-  - None accepts a trip at any other price, or saves an answer or a call with another day's date.
+  - None accepts a trip at any price but that day's, or saves an answer or a call with another day's date. That the agent saw that price is proved only of `accept`, which is the one mutation that accepts a trip.
   - None changes an answered trip's plan, holds, last call or customer before it's reopened.
   - None deletes a trip, starts one with no customer, changes a trip or its customer without adding to its history, or rewrites that history. Each new entry has the person who made the change, and its time. What the entry says happened is only tested.
   - None lets an agent reassign a trip, take back an acceptance, change more than the holds of a colleague's trip, or set someone else's name.
   - None gives anyone a name that someone else has. Which spellings count as the same name is only tested.
   - Only an admin changes the settings, and never the currency once there's a trip.
-- **Customers.** One function can read a saved customer or a history, and only for the trip's agent or a supervisor. Another agent is sent an empty history. Changing that customer, or an entry in that history, makes no difference to what they get from a trip's page, the calls or the search, even in a count or a refusal. That the other queries and the mutations give nothing away is only tested.
+- **Customers.** One function can read a saved customer or a history, and only for the trip's agent or a supervisor. Another agent is sent an empty history, and that the trip's own agent gets all of it is only tested. Changing that customer, or an entry in that history, makes no difference to what they get from a trip's page, the calls or the search, even in a count or a refusal. That the other queries and the mutations give nothing away is only tested.
 
 ### Where the proofs stop
 
@@ -56,7 +56,7 @@ src/model.tests compares the server with a plain model of the agency after each 
 - src/ is the server. state.stet has the data, rules.stet how it may change, and access.stet who may do what. privacy.stet has only proofs.
 - site/ is the page, which starts in site/src/app.stet.
 
-The page uses Stet's look, data tables, dialogs, toasts, combobox, avatars and icons. Stet has no chart, so the staircase is drawn by hand. The call list isn't a data table, since its order is the point and mustn't be changed, and nor are the short lists of steps, agreed prices and people. The switches on Calls and At risk are the look's segmented buttons and not tabs, since they filter one list. An agent is picked from a plain select, since there are few.
+The page uses Stet's look, data tables, dialogs, toasts, combobox, avatars and icons. Stet has no chart, so the staircase is drawn by hand. The call list isn't a data table, since its order is the point and mustn't be changed, and nor are the short lists of steps, agreed prices and people. The switches on Calls and At risk are the look's segmented buttons and not tabs, since they filter one list. An agent is picked from a plain select, since there are few. A history writes its times out, since the relative-time widget keeps the exact one in a tooltip.
 
 ## Putting it online
 Stet's pages are experimental. Before a release, run `stet accept` if a saved type has changed.
