@@ -4,23 +4,16 @@
 
 The brief leaves these open. Each says what the app does until the owner decides otherwise.
 
-1. **What happens to an optional piece that expires with no fallback price?** It drops out of the trip, and the total falls. The app names the piece that goes, and never calls that a saving. A trip with no pieces left can't be booked.
-2. **When on its date does a hold expire?** It lasts through that whole day, in the agency's time zone. If a supplier's deadline is earlier in the day, record the day before.
-3. **Is an acceptance refused if the trip has changed, but its total hasn't?** Yes, if a piece, its quantity or price, the departure date or the number of travelers differs, since the customer agreed to those too. It isn't refused if only the group's name, the customer's details or a hold's kind has changed, so a yes can be saved under a contact whom a supervisor has just put in.
-4. **Which colleagues may change a trip?** Anyone at the agency may change its holds, since a supplier talks to whoever picks up the phone. So any agent can remove an essential piece that's been lost, which makes the trip bookable without it. The customer belongs to the trip's agent.
-5. **How soon is "about to lose"?** Within three days, counting today. A supervisor can look 7 or 14 days ahead instead.
-6. **Should the app follow a trip after it's accepted?** It doesn't. The trip leaves the call list, and its page reminds the agent to confirm with each supplier before the holds end. Nothing warns anyone if they forget.
-7. **What becomes of an open trip whose group has left?** It stays at the end of the calls until someone declines it or moves its date, and on At risk too if it had lost a piece. A trip isn't at risk just because its departure is near.
-8. **Should people choose their own names?** They do, if nobody else has the name. A look-alike from another alphabet still gets through, so an agent who is set on it can pass for a colleague in a history. The alternative is that only a supervisor changes a name.
-9. **May a new time zone bring back a hold that has expired?** It may, if it's still yesterday there, and the trip can then be accepted at the held price. The alternative is to fix the zone once there's a trip, as the currency is.
-10. **Should there be a limit on what one person can save?** There's none on trips or on history, and nothing is deleted. So a script with an agent's password could fill the server's memory.
+- **Should the app follow a trip after it's accepted?** It doesn't. The trip leaves the call list, and its page reminds the agent to confirm with each supplier before the holds end. Nothing warns anyone if they forget.
+- **What becomes of an open trip whose group has left?** It stays at the end of the calls until someone declines it or moves its date, and on At risk too if it had lost a piece. A trip isn't at risk just because its departure is near.
+- **May a new time zone bring back a hold that has expired?** It may, if it's still yesterday there, and the trip can then be accepted at the held price. The alternative is to fix the zone once there's a trip, as the currency is.
 
 ## Rules that always hold
 
 ### Who may see and do what
 
 - Nobody gets in without an invitation. A visitor sees only the sign-in form.
-- An **agent** sees every trip, with its holds and how its last call went, starts trips of their own, and may add, change or remove the holds of any open trip.
+- An **agent** sees every trip, with its holds and how its last call went, starts trips of their own, and may add, change or remove the holds of any open trip. That includes removing an essential piece that's been lost, which makes the trip bookable without it.
 - Only a trip's own agent, or a supervisor, sees the customer's contact details and the trip's history with its notes, changes its details, or records the customer's answer.
 - A **supervisor** also sees which trips are about to lose an essential piece. Only a supervisor can reassign a trip or take back an acceptance. They can invite and disable agents.
 - An **admin** is a supervisor who also gives out roles, and sets the agency's time zone and currency.
@@ -28,15 +21,17 @@ The brief leaves these open. Each says what the app does until the owner decides
 
 ### Prices
 
-- A piece costs its held price through the last day of its hold, and its fallback price after that.
-- A trip can't be booked once an essential piece has expired with no fallback price.
+- A piece costs its held price through the whole last day of its hold, in the agency's time zone, and its fallback price after that. If a supplier's deadline is earlier in the day, record the day before.
+- An optional piece that expires with no fallback price drops out of the trip, and the total falls. The app names the piece that goes, and never calls that a saving.
+- A trip can't be booked once an essential piece has expired with no fallback price, or if it has no pieces left.
 - The staircase shows, for each day, the total at which the trip could be accepted on that day.
 - An agent's calls are all of their open trips. They're listed by the next hold to expire, soonest first, or by the departure date if that's earlier or no hold is left running. Every trip that can be booked has such a deadline.
-- At risk lists every open trip that's about to lose an essential piece. A piece that's held through the departure date is never lost.
+- At risk lists every open trip that's about to lose an essential piece, which means within three days, counting today. A supervisor can look 7 or 14 days ahead instead. A piece that's held through the departure date is never lost.
 
 ### Answers
 
 - An acceptance is saved only at the total that the agent saw. It's refused if a colleague or an expiry has changed that total.
+- It's also refused if a piece, its quantity or price, the departure date or the number of travelers differs, since the customer agreed to those too. It isn't refused if only the group's name, the customer's details or a hold's kind has changed.
 - Nobody accepts a trip that can't be booked.
 - An answer or a call is saved with the agency's date on the day that it's recorded.
 - A trip that's accepted or declined stays as it was, and so do its customer's details, whatever expires later, until it's reopened. It can still be reassigned.

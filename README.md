@@ -6,7 +6,7 @@ A sales list for a group travel agency. Agents record the rooms, flights and tou
 - **A trip's page** draws its price over the coming days as a staircase, which can be copied into a message. That's where the holds and the customer's answer are recorded.
 - **At risk** shows a supervisor the trips that are about to lose an essential piece, to reassign.
 
-[NOTES.md](NOTES.md) has the rules, and the questions that the brief left open.
+[NOTES.md](NOTES.md) has the rules, and what's still open.
 
 ## Starting it
 
@@ -15,6 +15,11 @@ A sales list for a group travel agency. Agents record the rooms, flights and tou
 Sign in at http://127.0.0.1:8080, choose the time zone and the currency under Agency, and invite the others under People. Until mail is set up, each invitation's link is printed in the terminal. Without those two settings the server starts, but has nobody who can sign in. Any admin can demote or disable another.
 
 `stet prove` checks the claims, and `stet test` runs the tests, which need Node 22.15 or later and Chromium.
+
+## Limits
+
+- People choose their own names, and a look-alike from another alphabet isn't refused. So an agent who is set on it can pass for a colleague in a history. This is left so because everyone here is invited staff.
+- For the same reason, nothing limits how many trips or how much history one person can save. Nothing is deleted, so a script with an agent's password could fill the server's memory.
 
 ## What's proved
 
