@@ -1,6 +1,8 @@
 import test_tabs { css }
-import server/scenarios { TestClient }
+import server/scenarios { TestClient, wait }
 import ./account { joined, signed_in }
+import ./answers { acceptance, offer_of }
+import ./holds { lisbon }
 import ./main { play }
 import ./people { invited }
 import ./trips { choir }
@@ -42,5 +44,48 @@ test "once there's a trip, the time zone can change but the currency can't" with
     expect set_up_agency(admin, "Europe/Paris", :eur) fails e
       and e.message.contains("already priced")
     set_up_agency(admin, "Europe/Paris")
+  })
+}
+
+test "a zone where it's still yesterday is refused, so an expired hold stays expired"
+    with test_tabs {
+  play(() => {
+    (admin, ann) = (signed_in("admin"), joined("ann"))
+    id = lisbon(ann)
+    at_held_price = acceptance(ann, id)
+    wait(65h)  // It's 02:00 on March 4 in UTC.
+    tab = admin.open_tab("/agency")
+    tab.type("Time zone", "new york")
+    tab.click(css("[role=option]", text: "America/New York"))
+    tab.click("Save")
+    expect offer_of(ann, id).total == 16_165
+    expect ann.send(at_held_price) fails e and e.message.starts_with("The total has changed")
+    expect admin.send(Server.agency.setup()).settings.time_zone is none
+    expect tab.texts(css(".field-error")) == [
+      "It's March 3 in that time zone, but March 4 at the agency. Try again when the dates agree.",
+    ]
+
+    wait(3h + 30m)
+    tab.click("Save")
+    expect admin.send(Server.agency.setup()).settings.time_zone == "America/New_York"
+    expect offer_of(ann, id).total == 16_165
+  })
+}
+
+test "a zone where it's already tomorrow is refused, unless there's no trip yet" {
+  has_trip = each(true, false)
+  play(() => {
+    admin = signed_in("admin")
+    trip_id = if has_trip { some(lisbon(admin)) } else { none }
+    wait(59h)  // It's 20:00 on March 3 in UTC.
+    if trip_id is some(id) {
+      expect set_up_agency(admin, "Asia/Tokyo") fails e
+        and e.field == "time_zone"
+        and e.message.starts_with("It's March 4 in that time zone, but March 3 at the agency.")
+      expect offer_of(admin, id).total == 14_910
+    } else {
+      set_up_agency(admin, "Asia/Tokyo")
+      expect admin.send(Server.agency.setup()).settings.time_zone == "Asia/Tokyo"
+    }
   })
 }

@@ -15,7 +15,7 @@ import ./history
 
 with scenarios
 
-fn offer_of(person: TestClient, id: Str) -> Offer {
+pub fn offer_of(person: TestClient, id: Str) -> Offer {
   trip = trip_of(person, id)
   Offer.on(trip.today, trip.plan, trip.holds) else panic("it can't be booked")
 }
