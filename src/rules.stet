@@ -42,6 +42,13 @@ pub State is saved_state.Stored {
     kept_currency = tx.keeps_rule("the currency is fixed once there's a trip", same_currency)
     proved require kept_currency
 
+    // Every price follows from the date, so no setting can bring back a hold or end one early.
+    same_date = agency == before.agency
+      or before.trips.size() == 0
+      or agency.today(tx.now) == before.agency.today(tx.now)
+    kept_date = tx.keeps_rule("no setting changes today's date once there's a trip", same_date)
+    proved require kept_date
+
     // ## Who may do what
 
     by_agent = trips.all_changes(before.trips, (_, was, now) => is_open_to(tx.user_id, was, now))

@@ -124,6 +124,13 @@ test "an answered trip stays as it was until it's reopened, but can be reassigne
   expect customer_refusal(:sue, customer("1", "Nuno"), status) == rule
 }
 
+test "no setting changes today's date once there's a trip" {
+  rule = "no setting changes today's date once there's a trip"
+  expect refusal(:al, (db, _) => db.agency.time_zone = "Pacific/Honolulu") == ""
+  expect refusal(:al, (db, _) => db.agency.time_zone = "Asia/Tokyo") == rule
+  expect refusal(:al, (db, _) => db.agency.time_zone = none) == rule
+}
+
 // ## Who may do what
 
 test "only its agent or a supervisor handles a trip's customer" {
@@ -149,8 +156,8 @@ test "only a supervisor takes back an acceptance" {
 }
 
 test "only an admin changes the agency's settings, and not the currency of its trips" {
-  expect refusal(:al, (db, _) => db.agency.time_zone = "Asia/Tokyo") == ""
-  expect refusal(:sue, (db, _) => db.agency.time_zone = "Asia/Tokyo")
+  expect refusal(:al, (db, _) => db.agency.time_zone = "America/Chicago") == ""
+  expect refusal(:sue, (db, _) => db.agency.time_zone = "America/Chicago")
     == "only an admin changes the agency's settings"
   expect refusal(:al, (db, _) => db.agency.currency = :eur)
     == "the currency is fixed once there's a trip"
