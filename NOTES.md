@@ -6,7 +6,6 @@ The brief leaves these open. Each says what the app does until the owner decides
 
 - **Should the app follow a trip after it's accepted?** It doesn't. The trip leaves the call list, and its page reminds the agent to confirm with each supplier before the holds end. Nothing warns anyone if they forget.
 - **What becomes of an open trip whose group has left?** It stays at the end of the calls until someone declines it or moves its date, and on At risk too if it had lost a piece. A trip isn't at risk just because its departure is near.
-- **May a new time zone bring back a hold that has expired?** It may, if it's still yesterday there, and the trip can then be accepted at the held price. The alternative is to fix the zone once there's a trip, as the currency is.
 
 ## Rules that always hold
 
@@ -36,6 +35,7 @@ The brief leaves these open. Each says what the app does until the owner decides
 - An answer or a call is saved with the agency's date on the day that it's recorded.
 - A trip that's accepted or declined stays as it was, and so do its customer's details, whatever expires later, until it's reopened. It can still be reassigned.
 - No trip is ever deleted. Every change to one or to its customer goes in its history, with who made it and when. Nobody can rewrite that.
+- Once there's a trip, no change of settings changes today's date, and so none changes what a trip costs today.
 - Prices never change their currency: it's fixed once there's a trip.
 
 ## Other rules that a user would notice
@@ -53,4 +53,4 @@ The brief leaves these open. Each says what the app does until the owner decides
 - A history shows each person by the name that they have now, and each time by the reader's own clock.
 - A search of the trips, with its filters and its order, can be up to 20,000 bytes long.
 - An admin who is added by the server's settings is called Admin, or Admin 2 and so on if that's taken.
-- Until an admin chooses otherwise, the time zone is UTC and the currency is US dollars. A new time zone applies at once to every hold.
+- Until an admin chooses otherwise, the time zone is UTC and the currency is US dollars. A new time zone that's saved applies at once to every hold.

@@ -18,6 +18,7 @@ Sign in at http://127.0.0.1:8080, choose the time zone and the currency under Ag
 
 ## Limits
 
+- Once there's a trip, a new time zone is saved only while it's the same date there as at the agency, since another date would bring back a hold or end one early. Otherwise the admin is given both dates, and can try again when they agree. Two zones that are 24 hours or more apart never agree, so go by way of one in between. Before the first trip, any zone can be chosen.
 - People choose their own names, and a look-alike from another alphabet isn't refused. So an agent who is set on it can pass for a colleague in a history. This is left so because everyone here is invited staff.
 - For the same reason, nothing limits how many trips or how much history one person can save. Nothing is deleted, so a script with an agent's password could fill the server's memory.
 
@@ -37,7 +38,7 @@ Sign in at http://127.0.0.1:8080, choose the time zone and the currency under Ag
   - None deletes a trip, starts one with no customer, changes a trip or its customer without adding to its history, or rewrites that history. Each new entry has the person who made the change, and its time. What the entry says happened is only tested.
   - None lets an agent reassign a trip, take back an acceptance, change more than the holds of a colleague's trip, or set someone else's name.
   - None gives anyone a name that someone else has. Which spellings count as the same name is only tested.
-  - Only an admin changes the settings, and never the currency once there's a trip.
+  - Only an admin changes the settings, and once there's a trip, no change to them alters the currency or today's date.
 - **Customers.** One function can read a saved customer or a history, and only for the trip's agent or a supervisor. Another agent is sent an empty history, and that the trip's own agent gets all of it is only tested. Changing that customer, or an entry in that history, makes no difference to what they get from a trip's page, the calls or the search, even in a count or a refusal. That the other queries and the mutations give nothing away is only tested.
 
 ### Where the proofs stop

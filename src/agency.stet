@@ -1,5 +1,6 @@
 // The agency's time zone, which decides when a hold expires, and its currency.
 import calls { Edit }
+import time { Date }
 import tzdata
 import server/backend { Staff, Tx }
 import ../share/currency { Currency }
@@ -34,6 +35,17 @@ export mutation save(_: Staff, edit db: State, edit tx: Tx, change: Edit<Setting
     fail calls.invalid("Trips are already priced in this currency, so it can't be changed.")
   }
 
-  db.agency = Agency { time_zone, currency }
+  chosen = Agency { time_zone, currency }
+  (there, here) = (chosen.today(tx.now), db.agency.today(tx.now))
+  if there != here and db.trips.size() > 0 {
+    fail calls.invalid(
+      "It's {in_words(there)} in that time zone, but {in_words(here)} at the agency. Try again when the dates agree.",
+      field: "time_zone",
+    )
+  }
+
+  db.agency = chosen
   settings_of(db)
 }
+
+fn in_words(date: Date) -> Text { "{time.month_names[date.month - 1]} {date.day}" }
