@@ -2,16 +2,17 @@ import calls { Edit, Seen }
 import server/access_test
 import server/scenarios { TestClient, anonymous }
 import server/two_worlds
+import ../share/event { Note }
 import ../share/hold { Terms }
 import ../share/pricing { flights, hotel }
 import ./account { UserName, joined, signed_in }
 import ./agency { set_up_agency }
-import ./answers { acceptance, reopen_trip }
+import ./answers { acceptance, call_from, phone, reopen_trip }
 import ./holds { change_hold, hold_named, lisbon }
 import ./main { play }
 import ./people { invited }
 import ./supervision { hand_over }
-import ./trips { Details, choir }
+import ./trips { Details, choir, trip_of }
 import ./call_list
 
 // This fails if a user can see or change what's another's, or use what's only for staff. It finds
@@ -64,11 +65,12 @@ test "a colleague can't tell what a customer said" with scenarios {
   two_worlds.run(play, worlds => {
     (ann, bo) = (joined("ann"), joined("bo"))
     id = ann.send(Server.trips.start(choir()))
+    seen = trip_of(ann, id)
     _ = worlds.secretly_either(
       owner: ann,
       outsiders: [bo, anonymous()],
-      () => ann.post_call(Server.answers.log_call(id, :deciding, none, "Would pay more")),
-      () => ann.post_call(Server.answers.log_call(id, :deciding, none, "Has a rival quote")),
+      () => ann.post_call(call_from(seen, :deciding, none, "Would pay more")),
+      () => ann.post_call(call_from(seen, :deciding, none, "Has a rival quote")),
     )
     try_exact_calls(bo, id)
   })
@@ -115,7 +117,7 @@ fn work_on_a_trip(agent: TestClient, name: Str) {
   for terms in [flights(), hotel()] { agent.send(Server.holds.add(id, terms)) }
   change_hold(agent, id, Terms { ..hotel(), quantity: 9 })
   agent.send(Server.holds.remove(id, Seen.of(hold_named(agent, id, "Hotel"))))
-  agent.send(Server.answers.log_call(id, :deciding, none, "{name} says maybe"))
+  phone(agent, id, :deciding, note: Note.of("{name} says maybe") else never)
   agent.send(Server.answers.decline(id, "{name} says no"))
   reopen_trip(agent, id)
   agent.send(acceptance(agent, id))

@@ -1,6 +1,6 @@
 import calls { Edit, ExportCall }
 import tasks
-import test_tabs { css }
+import test_tabs { BrowserTab, css }
 import server/scenarios { TestClient, becomes_true, kill, start, wait }
 import ../share/hold { Money, Price, Terms }
 import ../share/plan { Plan }
@@ -10,7 +10,7 @@ import ./agency { set_up_agency }
 import ./holds { change_hold, hold_named, lisbon, trip_with }
 import ./main { play }
 import ./people { invited }
-import ./trips { Details, choir, date, trip_of }
+import ./trips { Details, ShownTrip, choir, date, trip_of }
 import ./history
 
 with scenarios
@@ -23,6 +23,15 @@ pub fn offer_of(person: TestClient, id: Str) -> Offer {
 // The call that a screen would send if it were drawn now.
 pub fn acceptance(person: TestClient, id: Str) -> ExportCall<()> {
   Server.answers.accept(id, Seen.of(offer_of(person, id)))
+}
+
+// The call that a dialog would send if it was opened when the trip looked like this.
+pub fn call_from(seen: ShownTrip, outcome: Outcome, day: Date?, note: Note = "") -> ExportCall<()> {
+  Server.answers.log_call(seen.id, outcome, day, note)
+}
+
+pub fn phone(person: TestClient, id: Str, outcome: Outcome, day: Date? = none, note: Note = "") {
+  person.send(call_from(trip_of(person, id), outcome, day, note))
 }
 
 pub fn reopen_trip(person: TestClient, id: Str) {
@@ -175,8 +184,7 @@ test "a colleague can't answer for someone else's customer" {
     id = lisbon(ann)
     expect bo.send(acceptance(bo, id)) fails e and e.kind is :forbidden
     expect bo.send(Server.answers.decline(id, "")) fails e and e.kind is :forbidden
-    expect bo.send(Server.answers.log_call(id, :deciding, none, "")) fails e
-      and e.kind is :forbidden
+    expect phone(bo, id, :deciding) fails e and e.kind is :forbidden
     ann.send(Server.answers.decline(id, ""))
     expect reopen_trip(bo, id) fails e and e.kind is :forbidden
   })
@@ -380,8 +388,8 @@ test "an unanswered call keeps the date that was promised, which then falls due"
   play(() => {
     ann = joined("ann")
     id = lisbon(ann)
-    ann.send(Server.answers.log_call(id, :deciding, none, "An older note"))
-    ann.send(Server.answers.log_call(id, :deciding, march(3), "Asking the others"))
+    phone(ann, id, :deciding, note: "An older note")
+    phone(ann, id, :deciding, march(3), "Asking the others")
     tab = ann.open_tab("/trips/{id}")
     tab.click("No decision yet")
     tab.click("No answer")
@@ -394,5 +402,64 @@ test "an unanswered call keeps the date that was promised, which then falls due"
     wait(24h * days)
     expect ann.open_tab("/trips/{id}").texts(css(".last-call > *"))
       == ["No answer, Mon, Mar 1", reminder]
+  })
+}
+
+// ## A colleague calls while the dialog is open
+
+fn open_call_dialog(person: TestClient, id: Str, is_on_calls: Bool) -> BrowserTab {
+  address: Text = if is_on_calls { "/" } else { "/trips/{id}" }
+  tab = person.open_tab(address)
+  tab.click(if is_on_calls { "Log a call about Choir" } else { "No decision yet" })
+  tab
+}
+
+// Each call's outcome, call-back date and note, oldest first.
+fn calls_logged(person: TestClient, id: Str) -> List<(Outcome, Date?, Text)> {
+  person.send(Server.history.of_trip(id)).reversed().filter_map(entry => {
+    :called(call, note) = entry.event else return none
+    some((call.outcome, call.call_back, "{note}"))
+  })
+}
+
+test "a call isn't saved over a colleague's newer date until the agent has been told"
+    with test_tabs {
+  (is_on_calls, is_following) = (each(true, false), each(true, false))
+  play(() => {
+    (ann, (sue, _)) = (joined("ann"), invited("sue", :supervisor))
+    id = lisbon(ann)
+    phone(ann, id, :deciding, march(3))
+    tab = open_call_dialog(ann, id, is_on_calls)
+    tab.type("Note", "Rang twice")
+    if not is_following { tab.set_network(:hold_streams) }
+    phone(sue, id, :deciding, march(2))
+    wait(5s)
+    tab.click("No answer")
+    tab.click("Save the call")
+    expect trip_of(ann, id).last_call?.call_back == march(2)
+    expect calls_logged(ann, id).size == 2
+    expect tab.has_text(css("dialog [role=alert]"), "It's now Tue, Mar 2.")
+    expect (tab.value("Note"), tab.value("Call again on")) == ("Rang twice", "2027-03-02")
+
+    wait(1s)
+    tab.click("Save the call")
+    expect calls_logged(ann, id)[2..] == [(:no_answer, some(march(2)), "Rang twice")]
+    expect tab.count(css("dialog[open]")) == 0
+  })
+}
+
+test "a colleague's call that leaves the date as it was stops nothing" with test_tabs {
+  is_on_calls = each(true, false)
+  play(() => {
+    (ann, (sue, _)) = (joined("ann"), invited("sue", :supervisor))
+    id = lisbon(ann)
+    phone(ann, id, :deciding, march(3))
+    tab = open_call_dialog(ann, id, is_on_calls)
+    tab.type("Note", "Rang twice")
+    phone(sue, id, :deciding, march(3))
+    wait(5s)
+    tab.click("No answer")
+    tab.click("Save the call")
+    expect calls_logged(ann, id)[2..] == [(:no_answer, some(march(3)), "Rang twice")]
   })
 }

@@ -4,7 +4,7 @@ import ../share/hold { Terms }
 import ../share/pricing { flights, hotel, march, tram_tour }
 import ./account { joined, signed_in }
 import ./agency { set_up_agency }
-import ./answers { acceptance, reopen_trip }
+import ./answers { acceptance, phone, reopen_trip }
 import ./holds { change_hold, trip_leaving, trip_with }
 import ./main { play }
 
@@ -88,7 +88,7 @@ test "a call is logged from the list, and an answered trip leaves it" {
     tab.click("Log a call about Scouts")
     tab.click("Save the call")
     expect tab.texts(css(".calls .status")) == ["Not called yet", "Still deciding, today"]
-    ann.send(Server.answers.log_call(singers, :no_answer, none, ""))
+    phone(ann, singers, :no_answer)
     expect becomes_true(5s, () => tab.is_visible("No answer, today"))
     expect tab.texts(css(".stats dd"))[..2] == ["2", "1 not reached yet"]
 
@@ -165,7 +165,7 @@ test "a trip that's at its fallback prices is still called by the day that it le
     expect tab.texts(css(".due h2")) == ["Today", "Tomorrow"]
     expect tab.texts(css(".stats dd"))[..2] == ["1", "1 not reached yet"]
 
-    ann.send(Server.answers.log_call(id, :deciding, march(8), ""))
+    phone(ann, id, :deciding, march(8))
     tab.visit("/trips/{id}")
     expect tab.texts(css(".stats dd"))[2..4] == ["Thu, Mar 4", "Ends today"]
     expect tab.is_visible("Call again Mon, Mar 8, but the group leaves first")
