@@ -12,8 +12,8 @@ import ../share/pricing { march }
 import ./main { play }
 import ./people { invited }
 import ./supervision { hand_over }
-import ./trips { Details, choir, trip_of }
-import ./answers { reopen_trip }
+import ./trips { Details, ShownTrip, choir, trip_of }
+import ./answers { call_from, reopen_trip }
 import ./call_list
 import ./history
 import ./holds
@@ -26,19 +26,22 @@ type Dollars = Int where 0 <= it <= 3
 
 data Quote { price: Dollars, fallback: Dollars?, ahead: Ahead, is_essential: Bool }
 
+// An `older` screen is as it was when the trip was started, or at the last `look`.
+type Screen = fresh | older
+
 type Act =
   | add_hold(Quote)
   | change_hold(Pick, Quote)
   | remove_hold(Pick)
   | move_departure(Ahead)
-  | log_call(Ahead)
+  | log_call(Screen, Ahead?)
   | accept_as_now
   | accept_as_on_first_day
   | decline
   | reopen
   | reassign(Person)
 
-type Step = act(Person, Pick, Act) | next_day | restart
+type Step = act(Person, Pick, Act) | look(Pick) | next_day | restart
 type Steps = List<Step> where it.size <= 20
 
 // ## The model
@@ -55,7 +58,11 @@ data Sale {
   departs: Int,
   pieces: List<Piece>,
   answer: Answer = :waiting,
+  call_back: Int? = none,
   history: List<Text> = [],
+
+  // What the older screen has missed.
+  missed_call_back: Bool = false,
 }
 
 fn Quote.piece(self, name: Str, today: Int) -> Piece {
@@ -126,8 +133,12 @@ fn Sale.apply(edit self, person: Person, act: Act, today: Int, first_deal: Deal)
       @departs = today + ahead
       event = "details_changed"
     }
-    :log_call(ahead) => {
-      if not (is_open and handles) or ahead < 0 { return false }
+    :log_call(screen, ahead) => {
+      if not (is_open and handles) or (ahead is some(days) and days < 0) { return false }
+      if screen is :older and @missed_call_back { return false }
+      call_back = ahead.map(days => today + days)
+      if call_back != @call_back { @missed_call_back = true }
+      @call_back = call_back
       event = "called"
     }
     :accept_as_now | :accept_as_on_first_day => {
@@ -221,6 +232,7 @@ type World {
   ids: List<Text> = [],
   sales: List<Sale> = [],
   first_deals: List<Deal> = [],
+  older_screens: List<ShownTrip> = [],
   today: Int = 1,
 }
 
@@ -244,6 +256,7 @@ fn World.start_trip(edit self, agent: Person, quotes: [Quote]) {
   @ids.push(@client(agent).send(Server.trips.start(details_of(6))))
   @sales.push(Sale { agent, departs: 6, pieces: [], history: ["{agent.name}: started"] })
   @first_deals.push(Deal { departs: 6, prices: [] })
+  @older_screens.push(trip_of(@client(agent), @ids[at]))
   for quote in quotes { @act(agent, at, :add_hold(quote)) }
   @first_deals[at] = @sales[at].deal(1) else never
 }
@@ -251,6 +264,10 @@ fn World.start_trip(edit self, agent: Person, quotes: [Quote]) {
 fn World.take_step(edit self, step: Step) {
   match step {
     :act(person, at, act) => @act(person, at, act)
+    :look(at) => {
+      @older_screens[at] = trip_of(@client(:sue), @ids[at])
+      @sales[at].missed_call_back = false
+    }
     :next_day => {
       wait(24h)
       @today += 1
@@ -272,6 +289,10 @@ fn World.act(edit self, person: Person, at: Int, act: Act) {
   expect is_saved == @sales[at].apply(person, act, @today, @first_deals[at])
 }
 
+fn World.shown(self, screen: Screen, at: Int) -> ShownTrip {
+  if screen is :older { @older_screens[at] } else { trip_of(@client(:sue), @ids[at]) }
+}
+
 fn World.send(self, person: Person, at: Int, act: Act) -> Bool {
   (client, id, sale) = (@client(person), @ids[at], @sales[at])
   saved = trip_of(client, id)
@@ -289,8 +310,9 @@ fn World.send(self, person: Person, at: Int, act: Act) -> Bool {
       change = Edit.of(details_of(sale.departs), details_of(@today + ahead))
       _ = client.send(Server.trips.update(id, change))
     }
-    :log_call(ahead) =>
-      client.send(Server.answers.log_call(id, :deciding, date_of(@today + ahead), ""))
+    :log_call(screen, ahead) => client.send(
+      call_from(@shown(screen, at), :deciding, ahead.map(days => date_of(@today + days)))
+    )
     :accept_as_now => {
       deal = sale.deal(@today) else @first_deals[at]
       client.send(Server.answers.accept(id, Seen.of(deal.offer())))
@@ -318,6 +340,7 @@ fn World.compare_trip(self, at: Int) {
   expect (trip.agent, trip.plan.departs, trip.today)
     == (sale.agent.name, date_of(sale.departs), date_of(@today))
   expect trip.holds.map(hold => hold.terms) == sale.pieces.map(piece => piece.terms())
+  expect trip.last_call?.call_back == sale.call_back.map(day => date_of(day))
   expect trip.status == match sale.answer {
     :waiting => :open
     :yes(deal, day) => :accepted(deal.offer(), date_of(day))
@@ -350,8 +373,7 @@ fn World.compare_risks(self, days: Int) {
   })
 }
 
-test "the server agrees with a plain model of the agency" (steps: Steps) with scenarios {
-  set_time_limit(5m)
+fn agrees(steps: [Step]) {
   play(() => {
     var world = World()
     world.compare()
@@ -360,6 +382,11 @@ test "the server agrees with a plain model of the agency" (steps: Steps) with sc
       world.compare()
     }
   })
+}
+
+test "the server agrees with a plain model of the agency" (steps: Steps) with scenarios {
+  set_time_limit(5m)
+  agrees(steps)
 }
 
 // Generated steps seldom get far, so this tries every act by everyone from each of these places.
@@ -383,8 +410,8 @@ test "each act by each person agrees with the model, wherever a trip has got to"
     :remove_hold(1),
     :move_departure(0),
     :move_departure(-1),
-    :log_call(0),
-    :log_call(-1),
+    :log_call(:fresh, 0),
+    :log_call(:fresh, -1),
     :accept_as_now,
     :accept_as_on_first_day,
     :decline,
@@ -398,4 +425,18 @@ test "each act by each person agrees with the model, wherever a trip has got to"
     world.act(person, 0, act)
     world.compare()
   })
+}
+
+test "a call from an older screen agrees with the model, whatever has become of the call-back date"
+    with scenarios {
+  set_time_limit(2m)
+  dates: List<Ahead?> = [none, 0, 2]
+  (shown, next, last) = (dates[each(0..3)], dates[each(0..3)], dates[each(0..3)])
+  agrees([
+    :act(:ann, 0, :log_call(:fresh, shown)),
+    :look(0),
+    :act(:sue, 0, :log_call(:fresh, next)),
+    :act(:sue, 0, :log_call(:fresh, last)),
+    :act(:ann, 0, :log_call(:older, 2)),
+  ])
 }
