@@ -33,6 +33,7 @@ The brief leaves these open. Each says what the app does until the owner decides
 - It's also refused if a piece, its quantity or price, the departure date or the number of travelers differs, since the customer agreed to those too. It isn't refused if only the group's name, the customer's details or a hold's kind has changed.
 - Nobody accepts a trip that can't be booked.
 - An answer or a call is saved with the agency's date on the day that it's recorded.
+- Nobody replaces a call-back date that they haven't been shown. If it has been set, moved or cleared since their dialog opened, their call isn't saved until they've been told. A colleague's call that left the date as it was stops nothing.
 - A trip that's accepted or declined stays as it was, and so do its customer's details, whatever expires later, until it's reopened. It can still be reassigned.
 - No trip is ever deleted. Every change to one or to its customer goes in its history, with who made it and when. Nobody can rewrite that.
 - Once there's a trip, no change of settings changes today's date, and so none changes what a trip costs today.
@@ -42,6 +43,7 @@ The brief leaves these open. Each says what the app does until the owner decides
 
 - On one day's calls, a trip that would lose an essential piece comes first, and then the one whose price would rise most. Last come the trips with no deadline: those that have left, and those that can't be booked and have no hold running.
 - A call-back date doesn't move a trip in the list. The list warns if a hold ends or the group leaves before it.
+- When a colleague changes the call-back date, an open call dialog says so, keeps what was typed, and stops the next save. It offers the new date unless the agent has typed their own. A date that was moved and put back counts as changed.
 - A call with no answer doesn't count as reaching the customer.
 - A trip can't be booked after its departure date.
 - No hold, departure or call-back can be given a date that has passed. An expired hold can still be edited if its date is left alone.

@@ -12,6 +12,9 @@ pub table Outcome | label: Str {
 // A call that ended with no decision.
 pub data PhoneCall { day: Date, outcome: Outcome, call_back: Date? }
 
+// A trip's call-back date. `changes` tells one that was moved and put back from one that wasn't.
+pub data Promise { day: Date?, changes: Int }
+
 pub type Event =
   | started
   | details_changed

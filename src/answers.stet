@@ -2,7 +2,7 @@
 import calls { Seen }
 import time { Date }
 import server/backend { Tx }
-import ../share/event { Note, Outcome, PhoneCall }
+import ../share/event { Note, Outcome, PhoneCall, Promise }
 import ../share/offer { Offer, Status }
 import ./access
 import ./roles { Role }
@@ -50,17 +50,36 @@ export mutation log_call(
   edit db: State,
   edit tx: Tx,
   trip_id: Text,
+  seen: Seen<Promise>,
   outcome: Outcome,
   call_back: Date?,
   note: Note,
 ) {
+  // Nobody replaces a call-back date that they weren't shown.
+  claim if succeeds {
+    (old db).trips.row(trip_id)?.last_call?.call_back == seen.value.day
+  }
+
+  // A colleague's call that left the date as it was stops nothing.
+  claim succeeds
+    == ((old db).trips.row(trip_id) is some(was)
+      and was.status is :open
+      and (was.agent_id == tx.user_id or tx.role >= Role.supervisor.rank())
+      and was.promise() == seen.value
+      and not (call_back is some(day) and day < (old db).agency.today(tx.now)))
+
   var trip = access.open_trip(db, access.writer(tx), trip_id, :handle_customer)
+  seen.check_unchanged(
+    trip.promise(),
+    message: "The call-back date has changed, so this call wasn't saved.",
+  )
   today = db.agency.today(tx.now)
   if call_back is some(day) and day < today {
     fail calls.invalid("That date has already passed.", field: "call_back")
   }
 
   call = PhoneCall { day: today, outcome, call_back }
+  if call_back != trip.last_call?.call_back { trip.call_back_changes += 1 }
   trip.last_call = call
   db.save_trip(edit tx, trip_id, trip, :called(call, note))
 }

@@ -38,6 +38,11 @@ pub State is saved_state.Stored {
       tx.keeps_rule("an answered trip stays as it was until it's reopened", stays_answered)
     proved require kept_answers
 
+    // A mutation compares this count, to tell whether its caller's screen is out of date.
+    counts_call_backs = trips.all_changes(before.trips, (_, was, now) => counts_call_back(was, now))
+    kept_call_backs = tx.keeps_rule("each change of a call-back date is counted", counts_call_backs)
+    proved require kept_call_backs
+
     same_currency = agency.currency == before.agency.currency or before.trips.size() == 0
     kept_currency = tx.keeps_rule("the currency is fixed once there's a trip", same_currency)
     proved require kept_currency
@@ -167,6 +172,15 @@ fn keeps_answer(was: Trip?, now: Trip?) -> Bool {
   // It can still be handed to another agent.
   after == Trip { ..before, agent_id: after.agent_id, status: after.status }
     and (after.status == before.status or after.status is :open)
+}
+
+fn counts_call_back(was: Trip?, now: Trip?) -> Bool {
+  (some(before), some(after)) = (was, now) else return true
+  if after.last_call?.call_back == before.last_call?.call_back {
+    after.call_back_changes == before.call_back_changes
+  } else {
+    after.call_back_changes > before.call_back_changes
+  }
 }
 
 // On someone else's trip, an agent may change only the holds.

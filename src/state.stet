@@ -12,7 +12,7 @@ import server/saved_state
 import server/store
 import ../share/currency { Currency }
 import ../share/customer { Customer }
-import ../share/event { Event, PhoneCall }
+import ../share/event { Event, PhoneCall, Promise }
 import ../share/hold { Hold }
 import ../share/offer { Offer, Status }
 import ../share/plan { Plan }
@@ -54,6 +54,11 @@ pub data Trip {
   holds: List<Hold> = [],
   status: Status = :open,
   last_call: PhoneCall? = none,
+  call_back_changes: Int = 0,
+}
+
+pub fn Trip.promise(self) -> Promise {
+  Promise { day: @last_call?.call_back, changes: @call_back_changes }
 }
 
 pub fn Trip.offer(self, today: Date) -> Offer? {

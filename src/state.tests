@@ -124,6 +124,15 @@ test "an answered trip stays as it was until it's reopened, but can be reassigne
   expect customer_refusal(:sue, customer("1", "Nuno"), status) == rule
 }
 
+test "each change of a call-back date is counted" {
+  (call_back, count): (Date?, Int) = (each(none, some(march(9))), each(0, 1))
+  is_right = (call_back is none) == (count == 0)
+  expect trip_refusal(:ann, trip => {
+    trip.last_call = PhoneCall { ..call_on(4), call_back }
+    trip.call_back_changes = count
+  }) == if is_right { "" } else { "each change of a call-back date is counted" }
+}
+
 test "no setting changes today's date once there's a trip" {
   rule = "no setting changes today's date once there's a trip"
   expect refusal(:al, (db, _) => db.agency.time_zone = "Pacific/Honolulu") == ""

@@ -5,7 +5,7 @@ import server/backend { Now, Tx, User }
 import server/private_rows { Private }
 import ../share/currency { Currency }
 import ../share/customer { Customer }
-import ../share/event { PhoneCall }
+import ../share/event { PhoneCall, Promise }
 import ../share/hold { Hold }
 import ../share/offer { Status }
 import ../share/plan { Plan }
@@ -23,17 +23,19 @@ pub data ShownTrip {
   holds: List<Hold>,
   status: Status,
   last_call: PhoneCall?,
+  promise: Promise,
   may_reopen: Bool,
   may_reassign: Bool,
   today: Date,
   currency: Currency,
 }
 
-// Whether this has all that the page prices the trip from, as it's saved.
+// Whether this has all that the page prices the trip from or decides on, as it's saved.
 pub spec fn ShownTrip.shows(self, trip: Trip, today: Date) -> Bool {
   @plan == trip.plan
     and @holds == trip.holds
     and @status == trip.status
+    and @promise == trip.promise()
     and @agent_id == trip.agent_id
     and @today == today
 }
@@ -50,6 +52,7 @@ pub fn shown(db: State, viewer: Viewer, id: Str, trip: Trip, today: Date) -> Sho
     holds: trip.holds,
     status: trip.status,
     last_call: trip.last_call,
+    promise: trip.promise(),
     may_reopen: viewer.may(:reopen, trip),
     may_reassign: viewer.may(:reassign, trip),
     today,

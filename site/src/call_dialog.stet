@@ -1,4 +1,5 @@
 // Recording a call that ended with no decision.
+import calls
 import time { Date }
 import widgets/dialog { AlertDialog }
 import ../../src/answers
@@ -9,12 +10,22 @@ import ./words
 
 pub view CallDialog(trip: ShownTrip, on.close) {
   var call_back: Date? = still_promised(trip)
+  var has_typed_date = false
+  var opened_with = trip.promise
+  live decision = calls.deciding_on(trip.promise)
+
+  // A colleague's newer date takes the place of the one that was offered, but not of a typed one.
+  task offer_newer_date {
+    restart on trip.promise
+
+    if trip.promise != @opened_with and not @has_typed_date { @call_back = trip.promise.day }
+  }
 
   <AlertDialog aria-label="Log a call" on.close={on.close()}>
     <h2>"Log a call about {trip.plan.group}"</h2>
     <form
       on.submit={
-        await Server.answers.log_call(trip.id, form)
+        await Server.answers.log_call(trip.id, @decision.seen, form)
         on.close()
       }
     >
@@ -25,8 +36,21 @@ pub view CallDialog(trip: ShownTrip, on.close) {
         <label><input type="radio" name="outcome" value="no_answer"/> "No answer"</label>
       </fieldset>
       <div>
-        <label>"Call again on" <input name="call_back" type="date" value={edit @call_back}/></label>
+        <label>
+          "Call again on"
+          <input
+            name="call_back"
+            type="date"
+            value={edit @call_back}
+            on.input={@has_typed_date = true}
+          />
+        </label>
       </div>
+      if trip.promise != @opened_with {
+        <div class="alert warning" role="alert">{what_changed(trip)}</div>
+      } else if trip.promise.day is some(day) and @call_back != day {
+        <p class="muted">"This replaces the call-back on {words.day(day, trip.today)}."</p>
+      }
       if @call_back is some(day) and day >= trip.today and outlook.obstacle(trip) is none {
         <output class="lines by-then" class.late={is_after_deadline(trip, day)}>
           <small>"If they answer on {words.day(day, trip.today)}"</small>
@@ -46,6 +70,11 @@ pub view CallDialog(trip: ShownTrip, on.close) {
 fn still_promised(trip: ShownTrip) -> Date? {
   day = try trip.last_call?.call_back
   if day > trip.today { day } else { none }
+}
+
+fn what_changed(trip: ShownTrip) -> Text {
+  day = trip.promise.day else return "The call-back date has been cleared since you opened this."
+  "The call-back date has changed since you opened this. It's now {words.day(day, trip.today)}."
 }
 
 fn is_after_deadline(trip: ShownTrip, day: Date) -> Bool {
