@@ -185,3 +185,24 @@ test "a call that was being logged doesn't pop up again when its trip is reopene
     expect tab.count(css("dialog[open]")) == 0
   })
 }
+
+test "a customer who was reached stays reached until the agency's day is over" {
+  play(() => {
+    ann = joined("ann")
+    id = trip_with(ann, [
+      Terms { ..hotel(), held_until: march(1) },
+      Terms { ..flights(), held_until: march(2), fallback: 480 },
+    ])
+    phone(ann, id, :deciding)
+    phone(ann, id, :no_answer)
+    for (person, address) in [(copy ann, "/"), (joined("bo"), "/?everyone=true")] {
+      tab = person.open_tab(address)
+      expect tab.texts(css(".stats dd"))[..2] == ["1", "0 not reached yet"]
+      expect tab.texts(css(".calls .status.warning:not(.success)")) == ["No answer, today"]
+      tab.close()
+    }
+
+    wait(15h)
+    expect ann.open_tab("/").texts(css(".stats dd"))[..2] == ["1", "1 not reached yet"]
+  })
+}
