@@ -4,7 +4,7 @@
 import calls { Edit, Seen }
 import time { Date }
 import server/scenarios { TestClient, kill, start, wait }
-import ../share/event { Event }
+import ../share/event { Event, Outcome }
 import ../share/hold { Money, Price, Terms }
 import ../share/offer { Line, Offer }
 import ../share/plan { Name, Plan }
@@ -34,7 +34,7 @@ type Act =
   | change_hold(Pick, Quote)
   | remove_hold(Pick)
   | move_departure(Ahead)
-  | log_call(Screen, Ahead?)
+  | log_call(Screen, Outcome, Ahead?)
   | accept_as_now
   | accept_as_on_first_day
   | decline
@@ -59,6 +59,7 @@ data Sale {
   pieces: List<Piece>,
   answer: Answer = :waiting,
   call_back: Int? = none,
+  days_reached: List<Int> = [],
   history: List<Text> = [],
 
   // What the older screen has missed.
@@ -133,12 +134,13 @@ fn Sale.apply(edit self, person: Person, act: Act, today: Int, first_deal: Deal)
       @departs = today + ahead
       event = "details_changed"
     }
-    :log_call(screen, ahead) => {
+    :log_call(screen, outcome, ahead) => {
       if not (is_open and handles) or (ahead is some(days) and days < 0) { return false }
       if screen is :older and @missed_call_back { return false }
       call_back = ahead.map(days => today + days)
       if call_back != @call_back { @missed_call_back = true }
       @call_back = call_back
+      if outcome is :deciding { @days_reached.push(today) }
       event = "called"
     }
     :accept_as_now | :accept_as_on_first_day => {
@@ -310,9 +312,8 @@ fn World.send(self, person: Person, at: Int, act: Act) -> Bool {
       change = Edit.of(details_of(sale.departs), details_of(@today + ahead))
       _ = client.send(Server.trips.update(id, change))
     }
-    :log_call(screen, ahead) => client.send(
-      call_from(@shown(screen, at), :deciding, ahead.map(days => date_of(@today + days)))
-    )
+    :log_call(screen, outcome, ahead) =>
+      client.send(call_from(@shown(screen, at), outcome, ahead.map(days => date_of(@today + days))))
     :accept_as_now => {
       deal = sale.deal(@today) else @first_deals[at]
       client.send(Server.answers.accept(id, Seen.of(deal.offer())))
@@ -341,6 +342,7 @@ fn World.compare_trip(self, at: Int) {
     == (sale.agent.name, date_of(sale.departs), date_of(@today))
   expect trip.holds.map(hold => hold.terms) == sale.pieces.map(piece => piece.terms())
   expect trip.last_call?.call_back == sale.call_back.map(day => date_of(day))
+  expect trip.is_reached_today == sale.days_reached.has(@today)
   expect trip.status == match sale.answer {
     :waiting => :open
     :yes(deal, day) => :accepted(deal.offer(), date_of(day))
@@ -410,8 +412,8 @@ test "each act by each person agrees with the model, wherever a trip has got to"
     :remove_hold(1),
     :move_departure(0),
     :move_departure(-1),
-    :log_call(:fresh, 0),
-    :log_call(:fresh, -1),
+    :log_call(:fresh, :deciding, 0),
+    :log_call(:fresh, :deciding, -1),
     :accept_as_now,
     :accept_as_on_first_day,
     :decline,
@@ -433,10 +435,20 @@ test "a call from an older screen agrees with the model, whatever has become of 
   dates: List<Ahead?> = [none, 0, 2]
   (shown, next, last) = (dates[each(0..3)], dates[each(0..3)], dates[each(0..3)])
   agrees([
-    :act(:ann, 0, :log_call(:fresh, shown)),
+    :act(:ann, 0, :log_call(:fresh, :deciding, shown)),
     :look(0),
-    :act(:sue, 0, :log_call(:fresh, next)),
-    :act(:sue, 0, :log_call(:fresh, last)),
-    :act(:ann, 0, :log_call(:older, 2)),
+    :act(:sue, 0, :log_call(:fresh, :deciding, next)),
+    :act(:sue, 0, :log_call(:fresh, :deciding, last)),
+    :act(:ann, 0, :log_call(:older, :no_answer, 2)),
   ])
+}
+
+test "who has been reached agrees with the model, after any run of calls" with scenarios {
+  set_time_limit(2m)
+  choices: List<Step> = [
+    :act(:ann, 0, :log_call(:fresh, :deciding, none)),
+    :act(:sue, 0, :log_call(:fresh, :no_answer, none)),
+    :next_day,
+  ]
+  agrees([choices[each(0..3)], choices[each(0..3)], choices[each(0..3)], :restart])
 }

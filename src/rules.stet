@@ -43,6 +43,11 @@ pub State is saved_state.Stored {
     kept_call_backs = tx.keeps_rule("each change of a call-back date is counted", counts_call_backs)
     proved require kept_call_backs
 
+    stays_reached = trips.all_changes(before.trips, (_, was, now) => is_reached_right(was, now))
+    kept_reached =
+      tx.keeps_rule("only a call that's answered changes when a customer was reached", stays_reached)
+    proved require kept_reached
+
     same_currency = agency.currency == before.agency.currency or before.trips.size() == 0
     kept_currency = tx.keeps_rule("the currency is fixed once there's a trip", same_currency)
     proved require kept_currency
@@ -180,6 +185,15 @@ fn counts_call_back(was: Trip?, now: Trip?) -> Bool {
     after.call_back_changes == before.call_back_changes
   } else {
     after.call_back_changes > before.call_back_changes
+  }
+}
+
+fn is_reached_right(was: Trip?, now: Trip?) -> Bool {
+  trip = now else return true
+  if trip.last_call is some(call) and call.outcome is :deciding {
+    trip.last_reached() == call.day
+  } else {
+    trip.last_reached() == was?.last_reached()
   }
 }
 

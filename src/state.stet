@@ -61,6 +61,11 @@ pub fn Trip.promise(self) -> Promise {
   Promise { day: @last_call?.call_back, changes: @call_back_changes }
 }
 
+// The last day on which the customer took a call.
+pub fn Trip.last_reached(self) -> Date? {
+  if @last_call is some(call) and call.outcome is :deciding { call.day } else { none }
+}
+
 pub fn Trip.offer(self, today: Date) -> Offer? {
   claim if result is some(offer) {
     today <= @plan.departs and pricing.total(@holds, today) == offer.total

@@ -24,6 +24,7 @@ pub data ShownTrip {
   status: Status,
   last_call: PhoneCall?,
   promise: Promise,
+  is_reached_today: Bool,
   may_reopen: Bool,
   may_reassign: Bool,
   today: Date,
@@ -36,6 +37,7 @@ pub spec fn ShownTrip.shows(self, trip: Trip, today: Date) -> Bool {
     and @holds == trip.holds
     and @status == trip.status
     and @promise == trip.promise()
+    and @is_reached_today == (trip.last_reached() == today)
     and @agent_id == trip.agent_id
     and @today == today
 }
@@ -53,6 +55,7 @@ pub fn shown(db: State, viewer: Viewer, id: Str, trip: Trip, today: Date) -> Sho
     status: trip.status,
     last_call: trip.last_call,
     promise: trip.promise(),
+    is_reached_today: trip.last_reached() == today,
     may_reopen: viewer.may(:reopen, trip),
     may_reassign: viewer.may(:reassign, trip),
     today,

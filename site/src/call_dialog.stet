@@ -88,7 +88,7 @@ pub view LastCall(trip: ShownTrip) {
       when = if call.day == trip.today { "today" } else { words.day(call.day, trip.today) }
       <span
         class="status"
-        class.success={outlook.was_reached_today(trip)}
+        class.success={call.outcome is :deciding and call.day == trip.today}
         class.warning={call.outcome is :no_answer}
       >
         "{call.outcome.label}, {when}"

@@ -97,7 +97,7 @@ view CallsScreen(everyone: Bool = false) at "/" in Shell {
 
 view Summary(list: CallList) {
   live ending = list.trips.filter(trip => due(trip) is :today)
-  live unreached = @ending.count(trip => not outlook.was_reached_today(trip))
+  live unreached = @ending.count(trip => not trip.is_reached_today)
   live totals = list.trips.filter_map(trip => outlook.total_on(trip, list.today))
 
   <dl class="stats">

@@ -30,7 +30,3 @@ pub fn obstacle(trip: ShownTrip) -> Text? {
   if lost.is_empty() { return "All of its pieces have dropped out." }
   "{locale.list(lost.map(hold => hold.terms.name))} expired with no fallback price."
 }
-
-pub fn was_reached_today(trip: ShownTrip) -> Bool {
-  trip.last_call is some(call) and call.day == trip.today and call.outcome is :deciding
-}
