@@ -12,7 +12,7 @@ The brief leaves these open. Each says what the app does until the owner decides
 ### Who may see and do what
 
 - Nobody gets in without an invitation. A visitor sees only the sign-in form.
-- An **agent** sees every trip, with its holds and how its last call went, starts trips of their own, and may add, change or remove the holds of any open trip. That includes removing an essential piece that's been lost, which makes the trip bookable without it.
+- An **agent** sees every trip, with its holds, how its last call went and whether its customer has been reached today, starts trips of their own, and may add, change or remove the holds of any open trip. That includes removing an essential piece that's been lost, which makes the trip bookable without it.
 - Only a trip's own agent, or a supervisor, sees the customer's contact details and the trip's history with its notes, changes its details, or records the customer's answer.
 - A **supervisor** also sees which trips are about to lose an essential piece. Only a supervisor can reassign a trip or take back an acceptance. They can invite and disable agents.
 - An **admin** is a supervisor who also gives out roles, and sets the agency's time zone and currency.
@@ -25,6 +25,7 @@ The brief leaves these open. Each says what the app does until the owner decides
 - A trip can't be booked once an essential piece has expired with no fallback price, or if it has no pieces left.
 - The staircase shows, for each day, the total at which the trip could be accepted on that day.
 - An agent's calls are all of their open trips. They're listed by the next hold to expire, soonest first, or by the departure date if that's earlier or no hold is left running. Every trip that can be booked has such a deadline.
+- A customer counts as reached for the rest of the agency's day once any call that day was "Still deciding". A call with no answer doesn't reach them, and their row still shows how the last call went.
 - At risk lists every open trip that's about to lose an essential piece, which means within three days, counting today. A supervisor can look 7 or 14 days ahead instead. A piece that's held through the departure date is never lost.
 
 ### Answers
@@ -44,7 +45,6 @@ The brief leaves these open. Each says what the app does until the owner decides
 - On one day's calls, a trip that would lose an essential piece comes first, and then the one whose price would rise most. Last come the trips with no deadline: those that have left, and those that can't be booked and have no hold running.
 - A call-back date doesn't move a trip in the list. The list warns if a hold ends or the group leaves before it.
 - When a colleague changes the call-back date, an open call dialog says so, keeps what was typed, and stops the next save. It offers the new date unless the agent has typed their own. A date that was moved and put back counts as changed.
-- A call with no answer doesn't count as reaching the customer.
 - A trip can't be booked after its departure date.
 - No hold, departure or call-back can be given a date that has passed. An expired hold can still be edited if its date is left alone.
 - Prices are for one room, seat or place, from 0 to 1,000,000, times a quantity of up to 9,999. Changing the number of travelers doesn't change a quantity. A trip has up to 100 holds.

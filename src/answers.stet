@@ -80,6 +80,7 @@ export mutation log_call(
 
   call = PhoneCall { day: today, outcome, call_back }
   if call_back != trip.last_call?.call_back { trip.call_back_changes += 1 }
+  trip.reached_earlier = trip.last_reached()
   trip.last_call = call
   db.save_trip(edit tx, trip_id, trip, :called(call, note))
 }

@@ -44,8 +44,10 @@ pub State is saved_state.Stored {
     proved require kept_call_backs
 
     stays_reached = trips.all_changes(before.trips, (_, was, now) => is_reached_right(was, now))
-    kept_reached =
-      tx.keeps_rule("only a call that's answered changes when a customer was reached", stays_reached)
+    kept_reached = tx.keeps_rule(
+      "only a call that's answered changes when a customer was reached",
+      stays_reached,
+    )
     proved require kept_reached
 
     same_currency = agency.currency == before.agency.currency or before.trips.size() == 0

@@ -54,6 +54,7 @@ pub data Trip {
   holds: List<Hold> = [],
   status: Status = :open,
   last_call: PhoneCall? = none,
+  reached_earlier: Date? = none,  // The day of the latest answered call before `last_call`.
   call_back_changes: Int = 0,
 }
 
@@ -63,7 +64,7 @@ pub fn Trip.promise(self) -> Promise {
 
 // The last day on which the customer took a call.
 pub fn Trip.last_reached(self) -> Date? {
-  if @last_call is some(call) and call.outcome is :deciding { call.day } else { none }
+  if @last_call is some(call) and call.outcome is :deciding { call.day } else { @reached_earlier }
 }
 
 pub fn Trip.offer(self, today: Date) -> Offer? {

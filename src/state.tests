@@ -16,9 +16,14 @@ table Person | role: Role {
 // Returns the rule that stops `person` from making this edit, or "" if none does. It's 03:00 on
 // March 5 in UTC, but still March 4 at the agency. Ann has one trip, whose hotel's hold ended the
 // day before.
-fn refusal(person: Person, status: Status = :open, make_edit: fn(edit State, edit Tx)) -> Text {
+fn refusal(
+  person: Person,
+  status: Status = :open,
+  last_call: PhoneCall? = none,
+  make_edit: fn(edit State, edit Tx),
+) -> Text {
   var before = State { agency: Agency { time_zone: "America/New_York" } }
-  before.trips.insert("1", Trip { ..anns_trip(), status })
+  before.trips.insert("1", Trip { ..anns_trip(), status, last_call })
   before.customers.insert("1", customer("1", "Maria"))
   before.history.insert(("1", "a"), entry("1", "ann", Moment.epoch()))
   var after = copy before
@@ -131,6 +136,19 @@ test "each change of a call-back date is counted" {
     trip.last_call = PhoneCall { ..call_on(4), call_back }
     trip.call_back_changes = count
   }) == if is_right { "" } else { "each change of a call-back date is counted" }
+}
+
+test "only a call that's answered changes when a customer was reached" {
+  rule = "only a call that's answered changes when a customer was reached"
+  answered = PhoneCall { ..call_on(4), outcome: :deciding }
+  expect trip_refusal(:ann, trip => trip.last_call = answered) == ""
+  expect trip_refusal(:ann, trip => trip.reached_earlier = march(4)) == rule
+
+  kept = each(some(march(4)), none)
+  expect refusal(:ann, last_call: answered, (db, tx) => {
+    trip = Trip { ..anns_trip(), last_call: call_on(4), reached_earlier: kept }
+    db.save_trip(edit tx, "1", trip, :called(call_on(4), ""))
+  }) == if kept is none { rule } else { "" }
 }
 
 test "no setting changes today's date once there's a trip" {
