@@ -10,6 +10,7 @@ import ./agency { set_up_agency }
 import ./holds { change_hold, hold_named, lisbon, trip_with }
 import ./main { play }
 import ./people { invited }
+import ./supervision { hand_over }
 import ./trips { Details, ShownTrip, choir, date, trip_of }
 import ./history
 
@@ -34,9 +35,11 @@ pub fn phone(person: TestClient, id: Str, outcome: Outcome, day: Date? = none, n
   person.send(call_from(trip_of(person, id), outcome, day, note))
 }
 
-pub fn reopen_trip(person: TestClient, id: Str) {
-  person.send(Server.answers.reopen(id, Seen.of(trip_of(person, id).status)))
+pub fn reopening(seen: ShownTrip) -> ExportCall<()> {
+  Server.answers.reopen(seen.id, Seen.of(seen.status))
 }
+
+pub fn reopen_trip(person: TestClient, id: Str) { person.send(reopening(trip_of(person, id))) }
 
 pub fn accepted_total(person: TestClient, id: Str) -> Money? {
   if trip_of(person, id).status is :accepted(offer, _) { offer.total } else { none }
@@ -195,13 +198,12 @@ test "an agent can reopen a declined trip, but only a supervisor can take back a
     (ann, (sue, _)) = (joined("ann"), invited("sue", :supervisor))
     id = lisbon(ann)
     ann.send(Server.answers.decline(id, "Too dear"))
-    declined = trip_of(sue, id).status
+    declined = trip_of(sue, id)
     reopen_trip(ann, id)
     ann.send(acceptance(ann, id))
     expect reopen_trip(ann, id) fails e
       and e.message == "Only a supervisor can take back an acceptance."
-    expect sue.send(Server.answers.reopen(id, Seen.of(declined))) fails e
-      and e.code == "changed_elsewhere"
+    expect sue.send(reopening(declined)) fails e and e.code == "changed_elsewhere"
     reopen_trip(sue, id)
     expect trip_of(ann, id).status is :open
   })
@@ -545,5 +547,68 @@ test "of two calls with different dates that are sent at once, just one is saved
 
     winner = statuses.find(200) else panic("neither was saved")
     expect calls_logged(people[0], id) == [(:deciding, some(march(2 + winner)), "")]
+  })
+}
+
+// ## A Reopen that's late
+
+fn give_answer(person: TestClient, id: Str, is_yes: Bool) {
+  person.send(if is_yes { acceptance(person, id) } else { Server.answers.decline(id, "") })
+}
+
+fn times_reopened(person: TestClient, id: Str) -> Int {
+  person.send(Server.history.of_trip(id)).count(entry => entry.event is :reopened)
+}
+
+test "a late Reopen doesn't take back a newer answer that looks the same" with test_tabs {
+  is_yes = each(true, false)
+  play(() => {
+    (ann, (sue, _), admin) = (joined("ann"), invited("sue", :supervisor), signed_in("admin"))
+    id = lisbon(ann)
+    give_answer(ann, id, is_yes)
+    first = trip_of(ann, id).status
+    tab = sue.open_tab("/trips/{id}")
+    tab.click("Reopen the trip")
+    tab.set_network(:late_request(5s), only: "/_calls/answers/reopen")
+    tab.click("Reopen")
+    reopen_trip(admin, id)
+    give_answer(ann, id, is_yes)
+    wait(6s)
+    expect trip_of(ann, id).status == first
+    expect times_reopened(ann, id) == 1
+    expect tab.screen().contains("wasn't reopened")
+  })
+}
+
+test "a late Reopen goes through if the trip has only been reassigned" with test_tabs {
+  play(() => {
+    (ann, (sue, _), (_, bo_id)) = (joined("ann"), invited("sue", :supervisor), invited("bo"))
+    id = lisbon(ann)
+    ann.send(acceptance(ann, id))
+    tab = sue.open_tab("/trips/{id}")
+    tab.click("Reopen the trip")
+    tab.set_network(:late_request(5s), only: "/_calls/answers/reopen")
+    tab.click("Reopen")
+    hand_over(signed_in("admin"), id, bo_id)
+    expect accepted_total(sue, id) == some(14_910)
+    wait(6s)
+    expect trip_of(sue, id).status is :open
+  })
+}
+
+test "a Reopen that's still being confirmed doesn't take back a newer answer" with test_tabs {
+  (is_yes, pause) = (each(true, false), each(0s, 5s))
+  play(() => {
+    (ann, (sue, _), admin) = (joined("ann"), invited("sue", :supervisor), signed_in("admin"))
+    id = lisbon(ann)
+    give_answer(ann, id, is_yes)
+    tab = sue.open_tab("/trips/{id}")
+    tab.click("Reopen the trip")
+    reopen_trip(admin, id)
+    wait(pause)
+    give_answer(ann, id, is_yes)
+    wait(5s)
+    tab.click("Reopen")
+    expect times_reopened(ann, id) == 1
   })
 }
