@@ -13,7 +13,7 @@ import ./main { play }
 import ./people { invited }
 import ./supervision { hand_over }
 import ./trips { Details, ShownTrip, choir, trip_of }
-import ./answers { call_from, reopen_trip }
+import ./answers { call_from, reopening }
 import ./call_list
 import ./history
 import ./holds
@@ -38,7 +38,7 @@ type Act =
   | accept_as_now
   | accept_as_on_first_day
   | decline
-  | reopen
+  | reopen(Screen)
   | reassign(Person)
 
 type Step = act(Person, Pick, Act) | look(Pick) | next_day | restart
@@ -64,6 +64,7 @@ data Sale {
 
   // What the older screen has missed.
   missed_call_back: Bool = false,
+  missed_answer: Bool = false,
 }
 
 fn Quote.piece(self, name: Str, today: Int) -> Piece {
@@ -151,14 +152,17 @@ fn Sale.apply(edit self, person: Person, act: Act, today: Int, first_deal: Deal)
 
       event = "accepted at {deal.offer().total}"
       @answer = :yes(deal, today)
+      @missed_answer = true
     }
     :decline => {
       if not (is_open and handles) { return false }
       @answer = :no(today)
+      @missed_answer = true
       event = "declined"
     }
-    :reopen => {
+    :reopen(screen) => {
       if is_open or not handles or (@answer is :yes(_, _) and person is not :sue) { return false }
+      if screen is :older and @missed_answer { return false }
       @answer = :waiting
       event = "reopened"
     }
@@ -269,6 +273,7 @@ fn World.take_step(edit self, step: Step) {
     :look(at) => {
       @older_screens[at] = trip_of(@client(:sue), @ids[at])
       @sales[at].missed_call_back = false
+      @sales[at].missed_answer = false
     }
     :next_day => {
       wait(24h)
@@ -321,7 +326,7 @@ fn World.send(self, person: Person, at: Int, act: Act) -> Bool {
     :accept_as_on_first_day =>
       client.send(Server.answers.accept(id, Seen.of(@first_deals[at].offer())))
     :decline => client.send(Server.answers.decline(id, ""))
-    :reopen => reopen_trip(client, id)
+    :reopen(screen) => client.send(reopening(@shown(screen, at)))
     :reassign(agent) => hand_over(client, id, @people[Int(agent)].1)
   }
 
@@ -417,7 +422,7 @@ test "each act by each person agrees with the model, wherever a trip has got to"
     :accept_as_now,
     :accept_as_on_first_day,
     :decline,
-    :reopen,
+    :reopen(:fresh),
     :reassign(:bo),
   )
   person = each(Person.ann, :bo, :sue)
@@ -451,4 +456,18 @@ test "who has been reached agrees with the model, after any run of calls" with s
     :next_day,
   ]
   agrees([choices[each(0..3)], choices[each(0..3)], choices[each(0..3)], :restart])
+}
+
+test "a Reopen from an older screen agrees with the model, whenever that screen was drawn"
+    with scenarios {
+  set_time_limit(2m)
+  var steps: List<Step> = [
+    :act(:ann, 0, each(:accept_as_now, :decline)),
+    :act(:sue, 0, :reopen(:fresh)),
+    :act(:ann, 0, each(:accept_as_now, :decline)),
+    each(:act(:sue, 0, :reassign(:bo)), :restart),
+  ]
+  steps.insert(each(0..=3), :look(0))
+  steps.push(:act(:sue, 0, :reopen(:older)))
+  agrees(steps)
 }
