@@ -36,6 +36,7 @@ The brief leaves these open. Each says what the app does until the owner decides
 - An answer or a call is saved with the agency's date on the day that it's recorded.
 - Nobody replaces a call-back date that they haven't been shown. If it has been set, moved or cleared since their dialog opened, their call isn't saved until they've been told. A colleague's call that left the date as it was stops nothing.
 - A trip that's accepted or declined stays as it was, and so do its customer's details, whatever expires later, until it's reopened. It can still be reassigned.
+- Nobody takes back an answer that they haven't been shown. A Reopen takes back only the very yes or no that its sender saw, and otherwise changes nothing. Reassigning the trip doesn't make it another answer.
 - No trip is ever deleted. Every change to one or to its customer goes in its history, with who made it and when. Nobody can rewrite that.
 - Once there's a trip, no change of settings changes today's date, and so none changes what a trip costs today.
 - Prices never change their currency: it's fixed once there's a trip.

@@ -113,3 +113,6 @@ pub fn Status.answered_on(self) -> Date? {
     :accepted(_, day) | :declined(day) => day
   }
 }
+
+// What a Reopen takes back. `reopenings` tells it from an earlier answer that looks the same.
+pub data Answer { status: Status, reopenings: Int }

@@ -3,7 +3,7 @@ import calls { Seen }
 import time { Date }
 import server/backend { Tx }
 import ../share/event { Note, Outcome, PhoneCall, Promise }
-import ../share/offer { Offer, Status }
+import ../share/offer { Answer, Offer }
 import ./access
 import ./roles { Role }
 import ./state { State }
@@ -86,10 +86,24 @@ export mutation log_call(
 }
 
 // A reopened trip is priced afresh, so any hold that has expired meanwhile counts.
-export mutation reopen(edit db: State, edit tx: Tx, trip_id: Text, seen: Seen<Status>) {
+export mutation reopen(edit db: State, edit tx: Tx, trip_id: Text, seen: Seen<Answer>) {
+  // It takes back the very answer that its sender saw, and no other.
+  claim succeeds
+    == ((old db).trips.row(trip_id) is some(was)
+      and was.status is not :open
+      and (tx.role >= Role.supervisor.rank()
+        or (was.agent_id == tx.user_id and was.status is :declined(_)))
+      and was.status == seen.value.status
+      and was.reopenings == seen.value.reopenings)
+  claim if succeeds { db.trips.row(trip_id)?.status is some(:open) }
+
   var trip = access.trip(db, access.writer(tx), trip_id, :reopen)
   if trip.status is :open { fail calls.invalid("This trip is already open.") }
-  seen.check_unchanged(trip.status)
+  seen.check_unchanged(
+    trip.answer(),
+    message: "The customer has answered again since you saw it, so the trip wasn't reopened.",
+  )
   trip.status = :open
+  trip.reopenings += 1
   db.save_trip(edit tx, trip_id, trip, :reopened)
 }

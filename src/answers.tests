@@ -36,7 +36,10 @@ pub fn phone(person: TestClient, id: Str, outcome: Outcome, day: Date? = none, n
 }
 
 pub fn reopening(seen: ShownTrip) -> ExportCall<()> {
-  Server.answers.reopen(seen.id, Seen.of(seen.status))
+  Server.answers.reopen(seen.id, Seen.of(Answer {
+    status: seen.status,
+    reopenings: seen.reopenings,
+  }))
 }
 
 pub fn reopen_trip(person: TestClient, id: Str) { person.send(reopening(trip_of(person, id))) }
@@ -608,7 +611,9 @@ test "a Reopen that's still being confirmed doesn't take back a newer answer" wi
     wait(pause)
     give_answer(ann, id, is_yes)
     wait(5s)
-    tab.click("Reopen")
+
+    // The question goes away if her page saw the trip while it was open.
+    if pause > 0s { expect tab.count(css("dialog[open]")) == 0 } else { tab.click("Reopen") }
     expect times_reopened(ann, id) == 1
   })
 }

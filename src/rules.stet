@@ -38,7 +38,11 @@ pub State is saved_state.Stored {
       tx.keeps_rule("an answered trip stays as it was until it's reopened", stays_answered)
     proved require kept_answers
 
-    // A mutation compares this count, to tell whether its caller's screen is out of date.
+    // Mutations compare these two counts, to tell whether a caller's screen is out of date.
+    counts_reopenings = trips.all_changes(before.trips, (_, was, now) => counts_reopening(was, now))
+    kept_reopenings = tx.keeps_rule("each reopening is counted", counts_reopenings)
+    proved require kept_reopenings
+
     counts_call_backs = trips.all_changes(before.trips, (_, was, now) => counts_call_back(was, now))
     kept_call_backs = tx.keeps_rule("each change of a call-back date is counted", counts_call_backs)
     proved require kept_call_backs
@@ -177,8 +181,21 @@ fn keeps_answer(was: Trip?, now: Trip?) -> Bool {
   if before.status is :open { return true }
 
   // It can still be handed to another agent.
-  after == Trip { ..before, agent_id: after.agent_id, status: after.status }
-    and (after.status == before.status or after.status is :open)
+  after == Trip {
+    ..before,
+    agent_id: after.agent_id,
+    status: after.status,
+    reopenings: after.reopenings,
+  } and (after.status == before.status or after.status is :open)
+}
+
+fn counts_reopening(was: Trip?, now: Trip?) -> Bool {
+  (some(before), some(after)) = (was, now) else return true
+  if before.status is not :open and after.status is :open {
+    after.reopenings > before.reopenings
+  } else {
+    after.reopenings == before.reopenings
+  }
 }
 
 fn counts_call_back(was: Trip?, now: Trip?) -> Bool {

@@ -14,7 +14,7 @@ import ../share/currency { Currency }
 import ../share/customer { Customer }
 import ../share/event { Event, PhoneCall, Promise }
 import ../share/hold { Hold }
-import ../share/offer { Offer, Status }
+import ../share/offer { Answer, Offer, Status }
 import ../share/plan { Plan }
 import ../share/pricing
 import ./roles { Role }
@@ -56,7 +56,10 @@ pub data Trip {
   last_call: PhoneCall? = none,
   reached_earlier: Date? = none,  // The day of the latest answered call before `last_call`.
   call_back_changes: Int = 0,
+  reopenings: Int = 0,
 }
+
+pub fn Trip.answer(self) -> Answer { Answer { status: @status, reopenings: @reopenings } }
 
 pub fn Trip.promise(self) -> Promise {
   Promise { day: @last_call?.call_back, changes: @call_back_changes }

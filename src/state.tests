@@ -65,6 +65,11 @@ fn offer_on(day: Int) -> Offer { anns_trip().offer(march(day)) else never }
 
 fn accepted_as_on(day: Int) -> Status { :accepted(offer_on(day), march(4)) }
 
+fn reopen(edit trip: Trip) {
+  trip.status = :open
+  trip.reopenings += 1
+}
+
 fn call_on(day: Int) -> PhoneCall {
   PhoneCall { day: march(day), outcome: :no_answer, call_back: none }
 }
@@ -117,7 +122,7 @@ test "an answer or a call is saved with the agency's date" {
 
 test "an answered trip stays as it was until it's reopened, but can be reassigned" {
   status = each(accepted_as_on(3), Status.declined(march(2)))
-  expect trip_refusal(:sue, status, trip => trip.status = :open) == ""
+  expect trip_refusal(:sue, status, reopen) == ""
   expect trip_refusal(:sue, status, trip => trip.agent_id = "bo") == ""
 
   rule = "an answered trip stays as it was until it's reopened"
@@ -127,6 +132,14 @@ test "an answered trip stays as it was until it's reopened, but can be reassigne
   expect trip_refusal(:sue, status, trip => trip.plan.travelers = 3) == rule
   expect trip_refusal(:sue, status, trip => trip.last_call = call_on(4)) == rule
   expect customer_refusal(:sue, customer("1", "Nuno"), status) == rule
+}
+
+test "each reopening is counted" {
+  (status, rule) = (each(accepted_as_on(3), Status.declined(march(2))), "each reopening is counted")
+  expect trip_refusal(:sue, status, reopen) == ""
+  expect trip_refusal(:sue, status, trip => trip.status = :open) == rule
+  expect trip_refusal(:sue, status, trip => trip.reopenings += 1) == rule
+  expect trip_refusal(:sue, trip => trip.reopenings -= 1) == rule
 }
 
 test "each change of a call-back date is counted" {
@@ -177,8 +190,8 @@ test "only a supervisor reassigns a trip" {
 }
 
 test "only a supervisor takes back an acceptance" {
-  expect trip_refusal(:ann, :declined(march(2)), trip => trip.status = :open) == ""
-  expect trip_refusal(:ann, accepted_as_on(3), trip => trip.status = :open)
+  expect trip_refusal(:ann, :declined(march(2)), reopen) == ""
+  expect trip_refusal(:ann, accepted_as_on(3), reopen)
     == "only a supervisor takes back an acceptance"
 }
 

@@ -22,6 +22,7 @@ pub data ShownTrip {
   customer: Customer?,
   holds: List<Hold>,
   status: Status,
+  reopenings: Int,
   last_call: PhoneCall?,
   promise: Promise,
   is_reached_today: Bool,
@@ -36,6 +37,7 @@ pub spec fn ShownTrip.shows(self, trip: Trip, today: Date) -> Bool {
   @plan == trip.plan
     and @holds == trip.holds
     and @status == trip.status
+    and @reopenings == trip.reopenings
     and @promise == trip.promise()
     and @is_reached_today == (trip.last_reached() == today)
     and @agent_id == trip.agent_id
@@ -53,6 +55,7 @@ pub fn shown(db: State, viewer: Viewer, id: Str, trip: Trip, today: Date) -> Sho
     customer: access.customer(db, viewer, id),
     holds: trip.holds,
     status: trip.status,
+    reopenings: trip.reopenings,
     last_call: trip.last_call,
     promise: trip.promise(),
     is_reached_today: trip.last_reached() == today,

@@ -2,7 +2,7 @@
 import calls
 import icons { Icon }
 import widgets/dialog { AlertDialog }
-import ../../share/offer { Offer }
+import ../../share/offer { Answer, Offer }
 import ../../src/answers
 import ../../src/trips { ShownTrip }
 import ./accept_dialog { AcceptDialog }
@@ -55,7 +55,7 @@ view DeclineDialog(trip_id: Text, on.close) {
 }
 
 pub view ReopenButton(trip: ShownTrip) {
-  live decision = calls.deciding_on(trip.status)
+  live decision = calls.deciding_on(Answer { status: trip.status, reopenings: trip.reopenings })
 
   <button
     on.click={
