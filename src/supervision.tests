@@ -1,3 +1,4 @@
+import calls { Edit }
 import tasks
 import test_tabs { css }
 import server/scenarios { TestClient, becomes_true, wait }
@@ -8,7 +9,7 @@ import ./answers { acceptance }
 import ./holds { change_hold, lisbon, trip_leaving, trip_with }
 import ./main { play }
 import ./people { invited }
-import ./trips { trip_of }
+import ./trips { choir, trip_of }
 import ./call_list
 import ./history
 
@@ -72,6 +73,27 @@ test "a piece that's held until the group leaves isn't at risk, before they go o
     wait(24h * each(0, 5, 12))
     risks = signed_in("admin").send(Server.supervision.at_risk(14))
     expect risks.map(risk => risk.trip.id) == [ids[0]]
+  })
+}
+
+test "a group whose departure date has passed is off At risk, until its date is moved"
+    with test_tabs {
+  play(() => {
+    (ann, (sue, _)) = (joined("ann"), invited("sue", :supervisor))
+    id = trip_leaving(ann, march(4), [flights_until(2)])
+    wait(86h + 59m + 40s)  // It's nearly the end of March 4.
+    tab = sue.open_tab("/at-risk")
+    expect tab.texts(css("td:nth-child(3) small")) == ["Already lost"]
+    wait(30s)
+    expect tab.is_visible("No trip loses an essential piece in the next 3 days.")
+    expect tab.texts(css(".team li:nth-child(2) .lines > *")) == ["ann", "1 open · 0 at risk"]
+    expect ann.open_tab("/").texts(css(".due h2, .calls .title")) == ["No deadline", "Choir"]
+
+    var was = choir(), moved = choir()
+    was.plan.departs = march(4)
+    moved.plan.departs = march(20)
+    _ = ann.send(Server.trips.update(id, Edit.of(was, moved)))
+    expect becomes_true(5s, () => tab.texts(css("td:nth-child(3) small")) == ["Already lost"])
   })
 }
 
