@@ -376,7 +376,8 @@ fn World.compare_calls(self, person: Person, everyone: Bool) {
 fn World.compare_risks(self, days: Int) {
   risks = @client(:sue).send(Server.supervision.at_risk(days))
   expect risks.map(risk => risk.trip.id).sorted() == @open_trips(sale => {
-    sale.pieces.any(it => it.is_vital() and it.until < min(@today + days, sale.departs))
+    @today <= sale.departs
+      and sale.pieces.any(it => it.is_vital() and it.until < min(@today + days, sale.departs))
   })
 }
 
@@ -470,4 +471,8 @@ test "a Reopen from an older screen agrees with the model, whenever that screen 
   steps.insert(each(0..=3), :look(0))
   steps.push(:act(:sue, 0, :reopen(:older)))
   agrees(steps)
+}
+
+test "the lists agree with the model on each day, until every group has left" with scenarios {
+  agrees(List.filled(8, Step.next_day))
 }

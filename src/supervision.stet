@@ -49,10 +49,10 @@ fn risk_of(db: State, viewer: Viewer, id: Str, trip: Trip, today: Date, days: In
   claim (result is not none) == is_losing(trip, today, days)
   claim if result is some(risk) { risk.trip.id == id and risk.describes(trip, today) }
 
-  // Whatever the rules above say, it's no false alarm: the day that the supervisor is given comes
-  // before the group leaves, and after it the trip can't be booked.
+  // Whatever the rules above say, it's no false alarm: the group hasn't left, the day that the
+  // supervisor is given comes before it does, and after that day the trip can't be booked.
   claim if result is some(risk) {
-    risk.last_day < trip.plan.departs and every day: Date {
+    today <= trip.plan.departs and risk.last_day < trip.plan.departs and every day: Date {
       if risk.last_day < day { pricing.total(trip.holds, day) is none }
     }
   }
@@ -82,7 +82,7 @@ spec fn can_be_lost(hold: Hold, trip: Trip) -> Bool {
 }
 
 spec fn is_losing(trip: Trip, today: Date, days: Int) -> Bool {
-  any hold in trip.holds {
+  today <= trip.plan.departs and any hold in trip.holds {
     can_be_lost(hold, trip)
       and (hold.terms.held_until < today or time.days_between(today, hold.terms.held_until) < days)
   }
