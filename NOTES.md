@@ -2,10 +2,9 @@
 
 ## Open questions
 
-The brief leaves these open. Each says what the app does until the owner decides otherwise.
+The owner has left this open. It says what the app does until they decide otherwise.
 
 - **Should the app follow a trip after it's accepted?** It doesn't. The trip leaves the call list, and its page reminds the agent to confirm with each supplier before the holds end. Nothing warns anyone if they forget.
-- **What becomes of an open trip whose group has left?** It stays at the end of the calls until someone declines it or moves its date, and on At risk too if it had lost a piece. A trip isn't at risk just because its departure is near.
 
 ## Rules that always hold
 
@@ -27,6 +26,7 @@ The brief leaves these open. Each says what the app does until the owner decides
 - An agent's calls are all of their open trips. They're listed by the next hold to expire, soonest first, or by the departure date if that's earlier or no hold is left running. Every trip that can be booked has such a deadline.
 - A customer counts as reached for the rest of the agency's day once any call that day was "Still deciding". A call with no answer doesn't reach them, and their row still shows how the last call went.
 - At risk lists every open trip that's about to lose an essential piece, which means within three days, counting today. A supervisor can look 7 or 14 days ahead instead. A piece that's held through the departure date is never lost.
+- From the day after its departure date, a trip is off At risk and out of the "at risk" counts. It stays at the end of its agent's calls until someone declines it or moves its date.
 
 ### Answers
 
@@ -50,7 +50,7 @@ The brief leaves these open. Each says what the app does until the owner decides
 - No hold, departure or call-back can be given a date that has passed. An expired hold can still be edited if its date is left alone.
 - Prices are for one room, seat or place, from 0 to 1,000,000, times a quantity of up to 9,999. Changing the number of travelers doesn't change a quantity. A trip has up to 100 holds.
 - A trip's agent can reopen it if it was declined. A reopened trip is priced afresh.
-- At risk also lists open trips that have already lost an essential piece, after those that can still be saved.
+- At risk also lists open trips that have already lost an essential piece, after those that can still be saved. A trip isn't at risk just because its departure is near.
 - A trip can only be reassigned to someone who can sign in. A disabled agent keeps their trips until then, and At risk points them out.
 - A trip's staircase is drawn for two weeks to three months, and the list under it has every step. On the call list it's two weeks. Neither goes past the departure date.
 - A history shows each person by the name that they have now, and each time by the reader's own clock.

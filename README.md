@@ -32,7 +32,7 @@ Sign in at http://127.0.0.1:8080, choose the time zone and the currency under Ag
 - **Reopening.** `reopen` goes through exactly when the caller may take back the trip's answer, and sent that answer and the trip's count of reopenings as they're saved. That the page sends what it showed is only tested.
 - **Call-backs.** `log_call` saves a call exactly when the trip is open, the caller is its agent or a supervisor, any new date hasn't passed, and they sent the trip's call-back date and its count of changes as they're saved. That the dialog sends what it showed, and tells the agent of a change, is only tested.
 - **Calls.** The list has each of the caller's open trips, or of everyone's, and no other, with the plan and holds that are saved, and whether its customer was reached that day. None comes after one with a later deadline, each trip that can be booked has a deadline, and no price changes before it. An agent's own list repeats no trip. The same for everyone's list, and the order within a day, are only tested.
-- **At risk.** It has each open trip that loses an essential piece within the days asked for, or has lost one, and no other. Only a loss by the departure date counts. Each has the day of its first loss and the pieces concerned. Those that can be saved come first, soonest first. That none is repeated, and that only a supervisor can ask, are only tested.
+- **At risk.** It has each open trip that loses an essential piece within the days asked for, or has lost one, and no other. Only a loss by the departure date counts, and no trip is listed after that date. Each has the day of its first loss and the pieces concerned. Those that can be saved come first, soonest first. That none is repeated, each agent's count, and that only a supervisor can ask, are only tested.
 - **The search** refuses a query of over 20,000 bytes before it reads any of it, and refuses no other.
 - **Every mutation,** including any that's added later:
   - None accepts a trip at any price but that day's, or saves an answer or a call with another day's date. That the agent saw that price is proved only of `accept`, which is the one mutation that accepts a trip.

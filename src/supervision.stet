@@ -18,7 +18,8 @@ pub data Risk { trip: ShownTrip, last_day: Date, pieces: List<Text> }
 pub Risk is fields.Fields
 
 // The open trips that lose an essential piece within `days`, counting today, or have lost one.
-// A piece that's held until the group leaves is never lost. Those that can be saved come first.
+// A piece that's held until the group leaves is never lost, and a group that has left is past help.
+// Those that can be saved come first.
 export query at_risk(staff: Staff, db: State, now: Now, days: Int) -> List<Risk> {
   // It has each such trip, and no other.
   claim succeeds and every id: Text {
@@ -57,6 +58,7 @@ fn risk_of(db: State, viewer: Viewer, id: Str, trip: Trip, today: Date, days: In
     }
   }
 
+  if trip.plan.departs < today { return none }
   last_day = try pricing.first_loss(trip.holds)
   if last_day >= trip.plan.departs { return none }
   if today <= last_day and time.days_between(today, last_day) >= days { return none }

@@ -70,9 +70,10 @@ test "a piece that's held until the group leaves isn't at risk, before they go o
   play(() => {
     ann = joined("ann")
     ids = [3, 4, 9].map(day => trip_leaving(ann, march(4), [flights_until(day)]))
-    wait(24h * each(0, 5, 12))
+    days = each(0, 3, 5, 12)
+    wait(24h * days)
     risks = signed_in("admin").send(Server.supervision.at_risk(14))
-    expect risks.map(risk => risk.trip.id) == [ids[0]]
+    expect risks.map(risk => risk.trip.id) == if days <= 3 { ids[..1] } else { [] }
   })
 }
 
