@@ -1,6 +1,6 @@
 # Notes
 
-## Open questions
+## Open question
 
 The owner has left this open. It says what the app does until they decide otherwise.
 

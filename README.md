@@ -30,14 +30,14 @@ Sign in at http://127.0.0.1:8080, choose the time zone and the currency under Ag
 - **The cost of waiting.** The extra cost is the rise in the pieces that remain, and it names just the pieces that go, as lost or dropped. If it names none, a trip that can be booked now still has a total on the later day, which differs by exactly that extra. Putting this in words, and saying when that day is after the departure, are only tested.
 - **Acceptances.** An acceptance is saved exactly when the trip is open, the caller is its agent or a supervisor, and what they sent is the trip's offer that day. What's saved is what they sent. That the page sends the offer that it showed is only tested.
 - **Reopening.** `reopen` goes through exactly when the caller may take back the trip's answer, and sent that answer and the trip's count of reopenings as they're saved. That the page sends what it showed is only tested.
-- **Call-backs.** `log_call` saves a call exactly when the trip is open, the caller is its agent or a supervisor, any new date hasn't passed, and they sent the trip's call-back date and its count of changes as they're saved. That the dialog sends what it showed, and tells the agent of a change, is only tested.
+- **Call-backs.** `log_call` saves a call exactly when the trip is open, the caller is its agent or a supervisor, any new date hasn't passed, and they sent the trip's call-back date and its count of changes as they're saved. The trip then has the outcome and the date that they sent. That the dialog sends what it showed, and tells the agent of a change, is only tested.
 - **Calls.** The list has each of the caller's open trips, or of everyone's, and no other, with the plan and holds that are saved, and whether its customer was reached that day. None comes after one with a later deadline, each trip that can be booked has a deadline, and no price changes before it. An agent's own list repeats no trip. The same for everyone's list, and the order within a day, are only tested.
 - **At risk.** It has each open trip that loses an essential piece within the days asked for, or has lost one, and no other. Only a loss by the departure date counts, and no trip is listed after that date. Each has the day of its first loss and the pieces concerned. Those that can be saved come first, soonest first. That none is repeated, each agent's count, and that only a supervisor can ask, are only tested.
 - **The search** refuses a query of over 20,000 bytes before it reads any of it, and refuses no other.
 - **Every mutation,** including any that's added later:
   - None accepts a trip at any price but that day's, or saves an answer or a call with another day's date. That the agent saw that price is proved only of `accept`, which is the one mutation that accepts a trip.
   - None reopens a trip, or sets, moves or clears its call-back date, without raising the trip's count of those, and none changes the counts otherwise. So no answer or date can pass for an earlier one. That the caller had the current one is proved only of `reopen` and `log_call`, which are the only mutations that do those things.
-  - None changes the day on which a customer was last reached, except to the day of a "Still deciding" call, which always does. The count of them on Calls is only tested.
+  - None changes the day on which a customer was last reached, except to the day of a "Still deciding" call, which always does. The "not reached yet" figure is only tested.
   - None changes an answered trip's plan, holds, last call or customer before it's reopened.
   - None deletes a trip, starts one with no customer, changes a trip or its customer without adding to its history, or rewrites that history. Each new entry has the person who made the change, and its time. What the entry says happened is only tested.
   - None lets an agent reassign a trip, take back an acceptance, change more than the holds of a colleague's trip, or set someone else's name.
@@ -56,7 +56,7 @@ The rules for every mutation are also checked at run time, apart from the one on
 
 ## What's only tested
 
-Besides what's named above: everything on the page, what the search finds, the accounts, the limit on holds, refusing a date that has passed, and that a valid change other than an acceptance, a call or a reopening goes through.
+Besides what's named above: everything on the page, what the search finds, the accounts, the limit on holds, refusing a hold or a departure whose date has passed, and that a valid change other than an acceptance, a call or a reopening goes through.
 
 src/model.tests compares the server with a plain model of the agency after each generated step, and for every act by every person. The other tests read back the figures and the drawing, and try screens that are out of date, people acting at once, lost replies, midnight, crashes and strangers.
 

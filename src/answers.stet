@@ -60,13 +60,18 @@ export mutation log_call(
     (old db).trips.row(trip_id)?.last_call?.call_back == seen.value.day
   }
 
-  // A colleague's call that left the date as it was stops nothing.
+  // This says exactly when it goes through, so a call that left the date alone stops nothing.
   claim succeeds
     == ((old db).trips.row(trip_id) is some(was)
       and was.status is :open
       and (was.agent_id == tx.user_id or tx.role >= Role.supervisor.rank())
       and was.promise() == seen.value
       and not (call_back is some(day) and day < (old db).agency.today(tx.now)))
+  claim if succeeds {
+    db.trips.row(trip_id)?.last_call is some(saved)
+      and saved.outcome == outcome
+      and saved.call_back == call_back
+  }
 
   var trip = access.open_trip(db, access.writer(tx), trip_id, :handle_customer)
   seen.check_unchanged(

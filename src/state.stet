@@ -54,7 +54,7 @@ pub data Trip {
   holds: List<Hold> = [],
   status: Status = :open,
   last_call: PhoneCall? = none,
-  reached_earlier: Date? = none,  // The day of the latest answered call before `last_call`.
+  reached_earlier: Date? = none,  // What `last_reached` was before `last_call`.
   call_back_changes: Int = 0,
   reopenings: Int = 0,
 }
@@ -65,7 +65,7 @@ pub fn Trip.promise(self) -> Promise {
   Promise { day: @last_call?.call_back, changes: @call_back_changes }
 }
 
-// The last day on which the customer took a call.
+// The day of the latest call that was "Still deciding".
 pub fn Trip.last_reached(self) -> Date? {
   if @last_call is some(call) and call.outcome is :deciding { call.day } else { @reached_earlier }
 }
