@@ -27,7 +27,14 @@ pub data Terms {
   is_essential: Bool = true,
 }
 
-pub data Hold { key id: Text, terms: Terms }
+// `price` is for one, and `number` is the supplier's, if they gave one.
+pub data Confirmation { price: Price, number: Reference }
+
+// What a supplier has been told. A released piece can be confirmed later, and is still released if
+// that's taken back.
+pub data Told { confirmation: Confirmation? = none, released_on: Date? = none }
+
+pub data Hold { key id: Text, terms: Terms, told: Told = Told {} }
 
 pub Hold is fields.Fields
 
@@ -35,32 +42,56 @@ pub Hold is fields.Fields
 pub const max_holds = 100
 
 // A piece that expires with no fallback price is `lost` if it's essential, and otherwise `dropped`.
-pub type Standing = held | at_fallback | dropped | lost
+pub type Standing = confirmed | held | at_fallback | dropped | lost
 
-pub fn Terms.standing(self, day: Date) -> Standing {
-  claim (result is :held) == (day <= @held_until)
-  claim (result is :at_fallback) == (day > @held_until and @fallback is not none)
-  claim (result is :lost) == (day > @held_until and @is_essential and @fallback is none)
+pub fn Hold.standing(self, day: Date) -> Standing {
+  spec has_ended = @told.released_on is not none or day > @terms.held_until
+  spec is_expired = @told.confirmation is none and has_ended
+  claim (result is :confirmed) == (@told.confirmation is not none)
+  claim (result is :held) == (@told.confirmation is none and not has_ended)
+  claim (result is :at_fallback) == (is_expired and @terms.fallback is not none)
+  claim (result is :lost) == (is_expired and @terms.is_essential and @terms.fallback is none)
 
-  if day <= @held_until { return :held }
-  if @fallback is not none { return :at_fallback }
-  if @is_essential { :lost } else { :dropped }
+  if @is_confirmed() { return :confirmed }
+  if @is_running(day) { return :held }
+  if @terms.fallback is not none { return :at_fallback }
+  if @terms.is_essential { :lost } else { :dropped }
 }
+
+pub fn Hold.is_confirmed(self) -> Bool { @told.confirmation is not none }
+
+pub fn Hold.is_released(self) -> Bool { not @is_confirmed() and @told.released_on is not none }
+
+// Whether it's still a hold on this day, and so has yet to expire.
+pub fn Hold.is_running(self, day: Date) -> Bool {
+  claim result == (@told == Told {} and day <= @terms.held_until)
+
+  not @is_confirmed() and not @is_released() and day <= @terms.held_until
+}
+
+pub fn Hold.ends_on(self, day: Date) -> Bool { @is_running(day) and @terms.held_until == day }
 
 // Whether the trip can't be booked once this hold has expired.
 pub fn Terms.stops_trip(self) -> Bool { @is_essential and @fallback is none }
 
 // The price of one on this day, or none if it can no longer be had.
-pub fn Terms.price_on(self, day: Date) -> Price? {
-  claim if day <= @held_until { result == @price } else { result == @fallback }
+pub fn Hold.price_on(self, day: Date) -> Price? {
+  claim if @told.confirmation is some(confirmation) {
+    result == confirmation.price
+  } else if @told.released_on is none and day <= @terms.held_until {
+    result == @terms.price
+  } else {
+    result == @terms.fallback
+  }
 
-  if @standing(day) is :held { @price } else { @fallback }
+  if @told.confirmation is some(confirmation) { return confirmation.price }
+  if @is_running(day) { @terms.price } else { @terms.fallback }
 }
 
 // What this piece adds to the trip's total on this day.
-pub fn Terms.cost_on(self, day: Date) -> Money {
-  claim if @price_on(day) is some(price) { result == price * @quantity } else { result == 0 }
+pub fn Hold.cost_on(self, day: Date) -> Money {
+  claim if @price_on(day) is some(price) { result == price * @terms.quantity } else { result == 0 }
 
   price: Money = @price_on(day) else 0
-  price * @quantity
+  price * @terms.quantity
 }

@@ -1,6 +1,6 @@
 // What a customer says yes to.
 import time { Date }
-import ./hold { Hold, Money, Price, Terms }
+import ./hold { Hold, Money, Price }
 import ./plan { Count, Plan }
 import ./pricing
 
@@ -28,7 +28,7 @@ pub fn Offer.on(day: Date, plan: Plan, holds: [Hold]) -> Offer? {
     offer.destination == plan.destination
       and offer.departs == plan.departs
       and offer.travelers == plan.travelers
-      and offer.lines == holds.filter_map(hold => line_for(hold.terms, day))
+      and offer.lines == holds.filter_map(hold => line_for(hold, day))
   }
 
   // Whatever the rules above say, a group is never offered a trip without something that it needs.
@@ -54,21 +54,29 @@ pub fn Offer.on(day: Date, plan: Plan, holds: [Hold]) -> Offer? {
 
 // What an offer has to say of a piece. This is written from the brief, and shares no code with
 // `lines_on`.
-spec fn line_for(terms: Terms, day: Date) -> Line? {
-  price = if day <= terms.held_until { terms.price } else { try terms.fallback }
+spec fn line_for(hold: Hold, day: Date) -> Line? {
+  terms = hold.terms
+  price = if hold.told.confirmation is some(confirmation) {
+    confirmation.price
+  } else if hold.told.released_on is none and day <= terms.held_until {
+    terms.price
+  } else {
+    try terms.fallback
+  }
+
   Line { name: terms.name, supplier: terms.supplier, quantity: terms.quantity, price }
 }
 
 fn lines_on(day: Date, holds: [Hold]) -> List<Line> {
-  claim result == holds.filter_map(hold => line_for(hold.terms, day))
-  claim result.sum(line => line.cost()) == holds.sum(hold => hold.terms.cost_on(day))
+  claim result == holds.filter_map(hold => line_for(hold, day))
+  claim result.sum(line => line.cost()) == holds.sum(hold => hold.cost_on(day))
 
   var lines = List<Line>()
   for i, hold in holds {
-    invariant lines.sum(line => line.cost()) == holds[..i].sum(it => it.terms.cost_on(day))
+    invariant lines.sum(line => line.cost()) == holds[..i].sum(it => it.cost_on(day))
 
     terms = hold.terms
-    price = terms.price_on(day) else continue
+    price = hold.price_on(day) else continue
     lines.push(Line { name: terms.name, supplier: terms.supplier, quantity: terms.quantity, price })
   }
 
@@ -90,7 +98,7 @@ pub fn deadline(today: Date, plan: Plan, holds: [Hold]) -> Date? {
   claim if result is some(last) {
     today <= last <= plan.departs and every hold in holds {
       every day: Date {
-        if today <= day <= last { hold.terms.price_on(day) == hold.terms.price_on(today) }
+        if today <= day <= last { hold.price_on(day) == hold.price_on(today) }
       }
     }
   }

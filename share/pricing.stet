@@ -8,45 +8,33 @@ import ./plan { Plan }
 // The price of the whole trip on this day, or none if it can't be booked then.
 pub fn total(holds: [Hold], day: Date) -> Money? {
   claim (result is none)
-    == ((any hold in holds { hold.terms.standing(day) is :lost })
-      or (every hold in holds { hold.terms.price_on(day) is none }))
-  claim if result is some(sum) { sum == holds.sum(hold => hold.terms.cost_on(day)) }
+    == ((any hold in holds { hold.standing(day) is :lost })
+      or (every hold in holds { hold.price_on(day) is none }))
+  claim if result is some(sum) { sum == holds.sum(hold => hold.cost_on(day)) }
 
   // Whatever the rule above says, a group is never sold a trip without something that it needs.
   claim if result is not none {
     every hold in holds {
-      not hold.terms.is_essential or hold.terms.price_on(day) is not none
+      not hold.terms.is_essential or hold.price_on(day) is not none
     }
   }
 
-  if holds.any(hold => hold.terms.standing(day) is :lost) { return none }
-  if holds.all(hold => hold.terms.price_on(day) is none) { return none }
-  holds.sum(hold => hold.terms.cost_on(day))
+  if holds.any(hold => hold.standing(day) is :lost) { return none }
+  if holds.all(hold => hold.price_on(day) is none) { return none }
+  holds.sum(hold => hold.cost_on(day))
 }
 
 // The last day of the first hold to run out, among those that are still running.
 pub fn next_expiry(holds: [Hold], today: Date) -> Date? {
   claim if result is some(day) {
     today <= day
-      and (any hold in holds { hold.terms.held_until == day })
-      and (every hold in holds {
-        hold.terms.held_until < today or day <= hold.terms.held_until
-      })
+      and (any hold in holds { hold.is_running(today) and hold.terms.held_until == day })
+      and (every hold in holds { not hold.is_running(today) or day <= hold.terms.held_until })
   } else {
-    every hold in holds { hold.terms.held_until < today }
+    every hold in holds { not hold.is_running(today) }
   }
 
-  holds.map(hold => hold.terms.held_until).filter(day => day >= today).min()
-}
-
-// The last day before the trip loses an essential piece, if it ever does. That may have passed.
-pub fn first_loss(holds: [Hold]) -> Date? {
-  claim every day: Date {
-    (any hold in holds { hold.terms.standing(day) is :lost })
-      == (result is some(last) and last < day)
-  }
-
-  holds.filter(hold => hold.terms.stops_trip()).map(hold => hold.terms.held_until).min()
+  holds.filter(hold => hold.is_running(today)).map(hold => hold.terms.held_until).min()
 }
 
 // Days on which the trip has one total, or on which it can't be booked.
@@ -77,7 +65,7 @@ pub fn staircase(plan: Plan, holds: [Hold], today: Date, until: Date) -> List<St
 
   // Nobody is hurried by a made-up deadline: each step but the last ends as a hold does.
   claim every i in 1..result.size {
-    any hold in holds { hold.terms.held_until == result[i - 1].last }
+    any hold in holds { hold.ends_on(result[i - 1].last) }
   }
 
   last_day = min(until, plan.departs)
@@ -102,7 +90,7 @@ pub fn staircase(plan: Plan, holds: [Hold], today: Date, until: Date) -> List<St
 
     invariant every i in 0..steps.size {
       (i == steps.size - 1 and steps[i].last == last_day)
-        or any hold in holds { hold.terms.held_until == steps[i].last }
+        or any hold in holds { hold.ends_on(steps[i].last) }
     }
 
     step = step_from(holds, first, last_day)
@@ -116,7 +104,7 @@ pub fn staircase(plan: Plan, holds: [Hold], today: Date, until: Date) -> List<St
 fn step_from(holds: [Hold], first: Date, last_day: Date) -> Step {
   claim result.first == first
   claim if first <= last_day { first <= result.last <= last_day }
-  claim result.last == last_day or any hold in holds { hold.terms.held_until == result.last }
+  claim result.last == last_day or any hold in holds { hold.ends_on(result.last) }
   claim every day: Date {
     if result.has(day) and total(holds, day) returns sum { sum == result.total }
   }

@@ -1,4 +1,4 @@
-import ./hold { Price, Terms }
+import ./hold { Confirmation, Price, Terms, Told }
 
 pub fn march(day: Int) -> Date { Date.of(2027, 3, day) else panic("that isn't in March") }
 
@@ -38,6 +38,14 @@ pub fn flights() -> Terms {
 }
 
 pub fn held(pieces: [Terms]) -> List<Hold> { pieces.map(terms => Hold { id: terms.name, terms }) }
+
+pub fn confirmed(terms: Terms, price: Price) -> Hold {
+  Hold { id: terms.name, terms, told: Told { confirmation: Confirmation { price, number: "" } } }
+}
+
+pub fn released(terms: Terms) -> Hold {
+  Hold { id: terms.name, terms, told: Told { released_on: march(1) } }
+}
 
 fn lisbon() -> List<Hold> { held([flights(), hotel(), tram_tour()]) }
 
@@ -90,6 +98,21 @@ test "the staircase stops on the day that the group leaves" {
     Step { first: march(4), last: march(4), total: 16_165 },
   ]
   expect staircase(leaving(march(4)), lisbon(), march(5), march(20)).is_empty()
+}
+
+test "a confirmed piece costs its confirmed price on every day, and makes no step" {
+  holds = [confirmed(flights(), 400), confirmed(hotel(), 700)]
+  expect next_expiry(holds, march(1)) is none
+  expect staircase(leaving(march(31)), holds, march(1), march(20))
+    == [Step { first: march(1), last: march(20), total: 15_000 }]
+}
+
+test "a released hold has expired, even on the day of its release" {
+  holds = held([flights(), tram_tour()]) + [released(hotel())]
+  expect total(holds, march(1)) == some(16_165)
+  expect next_expiry(holds, march(1)) == march(5)
+  expect total(held([hotel()]) + [released(tram_tour())], march(1)) == some(6_000)
+  expect total(held([hotel()]) + [released(flights())], march(1)) is none
 }
 
 type Day = Int where 1 <= it <= 12

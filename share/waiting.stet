@@ -10,10 +10,10 @@ pub data Cost { extra: Money, dropped: List<Text>, lost: List<Text> }
 pub fn cost(holds: [Hold], from: Date, until: Date) -> Cost {
   // The pieces that remain cost exactly `extra` more than they did.
   claim if from <= until {
-    result.extra == holds.sum(hold => if hold.terms.price_on(until) is none {
+    result.extra == holds.sum(hold => if hold.price_on(until) is none {
       0
     } else {
-      hold.terms.cost_on(until) - hold.terms.cost_on(from)
+      hold.cost_on(until) - hold.cost_on(from)
     })
   }
 
@@ -34,9 +34,9 @@ pub fn cost(holds: [Hold], from: Date, until: Date) -> Cost {
   expiring = expiring_between(holds, from, until)
   proof names_agree(holds, from, until)
   Cost {
-    extra: expiring.sum(terms => rise(terms)),
-    dropped: expiring.filter(terms => terms.standing(until) is :dropped).map(terms => terms.name),
-    lost: expiring.filter(terms => terms.standing(until) is :lost).map(terms => terms.name),
+    extra: expiring.sum(hold => rise(hold.terms)),
+    dropped: expiring.filter(hold => hold.standing(until) is :dropped).map(hold => hold.terms.name),
+    lost: expiring.filter(hold => hold.standing(until) is :lost).map(hold => hold.terms.name),
   }
 }
 
@@ -44,8 +44,8 @@ pub fn cost(holds: [Hold], from: Date, until: Date) -> Cost {
 spec fn names_gone(holds: [Hold], from: Date, until: Date, are_essential: Bool) -> [Text] {
   gone = holds.filter(hold => {
     hold.terms.is_essential == are_essential
-      and hold.terms.price_on(from) is not none
-      and hold.terms.price_on(until) is none
+      and hold.price_on(from) is not none
+      and hold.price_on(until) is none
   })
 
   gone.map(hold => hold.terms.name)
@@ -53,18 +53,18 @@ spec fn names_gone(holds: [Hold], from: Date, until: Date, are_essential: Bool) 
 
 // `cost` picks the names out in two passes, and `names_gone` in one.
 proof fn names_agree(holds: [Hold], from: Date, until: Date) {
-  spec expiring = holds.map(hold => hold.terms).filter(terms => from <= terms.held_until < until)
-  claim expiring.filter(terms => terms.standing(until) is :lost).map(terms => terms.name)
+  spec expiring = holds.filter(hold => hold.is_running(from) and not hold.is_running(until))
+  claim expiring.filter(hold => hold.standing(until) is :lost).map(hold => hold.terms.name)
     == names_gone(holds, from, until, true)
-  claim expiring.filter(terms => terms.standing(until) is :dropped).map(terms => terms.name)
+  claim expiring.filter(hold => hold.standing(until) is :dropped).map(hold => hold.terms.name)
     == names_gone(holds, from, until, false)
 
   if holds.size > 0 { names_agree(holds[..holds.size - 1], from, until) }
 }
 
 // The holds that are running on `from`, and have expired by `until`.
-pub fn expiring_between(holds: [Hold], from: Date, until: Date) -> List<Terms> {
-  holds.map(hold => hold.terms).filter(terms => from <= terms.held_until < until)
+pub fn expiring_between(holds: [Hold], from: Date, until: Date) -> List<Hold> {
+  holds.filter(hold => hold.is_running(from) and not hold.is_running(until))
 }
 
 // How much more a piece costs once its hold has expired. Losing it isn't counted as a saving.

@@ -1,4 +1,4 @@
-import ./pricing { flights, held, hotel, march, tram_tour }
+import ./pricing { confirmed, flights, held, hotel, march, released, tram_tour }
 
 test "waiting costs each rise since today, and a piece that goes isn't a saving" {
   holds = held([flights(), hotel(), tram_tour()])
@@ -19,4 +19,11 @@ test "every piece that goes is named, even two with one name, but none that had 
   expect cost(holds, march(3), march(10))
     == Cost { extra: 0, dropped: ["Tram tour", "Boat"], lost: ["Flights", "Coach", "Flights"] }
   expect cost(holds, march(5), march(9)) == Cost { extra: 0, dropped: ["Tram tour"], lost: [] }
+}
+
+test "waiting costs nothing for a piece that's confirmed, or released already" {
+  holds = [
+    confirmed(flights(), 400), confirmed(hotel(), 600), released(hotel()), released(tram_tour()),
+  ]
+  expect cost(holds, march(1), march(10)) == Cost { extra: 0, dropped: [], lost: [] }
 }

@@ -12,8 +12,9 @@ import ./account
 import ./state { State, Trip, database }
 import ./trips { ShownTrip }
 
-// `pieces` are the essential ones that are lost after `last_day`, or that have been lost already.
-pub data Risk { trip: ShownTrip, last_day: Date, pieces: List<Text> }
+// `pieces` are the essential ones that have been lost already, or else those that are lost after
+// `last_day`.
+pub data Risk { trip: ShownTrip, last_day: Date, is_lost: Bool, pieces: List<Text> }
 
 pub Risk is fields.Fields
 
@@ -37,12 +38,11 @@ export query at_risk(staff: Staff, db: State, now: Now, days: Int) -> List<Risk>
       and risk.describes(trip, db.agency.today(now))
   }
 
-  claim succeeds
-    and every i in 1..result.size { may_precede(result[i - 1], result[i], db.agency.today(now)) }
+  claim succeeds and every i in 1..result.size { may_precede(result[i - 1], result[i]) }
 
   (viewer, today) = (access.supervisor(staff), db.agency.today(now))
   var risks = db.open_trips().filter_map(((id, trip)) => risk_of(db, viewer, id, trip, today, days))
-  risks.sort_by(risk => (risk.last_day < today, risk.last_day))
+  risks.sort_by(risk => (risk.is_lost, risk.last_day))
   risks
 }
 
@@ -50,65 +50,88 @@ fn risk_of(db: State, viewer: Viewer, id: Str, trip: Trip, today: Date, days: In
   claim (result is not none) == is_losing(trip, today, days)
   claim if result is some(risk) { risk.trip.id == id and risk.describes(trip, today) }
 
-  // Whatever the rules above say, it's no false alarm: the group hasn't left, the day that the
-  // supervisor is given comes before it does, and after that day the trip can't be booked.
+  // Whatever the rules above say, it's no false alarm. The group hasn't left, and the trip can't be
+  // booked after the day that the supervisor is given. Either it can't be booked today, or that day
+  // comes before the departure.
   claim if result is some(risk) {
-    today <= trip.plan.departs and risk.last_day < trip.plan.departs and every day: Date {
-      if risk.last_day < day { pricing.total(trip.holds, day) is none }
-    }
+    today <= trip.plan.departs
+      and (if risk.is_lost {
+        pricing.total(trip.holds, today) is none
+      } else {
+        today <= risk.last_day < trip.plan.departs
+      })
+      and every day: Date {
+        if risk.last_day < day { pricing.total(trip.holds, day) is none }
+      }
   }
 
   if trip.plan.departs < today { return none }
-  last_day = try pricing.first_loss(trip.holds)
-  if last_day >= trip.plan.departs { return none }
-  if today <= last_day and time.days_between(today, last_day) >= days { return none }
+  exposed = trip.holds.filter(hold => hold.standing(trip.plan.departs) is :lost)
+  last_day = try exposed.map(hold => last_held(hold)).min()
+  is_lost = exposed.any(hold => not hold.is_running(today))
+  if not is_lost and time.days_between(today, last_day) >= days { return none }
   going = trip.holds.filter(hold => {
-    hold.terms.stops_trip()
-      and hold.terms.held_until < trip.plan.departs
-      and (hold.terms.held_until == last_day or hold.terms.held_until < today)
+    if is_lost {
+      hold.standing(today) is :lost
+    } else {
+      hold.terms.stops_trip() and hold.ends_on(last_day)
+    }
   })
 
   Risk {
     trip: trips.shown(db, viewer, id, trip, today),
     last_day,
+    is_lost,
     pieces: going.map(hold => hold.terms.name),
   }
 }
 
+fn last_held(hold: Hold) -> Date { hold.told.released_on else hold.terms.held_until }
+
 // These are written from the brief, and share no code with `risk_of`.
 
-spec fn can_be_lost(hold: Hold, trip: Trip) -> Bool {
+spec fn is_gone(hold: Hold, day: Date) -> Bool {
   hold.terms.is_essential
     and hold.terms.fallback is none
-    and hold.terms.held_until < trip.plan.departs
+    and hold.told.confirmation is none
+    and (hold.told.released_on is not none or hold.terms.held_until < day)
+}
+
+spec fn can_be_lost(hold: Hold, trip: Trip) -> Bool { is_gone(hold, trip.plan.departs) }
+
+spec fn end_of(hold: Hold) -> Date {
+  if hold.told.released_on is some(day) { day } else { hold.terms.held_until }
 }
 
 spec fn is_losing(trip: Trip, today: Date, days: Int) -> Bool {
   today <= trip.plan.departs and any hold in trip.holds {
     can_be_lost(hold, trip)
-      and (hold.terms.held_until < today or time.days_between(today, hold.terms.held_until) < days)
+      and (is_gone(hold, today) or time.days_between(today, hold.terms.held_until) < days)
   }
 }
 
-// It gives the day of the first loss, and names each piece that has gone once that day is over.
+// It gives the day of the first loss, and names each piece that has gone. If none has, it names
+// each that goes once that day is over.
 spec fn Risk.describes(self, trip: Trip, today: Date) -> Bool {
   gone = trip.holds.filter(hold => {
-    can_be_lost(hold, trip)
-      and (hold.terms.held_until <= @last_day or hold.terms.held_until < today)
+    if @is_lost {
+      is_gone(hold, today)
+    } else {
+      can_be_lost(hold, trip) and end_of(hold) <= @last_day
+    }
   })
 
   @trip.shows(trip, today)
-    and (any hold in trip.holds {
-      can_be_lost(hold, trip) and hold.terms.held_until == @last_day
-    })
+    and @is_lost == (any hold in trip.holds { is_gone(hold, today) })
+    and (any hold in trip.holds { can_be_lost(hold, trip) and end_of(hold) == @last_day })
     and (every hold in trip.holds {
-      if can_be_lost(hold, trip) { @last_day <= hold.terms.held_until }
+      if can_be_lost(hold, trip) { @last_day <= end_of(hold) }
     })
     and @pieces == gone.map(hold => hold.terms.name)
 }
 
-spec fn may_precede(first: Risk, second: Risk, today: Date) -> Bool {
-  if (first.last_day < today) != (second.last_day < today) { return today <= first.last_day }
+spec fn may_precede(first: Risk, second: Risk) -> Bool {
+  if first.is_lost != second.is_lost { return second.is_lost }
   first.last_day <= second.last_day
 }
 

@@ -61,7 +61,6 @@ view AtRiskScreen(days: Int = 3) at "/at-risk" in Shell {
 
 view RiskCell(risk: Risk, field: Str) {
   live trip = risk.trip
-  live is_lost = risk.last_day < @trip.today
 
   match field {
     "trip.plan.group" => <div class="lines">
@@ -72,10 +71,10 @@ view RiskCell(risk: Risk, field: Str) {
     "last_day" => <div class="lines">
       {words.day(risk.last_day, @trip.today)}
       <small class.danger={risk.last_day <= @trip.today}>
-        if @is_lost { "Already lost" } else { "{words.countdown(risk.last_day, @trip.today)}" }
+        if risk.is_lost { "Already lost" } else { "{words.countdown(risk.last_day, @trip.today)}" }
       </small>
     </div>
-    "total" => <span class.danger={@is_lost}>
+    "total" => <span class.danger={risk.is_lost}>
       {words.total(outlook.total_on(@trip, @trip.today), @trip.currency)}
     </span>
     "trip.agent" => "{@trip.agent}"

@@ -57,7 +57,7 @@ view Who(trip: ShownTrip, shows_agent: Bool) {
 view Deadline(trip: ShownTrip) {
   <div class="lines deadline">
     if outlook.deadline(trip) is some(expiry) {
-      ending = trip.holds.filter(hold => hold.terms.held_until == expiry)
+      ending = trip.holds.filter(hold => hold.ends_on(expiry))
       <strong>{words.day(expiry, trip.today)}</strong>
       <small>
         if ending.is_empty() { "The group leaves" }

@@ -50,7 +50,7 @@ pub view HoldTable(trip: ShownTrip) {
     >
       view cell(hold, field) {
         if field != "actions" {
-          <HoldCell trip={trip} terms={hold.terms} field={field}/>
+          <HoldCell trip={trip} hold={hold} field={field}/>
         } else if @is_open {
           <div class="hold-buttons">
             <HoldButtons trip_id={trip.id} hold={hold} on.edit={@editing = hold}/>
@@ -70,10 +70,12 @@ pub view HoldTable(trip: ShownTrip) {
   }
 }
 
-view HoldCell(trip: ShownTrip, terms: Terms, field: Str) {
+view HoldCell(trip: ShownTrip, hold: Hold, field: Str) {
   // A trip that has been answered is shown as it was on that day.
   live priced_on = trip.status.answered_on() else trip.today
-  live standing = terms.standing(@priced_on)
+  live standing = hold.standing(@priced_on)
+
+  terms = hold.terms
 
   match field {
     "terms.name" => <Piece terms={terms}/>
@@ -98,7 +100,7 @@ view HoldCell(trip: ShownTrip, terms: Terms, field: Str) {
     else => match @standing {
       :lost => <strong class="danger">"Lost"</strong>
       :dropped => <span class="muted">"Dropped"</span>
-      else => <strong>{words.money(terms.cost_on(@priced_on), trip.currency)}</strong>
+      else => <strong>{words.money(hold.cost_on(@priced_on), trip.currency)}</strong>
     }
   }
 }

@@ -26,7 +26,7 @@ pub fn obstacle(trip: ShownTrip) -> Text? {
   if trip.holds.is_empty() { return "It has no holds yet." }
   if pricing.total(trip.holds, trip.today) is not none { return none }
 
-  lost = trip.holds.filter(hold => hold.terms.standing(trip.today) is :lost)
+  lost = trip.holds.filter(hold => hold.standing(trip.today) is :lost)
   if lost.is_empty() { return "All of its pieces have dropped out." }
   "{locale.list(lost.map(hold => hold.terms.name))} expired with no fallback price."
 }

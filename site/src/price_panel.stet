@@ -71,7 +71,7 @@ view StepRow(trip: ShownTrip, step: Step, since: Date) {
     <span class="when">{words.days_of(step, trip.today, trip.plan.departs)}</span>
     <span class="why muted">
       if @expired.is_empty() { "Today's price" }
-      {@expired.map(terms => words.expiry(terms, trip.currency)).join(" · ")}
+      {@expired.map(hold => words.expiry(hold.terms, trip.currency)).join(" · ")}
     </span>
     <strong class.danger={step.total is none}>{words.total(step.total, trip.currency)}</strong>
   </li>
