@@ -1,6 +1,6 @@
 // What can happen to a trip. Each change is kept in its history as one of these.
 import time { Date }
-import ./hold { Money, Terms }
+import ./hold { Confirmation, Money, Terms }
 
 pub type Note = Text where it.char_count() <= 1_000, "Keep the note to 1,000 characters."
 
@@ -26,3 +26,4 @@ pub type Event =
   | declined(Note)
   | reopened
   | reassigned(from_name: Text, to_name: Text)
+  | confirmed(terms: Terms, confirmation: Confirmation)

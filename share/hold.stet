@@ -34,9 +34,20 @@ pub data Confirmation { price: Price, number: Reference }
 // that's taken back.
 pub data Told { confirmation: Confirmation? = none, released_on: Date? = none }
 
-pub data Hold { key id: Text, terms: Terms, told: Told = Told {} }
+pub data Hold {
+  key id: Text,
+  terms: Terms,
+  told: Told = Told {},
+  told_when_answered: Told = Told {},  // What `told` was at the customer's latest answer.
+  told_changes: Int = 0,
+}
 
 pub Hold is fields.Fields
+
+// The hold as it was when the customer answered, whatever its supplier has been told since.
+pub fn Hold.as_answered(self) -> Hold {
+  Hold { ..self, told: @told_when_answered, told_changes: 0 }
+}
 
 // The most that one trip can have. They're saved together, so this keeps each change small.
 pub const max_holds = 100

@@ -19,7 +19,7 @@ pub fn writer(tx: Tx) -> Viewer { Viewer { id: tx.user_id, rank: tx.role } }
 
 fn Viewer.is_supervisor(self) -> Bool { @rank >= Role.supervisor.rank() }
 
-pub type Action = see | change_holds | handle_customer | reopen | reassign
+pub type Action = see | change_holds | handle_customer | tell_supplier | reopen | reassign
 
 // Returns why someone may not do this, or none if they may. The first row that matches wins.
 table refusal(action: Action, is_supervisor: Bool, is_own_trip: Bool, is_accepted: Bool) -> Str? {

@@ -12,6 +12,7 @@ import ./holds { change_hold, hold_named, lisbon }
 import ./main { play }
 import ./people { invited }
 import ./supervision { hand_over }
+import ./suppliers { confirm_piece }
 import ./trips { Details, choir, trip_of }
 import ./call_list
 
@@ -121,4 +122,5 @@ fn work_on_a_trip(agent: TestClient, name: Str) {
   agent.send(Server.answers.decline(id, "{name} says no"))
   reopen_trip(agent, id)
   agent.send(acceptance(agent, id))
+  confirm_piece(agent, id, "Flights", 400)
 }

@@ -26,7 +26,7 @@ export mutation accept(edit db: State, edit tx: Tx, trip_id: Text, seen: Seen<Of
   offer = trip.offer(today)
     else fail calls.invalid("This trip can't be booked as it stands, so it wasn't accepted.")
   seen.check_unchanged(offer, message: what_changed(seen.value, offer))
-  trip.status = :accepted(offer, today)
+  trip.set_answer(:accepted(offer, today))
   db.save_trip(edit tx, trip_id, trip, :accepted(offer.total))
 }
 
@@ -40,7 +40,7 @@ fn what_changed(seen: Offer, current: Offer) -> Str {
 
 export mutation decline(edit db: State, edit tx: Tx, trip_id: Text, note: Note) {
   var trip = access.open_trip(db, access.writer(tx), trip_id, :handle_customer)
-  trip.status = :declined(db.agency.today(tx.now))
+  trip.set_answer(:declined(db.agency.today(tx.now)))
   db.save_trip(edit tx, trip_id, trip, :declined(note))
 }
 

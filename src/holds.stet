@@ -14,7 +14,9 @@ export mutation add(edit db: State, edit tx: Tx, trip_id: Text, terms: Terms) {
     fail calls.invalid("A trip can have up to {max_holds} holds. Remove one first.")
   }
 
-  trip.holds.push(Hold { id: tx.new_id(), terms })
+  id = tx.new_id()
+  if trip.holds.any(hold => hold.id == id) { panic("a new id is never in use") }
+  trip.holds.push(Hold { id, terms })
   db.save_trip(edit tx, trip_id, trip, :hold_added(terms))
 }
 
@@ -27,6 +29,7 @@ export mutation update(
 ) -> Terms {
   var trip = access.open_trip(db, access.writer(tx), trip_id, :change_holds)
   index = index_of(trip, hold_id)
+  check_unconfirmed(trip.holds[index])
   was = copy trip.holds[index].terms
   terms = change.over(was)
 
@@ -43,14 +46,21 @@ export mutation update(
 export mutation remove(edit db: State, edit tx: Tx, trip_id: Text, seen: Seen<Hold>) {
   var trip = access.open_trip(db, access.writer(tx), trip_id, :change_holds)
   index = index_of(trip, seen.value.id)
+  check_unconfirmed(trip.holds[index])
   seen.check_unchanged(trip.holds[index])
   removed = trip.holds.remove(index)
   db.save_trip(edit tx, trip_id, trip, :hold_removed(removed.terms))
 }
 
-fn index_of(trip: Trip, hold_id: Str) -> Size {
+pub fn index_of(trip: Trip, hold_id: Str) -> Size {
   trip.holds.find_where(hold => hold.id == hold_id)
     else fail calls.not_found("Someone has removed that hold.")
+}
+
+fn check_unconfirmed(hold: Hold) {
+  if hold.is_confirmed() {
+    fail calls.invalid("This piece is confirmed. A supervisor has to take that back first.")
+  }
 }
 
 fn check_running(terms: Terms, today: Date) {

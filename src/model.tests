@@ -228,6 +228,7 @@ fn word_for(event: Event) -> Text {
     :declined(_) => "declined"
     :reopened => "reopened"
     :reassigned(_, _) => "reassigned"
+    :confirmed(terms, confirmation) => "confirmed {terms.name} at {confirmation.price}"
   }
 }
 

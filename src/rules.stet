@@ -65,6 +65,27 @@ pub State is saved_state.Stored {
     kept_date = tx.keeps_rule("no setting changes today's date once there's a trip", same_date)
     proved require kept_date
 
+    // ## Suppliers
+
+    notes_pieces =
+      trips.all_changes(before.trips, (_, was, now) => notes_how_pieces_stood(was, now))
+    kept_notes = tx.keeps_rule("an answer is saved with how each piece stood", notes_pieces)
+    proved require kept_notes
+
+    stays_confirmed =
+      trips.all_changes(before.trips, (_, was, now) => keeps_confirmed(was, now, is_supervisor))
+    kept_confirmed = tx.keeps_rule(
+      "a confirmed piece stays as it is until a supervisor takes that back",
+      stays_confirmed,
+    )
+    proved require kept_confirmed
+
+    told_in_turn =
+      trips.all_changes(before.trips, (_, was, now) => is_told_right(was, now, agency, tx.now))
+    kept_told =
+      tx.keeps_rule("what a supplier is told fits the answer, and is counted", told_in_turn)
+    proved require kept_told
+
     // ## Who may do what
 
     by_agent = trips.all_changes(before.trips, (_, was, now) => is_open_to(tx.user_id, was, now))
@@ -180,10 +201,15 @@ fn keeps_answer(was: Trip?, now: Trip?) -> Bool {
   (some(before), some(after)) = (was, now) else return true
   if before.status is :open { return true }
 
-  // It can still be handed to another agent.
+  // It can still be handed to another agent, and its suppliers can be told.
+  if after.holds.map(hold => hold.as_answered()) != before.holds.map(hold => hold.as_answered()) {
+    return false
+  }
+
   after == Trip {
     ..before,
     agent_id: after.agent_id,
+    holds: after.holds,
     status: after.status,
     reopenings: after.reopenings,
   } and (after.status == before.status or after.status is :open)
@@ -216,8 +242,51 @@ fn is_reached_right(was: Trip?, now: Trip?) -> Bool {
   }
 }
 
-// On someone else's trip, an agent may change only the holds.
+fn notes_how_pieces_stood(was: Trip?, now: Trip?) -> Bool {
+  trip = now else return true
+  trip.status is :open
+    or was?.status == trip.status
+    or trip.holds.all(hold => hold.told_when_answered == hold.told)
+}
+
+fn keeps_confirmed(was: Trip?, now: Trip?, is_supervisor: Bool) -> Bool {
+  (some(before), some(after)) = (was, now) else return true
+  before.holds.all(
+    hold => hold.told.confirmation is none or after.holds.any(kept => {
+      kept.id == hold.id
+        and kept.terms == hold.terms
+        and (kept.told == hold.told
+          or (is_supervisor and kept.told == Told { ..hold.told, confirmation: none }))
+    })
+  )
+}
+
+// A new hold's supplier has been told nothing.
+fn is_told_right(was: Trip?, now: Trip?, agency: Agency, at: Moment) -> Bool {
+  after = now else return true
+  before = was else return after.holds.all(hold => hold.told == Told {})
+  today = agency.today(at)
+  after.holds.all(hold => {
+    before.holds.any(
+      earlier => earlier.id == hold.id and may_follow(earlier, hold, before.status, today)
+    ) or (hold.told == Told {} and before.holds.all(earlier => earlier.id != hold.id))
+  })
+}
+
+fn may_follow(was: Hold, now: Hold, status: Status, today: Date) -> Bool {
+  if now.told == was.told { return now.told_changes == was.told_changes }
+  if now.told_changes <= was.told_changes { return false }
+  if now.told.released_on != was.told.released_on { return false }
+
+  confirmation = now.told.confirmation else return true
+  booking.agreed_price(was, status) is not none
+    and (confirmation.price == was.terms.price or not was.is_running(today))
+}
+
+// On someone else's trip, an agent may change only the holds, and only while it's open.
 fn is_open_to(agent_id: Str, was: Trip?, now: Trip?) -> Bool {
   (some(before), some(after)) = (was, now) else return true
-  before.agent_id == agent_id or after == Trip { ..before, holds: after.holds }
+  before.agent_id == agent_id
+    or after == before
+    or (before.status is :open and after == Trip { ..before, holds: after.holds })
 }

@@ -10,10 +10,11 @@ import server/members
 import server/private_rows { Private }
 import server/saved_state
 import server/store
+import ../share/booking
 import ../share/currency { Currency }
 import ../share/customer { Customer }
 import ../share/event { Event, PhoneCall, Promise }
-import ../share/hold { Hold }
+import ../share/hold { Hold, Told }
 import ../share/offer { Answer, Offer, Status }
 import ../share/plan { Plan }
 import ../share/pricing
@@ -60,6 +61,12 @@ pub data Trip {
 }
 
 pub fn Trip.answer(self) -> Answer { Answer { status: @status, reopenings: @reopenings } }
+
+// What a piece was agreed at depends on how it stood with its supplier, so that's kept too.
+pub fn Trip.set_answer(edit self, take status: Status) {
+  @status = status
+  @holds = @holds.map(hold => Hold { ..hold, told_when_answered: hold.told })
+}
 
 pub fn Trip.promise(self) -> Promise {
   Promise { day: @last_call?.call_back, changes: @call_back_changes }

@@ -2,8 +2,9 @@
 // would notice if a rule were weakened or removed. Each names the rule that it expects to refuse
 // the change, since another could refuse it for a different reason.
 import server/saved_state { Tx }
+import ../share/hold { Confirmation, Price, Terms }
 import ../share/plan { Name }
-import ../share/pricing { held, hotel, march }
+import ../share/pricing { confirmed, flights, held, hotel, march, tram_tour }
 import ./trips { choir, date }
 
 table Person | role: Role {
@@ -15,15 +16,18 @@ table Person | role: Role {
 
 // Returns the rule that stops `person` from making this edit, or "" if none does. It's 03:00 on
 // March 5 in UTC, but still March 4 at the agency. Ann has one trip, whose hotel's hold ended the
-// day before.
+// day before. `hold` takes the place of that one.
 fn refusal(
   person: Person,
   status: Status = :open,
   last_call: PhoneCall? = none,
+  hold: Hold? = none,
   make_edit: fn(edit State, edit Tx),
 ) -> Text {
   var before = State { agency: Agency { time_zone: "America/New_York" } }
-  before.trips.insert("1", Trip { ..anns_trip(), status, last_call })
+  var trip = Trip { ..anns_trip(), status, last_call }
+  if hold is some(other) { trip.holds = [other] }
+  before.trips.insert("1", trip)
   before.customers.insert("1", customer("1", "Maria"))
   before.history.insert(("1", "a"), entry("1", "ann", Moment.epoch()))
   var after = copy before
@@ -34,8 +38,13 @@ fn refusal(
 }
 
 // The same for a change to Ann's trip that's saved as a mutation would save it.
-fn trip_refusal(person: Person, status: Status = :open, make_edit: fn(edit Trip)) -> Text {
-  refusal(person, status, (db, tx) => {
+fn trip_refusal(
+  person: Person,
+  status: Status = :open,
+  hold: Hold? = none,
+  make_edit: fn(edit Trip),
+) -> Text {
+  refusal(person, status, hold: hold, (db, tx) => {
     var trip = db.trips.get("1") else never
     make_edit(edit trip)
     db.save_trip(edit tx, "1", trip, :details_changed)
@@ -169,6 +178,56 @@ test "no setting changes today's date once there's a trip" {
   expect refusal(:al, (db, _) => db.agency.time_zone = "Pacific/Honolulu") == ""
   expect refusal(:al, (db, _) => db.agency.time_zone = "Asia/Tokyo") == rule
   expect refusal(:al, (db, _) => db.agency.time_zone = none) == rule
+}
+
+// ## Suppliers
+
+const told_rule = "what a supplier is told fits the answer, and is counted"
+
+fn tell(edit trip: Trip, told: Told) {
+  trip.holds[0].told = told
+  trip.holds[0].told_changes += 1
+}
+
+fn confirm_at(edit trip: Trip, price: Price) {
+  tell(edit trip, Told { confirmation: Confirmation { price, number: "" } })
+}
+
+test "only an agreed piece is confirmed, at its held price while that runs, and it's counted" {
+  (yes, seats) = (accepted_as_on(3), held([flights()])[0])
+  expect trip_refusal(:ann, yes, trip => confirm_at(edit trip, 700)) == ""
+  expect trip_refusal(:ann, yes, seats, trip => confirm_at(edit trip, 400)) == ""
+  expect trip_refusal(:ann, yes, seats, trip => confirm_at(edit trip, 399)) == told_rule
+  expect trip_refusal(:bo, yes, trip => confirm_at(edit trip, 700))
+    == "only its agent or a supervisor handles a trip's customer"
+
+  dropped = held([Terms { ..tram_tour(), held_until: march(3) }])[0]
+  expect trip_refusal(:sue, yes, dropped, trip => confirm_at(edit trip, 40)) == told_rule
+  expect trip_refusal(:sue, trip => confirm_at(edit trip, 700)) == told_rule
+  expect trip_refusal(:sue, :declined(march(2)), trip => confirm_at(edit trip, 700)) == told_rule
+  expect trip_refusal(:sue, yes, trip => trip.holds[0] = confirmed(hotel(), 700)) == told_rule
+  expect trip_refusal(:sue, yes, trip => trip.holds[0].told_changes -= 1) == told_rule
+  expect trip_refusal(:sue, trip => trip.holds.push(confirmed(flights(), 400))) == told_rule
+}
+
+test "a confirmed piece stays as it is until a supervisor takes that back" {
+  rule = "a confirmed piece stays as it is until a supervisor takes that back"
+  rooms = confirmed(hotel(), 700)
+  expect trip_refusal(:sue, hold: rooms, trip => tell(edit trip, Told {})) == ""
+  expect trip_refusal(:ann, hold: rooms, trip => tell(edit trip, Told {})) == rule
+  expect trip_refusal(:sue, hold: rooms, trip => trip.holds.clear()) == rule
+  expect trip_refusal(:sue, hold: rooms, trip => trip.holds[0].terms.quantity = 9) == rule
+  expect trip_refusal(:sue, accepted_as_on(3), rooms, trip => confirm_at(edit trip, 701)) == rule
+}
+
+test "an answer is saved with how each piece stood, and keeps that" {
+  rooms = confirmed(hotel(), 700)
+  expect trip_refusal(:ann, hold: rooms, trip => trip.set_answer(:declined(march(4)))) == ""
+  expect trip_refusal(:ann, hold: rooms, trip => trip.status = :declined(march(4)))
+    == "an answer is saved with how each piece stood"
+  expect trip_refusal(:sue, accepted_as_on(3), rooms, trip => {
+    trip.holds[0].told_when_answered = rooms.told
+  }) == "an answered trip stays as it was until it's reopened"
 }
 
 // ## Who may do what

@@ -50,6 +50,8 @@ fn describe(event: Event, currency: Currency) -> Text {
     :declined(note) => with_note("Declined", note)
     :reopened => "Reopened the trip"
     :reassigned(from_name, to_name) => "Reassigned from {from_name} to {to_name}"
+    :confirmed(terms, confirmation) =>
+      "Confirmed {terms.name}, {words.confirmation(terms, confirmation, currency)}"
   }
 }
 

@@ -2,7 +2,7 @@
 import locale
 import time { Date }
 import ../../share/currency { Currency }
-import ../../share/hold { Money, Terms }
+import ../../share/hold { Confirmation, Money, Terms }
 import ../../share/pricing { Step }
 import ../../share/waiting { Cost }
 
@@ -44,6 +44,12 @@ pub fn expiry(terms: Terms, currency: Currency) -> Text {
   }
 
   if terms.is_essential { "{terms.name}: lost" } else { "{terms.name}: drops out" }
+}
+
+// Gives "10 × $600", and then the supplier's number if there is one.
+pub fn confirmation(terms: Terms, given: Confirmation, currency: Currency) -> Text {
+  price = "{terms.quantity} × {money(given.price, currency)}"
+  if given.number.is_blank() { price } else { "{price}, number {given.number}" }
 }
 
 pub fn cost_of_waiting(cost: Cost, currency: Currency) -> Text {
