@@ -27,3 +27,6 @@ pub type Event =
   | reopened
   | reassigned(from_name: Text, to_name: Text)
   | confirmed(terms: Terms, confirmation: Confirmation)
+  | taken_back(terms: Terms, confirmation: Confirmation)
+  | released(Terms)
+  | held_again(Terms)

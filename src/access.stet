@@ -19,13 +19,21 @@ pub fn writer(tx: Tx) -> Viewer { Viewer { id: tx.user_id, rank: tx.role } }
 
 fn Viewer.is_supervisor(self) -> Bool { @rank >= Role.supervisor.rank() }
 
-pub type Action = see | change_holds | handle_customer | tell_supplier | reopen | reassign
+pub type Action =
+  | see
+  | change_holds
+  | handle_customer
+  | tell_supplier
+  | take_back
+  | reopen
+  | reassign
 
 // Returns why someone may not do this, or none if they may. The first row that matches wins.
 table refusal(action: Action, is_supervisor: Bool, is_own_trip: Bool, is_accepted: Bool) -> Str? {
   _                     | true | _     | _    => none
   :see or :change_holds | _    | _     | _    => none
   :reassign             | _    | _     | _    => "Only a supervisor can reassign a trip."
+  :take_back            | _    | _     | _    => "Only a supervisor can take back a confirmation."
   :reopen               | _    | _     | true => "Only a supervisor can take back an acceptance."
   _                     | _    | true  | _    => none
   _                     | _    | false | _    => "Only this trip's agent or a supervisor can do that."

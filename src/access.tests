@@ -4,7 +4,7 @@ import server/scenarios { TestClient, anonymous }
 import server/two_worlds
 import ../share/event { Note }
 import ../share/hold { Terms }
-import ../share/pricing { flights, hotel }
+import ../share/pricing { flights, hotel, march }
 import ./account { UserName, joined, signed_in }
 import ./agency { set_up_agency }
 import ./answers { acceptance, call_from, phone, reopen_trip }
@@ -12,7 +12,7 @@ import ./holds { change_hold, hold_named, lisbon }
 import ./main { play }
 import ./people { invited }
 import ./supervision { hand_over }
-import ./suppliers { confirm_piece }
+import ./suppliers { confirm_piece, hold_piece_again, release_piece, take_back_piece }
 import ./trips { Details, choir, trip_of }
 import ./call_list
 
@@ -99,7 +99,7 @@ fn set_up_users(name: Str) -> access_test.Customer {
     (invited("clerk-{name}", :supervisor), invited("left-{name}", :supervisor))
   agent_name = UserName.of("Agent {name}") else never
   _ = user.send(Server.account.rename(Edit.of(user.send(Server.account.my_name()), agent_name)))
-  work_on_a_trip(user, name)
+  work_on_a_trip(user, clerk, name)
   hand_over(admin, lisbon(user), leaver_id)
   access_test.Customer {
     people: [user],
@@ -111,7 +111,7 @@ fn set_up_users(name: Str) -> access_test.Customer {
 }
 
 // These calls have to agree with what's saved, so the test can't make them up.
-fn work_on_a_trip(agent: TestClient, name: Str) {
+fn work_on_a_trip(agent: TestClient, supervisor: TestClient, name: Str) {
   details = Details { ..choir(), customer: Customer { name: "{name}'s customer" } }
   id = agent.send(Server.trips.start(choir()))
   _ = agent.send(Server.trips.update(id, Edit.of(choir(), details)))
@@ -120,7 +120,10 @@ fn work_on_a_trip(agent: TestClient, name: Str) {
   agent.send(Server.holds.remove(id, Seen.of(hold_named(agent, id, "Hotel"))))
   phone(agent, id, :deciding, note: Note.of("{name} says maybe") else never)
   agent.send(Server.answers.decline(id, "{name} says no"))
+  release_piece(agent, id, "Flights")
   reopen_trip(agent, id)
+  hold_piece_again(agent, id, "Flights", march(9))
   agent.send(acceptance(agent, id))
   confirm_piece(agent, id, "Flights", 400)
+  take_back_piece(supervisor, id, "Flights")
 }

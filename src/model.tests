@@ -229,6 +229,9 @@ fn word_for(event: Event) -> Text {
     :reopened => "reopened"
     :reassigned(_, _) => "reassigned"
     :confirmed(terms, confirmation) => "confirmed {terms.name} at {confirmation.price}"
+    :taken_back(terms, _) => "took back {terms.name}"
+    :released(terms) => "released {terms.name}"
+    :held_again(terms) => "held {terms.name} again"
   }
 }
 

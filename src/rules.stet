@@ -276,7 +276,15 @@ fn is_told_right(was: Trip?, now: Trip?, agency: Agency, at: Moment) -> Bool {
 fn may_follow(was: Hold, now: Hold, status: Status, today: Date) -> Bool {
   if now.told == was.told { return now.told_changes == was.told_changes }
   if now.told_changes <= was.told_changes { return false }
-  if now.told.released_on != was.told.released_on { return false }
+  if now.told.released_on != was.told.released_on {
+    if now.told == Told {} {
+      return status is :open and was.is_released() and now.is_running(today)
+    }
+
+    return now.told == Told { released_on: today }
+      and status is :declined(_)
+      and was.is_running(today)
+  }
 
   confirmation = now.told.confirmation else return true
   booking.agreed_price(was, status) is not none

@@ -4,7 +4,7 @@
 import server/saved_state { Tx }
 import ../share/hold { Confirmation, Price, Terms }
 import ../share/plan { Name }
-import ../share/pricing { confirmed, flights, held, hotel, march, tram_tour }
+import ../share/pricing { confirmed, flights, held, hotel, march, released, tram_tour }
 import ./trips { choir, date }
 
 table Person | role: Role {
@@ -208,6 +208,24 @@ test "only an agreed piece is confirmed, at its held price while that runs, and 
   expect trip_refusal(:sue, yes, trip => trip.holds[0] = confirmed(hotel(), 700)) == told_rule
   expect trip_refusal(:sue, yes, trip => trip.holds[0].told_changes -= 1) == told_rule
   expect trip_refusal(:sue, trip => trip.holds.push(confirmed(flights(), 400))) == told_rule
+}
+
+test "only a declined trip's running hold is released, and only an open trip's is held again" {
+  (no, seats, today) =
+    (Status.declined(march(2)), held([flights()])[0], Told { released_on: march(4) })
+  expect trip_refusal(:ann, no, seats, trip => tell(edit trip, today)) == ""
+  expect trip_refusal(:bo, no, seats, trip => tell(edit trip, today))
+    == "only its agent or a supervisor handles a trip's customer"
+  expect trip_refusal(:ann, no, seats, trip => tell(edit trip, Told { released_on: march(5) }))
+    == told_rule
+  expect trip_refusal(:ann, no, trip => tell(edit trip, today)) == told_rule
+  expect trip_refusal(:ann, each(:open, accepted_as_on(3)), seats, trip => tell(edit trip, today))
+    == told_rule
+
+  expect trip_refusal(:bo, hold: released(flights()), trip => tell(edit trip, Told {})) == ""
+  expect trip_refusal(:bo, hold: released(hotel()), trip => tell(edit trip, Told {})) == told_rule
+  expect trip_refusal(:ann, no, released(flights()), trip => tell(edit trip, Told {})) == told_rule
+  expect trip_refusal(:ann, hold: released(flights()), trip => trip.holds[0] = seats) == told_rule
 }
 
 test "a confirmed piece stays as it is until a supervisor takes that back" {

@@ -1,12 +1,11 @@
 // Recording what a trip's suppliers have been told.
 import calls { Seen }
-import time { Date }
 import server/backend { Tx }
 import ../share/booking { Piece }
 import ../share/hold { Confirmation, Price, Reference }
 import ./access
 import ./holds
-import ./state { State, Trip }
+import ./state { State }
 
 export mutation confirm(
   edit db: State,
@@ -18,7 +17,7 @@ export mutation confirm(
 ) {
   var trip = access.trip(db, access.writer(tx), trip_id, :tell_supplier)
   today = db.agency.today(tx.now)
-  index = index_if_unchanged(trip, seen, today)
+  index = holds.index_if_unchanged(trip, seen, today)
   hold = copy trip.holds[index]
   if booking.agreed_price(hold, trip.status) is none {
     fail calls.invalid("The customer hasn't agreed to this piece.")
@@ -38,19 +37,27 @@ export mutation confirm(
   db.save_trip(edit tx, trip_id, trip, :confirmed(hold.terms, confirmation))
 }
 
-fn index_if_unchanged(trip: Trip, seen: Seen<Piece>, today: Date) -> Size {
-  index = holds.index_of(trip, seen.value.hold.id)
-  current = Piece.on(today, trip.holds[index], trip.status, trip.reopenings)
-  seen.check_unchanged(current, message: what_changed(seen.value, current))
-  index
+// The piece is then a hold again, on its old terms.
+export mutation take_back(edit db: State, edit tx: Tx, trip_id: Text, seen: Seen<Piece>) {
+  var trip = access.trip(db, access.writer(tx), trip_id, :take_back)
+  index = holds.index_if_unchanged(trip, seen, db.agency.today(tx.now))
+  hold = copy trip.holds[index]
+  confirmation = hold.told.confirmation else fail calls.invalid("This piece isn't confirmed.")
+  trip.holds[index].told.confirmation = none
+  trip.holds[index].told_changes += 1
+  db.save_trip(edit tx, trip_id, trip, :taken_back(hold.terms, confirmation))
 }
 
-fn what_changed(seen: Piece, current: Piece) -> Str {
-  if (seen.is_answered, seen.reopenings) != (current.is_answered, current.reopenings) {
-    "The customer's answer has changed since you saw it, so nothing was saved."
-  } else if seen.hold != current.hold {
-    "This piece has changed since you saw it, so nothing was saved."
-  } else {
-    "The hold has ended since you saw it, so nothing was saved."
+export mutation release(edit db: State, edit tx: Tx, trip_id: Text, seen: Seen<Piece>) {
+  var trip = access.trip(db, access.writer(tx), trip_id, :tell_supplier)
+  today = db.agency.today(tx.now)
+  index = holds.index_if_unchanged(trip, seen, today)
+  hold = copy trip.holds[index]
+  if trip.status is not :declined(_) or not hold.is_running(today) {
+    fail calls.invalid("Only a running hold of a declined trip can be released.")
   }
+
+  trip.holds[index].told.released_on = today
+  trip.holds[index].told_changes += 1
+  db.save_trip(edit tx, trip_id, trip, :released(hold.terms))
 }

@@ -1,13 +1,15 @@
 import calls { ExportCall }
 import tasks
+import time { Date }
 import server/scenarios { TestClient, kill, start, wait }
 import ../share/hold { Terms }
-import ../share/pricing { hotel }
+import ../share/pricing { hotel, march }
 import ./account { joined, signed_in }
 import ./answers { acceptance, accepted_total, offer_of, reopen_trip }
 import ./holds { change_hold, hold_named, lisbon }
 import ./main { play }
 import ./people { invited }
+import ./supervision { hand_over }
 import ./trips { trip_of }
 import ./history
 
@@ -16,6 +18,12 @@ with scenarios
 pub fn accepted_lisbon(agent: TestClient) -> Text {
   id = lisbon(agent)
   agent.send(acceptance(agent, id))
+  id
+}
+
+pub fn declined_lisbon(agent: TestClient) -> Text {
+  id = lisbon(agent)
+  agent.send(Server.answers.decline(id, ""))
   id
 }
 
@@ -31,6 +39,26 @@ fn confirming(person: TestClient, id: Str, name: Str, price: Price) -> ExportCal
 
 pub fn confirm_piece(person: TestClient, id: Str, name: Str, price: Price) {
   person.send(confirming(person, id, name, price))
+}
+
+fn taking_back(person: TestClient, id: Str, name: Str) -> ExportCall<()> {
+  Server.suppliers.take_back(id, seen_piece(person, id, name))
+}
+
+pub fn take_back_piece(person: TestClient, id: Str, name: Str) {
+  person.send(taking_back(person, id, name))
+}
+
+fn releasing(person: TestClient, id: Str, name: Str) -> ExportCall<()> {
+  Server.suppliers.release(id, seen_piece(person, id, name))
+}
+
+pub fn release_piece(person: TestClient, id: Str, name: Str) {
+  person.send(releasing(person, id, name))
+}
+
+pub fn hold_piece_again(person: TestClient, id: Str, name: Str, until: Date) {
+  person.send(Server.holds.hold_again(id, seen_piece(person, id, name), until))
 }
 
 pub fn confirmed_prices(person: TestClient, id: Str) -> List<Price> {
@@ -117,5 +145,116 @@ test "a confirmation is saved once, even if the server crashes or its disk fails
     kill()
     start([])
     expect hold_named(ann, id, "Hotel").is_confirmed() and confirmed_prices(ann, id) == [600]
+  })
+}
+
+// ## Taking back
+
+test "only a supervisor takes back a confirmation, and the piece is then on its old terms" {
+  play(() => {
+    (ann, (sue, _)) = (joined("ann"), invited("sue", :supervisor))
+    id = accepted_lisbon(ann)
+    confirm_piece(ann, id, "Hotel", 600)
+    confirm_piece(ann, id, "Flights", 400)
+    wait(24h * 9)
+    reopen_trip(sue, id)
+    expect take_back_piece(ann, id, "Hotel") fails e
+      and e.message == "Only a supervisor can take back a confirmation."
+
+    stale = acceptance(ann, id)
+    take_back_piece(sue, id, "Hotel")
+    expect offer_of(ann, id).total == 15_255 and hold_named(ann, id, "Hotel").terms == hotel()
+    expect ann.send(stale) fails e and e.message.starts_with("The total has changed")
+    expect take_back_piece(sue, id, "Hotel") fails e and e.message == "This piece isn't confirmed."
+  })
+}
+
+test "a piece that has changed and changed back refuses what was sent before that" {
+  play(() => {
+    (ann, (sue, _)) = (joined("ann"), invited("sue", :supervisor))
+    id = accepted_lisbon(ann)
+    late_confirmation = confirming(ann, id, "Hotel", 600)
+    confirm_piece(sue, id, "Hotel", 600)
+    late_taking_back = taking_back(sue, id, "Hotel")
+    take_back_piece(sue, id, "Hotel")
+    expect ann.send(late_confirmation) fails e and e.message.starts_with("This piece has changed")
+    confirm_piece(ann, id, "Hotel", 600)
+    expect sue.send(late_taking_back) fails e and e.message.starts_with("This piece has changed")
+  })
+}
+
+test "a confirmation isn't taken back if the customer has answered since" {
+  play(() => {
+    (ann, (sue, _)) = (joined("ann"), invited("sue", :supervisor))
+    id = accepted_lisbon(ann)
+    confirm_piece(ann, id, "Hotel", 600)
+    reopen_trip(sue, id)
+    late = taking_back(sue, id, "Hotel")
+    ann.send(acceptance(ann, id))
+    if each(true, false) { reopen_trip(sue, id) }
+    expect sue.send(late) fails e and e.message.starts_with("The customer's answer has changed")
+  })
+}
+
+test "a change to another piece, or a new agent, stops nothing" {
+  play(() => {
+    (ann, (sue, _), (_, bo_id)) = (joined("ann"), invited("sue", :supervisor), invited("bo"))
+    id = accepted_lisbon(ann)
+    earlier = confirming(sue, id, "Hotel", 600)
+    confirm_piece(ann, id, "Flights", 400)
+    hand_over(sue, id, bo_id)
+    sue.send(earlier)
+    expect confirmed_prices(sue, id) == [400, 600]
+  })
+}
+
+// ## Releasing
+
+test "a released hold counts as expired, whatever is edited, until it's held again" {
+  play(() => {
+    (ann, bo) = (joined("ann"), joined("bo"))
+    id = declined_lisbon(ann)
+    release_piece(ann, id, "Hotel")
+    expect hold_piece_again(ann, id, "Hotel", march(3)) fails e
+      and e.message.ends_with("Reopen it first.")
+    reopen_trip(ann, id)
+    expect offer_of(ann, id).total == 16_165
+    change_hold(ann, id, Terms { ..hotel(), reference: "X1", held_until: march(20) })
+    expect offer_of(ann, id).total == 16_165
+
+    wait(24h)
+    expect hold_piece_again(bo, id, "Hotel", march(1)) fails e and e.field == "held_until"
+    hold_piece_again(bo, id, "Hotel", march(2))
+    expect offer_of(ann, id).total == 14_910
+    expect hold_named(ann, id, "Hotel").terms.held_until == march(2)
+  })
+}
+
+test "only its agent or a supervisor releases a hold, and only a running one of a declined trip" {
+  play(() => {
+    ann = joined("ann")
+    id = declined_lisbon(ann)
+    for other in [lisbon(ann), accepted_lisbon(ann)] {
+      expect release_piece(ann, other, "Flights") fails e
+        and e.message.starts_with("Only a running hold")
+    }
+
+    wait(24h * 3)
+    expect release_piece(joined("bo"), id, "Flights") fails e and e.kind is :forbidden
+    release_piece(signed_in("admin"), id, "Flights")
+    for name in ["Hotel", "Flights"] {
+      expect release_piece(ann, id, name) fails e and e.message.starts_with("Only a running hold")
+    }
+  })
+}
+
+test "a release is refused if the trip has been reopened and declined again" {
+  play(() => {
+    ann = joined("ann")
+    id = declined_lisbon(ann)
+    late = releasing(ann, id, "Hotel")
+    reopen_trip(ann, id)
+    ann.send(Server.answers.decline(id, ""))
+    expect ann.send(late) fails e and e.message.starts_with("The customer's answer has changed")
   })
 }

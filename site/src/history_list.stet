@@ -52,6 +52,10 @@ fn describe(event: Event, currency: Currency) -> Text {
     :reassigned(from_name, to_name) => "Reassigned from {from_name} to {to_name}"
     :confirmed(terms, confirmation) =>
       "Confirmed {terms.name}, {words.confirmation(terms, confirmation, currency)}"
+    :taken_back(terms, confirmation) => "Took back the confirmation of {terms.name}, {words.confirmation(terms, confirmation, currency)}"
+    :released(terms) => "Released {terms.name}"
+    :held_again(terms) =>
+      "Recorded {terms.name} as held again through {locale.date(terms.held_until)}"
   }
 }
 
