@@ -1,12 +1,32 @@
 // How far an answered trip has got with its suppliers.
 import time { Date }
-import ./hold { Hold, Price }
+import ./hold { Hold, Money, Price }
 import ./offer { Status }
 
 // What the customer agreed to pay for one. It's none unless they've accepted this piece.
 pub fn agreed_price(hold: Hold, status: Status) -> Price? {
   :accepted(_, day) = status else return none
   hold.as_answered().price_on(day)
+}
+
+// What a supplier has yet to be told. `rise` is how much more than was agreed the piece would cost
+// after `due`. Losing it isn't counted as a saving.
+pub type Errand = confirm(due: Date, rise: Money) | cancel | release
+
+pub fn errand(hold: Hold, status: Status, departs: Date, today: Date) -> Errand? {
+  if status is :declined(_) {
+    if hold.is_confirmed() { return :cancel }
+    return if hold.is_running(today) { :release } else { none }
+  }
+
+  :accepted(_, accepted_on) = status else return none
+  if hold.is_confirmed() { return none }
+  agreed: Money = try agreed_price(hold, status)
+  terms = hold.terms
+  due = if hold.is_running(accepted_on) { min(terms.held_until, departs) } else { accepted_on }
+  outlasts_trip = hold.is_running(due) and due < terms.held_until
+  later: Money = if outlasts_trip { agreed } else { terms.fallback else agreed }
+  :confirm(due, (later - agreed) * terms.quantity)
 }
 
 // All that a decision about one piece depends on. An answer only changes by a reopening, so

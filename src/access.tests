@@ -25,6 +25,7 @@ test "each route keeps users apart" with scenarios {
     :shared("/_calls/reset/*"),
     :shared("/_calls/call_list/calls"),
     :shared("/_calls/holds/*"),
+    :shared("/_calls/supplier_list/list"),
     :shared("/_calls/trip_list/list"),
     :shared("/_calls/trips/one"),
   ])
@@ -104,7 +105,10 @@ fn set_up_users(name: Str) -> access_test.Customer {
   access_test.Customer {
     people: [user],
     staff: [copy admin, copy clerk],  // They may see every user's data.
-    staff_only: ["/_calls/agency/*", "/_calls/people/*", "/_calls/supervision/*"],
+    staff_only: [
+      "/_calls/agency/*", "/_calls/people/*", "/_calls/supervision/*",
+      "/_calls/suppliers/take_back",
+    ],
     refused: [(signed_out, "/_calls/account/my_name"), (clerk, only_for_admins)],
     leavers: [(leaver, admin.new_call(Server.people.set_disabled(leaver_id, true)))],
   }

@@ -12,6 +12,7 @@ import ./people
 import ./reset
 import ./state { database }
 import ./supervision
+import ./supplier_list
 import ./suppliers
 import ./trip_list
 import ./trips
@@ -34,6 +35,7 @@ pub fn add(edit router: backend.Router) {
   people.add_routes(edit router)
   reset.add_routes(edit router)
   supervision.add_routes(edit router)
+  supplier_list.add_routes(edit router)
   suppliers.add_routes(edit router)
   trip_list.add_routes(edit router)
   trips.add_routes(edit router)

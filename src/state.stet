@@ -85,12 +85,22 @@ pub fn Trip.offer(self, today: Date) -> Offer? {
   Offer.on(today, @plan, @holds)
 }
 
-// `open` finds the trips that are waiting for an answer, by their agent.
-pub data TripIndexes { open: store.Index<Text> }
+// `open` finds the trips that are waiting for an answer, by their agent. The others are found by
+// their departure, so that nobody reads through the groups that have left.
+pub data TripIndexes {
+  open: store.Index<Text>,
+  answered: store.Index<Date>,
+  answered_by_agent: store.Index<(Text, Date)>,
+}
 
 pub TripIndexes is store.Indexes<Text, Trip> {
   fn add_keys(edit self, _id: Text, trip: Trip) {
-    if trip.status is :open { @open.add(trip.agent_id) }
+    if trip.status is :open {
+      @open.add(trip.agent_id)
+    } else {
+      @answered.add(trip.plan.departs)
+      @answered_by_agent.add((trip.agent_id, trip.plan.departs))
+    }
   }
 }
 
@@ -141,6 +151,15 @@ pub fn State.open_trips_of(self, agent_id: Str) -> List<(Text, Trip)> {
   }
 
   @trips.all_with_key(it => it.open, agent_id).to_list()
+}
+
+// The accepted and declined trips whose groups haven't left.
+pub fn State.answered_trips(self, today: Date) -> List<(Text, Trip)> {
+  @trips.all_by(it => it.answered).from(today).to_list()
+}
+
+pub fn State.answered_trips_of(self, agent_id: Str, today: Date) -> List<(Text, Trip)> {
+  @trips.all_by(it => it.answered_by_agent).under(agent_id).from((agent_id, today)).to_list()
 }
 
 pub fn State.is_name_taken(self, name: Str) -> Bool {

@@ -1,6 +1,6 @@
 // Recording what a trip's suppliers have been told.
 import calls { Seen }
-import server/backend { Tx }
+import server/backend { Staff, Tx }
 import ../share/booking { Piece }
 import ../share/hold { Confirmation, Price, Reference }
 import ./access
@@ -38,7 +38,7 @@ export mutation confirm(
 }
 
 // The piece is then a hold again, on its old terms.
-export mutation take_back(edit db: State, edit tx: Tx, trip_id: Text, seen: Seen<Piece>) {
+export mutation take_back(_: Staff, edit db: State, edit tx: Tx, trip_id: Text, seen: Seen<Piece>) {
   var trip = access.trip(db, access.writer(tx), trip_id, :take_back)
   index = holds.index_if_unchanged(trip, seen, db.agency.today(tx.now))
   hold = copy trip.holds[index]

@@ -158,8 +158,7 @@ test "only a supervisor takes back a confirmation, and the piece is then on its 
     confirm_piece(ann, id, "Flights", 400)
     wait(24h * 9)
     reopen_trip(sue, id)
-    expect take_back_piece(ann, id, "Hotel") fails e
-      and e.message == "Only a supervisor can take back a confirmation."
+    expect take_back_piece(ann, id, "Hotel") fails e and e.kind is :forbidden
 
     stale = acceptance(ann, id)
     take_back_piece(sue, id, "Hotel")
