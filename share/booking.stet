@@ -9,6 +9,27 @@ pub fn agreed_price(hold: Hold, status: Status) -> Price? {
   hold.as_answered().price_on(day)
 }
 
+// `over` is how much more the confirmed pieces cost than was agreed for them.
+pub data Progress { confirmed: Int, agreed: Int, over: Money }
+
+pub fn Progress.is_booked(self) -> Bool { @confirmed == @agreed }
+
+// It's none unless the trip is accepted.
+pub fn progress(holds: [Hold], status: Status) -> Progress? {
+  if status is not :accepted(_, _) { return none }
+  Progress {
+    confirmed: holds.count(hold => agreed_price(hold, status) is not none and hold.is_confirmed()),
+    agreed: holds.count(hold => agreed_price(hold, status) is not none),
+    over: holds.sum(hold => overrun(hold, status)),
+  }
+}
+
+fn overrun(hold: Hold, status: Status) -> Money {
+  agreed: Money = agreed_price(hold, status) else return 0
+  confirmed: Money = hold.told.confirmation?.price else return 0
+  (confirmed - agreed) * hold.terms.quantity
+}
+
 // What a supplier has yet to be told. `rise` is how much more than was agreed the piece would cost
 // after `due`. Losing it isn't counted as a saving.
 pub type Errand = confirm(due: Date, rise: Money) | cancel | release

@@ -48,6 +48,7 @@ dialog.medium { width: 44rem }
 a.title { color: var(--foreground); font-weight: 600; text-decoration: none }
 a.title:hover { text-decoration: underline }
 .lines { display: grid; gap: 0.1rem }
+.lines > .badge { justify-self: start }
 .lines small:not(.danger, .warning) { color: var(--muted-foreground) }
 
 /* A trip's holds */

@@ -100,8 +100,9 @@ fn set_up_users(name: Str) -> access_test.Customer {
     (invited("clerk-{name}", :supervisor), invited("left-{name}", :supervisor))
   agent_name = UserName.of("Agent {name}") else never
   _ = user.send(Server.account.rename(Edit.of(user.send(Server.account.my_name()), agent_name)))
-  work_on_a_trip(user, clerk, name)
+  trip_id = work_on_a_trip(user, name)
   hand_over(admin, lisbon(user), leaver_id)
+  take_back_piece(clerk, trip_id, "Flights")
   access_test.Customer {
     people: [user],
     staff: [copy admin, copy clerk],  // They may see every user's data.
@@ -115,7 +116,7 @@ fn set_up_users(name: Str) -> access_test.Customer {
 }
 
 // These calls have to agree with what's saved, so the test can't make them up.
-fn work_on_a_trip(agent: TestClient, supervisor: TestClient, name: Str) {
+fn work_on_a_trip(agent: TestClient, name: Str) -> Text {
   details = Details { ..choir(), customer: Customer { name: "{name}'s customer" } }
   id = agent.send(Server.trips.start(choir()))
   _ = agent.send(Server.trips.update(id, Edit.of(choir(), details)))
@@ -129,5 +130,5 @@ fn work_on_a_trip(agent: TestClient, supervisor: TestClient, name: Str) {
   hold_piece_again(agent, id, "Flights", march(9))
   agent.send(acceptance(agent, id))
   confirm_piece(agent, id, "Flights", 400)
-  take_back_piece(supervisor, id, "Flights")
+  id
 }

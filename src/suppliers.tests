@@ -1,12 +1,13 @@
 import calls { ExportCall }
 import tasks
+import test_tabs { css }
 import time { Date }
 import server/scenarios { TestClient, kill, start, wait }
 import ../share/hold { Terms }
-import ../share/pricing { hotel, march }
+import ../share/pricing { flights, hotel, march }
 import ./account { joined, signed_in }
 import ./answers { acceptance, accepted_total, offer_of, reopen_trip }
-import ./holds { change_hold, hold_named, lisbon }
+import ./holds { change_hold, hold_named, lisbon, trip_leaving }
 import ./main { play }
 import ./people { invited }
 import ./supervision { hand_over }
@@ -255,5 +256,65 @@ test "a release is refused if the trip has been reopened and declined again" {
     reopen_trip(ann, id)
     ann.send(Server.answers.decline(id, ""))
     expect ann.send(late) fails e and e.message.starts_with("The customer's answer has changed")
+  })
+}
+
+// ## What the screens say
+
+test "any agent sees how each piece stands, and how far the confirmed ones are over or under"
+    with test_tabs {
+  play(() => {
+    (ann, bo) = (joined("ann"), joined("bo"))
+    id = accepted_lisbon(ann)
+    wait(24h * 5)
+    confirm_piece(ann, id, "Tram tour", 40)
+    tab = bo.open_tab("/trips/{id}")
+    expect tab.texts(css(".stats dd")) == ["1 of 3 confirmed", "$110 under"]
+    expect tab.texts(css(".standing > *"))
+      == ["To confirm", "Overdue", "Confirmed", "20 × $40", "To confirm", "Due in 3 days"]
+    tab.visit("/trips")
+    expect tab.texts(css("td:nth-child(6) .lines > *")) == ["Accepted", "1 of 3 confirmed"]
+
+    confirm_piece(ann, id, "Hotel", 700)
+    confirm_piece(ann, id, "Flights", 400)
+    wait(5s)
+    expect tab.texts(css("td:nth-child(6) small, td:nth-child(7)")) == ["Booked", "$14,910"]
+    tab.visit("/trips/{id}")
+    expect tab.texts(css(".stats dd")) == ["Booked", "$890 over"]
+    expect tab.texts(css(".receipt .number")) == ["$8,000", "$6,000", "$910", "$14,910"]
+    expect tab.texts(css(".holds td:nth-child(5)")) == ["$6,000", "$910", "$8,000"]
+    expect not tab.received_text().contains("Maria")
+  })
+}
+
+test "a reopened trip's confirmed pieces set no deadline, and it's booked as soon as it's accepted"
+    with test_tabs {
+  play(() => {
+    (ann, (sue, _)) = (joined("ann"), invited("sue", :supervisor))
+    id = accepted_lisbon(ann)
+    confirm_piece(ann, id, "Hotel", 600)
+    confirm_piece(ann, id, "Flights", 400)
+    wait(24h * 9)
+    reopen_trip(sue, id)
+    expect sue.send(Server.supervision.at_risk(14)).is_empty()
+    tab = ann.open_tab("/")
+    expect tab.texts(css(".deadline > *")) == ["Thu, Jun 10", "The group leaves"]
+    tab.click("Choir")
+    expect tab.texts(css(".steps li > *")) == ["Today onward", "Today's price", "$14,000"]
+    expect tab.texts(css(".standing .badge")) == ["Confirmed", "Expired", "Confirmed"]
+    tab.click("They accept")
+    tab.click("Accept at $14,000")
+    expect tab.texts(css(".stats dd")) == ["Booked", "Nothing over or under"]
+    expect tab.texts(css(".standing .badge")) == ["Confirmed", "Not in the trip", "Confirmed"]
+  })
+}
+
+test "a trip whose group has left still says what was never confirmed" with test_tabs {
+  play(() => {
+    ann = joined("ann")
+    id = trip_leaving(ann, march(4), [flights()])
+    ann.send(acceptance(ann, id))
+    wait(24h * 4)
+    expect ann.open_tab("/trips/{id}").texts(css(".stats dd")) == ["0 of 1 confirmed"]
   })
 }

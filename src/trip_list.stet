@@ -6,6 +6,7 @@ import time { Date }
 import extra/data_table { FilterOption, Query, ServerPage }
 import extra/text_order
 import server/backend { Now, User }
+import ../share/booking { Progress }
 import ../share/currency { Currency }
 import ../share/hold { Money }
 import ./access { Viewer }
@@ -27,6 +28,7 @@ pub data Listed {
   travelers: Int,
   agent: Text,
   status: Stage,
+  progress: Progress?,
   total: Money?,
 }
 
@@ -128,6 +130,7 @@ fn listed(db: State, id: Str, trip: Trip, today: Date) -> Listed {
     travelers: trip.plan.travelers,
     agent: account.name_of(db, trip.agent_id),
     status: stage(trip),
+    progress: booking.progress(trip.holds, trip.status),
     total: match trip.status {
       :open => trip.offer(today)?.total
       :accepted(offer, _) => offer.total

@@ -29,7 +29,7 @@ test "an open trip is listed at today's total, and an accepted one at its agreed
     expect tab.texts(css("td .title")) == ["Scouts", "Golfers", "Rowers", "Choir"]
     expect tab.texts(css("td:nth-child(7)")) == ["", "Can't be booked", "$7,255", "$6,000"]
     expect tab.texts(css("tbody tr:last-child td"))
-      == ["Choir", "Lisbon", "Jun 10, 2027", "20", "ann", "Accepted", "$6,000"]
+      == ["Choir", "Lisbon", "Jun 10, 2027", "20", "ann", "Accepted 0 of 1 confirmed", "$6,000"]
     tab.click("Group")
     expect tab.texts(css("td .title")) == ["Choir", "Golfers", "Rowers", "Scouts"]
     expect groups(ann, Query { sort: "-total" })[..2] == ["Rowers", "Choir"]

@@ -7,6 +7,7 @@ import ../../share/hold { Hold, Kind, Terms, max_holds }
 import ../../src/holds
 import ../../src/trips { ShownTrip }
 import ./hold_form { EditHoldDialog, NewHoldDialog }
+import ./piece_standing { PieceStanding }
 import ./words
 
 pub view HoldTable(trip: ShownTrip) {
@@ -25,6 +26,7 @@ pub view HoldTable(trip: ShownTrip) {
       numeric: true,
       has_data: false,
     ),
+    data_table.column("standing", "With the supplier", cell_class: "wrap", has_data: false),
     data_table.actions_column("Change", width: 96),
   ]
   live table = data_table.table(
@@ -73,34 +75,41 @@ pub view HoldTable(trip: ShownTrip) {
 view HoldCell(trip: ShownTrip, hold: Hold, field: Str) {
   // A trip that has been answered is shown as it was on that day.
   live priced_on = trip.status.answered_on() else trip.today
-  live standing = hold.standing(@priced_on)
+  live priced = if trip.status is :open { hold } else { hold.as_answered() }
+  live standing = @priced.standing(@priced_on)
 
   terms = hold.terms
 
   match field {
     "terms.name" => <Piece terms={terms}/>
     "terms.held_until" => <div class="lines">
-      {words.day(terms.held_until, trip.today)}
-      if trip.status is :open {
+      is_told = hold.is_confirmed() or hold.is_released()
+      <span class.expired={is_told}>{words.day(terms.held_until, trip.today)}</span>
+      if trip.status is :open and not is_told {
         <small class.danger={terms.held_until <= trip.today}>
           {words.countdown(terms.held_until, trip.today)}
         </small>
       }
     </div>
-    "terms.price" => <span class.expired={@standing is not :held}>
+    "terms.price" => <span
+      class.expired={@standing is not :held and @priced.told.confirmation?.price != terms.price}
+    >
       "{terms.quantity} × {words.money(terms.price, trip.currency)}"
     </span>
-    "terms.fallback" => if terms.fallback is some(fallback) {
+    "terms.fallback" => if hold.is_confirmed() {
+      <span class="muted">"No change"</span>
+    } else if terms.fallback is some(fallback) {
       "{terms.quantity} × {words.money(fallback, trip.currency)}"
     } else if terms.is_essential {
       <span class="badge danger">"Stops the trip"</span>
     } else {
       <span class="badge">"Drops out"</span>
     }
+    "standing" => <PieceStanding trip={trip} hold={hold}/>
     else => match @standing {
       :lost => <strong class="danger">"Lost"</strong>
       :dropped => <span class="muted">"Dropped"</span>
-      else => <strong>{words.money(hold.cost_on(@priced_on), trip.currency)}</strong>
+      else => <strong>{words.money(@priced.cost_on(@priced_on), trip.currency)}</strong>
     }
   }
 }

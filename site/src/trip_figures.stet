@@ -1,4 +1,5 @@
-// The figures at the top of an open trip.
+// The figures at the top of an open or an accepted trip.
+import ../../share/booking
 import ../../share/pricing
 import ../../src/trips { ShownTrip }
 import ./outlook
@@ -26,5 +27,22 @@ pub view TripFigures(trip: ShownTrip) {
       <dd>{words.total(outlook.total_on(trip, after), trip.currency)}</dd>
       <dd>{outlook.cost_of_waiting(trip, after)}</dd>
     </div>
+  </dl>
+}
+
+pub view BookingFigures(trip: ShownTrip) {
+  progress = booking.progress(trip.holds, trip.status) else return
+
+  <dl class="stats">
+    <div>
+      <dt>"With the suppliers"</dt>
+      <dd class.success={progress.is_booked()}>{words.progress(progress)}</dd>
+    </div>
+    if progress.confirmed > 0 {
+      <div>
+        <dt>"Confirmed pieces, against their agreed cost"</dt>
+        <dd class.danger={progress.over > 0}>{words.overrun(progress.over, trip.currency)}</dd>
+      </div>
+    }
   </dl>
 }

@@ -1,6 +1,7 @@
 // One trip, with all that an agent needs while the customer is on the phone.
 import icons { Icon }
 import locale
+import ../../share/booking
 import ../../src/history
 import ../../src/trips { Details, ShownTrip }
 import ./accept_dialog { OfferLines }
@@ -11,7 +12,7 @@ import ./layout { Shell }
 import ./outlook { obstacle }
 import ./price_panel { PricePanel }
 import ./reassign { ReassignButton }
-import ./trip_figures { TripFigures }
+import ./trip_figures { BookingFigures, TripFigures }
 import ./trip_forms { DetailsDialog }
 import ./words
 
@@ -21,7 +22,7 @@ view TripScreen(id: Text) at "/trips/{id}" in Shell {
 
   <title>{@trip.plan.group}</title>
   <TripHeader trip={@trip}/>
-  if @trip.status is :open { <TripFigures trip={@trip}/> }
+  if @trip.status is :open { <TripFigures trip={@trip}/> } else { <BookingFigures trip={@trip}/> }
   <div class="columns">
     <MainPanel trip={@trip}/>
     <CustomerCard trip={@trip} last_note={last_note(@entries)}/>
@@ -63,6 +64,9 @@ view EditDetailsButton(trip_id: Text, details: Details) {
 }
 
 view MainPanel(trip: ShownTrip) {
+  live errands =
+    trip.holds.filter_map(hold => booking.errand(hold, trip.status, trip.plan.departs, trip.today))
+
   match trip.status {
     :open => if obstacle(trip) is some(reason) {
       <Unbookable trip={trip} reason={reason}/>
@@ -72,11 +76,20 @@ view MainPanel(trip: ShownTrip) {
     :accepted(offer, day) => <section class="card stack wide">
       <h2 class="success">"Accepted on {words.day(day, trip.today)}"</h2>
       <OfferLines offer={offer} currency={trip.currency}/>
-      <p class="muted">"Confirm each piece with its supplier before its hold ends."</p>
+      if not @errands.is_empty() {
+        <p class="muted">"Confirm each piece with its supplier before its hold ends."</p>
+      }
     </section>
     :declined(day) => <section class="card stack wide">
       <h2>"Declined on {words.day(day, trip.today)}"</h2>
-      <p class="muted">"Let the suppliers know that they can release their holds."</p>
+      if @errands.has(:cancel) {
+        <p class="muted">
+          "Cancel each confirmed piece with its supplier. A supervisor then takes back its confirmation."
+        </p>
+      }
+      if @errands.has(:release) {
+        <p class="muted">"Let the suppliers know that they can release their holds."</p>
+      }
     </section>
   }
 }

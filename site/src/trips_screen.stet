@@ -63,18 +63,25 @@ view TripsScreen(
       match field {
         "group" => <a class="row-link title" href="/trips/{trip.id}">{trip.group}</a>
         "departs" => "{locale.date(trip.departs)}"
-        "status" => <span
-          class="badge"
-          class.primary={trip.status is :open}
-          class.success={trip.status is :accepted}
-        >
-          {trip.status.label}
-        </span>
+        "status" => <Status trip={trip}/>
         "total" => <Total trip={trip} currency={@found.currency}/>
         else => "{@table.cell_text(trip, field)}"
       }
     }
   </DataTable>
+}
+
+view Status(trip: Listed) {
+  <div class="lines">
+    <span
+      class="badge"
+      class.primary={trip.status is :open}
+      class.success={trip.status is :accepted}
+    >
+      {trip.status.label}
+    </span>
+    if trip.progress is some(progress) { <small>{words.progress(progress)}</small> }
+  </div>
 }
 
 view Total(trip: Listed, currency: Currency) {

@@ -1,6 +1,7 @@
 // How the screens write amounts, days and the cost of waiting.
 import locale
 import time { Date }
+import ../../share/booking { Progress }
 import ../../share/currency { Currency }
 import ../../share/hold { Confirmation, Money, Terms }
 import ../../share/pricing { Step }
@@ -31,6 +32,15 @@ pub fn countdown(last_day: Date, today: Date) -> Text {
   }
 }
 
+pub fn due(deadline: Date, today: Date) -> Text {
+  match time.days_between(today, deadline) {
+    0 => "Due today"
+    1 => "Due tomorrow"
+    days if days < 0 => "Overdue"
+    days => "Due in {days} days"
+  }
+}
+
 pub fn days_of(step: Step, today: Date, departs: Date) -> Text {
   first = if step.first == today { "Today" } else { day(step.first, today) }
   if step.last == step.first { return first }
@@ -50,6 +60,15 @@ pub fn expiry(terms: Terms, currency: Currency) -> Text {
 pub fn confirmation(terms: Terms, given: Confirmation, currency: Currency) -> Text {
   price = "{terms.quantity} × {money(given.price, currency)}"
   if given.number.is_blank() { price } else { "{price}, number {given.number}" }
+}
+
+pub fn progress(so_far: Progress) -> Text {
+  if so_far.is_booked() { "Booked" } else { "{so_far.confirmed} of {so_far.agreed} confirmed" }
+}
+
+pub fn overrun(amount: Money, currency: Currency) -> Text {
+  if amount == 0 { return "Nothing over or under" }
+  "{money(amount.abs(), currency)} {if amount > 0 { "over" } else { "under" }}"
 }
 
 pub fn cost_of_waiting(cost: Cost, currency: Currency) -> Text {
