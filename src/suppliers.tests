@@ -2,7 +2,7 @@ import calls { ExportCall }
 import tasks
 import test_tabs { css }
 import time { Date }
-import server/scenarios { TestClient, kill, start, wait }
+import server/scenarios { TestClient, becomes_true, kill, start, wait }
 import ../share/hold { Terms }
 import ../share/pricing { flights, hotel, march }
 import ./account { joined, signed_in }
@@ -272,6 +272,7 @@ test "any agent sees how each piece stands, and how far the confirmed ones are o
     expect tab.texts(css(".stats dd")) == ["1 of 3 confirmed", "$110 under"]
     expect tab.texts(css(".standing > *"))
       == ["To confirm", "Overdue", "Confirmed", "20 × $40", "To confirm", "Due in 3 days"]
+    expect tab.count(css(".holds td button")) == 0
     tab.visit("/trips")
     expect tab.texts(css("td:nth-child(6) .lines > *")) == ["Accepted", "1 of 3 confirmed"]
 
@@ -316,5 +317,81 @@ test "a trip whose group has left still says what was never confirmed" with test
     ann.send(acceptance(ann, id))
     wait(24h * 4)
     expect ann.open_tab("/trips/{id}").texts(css(".stats dd")) == ["0 of 1 confirmed"]
+  })
+}
+
+// ## Through a trip's page
+
+test "an agent confirms a piece at its held price, with the supplier's number" with test_tabs {
+  play(() => {
+    ann = joined("ann")
+    id = accepted_lisbon(ann)
+    tab = ann.open_tab("/trips/{id}")
+    tab.click("Confirm Hotel")
+    expect tab.value("Price, each (USD)") == "600.00"
+    expect tab.attribute("Price, each (USD)", "readonly") is not none
+    tab.type("Their confirmation number, if any", "TV-77")
+    tab.set_network(each(:ok, :lost_reply(1)))
+    tab.click("Save as confirmed")
+    expect becomes_true(45s, () => tab.count(css("dialog[open]")) == 0)
+    expect tab.texts(css(".standing > *"))[..2] == ["Confirmed", "10 × $600, number TV-77"]
+    expect tab.texts(css(".history p"))[..2]
+      == ["Confirmed Hotel, 10 × $600, number TV-77", "Accepted at $14,910"]
+  })
+}
+
+test "if a hold ends while its dialog is open, nothing is saved until the agent has been told"
+    with test_tabs {
+  is_offline = each(false, true)
+  play(() => {
+    ann = joined("ann")
+    id = accepted_lisbon(ann)
+    wait(62h + 50m)  // It's 23:50 on March 3.
+    tab = ann.open_tab("/trips/{id}")
+    tab.click("Confirm Hotel")
+    tab.type("Their confirmation number, if any", "TV-77")
+    if is_offline { tab.set_network(:offline) }
+    wait(20m)
+    tab.click("Save as confirmed")
+    tab.set_network(:ok)
+    wait(20s)
+    expect confirmed_prices(ann, id).is_empty()
+    expect tab.has_text(css("dialog .alert"), "The hold has ended.")
+    expect tab.value("Price, each (USD)") == "725.50"
+    tab.type("Price, each (USD)", "700")
+    tab.click("Save as confirmed")
+    expect tab.texts(css(".stats dd")) == ["1 of 3 confirmed", "$1,000 over"]
+    expect tab.is_visible("10 × $700, number TV-77")
+    tab.close()
+
+    wait(48h)
+    later = ann.open_tab("/trips/{id}")
+    later.click("Confirm Tram tour")
+    expect later.value("Price, each (USD)") == ""
+    later.click("Save as confirmed")
+    expect confirmed_prices(ann, id) == [700]
+    later.type("Price, each (USD)", "40")
+    later.click("Save as confirmed")
+    expect later.texts(css(".stats dd")) == ["2 of 3 confirmed", "$890 over"]
+    expect accepted_total(ann, id) == some(14_910)
+  })
+}
+
+test "an open confirmation is stopped by a change, even one that's changed back" with test_tabs {
+  play(() => {
+    (ann, (sue, _)) = (joined("ann"), invited("sue", :supervisor))
+    id = accepted_lisbon(ann)
+    tab = ann.open_tab("/trips/{id}")
+    tab.click("Confirm Hotel")
+    if each(true, false) {
+      confirm_piece(sue, id, "Hotel", 600)
+      take_back_piece(sue, id, "Hotel")
+    } else {
+      reopen_trip(sue, id)
+      ann.send(acceptance(ann, id))
+    }
+
+    expect becomes_true(5s, () => tab.is_disabled("Save as confirmed"))
+    expect tab.has_text(css("dialog .alert"), "This piece or its trip has just changed.")
   })
 }

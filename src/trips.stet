@@ -28,6 +28,8 @@ pub data ShownTrip {
   is_reached_today: Bool,
   may_reopen: Bool,
   may_reassign: Bool,
+  may_tell_suppliers: Bool,
+  may_take_back: Bool,
   today: Date,
   currency: Currency,
 }
@@ -61,6 +63,8 @@ pub fn shown(db: State, viewer: Viewer, id: Str, trip: Trip, today: Date) -> Sho
     is_reached_today: trip.last_reached() == today,
     may_reopen: viewer.may(:reopen, trip),
     may_reassign: viewer.may(:reassign, trip),
+    may_tell_suppliers: viewer.may(:tell_supplier, trip),
+    may_take_back: viewer.may(:take_back, trip),
     today,
     currency: db.agency.currency,
   }

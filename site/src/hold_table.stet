@@ -3,9 +3,11 @@ import calls
 import icons { Icon }
 import extra/data_table
 import widgets/dialog
+import ../../share/booking
 import ../../share/hold { Hold, Kind, Terms, max_holds }
 import ../../src/holds
 import ../../src/trips { ShownTrip }
+import ./confirmation_dialog { ConfirmationDialog }
 import ./hold_form { EditHoldDialog, NewHoldDialog }
 import ./piece_standing { PieceStanding }
 import ./words
@@ -13,6 +15,7 @@ import ./words
 pub view HoldTable(trip: ShownTrip) {
   var is_adding = false
   var editing: Hold? = none
+  var confirming: booking.Piece? = none
   var query = data_table.Query { page_size: max_holds }
   live is_open = trip.status is :open
   live columns = [
@@ -27,7 +30,7 @@ pub view HoldTable(trip: ShownTrip) {
       has_data: false,
     ),
     data_table.column("standing", "With the supplier", cell_class: "wrap", has_data: false),
-    data_table.actions_column("Change", width: 96),
+    data_table.actions_column("Change", width: 112),
   ]
   live table = data_table.table(
     trip.holds,
@@ -53,7 +56,15 @@ pub view HoldTable(trip: ShownTrip) {
       view cell(hold, field) {
         if field != "actions" {
           <HoldCell trip={trip} hold={hold} field={field}/>
-        } else if @is_open {
+        } else if errand_for(trip, hold) is some(:confirm(_, _)) {
+          <button
+            class="small"
+            aria-label="Confirm {hold.terms.name}"
+            on.click={@confirming = piece_of(trip, hold)}
+          >
+            "Confirm"
+          </button>
+        } else if @is_open and not hold.is_confirmed() {
           <div class="hold-buttons">
             <HoldButtons trip_id={trip.id} hold={hold} on.edit={@editing = hold}/>
           </div>
@@ -70,6 +81,29 @@ pub view HoldTable(trip: ShownTrip) {
     latest = trip.holds.first_where(hold => hold.id == opened.id) else opened
     <EditHoldDialog trip={trip} hold={latest} on.close={@editing = none}/>
   }
+  if @confirming is some(opened) {
+    <ConfirmationDialog
+      key={opened.hold.id}
+      trip_id={trip.id}
+      opened_with={opened}
+      current={trip.holds
+        .first_where(hold => hold.id == opened.hold.id)
+        .map(hold => piece_of(trip, hold))}
+      today={trip.today}
+      currency={trip.currency}
+      on.close={@confirming = none}
+    />
+  }
+}
+
+fn piece_of(trip: ShownTrip, hold: Hold) -> booking.Piece {
+  booking.Piece.on(trip.today, hold, trip.status, trip.reopenings)
+}
+
+// It's none for someone who may not record it.
+fn errand_for(trip: ShownTrip, hold: Hold) -> booking.Errand? {
+  if not trip.may_tell_suppliers { return none }
+  booking.errand(hold, trip.status, trip.plan.departs, trip.today)
 }
 
 view HoldCell(trip: ShownTrip, hold: Hold, field: Str) {
@@ -120,8 +154,7 @@ view Piece(terms: Terms) {
     <div class="lines">
       <strong>{terms.name}</strong>
       <small>
-        {terms.supplier}
-        if not terms.reference.is_blank() { " · {terms.reference}" }
+        {words.supplier(terms)}
         if not terms.is_essential { " · Optional" }
       </small>
     </div>

@@ -56,6 +56,10 @@ pub fn expiry(terms: Terms, currency: Currency) -> Text {
   if terms.is_essential { "{terms.name}: lost" } else { "{terms.name}: drops out" }
 }
 
+pub fn supplier(terms: Terms) -> Text {
+  if terms.reference.is_blank() { terms.supplier } else { "{terms.supplier} · {terms.reference}" }
+}
+
 // Gives "10 × $600", and then the supplier's number if there is one.
 pub fn confirmation(terms: Terms, given: Confirmation, currency: Currency) -> Text {
   price = "{terms.quantity} × {money(given.price, currency)}"
