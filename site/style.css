@@ -63,7 +63,7 @@ a.title:hover { text-decoration: underline }
   background: var(--selected);
   color: var(--primary-text);
 }
-.hold-buttons { display: flex; justify-content: end; gap: 0.25rem }
+.hold-buttons { display: flex; flex-wrap: wrap; justify-content: end; gap: 0.25rem }
 .hold-buttons button { margin: 0 }
 .expired { color: var(--muted-foreground); text-decoration: line-through }
 

@@ -395,3 +395,78 @@ test "an open confirmation is stopped by a change, even one that's changed back"
     expect tab.has_text(css("dialog .alert"), "This piece or its trip has just changed.")
   })
 }
+
+test "a supervisor takes back a confirmation, which stops an acceptance that's open"
+    with test_tabs {
+  play(() => {
+    (ann, (sue, _)) = (joined("ann"), invited("sue", :supervisor))
+    id = accepted_lisbon(ann)
+    confirm_piece(ann, id, "Hotel", 600)
+    confirm_piece(ann, id, "Flights", 400)
+    wait(24h * 9)
+    reopen_trip(sue, id)
+    (anns, sues) = (ann.open_tab("/trips/{id}"), sue.open_tab("/trips/{id}"))
+    expect not anns.is_visible("Take back Hotel")
+    expect not sues.is_visible("Edit Hotel") and not sues.is_visible("Remove Hotel")
+    anns.click("They accept")
+    sues.click("Take back Hotel")
+    sues.click("Take it back")
+    expect sues.texts(css(".stats dd"))[0] == "$15,255" and sues.is_visible("Edit Hotel")
+    expect sues.texts(css(".history p"))[0] == "Took back the confirmation of Hotel, 10 × $600"
+    expect becomes_true(5s, () => anns.is_disabled("Accept at $14,000"))
+  })
+}
+
+test "an agent releases a hold, reopens the trip, and records it as held again" with test_tabs {
+  play(() => {
+    ann = joined("ann")
+    tab = ann.open_tab("/trips/{declined_lisbon(ann)}")
+    tab.click("Release Hotel")
+    tab.click("Save as released")
+    expect tab.texts(css(".standing .badge")) == ["Released", "To release", "To release"]
+    expect tab.texts(css(".holds td:nth-child(5)")) == ["$6,000", "$910", "$8,000"]
+    tab.click("Reopen the trip")
+    tab.click("Reopen")
+    expect ann.open_tab("/").texts(css(".deadline > *, .stakes strong"))
+      == ["Fri, Mar 5", "Tram tour", "$16,165"]
+
+    tab.click("Edit Hotel")
+    expect tab.has_text(css("dialog .alert"), "This hold was released.")
+    tab.type("What's held", "Rooms")
+    tab.click("Save")
+    expect tab.texts(css(".stats dd"))[0] == "$16,165"
+    tab.click("Held again: Rooms")
+    expect tab.value("Held until the end of") == "2027-03-03"
+    tab.click("Save as held")
+    expect tab.texts(css(".stats dd"))[0] == "$14,910"
+    expect tab.texts(css(".history p"))[..4] == [
+      "Recorded Rooms as held again through Mar 3, 2027",
+      "Changed Rooms: name from Hotel to Rooms",
+      "Reopened the trip",
+      "Released Hotel",
+    ]
+  })
+}
+
+test "a release that's still being asked about, or is on its way, doesn't follow a newer answer"
+    with test_tabs {
+  is_sent = each(true, false)
+  play(() => {
+    ann = joined("ann")
+    id = declined_lisbon(ann)
+    tab = ann.open_tab("/trips/{id}")
+    tab.click("Release Hotel")
+    if is_sent {
+      tab.set_network(:late_request(5s), only: "/_calls/suppliers/release")
+      tab.click("Save as released")
+    }
+
+    reopen_trip(ann, id)
+    ann.send(Server.answers.decline(id, ""))
+    wait(5s)
+    if not is_sent { tab.click("Save as released") }
+    wait(6s)
+    expect not hold_named(ann, id, "Hotel").is_released()
+    expect tab.screen().contains("has changed since you")
+  })
+}

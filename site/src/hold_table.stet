@@ -8,14 +8,16 @@ import ../../share/hold { Hold, Kind, Terms, max_holds }
 import ../../src/holds
 import ../../src/trips { ShownTrip }
 import ./confirmation_dialog { ConfirmationDialog }
-import ./hold_form { EditHoldDialog, NewHoldDialog }
+import ./hold_form { EditHoldDialog, HeldAgainDialog, NewHoldDialog }
 import ./piece_standing { PieceStanding }
+import ./supplier_buttons { ReleaseButton, TakeBackButton }
 import ./words
 
 pub view HoldTable(trip: ShownTrip) {
   var is_adding = false
   var editing: Hold? = none
   var confirming: booking.Piece? = none
+  var holding_again: Hold? = none
   var query = data_table.Query { page_size: max_holds }
   live is_open = trip.status is :open
   live columns = [
@@ -64,8 +66,23 @@ pub view HoldTable(trip: ShownTrip) {
           >
             "Confirm"
           </button>
-        } else if @is_open and not hold.is_confirmed() {
+        } else if errand_for(trip, hold) is some(:release) {
+          <ReleaseButton trip_id={trip.id} piece={piece_of(trip, hold)}/>
+        } else if hold.is_confirmed() {
+          if trip.may_take_back {
+            <TakeBackButton trip_id={trip.id} piece={piece_of(trip, hold)}/>
+          }
+        } else if @is_open {
           <div class="hold-buttons">
+            if hold.is_released() {
+              <button
+                class="small"
+                aria-label="Held again: {hold.terms.name}"
+                on.click={@holding_again = hold}
+              >
+                "Held again"
+              </button>
+            }
             <HoldButtons trip_id={trip.id} hold={hold} on.edit={@editing = hold}/>
           </div>
         }
@@ -80,6 +97,15 @@ pub view HoldTable(trip: ShownTrip) {
   if @editing is some(opened) {
     latest = trip.holds.first_where(hold => hold.id == opened.id) else opened
     <EditHoldDialog trip={trip} hold={latest} on.close={@editing = none}/>
+  }
+  if @holding_again is some(opened) {
+    latest = trip.holds.first_where(hold => hold.id == opened.id) else opened
+    <HeldAgainDialog
+      key={opened.id}
+      trip_id={trip.id}
+      piece={piece_of(trip, latest)}
+      on.close={@holding_again = none}
+    />
   }
   if @confirming is some(opened) {
     <ConfirmationDialog
