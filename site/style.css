@@ -151,6 +151,9 @@ address a { display: flex; align-items: center; gap: 0.5rem }
 .follow-up { display: flex; gap: 0.5rem; align-items: center; justify-content: space-between }
 .follow-up > button { flex: none }
 
+/* Suppliers */
+.errands tr:has(.overdue) { --row-background: var(--destructive-soft) }
+
 /* The supervisor's screens */
 .people > li { column-gap: 0.75rem; align-items: center }
 .team {

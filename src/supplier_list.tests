@@ -1,4 +1,5 @@
-import server/scenarios { TestClient, wait }
+import test_tabs { css }
+import server/scenarios { TestClient, becomes_true, wait }
 import ../share/hold { Terms }
 import ../share/pricing { flights, hotel, march, tram_tour }
 import ./account { joined }
@@ -78,6 +79,22 @@ test "pieces to confirm come before those to cancel, and those before holds to r
   })
 }
 
+test "a declined trip is off the list once its holds have expired and its pieces are cancelled" {
+  play(() => {
+    (ann, (sue, _)) = (joined("ann"), invited("sue", :supervisor))
+    id = accepted_lisbon(ann)
+    confirm_piece(ann, id, "Hotel", 600)
+    confirm_piece(ann, id, "Flights", 400)
+    wait(24h * 9)
+    reopen_trip(sue, id)
+    take_back_piece(sue, id, "Hotel")
+    ann.send(Server.answers.decline(id, ""))
+    expect errands(ann) == [("Flights", :cancel)]
+    take_back_piece(sue, id, "Flights")
+    expect errands(ann).is_empty()
+  })
+}
+
 test "a piece that was agreed while confirmed is listed once that's taken back" {
   play(() => {
     (ann, (sue, _)) = (joined("ann"), invited("sue", :supervisor))
@@ -125,5 +142,115 @@ test "a piece is due by the departure, and a trip is off the list from the day a
     ]
     wait(24h)
     expect errands(ann, everyone).is_empty()
+  })
+}
+
+// ## Through the page
+
+test "each row says what to confirm, by when, and what missing that costs" with test_tabs {
+  play(() => {
+    (ann, bo) = (joined("ann"), joined("bo"))
+    id = trip_with(ann, [flights(), Terms { ..hotel(), reference: "H-12" }, tram_tour()])
+    ann.send(acceptance(ann, id))
+    tab = ann.open_tab("/")
+    tab.click("Suppliers")
+    expect tab.texts(css("td .lines > *")) == [
+      "Choir", "Hotel", "Tivoli · H-12", "Wed, Mar 3", "Due in 2 days", "$1,255 more",
+      "Choir", "Tram tour", "Carris · Optional", "Fri, Mar 5", "Due in 4 days", "Lost",
+      "Choir", "Flights", "TAP", "Tue, Mar 9", "Due in 8 days", "Lost",
+    ]
+
+    bos = bo.open_tab("/suppliers")
+    expect bos.is_visible("There's nothing to confirm, cancel or release.")
+    bos.click("Everyone's")
+    expect bos.texts(css("td:nth-child(1) small")) == ["ann", "ann", "ann"]
+    expect bos.count(css("td button")) == 0 and not bos.received_text().contains("Maria")
+
+    for name in ["Hotel", "Tram tour", "Flights"] {
+      tab.click("Confirm {name} for Choir")
+      expect tab.value("Their confirmation number, if any") == ""
+      tab.type("Their confirmation number, if any", "TV-77")
+      tab.click("Save as confirmed")
+      wait(1s)
+    }
+
+    expect tab.is_visible("There's nothing to confirm, cancel or release.")
+  })
+}
+
+test "a number that was typed for one piece isn't offered for another" with test_tabs {
+  play(() => {
+    ann = joined("ann")
+    _ = accepted_lisbon(ann)
+    tab = ann.open_tab("/suppliers")
+    tab.click("Confirm Hotel for Choir")
+    tab.type("Their confirmation number, if any", "TV-77")
+    if each(true, false) { tab.click("Cancel") } else { tab.reload() }
+    tab.click("Confirm Flights for Choir")
+    expect tab.value("Their confirmation number, if any") == ""
+    expect tab.value("Price, each (USD)") == "400.00"
+  })
+}
+
+test "overdue pieces are marked, and each cost is measured from what was agreed" with test_tabs {
+  play(() => {
+    ann = joined("ann")
+    ann.send(acceptance(ann, trip_leaving(ann, march(7), [hotel(), tram_tour(), flights()])))
+    at_fallback = trip_with(ann, [hotel()])
+    wait(24h * 5)
+    ann.send(acceptance(ann, at_fallback))
+    wait(24h)
+    tab = ann.open_tab("/suppliers")
+    expect tab.texts(css("td:nth-child(3) small")) == ["Overdue", "Overdue", "Overdue", "Due today"]
+    expect tab.texts(css("td:nth-child(4) strong"))
+      == ["$1,255 more", "Lost", "No extra cost", "The group leaves without it"]
+    expect tab.count(css("td:nth-child(4) small", text: "Its hold has ended")) == 3
+  })
+}
+
+test "an agent releases a hold from its row, and a supervisor records a cancellation"
+    with test_tabs {
+  play(() => {
+    (ann, (sue, _)) = (joined("ann"), invited("sue", :supervisor))
+    id = accepted_lisbon(ann)
+    confirm_piece(ann, id, "Flights", 400)
+    reopen_trip(sue, id)
+    ann.send(Server.answers.decline(id, ""))
+    wait(24h * 3)
+    anns = ann.open_tab("/suppliers")
+    expect anns.texts(css(".errands h2, td strong"))
+      == ["To cancel", "Flights", "To release", "Tram tour"]
+    expect anns.is_visible("Ask a supervisor")
+    anns.click("Release Tram tour for Choir")
+    anns.click("Save as released")
+
+    sues = sue.open_tab("/suppliers?everyone=true")
+    sues.click("Take back Flights for Choir")
+    sues.click("Take it back")
+
+    // The seats are a hold again, and that's still running.
+    expect becomes_true(
+      5s,
+      () => anns.texts(css(".errands h2, td strong")) == ["To release", "Flights"],
+    )
+  })
+}
+
+test "a row's dialog stops a save after midnight, and says so if a colleague gets there first"
+    with test_tabs {
+  play(() => {
+    (ann, (sue, _)) = (joined("ann"), invited("sue", :supervisor))
+    id = accepted_lisbon(ann)
+    wait(62h + 50m)
+    tab = ann.open_tab("/suppliers")
+    tab.click("Confirm Hotel for Choir")
+    wait(20m)
+    tab.click("Save as confirmed")
+    expect errands(ann).size == 3 and tab.has_text(css("dialog .alert"), "The hold has ended.")
+    expect tab.value("Price, each (USD)") == "725.50"
+
+    confirm_piece(sue, id, "Hotel", 700)
+    expect becomes_true(5s, () => tab.has_text(css("dialog .alert"), "has just changed"))
+    expect tab.is_disabled("Save as confirmed")
   })
 }

@@ -10,6 +10,7 @@ import ./calls_screen
 import ./people_screen
 import ./reset_screens
 import ./sign_in { SignInForm }
+import ./suppliers_screen
 import ./trip_forms
 import ./trip_screen
 import ./trips_screen

@@ -14,6 +14,7 @@ import ./words
 // `current` is none once the piece has left the screen.
 pub view ConfirmationDialog(
   trip_id: Text,
+  group: Str,
   opened_with: Piece,
   current: Piece?,
   today: Date,
@@ -33,7 +34,7 @@ pub view ConfirmationDialog(
   }
 
   <AlertDialog class="confirmation" aria-label="Confirm a piece" on.close={on.close()}>
-    <h2>"Confirm {@terms.name}"</h2>
+    <h2>"Confirm {@terms.name} for {group}"</h2>
     <form
       on.submit={
         await Server.suppliers.confirm(trip_id, @decision.seen, form)

@@ -67,10 +67,18 @@ pub view HoldTable(trip: ShownTrip) {
             "Confirm"
           </button>
         } else if errand_for(trip, hold) is some(:release) {
-          <ReleaseButton trip_id={trip.id} piece={piece_of(trip, hold)}/>
+          <ReleaseButton
+            label="Release {hold.terms.name}"
+            trip_id={trip.id}
+            piece={piece_of(trip, hold)}
+          />
         } else if hold.is_confirmed() {
           if trip.may_take_back {
-            <TakeBackButton trip_id={trip.id} piece={piece_of(trip, hold)}/>
+            <TakeBackButton
+              label="Take back {hold.terms.name}"
+              trip_id={trip.id}
+              piece={piece_of(trip, hold)}
+            />
           }
         } else if @is_open {
           <div class="hold-buttons">
@@ -111,6 +119,7 @@ pub view HoldTable(trip: ShownTrip) {
     <ConfirmationDialog
       key={opened.hold.id}
       trip_id={trip.id}
+      group={trip.plan.group}
       opened_with={opened}
       current={trip.holds
         .first_where(hold => hold.id == opened.hold.id)

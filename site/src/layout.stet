@@ -38,6 +38,9 @@ pub view Shell(children: view()) in Layout {
       <a class="brand" href="/"><Icon name={icons.hourglass}/>"Before the Holds Run Out"</a>
       <nav>
         <a href="/" aria-current={if_in("")}><Icon name={icons.phone}/>"Calls"</a>
+        <a href="/suppliers" aria-current={if_in("suppliers")}>
+          <Icon name={icons.handshake}/>"Suppliers"
+        </a>
         <a href="/trips" aria-current={if_in("trips")}><Icon name={icons.luggage}/>"Trips"</a>
         if @is_supervisor {
           <a href="/at-risk" aria-current={if_in("at-risk")}>

@@ -4,13 +4,13 @@ import widgets/dialog
 import ../../share/booking { Piece }
 import ../../src/suppliers
 
-pub view ReleaseButton(trip_id: Text, piece: Piece) {
+pub view ReleaseButton(trip_id: Text, piece: Piece, label: Str) {
   live decision = calls.deciding_on(piece)
   live terms = piece.hold.terms
 
   <button
     class="small"
-    aria-label="Release {@terms.name}"
+    aria-label={label}
     on.click={
       detail = "Do this once you've told {@terms.supplier}. The hold then counts as expired, even if the trip is reopened."
       if await dialog.confirm(
@@ -26,13 +26,13 @@ pub view ReleaseButton(trip_id: Text, piece: Piece) {
   </button>
 }
 
-pub view TakeBackButton(trip_id: Text, piece: Piece) {
+pub view TakeBackButton(trip_id: Text, piece: Piece, label: Str) {
   live decision = calls.deciding_on(piece)
   live name = piece.hold.terms.name
 
   <button
     class="small"
-    aria-label="Take back {@name}"
+    aria-label={label}
     on.click={
       detail = "Do this if it's been cancelled, or was a mistake. The piece is then a hold again, on its old terms."
       if await dialog.confirm(

@@ -86,7 +86,7 @@ pub fn cost_of_waiting(cost: Cost, currency: Currency) -> Text {
   "Goes without {dropped}, and pays {difference(cost.extra, currency)} for the rest"
 }
 
-fn difference(amount: Money, currency: Currency) -> Text {
+pub fn difference(amount: Money, currency: Currency) -> Text {
   if amount == 0 { return "same price" }
   "{money(amount.abs(), currency)} {if amount > 0 { "more" } else { "less" }}"
 }
