@@ -7,9 +7,16 @@ import ../share/pricing
 import ../share/waiting
 import ./access
 import ./state { State, Trip }
+import ./supplier_list
 import ./trips { ShownTrip }
 
-pub data CallList { trips: List<ShownTrip>, today: Date, currency: Currency, needs_setup: Bool }
+pub data CallList {
+  trips: List<ShownTrip>,
+  pieces_due: Int,
+  today: Date,
+  currency: Currency,
+  needs_setup: Bool,
+}
 
 export query calls(user: User, db: State, now: Now, everyone: Bool) -> CallList {
   // Nobody is forgotten: it has each of the caller's open trips, or of everyone's.
@@ -42,6 +49,7 @@ export query calls(user: User, db: State, now: Now, everyone: Bool) -> CallList 
   found = if everyone { db.open_trips() } else { db.open_trips_of(viewer.id) }
   CallList {
     trips: in_call_order(found.map(((id, trip)) => trips.shown(db, viewer, id, trip, today))),
+    pieces_due: supplier_list.count_due(db, viewer.id, everyone, today),
     today,
     currency: db.agency.currency,
     needs_setup: db.agency.time_zone is none,

@@ -25,10 +25,22 @@ pub data SupplierList { rows: List<SupplierRow>, today: Date, currency: Currency
 
 export query list(user: User, db: State, now: Now, everyone: Bool) -> SupplierList {
   (viewer, today) = (access.viewer(user), db.agency.today(now))
-  found = if everyone { db.answered_trips(today) } else { db.answered_trips_of(viewer.id, today) }
+  found = trips_for(db, viewer.id, everyone, today)
   var rows = found.flat_map(((id, trip)) => rows_of(db, viewer, id, trip, today))
   rows.sort_by(row => urgency(row))
   SupplierList { rows, today, currency: db.agency.currency }
+}
+
+// How many of that list's pieces to confirm are due today or overdue.
+pub fn count_due(db: State, agent_id: Str, everyone: Bool, today: Date) -> Int {
+  trips_for(db, agent_id, everyone, today).sum(((_, trip)) => trip.holds.count(hold => {
+    booking.errand(hold, trip.status, trip.plan.departs, today) is some(:confirm(due, _))
+      and due <= today
+  }))
+}
+
+pub fn trips_for(db: State, agent_id: Str, everyone: Bool, today: Date) -> List<(Text, Trip)> {
+  if everyone { db.answered_trips(today) } else { db.answered_trips_of(agent_id, today) }
 }
 
 pub fn rows_of(db: State, viewer: Viewer, id: Str, trip: Trip, today: Date) -> List<SupplierRow> {

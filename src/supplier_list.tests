@@ -254,3 +254,26 @@ test "a row's dialog stops a save after midnight, and says so if a colleague get
     expect tab.is_disabled("Save as confirmed")
   })
 }
+
+test "Calls says how many pieces are due today or overdue, and links to them" with test_tabs {
+  play(() => {
+    (ann, bo) = (joined("ann"), joined("bo"))
+    (id, _, _) = (accepted_lisbon(ann), accepted_lisbon(bo), declined_lisbon(ann))
+    wait(38h + 59m + 40s)  // It's nearly the end of March 2.
+    tab = ann.open_tab("/")
+    expect tab.count(css(".pieces-due")) == 0
+    wait(30s)
+    expect tab.has_text(css(".pieces-due"), "1 piece is due today or overdue.")
+    expect tab.count(css(".calls")) == 0
+    tab.close()
+
+    wait(48h)
+    confirm_piece(ann, id, "Hotel", 700)
+    later = ann.open_tab("/")
+    expect later.has_text(css(".pieces-due"), "1 piece is due today or overdue.")
+    later.click("Everyone's")
+    expect later.has_text(css(".pieces-due"), "3 pieces are due today or overdue.")
+    later.click("Confirm with the suppliers")
+    expect later.count(css(".to-confirm tbody tr")) == 5
+  })
+}

@@ -66,6 +66,14 @@ view CallsScreen(everyone: Bool = false) at "/" in Shell {
       </span>
     </div>
   }
+  if @list.pieces_due > 0 {
+    <div class="alert warning pieces-due">
+      <span>
+        "{@list.pieces_due.with_noun("piece is", "pieces are")} due today or overdue. "
+        <a href="/suppliers?everyone={everyone}">"Confirm with the suppliers"</a>
+      </span>
+    </div>
+  }
   if @list.trips.is_empty() {
     <div class="empty">
       <Icon name={icons.phone}/>
