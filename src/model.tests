@@ -379,8 +379,10 @@ fn World.compare_calls(self, person: Person, everyone: Bool) {
 
 fn World.compare_risks(self, days: Int) {
   risks = @client(:sue).send(Server.supervision.at_risk(days))
-  expect risks.map(risk => risk.trip.id).sorted() == @open_trips(sale => {
-    @today <= sale.departs
+  expect risks.map(risk => risk.trip.id).sorted() == @ids.sorted().filter(id => {
+    sale = @sale(id)
+    sale.answer is not :no(_)
+      and @today <= sale.departs
       and sale.pieces.any(it => it.is_vital() and it.until < min(@today + days, sale.departs))
   })
 }

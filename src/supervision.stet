@@ -4,6 +4,7 @@ import fields
 import time { Date }
 import server/backend { Now, Staff, Tx }
 import server/members { Member }
+import ../share/booking
 import ../share/event { Event }
 import ../share/hold { Hold }
 import ../share/pricing
@@ -18,14 +19,14 @@ pub data Risk { trip: ShownTrip, last_day: Date, is_lost: Bool, pieces: List<Tex
 
 pub Risk is fields.Fields
 
-// The open trips that lose an essential piece within `days`, counting today, or have lost one.
-// A piece that's held until the group leaves is never lost, and a group that has left is past help.
-// Those that can be saved come first.
+// The open and accepted trips that lose an essential piece within `days`, counting today, or have
+// lost one. A piece that's confirmed, or held until the group leaves, is never lost, and a group
+// that has left is past help. Those that can be saved come first.
 export query at_risk(staff: Staff, db: State, now: Now, days: Int) -> List<Risk> {
   // It has each such trip, and no other.
   claim succeeds and every id: Text {
     if db.trips.row(id) is some(trip)
-        and trip.status is :open
+        and trip.status is not :declined(_)
         and is_losing(trip, db.agency.today(now), days) {
       any risk in result { risk.trip.id == id }
     }
@@ -33,7 +34,7 @@ export query at_risk(staff: Staff, db: State, now: Now, days: Int) -> List<Risk>
 
   claim succeeds and every risk in result {
     db.trips.row(risk.trip.id) is some(trip)
-      and trip.status is :open
+      and trip.status is not :declined(_)
       and is_losing(trip, db.agency.today(now), days)
       and risk.describes(trip, db.agency.today(now))
   }
@@ -41,7 +42,9 @@ export query at_risk(staff: Staff, db: State, now: Now, days: Int) -> List<Risk>
   claim succeeds and every i in 1..result.size { may_precede(result[i - 1], result[i]) }
 
   (viewer, today) = (access.supervisor(staff), db.agency.today(now))
-  var risks = db.open_trips().filter_map(((id, trip)) => risk_of(db, viewer, id, trip, today, days))
+  found =
+    db.open_trips() + db.answered_trips(today).filter(((_, trip)) => trip.status is :accepted(_, _))
+  var risks = found.filter_map(((id, trip)) => risk_of(db, viewer, id, trip, today, days))
   risks.sort_by(risk => (risk.is_lost, risk.last_day))
   risks
 }
@@ -137,8 +140,8 @@ spec fn may_precede(first: Risk, second: Risk) -> Bool {
 
 pub data Colleague { key id: Text, name: Text, open_trips: Int, can_take_trips: Bool }
 
-// Everyone who can be given a trip, and anyone who has left with trips still open.
-export query team(_staff: Staff) -> List<Colleague> {
+// Everyone who can be given a trip, and anyone who has left with customers or suppliers to call.
+export query team(_staff: Staff, now: Now) -> List<Colleague> {
   everyone = database.members().list().items.map(member => Colleague {
     id: member.id,
     name: account.name_of(database.state(), member.id),
@@ -146,7 +149,16 @@ export query team(_staff: Staff) -> List<Colleague> {
     can_take_trips: is_working(member),
   })
 
-  everyone.filter(it => it.can_take_trips or it.open_trips > 0)
+  everyone.filter(
+    it => it.can_take_trips or it.open_trips > 0 or has_errands(database.state(), it.id, now)
+  )
+}
+
+fn has_errands(db: State, agent_id: Str, now: Moment) -> Bool {
+  today = db.agency.today(now)
+  db.answered_trips_of(agent_id, today).any(((_, trip)) => {
+    trip.holds.any(hold => booking.errand(hold, trip.status, trip.plan.departs, today) is not none)
+  })
 }
 
 fn is_working(member: Member) -> Bool { not member.disabled and not member.invited }

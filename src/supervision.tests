@@ -5,10 +5,11 @@ import server/scenarios { TestClient, becomes_true, wait }
 import ../share/hold { Terms }
 import ../share/pricing { flights, hotel, march, tram_tour }
 import ./account { joined, signed_in }
-import ./answers { acceptance }
+import ./answers { acceptance, reopen_trip }
 import ./holds { change_hold, lisbon, trip_leaving, trip_with }
 import ./main { play }
 import ./people { invited }
+import ./suppliers { accepted_lisbon, confirm_piece, release_piece }
 import ./trips { choir, trip_of }
 import ./call_list
 import ./history
@@ -22,7 +23,8 @@ pub fn hand_over(person: TestClient, trip_id: Str, agent_id: Str) {
   person.send(Server.supervision.reassign(trip_id, seen, agent_id))
 }
 
-test "a supervisor sees just the open trips that are losing an essential piece" with test_tabs {
+test "a supervisor sees just the open and accepted trips that are losing an essential piece"
+    with test_tabs {
   play(() => {
     (ann, bo, (sue, _)) = (joined("ann"), joined("bo"), invited("sue", :supervisor))
     _ = trip_with(ann, [flights_until(2), Terms { ..hotel(), held_until: march(2) }], "Lost")
@@ -35,24 +37,28 @@ test "a supervisor sees just the open trips that are losing an essential piece" 
       "Today",
     )
     ann.send(acceptance(ann, trip_with(ann, [flights_until(3)], "Accepted")))
+    ann.send(Server.answers.decline(trip_with(ann, [flights_until(3)], "Declined"), ""))
     wait(48h)
 
     tab = sue.open_tab("/at-risk")
-    expect tab.texts(css("td .title")) == ["Today", "Third day", "Lost"]
-    expect tab.texts(css("td:nth-child(2)")) == ["Flights", "Flights", "Flights"]
+    expect tab.texts(css("td .title")) == ["Today", "Accepted", "Third day", "Lost"]
+    expect tab.texts(css("td:nth-child(2)")) == ["Flights", "Flights", "Flights", "Flights"]
     expect tab.texts(css("td:nth-child(3) small"))
-      == ["Ends today", "Ends in 2 days", "Already lost"]
-    expect tab.texts(css("td:nth-child(4)")) == ["$14,000", "$14,000", "Can't be booked"]
-    expect tab.texts(css("td:nth-child(5)")) == ["ann", "bo", "ann"]
+      == ["Ends today", "Ends today", "Ends in 2 days", "Already lost"]
+    expect tab.texts(css("td:nth-child(4)")) == ["$14,000", "$8,000", "$14,000", "Can't be booked"]
+    expect tab.texts(css("td:nth-child(5)")) == ["ann", "ann", "bo", "ann"]
     expect tab.texts(css(".team .lines > *")) == [
-      "Admin", "0 open · 0 at risk", "ann", "4 open · 2 at risk", "bo", "1 open · 1 at risk", "sue",
+      "Admin", "0 open · 0 at risk", "ann", "4 open · 3 at risk", "bo", "1 open · 1 at risk", "sue",
       "0 open · 0 at risk",
     ]
 
     tab.click("7 days")
-    expect tab.texts(css("td .title")) == ["Today", "Third day", "Fourth day", "Lost"]
+    expect tab.texts(css("td .title")) == ["Today", "Accepted", "Third day", "Fourth day", "Lost"]
     change_hold(bo, third_day, Terms { ..flights_until(5), fallback: 480 })
-    expect becomes_true(5s, () => tab.texts(css("td .title")) == ["Today", "Fourth day", "Lost"])
+    expect becomes_true(
+      5s,
+      () => tab.texts(css("td .title")) == ["Today", "Accepted", "Fourth day", "Lost"],
+    )
   })
 }
 
@@ -168,5 +174,75 @@ test "of two supervisors who reassign a trip at once, the second is told" {
     winner = replies.find_where(reply => reply.status() == 200) else panic("neither was saved")
     expect replies[1 - winner].contains("Someone else has just reassigned this trip.")
     expect trip_of(ann, id).agent_id == supervisors[winner].1
+  })
+}
+
+// ## Trips whose suppliers have been told, or have yet to be
+
+test "an accepted trip is at risk until its essential piece is confirmed" with test_tabs {
+  play(() => {
+    (ann, (bo, bo_id), (sue, _)) = (joined("ann"), invited("bo"), invited("sue", :supervisor))
+    id = lisbon(ann)
+    wait(24h * 5)
+    ann.send(acceptance(ann, id))
+    expect sue.send(Server.supervision.at_risk(3)).is_empty()
+    wait(24h)
+    tab = sue.open_tab("/at-risk")
+    expect tab.texts(
+      css("td:nth-child(1) .badge, td:nth-child(2), td:nth-child(3) small, td:nth-child(4)")
+    ) == ["Accepted", "Flights", "Ends in 2 days", "$15,255"]
+    expect tab.texts(css(".team li:nth-child(2) .lines > *")) == ["ann", "0 open · 1 at risk"]
+
+    hand_over(sue, id, bo_id)
+    confirm_piece(bo, id, "Flights", 400)
+    expect becomes_true(5s, () => tab.count(css("td .title")) == 0)
+    tab.close()
+    wait(24h * 3)
+    expect sue.send(Server.supervision.at_risk(3)).is_empty()
+  })
+}
+
+test "an accepted trip whose piece is held past its departure is never at risk" {
+  play(() => {
+    admin = signed_in("admin")
+    admin.send(acceptance(admin, trip_leaving(admin, march(4), [flights()])))
+    wait(24h * each(0, 3, 4, 9))
+    expect admin.send(Server.supervision.at_risk(14)).is_empty()
+  })
+}
+
+test "a released essential piece is lost at once, even if it was held past the departure"
+    with test_tabs {
+  play(() => {
+    admin = signed_in("admin")
+    id = trip_leaving(admin, march(each(1, 20)), [
+      flights(),
+      Terms { ..flights_until(1), name: "Coach" },
+    ])
+    admin.send(Server.answers.decline(id, ""))
+    release_piece(admin, id, "Flights")
+    reopen_trip(admin, id)
+    expect admin.open_tab("/at-risk")
+        .texts(css("td:nth-child(2), td:nth-child(3) small, td:nth-child(4)"))
+      == ["Flights", "Already lost", "Can't be booked"]
+  })
+}
+
+test "someone who has left is pointed out while they have suppliers to tell" with test_tabs {
+  play(() => {
+    (admin, (ann, ann_id), (_, bo_id)) = (signed_in("admin"), invited("ann"), invited("bo"))
+    (id, _) = (accepted_lisbon(ann), trip_with(admin, [], "Rowers"))
+    admin.send(Server.people.set_disabled(ann_id, true))
+    tab = admin.open_tab("/at-risk?days=14")
+    expect tab.texts(css(".team li:nth-child(2) .lines > *"))
+      == ["ann", "0 open · 1 at risk", "Has left, so nobody is calling these"]
+    tab.click(css(".team a", text: "ann"))
+    expect tab.texts(css("td .title")) == ["Choir"]
+
+    hand_over(admin, id, bo_id)
+    tab.visit("/at-risk")
+    expect tab.texts(css(".team a")) == ["Admin", "bo"]
+    tab.click(css(".team a", text: "Admin"))
+    expect tab.texts(css("td .title")) == ["Rowers"]
   })
 }

@@ -66,6 +66,7 @@ view RiskCell(risk: Risk, field: Str) {
     "trip.plan.group" => <div class="lines">
       <a class="title" href="/trips/{@trip.id}">{@trip.plan.group}</a>
       <small>{@trip.plan.destination}</small>
+      if @trip.status is :accepted(_, _) { <span class="badge success">"Accepted"</span> }
     </div>
     "pieces" => "{locale.list(risk.pieces)}"
     "last_day" => <div class="lines">
@@ -74,9 +75,13 @@ view RiskCell(risk: Risk, field: Str) {
         if risk.is_lost { "Already lost" } else { "{words.countdown(risk.last_day, @trip.today)}" }
       </small>
     </div>
-    "total" => <span class.danger={risk.is_lost}>
-      {words.total(outlook.total_on(@trip, @trip.today), @trip.currency)}
-    </span>
+    "total" => if @trip.status is :accepted(offer, _) {
+      "{words.money(offer.total, @trip.currency)}"
+    } else {
+      <span class.danger={risk.is_lost}>
+        {words.total(outlook.total_on(@trip, @trip.today), @trip.currency)}
+      </span>
+    }
     "trip.agent" => "{@trip.agent}"
     "last_call" => <LastCall trip={@trip}/>
     else => <ReassignButton class="small" trip={@trip}/>
@@ -84,10 +89,13 @@ view RiskCell(risk: Risk, field: Str) {
 }
 
 view TeamCard(colleague: Colleague, at_risk: Int) {
+  // All of a leaver's trips may need a new agent, and not only the open ones.
+  live only = if colleague.can_take_trips { "status:open," } else { "" }
+
   <li class="card">
     <Avatar name={colleague.name}/>
     <div class="lines">
-      <a class="title" href="/trips?filter=status:open,agent:{colleague.id}">{colleague.name}</a>
+      <a class="title" href="/trips?filter={@only}agent:{colleague.id}">{colleague.name}</a>
       <small>"{colleague.open_trips} open · {at_risk} at risk"</small>
       if not colleague.can_take_trips {
         <small class="danger">"Has left, so nobody is calling these"</small>
