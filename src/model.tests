@@ -4,6 +4,7 @@
 import calls { Edit, Seen }
 import time { Date }
 import server/scenarios { TestClient, kill, start, wait }
+import ../share/booking { Errand, Progress }
 import ../share/event { Event, Outcome }
 import ../share/hold { Money, Price, Terms }
 import ../share/offer { Line, Offer }
@@ -17,6 +18,8 @@ import ./answers { call_from, reopening }
 import ./call_list
 import ./history
 import ./holds
+import ./supplier_list
+import ./suppliers
 
 // Sue is a supervisor. With so few values, trips often tie and steps often meet.
 type Person = ann | bo | sue
@@ -40,13 +43,26 @@ type Act =
   | decline
   | reopen(Screen)
   | reassign(Person)
+  | tell(Screen, Pick, News)
+  | hold_again(Pick, Ahead)
+
+// What's recorded with a supplier.
+type News = confirm(Dollars) | take_back | release
 
 type Step = act(Person, Pick, Act) | look(Pick) | next_day | restart
 type Steps = List<Step> where it.size <= 20
 
 // ## The model
 
-data Piece { name: Text, price: Int, fallback: Int?, until: Int, is_essential: Bool }
+data Piece {
+  name: Text,
+  price: Int,
+  fallback: Int?,
+  until: Int,
+  is_essential: Bool,
+  confirmed_at: Int? = none,
+  is_released: Bool = false,
+}
 
 // What a customer agrees to: the day of departure, and each piece's name and price.
 data Deal { departs: Int, prices: List<(Text, Int)> }
@@ -65,6 +81,8 @@ data Sale {
   // What the older screen has missed.
   missed_call_back: Bool = false,
   missed_answer: Bool = false,
+  missed_pieces: List<Text> = [],
+  looked_on: Int = 1,
 }
 
 fn Quote.piece(self, name: Str, today: Int) -> Piece {
@@ -79,10 +97,15 @@ fn Quote.piece(self, name: Str, today: Int) -> Piece {
 
 fn Piece.is_vital(self) -> Bool { @is_essential and @fallback is none }
 
+fn Piece.runs(self, day: Int) -> Bool {
+  @confirmed_at is none and not @is_released and day <= @until
+}
+
 fn Sale.deal(self, day: Int) -> Deal? {
   var prices = List<(Text, Int)>()
   for piece in @pieces {
-    price = if day > piece.until { piece.fallback } else { some(piece.price) }
+    var price = if piece.runs(day) { some(piece.price) } else { piece.fallback }
+    if piece.confirmed_at is not none { price = piece.confirmed_at }
     if price is some(dollars) {
       prices.push((copy piece.name, dollars))
     } else if piece.is_essential {
@@ -96,12 +119,58 @@ fn Sale.deal(self, day: Int) -> Deal? {
 // Calls are made in this order, lowest first.
 fn Sale.rank(self, today: Int) -> (Int, Int, Int) {
   if @departs < today { return (99, 0, 0) }
-  expiry = @pieces.map(it => it.until).filter(day => day >= today).min()
+  expiry = @pieces.filter(it => it.runs(today)).map(it => it.until).min()
   if expiry is none and @deal(today) is none { return (99, 0, 0) }
   deadline = min(expiry else @departs, @departs)
-  ending = @pieces.filter(it => it.until == deadline)
+  ending = @pieces.filter(it => it.runs(today) and it.until == deadline)
   rise = ending.sum(it => (it.fallback else it.price) - it.price)
   (deadline, if ending.any(it => it.is_vital()) { 0 } else { 1 }, -rise)
+}
+
+fn Sale.agreed_price(self, piece: Piece) -> Int? {
+  :yes(deal, _) = @answer else return none
+  deal.prices.first_where(it => it.0 == piece.name).map(it => it.1)
+}
+
+// Suppliers is in this order, lowest first. It starts with 0 to confirm, 1 to cancel or 2 to
+// release.
+fn Sale.chore(self, piece: Piece, today: Int) -> (Int, Int, Int, Int)? {
+  if @departs < today { return none }
+  match @answer {
+    :yes(_, day) if piece.confirmed_at is none => {
+      agreed = try @agreed_price(piece)
+      due = if piece.runs(day) { min(piece.until, @departs) } else { day }
+      rise = if piece.runs(due + 1) { 0 } else { (piece.fallback else agreed) - agreed }
+      some((0, due, if piece.is_vital() { 0 } else { 1 }, -rise))
+    }
+    :no(_) if piece.confirmed_at is not none => some((1, @departs, 0, 0))
+    :no(_) if piece.runs(today) => some((2, piece.until, 0, 0))
+    else => none
+  }
+}
+
+// Returns what goes in the history, or none if it's refused.
+fn Sale.tell(edit self, person: Person, at: Int, news: News, today: Int) -> Text? {
+  piece = copy @pieces[at]
+  if person != @agent and person is not :sue { return none }
+  match news {
+    :confirm(price) => {
+      if @agreed_price(piece) is none or piece.confirmed_at is not none { return none }
+      if piece.runs(today) and price != piece.price { return none }
+      @pieces[at].confirmed_at = price
+      "confirmed {piece.name} at {price_of(price)}"
+    }
+    :take_back => {
+      if person is not :sue or piece.confirmed_at is none { return none }
+      @pieces[at].confirmed_at = none
+      "took back {piece.name}"
+    }
+    :release => {
+      if @answer is not :no(_) or not piece.runs(today) { return none }
+      @pieces[at].is_released = true
+      "released {piece.name}"
+    }
+  }
 }
 
 // Returns whether it's allowed. `first_deal` is the one on a screen that has been open all along.
@@ -113,18 +182,20 @@ fn Sale.apply(edit self, person: Person, act: Act, today: Int, first_deal: Deal)
     :add_hold(quote) => {
       if not is_open or quote.ahead < 0 { return false }
       @pieces.push(quote.piece("Piece {@history.size}", today))
+      @missed_pieces.push("Piece {@history.size}")
       event = "hold_added"
     }
     :change_hold(at, quote) => {
       was = copy (@pieces.get(at) else return false)
-      piece = quote.piece(was.name, today)
+      piece = Piece { ..quote.piece(was.name, today), is_released: was.is_released }
+      if was.confirmed_at is not none { return false }
       if not is_open or (piece.until < today and piece.until != was.until) { return false }
       if piece == was { return true }
       @pieces[at] = piece
       event = "hold_changed"
     }
     :remove_hold(at) => {
-      if not is_open or at >= @pieces.size { return false }
+      if not is_open or at >= @pieces.size or @pieces[at].confirmed_at is not none { return false }
       _ = @pieces.remove(at)
       event = "hold_removed"
     }
@@ -164,6 +235,7 @@ fn Sale.apply(edit self, person: Person, act: Act, today: Int, first_deal: Deal)
       if is_open or not handles or (@answer is :yes(_, _) and person is not :sue) { return false }
       if screen is :older and @missed_answer { return false }
       @answer = :waiting
+      @missed_answer = true
       event = "reopened"
     }
     :reassign(agent) => {
@@ -171,6 +243,25 @@ fn Sale.apply(edit self, person: Person, act: Act, today: Int, first_deal: Deal)
       if agent == @agent { return true }
       @agent = agent
       event = "reassigned"
+    }
+    :tell(screen, at, news) => {
+      piece = copy (@pieces.get(at) else return false)
+      is_out_of_date = @missed_answer
+        or @missed_pieces.has(piece.name)
+        or piece.runs(@looked_on) != piece.runs(today)
+      if screen is :older and is_out_of_date { return false }
+      event = @tell(person, at, news, today) else return false
+      @missed_pieces.push(piece.name)
+    }
+    :hold_again(at, ahead) => {
+      piece = copy (@pieces.get(at) else return false)
+      if not is_open or ahead < 0 or not piece.is_released or piece.confirmed_at is not none {
+        return false
+      }
+
+      @pieces[at] = Piece { ..piece, until: today + ahead, is_released: false }
+      @missed_pieces.push(piece.name)
+      event = "held {piece.name} again"
     }
   }
 
@@ -278,6 +369,8 @@ fn World.take_step(edit self, step: Step) {
       @older_screens[at] = trip_of(@client(:sue), @ids[at])
       @sales[at].missed_call_back = false
       @sales[at].missed_answer = false
+      @sales[at].missed_pieces.clear()
+      @sales[at].looked_on = @today
     }
     :next_day => {
       wait(24h)
@@ -302,6 +395,11 @@ fn World.act(edit self, person: Person, at: Int, act: Act) {
 
 fn World.shown(self, screen: Screen, at: Int) -> ShownTrip {
   if screen is :older { @older_screens[at] } else { trip_of(@client(:sue), @ids[at]) }
+}
+
+fn seen_on(screen: ShownTrip, hold_id: Str) -> Seen<booking.Piece>? {
+  hold = try screen.holds.first_where(it => it.id == hold_id)
+  Seen.of(booking.Piece.on(screen.today, hold, screen.status, screen.reopenings))
 }
 
 fn World.send(self, person: Person, at: Int, act: Act) -> Bool {
@@ -332,6 +430,20 @@ fn World.send(self, person: Person, at: Int, act: Act) -> Bool {
     :decline => client.send(Server.answers.decline(id, ""))
     :reopen(screen) => client.send(reopening(@shown(screen, at)))
     :reassign(agent) => hand_over(client, id, @people[Int(agent)].1)
+    :tell(screen, index, news) => {
+      hold = saved.holds.get(index) else return false
+      seen = seen_on(@shown(screen, at), hold.id) else return false
+      client.send(match news {
+        :confirm(price) => Server.suppliers.confirm(id, seen, price_of(price), "")
+        :take_back => Server.suppliers.take_back(id, seen)
+        :release => Server.suppliers.release(id, seen)
+      })
+    }
+    :hold_again(index, ahead) => {
+      hold = saved.holds.get(index) else return false
+      seen = seen_on(saved, hold.id) else never
+      client.send(Server.holds.hold_again(id, seen, date_of(@today + ahead)))
+    }
   }
 
   true
@@ -341,6 +453,8 @@ fn World.compare(self) {
   for at in 0..@ids.size { @compare_trip(at) }
   for person in Person.all { @compare_calls(person, false) }
   @compare_calls(:bo, true)
+  @compare_suppliers(:ann, false)
+  @compare_suppliers(:bo, true)
   for days in [1, 3] { @compare_risks(days) }
 }
 
@@ -358,6 +472,18 @@ fn World.compare_trip(self, at: Int) {
     :no(day) => :declined(date_of(day))
   }
 
+  expect trip.holds.map(hold => (hold.told.confirmation?.price, hold.told.released_on is not none))
+    == sale.pieces.map(it => (it.confirmed_at.map(dollars => price_of(dollars)), it.is_released))
+  if sale.answer is :yes(deal, _) {
+    overs =
+      sale.pieces.filter_map(it => some((try it.confirmed_at) - (sale.agreed_price(it) else never)))
+    expect booking.progress(trip.holds, trip.status) == Progress {
+      confirmed: overs.size,
+      agreed: deal.prices.size,
+      over: Money.units(overs.sum() * 1_000),
+    }
+  }
+
   entries = sue.send(Server.history.of_trip(trip.id)).reversed()
   expect entries.map(entry => "{entry.author}: {word_for(entry.event)}") == sale.history
 }
@@ -369,12 +495,44 @@ fn World.open_trips(self, is_wanted: fn(Sale) -> Bool) -> List<Text> {
 fn World.sale(self, id: Str) -> Sale { @sales[@ids.find_where(it => it == id) else never] }
 
 fn World.compare_calls(self, person: Person, everyone: Bool) {
-  listed = @client(person).send(Server.call_list.calls(everyone)).trips
+  list = @client(person).send(Server.call_list.calls(everyone))
+  expect list.pieces_due == @chores(person, everyone).count((_, it) => it.0 == 0 and it.1 <= @today)
+  listed = list.trips
   expect listed.map(trip => trip.id).sorted()
     == @open_trips(sale => everyone or sale.agent == person)
   ranks = listed.map(trip => @sale(trip.id).rank(@today))
   expect ranks == ranks.sorted()
   expect listed.all(trip => (trip.customer is not none) == (@sale(trip.id).agent == person))
+}
+
+// By the trip's id and the piece's name.
+fn World.chores(self, person: Person, everyone: Bool) -> Map<Text, (Int, Int, Int, Int)> {
+  var chores = Map<Text, (Int, Int, Int, Int)>()
+  for at, sale in @sales {
+    if not everyone and sale.agent != person { continue }
+    for piece in sale.pieces {
+      chores["{@ids[at]} {piece.name}"] = sale.chore(piece, @today) else continue
+    }
+  }
+
+  chores
+}
+
+fn World.compare_suppliers(self, person: Person, everyone: Bool) {
+  var left = @chores(person, everyone), ranks = List<(Int, Int, Int, Int)>()
+  for row in @client(person).send(Server.supplier_list.list(everyone)).rows {
+    rank = left.swap_remove("{row.trip_id} {row.piece.hold.terms.name}")
+      else panic("this row is repeated, or shouldn't be listed")
+    expect row.errand == match rank.0 {
+      0 => Errand.confirm(date_of(rank.1), Money.units(-rank.3 * 1_000))
+      1 => :cancel
+      else => :release
+    }
+
+    ranks.push(rank)
+  }
+
+  expect left.is_empty() and ranks == ranks.sorted()
 }
 
 fn World.compare_risks(self, days: Int) {
@@ -383,7 +541,11 @@ fn World.compare_risks(self, days: Int) {
     sale = @sale(id)
     sale.answer is not :no(_)
       and @today <= sale.departs
-      and sale.pieces.any(it => it.is_vital() and it.until < min(@today + days, sale.departs))
+      and sale.pieces.any(
+        it => it.is_vital()
+          and it.confirmed_at is none
+          and not it.runs(min(@today + days, sale.departs))
+      )
   })
 }
 
@@ -481,4 +643,70 @@ test "a Reopen from an older screen agrees with the model, whenever that screen 
 
 test "the lists agree with the model on each day, until every group has left" with scenarios {
   agrees(List.filled(8, Step.next_day))
+}
+
+test "each thing that's recorded with a supplier agrees with the model, wherever a piece has got to"
+    with scenarios {
+  set_time_limit(5m)
+  (yes, no, reopen): (Step, Step, Step) =
+    (:act(:ann, 0, :accept_as_now), :act(:ann, 0, :decline), :act(:sue, 0, :reopen(:fresh)))
+  (confirm, release): (Step, Step) =
+    (:act(:ann, 0, :tell(:fresh, 0, :confirm(1))), :act(:ann, 0, :tell(:fresh, 0, :release)))
+  lead_up: List<Step> = each(
+    [yes],
+    [yes, :next_day, :next_day],
+    [yes, confirm, :restart],
+    [yes, confirm, reopen, :next_day, :next_day],
+    [yes, confirm, reopen, :next_day, :next_day, yes],
+    [yes, confirm, reopen, no],
+    [no],
+    [no, release, reopen],
+    [no, release, reopen, yes],
+    [no, release, reopen, yes, confirm, reopen],
+  )
+  act: Act = each(
+    :tell(:fresh, 0, :confirm(1)),
+    :tell(:fresh, 0, :confirm(3)),
+    :tell(:fresh, 0, :take_back),
+    :tell(:fresh, 0, :release),
+    :hold_again(0, 0),
+    :change_hold(0, Quote { price: 1, fallback: none, ahead: 2, is_essential: true }),
+    :remove_hold(0),
+  )
+  person = each(Person.ann, :bo, :sue)
+  play(() => {
+    var world = World()
+    for step in lead_up { world.take_step(step) }
+    world.act(person, 0, act)
+    world.compare()
+  })
+}
+
+// These are the steps that move one trip between its customer and its suppliers, so they get far.
+type Move = yes | no | reopen | tell(Screen, Bool, News) | hold_again(Bool) | look | next_day
+type Moves = List<Move> where it.size <= 20
+
+test "one trip's dealings with its suppliers agree with the model" (is_yes: Bool, moves: Moves)
+    with scenarios {
+  set_time_limit(5m)
+  opening: List<Move> = if is_yes {
+    [:yes, :tell(:fresh, true, :confirm(1)), :look]
+  } else {
+    [:no, :tell(:fresh, false, :release), :look]
+  }
+
+  agrees((opening + moves).map(move => step_for(move)))
+}
+
+fn step_for(move: Move) -> Step {
+  match move {
+    :yes => :act(:sue, 0, :accept_as_now)
+    :no => :act(:sue, 0, :decline)
+    :reopen => :act(:sue, 0, :reopen(:fresh))
+    :tell(screen, is_second, news) =>
+      :act(:sue, 0, :tell(screen, if is_second { 1 } else { 0 }, news))
+    :hold_again(is_second) => :act(:sue, 0, :hold_again(if is_second { 1 } else { 0 }, 1))
+    :look => :look(0)
+    :next_day => :next_day
+  }
 }
