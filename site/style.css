@@ -34,6 +34,7 @@ fieldset[name=code] { display: contents }
 form.short { max-width: 30rem }
 form.short [role=combobox] { width: 100% }
 form.medium { max-width: 44rem }
+h1, dialog :is(h2, p), .receipt, .no-price { overflow-wrap: anywhere }
 dialog.medium { width: 44rem }
 
 .fields {
@@ -63,7 +64,7 @@ a.title:hover { text-decoration: underline }
   background: var(--selected);
   color: var(--primary-text);
 }
-.hold-buttons { display: flex; flex-wrap: wrap; justify-content: end; gap: 0.25rem }
+.hold-buttons { display: flex; justify-content: end; gap: 0.25rem }
 .hold-buttons button { margin: 0 }
 .expired { color: var(--muted-foreground); text-decoration: line-through }
 
@@ -150,9 +151,6 @@ address a { display: flex; align-items: center; gap: 0.5rem }
 .calls .blocked { grid-column: span 2 }
 .follow-up { display: flex; gap: 0.5rem; align-items: center; justify-content: space-between }
 .follow-up > button { flex: none }
-
-/* Suppliers */
-.errands tr:has(.overdue) { --row-background: var(--destructive-soft) }
 
 /* The supervisor's screens */
 .people > li { column-gap: 0.75rem; align-items: center }

@@ -5,11 +5,12 @@ import ../share/hold { Terms }
 import ../share/plan { Name }
 import ../share/pricing { flights, hotel }
 import ./account { joined, signed_in }
-import ./answers { reopen_trip }
+import ./answers { acceptance, reopen_trip }
 import ./call_list
 import ./holds { lisbon, trip_with }
 import ./people { invited }
 import ./supervision { hand_over }
+import ./suppliers { accepted_lisbon, confirm_piece, declined_lisbon, release_piece }
 
 // Starts the server and runs a scene. Put any settings that the server needs here, as in "LIMIT=5".
 pub fn play(scene: fn()) {
@@ -37,6 +38,51 @@ test "no screen breaks, whatever a supervisor presses" with scenarios, test_tabs
     id = lisbon(joined("ann"))
     address: Text = each("/?everyone=true", "/trips", "/trips/{id}", "/at-risk?days=14")
     signed_in("admin").open_tab(address).run_random_steps(40)
+  })
+}
+
+test "no screen about suppliers breaks, whatever a supervisor presses" with scenarios, test_tabs {
+  set_time_limit(5m)
+  play(() => {
+    ann = joined("ann")
+    (yes, no) = (accepted_lisbon(ann), declined_lisbon(ann))
+    confirm_piece(ann, yes, "Hotel", 600)
+    release_piece(ann, no, "Hotel")
+    address: Text = each("/suppliers?everyone=true", "/trips/{yes}", "/trips/{no}")
+    signed_in("admin").open_tab(address).run_random_steps(40)
+  })
+}
+
+test "Suppliers and its dialogs fit a phone" with scenarios, test_tabs {
+  set_time_limit(2m)
+  play(() => {
+    admin = signed_in("admin")
+    name: Name = "Donaudampfschifffahrtsgesellschaftskapitänsausflug"
+    dear = Terms { ..flights(), name, supplier: name, reference: name, quantity: 400 }
+    ids = List.filled_by(4, _ => trip_with(admin, [dear], name))
+    for id in ids[..2] { admin.send(acceptance(admin, id)) }
+    confirm_piece(admin, ids[1], name, 400)
+    reopen_trip(admin, ids[1])
+    for id in ids[1..] { admin.send(Server.answers.decline(id, "")) }
+    release_piece(admin, ids[3], name)
+    reopen_trip(admin, ids[3])
+
+    tab = admin.open_tab("/")
+    tab.resize(360, 740)
+    buttons: List<(Text, Text)> = [
+      ("/suppliers", "Confirm {name} for {name}"),
+      ("/suppliers", "Take back {name} for {name}"),
+      ("/suppliers", "Release {name} for {name}"),
+      ("/trips/{ids[0]}", "Confirm {name}"),
+      ("/trips/{ids[3]}", "Held again: {name}"),
+    ]
+    for (address, button) in buttons {
+      tab.visit(address)
+      expect not tab.overflows_horizontally(css("html"))
+      tab.click(button)
+      expect not tab.overflows_horizontally(css("dialog[open]"))
+      tab.click("Cancel")
+    }
   })
 }
 
@@ -99,6 +145,7 @@ test "no screen has a tooltip on something that a keyboard can't reach" with sce
       "/trips",
       "/trips/{id}",
       "/new-trip",
+      "/suppliers",
       "/at-risk?days=14",
       "/people",
       "/agency",

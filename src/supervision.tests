@@ -192,6 +192,7 @@ test "an accepted trip is at risk until its essential piece is confirmed" with t
       css("td:nth-child(1) .badge, td:nth-child(2), td:nth-child(3) small, td:nth-child(4)")
     ) == ["Accepted", "Flights", "Ends in 2 days", "$15,255"]
     expect tab.texts(css(".team li:nth-child(2) .lines > *")) == ["ann", "0 open · 1 at risk"]
+    expect tab.texts(css("td:nth-child(6)")) == ["Said yes, Sat, Mar 6"]
 
     hand_over(sue, id, bo_id)
     confirm_piece(bo, id, "Flights", 400)

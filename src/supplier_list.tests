@@ -220,7 +220,7 @@ test "an agent releases a hold from its row, and a supervisor records a cancella
     anns = ann.open_tab("/suppliers")
     expect anns.texts(css(".errands h2, td strong"))
       == ["To cancel", "Flights", "To release", "Tram tour"]
-    expect anns.is_visible("Ask a supervisor")
+    expect anns.is_visible("20 × $400") and anns.is_visible("Ask a supervisor")
     anns.click("Release Tram tour for Choir")
     anns.click("Save as released")
 

@@ -83,7 +83,11 @@ view RiskCell(risk: Risk, field: Str) {
       </span>
     }
     "trip.agent" => "{@trip.agent}"
-    "last_call" => <LastCall trip={@trip}/>
+    "last_call" => if @trip.status is :accepted(_, day) {
+      <span class="status success">"Said yes, {words.day(day, @trip.today)}"</span>
+    } else {
+      <LastCall trip={@trip}/>
+    }
     else => <ReassignButton class="small" trip={@trip}/>
   }
 }

@@ -33,7 +33,7 @@ pub view ConfirmationDialog(
     @price = @terms.fallback
   }
 
-  <AlertDialog class="confirmation" aria-label="Confirm a piece" on.close={on.close()}>
+  <AlertDialog aria-label="Confirm a piece" on.close={on.close()}>
     <h2>"Confirm {@terms.name} for {group}"</h2>
     <form
       on.submit={

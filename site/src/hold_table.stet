@@ -32,7 +32,10 @@ pub view HoldTable(trip: ShownTrip) {
       has_data: false,
     ),
     data_table.column("standing", "With the supplier", cell_class: "wrap", has_data: false),
-    data_table.actions_column("Change", width: 112),
+    data_table.actions_column(
+      "Change",
+      width: if @is_open and trip.holds.any(hold => hold.is_released()) { 184 } else { 112 },
+    ),
   ]
   live table = data_table.table(
     trip.holds,
@@ -166,7 +169,7 @@ view HoldCell(trip: ShownTrip, hold: Hold, field: Str) {
       "{terms.quantity} × {words.money(terms.price, trip.currency)}"
     </span>
     "terms.fallback" => if hold.is_confirmed() {
-      <span class="muted">"No change"</span>
+      <span class="muted">"Doesn't expire"</span>
     } else if terms.fallback is some(fallback) {
       "{terms.quantity} × {words.money(fallback, trip.currency)}"
     } else if terms.is_essential {

@@ -96,6 +96,9 @@ view PartTable(list: SupplierList, part: Part, shows_agent: Bool, on.confirm: Su
               {words.supplier(terms)}
               if not terms.is_essential { " · Optional" }
             </small>
+            if row.piece.hold.told.confirmation is some(confirmation) {
+              <small>{words.confirmation(terms, confirmation, list.currency)}</small>
+            }
           </div>
           "date" => <When row={row} today={list.today}/>
           "cost" => if row.errand is :confirm(due, rise) {
@@ -116,9 +119,11 @@ view When(row: SupplierRow, today: Date) {
     match row.errand {
       :confirm(due, _) => {
         <span>{words.day(due, today)}</span>
-        <small class.danger={due <= today} class.overdue={due < today}>
-          {words.due(due, today)}
-        </small>
+        if due < today {
+          <small class="badge danger">"Overdue"</small>
+        } else {
+          <small class.danger={due == today}>{words.due(due, today)}</small>
+        }
       }
       :cancel => <span>{words.day(row.departs, today)}</span>
       :release => {

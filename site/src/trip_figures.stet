@@ -40,7 +40,7 @@ pub view BookingFigures(trip: ShownTrip) {
     </div>
     if progress.confirmed > 0 {
       <div>
-        <dt>"Confirmed pieces, against their agreed cost"</dt>
+        <dt>"Against the agreed cost"</dt>
         <dd class.danger={progress.over > 0}>{words.overrun(progress.over, trip.currency)}</dd>
       </div>
     }
