@@ -52,6 +52,24 @@ pub fn Offer.on(day: Date, plan: Plan, holds: [Hold]) -> Offer? {
   }
 }
 
+// An offer depends on nothing about a hold but its terms, and what its supplier has been told.
+pub proof fn same_offer(day: Date, plan: Plan, holds: [Hold], others: [Hold]) {
+  require holds.size == others.size
+  require every i in 0..holds.size {
+    holds[i].terms == others[i].terms and holds[i].told == others[i].told
+  }
+
+  claim if Offer.on(day, plan, holds) returns first and Offer.on(day, plan, others) returns second {
+    first == second
+  }
+
+  prove every i in 0..holds.size { line_for(holds[i], day) == line_for(others[i], day) }
+  prove holds.filter_map(hold => line_for(hold, day))
+    == others.filter_map(hold => line_for(hold, day))
+  prove every i in 0..holds.size { holds[i].cost_on(day) == others[i].cost_on(day) }
+  prove holds.sum(hold => hold.cost_on(day)) == others.sum(hold => hold.cost_on(day))
+}
+
 // What an offer has to say of a piece. This is written from the brief, and shares no code with
 // `lines_on`.
 spec fn line_for(hold: Hold, day: Date) -> Line? {

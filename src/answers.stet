@@ -3,7 +3,7 @@ import calls { Seen }
 import time { Date }
 import server/backend { Tx }
 import ../share/event { Note, Outcome, PhoneCall, Promise }
-import ../share/offer { Answer, Offer }
+import ../share/offer { Answer, Offer, same_offer }
 import ./access
 import ./roles { Role }
 import ./state { State }
@@ -26,7 +26,9 @@ export mutation accept(edit db: State, edit tx: Tx, trip_id: Text, seen: Seen<Of
   offer = trip.offer(today)
     else fail calls.invalid("This trip can't be booked as it stands, so it wasn't accepted.")
   seen.check_unchanged(offer, message: what_changed(seen.value, offer))
+  spec offered = trip.holds
   trip.set_answer(:accepted(offer, today))
+  proof same_offer(today, trip.plan, offered, trip.holds)
   db.save_trip(edit tx, trip_id, trip, :accepted(offer.total))
 }
 

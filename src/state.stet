@@ -85,12 +85,12 @@ pub fn Trip.offer(self, today: Date) -> Offer? {
   Offer.on(today, @plan, @holds)
 }
 
-// `open` finds the trips that are waiting for an answer, by their agent. The others are found by
-// their departure, so that nobody reads through the groups that have left.
+// `open` finds the trips that are waiting for an answer, by their agent. `answered` finds the
+// others by the number of their departure day, to skip the groups that have left.
 pub data TripIndexes {
   open: store.Index<Text>,
-  answered: store.Index<Date>,
-  answered_by_agent: store.Index<(Text, Date)>,
+  answered: store.Index<Int>,
+  answered_by_agent: store.Index<Text>,
 }
 
 pub TripIndexes is store.Indexes<Text, Trip> {
@@ -98,8 +98,8 @@ pub TripIndexes is store.Indexes<Text, Trip> {
     if trip.status is :open {
       @open.add(trip.agent_id)
     } else {
-      @answered.add(trip.plan.departs)
-      @answered_by_agent.add((trip.agent_id, trip.plan.departs))
+      @answered.add(trip.plan.departs.day_number())
+      @answered_by_agent.add(trip.agent_id)
     }
   }
 }
@@ -155,11 +155,44 @@ pub fn State.open_trips_of(self, agent_id: Str) -> List<(Text, Trip)> {
 
 // The accepted and declined trips whose groups haven't left.
 pub fn State.answered_trips(self, today: Date) -> List<(Text, Trip)> {
-  @trips.all_by(it => it.answered).from(today).to_list()
+  claim every id: Text {
+    if @trips.row(id) is some(trip) and trip.status is not :open and today <= trip.plan.departs {
+      any row in result { row.0 == id }
+    }
+  }
+
+  claim every (id, trip) in result {
+    identical(@trips.row(id), some(trip))
+      and trip.status is not :open
+      and today <= trip.plan.departs
+  }
+
+  @trips.all_by(it => it.answered).from(today.day_number()).to_list()
 }
 
 pub fn State.answered_trips_of(self, agent_id: Str, today: Date) -> List<(Text, Trip)> {
-  @trips.all_by(it => it.answered_by_agent).under(agent_id).from((agent_id, today)).to_list()
+  claim every id: Text {
+    if @trips.row(id) is some(trip)
+        and trip.status is not :open
+        and today <= trip.plan.departs
+        and trip.agent_id == agent_id {
+      any row in result { row.0 == id }
+    }
+  }
+
+  claim every (id, trip) in result {
+    identical(@trips.row(id), some(trip))
+      and trip.status is not :open
+      and today <= trip.plan.departs
+      and trip.agent_id == agent_id
+  }
+
+  claim every i in 0..result.size {
+    every j in 0..i { result[j].0 != result[i].0 }
+  }
+
+  found = @trips.all_with_key(it => it.answered_by_agent, agent_id).to_list()
+  found.filter(((_, trip)) => today <= trip.plan.departs)
 }
 
 pub fn State.is_name_taken(self, name: Str) -> Bool {

@@ -44,6 +44,18 @@ export query at_risk(staff: Staff, db: State, now: Now, days: Int) -> List<Risk>
   (viewer, today) = (access.supervisor(staff), db.agency.today(now))
   found =
     db.open_trips() + db.answered_trips(today).filter(((_, trip)) => trip.status is :accepted(_, _))
+  prove every (id, trip) in found {
+    identical(db.trips.row(id), some(trip)) and trip.status is not :declined(_)
+  }
+
+  prove every id: Text {
+    if db.trips.row(id) is some(trip)
+        and trip.status is not :declined(_)
+        and today <= trip.plan.departs {
+      any row in found { row.0 == id }
+    }
+  }
+
   var risks = found.filter_map(((id, trip)) => risk_of(db, viewer, id, trip, today, days))
   risks.sort_by(risk => (risk.is_lost, risk.last_day))
   risks
@@ -71,6 +83,12 @@ fn risk_of(db: State, viewer: Viewer, id: Str, trip: Trip, today: Date, days: In
   if trip.plan.departs < today { return none }
   exposed = trip.holds.filter(hold => hold.standing(trip.plan.departs) is :lost)
   last_day = try exposed.map(hold => last_held(hold)).min()
+  prove any hold in exposed { end_of(hold) == last_day }
+  prove any hold in trip.holds { can_be_lost(hold, trip) and end_of(hold) == last_day }
+  prove every hold in trip.holds {
+    if can_be_lost(hold, trip) { last_day <= end_of(hold) }
+  }
+
   is_lost = exposed.any(hold => not hold.is_running(today))
   if not is_lost and time.days_between(today, last_day) >= days { return none }
   going = trip.holds.filter(hold => {
@@ -80,6 +98,17 @@ fn risk_of(db: State, viewer: Viewer, id: Str, trip: Trip, today: Date, days: In
       hold.terms.stops_trip() and hold.ends_on(last_day)
     }
   })
+
+  if is_lost {
+    prove every hold in trip.holds { (hold.standing(today) is :lost) == is_gone(hold, today) }
+    prove going == trip.holds.filter(hold => is_gone(hold, today))
+  } else {
+    prove today <= last_day < trip.plan.departs
+    prove every hold in trip.holds {
+      (hold.terms.stops_trip() and hold.ends_on(last_day))
+        == (can_be_lost(hold, trip) and end_of(hold) <= last_day)
+    }
+  }
 
   Risk {
     trip: trips.shown(db, viewer, id, trip, today),
