@@ -1,12 +1,47 @@
 // How far an answered trip has got with its suppliers.
 import time { Date }
 import ./hold { Hold, Money, Price }
-import ./offer { Status }
+import ./offer { Line, Offer, Status, line_for }
+import ./plan { Plan }
 
 // What the customer agreed to pay for one. It's none unless they've accepted this piece.
 pub fn agreed_price(hold: Hold, status: Status) -> Price? {
   :accepted(_, day) = status else return none
   hold.as_answered().price_on(day)
+}
+
+pub spec fn agreed_lines(holds: [Hold], status: Status) -> [Line] {
+  holds.filter_map(hold => agreed_line(hold, status))
+}
+
+spec fn agreed_line(hold: Hold, status: Status) -> Line? {
+  (terms, price) = (hold.terms, try agreed_price(hold, status))
+  Line { name: terms.name, supplier: terms.supplier, quantity: terms.quantity, price }
+}
+
+// An offer's lines don't name their holds, so this shows that `agreed_price` finds the same pieces.
+pub proof fn agreed_as_offered(
+  day: Date,
+  plan: Plan,
+  holds: [Hold],
+  saved: [Hold],
+  accepted: Offer,
+) {
+  require holds.size == saved.size
+  require every i in 0..holds.size {
+    saved[i].terms == holds[i].terms and saved[i].told_when_answered == holds[i].told
+  }
+
+  claim if Offer.on(day, plan, holds) returns offered and offered == accepted {
+    agreed_lines(saved, :accepted(accepted, day)) == accepted.lines
+  }
+
+  prove every i in 0..holds.size {
+    agreed_line(saved[i], :accepted(accepted, day)) == line_for(holds[i], day)
+  }
+
+  prove agreed_lines(saved, :accepted(accepted, day))
+    == holds.filter_map(hold => line_for(hold, day))
 }
 
 // `over` is how much more the confirmed pieces cost than was agreed for them.
@@ -16,6 +51,12 @@ pub fn Progress.is_booked(self) -> Bool { @confirmed == @agreed }
 
 // It's none unless the trip is accepted.
 pub fn progress(holds: [Hold], status: Status) -> Progress? {
+  // Nobody is told that a trip is booked while a piece that was agreed has yet to be confirmed.
+  claim (result is some(so_far) and so_far.is_booked())
+    == (status is :accepted(_, _) and every hold in holds {
+      agreed_price(hold, status) is none or hold.told.confirmation is not none
+    })
+
   if status is not :accepted(_, _) { return none }
   Progress {
     confirmed: holds.count(hold => agreed_price(hold, status) is not none and hold.is_confirmed()),

@@ -72,7 +72,7 @@ pub proof fn same_offer(day: Date, plan: Plan, holds: [Hold], others: [Hold]) {
 
 // What an offer has to say of a piece. This is written from the brief, and shares no code with
 // `lines_on`.
-spec fn line_for(hold: Hold, day: Date) -> Line? {
+pub spec fn line_for(hold: Hold, day: Date) -> Line? {
   terms = hold.terms
   price = if hold.told.confirmation is some(confirmation) {
     confirmation.price

@@ -2,6 +2,7 @@
 import calls { Seen }
 import time { Date }
 import server/backend { Tx }
+import ../share/booking
 import ../share/event { Note, Outcome, PhoneCall, Promise }
 import ../share/offer { Answer, Offer, same_offer }
 import ./access
@@ -12,6 +13,12 @@ import ./state { State }
 export mutation accept(edit db: State, edit tx: Tx, trip_id: Text, seen: Seen<Offer>) {
   claim if succeeds {
     db.trips.row(trip_id)?.status is some(:accepted(saved, _)) and saved == seen.value
+  }
+
+  // The pieces that are then to be confirmed are just the offer's lines, at the same prices.
+  claim if succeeds {
+    db.trips.row(trip_id) is some(saved)
+      and booking.agreed_lines(saved.holds, saved.status) == seen.value.lines
   }
 
   // Refusing everything would keep that claim, so this says exactly when it goes through.
@@ -29,6 +36,7 @@ export mutation accept(edit db: State, edit tx: Tx, trip_id: Text, seen: Seen<Of
   spec offered = trip.holds
   trip.set_answer(:accepted(offer, today))
   proof same_offer(today, trip.plan, offered, trip.holds)
+  proof booking.agreed_as_offered(today, trip.plan, offered, trip.holds, offer)
   db.save_trip(edit tx, trip_id, trip, :accepted(offer.total))
 }
 

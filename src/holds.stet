@@ -28,6 +28,13 @@ export mutation update(
   hold_id: Text,
   change: Edit<Terms>,
 ) -> Terms {
+  // No edit makes a released hold run again.
+  claim if succeeds {
+    (old db).trips.row(trip_id) is some(before)
+      and db.trips.row(trip_id) is some(after)
+      and after.holds.map(hold => hold.told) == before.holds.map(hold => hold.told)
+  }
+
   var trip = access.open_trip(db, access.writer(tx), trip_id, :change_holds)
   index = index_of(trip, hold_id)
   check_unconfirmed(trip.holds[index])
