@@ -76,6 +76,28 @@ fn overrun(hold: Hold, status: Status) -> Money {
 pub type Errand = confirm(due: Date, rise: Money) | cancel | release
 
 pub fn errand(hold: Hold, status: Status, departs: Date, today: Date) -> Errand? {
+  spec is_confirmed = hold.told.confirmation is not none
+  claim (result is some(:confirm(_, _)))
+    == (agreed_price(hold, status) is not none and not is_confirmed)
+  claim (result is some(:cancel)) == (status is :declined(_) and is_confirmed)
+  claim (result is some(:release)) == (status is :declined(_) and hold.is_running(today))
+  claim if result is some(:confirm(deadline, _)) and status is :accepted(_, day) {
+    deadline
+      == if hold.told.released_on is not none or hold.terms.held_until < day {
+        day
+      } else {
+        min(hold.terms.held_until, departs)
+      }
+  }
+
+  // Whatever the rule above says, an agent who meets the deadline is never too late: the piece
+  // costs what it did on the day of the acceptance, and the group hasn't left.
+  claim if result is some(:confirm(deadline, _))
+      and status is :accepted(_, day)
+      and day <= departs {
+    day <= deadline <= departs and hold.price_on(deadline) == hold.price_on(day)
+  }
+
   if status is :declined(_) {
     if hold.is_confirmed() { return :cancel }
     return if hold.is_running(today) { :release } else { none }

@@ -9,6 +9,7 @@ import ./access
 import ./call_list
 import ./roles { Role }
 import ./state { Entry, SavedCustomer, State }
+import ./supplier_list
 import ./trip_list { Wanted, listed_if_wanted }
 import ./trips
 
@@ -73,6 +74,23 @@ pub fn calls_keep_secrets(
   shown_before = found_before.map(((id, trip)) => trips.shown(was, viewer, id, trip, today))
   shown = found.map(((id, trip)) => trips.shown(db, viewer, id, trip, today))
   prove every i in 0..found.size { identical(shown_before[i], shown[i]) }
+  proof_only(identical(before, after))
+}
+
+pub fn suppliers_keep_secrets(
+  edit db: State,
+  user: User,
+  now: Now,
+  everyone: Bool,
+  other: Secrets,
+) -> ProofOnly<Bool> fails nothing {
+  claim result
+
+  if not is_outsider(db, user, other.trip_id) { return proof_only(true) }
+  was = copy db
+  put_secrets(edit db, other)
+  before = outcome(() => supplier_list.list(user, was, now, everyone))
+  after = outcome(() => supplier_list.list(user, db, now, everyone))
   proof_only(identical(before, after))
 }
 
