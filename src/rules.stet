@@ -273,7 +273,7 @@ fn is_told_right(was: Trip?, now: Trip?, agency: Agency, at: Moment) -> Bool {
   })
 }
 
-fn may_follow(was: Hold, now: Hold, status: Status, today: Date) -> Bool {
+pub fn may_follow(was: Hold, now: Hold, status: Status, today: Date) -> Bool {
   if now.told == was.told { return now.told_changes == was.told_changes }
   if now.told_changes <= was.told_changes { return false }
   if now.told.released_on != was.told.released_on {

@@ -96,8 +96,16 @@ export mutation release(edit db: State, edit tx: Tx, trip_id: Text, seen: Seen<P
     fail calls.invalid("Only a running hold of a declined trip can be released.")
   }
 
+  spec earlier = trip.holds
   trip.holds[index].told.released_on = today
   trip.holds[index].told_changes += 1
+
+  // For the rule on what a supplier is told: each hold follows from the one in the same place.
+  prove every i in 0..trip.holds.size {
+    earlier[i].id == trip.holds[i].id
+      and state.may_follow(earlier[i], trip.holds[i], trip.status, today)
+  }
+
   db.save_trip(edit tx, trip_id, trip, :released(hold.terms))
 }
 
