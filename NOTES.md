@@ -4,7 +4,7 @@
 
 This says what the app does until the owner decides otherwise.
 
-- **Should a trip's departure date or destination be changed while it has confirmed pieces?** On a reopened trip they can be, and the pieces stay confirmed. If it's accepted again, nothing asks anyone to tell those suppliers.
+- **Should the number of travelers be changed while a flight or tour for that number is confirmed?** On a reopened trip it can be. A confirmed piece keeps its quantity, so that one doesn't follow, and Edit details says why. Nothing stops the trip from then being accepted for 24 travelers with 20 confirmed seats.
 
 ## Rules that always hold
 
@@ -30,6 +30,13 @@ This says what the app does until the owner decides otherwise.
 - At risk lists every open or accepted trip that's about to lose an essential piece that isn't confirmed, which means within three days, counting today. A supervisor can look 7 or 14 days ahead instead. A piece that's held through the departure date is never lost.
 - From the day after its departure date, a trip is off At risk and out of the "at risk" counts. It stays at the end of its agent's calls until someone declines it or moves its date.
 
+### The size of the group
+
+- When the number of travelers changes, each unconfirmed flight and tour whose quantity was the old number takes the new one, even if its hold has expired or been released. No other piece does, and rooms never do. That goes by the trip as it stands at the moment of saving.
+- The number of travelers and the quantities that follow it are saved together, or not at all.
+- A piece that follows changes in nothing but its quantity.
+- Editing a hold never changes the number of travelers.
+
 ### Answers
 
 - An acceptance is saved only at the total that the agent saw. It's refused if a colleague or an expiry has changed that total.
@@ -49,6 +56,7 @@ This says what the app does until the owner decides otherwise.
 - A piece is due on its hold's last day, or on the departure date if that's earlier. One whose hold had ended or been released before the acceptance is due on the day of the acceptance.
 - Only an agreed piece of an accepted trip can be confirmed. While its hold runs, that's at the held price, and afterwards at the price that's entered. If the hold ends while the dialog is open, nothing is saved until its sender has been told.
 - A confirmed piece keeps its quantity, terms and confirmed price, through any expiry, edit, reopening or later answer, until a supervisor takes the confirmation back. It's then a hold again on its old terms, and still released if it was before.
+- While a trip has a confirmed piece, nobody changes its departure date or destination. A supervisor has to take back each confirmation first.
 - Nothing recorded with a supplier changes what a customer has agreed to.
 - Only a running hold of a declined trip can be released.
 - Confirming, releasing, taking back and holding again are each refused if the trip's answer or that piece has changed since their sender saw it. An answer, a confirmation or a release that has been changed back counts as changed.
@@ -60,7 +68,11 @@ This says what the app does until the owner decides otherwise.
 - When a colleague changes the call-back date, an open call dialog says so, keeps what was typed, and stops the next save. It offers the new date unless the agent has typed their own. A date that was moved and put back counts as changed.
 - A trip can't be booked after its departure date.
 - No hold, departure or call-back can be given a date that has passed. An expired hold can still be edited if its date is left alone.
-- Prices are for one room, seat or place, from 0 to 1,000,000, times a quantity of up to 9,999. Changing the number of travelers doesn't change a quantity. A trip has up to 100 holds.
+- Prices are for one room, seat or place, from 0 to 1,000,000, times a quantity of up to 9,999. A trip has up to 100 holds.
+- Once another number of travelers is typed, Edit details names the pieces that will follow and those that will stay, and gives today's total as it would then be, or says that the trip can't be booked. That takes in a new departure date typed beside it, and colleagues' changes. If any piece follows, it reminds the agent to check with its supplier.
+- The history gives the old and new number of travelers and each quantity that followed, and says if other details were edited in the same save.
+- Taking back a confirmation doesn't make that piece catch up with an earlier change in the number of travelers.
+- While a piece is confirmed, even a corrected spelling of the destination is refused.
 - A trip's agent can reopen it if it was declined. A reopened trip is priced afresh.
 - At risk also lists trips that have already lost an essential piece, after those that can still be saved. A trip isn't at risk just because its departure is near. An accepted one is marked, has its agreed total, and counts as "at risk" but not as "open".
 - A trip can only be reassigned to someone who can sign in. A disabled agent keeps their trips until then, and At risk points them out while they have an open trip or anything on Suppliers.
