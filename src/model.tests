@@ -202,7 +202,7 @@ fn Sale.apply(edit self, person: Person, act: Act, today: Int, first_deal: Deal)
     :move_departure(ahead) => {
       if not (is_open and handles) { return false }
       if today + ahead == @departs { return true }
-      if ahead < 0 { return false }
+      if ahead < 0 or @pieces.any(it => it.confirmed_at is not none) { return false }
       @departs = today + ahead
       event = "details_changed"
     }
@@ -672,6 +672,7 @@ test "each thing that's recorded with a supplier agrees with the model, wherever
     :hold_again(0, 0),
     :change_hold(0, Quote { price: 1, fallback: none, ahead: 2, is_essential: true }),
     :remove_hold(0),
+    :move_departure(1),
   )
   person = each(Person.ann, :bo, :sue)
   play(() => {

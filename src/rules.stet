@@ -80,6 +80,10 @@ pub State is saved_state.Stored {
     )
     proved require kept_confirmed
 
+    stays_put = trips.all_changes(before.trips, (_, was, now) => keeps_date_and_place(was, now))
+    kept_put = tx.keeps_rule("a trip with a confirmed piece keeps its date and place", stays_put)
+    proved require kept_put
+
     told_in_turn =
       trips.all_changes(before.trips, (_, was, now) => is_told_right(was, now, agency, tx.now))
     kept_told =
@@ -259,6 +263,12 @@ fn keeps_confirmed(was: Trip?, now: Trip?, is_supervisor: Bool) -> Bool {
           or (is_supervisor and kept.told == Told { ..hold.told, confirmation: none }))
     })
   )
+}
+
+fn keeps_date_and_place(was: Trip?, now: Trip?) -> Bool {
+  (some(before), some(after)) = (was, now) else return true
+  (after.plan.departs == before.plan.departs and after.plan.destination == before.plan.destination)
+    or before.holds.all(hold => hold.told.confirmation is none)
 }
 
 // A new hold's supplier has been told nothing.

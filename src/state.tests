@@ -238,6 +238,14 @@ test "a confirmed piece stays as it is until a supervisor takes that back" {
   expect trip_refusal(:sue, accepted_as_on(3), rooms, trip => confirm_at(edit trip, 701)) == rule
 }
 
+test "a trip with a confirmed piece keeps its date and place" {
+  (rooms, is_confirmed) = each((confirmed(hotel(), 700), true), (released(hotel()), false))
+  rule = if is_confirmed { "a trip with a confirmed piece keeps its date and place" } else { "" }
+  expect trip_refusal(:sue, hold: rooms, trip => trip.plan.departs = march(31)) == rule
+  expect trip_refusal(:sue, hold: rooms, trip => trip.plan.destination = "Porto") == rule
+  expect trip_refusal(:sue, hold: rooms, trip => trip.plan.group = "Band") == ""
+}
+
 test "an answer is saved with how each piece stood, and keeps that" {
   rooms = confirmed(hotel(), 700)
   expect trip_refusal(:ann, hold: rooms, trip => trip.set_answer(:declined(march(4)))) == ""

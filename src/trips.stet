@@ -99,12 +99,26 @@ export mutation update(edit db: State, edit tx: Tx, id: Text, change: Edit<Detai
   details = change.over(was)
   if details == was { return details }
   if details.plan.departs != trip.plan.departs {
+    check_nothing_confirmed(trip, "departure date", "plan.departs")
     check_departure(details.plan, db.agency.today(tx.now))
+  }
+
+  if details.plan.destination != trip.plan.destination {
+    check_nothing_confirmed(trip, "destination", "plan.destination")
   }
 
   db.save_trip(edit tx, id, Trip { ..trip, plan: details.plan }, :details_changed)
   db.customers.put(id, Private(id, SavedCustomer { contact: details.customer }))
   details
+}
+
+fn check_nothing_confirmed(trip: Trip, what: Str, field: Str) {
+  if trip.holds.any(hold => hold.is_confirmed()) {
+    fail calls.invalid(
+      "The {what} can't change while a piece is confirmed. Tell its supplier, and have a supervisor take back each confirmation first.",
+      field: field,
+    )
+  }
 }
 
 fn check_departure(plan: Plan, today: Date) {
