@@ -1,6 +1,7 @@
 // What can happen to a trip. Each change is kept in its history as one of these.
 import time { Date }
 import ./hold { Confirmation, Money, Terms }
+import ./plan { Count }
 
 pub type Note = Text where it.char_count() <= 1_000, "Keep the note to 1,000 characters."
 
@@ -14,6 +15,9 @@ pub data PhoneCall { day: Date, outcome: Outcome, call_back: Date? }
 
 // A trip's call-back date. `changes` tells one that was moved and put back from one that wasn't.
 pub data Promise { day: Date?, changes: Int }
+
+// `followed` names the pieces whose quantity went from `was` to `now` along with the travelers.
+pub data Resizing { was: Count, now: Count, followed: List<Text>, has_other_edits: Bool }
 
 pub type Event =
   | started
@@ -30,3 +34,4 @@ pub type Event =
   | taken_back(terms: Terms, confirmation: Confirmation)
   | released(Terms)
   | held_again(Terms)
+  | resized(Resizing)

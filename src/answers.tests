@@ -94,10 +94,19 @@ test "an acceptance is refused if the total is the same, but the pieces aren't" 
   })
 }
 
+// It costs 14,910 too, but none of its pieces follows the number of travelers.
+fn lisbon_in_pairs(agent: TestClient) -> Text {
+  trip_with(agent, [
+    Terms { ..flights(), quantity: 10, price: 800 },
+    hotel(),
+    Terms { ..tram_tour(), quantity: 10, price: 91 },
+  ])
+}
+
 test "an acceptance is refused if just the destination, the date or the travelers have changed" {
   play(() => {
     ann = joined("ann")
-    id = lisbon(ann)
+    id = lisbon_in_pairs(ann)
     stale = acceptance(ann, id)
     plan = each(
       Plan { ..choir().plan, destination: "Porto" },
@@ -314,7 +323,7 @@ test "an agent who is reading out a trip is stopped when just its date or its tr
     with test_tabs {
   play(() => {
     ann = joined("ann")
-    id = lisbon(ann)
+    id = lisbon_in_pairs(ann)
     tab = ann.open_tab("/trips/{id}")
     tab.click("They accept")
     (plan, heading) = each(

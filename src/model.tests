@@ -323,6 +323,7 @@ fn word_for(event: Event) -> Text {
     :taken_back(terms, _) => "took back {terms.name}"
     :released(terms) => "released {terms.name}"
     :held_again(terms) => "held {terms.name} again"
+    :resized(it) => "travelers from {it.was} to {it.now}, with {it.followed.join(", ")}"
   }
 }
 

@@ -65,6 +65,12 @@ pub State is saved_state.Stored {
     kept_date = tx.keeps_rule("no setting changes today's date once there's a trip", same_date)
     proved require kept_date
 
+    // ## The size of the group
+
+    in_step = trips.all_changes(before.trips, (_, was, now) => is_resized_right(was, now))
+    kept_in_step = tx.keeps_rule("seats and tour places follow the number of travelers", in_step)
+    proved require kept_in_step
+
     // ## Suppliers
 
     notes_pieces =
@@ -244,6 +250,19 @@ fn is_reached_right(was: Trip?, now: Trip?) -> Bool {
   } else {
     trip.last_reached() == was?.last_reached()
   }
+}
+
+// This is written from NOTES.md, and shares no code with `group_size.resized`.
+fn is_resized_right(was: Trip?, now: Trip?) -> Bool {
+  (some(before), some(after)) = (was, now) else return true
+  after.plan.travelers == before.plan.travelers
+    or after.holds == before.holds.map(hold => {
+      follows = hold.terms.kind is not :room
+        and hold.terms.quantity == before.plan.travelers
+        and hold.told.confirmation is none
+      quantity = if follows { after.plan.travelers } else { hold.terms.quantity }
+      Hold { ..hold, terms: Terms { ..hold.terms, quantity } }
+    })
 }
 
 fn notes_how_pieces_stood(was: Trip?, now: Trip?) -> Bool {

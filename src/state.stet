@@ -14,7 +14,7 @@ import ../share/booking
 import ../share/currency { Currency }
 import ../share/customer { Customer }
 import ../share/event { Event, PhoneCall, Promise }
-import ../share/hold { Hold, Told }
+import ../share/hold { Hold, Terms, Told }
 import ../share/offer { Answer, Offer, Status }
 import ../share/plan { Plan }
 import ../share/pricing

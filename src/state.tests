@@ -2,7 +2,7 @@
 // would notice if a rule were weakened or removed. Each names the rule that it expects to refuse
 // the change, since another could refuse it for a different reason.
 import server/saved_state { Tx }
-import ../share/hold { Confirmation, Price, Terms }
+import ../share/hold { Confirmation, Price }
 import ../share/plan { Name }
 import ../share/pricing { confirmed, flights, held, hotel, march, released, tram_tour }
 import ./trips { choir, date }
@@ -178,6 +178,34 @@ test "no setting changes today's date once there's a trip" {
   expect refusal(:al, (db, _) => db.agency.time_zone = "Pacific/Honolulu") == ""
   expect refusal(:al, (db, _) => db.agency.time_zone = "Asia/Tokyo") == rule
   expect refusal(:al, (db, _) => db.agency.time_zone = none) == rule
+}
+
+// ## The size of the group
+
+// The same for a trip that goes from 20 travelers to 24, as its one hold goes from `was` to `now`.
+fn resizing_refusal(was: Hold, now: Hold) -> Text {
+  trip_refusal(:sue, hold: was, trip => {
+    trip.plan.travelers = 24
+    trip.holds = [now]
+  })
+}
+
+fn for_24(hold: Hold) -> Hold { Hold { ..hold, terms: Terms { ..hold.terms, quantity: 24 } } }
+
+test "seats and tour places follow the number of travelers, and nothing else changes with it" {
+  rule = "seats and tour places follow the number of travelers"
+  for hold in held([flights(), tram_tour()]) + [released(flights())] {
+    expect resizing_refusal(hold, for_24(hold)) == ""
+    expect resizing_refusal(hold, hold) == rule
+    dearer = Hold { ..hold, terms: Terms { ..hold.terms, price: 999 } }
+    expect resizing_refusal(hold, for_24(dearer)) == rule
+  }
+
+  others = held([Terms { ..hotel(), quantity: 20 }, Terms { ..flights(), quantity: 19 }])
+  for hold in others + [confirmed(flights(), 400)] {
+    expect resizing_refusal(hold, hold) == ""
+    expect resizing_refusal(hold, for_24(hold)) == rule
+  }
 }
 
 // ## Suppliers

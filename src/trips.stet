@@ -5,7 +5,8 @@ import server/backend { Now, Tx, User }
 import server/private_rows { Private }
 import ../share/currency { Currency }
 import ../share/customer { Customer }
-import ../share/event { PhoneCall, Promise }
+import ../share/event { Event, PhoneCall, Promise, Resizing }
+import ../share/group_size
 import ../share/hold { Hold }
 import ../share/offer { Status }
 import ../share/plan { Plan }
@@ -107,9 +108,22 @@ export mutation update(edit db: State, edit tx: Tx, id: Text, change: Edit<Detai
     check_nothing_confirmed(trip, "destination", "plan.destination")
   }
 
-  db.save_trip(edit tx, id, Trip { ..trip, plan: details.plan }, :details_changed)
+  holds = group_size.resized(trip.holds, trip.plan.travelers, details.plan.travelers)
+  event = event_for(was, details, trip.holds)
+  db.save_trip(edit tx, id, Trip { ..trip, plan: details.plan, holds }, event)
   db.customers.put(id, Private(id, SavedCustomer { contact: details.customer }))
   details
+}
+
+fn event_for(before: Details, after: Details, holds: [Hold]) -> Event {
+  (was, now) = (before.plan.travelers, after.plan.travelers)
+  if now == was { return :details_changed }
+  :resized(Resizing {
+    was,
+    now,
+    followed: holds.filter(hold => group_size.follows(hold, was)).map(hold => hold.terms.name),
+    has_other_edits: after != Details { ..before, plan: Plan { ..before.plan, travelers: now } },
+  })
 }
 
 fn check_nothing_confirmed(trip: Trip, what: Str, field: Str) {

@@ -1,10 +1,19 @@
+import calls { ExportCall }
+import tasks
 import test_tabs { css }
-import server/scenarios { TestClient }
+import server/scenarios { TestClient, becomes_true, kill, start, wait }
+import ../share/hold { Terms }
+import ../share/plan { Count }
+import ../share/pricing { flights, hotel, march, tram_tour }
 import ./account { joined }
-import ./answers { reopen_trip }
+import ./answers { acceptance, offer_of, reopen_trip }
+import ./history
+import ./holds { change_hold, hold_named, lisbon, trip_with }
 import ./main { play }
 import ./people { invited }
-import ./suppliers { accepted_lisbon, confirm_piece, take_back_piece }
+import ./suppliers {
+  accepted_lisbon, confirm_piece, declined_lisbon, release_piece, take_back_piece,
+}
 
 with scenarios
 
@@ -105,5 +114,114 @@ test "a trip's date and destination wait until its confirmations are taken back"
     take_back_piece(sue, id, "Hotel")
     tab.click("Save")
     expect trip_of(ann, id).plan == Plan { ..later, group: "Band", destination: "Porto" }
+  })
+}
+
+// ## The size of the group
+
+fn plan_for(travelers: Count) -> Plan { Plan { ..choir().plan, travelers } }
+
+fn going_to_24(id: Str) -> ExportCall<Details> {
+  Server.trips.update(id, Edit.of(choir(), Details { ..choir(), plan: plan_for(24) }))
+}
+
+// The travelers, and then each piece's quantity. The Lisbon trip has seats, rooms and tour places.
+fn sizes(person: TestClient, id: Str) -> List<Int> {
+  trip = trip_of(person, id)
+  [Int(trip.plan.travelers)] + trip.holds.map(hold => Int(hold.terms.quantity))
+}
+
+test "seats and tour places follow the group up and down, and the history says so" with test_tabs {
+  play(() => {
+    ann = joined("ann")
+    id = lisbon(ann)
+    stale = acceptance(ann, id)
+    change_plan(ann, id, plan_for(24))
+    expect ann.send(stale) fails e and e.message.starts_with("The total has changed")
+    expect trip_of(ann, id).holds.map(hold => hold.terms)
+      == [Terms { ..flights(), quantity: 24 }, hotel(), Terms { ..tram_tour(), quantity: 24 }]
+    tab = ann.open_tab("/trips/{id}")
+    expect tab.texts(css(".stats dd"))[..2] == ["$16,692", "$695.50 a traveler"]
+    expect tab.texts(css(".steps strong")) == ["$16,692", "$17,947", "$16,855", "Can't be booked"]
+
+    change_plan(ann, id, plan_for(17))
+    expect offer_of(ann, id).total == 13_573.50
+    change_plan(ann, id, Plan { ..plan_for(17), group: "Band" })
+    change_plan(ann, id, plan_for(18))
+    tab.reload()
+    expect tab.texts(css(".history p"))[..4] == [
+      "Edited the trip's details, and changed the travelers from 17 to 18, Flights from 17 to 18, and Tram tour from 17 to 18",
+      "Edited the trip's details",
+      "Changed the travelers from 24 to 17, Flights from 24 to 17, and Tram tour from 24 to 17",
+      "Changed the travelers from 20 to 24, Flights from 20 to 24, and Tram tour from 20 to 24",
+    ]
+  })
+}
+
+test "a tour that has dropped out follows too, and counts again once its hold is extended" {
+  play(() => {
+    (ann, bo) = (joined("ann"), joined("bo"))
+    id = lisbon(ann)
+    wait(24h * 5)
+    change_plan(ann, id, plan_for(24))
+    expect sizes(ann, id) == [24, 24, 10, 24] and offer_of(ann, id).total == 16_855
+    change_hold(bo, id, Terms { ..hold_named(bo, id, "Tram tour").terms, held_until: march(8) })
+    expect offer_of(ann, id).total == 17_947
+  })
+}
+
+test "a released piece follows, and stays released" {
+  play(() => {
+    ann = joined("ann")
+    id = declined_lisbon(ann)
+    release_piece(ann, id, "Tram tour")
+    reopen_trip(ann, id)
+    was = hold_named(ann, id, "Tram tour")
+    change_plan(ann, id, plan_for(24))
+    expect hold_named(ann, id, "Tram tour")
+      == Hold { ..was, terms: Terms { ..tram_tour(), quantity: 24 } }
+    expect offer_of(ann, id).total == 15_600
+  })
+}
+
+test "a refused edit changes no quantity, and editing a hold doesn't change the travelers" {
+  play(() => {
+    (ann, bo) = (joined("ann"), joined("bo"))
+    id = lisbon(ann)
+    expect change_plan(ann, id, Plan { ..plan_for(24), departs: date("2027-02-28") }) fails e
+      and e.message == "That date has already passed."
+    expect bo.send(going_to_24(id)) fails e and e.kind is :forbidden
+    expect sizes(ann, id) == [20, 20, 10, 20]
+    change_hold(bo, id, Terms { ..flights(), quantity: 22 })
+    expect sizes(ann, id) == [20, 22, 10, 20] and offer_of(ann, id).total == 15_710
+  })
+}
+
+test "a new size and a colleague's edit of the tour that are sent at once don't undo each other" {
+  play(() => {
+    (ann, bo) = (joined("ann"), joined("bo"))
+    id = lisbon(ann)
+    fewer = Edit.of(tram_tour(), Terms { ..tram_tour(), quantity: 15 })
+    editing = Server.holds.update(id, hold_named(bo, id, "Tram tour").id, fewer)
+    statuses = simulate(only: [], () => tasks.map_index(2, i => {
+      if i == 0 { ann.post_call(going_to_24(id)).status() } else { bo.post_call(editing).status() }
+    }))
+
+    expect statuses[0] == 200
+    expect sizes(ann, id) == [24, 24, 10, if statuses[1] == 200 { 15 } else { 24 }]
+  })
+}
+
+test "a new size is saved whole or not at all, and once, even if the server crashes" {
+  play(() => {
+    ann = joined("ann")
+    id = lisbon(ann)
+    same_call = ann.with_header("idempotency-key", "24")
+    _ = simulate(() => same_call.post_call(going_to_24(id)))
+    expect sizes(ann, id) == [20, 20, 10, 20] or sizes(ann, id) == [24, 24, 10, 24]
+    _ = same_call.send(going_to_24(id))
+    kill()
+    start([])
+    expect sizes(ann, id) == [24, 24, 10, 24] and ann.send(Server.history.of_trip(id)).size == 5
   })
 }

@@ -1,7 +1,7 @@
 // A trip's history, in words.
 import locale
 import ../../share/currency { Currency }
-import ../../share/event { Event, PhoneCall }
+import ../../share/event { Event, PhoneCall, Resizing }
 import ../../share/hold { Terms }
 import ../../src/history { ShownEntry }
 import ./words
@@ -56,7 +56,14 @@ fn describe(event: Event, currency: Currency) -> Text {
     :released(terms) => "Released {terms.name}"
     :held_again(terms) =>
       "Recorded {terms.name} as held again through {locale.date(terms.held_until)}"
+    :resized(resizing) => describe_resizing(resizing)
   }
+}
+
+fn describe_resizing(resizing: Resizing) -> Text {
+  lead = if resizing.has_other_edits { "Edited the trip's details, and changed" } else { "Changed" }
+  changed = ["the travelers"] + resizing.followed
+  "{lead} {locale.list(changed.map(name => "{name} from {resizing.was} to {resizing.now}"))}"
 }
 
 fn describe_call(call: PhoneCall) -> Text {
