@@ -3,14 +3,9 @@
 import ./hold { Hold, Terms }
 import ./plan { Count }
 
-// Rooms are shared, so their number says nothing about the group's.
-pub fn is_one_each(terms: Terms, travelers: Count) -> Bool {
-  terms.kind is :flight | :tour and terms.quantity == travelers
-}
-
-// A confirmed piece keeps the quantity that its supplier confirmed.
+// People share rooms, and a confirmed piece keeps the quantity that its supplier confirmed.
 pub fn follows(hold: Hold, travelers: Count) -> Bool {
-  is_one_each(hold.terms, travelers) and not hold.is_confirmed()
+  hold.terms.kind is :flight | :tour and hold.terms.quantity == travelers and not hold.is_confirmed()
 }
 
 pub fn resized(holds: [Hold], was: Count, now: Count) -> List<Hold> {

@@ -45,6 +45,10 @@ dialog.medium { width: 44rem }
 }
 .fields.three { grid-template-columns: repeat(3, minmax(0, 1fr)) }
 
+.size-preview { display: grid; gap: 0.5rem }
+.size-preview p { max-width: none }
+.size-preview li > :last-child { flex: none }
+
 /* A heading with smaller lines under it, as in a table's cell */
 a.title { color: var(--foreground); font-weight: 600; text-decoration: none }
 a.title:hover { text-decoration: underline }

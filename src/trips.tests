@@ -1,14 +1,14 @@
 import calls { ExportCall }
 import tasks
-import test_tabs { css }
+import test_tabs { BrowserTab, css }
 import server/scenarios { TestClient, becomes_true, kill, start, wait }
 import ../share/hold { Terms }
-import ../share/plan { Count }
+import ../share/plan { Count, Name }
 import ../share/pricing { flights, hotel, march, tram_tour }
-import ./account { joined }
+import ./account { joined, signed_in }
 import ./answers { acceptance, offer_of, reopen_trip }
 import ./history
-import ./holds { change_hold, hold_named, lisbon, trip_with }
+import ./holds { change_hold, hold_named, lisbon, trip_leaving, trip_with }
 import ./main { play }
 import ./people { invited }
 import ./suppliers {
@@ -223,5 +223,197 @@ test "a new size is saved whole or not at all, and once, even if the server cras
     kill()
     start([])
     expect sizes(ann, id) == [24, 24, 10, 24] and ann.send(Server.history.of_trip(id)).size == 5
+  })
+}
+
+// ## What the dialog says first
+
+fn typing_travelers(person: TestClient, id: Str, typed: Str) -> BrowserTab {
+  tab = person.open_tab("/trips/{id}")
+  tab.click("Edit details")
+  tab.type("Travelers", typed)
+  tab
+}
+
+fn preview(tab: BrowserTab) -> List<Text> {
+  tab.texts(css(".size-preview li > *")).chunks(2).map(pair => pair.join(": "))
+    + tab.texts(css(".size-preview p"))
+}
+
+test "the dialog says what a new size would do, and only while one is typed" with test_tabs {
+  play(() => {
+    ann = joined("ann")
+    id = lisbon(ann)
+    tab = typing_travelers(ann, id, "24")
+    for typed in ["20", "", "0", "10000", "many"] {
+      tab.type("Travelers", typed)
+      expect tab.count(css(".size-preview")) == 0
+    }
+
+    tab.type("Travelers", "24")
+    expect preview(tab) == [
+      "Flights: 20 to 24",
+      "Tram tour: 20 to 24",
+      "Hotel: Stays at 10",
+      "Total today: $16,692",
+      "Check the new quantity with each supplier: TAP and Carris.",
+    ]
+    expect sizes(ann, id) == [20, 20, 10, 20]
+    tab.click("Save")
+    expect tab.texts(css(".stats dd"))[..2] == ["$16,692", "$695.50 a traveler"]
+
+    tab.click("Edit details")
+    tab.type("Travelers", "17")
+    expect preview(tab)[..4] == [
+      "Flights: 24 to 17",
+      "Tram tour: 24 to 17",
+      "Hotel: Stays at 10",
+      "Total today: $13,573.50",
+    ]
+  })
+}
+
+test "rooms stay, and so does a flight or a tour with another quantity" with test_tabs {
+  play(() => {
+    ann = joined("ann")
+    id = trip_with(ann, [
+      Terms { ..hotel(), quantity: 20, price: 100 },
+      Terms { ..flights(), name: "Early flight", quantity: 12 },
+      Terms { ..flights(), name: "Late flight", quantity: 8, price: 450 },
+      Terms { ..tram_tour(), name: "Private tour", quantity: 1, price: 300 },
+    ])
+    tab = typing_travelers(ann, id, "22")
+    expect preview(tab) == [
+      "Hotel: Stays at 20",
+      "Early flight: Stays at 12",
+      "Late flight: Stays at 8",
+      "Private tour: Stays at 1",
+      "Total today: $10,700",
+    ]
+    tab.click("Save")
+    expect sizes(ann, id) == [22, 20, 12, 8, 1] and offer_of(ann, id).total == 10_700
+    expect tab.texts(css(".history p"))[0] == "Changed the travelers from 20 to 22"
+  })
+}
+
+test "a trip that can't be booked says so, and can still change its size" with test_tabs {
+  play(() => {
+    ann = joined("ann")
+    id = lisbon(ann)
+    wait(24h * 9)
+    tab = typing_travelers(ann, id, "24")
+    expect preview(tab)[3..5]
+      == ["Total today: Can't be booked", "Flights expired with no fallback price."]
+    tab.click("Save")
+    expect sizes(ann, id) == [24, 24, 10, 24] and tab.is_visible("This trip can't be booked")
+  })
+}
+
+test "the dialog's total goes by a new departure date too, and a trip with no holds has none"
+    with test_tabs {
+  play(() => {
+    ann = joined("ann")
+    id = trip_leaving(ann, march(1), [flights()])
+    wait(24h)
+    tab = typing_travelers(ann, id, "24")
+    expect preview(tab)[1..3] == ["Total today: Can't be booked", "Its departure date has passed."]
+    tab.type("Departs", "2027-06-10")
+    expect preview(tab)[1..]
+      == ["Total today: $9,600", "Check the new quantity with the supplier: TAP."]
+    expect preview(typing_travelers(ann, trip_with(ann, []), "24"))
+      == ["Total today: Can't be booked", "It has no holds yet."]
+  })
+}
+
+test "what follows goes by the trip as it's saved, whether or not the dialog has caught up"
+    with test_tabs {
+  play(() => {
+    (ann, bo) = (joined("ann"), joined("bo"))
+    id = lisbon(ann)
+    tab = typing_travelers(ann, id, "24")
+    is_cut_off = each(true, false)
+    if is_cut_off { tab.set_network(:offline) }
+    change_hold(bo, id, Terms { ..tram_tour(), quantity: 15 })
+    wait(2s)
+    expect preview(tab)[3] == "Total today: {if is_cut_off { "$16,692" } else { "$16,282.50" }}"
+    expect preview(tab).has("Tram tour: Stays at 15") != is_cut_off
+    tab.set_network(:ok)
+    tab.click("Save")
+    expect becomes_true(5s, () => sizes(ann, id) == [24, 24, 10, 15])
+    expect offer_of(ann, id).total == 16_282.50
+  })
+}
+
+test "if someone else changes the size first, the pieces follow from their number" with test_tabs {
+  play(() => {
+    ann = joined("ann")
+    id = lisbon(ann)
+    tab = typing_travelers(ann, id, "24")
+    change_plan(signed_in("admin"), id, plan_for(22))
+    expect becomes_true(5s, () => preview(tab)[0] == "Flights: 22 to 24")
+    expect ann.send(going_to_24(id)) fails e and e.code == "changed_elsewhere"
+    expect sizes(ann, id) == [22, 22, 10, 22]
+  })
+}
+
+test "a colleague's open form for the seats doesn't put their old quantity back" with test_tabs {
+  play(() => {
+    (ann, bo) = (joined("ann"), joined("bo"))
+    id = lisbon(ann)
+    tab = bo.open_tab("/trips/{id}")
+    tab.click("Edit Flights")
+    tab.type("Held price, each (USD)", "410")
+    change_plan(ann, id, plan_for(24))
+    expect becomes_true(5s, () => tab.value("How many") == "24")
+
+    // The first press only points out what has changed.
+    tab.click("Save")
+    wait(1s)
+    tab.click("Save")
+    expect hold_named(ann, id, "Flights").terms == Terms { ..flights(), quantity: 24, price: 410 }
+  })
+}
+
+test "a confirmed piece keeps its quantity, and the dialog says why" with test_tabs {
+  play(() => {
+    (ann, (sue, _)) = (joined("ann"), invited("sue", :supervisor))
+    id = accepted_lisbon(ann)
+    confirm_piece(ann, id, "Flights", 400)
+    reopen_trip(sue, id)
+    tab = typing_travelers(ann, id, "24")
+    expect preview(tab) == [
+      "Tram tour: 20 to 24",
+      "Flights: Stays at 20, as confirmed",
+      "Hotel: Stays at 10",
+      "Total today: $15,092",
+      "Check the new quantity with the supplier: Carris.",
+    ]
+    tab.click("Save")
+    expect tab.texts(css(".history p"))[0]
+      == "Changed the travelers from 20 to 24 and Tram tour from 20 to 24"
+    take_back_piece(sue, id, "Flights")
+    expect sizes(ann, id) == [24, 20, 10, 24]
+  })
+}
+
+test "the dialog fits a phone" with test_tabs {
+  set_time_limit(2m)
+  play(() => {
+    admin = signed_in("admin")
+    name: Name = "Donaudampfschifffahrtsgesellschaftskapitänsausflug"
+    dear = Terms { ..flights(), name, supplier: name, price: 999_999.99 }
+    id = trip_with(admin, [Terms { ..dear, quantity: 9_999 }, dear])
+    admin.send(acceptance(admin, id))
+    confirm_piece(admin, id, name, 999_999.99)
+    reopen_trip(admin, id)
+    tab = typing_travelers(admin, id, "9999")
+    tab.resize(360, 740)
+    expect preview(tab)[..2] == ["{name}: 20 to 9999", "{name}: Stays at 9999, as confirmed"]
+    for part in [css("dialog[open]"), css(".size-preview")] {
+      expect not tab.overflows_horizontally(part)
+    }
+
+    tab.click("Save")
+    expect sizes(admin, id) == [9_999, 9_999, 9_999]
   })
 }

@@ -2,8 +2,10 @@
 import editing { Draft }
 import router
 import widgets/dialog { AlertDialog }
-import ../../src/trips { Details }
+import ../../share/plan { Plan }
+import ../../src/trips { Details, ShownTrip }
 import ./layout { Field, Shell }
+import ./size_preview { SizePreview }
 
 view NewTripScreen() at "/new-trip" in Shell {
   var draft = Draft<Details>.blank()
@@ -22,7 +24,8 @@ view NewTripScreen() at "/new-trip" in Shell {
       router.push("/trips/{id}")
     }
   >
-    <DetailsFields details={edit @draft}/>
+    <PlanFields details={edit @draft}/>
+    <CustomerFields details={edit @draft}/>
     <footer>
       <button type="button" on.click={router.return_to("/")}>"Cancel"</button>
       <button class="primary">"Start the trip"</button>
@@ -30,20 +33,25 @@ view NewTripScreen() at "/new-trip" in Shell {
   </form>
 }
 
-pub view DetailsDialog(trip_id: Text, details: Details, on.close) {
+pub view DetailsDialog(trip: ShownTrip, details: Details, on.close) {
   var draft = Draft.of(details)
 
   <AlertDialog class="medium" aria-label="Edit details" on.close={on.close()}>
     <h2>"Edit details"</h2>
     <form
       edits={edit @draft}
-      key={trip_id}
+      key={trip.id}
       on.submit={
-        await Server.trips.update(trip_id, form)
+        await Server.trips.update(trip.id, form)
         on.close()
       }
     >
-      <DetailsFields details={edit @draft}/>
+      <PlanFields details={edit @draft}/>
+      if @draft.plan.travelers.value() is some(travelers) and travelers != trip.plan.travelers {
+        departs = @draft.plan.departs.value() else trip.plan.departs
+        <SizePreview trip={trip} plan={Plan { ..trip.plan, departs, travelers }}/>
+      }
+      <CustomerFields details={edit @draft}/>
       <footer>
         <button type="button" on.click={on.close()}>"Cancel"</button>
         <button class="primary">"Save"</button>
@@ -52,13 +60,16 @@ pub view DetailsDialog(trip_id: Text, details: Details, on.close) {
   </AlertDialog>
 }
 
-view DetailsFields(edit details: Draft<Details>) {
+view PlanFields(edit details: Draft<Details>) {
   <div class="fields">
     <Field label="Group" value={edit @details.plan.group} required autofocus/>
     <Field label="Destination" value={edit @details.plan.destination} required/>
     <Field label="Departs" type="date" value={edit @details.plan.departs} required/>
     <Field label="Travelers" inputmode="numeric" value={edit @details.plan.travelers} required/>
   </div>
+}
+
+view CustomerFields(edit details: Draft<Details>) {
   <hgroup>
     <h3>"Who to call"</h3>
     <p>"Only the trip's agent and the supervisors see this."</p>

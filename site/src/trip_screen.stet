@@ -46,12 +46,12 @@ view TripHeader(trip: ShownTrip) {
     </hgroup>
     if trip.may_reassign { <ReassignButton class="ghost" trip={trip}/> }
     if trip.status is :open and trip.customer is some(customer) {
-      <EditDetailsButton trip_id={trip.id} details={Details { plan: @plan, customer }}/>
+      <EditDetailsButton trip={trip} details={Details { plan: @plan, customer }}/>
     }
   </header>
 }
 
-view EditDetailsButton(trip_id: Text, details: Details) {
+view EditDetailsButton(trip: ShownTrip, details: Details) {
   var is_editing = false
 
   <button class="ghost" on.click={@is_editing = true}>
@@ -59,7 +59,7 @@ view EditDetailsButton(trip_id: Text, details: Details) {
     "Edit details"
   </button>
   if @is_editing {
-    <DetailsDialog trip_id={trip_id} details={details} on.close={@is_editing = false}/>
+    <DetailsDialog trip={trip} details={details} on.close={@is_editing = false}/>
   }
 }
 
