@@ -6,9 +6,9 @@ import time { Date }
 import server/scenarios { TestClient, kill, start, wait }
 import ../share/booking { Errand, Progress }
 import ../share/event { Event, Outcome }
-import ../share/hold { Money, Price, Terms }
+import ../share/hold { Kind, Money, Price, Terms }
 import ../share/offer { Line, Offer }
-import ../share/plan { Name, Plan }
+import ../share/plan { Count, Name, Plan }
 import ../share/pricing { march }
 import ./main { play }
 import ./people { invited }
@@ -26,8 +26,16 @@ type Person = ann | bo | sue
 type Pick = Int where 0 <= it <= 2
 type Ahead = Int where -1 <= it <= 4
 type Dollars = Int where 0 <= it <= 3
+type Tens = Int where 1 <= it <= 3
 
-data Quote { price: Dollars, fallback: Dollars?, ahead: Ahead, is_essential: Bool }
+data Quote {
+  price: Dollars,
+  fallback: Dollars?,
+  ahead: Ahead,
+  is_essential: Bool,
+  kind: Kind = :room,
+  tens: Tens = 1,
+}
 
 // An `older` screen is as it was when the trip was started, or at the last `look`.
 type Screen = fresh | older
@@ -37,6 +45,8 @@ type Act =
   | change_hold(Pick, Quote)
   | remove_hold(Pick)
   | move_departure(Ahead)
+  | go_to_porto
+  | resize(Tens)
   | log_call(Screen, Outcome, Ahead?)
   | accept_as_now
   | accept_as_on_first_day
@@ -56,6 +66,8 @@ type Steps = List<Step> where it.size <= 20
 
 data Piece {
   name: Text,
+  kind: Kind,
+  quantity: Int,
   price: Int,
   fallback: Int?,
   until: Int,
@@ -64,14 +76,18 @@ data Piece {
   is_released: Bool = false,
 }
 
-// What a customer agrees to: the day of departure, and each piece's name and price.
-data Deal { departs: Int, prices: List<(Text, Int)> }
+data Journey { departs: Int = 6, destination: Text = "Lisbon", travelers: Int = 20 }
+
+// What a customer agrees to: the journey, and each piece's name, price and quantity.
+data Deal { journey: Journey, prices: List<(Text, Int, Int)> }
 
 type Answer = waiting | yes(Deal, Int) | no(Int)
 
 data Sale {
   agent: Person,
   departs: Int,
+  destination: Text = "Lisbon",
+  travelers: Int = 20,
   pieces: List<Piece>,
   answer: Answer = :waiting,
   call_back: Int? = none,
@@ -88,6 +104,8 @@ data Sale {
 fn Quote.piece(self, name: Str, today: Int) -> Piece {
   Piece {
     name,
+    kind: @kind,
+    quantity: @tens * 10,
     price: @price,
     fallback: @fallback,
     until: today + @ahead,
@@ -101,19 +119,23 @@ fn Piece.runs(self, day: Int) -> Bool {
   @confirmed_at is none and not @is_released and day <= @until
 }
 
+fn Sale.journey(self) -> Journey {
+  Journey { departs: @departs, destination: @destination, travelers: @travelers }
+}
+
 fn Sale.deal(self, day: Int) -> Deal? {
-  var prices = List<(Text, Int)>()
+  var prices = List<(Text, Int, Int)>()
   for piece in @pieces {
     var price = if piece.runs(day) { some(piece.price) } else { piece.fallback }
     if piece.confirmed_at is not none { price = piece.confirmed_at }
     if price is some(dollars) {
-      prices.push((copy piece.name, dollars))
+      prices.push((copy piece.name, dollars, piece.quantity))
     } else if piece.is_essential {
       return none
     }
   }
 
-  if prices.is_empty() or day > @departs { none } else { Deal { departs: @departs, prices } }
+  if prices.is_empty() or day > @departs { none } else { Deal { journey: @journey(), prices } }
 }
 
 // Calls are made in this order, lowest first.
@@ -123,7 +145,7 @@ fn Sale.rank(self, today: Int) -> (Int, Int, Int) {
   if expiry is none and @deal(today) is none { return (99, 0, 0) }
   deadline = min(expiry else @departs, @departs)
   ending = @pieces.filter(it => it.runs(today) and it.until == deadline)
-  rise = ending.sum(it => (it.fallback else it.price) - it.price)
+  rise = ending.sum(it => ((it.fallback else it.price) - it.price) * it.quantity)
   (deadline, if ending.any(it => it.is_vital()) { 0 } else { 1 }, -rise)
 }
 
@@ -141,7 +163,7 @@ fn Sale.chore(self, piece: Piece, today: Int) -> (Int, Int, Int, Int)? {
       agreed = try @agreed_price(piece)
       due = if piece.runs(day) { min(piece.until, @departs) } else { day }
       rise = if piece.runs(due + 1) { 0 } else { (piece.fallback else agreed) - agreed }
-      some((0, due, if piece.is_vital() { 0 } else { 1 }, -rise))
+      some((0, due, if piece.is_vital() { 0 } else { 1 }, -rise * piece.quantity))
     }
     :no(_) if piece.confirmed_at is not none => some((1, @departs, 0, 0))
     :no(_) if piece.runs(today) => some((2, piece.until, 0, 0))
@@ -205,6 +227,27 @@ fn Sale.apply(edit self, person: Person, act: Act, today: Int, first_deal: Deal)
       if ahead < 0 or @pieces.any(it => it.confirmed_at is not none) { return false }
       @departs = today + ahead
       event = "details_changed"
+    }
+    :go_to_porto => {
+      if not (is_open and handles) { return false }
+      if @destination == "Porto" { return true }
+      if @pieces.any(it => it.confirmed_at is not none) { return false }
+      @destination = "Porto"
+      event = "details_changed"
+    }
+    :resize(tens) => {
+      if not (is_open and handles) { return false }
+      if tens * 10 == @travelers { return true }
+      var followed = List<Text>()
+      for edit piece in @pieces {
+        if piece.kind is :room or piece.quantity != @travelers { continue }
+        if piece.confirmed_at is not none { continue }
+        piece.quantity = tens * 10
+        followed.push(piece.name)
+      }
+
+      event = "travelers from {@travelers} to {tens * 10}, with {followed.join(", ")}"
+      @travelers = tens * 10
     }
     :log_call(screen, outcome, ahead) => {
       if not (is_open and handles) or (ahead is some(days) and days < 0) { return false }
@@ -276,11 +319,14 @@ fn date_of(day: Int) -> Date { march(1).plus_days(day - 1) else never }
 
 fn price_of(dollars: Int) -> Price { Price.of(Money.units(dollars * 100)) else never }
 
+fn count_of(number: Int) -> Count { Count.of(number) else never }
+
 fn Piece.terms(self) -> Terms {
   Terms {
+    kind: @kind,
     name: Name.of(@name) else never,
     supplier: "Tivoli",
-    quantity: 10,
+    quantity: count_of(@quantity),
     price: price_of(@price),
     held_until: date_of(@until),
     fallback: @fallback.map(dollars => price_of(dollars)),
@@ -290,21 +336,28 @@ fn Piece.terms(self) -> Terms {
 
 fn Deal.offer(self) -> Offer {
   Offer {
-    destination: "Lisbon",
-    departs: date_of(@departs),
-    travelers: 20,
-    lines: @prices.map(((name, dollars)) => Line {
+    destination: @journey.destination,
+    departs: date_of(@journey.departs),
+    travelers: count_of(@journey.travelers),
+    lines: @prices.map(((name, dollars, quantity)) => Line {
       name,
       supplier: "Tivoli",
-      quantity: 10,
+      quantity: count_of(quantity),
       price: price_of(dollars),
     }),
-    total: Money.units(@prices.sum(it => it.1) * 1_000),
+    total: Money.units(@prices.sum(it => it.1 * it.2) * 100),
   }
 }
 
-fn details_of(departs: Int) -> Details {
-  Details { ..choir(), plan: Plan { ..choir().plan, departs: date_of(departs) } }
+fn Journey.details(self) -> Details {
+  plan = Plan {
+    group: "Choir",
+    destination: Name.of(@destination) else never,
+    departs: date_of(@departs),
+    travelers: count_of(@travelers),
+  }
+
+  Details { ..choir(), plan }
 }
 
 fn word_for(event: Event) -> Text {
@@ -344,9 +397,12 @@ fn World.client(self, person: Person) -> TestClient { @people[Int(person)].0 }
 fn World.new() -> World {
   var world = World { people: [invited("ann"), invited("bo"), invited("sue", :supervisor)] }
   hotel = Quote { price: 1, fallback: 2, ahead: 1, is_essential: true }
-  world.start_trip(:ann, [hotel, Quote { ..hotel, fallback: none, ahead: 3 }])
+  world.start_trip(:ann, [
+    hotel,
+    Quote { ..hotel, fallback: none, ahead: 3, kind: :flight, tens: 2 },
+  ])
   world.start_trip(:bo, [
-    Quote { ..hotel, fallback: none, is_essential: false },
+    Quote { ..hotel, fallback: none, is_essential: false, kind: :tour, tens: 2 },
     Quote { ..hotel, fallback: 3 },
   ])
   world.start_trip(:ann, [Quote { ..hotel, fallback: none }])
@@ -355,9 +411,9 @@ fn World.new() -> World {
 
 fn World.start_trip(edit self, agent: Person, quotes: [Quote]) {
   at = @ids.size
-  @ids.push(@client(agent).send(Server.trips.start(details_of(6))))
+  @ids.push(@client(agent).send(Server.trips.start(Journey {}.details())))
   @sales.push(Sale { agent, departs: 6, pieces: [], history: ["{agent.name}: started"] })
-  @first_deals.push(Deal { departs: 6, prices: [] })
+  @first_deals.push(Deal { journey: Journey {}, prices: [] })
   @older_screens.push(trip_of(@client(agent), @ids[at]))
   for quote in quotes { @act(agent, at, :add_hold(quote)) }
   @first_deals[at] = @sales[at].deal(1) else never
@@ -403,6 +459,10 @@ fn seen_on(screen: ShownTrip, hold_id: Str) -> Seen<booking.Piece>? {
   Seen.of(booking.Piece.on(screen.today, hold, screen.status, screen.reopenings))
 }
 
+fn change_journey(client: TestClient, id: Str, sale: Sale, journey: Journey) {
+  _ = client.send(Server.trips.update(id, Edit.of(sale.journey().details(), journey.details())))
+}
+
 fn World.send(self, person: Person, at: Int, act: Act) -> Bool {
   (client, id, sale) = (@client(person), @ids[at], @sales[at])
   saved = trip_of(client, id)
@@ -416,10 +476,12 @@ fn World.send(self, person: Person, at: Int, act: Act) -> Bool {
     }
     :remove_hold(index) =>
       client.send(Server.holds.remove(id, Seen.of(saved.holds.get(index) else return false)))
-    :move_departure(ahead) => {
-      change = Edit.of(details_of(sale.departs), details_of(@today + ahead))
-      _ = client.send(Server.trips.update(id, change))
-    }
+    :move_departure(ahead) =>
+      change_journey(client, id, sale, Journey { ..sale.journey(), departs: @today + ahead })
+    :go_to_porto =>
+      change_journey(client, id, sale, Journey { ..sale.journey(), destination: "Porto" })
+    :resize(tens) =>
+      change_journey(client, id, sale, Journey { ..sale.journey(), travelers: tens * 10 })
     :log_call(screen, outcome, ahead) =>
       client.send(call_from(@shown(screen, at), outcome, ahead.map(days => date_of(@today + days))))
     :accept_as_now => {
@@ -462,8 +524,8 @@ fn World.compare(self) {
 fn World.compare_trip(self, at: Int) {
   (sue, sale) = (@client(:sue), @sales[at])
   trip = trip_of(sue, @ids[at])
-  expect (trip.agent, trip.plan.departs, trip.today)
-    == (sale.agent.name, date_of(sale.departs), date_of(@today))
+  expect (trip.agent, trip.plan, trip.today)
+    == (sale.agent.name, sale.journey().details().plan, date_of(@today))
   expect trip.holds.map(hold => hold.terms) == sale.pieces.map(piece => piece.terms())
   expect trip.last_call?.call_back == sale.call_back.map(day => date_of(day))
   expect trip.is_reached_today == sale.days_reached.has(@today)
@@ -476,12 +538,14 @@ fn World.compare_trip(self, at: Int) {
   expect trip.holds.map(hold => (hold.told.confirmation?.price, hold.told.released_on is not none))
     == sale.pieces.map(it => (it.confirmed_at.map(dollars => price_of(dollars)), it.is_released))
   if sale.answer is :yes(deal, _) {
-    overs =
-      sale.pieces.filter_map(it => some((try it.confirmed_at) - (sale.agreed_price(it) else never)))
+    overs = sale.pieces.filter_map(it => {
+      some(((try it.confirmed_at) - (sale.agreed_price(it) else never)) * it.quantity)
+    })
+
     expect booking.progress(trip.holds, trip.status) == Progress {
       confirmed: overs.size,
       agreed: deal.prices.size,
-      over: Money.units(overs.sum() * 1_000),
+      over: Money.units(overs.sum() * 100),
     }
   }
 
@@ -525,7 +589,7 @@ fn World.compare_suppliers(self, person: Person, everyone: Bool) {
     rank = left.swap_remove("{row.trip_id} {row.piece.hold.terms.name}")
       else panic("this row is repeated, or shouldn't be listed")
     expect row.errand == match rank.0 {
-      0 => Errand.confirm(date_of(rank.1), Money.units(-rank.3 * 1_000))
+      0 => Errand.confirm(date_of(rank.1), Money.units(-rank.3 * 100))
       1 => :cancel
       else => :release
     }
@@ -587,6 +651,8 @@ test "each act by each person agrees with the model, wherever a trip has got to"
     :remove_hold(1),
     :move_departure(0),
     :move_departure(-1),
+    :go_to_porto,
+    :resize(3),
     :log_call(:fresh, :deciding, 0),
     :log_call(:fresh, :deciding, -1),
     :accept_as_now,
@@ -674,6 +740,7 @@ test "each thing that's recorded with a supplier agrees with the model, wherever
     :change_hold(0, Quote { price: 1, fallback: none, ahead: 2, is_essential: true }),
     :remove_hold(0),
     :move_departure(1),
+    :go_to_porto,
   )
   person = each(Person.ann, :bo, :sue)
   play(() => {
@@ -684,8 +751,34 @@ test "each thing that's recorded with a supplier agrees with the model, wherever
   })
 }
 
+test "a new size agrees with the model, whatever a piece is and however it stands" with scenarios {
+  set_time_limit(5m)
+  (kind, tens): (Kind, Tens) = (each(Kind.room, :flight, :tour), each(1, 2))
+  quote = Quote { price: 1, fallback: 2, ahead: 0, is_essential: true, kind, tens }
+  reopen: Step = :act(:sue, 0, :reopen(:fresh))
+  lead_up: List<Step> = each(
+    [],
+    [:next_day],
+    [:act(:ann, 0, :accept_as_now), :act(:ann, 0, :tell(:fresh, 0, :confirm(1))), reopen],
+    [:act(:ann, 0, :decline), :act(:ann, 0, :tell(:fresh, 0, :release)), reopen],
+  )
+
+  // Going by way of 10 brings a piece of that quantity into step with the group.
+  first: List<Step> = [:act(:bo, 0, :change_hold(0, quote))]
+  agrees(first + lead_up + [:act(:ann, 0, :resize(1)), :act(:sue, 0, :resize(3))])
+}
+
 // These are the steps that move one trip between its customer and its suppliers, so they get far.
-type Move = yes | no | reopen | tell(Screen, Bool, News) | hold_again(Bool) | look | next_day
+type Move =
+  | yes
+  | no
+  | reopen
+  | tell(Screen, Bool, News)
+  | hold_again(Bool)
+  | resize(Tens)
+  | look
+  | next_day
+
 type Moves = List<Move> where it.size <= 20
 
 test "one trip's dealings with its suppliers agree with the model" (is_yes: Bool, moves: Moves)
@@ -708,6 +801,7 @@ fn step_for(move: Move) -> Step {
     :tell(screen, is_second, news) =>
       :act(:sue, 0, :tell(screen, if is_second { 1 } else { 0 }, news))
     :hold_again(is_second) => :act(:sue, 0, :hold_again(if is_second { 1 } else { 0 }, 1))
+    :resize(tens) => :act(:sue, 0, :resize(tens))
     :look => :look(0)
     :next_day => :next_day
   }
