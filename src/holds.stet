@@ -35,6 +35,11 @@ export mutation update(
       and after.holds.map(hold => hold.told) == before.holds.map(hold => hold.told)
   }
 
+  // Quantities follow the number of travelers, and never the other way around.
+  claim if succeeds {
+    db.trips.row(trip_id)?.plan == (old db).trips.row(trip_id)?.plan
+  }
+
   var trip = access.open_trip(db, access.writer(tx), trip_id, :change_holds)
   index = index_of(trip, hold_id)
   check_unconfirmed(trip.holds[index])

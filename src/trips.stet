@@ -93,6 +93,14 @@ export mutation start(edit db: State, edit tx: Tx, details: Details) -> Text {
 }
 
 export mutation update(edit db: State, edit tx: Tx, id: Text, change: Edit<Details>) -> Details {
+  // `State.rules` says which pieces follow a new number of travelers. No other edit touches one.
+  claim if succeeds {
+    (old db).trips.row(id) is some(before)
+      and db.trips.row(id) is some(after)
+      and after == Trip { ..before, plan: result.plan, holds: after.holds }
+      and (after.plan.travelers != before.plan.travelers or after.holds == before.holds)
+  }
+
   writer = access.writer(tx)
   trip = access.open_trip(db, writer, id, :handle_customer)
   customer = access.customer(db, writer, id) else panic("every trip has a customer")
