@@ -3,7 +3,7 @@
 A sales list for a group travel agency. Agents record the rooms, flights and tours that suppliers are holding, and the app tells them who to call next and what waiting would cost that customer.
 
 - **Calls** lists the open trips by the first hold to expire.
-- **A trip's page** draws its price over the coming days as a staircase, which can be copied into a message. That's where the holds and the customer's answer are recorded.
+- **A trip's page** draws its price over the coming days as a staircase, which can be copied into a message. That's where the holds and the customer's answer are recorded. When the number of travelers is changed there, seats and tour places follow it.
 - **Suppliers** follows an answered trip: the pieces to confirm, those to cancel, and the holds to release. That work can be recorded there, or on the trip's page.
 - **At risk** shows a supervisor the open and accepted trips that are about to lose an essential piece, to reassign.
 
@@ -29,6 +29,7 @@ Sign in at http://127.0.0.1:8080, choose the time zone and the currency under Ag
 - **Offers.** An offer has the trip's destination, departure date and travelers, and a line for each piece that can still be had, at that day's price. Its lines add up to its total, no essential piece is missing, and there's no offer after the departure.
 - **The staircase.** Its steps are in order, and cover each day asked for just once, up to the departure. Each day's total is the one at which the trip could be accepted that day. Each step but the last ends as a running hold does. Which days a screen asks for, and the drawing, are only tested.
 - **The cost of waiting.** The extra cost is the rise in the pieces that remain, and it names just the pieces that go, as lost or dropped. If it names none, a trip that can be booked now still has a total on the later day, which differs by exactly that extra. Putting this in words, and saying when that day is after the departure, are only tested.
+- **Editing.** An edit of a trip's details changes no piece unless it changes the number of travelers. An edit of a hold changes none of the trip's plan, and so not that number. What Edit details shows beforehand, and what the history then says, are only tested.
 - **Acceptances.** An acceptance is saved exactly when the trip is open, the caller is its agent or a supervisor, and what they sent is the trip's offer that day. What's saved is what they sent, and the pieces that then count as agreed are just its lines, at the same prices. That the page sends the offer that it showed is only tested.
 - **Reopening.** `reopen` goes through exactly when the caller may take back the trip's answer, and sent that answer and the trip's count of reopenings as they're saved. That the page sends what it showed is only tested.
 - **Call-backs.** `log_call` saves a call exactly when the trip is open, the caller is its agent or a supervisor, any new date hasn't passed, and they sent the trip's call-back date and its count of changes as they're saved. The trip then has the outcome and the date that they sent. That the dialog sends what it showed, and tells the agent of a change, is only tested.
@@ -44,7 +45,9 @@ Sign in at http://127.0.0.1:8080, choose the time zone and the currency under Ag
   - None reopens a trip, or sets, moves or clears its call-back date, without raising the trip's count of those, and none changes the counts otherwise. So no answer or date can pass for an earlier one. That the caller had the current one is proved only of `reopen` and `log_call`, which are the only mutations that do those things.
   - None changes the day on which a customer was last reached, except to the day of a "Still deciding" call, which always does. The "not reached yet" figure is only tested.
   - None changes an answered trip's offer, plan, last call or customer, its holds' terms, or which pieces were agreed and at what price, before it's reopened.
+  - None changes the number of travelers unless, in the same save, each unconfirmed flight and tour whose quantity was the old number takes the new one. Nothing else about any piece changes in that save, and none is added or removed.
   - None removes a confirmed piece, or changes its terms or its confirmation, except that a supervisor can take the confirmation back.
+  - None changes the departure date or the destination of a trip that has a confirmed piece.
   - None confirms a piece that wasn't agreed, or at another price while its hold runs. None releases anything but a running hold of a declined trip, or holds one again unless the trip is open. Each of these, and each taking back, raises the piece's count of such changes.
   - None deletes a trip, starts one with no customer, changes a trip or its customer without adding to its history, or rewrites that history. Each new entry has the person who made the change, and its time. What the entry says happened is only tested.
   - None lets an agent reassign a trip, take back an acceptance, change more than the holds of a colleague's open trip or anything of an answered one, or set someone else's name.
@@ -69,11 +72,11 @@ src/model.tests compares the server with a plain model of the agency after each 
 
 ## Finding your way
 
-- share/ has the holds and their prices, which the server and the page both use. Start at hold.stet and pricing.stet. booking.stet has what follows an answer.
+- share/ has the holds and their prices, which the server and the page both use. Start at hold.stet and pricing.stet. booking.stet has what follows an answer, and group_size.stet what follows the number of travelers.
 - src/ is the server. state.stet has the data, rules.stet how it may change, and access.stet who may do what. privacy.stet has only proofs.
 - site/ is the page, which starts in site/src/app.stet.
 
-The page uses Stet's look, data tables, dialogs, toasts, combobox, avatars and icons. Stet has no chart, so the staircase is drawn by hand. The call list isn't a data table, since its order is the point and mustn't be changed, and nor are the short lists of steps, agreed prices and people. The switches on Calls, Suppliers and At risk are the look's segmented buttons and not tabs, since they filter one list. An agent is picked from a plain select, since there are few. A history writes its times out, since the relative-time widget keeps the exact one in a tooltip.
+The page uses Stet's look, data tables, dialogs, toasts, combobox, avatars and icons. Stet has no chart, so the staircase is drawn by hand. The call list isn't a data table, since its order is the point and mustn't be changed, and nor are the short lists of steps, agreed prices, new quantities and people. The switches on Calls, Suppliers and At risk are the look's segmented buttons and not tabs, since they filter one list. An agent is picked from a plain select, since there are few. A history writes its times out, since the relative-time widget keeps the exact one in a tooltip.
 
 ## Putting it online
 Stet's pages are experimental. Before a release, run `stet accept` if a saved type has changed.
