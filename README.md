@@ -25,48 +25,77 @@ Sign in at http://127.0.0.1:8080, choose the time zone and the currency under Ag
 
 ## What's proved
 
-- **Prices.** A piece has its held price through its date and its fallback after that, or from its release. A confirmed piece has its confirmed price on every day. A trip's total is the sum of its pieces, and it has none once an essential piece is lost.
-- **Offers.** An offer has the trip's destination, departure date and travelers, and a line for each piece that can still be had, at that day's price. Its lines add up to its total, no essential piece is missing, and there's no offer after the departure.
-- **The staircase.** Its steps are in order, and cover each day asked for just once, up to the departure. Each day's total is the one at which the trip could be accepted that day. Each step but the last ends as a running hold does. Which days a screen asks for, and the drawing, are only tested.
-- **The cost of waiting.** The extra cost is the rise in the pieces that remain, and it names just the pieces that go, as lost or dropped. If it names none, a trip that can be booked now still has a total on the later day, which differs by exactly that extra. Putting this in words, and saying when that day is after the departure, are only tested.
-- **Editing.** An edit of a trip's details changes no piece unless it changes the number of travelers. An edit of a hold changes none of the trip's plan, and so not that number. What Edit details shows beforehand, and what the history then says, are only tested.
-- **Acceptances.** An acceptance is saved exactly when the trip is open, the caller is its agent or a supervisor, and what they sent is the trip's offer that day. What's saved is what they sent, and the pieces that then count as agreed are just its lines, at the same prices. That the page sends the offer that it showed is only tested.
-- **Reopening.** `reopen` goes through exactly when the caller may take back the trip's answer, and sent that answer and the trip's count of reopenings as they're saved. That the page sends what it showed is only tested.
-- **Call-backs.** `log_call` saves a call exactly when the trip is open, the caller is its agent or a supervisor, any new date hasn't passed, and they sent the trip's call-back date and its count of changes as they're saved. The trip then has the outcome and the date that they sent. That the dialog sends what it showed, and tells the agent of a change, is only tested.
-- **Calls.** The list has each of the caller's open trips, or of everyone's, and no other, with the plan and holds that are saved, and whether its customer was reached that day. None comes after one with a later deadline, each trip that can be booked has a deadline, and no price changes before it. An agent's own list repeats no trip. The same for everyone's list, and the order within a day, are only tested.
-- **Confirming, releasing and taking back.** Each goes through exactly when the caller may do it, it fits the trip's answer and the piece, and they sent that piece, whether its hold runs, and the trip's count of reopenings as they are now. The piece then has what they recorded. That the page sends what it showed, and says when a hold has ended, is only tested.
-- **Releases.** No edit of a hold's terms undoes its release. Recording it as held again is only tested, apart from the rules for every mutation.
-- **Suppliers.** Until a group has left, the list has each unconfirmed agreed piece of an accepted trip, and each confirmed piece and running hold of a declined one, for the caller or for everyone, and nothing else. An agent's own list repeats none. Pieces to confirm come first, by deadline, need and rise, then those to cancel, and then the holds to release, soonest first. Each deadline is as NOTES.md says, and no price changes between the acceptance and that day. The size of the rise, the order of the cancellations, that everyone's list repeats none, and the count on Calls are only tested.
-- **Booked.** A trip counts as booked exactly when it's accepted and every agreed piece is confirmed. The "1 of 3", and the amount over or under, are only tested.
-- **At risk.** It has each open or accepted trip that loses an unconfirmed essential piece within the days asked for, or has lost one, and no other. Only a loss by the departure date counts, and no trip is listed after that date. Each has the day of its first loss and the pieces concerned. Those that can be saved come first, soonest first. That none is repeated, each agent's count, and that only a supervisor can ask, are only tested.
-- **The search** refuses a query of over 20,000 bytes before it reads any of it, and refuses no other.
-- **Every mutation,** including any that's added later:
-  - None accepts a trip at any price but that day's, or saves an answer or a call with another day's date. That the agent saw that price is proved only of `accept`, which is the one mutation that accepts a trip.
-  - None reopens a trip, or sets, moves or clears its call-back date, without raising the trip's count of those, and none changes the counts otherwise. So no answer or date can pass for an earlier one. That the caller had the current one is proved only of `reopen` and `log_call`, which are the only mutations that do those things.
-  - None changes the day on which a customer was last reached, except to the day of a "Still deciding" call, which always does. The "not reached yet" figure is only tested.
-  - None changes an answered trip's offer, plan, last call or customer, its holds' terms, or which pieces were agreed and at what price, before it's reopened.
-  - None changes the number of travelers unless, in the same save, each unconfirmed flight and tour whose quantity was the old number takes the new one. Nothing else about any piece changes in that save, and none is added or removed.
-  - None removes a confirmed piece, or changes its terms or its confirmation, except that a supervisor can take the confirmation back.
-  - None changes the departure date or the destination of a trip that has a confirmed piece.
-  - None confirms a piece that wasn't agreed, or at another price while its hold runs. None releases anything but a running hold of a declined trip, or holds one again unless the trip is open. Each of these, and each taking back, raises the piece's count of such changes.
-  - None deletes a trip, starts one with no customer, changes a trip or its customer without adding to its history, or rewrites that history. Each new entry has the person who made the change, and its time. What the entry says happened is only tested.
-  - None lets an agent reassign a trip, take back an acceptance, change more than the holds of a colleague's open trip or anything of an answered one, or set someone else's name.
-  - None gives anyone a name that someone else has. Which spellings count as the same name is only tested.
-  - Only an admin changes the settings, and once there's a trip, no change to them alters the currency or today's date.
-- **Customers.** One function can read a saved customer or a history, and only for the trip's agent or a supervisor. Another agent is sent an empty history, and that the trip's own agent gets all of it is only tested. Changing that customer, or an entry in that history, makes no difference to what they get from a trip's page, the calls, Suppliers or the search, even in a count or a refusal. That the other queries and the mutations give nothing away is only tested.
+These are about the server, and the price code that it shares with the page. Nothing that the page itself does is proved, so it's only tested that a screen shows these answers, and sends back what it showed.
+
+### Prices
+
+- A piece costs its held price through its last day, and its fallback after that or once it's released. A confirmed piece costs its confirmed price on every day.
+- A trip's total is the sum of its pieces. It has none once an essential piece is lost.
+- A trip's *offer* is what its customer can accept on a given day. It has the destination, the departure date, the number of travelers, and a line for each piece that can still be had, at that day's price. The lines add up to the total, and no essential piece is missing. There's no offer after the departure.
+- The staircase covers each day asked for once, in order, up to the departure. Each day has the total at which the trip could be accepted then. Every step but the last ends on the last day of a hold.
+- The cost of waiting is the rise in the pieces that remain, and it names exactly the pieces that would be lost or drop out. If none would, the total changes by just that much. Noticing that the later day is after the departure is only tested.
+
+### Answers and edits
+
+The first four are for a trip's agent or a supervisor. Each is saved whenever its conditions are met, and never otherwise.
+
+- **Accepting.** The trip has to be open, and the offer that was seen has to be that day's. That offer is what's saved, and just its pieces count as agreed, at its prices.
+- **Reopening.** The answer that was seen has to be the current one, and not an earlier one that looks the same. Only a supervisor can reopen an accepted trip.
+- **Logging a call.** The trip has to be open, and its call-back date unchanged since it was seen. A new date can't be in the past. The outcome and the date are saved as they were sent.
+- **Confirming, releasing and taking back.** It has to be allowed by the rules under "Every change". Since the piece was seen, neither it nor the trip's answer can have changed, and its hold can't have ended. It's saved as it was sent.
+- **Editing a trip's details** changes no piece, unless it changes the number of travelers.
+- **Editing a hold** never changes the number of travelers, the date or the destination, and never undoes a release.
+
+### Lists
+
+- **Calls** has all of an agent's open trips, or of everyone's, and no others. Each has its saved plan and holds, and whether its customer was reached that day. They're in order of deadline. Every trip that can be booked has a deadline, and none of its prices changes before then. The order within a day is only tested.
+- **Suppliers** has each agreed piece of an accepted trip that isn't confirmed, and each confirmed piece and running hold of a declined trip, until the group has left. It has nothing else.
+  - Pieces to confirm come first, by deadline, then those that would stop a trip, then the largest rise. Next come those to cancel, and then the holds to release, soonest first.
+  - Each deadline is as NOTES.md says, and the piece's price doesn't change between the acceptance and that day.
+  - The size of the rise, and the order of the cancellations, are only tested.
+- **Booked** means exactly that the trip is accepted and every agreed piece is confirmed. It doesn't mean that there's a seat for every traveler.
+- **At risk** has each open or accepted trip that has lost an essential piece, or loses one within the days asked for, and no others. A piece that's confirmed, or held through the departure date, is never lost, and a group that has left isn't listed. Each trip has the day of its first loss and the pieces concerned. Those that can still be saved come first, soonest first. That only a supervisor can see the list is only tested.
+- **The search** refuses a query of over 20,000 bytes before reading it, and refuses no other.
+
+An agent's own Calls and Suppliers repeat nothing. That's only tested of everyone's, and of At risk.
+
+### Every change
+
+These hold for every way of saving, including any that's added later.
+
+- **Answers.** A trip is accepted only at that day's offer. An answer or a call is saved with that day's date. Until an answered trip is reopened, nothing changes its offer, plan, customer or last call, its holds' terms, or which pieces were agreed and at what price.
+- **Calls.** A "Still deciding" call always counts as reaching the customer that day, and nothing else changes when they were last reached.
+- **Old screens.** Each reopening, each change of a call-back date and each thing recorded with a supplier is counted, so something that was changed and changed back can't pass for unchanged.
+- **The size of the group.** When the number of travelers changes, each unconfirmed flight and tour that had the old number takes the new one, in the same save. That save changes nothing else about any piece, and adds or removes none. A confirmed piece doesn't follow, so it can be left too small for the group.
+- **Confirmations.** Only an agreed piece is confirmed, and while its hold runs, only at the held price. It then can't be changed or removed, and its trip keeps its departure date and destination, until a supervisor takes the confirmation back.
+- **Releases.** Only a running hold of a declined trip is released. It's held again only while the trip is open.
+- **The history.** No trip is deleted, or started without a customer. Each change to a trip or its customer adds an entry with its author and time, and no entry is ever rewritten. What an entry says happened is only tested.
+- **Agents.** An agent can't reassign a trip, take back an acceptance or set someone else's name. On a colleague's trip they can change only the holds, and only while it's open.
+- **Names.** Nobody is given a name that someone else has. Which spellings count as the same name is only tested.
+- **Settings.** Only an admin changes them. Once there's a trip, no change to them alters the currency or today's date.
+
+### Customers' privacy
+
+A customer's details and a trip's history are for that trip's agent and the supervisors. Any other agent is sent an empty history. Nothing that they get from a trip's page, Calls, Suppliers or the search depends on those details or that history, even a count or a refusal. They do see the customer's answer, how the last call went and the call-back date.
+
+That no other request gives anything away is only tested, and so is that the trip's own agent is shown the right customer and the whole history.
 
 ### Where the proofs stop
 
-- They're about calls that return, and take Stet's store and its sign-in on trust.
-- "Today" is whatever `Agency.today` returns. That it's the date at the agency is only tested.
-- The rules are about changes, so they say nothing of rows that were saved before a rule was added. That a trip which was accepted by an earlier release has the right pieces to confirm was only tried by hand. The proofs about customers suppose that each private row belongs to its own trip, which every change keeps true.
-- Nothing is claimed of how long a reply takes.
+- They're about requests that finish, and say nothing of how long one takes. They take Stet's store and its sign-in on trust.
+- They take today's date as given. That it's the date at the agency is only tested.
+- The checks that a screen wasn't out of date are proved of today's ways to accept, reopen, log a call and record a supplier's news. A new way would need its own proof.
+- The rules are about changes, so they say nothing of what was saved before a rule was added. That a trip which was accepted by an earlier release has the right pieces to confirm was only tried by hand. The privacy proofs suppose that each customer and history entry is filed under its own trip, which every change keeps true.
 
-The rules for every mutation are also checked at run time, apart from the one on an entry's author and time. No change may skip their proof.
+The rules under "Every change" are also checked at each save, apart from the one on an entry's author and time. No change may skip their proof.
 
 ## What's only tested
 
-Besides what's named above: everything on the page, what the search finds, the accounts, the limit on holds, refusing a hold or a departure whose date has passed, and that a valid change other than an acceptance, a call, a reopening, a confirmation, a release or a taking back goes through.
+Besides what's named above:
+
+- That a trip, a hold or an edit is saved as it was typed. The same goes for declining, reassigning and recording a hold as held again, and for any of these going through when it should.
+- The counts and smaller figures, such as "1 of 3 confirmed", "not reached yet", the pieces that are due, the amount over or under, and what Edit details shows before a save.
+- What the search finds, the accounts and their roles, the limit on holds, and refusing a hold or a departure whose date has passed.
 
 src/model.tests compares the server with a plain model of the agency after each generated step, and for every act by every person. The other tests read back the figures and the drawing, and try screens that are out of date, people acting at once, lost replies, midnight, crashes and strangers.
 
