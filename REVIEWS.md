@@ -37,3 +37,37 @@ I saw each of these. None breaks a rule that's written down.
 8. **A look-alike name passes for a colleague,** as README.md says. Bo becomes "аnn", with a Cyrillic а, and his cut of the rooms to $1 looks like Ann's in the history.
 
 Also seen, and only cosmetic: on a phone, a piece's name of 100 letters with no space runs off the side of the list of steps.
+
+## 2027-01-09, a second look, of 65993c5
+
+Two more small bugs. Again I found no wrong total, no lost save, and no way for an agent to see or change what isn't theirs. The code is as the review above saw it, so its bugs and cases still stand. The people, the date and the Lisbon trip are the same too.
+
+### What I tried
+
+- **Upgrades:** data saved by three earlier releases (fcb9754, 447f741 and 0c295d7) and opened by this one. The histories and sessions are kept, an old acceptance has the right pieces to confirm, and an old refusal has the right holds to release.
+- **The data folder:** a second server on it, and a log that's cut short. Each refuses to start, and says why.
+- **Accounts:** two admins demoting each other at once, 30 times (one is always left); restarting with `ADMIN_EMAIL` set to a disabled admin or to an agent (nothing changes); demoting or disabling a supervisor whose page is open; a session that ends over a typed note, and then the same person or another signing in; and double clicks on People.
+- **The page:** a note that's typed for one trip before a reload or Back, and the same dialog for another; a Reassign dialog while At risk changes under it; a tab that's hidden, offline or without its server for three days; a lost reply and then a restart, up to 25 hours later (it's saved once); editing and confirming in five browser languages, on Honolulu time; odd phone numbers, numbers of travelers and addresses of screens; and searches with curly quotes, ß, İ, Ł and Japanese.
+- **Chromium on the built server,** with trips of five holds. Calls opens in 0.4 s with 300 open trips, and in 4 s with 5,000, where logging a call takes 1.5 s. At risk and Trips take under 0.5 s.
+
+### Bugs, worst first
+
+1. **Some invisible characters let an agent take a colleague's name.**
+   - Input: under Your account, Bo changes his name to "ann" followed by U+FFF9, which has no width. He then cuts the Lisbon trip's rooms to $1.
+   - Right answer: "Someone else has that name", as he gets with U+200B. NOTES.md says "Case, spacing and invisible characters make no difference". README.md excuses only letters from another alphabet.
+   - What it did: saved the name, and put it on his change. In Chromium, a history shows that name exactly as it shows Ann's. "ann" followed by the blank U+2800 is saved too, and so is U+202E followed by "nna", which asks for the letters to be drawn backward.
+2. **Agency can show the wrong currency as the fixed one, and then can't be saved.**
+   - Input: on a new server, the admin chooses Europe/Lisbon and Euro. Before they press Save, Ann starts the first trip.
+   - Right answer: the locked field shows US dollar, which is what the trips are priced in, and the time zone can still be saved.
+   - What it did: the field is locked at "Euro (EUR)", and each Save says "Trips are already priced in this currency, so it can't be changed". That tells the admin that prices are in euros, and they're in dollars. The time zone isn't saved either. A reload puts it right.
+
+### For the owner to decide
+
+I saw each of these. None breaks a rule that's written down.
+
+1. **One early trip fixes the currency as dollars for good.** Only an admin is warned that the agency hasn't been set up. An agent is told "Start a trip", and once they have, euros are refused, even after that trip is declined. No trip can be deleted, so the only way back is a new data folder.
+2. **An old note looks like today's.** On March 1 Ann logs a call with the note "Will say yes tonight", and on March 3 one with no note. The Customer card says "Still deciding, today", and under it "Will say yes tonight", with no date.
+3. **Nobody is reminded to release a hold that's removed.** Remove the Lisbon trip's rooms while their hold runs, and decline the trip. Suppliers lists the tour and the seats, and not the rooms. The history doesn't name their supplier or give their reference.
+4. **An accepted trip's page doesn't say that it has lost an essential piece.** Ann accepts the Lisbon trip and doesn't confirm the seats. On March 11 its page has them as "To confirm" and "Overdue", just like the optional tour, and still says "Confirm each piece with its supplier before its hold ends". Only the column "After that" tells them apart. An open trip's page says "This trip can't be booked".
+
+Also seen, and only cosmetic: a history leaves out a call-back's year, so March 2, 2028 is "call again on Mar 2".
