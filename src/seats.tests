@@ -1,0 +1,86 @@
+// The warning that a trip's flights have too few seats, on each screen that gives it.
+import test_tabs { BrowserTab, css }
+import server/scenarios { TestClient, becomes_true, wait }
+import ../share/hold { Terms }
+import ../share/plan { Plan }
+import ../share/pricing { flights, hotel, march, tram_tour }
+import ./account { joined }
+import ./answers { acceptance, reopen_trip }
+import ./holds { trip_with }
+import ./main { play }
+import ./people { invited }
+import ./suppliers { accepted_lisbon, confirm_piece, take_back_piece }
+import ./trips { change_plan, choir }
+
+with scenarios, test_tabs
+
+fn warnings(tab: BrowserTab, within: Str = "main") -> List<Text> {
+  tab.texts(css("{within} .short-of-seats"))
+}
+
+// The Lisbon trip, reopened and changed to 24 travelers after its 20 seats were confirmed.
+fn outgrown(agent: TestClient, supervisor: TestClient) -> Text {
+  id = accepted_lisbon(agent)
+  confirm_piece(agent, id, "Flights", 400)
+  reopen_trip(supervisor, id)
+  change_plan(agent, id, Plan { ..choir().plan, travelers: 24 })
+  id
+}
+
+test "a group that has outgrown its seats is warned of, until it's booked and after" {
+  set_time_limit(2m)
+  play(() => {
+    (ann, (sue, _)) = (joined("ann"), invited("sue", :supervisor))
+    id = outgrown(ann, sue)
+    tab = ann.open_tab("/trips/{id}")
+    tab.resize(360, 740)
+    expect warnings(tab) == ["20 seats for 24 travelers"]
+    tab.click("They accept")
+    expect warnings(tab, "dialog") == ["20 seats for 24 travelers"]
+    expect not tab.overflows_horizontally(css("dialog[open]"))
+    tab.click("Accept at $15,092")
+
+    confirm_piece(ann, id, "Hotel", 600)
+    confirm_piece(ann, id, "Tram tour", 45.50)
+    for address in ["/trips/{id}", "/trips"] {
+      tab.visit(address)
+      expect tab.is_visible("Booked") and warnings(tab) == ["20 seats for 24 travelers"]
+      expect not tab.overflows_horizontally(css("html"))
+    }
+  })
+}
+
+test "the warning outlasts the confirmation, and goes when more seats are held" {
+  play(() => {
+    (ann, bo, (sue, _)) = (joined("ann"), joined("bo"), invited("sue", :supervisor))
+    id = outgrown(ann, sue)
+    take_back_piece(sue, id, "Flights")
+    tab = ann.open_tab("/trips/{id}")
+    expect warnings(tab) == ["20 seats for 24 travelers"]
+    bo.send(Server.holds.add(id, Terms { ..flights(), name: "More", quantity: 4, price: 450 }))
+    expect becomes_true(5s, () => tab.texts(css(".stats dd"))[0] == "$16,892")
+    expect warnings(tab) == []
+  })
+}
+
+test "seats that drop out are missed, unless they were agreed, and rooms and tours aren't counted" {
+  play(() => {
+    ann = joined("ann")
+    seats = Terms { ..flights(), quantity: 12 }
+    extra = Terms { ..seats, quantity: 8, price: 450, held_until: march(2), is_essential: false }
+    (open, agreed) = (trip_with(ann, [seats, extra]), trip_with(ann, [seats, extra]))
+    by_road = trip_with(ann, [hotel(), Terms { ..tram_tour(), quantity: 1 }])
+    wait(24h)
+    ann.send(acceptance(ann, agreed))
+    tab = ann.open_tab("/trips/{open}")
+    expect tab.texts(css(".stats dd"))[0] == "$8,400" and warnings(tab) == []
+
+    wait(24h)
+    expect tab.texts(css(".stats dd"))[0] == "$4,800"
+    expect warnings(tab) == ["12 seats for 20 travelers"]
+    for address in ["/trips/{agreed}", "/trips/{by_road}", "/trips"] {
+      tab.visit(address)
+      expect warnings(tab) == []
+    }
+  })
+}
