@@ -1,8 +1,8 @@
 // The warning that a trip's flights have too few seats, on each screen that gives it.
 import test_tabs { BrowserTab, css }
 import server/scenarios { TestClient, becomes_true, wait }
-import ../share/hold { Terms }
-import ../share/plan { Plan }
+import ../share/hold { Kind, Terms }
+import ../share/plan { Count, Name, Plan }
 import ../share/pricing { flights, hotel, march, tram_tour }
 import ./account { joined }
 import ./answers { acceptance, reopen_trip }
@@ -83,4 +83,93 @@ test "seats that drop out are missed, unless they were agreed, and rooms and tou
       expect warnings(tab) == []
     }
   })
+}
+
+// ## Any trip
+
+// What has become of a piece by March 2.
+type Fate = held | at_fallback | dropped | lost
+type Ending = open | accepted_before | accepted_after | declined
+type Quantity = Count where 7 <= it <= 13
+
+data Drawn { kind: Kind, quantity: Quantity, fate: Fate }
+
+type Pieces = List<Drawn> where it.size <= 3
+
+fn Drawn.terms(self, number: Int) -> Terms {
+  Terms {
+    ..flights(),
+    kind: @kind,
+    name: Name.of("Piece {number}") else never,
+    quantity: @quantity,
+    held_until: march(if @fate is :held { 9 } else { 1 }),
+    fallback: if @fate is :at_fallback { 500 } else { none },
+    is_essential: @fate is not :dropped,
+  }
+}
+
+// What a trip for 20 that has these pieces should say. It's written from NOTES.md.
+fn due_warnings(pieces: [Drawn]) -> List<Text> {
+  seats = pieces.filter(it => it.kind is :flight).sum(it => Int(it.quantity))
+  if 0 < seats < 20 { ["{seats} seats for 20 travelers"] } else { [] }
+}
+
+fn check_screens(pieces: [Drawn], ending: Ending) {
+  remaining = pieces.filter(it => it.fate is :held | :at_fallback)
+  can_book = not remaining.is_empty() and pieces.all(it => it.fate is not :lost)
+  play(() => {
+    ann = joined("ann")
+    id = trip_with(ann, List.filled_by(pieces.size, i => pieces[i].terms(i)))
+    var agreed = List<Drawn>()
+    if ending is :accepted_before and not pieces.is_empty() {
+      ann.send(acceptance(ann, id))
+      agreed.extend(pieces)
+    }
+
+    wait(24h)
+    tab = ann.open_tab("/trips/{id}")
+    if agreed.is_empty() and can_book {
+      expect warnings(tab) == due_warnings(remaining)
+      tab.click("They accept")
+      expect warnings(tab, "dialog") == due_warnings(remaining)
+      if ending is :accepted_after {
+        tab.click(css("dialog[open] .primary"))
+        agreed.extend(remaining)
+      }
+    }
+
+    if ending is :declined { ann.send(Server.answers.decline(id, "")) }
+    for i, piece in pieces {
+      if agreed.has(piece) { confirm_piece(ann, id, "Piece {i}", 400) }
+    }
+
+    for address in ["/trips/{id}", "/trips"] {
+      tab.visit(address)
+      expect tab.is_visible("Booked") == not agreed.is_empty()
+      expect warnings(tab) == due_warnings(agreed)
+    }
+  })
+}
+
+test "each screen warns just when the flights on offer or agreed are too few" (
+  pieces: Pieces,
+  ending: Ending,
+) {
+  set_time_limit(5m)
+  check_screens(pieces, ending)
+}
+
+// Drawn trips seldom come to just 19 or 20 seats.
+test "a second flight makes up the seats only if it's large enough and still in the trip" {
+  set_time_limit(5m)
+  second = Drawn {
+    kind: :flight,
+    quantity: each(7, 8),
+    fate: each(Fate.held, :at_fallback, :dropped, :lost),
+  }
+
+  check_screens(
+    [Drawn { kind: :flight, quantity: 12, fate: :held }, second],
+    each(Ending.open, :accepted_before, :accepted_after, :declined),
+  )
 }
