@@ -1,11 +1,5 @@
 # Notes
 
-## Open question
-
-This says what the app does until the owner decides otherwise.
-
-- **Should the number of travelers be changed while a flight or tour for that number is confirmed?** On a reopened trip it can be. A confirmed piece keeps its quantity, so that one doesn't follow, and Edit details says why. Nothing stops the trip from then being accepted for 24 travelers with 20 confirmed seats.
-
 ## Rules that always hold
 
 ### Who may see and do what
@@ -36,6 +30,7 @@ This says what the app does until the owner decides otherwise.
 - The number of travelers and the quantities that follow it are saved together, or not at all.
 - A piece that follows changes in nothing but its quantity.
 - Editing a hold never changes the number of travelers.
+- Nobody is shown "Booked", or asked to accept, without a warning when the flights add up to fewer seats than travelers. The flights that count are those in today's offer, or the agreed ones once the trip is accepted.
 
 ### Answers
 
@@ -71,6 +66,8 @@ This says what the app does until the owner decides otherwise.
 - Prices are for one room, seat or place, from 0 to 1,000,000, times a quantity of up to 9,999. A trip has up to 100 holds.
 - Once another number of travelers is typed, Edit details names the pieces that will follow and those that will stay, and gives today's total as it would then be, or says that the trip can't be booked. That takes in a new departure date typed beside it, and colleagues' changes. If any piece follows, it reminds the agent to check with its supplier.
 - The history gives the old and new number of travelers and each quantity that followed, and says if other details were edited in the same save.
+- The number of travelers can be changed while a flight is confirmed, since agents add a second hold for latecomers.
+- Too few seats are shown as "20 seats for 24 travelers" on the trip's page, in the acceptance dialog and beside an accepted trip's progress on Trips. That stops no acceptance and changes no total. There's no warning if no flight counts, if the trip is declined, or if it's open and can't be booked.
 - Taking back a confirmation doesn't make that piece catch up with an earlier change in the number of travelers.
 - While a piece is confirmed, even a corrected spelling of the destination is refused.
 - A trip's agent can reopen it if it was declined. A reopened trip is priced afresh.

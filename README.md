@@ -7,7 +7,7 @@ A sales list for a group travel agency. Agents record the rooms, flights and tou
 - **Suppliers** follows an answered trip: the pieces to confirm, those to cancel, and the holds to release. That work can be recorded there, or on the trip's page.
 - **At risk** shows a supervisor the open and accepted trips that are about to lose an essential piece, to reassign.
 
-[NOTES.md](NOTES.md) has the rules, and what's still open.
+[NOTES.md](NOTES.md) has the rules.
 
 ## Starting it
 
@@ -19,6 +19,7 @@ Sign in at http://127.0.0.1:8080, choose the time zone and the currency under Ag
 
 ## Limits
 
+- The warning of too few seats counts only flights, and not rooms or tours. Outward and return flights that are held separately are added together, so 20 seats each way pass for a group of 24.
 - Once there's a trip, a new time zone is saved only while it's the same date there as at the agency, since another date would bring back a hold or end one early. Otherwise the admin is given both dates, and can try again when they agree. Two zones that are 24 hours or more apart never agree, so go by way of one in between. Before the first trip, any zone can be chosen.
 - People choose their own names, and a look-alike from another alphabet isn't refused. So an agent who is set on it can pass for a colleague in a history. This is left so because everyone here is invited staff.
 - For the same reason, nothing limits how many trips or how much history one person can save. Nothing is deleted, so a script with an agent's password could fill the server's memory.
@@ -34,6 +35,7 @@ These are about the server, and the price code that it shares with the page. Not
 - A trip's *offer* is what its customer can accept on a given day. It has the destination, the departure date, the number of travelers, and a line for each piece that can still be had, at that day's price. The lines add up to the total, and no essential piece is missing. There's no offer after the departure.
 - The staircase covers each day asked for once, in order, up to the departure. Each day has the total at which the trip could be accepted then. Every step but the last ends on the last day of a hold.
 - The cost of waiting is the rise in the pieces that remain, and it names exactly the pieces that would be lost or drop out. If none would, the total changes by just that much. Noticing that the later day is after the departure is only tested.
+- A trip is found short of seats exactly when the flights in today's offer, or the agreed ones once it's accepted, have some seats but fewer than its travelers. Both numbers are right. That each screen then gives the warning is only tested.
 
 ### Answers and edits
 
@@ -53,7 +55,7 @@ The first four are for a trip's agent or a supervisor. Each is saved whenever it
   - Pieces to confirm come first, by deadline, then those that would stop a trip, then the largest rise. Next come those to cancel, and then the holds to release, soonest first.
   - Each deadline is as NOTES.md says, and the piece's price doesn't change between the acceptance and that day.
   - The size of the rise, and the order of the cancellations, are only tested.
-- **Booked** means exactly that the trip is accepted and every agreed piece is confirmed. It doesn't mean that there's a seat for every traveler.
+- **Booked** means exactly that the trip is accepted and every agreed piece is confirmed. It doesn't mean that there's a seat for every traveler, which has its own warning.
 - **At risk** has each open or accepted trip that has lost an essential piece, or loses one within the days asked for, and no others. A piece that's confirmed, or held through the departure date, is never lost, and a group that has left isn't listed. Each trip has the day of its first loss and the pieces concerned. Those that can still be saved come first, soonest first. That only a supervisor can see the list is only tested.
 - **The search** refuses a query of over 20,000 bytes before reading it, and refuses no other.
 
@@ -101,7 +103,7 @@ src/model.tests compares the server with a plain model of the agency after each 
 
 ## Finding your way
 
-- share/ has the holds and their prices, which the server and the page both use. Start at hold.stet and pricing.stet. booking.stet has what follows an answer, and group_size.stet what follows the number of travelers.
+- share/ has the holds and their prices, which the server and the page both use. Start at hold.stet and pricing.stet. booking.stet has what follows an answer, group_size.stet what follows the number of travelers, and seating.stet whether they all have a seat.
 - src/ is the server. state.stet has the data, rules.stet how it may change, and access.stet who may do what. privacy.stet has only proofs.
 - site/ is the page, which starts in site/src/app.stet.
 

@@ -10,6 +10,7 @@ import ../share/hold { Kind, Money, Price, Terms }
 import ../share/offer { Line, Offer }
 import ../share/plan { Count, Name, Plan }
 import ../share/pricing { march }
+import ../share/seating
 import ./main { play }
 import ./people { invited }
 import ./supervision { hand_over }
@@ -152,6 +153,19 @@ fn Sale.rank(self, today: Int) -> (Int, Int, Int) {
 fn Sale.agreed_price(self, piece: Piece) -> Int? {
   :yes(deal, _) = @answer else return none
   deal.prices.first_where(it => it.0 == piece.name).map(it => it.1)
+}
+
+// The seats that are on offer or agreed, if there are some, but too few.
+fn Sale.too_few_seats(self, today: Int) -> Int? {
+  deal = match @answer {
+    :waiting => try @deal(today)
+    :yes(agreed, _) => agreed
+    :no(_) => return none
+  }
+
+  flights = @pieces.filter(it => it.kind is :flight).map(it => it.name)
+  seats = deal.prices.filter(it => flights.has(it.0)).sum(it => it.2)
+  if 0 < seats < @travelers { seats } else { none }
 }
 
 // Suppliers is in this order, lowest first. It starts with 0 to confirm, 1 to cancel or 2 to
@@ -549,6 +563,8 @@ fn World.compare_trip(self, at: Int) {
     }
   }
 
+  expect seating.shortfall(trip.plan, trip.holds, trip.status, trip.today)?.seats
+    == sale.too_few_seats(@today)
   entries = sue.send(Server.history.of_trip(trip.id)).reversed()
   expect entries.map(entry => "{entry.author}: {word_for(entry.event)}") == sale.history
 }

@@ -143,11 +143,12 @@ fn check_screens(pieces: [Drawn], ending: Ending) {
       if agreed.has(piece) { confirm_piece(ann, id, "Piece {i}", 400) }
     }
 
-    for address in ["/trips/{id}", "/trips"] {
-      tab.visit(address)
-      expect tab.is_visible("Booked") == not agreed.is_empty()
-      expect warnings(tab) == due_warnings(agreed)
-    }
+    is_on_offer = agreed.is_empty() and can_book and ending is :open
+    tab.visit("/trips/{id}")
+    expect warnings(tab) == due_warnings(if is_on_offer { remaining } else { agreed })
+    tab.visit("/trips")
+    expect tab.is_visible("Booked") == not agreed.is_empty()
+    expect warnings(tab) == due_warnings(agreed)
   })
 }
 

@@ -9,6 +9,7 @@ import server/backend { Now, User }
 import ../share/booking { Progress }
 import ../share/currency { Currency }
 import ../share/hold { Money }
+import ../share/seating { Shortfall }
 import ./access { Viewer }
 import ./account
 import ./state { State, Trip }
@@ -19,7 +20,8 @@ pub table Stage | label: Str {
   declined      | "Declined"
 }
 
-// `total` is today's for an open trip, and the agreed one for an accepted trip.
+// `total` is today's for an open trip, and the agreed one for an accepted trip. Only an accepted
+// trip has `progress` or a `shortfall`.
 pub data Listed {
   key id: Text,
   group: Text,
@@ -29,6 +31,7 @@ pub data Listed {
   agent: Text,
   status: Stage,
   progress: Progress?,
+  shortfall: Shortfall?,
   total: Money?,
 }
 
@@ -131,6 +134,11 @@ fn listed(db: State, id: Str, trip: Trip, today: Date) -> Listed {
     agent: account.name_of(db, trip.agent_id),
     status: stage(trip),
     progress: booking.progress(trip.holds, trip.status),
+    shortfall: if trip.status is :accepted(_, _) {
+      seating.shortfall(trip.plan, trip.holds, trip.status, today)
+    } else {
+      none
+    },
     total: match trip.status {
       :open => trip.offer(today)?.total
       :accepted(offer, _) => offer.total

@@ -7,6 +7,7 @@ import ../../share/currency { Currency }
 import ../../share/offer { Offer }
 import ../../src/answers
 import ../../src/trips { ShownTrip }
+import ./seat_warning { SeatWarning }
 import ./words
 
 // The dialog keeps showing the offer that it opened with, since the agent may be reading it out. If
@@ -26,6 +27,7 @@ pub view AcceptDialog(trip: ShownTrip, opened_with: Offer, on.close) {
       }
     >
       <OfferLines offer={@quoted} currency={trip.currency}/>
+      <SeatWarning trip={trip}/>
       if @current is none {
         <p class="alert danger" role="alert">"This trip can no longer be booked."</p>
       } else if @current is some(offer) and offer != @quoted {

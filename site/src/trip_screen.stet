@@ -12,6 +12,7 @@ import ./layout { Shell }
 import ./outlook { obstacle }
 import ./price_panel { PricePanel }
 import ./reassign { ReassignButton }
+import ./seat_warning { SeatWarning }
 import ./trip_figures { BookingFigures, TripFigures }
 import ./trip_forms { DetailsDialog }
 import ./words
@@ -22,6 +23,7 @@ view TripScreen(id: Text) at "/trips/{id}" in Shell {
 
   <title>{@trip.plan.group}</title>
   <TripHeader trip={@trip}/>
+  <SeatWarning trip={@trip}/>
   if @trip.status is :open { <TripFigures trip={@trip}/> } else { <BookingFigures trip={@trip}/> }
   <div class="columns">
     <MainPanel trip={@trip}/>

@@ -81,6 +81,9 @@ view Status(trip: Listed) {
       {trip.status.label}
     </span>
     if trip.progress is some(progress) { <small>{words.progress(progress)}</small> }
+    if trip.shortfall is some(short) {
+      <small class="warning short-of-seats">{words.shortfall(short)}</small>
+    }
   </div>
 }
 

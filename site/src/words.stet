@@ -5,6 +5,7 @@ import ../../share/booking { Progress }
 import ../../share/currency { Currency }
 import ../../share/hold { Confirmation, Money, Terms }
 import ../../share/pricing { Step }
+import ../../share/seating { Shortfall }
 import ../../share/waiting { Cost }
 
 // A whole amount is written without its cents. Nothing is rounded.
@@ -68,6 +69,10 @@ pub fn confirmation(terms: Terms, given: Confirmation, currency: Currency) -> Te
 
 pub fn progress(so_far: Progress) -> Text {
   if so_far.is_booked() { "Booked" } else { "{so_far.confirmed} of {so_far.agreed} confirmed" }
+}
+
+pub fn shortfall(short: Shortfall) -> Text {
+  "{short.seats.with_noun("seat", "seats")} for {short.travelers.with_noun("traveler", "travelers")}"
 }
 
 pub fn overrun(amount: Money, currency: Currency) -> Text {
