@@ -1,4 +1,4 @@
-import test_tabs { css }
+import test_tabs { BrowserTab, css }
 import server/scenarios { TestClient, wait }
 import ./account { joined, signed_in }
 import ./answers { acceptance, offer_of }
@@ -87,5 +87,38 @@ test "a zone where it's already tomorrow is refused, unless there's no trip yet"
       set_up_agency(admin, "Asia/Tokyo")
       expect admin.send(Server.agency.setup()).settings.time_zone == "Asia/Tokyo"
     }
+  })
+}
+
+fn choose_lisbon(tab: BrowserTab) {
+  tab.type("Time zone", "lisbon")
+  tab.click(css("[role=option]", text: "Europe/Lisbon"))
+}
+
+test "a currency that's chosen too late is put back, and the zone can still be saved"
+    with test_tabs {
+  is_on_its_way = each(false, true)
+  play(() => {
+    (admin, ann) = (signed_in("admin"), joined("ann"))
+    tab = admin.open_tab("/agency")
+    choose_lisbon(tab)
+    tab.type("Currency", "eur")
+    if is_on_its_way {
+      tab.set_network(:late_request(5s))
+      tab.click("Save")
+    }
+
+    _ = ann.send(Server.trips.start(choir()))
+    tab.set_network(:ok)
+    wait(20s)
+    expect admin.send(Server.agency.setup()).settings
+      == Settings { time_zone: none, currency: :usd }
+    expect tab.is_disabled("Currency") and tab.value("Currency") == "usd"
+    expect tab.texts(css(".too-late"))
+      == ["Euro came too late. A trip has been started, so the currency is fixed as US dollar."]
+
+    tab.click("Save")
+    expect admin.send(Server.agency.setup()).settings
+      == Settings { time_zone: "Europe/Lisbon", currency: :usd }
   })
 }
