@@ -5,7 +5,7 @@ import ./answers { acceptance, offer_of }
 import ./holds { lisbon }
 import ./main { play }
 import ./people { invited }
-import ./trips { choir }
+import ./trips { choir, trip_of }
 
 with scenarios
 
@@ -120,5 +120,58 @@ test "a currency that's chosen too late is put back, and the zone can still be s
     tab.click("Save")
     expect admin.send(Server.agency.setup()).settings
       == Settings { time_zone: "Europe/Lisbon", currency: :usd }
+  })
+}
+
+// What can happen while an admin has Agency open.
+type Happening = choose(Currency) | save | other_admin_saves(Currency) | reload | go_offline
+
+test "whatever happens before the first trip, the locked currency is the trip's, and Save works"
+    with test_tabs {
+  set_time_limit(5m)
+  choices: List<Happening> = [:choose(:eur), :save, :other_admin_saves(:gbp), :reload, :go_offline]
+  steps = [choices[each(0..5)], choices[each(0..5)], choices[each(0..5)]]
+  play(() => {
+    (admin, (other, _)) = (signed_in("admin"), invited("al", :admin))
+    tab = admin.open_tab("/agency")
+    choose_lisbon(tab)
+    var is_offline = false
+    for step in steps {
+      match step {
+        :choose(currency) => tab.type("Currency", currency.name)
+        :save => if not is_offline { tab.click("Save") }
+        :other_admin_saves(currency) => set_up_agency(other, "Europe/Lisbon", currency)
+        :reload => if not is_offline { tab.reload() }
+        :go_offline => {
+          tab.set_network(:offline)
+          is_offline = true
+        }
+      }
+
+      wait(2s)
+    }
+
+    priced_in = trip_of(other, other.send(Server.trips.start(choir()))).currency
+    tab.set_network(:ok)
+    wait(1m)
+    expect tab.is_disabled("Currency") and tab.value("Currency") == priced_in.name
+
+    // Nobody is told of a currency that they didn't choose, or of one that they got.
+    notices = tab.texts(css(".too-late"))
+    expect notices.all(it => it.starts_with("Euro came too late."))
+    if not steps.has(:choose(:eur)) or priced_in is :eur { expect notices.is_empty() }
+    if steps[2] == :choose(:eur) and priced_in is not :eur { expect notices.size == 1 }
+
+    // The first press may only point out what the other admin has saved.
+    choose_lisbon(tab)
+    for _ in 0..2 {
+      tab.click("Save")
+      wait(2s)
+    }
+
+    expect tab.is_visible("The agency's settings are saved.")
+    expect admin.send(Server.agency.setup()).settings
+      == Settings { time_zone: "Europe/Lisbon", currency: priced_in }
+    expect tab.value("Currency") == priced_in.name
   })
 }
