@@ -43,7 +43,7 @@
 - Nobody takes back an answer that they haven't been shown. A Reopen takes back only the very yes or no that its sender saw, and otherwise changes nothing. Reassigning the trip doesn't make it another answer.
 - No trip is ever deleted. Every change to one or to its customer goes in its history, with who made it and when. Nobody can rewrite that.
 - Once there's a trip, no change of settings changes today's date, and so none changes what a trip costs today.
-- Prices never change their currency: it's fixed once there's a trip.
+- Prices never change their currency: it's fixed once there's a trip. A currency that's shown as fixed is the one that the prices are in.
 
 ### Suppliers
 
@@ -84,4 +84,5 @@
 - A history shows each person by the name that they have now, and each time by the reader's own clock.
 - A search of the trips, with its filters and its order, can be up to 20,000 bytes long.
 - An admin who is added by the server's settings is called Admin, or Admin 2 and so on if that's taken.
+- If the first trip is started while an admin is choosing another currency, Agency locks on the trips' currency, says that theirs came too late, and keeps their time zone ready to save. A save that was already on its way is refused whole.
 - Until an admin chooses otherwise, the time zone is UTC and the currency is US dollars. A new time zone that's saved applies at once to every hold.

@@ -20,6 +20,8 @@ Sign in at http://127.0.0.1:8080, choose the time zone and the currency under Ag
 ## Limits
 
 - The warning of too few seats counts only flights, and not rooms or tours. Outward and return flights that are held separately are added together, so 20 seats each way pass for a group of 24.
+- The first trip fixes the currency, even if no admin has chosen one. It's then US dollars for good, so choose it before inviting anyone.
+- A delayed yes or no is still saved if the trip was answered and reopened meanwhile. A yes still has to be for that day's offer.
 - Once there's a trip, a new time zone is saved only while it's the same date there as at the agency, since another date would bring back a hold or end one early. Otherwise the admin is given both dates, and can try again when they agree. Two zones that are 24 hours or more apart never agree, so go by way of one in between. Before the first trip, any zone can be chosen.
 - People choose their own names, and a look-alike from another alphabet isn't refused. So an agent who is set on it can pass for a colleague in a history. This is left so because everyone here is invited staff.
 - For the same reason, nothing limits how many trips or how much history one person can save. Nothing is deleted, so a script with an agent's password could fill the server's memory.

@@ -32,7 +32,9 @@ export mutation save(_: Staff, edit db: State, edit tx: Tx, change: Edit<Setting
   }
 
   if currency != db.agency.currency and db.trips.size() > 0 {
-    fail calls.invalid("Trips are already priced in this currency, so it can't be changed.")
+    fail calls.invalid(
+      "Nothing was saved. Trips are already priced in {db.agency.currency.code}, so the currency can't be changed."
+    )
   }
 
   chosen = Agency { time_zone, currency }

@@ -116,6 +116,7 @@ test "a currency that's chosen too late is put back, and the zone can still be s
     expect tab.is_disabled("Currency") and tab.value("Currency") == "usd"
     expect tab.texts(css(".too-late"))
       == ["Euro came too late. A trip has been started, so the currency is fixed as US dollar."]
+    expect tab.screen().contains("Trips are already priced in USD") == is_on_its_way
 
     tab.click("Save")
     expect admin.send(Server.agency.setup()).settings

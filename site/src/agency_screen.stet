@@ -12,7 +12,23 @@ view AgencyScreen() at "/agency" in Shell {
   live zones = await Server.agency.time_zones()
   var draft = Draft.of(@setup.settings)
   var search = ""
+  var saved_before = @setup.settings.currency
+  var too_late: Currency? = none
   live options = @zones.map(zone_option).filter(it => text_search.contains(it.label, @search))
+
+  // Locking a field leaves what was chosen in it, so the currency of the trips is put back.
+  task put_back_currency {
+    restart on @setup, @draft.currency.value()
+
+    saved = @setup.settings.currency
+    if @setup.is_currency_fixed and @draft.currency.value() is some(shown) and shown != saved {
+      // The draft follows another admin's save only after this has run, and that's no choice.
+      if shown != @saved_before { @too_late = shown }
+      @draft.currency.set(saved)
+    }
+
+    @saved_before = saved
+  }
 
   <title>"Agency"</title>
   <h1>"Agency"</h1>
@@ -54,6 +70,11 @@ view AgencyScreen() at "/agency" in Shell {
       </select>
       <small>"Every price is in this currency, so it's fixed once there's a trip."</small>
     </label>
+    if @too_late is some(chosen) {
+      <div class="alert warning too-late" role="alert">
+        "{chosen.label} came too late. A trip has been started, so the currency is fixed as {@setup.settings.currency.label}."
+      </div>
+    }
     <footer><button class="primary">"Save"</button></footer>
   </form>
 }
