@@ -93,3 +93,27 @@ test "an admin who is added later gets a name of their own" {
   for id in ["1", "2", "3"] { db.set_name(id, admin_name(db)) }
   expect db.names.all().values() == ["Admin", "Admin 2", "Admin 3"]
 }
+
+test "an invisible character doesn't let an agent take a colleague's name"
+    with scenarios, test_tabs {
+  name: Text = each("ann\u{fff9}", "ann\u{2800}", "ann\u{1}", "\u{202e}nna")
+  play(() => {
+    (_, (bo, _)) = (invited("ann"), invited("bo"))
+    tab = bo.open_tab("/account")
+    tab.type("Your name", name)
+    tab.click("Change name")
+    expect bo.send(Server.account.my_name()) == "bo"
+    expect tab.count(test_tabs.css("form [role=alert]")) == 1
+  })
+}
+
+test "an ordinary name in any alphabet is saved as it was typed" with scenarios {
+  // The last three have a non-joiner, a variation selector and a mark that came with a paste.
+  name: UserName =
+    each("Zoë O'Neil-Lee", "山田 太郎", "ليلى", "علی\u{200c}رضا", "葛\u{e0100}城", "ليلى\u{200f}")
+  play(() => {
+    (bo, _) = invited("bo")
+    _ = bo.send(Server.account.rename(Edit.of("bo", name)))
+    expect bo.send(Server.account.my_name()) == name
+  })
+}
