@@ -142,6 +142,11 @@ pub State is saved_state.Stored {
     kept_apart = tx.keeps_rule("nobody takes a name that someone else has", means_one_person)
     proved require kept_apart
 
+    reads_as_typed =
+      names.all_new_values(before.names, name => name, name => not spelling.has_controls(name))
+    kept_readable = tx.keeps_rule("no new name has a control or changes direction", reads_as_typed)
+    proved require kept_readable
+
     owned_by_trip = customers.all_changes(before.customers, (id, _, row) => row?.owner == id)
       and history.all_changes(before.history, (key, _, row) => row?.owner == key.0)
     kept_owners = tx.keeps_rule("a private row belongs to its own trip", owned_by_trip)

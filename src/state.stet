@@ -19,6 +19,7 @@ import ../share/offer { Answer, Offer, Status }
 import ../share/plan { Plan }
 import ../share/pricing
 import ./roles { Role }
+import ./spelling
 
 // A form shows the message that follows each `where`.
 pub type UserName = Text

@@ -337,6 +337,12 @@ test "nobody takes a name that someone else has, however it's typed" {
   }) == if is_taken { "nobody takes a name that someone else has" } else { "" }
 }
 
+test "no new name has a control character, or changes the text's direction" {
+  name: UserName = each("Lee\u{1}", "\u{202e}eeL", "L\u{200f}ee")
+  expect refusal(:bo, (db, _) => db.names.put("bo", name))
+    == "no new name has a control or changes direction"
+}
+
 test "a private row belongs to its own trip" {
   rule = "a private row belongs to its own trip"
   expect customer_refusal(:ann, customer("2", "Maria")) == rule
