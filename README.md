@@ -75,7 +75,7 @@ These hold for every way of saving, including any that's added later.
 - **Releases.** Only a running hold of a declined trip is released. It's held again only while the trip is open.
 - **The history.** No trip is deleted, or started without a customer. Each change to a trip or its customer adds an entry with its author and time, and no entry is ever rewritten. What an entry says happened is only tested.
 - **Agents.** An agent can't reassign a trip, take back an acceptance or set someone else's name. On a colleague's trip they can change only the holds, and only while it's open.
-- **Names.** Nobody is given a name that someone else has. Which spellings count as the same name is only tested.
+- **Names.** Nobody is given a name that someone else has. No new name has a control character or a change of direction. Which characters those are, and which spellings count as the same name, is only tested. So is all that's done about a name that two people were let share by an earlier release.
 - **Settings.** Only an admin changes them. Once there's a trip, no change to them alters the currency or today's date.
 
 ### Customers' privacy

@@ -2,7 +2,6 @@
 import server/backend { User }
 import ../share/event { Event }
 import ./access
-import ./account
 import ./roles { Role }
 import ./state { State }
 
@@ -22,7 +21,7 @@ export query of_trip(user: User, db: State, trip_id: Text) -> List<ShownEntry> {
     entries.push(ShownEntry {
       id: row.key().1,
       at: entry.at,
-      author: account.name_of(db, entry.author_id),
+      author: db.name_in_history(entry.author_id),
       event: entry.event,
     })
   }

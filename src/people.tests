@@ -107,6 +107,16 @@ test "an invisible character doesn't let an agent take a colleague's name"
   })
 }
 
+test "nobody is invited under such a name either" with scenarios {
+  name: UserName = each("ann\u{fff9}", "ann\u{2800}", "Cy\u{1}", "\u{202e}nna", "\u{2800}")
+  play(() => {
+    (admin, _) = (signed_in("admin"), invited("ann"))
+    expect admin.send(Server.people.invite(name, "cy@example.com", :agent)) fails e
+      and e.kind is :invalid
+    expect admin.send(Server.people.list()).size == 2
+  })
+}
+
 test "an ordinary name in any alphabet is saved as it was typed" with scenarios {
   // The last three have a non-joiner, a variation selector and a mark that came with a paste.
   name: UserName =

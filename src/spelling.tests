@@ -51,3 +51,35 @@ test "no letter, digit or accent of any alphabet is refused, or goes uncounted" 
   written = chars_of(each("L", "M", "N")).filter(char => not invisible.has(char))
   expect written.filter(char => not is_given("ann{char}", anns: "ann")) == []
 }
+
+// ## Names that an earlier release let through
+
+fn saved_earlier(bos: UserName) -> State {
+  var db = State {}
+  db.names.put("ann", "ann")
+  db.names.put("bo", bos)
+  db
+}
+
+test "a saved name stays, but a history doesn't let it pass for a colleague's" {
+  (name, shown): (UserName, Str) = each(
+    ("ann\u{fff9}", "ann[U+FFF9]"),
+    ("a\u{1}nn", "a[U+0001]nn"),
+    ("\u{202e}nna", "[U+202E]nna"),
+    ("علی\u{200c}رضا", "علی\u{200c}رضا"),
+    ("\u{200f}1 2", "1 2"),
+  )
+  var db = saved_earlier(name)
+  db.set_name("bo", name)
+  expect db.names.get("bo") == name
+  expect db.name_in_history("bo") == shown and db.name_in_history("ann") == "ann"
+}
+
+test "a name that's shared can be retyped only by its owner, and given up by either" {
+  var db = saved_earlier("ann\u{fff9}")
+  expect db.set_name("bo", each("ann", "Ann", "ann\u{2800}")) fails _
+  expect db.set_name("ann", "ann\u{fff9}") fails _
+  db.set_name("ann", "Ann")
+  db.set_name("bo", "Bo")
+  expect db.names.all().values() == ["Ann", "Bo"]
+}
