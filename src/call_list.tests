@@ -206,3 +206,27 @@ test "a customer who was reached stays reached until the agency's day is over" {
     expect ann.open_tab("/").texts(css(".stats dd"))[..2] == ["1", "1 not reached yet"]
   })
 }
+
+test "a call-back after the departure is warned of, though the trip can't be booked" {
+  pieces: List<Terms> = each([Terms { ..flights(), held_until: march(1) }], [])
+  play(() => {
+    ann = joined("ann")
+    id = trip_leaving(ann, march(5), pieces)
+    wait(24h)
+    tab = ann.open_tab("/")
+    tab.click("Log a call about Choir")
+    tab.type("Call again on", "2027-03-05")
+    expect tab.texts(css("dialog .alert")) == []
+    tab.type("Call again on", "2027-03-10")
+    expect tab.texts(css("dialog .alert"))
+      == ["That's too late: the group leaves first, on Fri, Mar 5."]
+    tab.click("Save the call")
+
+    warning = "Call again Wed, Mar 10, but the group leaves first"
+    expect tab.texts(css(".due h2")) == ["No deadline"] and tab.is_visible(warning)
+    tab.visit("/trips/{id}")
+    expect tab.is_visible(warning)
+    phone(ann, id, :deciding, march(5))
+    expect becomes_true(5s, () => tab.is_visible("Call again Fri, Mar 5"))
+  })
+}
