@@ -19,7 +19,8 @@ pub fn shortfall(plan: Plan, holds: [Hold], status: Status, today: Date) -> Shor
   claim if result is none and any hold in holds {
     hold.terms.kind is :flight and booking.agreed_price(hold, status) is not none
   } {
-    plan.travelers <= holds.sum(hold => if hold.terms.kind is :flight { hold.terms.quantity } else { 0 })
+    plan.travelers
+      <= holds.sum(hold => if hold.terms.kind is :flight { hold.terms.quantity } else { 0 })
   }
 
   if status is :open and Offer.on(today, plan, holds) is none { return none }
