@@ -52,7 +52,7 @@ pub view CallDialog(trip: ShownTrip, on.close) {
         <p class="muted">"This replaces the call-back on {words.day(day, trip.today)}."</p>
       }
       if @call_back is some(day) and day >= trip.today and outlook.obstacle(trip) is none {
-        <output class="lines by-then" class.late={is_after_deadline(trip, day)}>
+        <output class="lines by-then" class.late={outlook.clash(trip, day) is not none}>
           <small>"If they answer on {words.day(day, trip.today)}"</small>
           <PriceOnDay trip={trip} day={day}/>
         </output>
@@ -75,10 +75,6 @@ fn still_promised(trip: ShownTrip) -> Date? {
 fn what_changed(trip: ShownTrip) -> Text {
   day = trip.promise.day else return "The call-back date has been cleared since you opened this."
   "The call-back date has changed since you opened this. It's now {words.day(day, trip.today)}."
-}
-
-fn is_after_deadline(trip: ShownTrip, day: Date) -> Bool {
-  outlook.deadline(trip) is some(last) and last < day
 }
 
 // How the last call went, and when the next is due.
@@ -105,12 +101,8 @@ view CallBack(trip: ShownTrip, day: Date) {
     <small class="danger">"A call was due {words.day(day, trip.today)}"</small>
   } else if day == trip.today {
     <small class="warning">"Call again today"</small>
-  } else if is_after_deadline(trip, day) {
-    what = if outlook.deadline(trip) == trip.plan.departs {
-      "the group leaves"
-    } else {
-      "a hold ends"
-    }
+  } else if outlook.clash(trip, day) is some(clash) {
+    what = if clash is :group_leaves { "the group leaves" } else { "a hold ends" }
     <small class="danger">"Call again {words.day(day, trip.today)}, but {what} first"</small>
   } else {
     <small class="muted">"Call again {words.day(day, trip.today)}"</small>

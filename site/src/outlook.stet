@@ -1,6 +1,7 @@
 // What lies ahead for an open trip. Several screens say these things, and have to agree.
 import locale
 import time { Date }
+import ../../share/call_back { Clash }
 import ../../share/hold { Money }
 import ../../share/offer { Offer }
 import ../../share/pricing
@@ -14,6 +15,10 @@ pub fn total_on(trip: ShownTrip, day: Date) -> Money? {
 }
 
 pub fn deadline(trip: ShownTrip) -> Date? { offer.deadline(trip.today, trip.plan, trip.holds) }
+
+pub fn clash(trip: ShownTrip, day: Date) -> Clash? {
+  call_back.clash(trip.today, trip.plan, trip.holds, day)
+}
 
 pub fn cost_of_waiting(trip: ShownTrip, until: Date) -> Text {
   if until > trip.plan.departs { return "That's after the departure date" }
