@@ -22,6 +22,7 @@
 - A trip can't be booked once an essential piece has expired with no fallback price, or if it has no pieces left.
 - The staircase shows, for each day, the total at which the trip could be accepted on that day.
 - An agent's calls are all of their open trips. They're listed by the next hold to expire, soonest first, or by the departure date if that's earlier or no hold is left running. Every trip that can be booked has such a deadline.
+- Until its group has left, any open trip warns of a call-back after its departure, even if it can't be booked: on Calls, on its page and in the call dialog.
 - A customer counts as reached for the rest of the agency's day once any call that day was "Still deciding". A call with no answer doesn't reach them, and their row still shows how the last call went.
 - At risk lists every open or accepted trip that's about to lose an essential piece that isn't confirmed, which means within three days, counting today. A supervisor can look 7 or 14 days ahead instead. A piece that's held through the departure date is never lost.
 - From the day after its departure date, a trip is off At risk and out of the "at risk" counts. It stays at the end of its agent's calls until someone declines it or moves its date.
@@ -61,7 +62,7 @@
 ## Other rules that a user would notice
 
 - On one day's calls, a trip that would lose an essential piece comes first, and then the one whose price would rise most. Last come the trips with no deadline: those that have left, and those that can't be booked and have no hold running.
-- A call-back date doesn't move a trip in the list. The list warns if a hold ends or the group leaves before it.
+- A call-back date doesn't move a trip in the list. The list and the trip's page warn if a hold ends or the group leaves before it, and name whichever comes first.
 - When a colleague changes the call-back date, an open call dialog says so, keeps what was typed, and stops the next save. It offers the new date unless the agent has typed their own. A date that was moved and put back counts as changed.
 - A trip can't be booked after its departure date.
 - No hold, departure or call-back can be given a date that has passed. An expired hold can still be edited if its date is left alone.

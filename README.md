@@ -53,6 +53,7 @@ The first four are for a trip's agent or a supervisor. Each is saved whenever it
 ### Lists
 
 - **Calls** has all of an agent's open trips, or of everyone's, and no others. Each has its saved plan and holds, and whether its customer was reached that day. They're in order of deadline. Every trip that can be booked has a deadline, and none of its prices changes before then. The order within a day is only tested.
+- **A call-back** is found too late exactly when a running hold ends before it, or a group that hasn't left yet leaves before it, whether or not the trip can be booked. The call dialog's warning of the departure is only tested.
 - **Suppliers** has each agreed piece of an accepted trip that isn't confirmed, and each confirmed piece and running hold of a declined trip, until the group has left. It has nothing else.
   - Pieces to confirm come first, by deadline, then those that would stop a trip, then the largest rise. Next come those to cancel, and then the holds to release, soonest first.
   - Each deadline is as NOTES.md says, and the piece's price doesn't change between the acceptance and that day.

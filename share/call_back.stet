@@ -21,7 +21,10 @@ pub fn clash(today: Date, plan: Plan, holds: [Hold], day: Date) -> Clash? {
     day <= plan.departs and every hold in holds { hold.price_on(day) == hold.price_on(today) }
   }
 
-  last = try offer.deadline(today, plan, holds)
+  if plan.departs < today { return none }
+
+  // A trip that can't be booked may have no deadline, but a new hold can save it until it leaves.
+  last = offer.deadline(today, plan, holds) else plan.departs
   if day <= last { return none }
   if last == plan.departs { :group_leaves } else { :hold_ends }
 }

@@ -230,3 +230,21 @@ test "a call-back after the departure is warned of, though the trip can't be boo
     expect becomes_true(5s, () => tab.is_visible("Call again Fri, Mar 5"))
   })
 }
+
+test "a hold that ends first is still named, and a group that has left gets no warning" {
+  play(() => {
+    ann = joined("ann")
+    id = trip_leaving(ann, march(5), [hotel()])
+    phone(ann, id, :deciding, march(10))
+    tab = ann.open_tab("/trips/{id}")
+    expect tab.is_visible("Call again Wed, Mar 10, but a hold ends first")
+    tab.click("No decision yet")
+    expect tab.count(css("dialog .alert")) == 1
+
+    wait(24h * 4)
+    expect tab.is_visible("Call again Wed, Mar 10, but the group leaves first")
+    expect tab.count(css("dialog .alert")) == 1
+    wait(24h)
+    expect tab.is_visible("Call again Wed, Mar 10") and tab.count(css("dialog .alert")) == 0
+  })
+}

@@ -51,6 +51,11 @@ pub view CallDialog(trip: ShownTrip, on.close) {
       } else if trip.promise.day is some(day) and @call_back != day {
         <p class="muted">"This replaces the call-back on {words.day(day, trip.today)}."</p>
       }
+      if @call_back is some(day) and trip.today <= trip.plan.departs < day {
+        <div class="alert warning" role="status">
+          "That's too late: the group leaves first, on {words.day(trip.plan.departs, trip.today)}."
+        </div>
+      }
       if @call_back is some(day) and day >= trip.today and outlook.obstacle(trip) is none {
         <output class="lines by-then" class.late={outlook.clash(trip, day) is not none}>
           <small>"If they answer on {words.day(day, trip.today)}"</small>
