@@ -9,6 +9,8 @@ import ./agency { set_up_agency }
 import ./answers { acceptance }
 import ./holds { change_hold, hold_named, lisbon, trip_with }
 import ./main { play }
+import ./people { invited }
+import ./supervision { hand_over }
 import ./trips { choir, trip_of }
 
 with scenarios
@@ -81,5 +83,23 @@ test "the history shows the day and the time of each change" with test_tabs {
     wait(24h * 20)
     tab = ann.open_tab("/trips/{id}")
     expect tab.has_text(css(".history small"), "Mar 1, 2027, 9:00")
+  })
+}
+
+test "a reassignment gives both people's present names, even if one has left" with test_tabs {
+  play(() => {
+    ((ann, ann_id), (bo, bo_id)) = (invited("ann"), invited("bo"))
+    (cy, (sue, _)) = (joined("cy"), invited("sue", :supervisor))
+    id = lisbon(ann)
+    hand_over(sue, id, bo_id)
+    _ = ann.send(Server.account.rename(Edit.of("ann", "Ann Lee")))
+    _ = cy.send(Server.account.rename(Edit.of("cy", "ann")))
+    _ = bo.send(Server.account.rename(Edit.of("bo", "Bo Diaz")))
+    tab = sue.open_tab("/trips/{id}")
+    expect tab.texts(css(".history p"))[0] == "Reassigned from Ann Lee to Bo Diaz"
+
+    sue.send(Server.people.set_disabled(ann_id, true))
+    tab.reload()
+    expect tab.texts(css(".history p"))[0] == "Reassigned from Ann Lee to Bo Diaz"
   })
 }
