@@ -11,6 +11,7 @@ import ../share/offer { Line, Offer }
 import ../share/plan { Count, Name, Plan }
 import ../share/pricing { march }
 import ../share/seating
+import ./account { UserName }
 import ./main { play }
 import ./people { invited }
 import ./supervision { hand_over }
@@ -60,7 +61,10 @@ type Act =
 // What's recorded with a supplier.
 type News = confirm(Dollars) | take_back | release
 
-type Step = act(Person, Pick, Act) | look(Pick) | next_day | restart
+// Each person starts with their own name, and can take any of these that's free.
+type Alias = ann | bo | sue | lee
+
+type Step = act(Person, Pick, Act) | look(Pick) | rename(Person, Alias) | next_day | restart
 type Steps = List<Step> where it.size <= 20
 
 // ## The model
@@ -93,7 +97,7 @@ data Sale {
   answer: Answer = :waiting,
   call_back: Int? = none,
   days_reached: List<Int> = [],
-  history: List<Text> = [],
+  history: List<Text> = [],  // It has "<ann>" for whatever Ann is called when it's read.
 
   // What the older screen has missed.
   missed_call_back: Bool = false,
@@ -298,8 +302,8 @@ fn Sale.apply(edit self, person: Person, act: Act, today: Int, first_deal: Deal)
     :reassign(agent) => {
       if person is not :sue { return false }
       if agent == @agent { return true }
+      event = "reassigned from <{@agent.name}> to <{agent.name}>"
       @agent = agent
-      event = "reassigned"
     }
     :tell(screen, at, news) => {
       piece = copy (@pieces.get(at) else return false)
@@ -322,7 +326,7 @@ fn Sale.apply(edit self, person: Person, act: Act, today: Int, first_deal: Deal)
     }
   }
 
-  @history.push("{person.name}: {event}")
+  @history.push("<{person.name}>: {event}")
   true
 }
 
@@ -385,7 +389,7 @@ fn word_for(event: Event) -> Text {
     :accepted(total) => "accepted at {total}"
     :declined(_) => "declined"
     :reopened => "reopened"
-    :reassigned(_, _) => "reassigned"
+    :reassigned(from_name, to_name) => "reassigned from {from_name} to {to_name}"
     :confirmed(terms, confirmation) => "confirmed {terms.name} at {confirmation.price}"
     :taken_back(terms, _) => "took back {terms.name}"
     :released(terms) => "released {terms.name}"
@@ -398,6 +402,7 @@ fn word_for(event: Event) -> Text {
 
 type World {
   people: List<(TestClient, Text)>,
+  names: List<Alias> = [:ann, :bo, :sue],
   ids: List<Text> = [],
   sales: List<Sale> = [],
   first_deals: List<Deal> = [],
@@ -426,7 +431,7 @@ fn World.new() -> World {
 fn World.start_trip(edit self, agent: Person, quotes: [Quote]) {
   at = @ids.size
   @ids.push(@client(agent).send(Server.trips.start(Journey {}.details())))
-  @sales.push(Sale { agent, departs: 6, pieces: [], history: ["{agent.name}: started"] })
+  @sales.push(Sale { agent, departs: 6, pieces: [], history: ["<{agent.name}>: started"] })
   @first_deals.push(Deal { journey: Journey {}, prices: [] })
   @older_screens.push(trip_of(@client(agent), @ids[at]))
   for quote in quotes { @act(agent, at, :add_hold(quote)) }
@@ -443,6 +448,7 @@ fn World.take_step(edit self, step: Step) {
       @sales[at].missed_pieces.clear()
       @sales[at].looked_on = @today
     }
+    :rename(person, alias) => @rename(person, alias)
     :next_day => {
       wait(24h)
       @today += 1
@@ -462,6 +468,23 @@ fn World.act(edit self, person: Person, at: Int, act: Act) {
   }
 
   expect is_saved == @sales[at].apply(person, act, @today, @first_deals[at])
+}
+
+fn World.rename(edit self, person: Person, alias: Alias) {
+  was = copy @names[Int(person)]
+  change = Edit.of(UserName.of(was.name) else never, UserName.of(alias.name) else never)
+  is_saved = @client(person).post_call(Server.account.rename(change)).status() == 200
+  expect is_saved == (alias == was or not @names.has(alias))
+  if is_saved { @names[Int(person)] = alias }
+}
+
+fn World.with_names(self, line: Str) -> Text {
+  var named: Text = line
+  for person in Person.all {
+    named = named.replace("<{person.name}>", @names[Int(person)].name)
+  }
+
+  named
 }
 
 fn World.shown(self, screen: Screen, at: Int) -> ShownTrip {
@@ -539,7 +562,7 @@ fn World.compare_trip(self, at: Int) {
   (sue, sale) = (@client(:sue), @sales[at])
   trip = trip_of(sue, @ids[at])
   expect (trip.agent, trip.plan, trip.today)
-    == (sale.agent.name, sale.journey().details().plan, date_of(@today))
+    == (@names[Int(sale.agent)].name, sale.journey().details().plan, date_of(@today))
   expect trip.holds.map(hold => hold.terms) == sale.pieces.map(piece => piece.terms())
   expect trip.last_call?.call_back == sale.call_back.map(day => date_of(day))
   expect trip.is_reached_today == sale.days_reached.has(@today)
@@ -566,7 +589,8 @@ fn World.compare_trip(self, at: Int) {
   expect seating.shortfall(trip.plan, trip.holds, trip.status, trip.today)?.seats
     == sale.too_few_seats(@today)
   entries = sue.send(Server.history.of_trip(trip.id)).reversed()
-  expect entries.map(entry => "{entry.author}: {word_for(entry.event)}") == sale.history
+  expect entries.map(entry => "{entry.author}: {word_for(entry.event)}")
+    == sale.history.map(line => @with_names(line))
 }
 
 fn World.open_trips(self, is_wanted: fn(Sale) -> Bool) -> List<Text> {
@@ -721,6 +745,15 @@ test "a Reopen from an older screen agrees with the model, whenever that screen 
   ]
   steps.insert(each(0..=3), :look(0))
   steps.push(:act(:sue, 0, :reopen(:older)))
+  agrees(steps)
+}
+
+test "a history names the right people, whoever takes whose name and whenever" with scenarios {
+  set_time_limit(2m)
+  (first, second): (Person, Person) = (each(Person.ann, :bo, :sue), each(Person.ann, :bo, :sue))
+  freed = Alias.from_name(first.name) else never
+  var steps: List<Step> = [:rename(first, :lee), :rename(second, freed), :restart]
+  steps.insert(each(0..=2), :act(:sue, 0, :reassign(:bo)))
   agrees(steps)
 }
 

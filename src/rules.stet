@@ -169,13 +169,15 @@ pub State is saved_state.Stored {
     kept_record = tx.keeps_rule("every change to a trip goes in its history", is_recorded)
     proved require kept_record
 
-    // The history says who made each change, and when. This is only proved, and not also checked at
-    // each change, so that the rules needn't be let inside private rows.
+    // The history says who made each change, and when, and saves nobody by a name, which can change
+    // hands. This is only proved, and not also checked at each change, so that the rules needn't be
+    // let inside private rows.
     if not tx.skips_proof {
       proved require every key: (Text, Text) {
         if before.history.row(key) is none and history.row(key) is some(row) {
           any event: Event {
             identical(row, Private(key.0, Entry { at: tx.now, author_id: tx.user_id, event }))
+              and event is not :reassigned(_, _)
           }
         }
       }
