@@ -11,7 +11,7 @@
 - An **admin** is a supervisor who also gives out roles, and sets the agency's time zone and currency.
 - Nobody takes a name that someone else has, even someone who has left. Case, spacing and invisible characters make no difference.
 - No new name has a control character, or one that changes the text's direction, however it's given.
-- No invisible character makes a history point at the wrong person.
+- No invisible character or change of name makes a new history entry point at the wrong person.
 
 ### Prices
 
@@ -84,7 +84,7 @@
 - A cancellation is recorded by taking back the confirmation, so an agent has to ask a supervisor to.
 - Anyone can record a released hold as held again, through today or a later day, but only while its trip is open.
 - A trip's staircase is drawn for two weeks to three months, and the list under it has every step. On the call list it's two weeks. Neither goes past the departure date.
-- A history shows each person by the name that they have now, and each time by the reader's own clock.
+- A history shows each person by the name that they have now, even if they've left. That includes both agents in a reassignment. It gives each time by the reader's own clock.
 - A name can't be made only of invisible characters. Unassigned and private-use characters count as invisible.
 - A direction mark such as U+200F is allowed at either end of a name, where a paste leaves one. Between letters it can reorder them, and is refused, as every override, embedding and isolate is.
 - A name that's already saved stays. If its invisible characters would be refused today, a history spells them out, as in "ann[U+FFF9]", and its owner can't retype it as the colleague's.

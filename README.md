@@ -25,6 +25,7 @@ Sign in at http://127.0.0.1:8080, choose the time zone and the currency under Ag
 - Once there's a trip, a new time zone is saved only while it's the same date there as at the agency, since another date would bring back a hold or end one early. Otherwise the admin is given both dates, and can try again when they agree. Two zones that are 24 hours or more apart never agree, so go by way of one in between. Before the first trip, any zone can be chosen.
 - People choose their own names, and a look-alike from another alphabet isn't refused. So an agent who is set on it can pass for a colleague in a history. This is left so because everyone here is invited staff.
 - For the same reason, nothing limits how many trips or how much history one person can save. Nothing is deleted, so a script with an agent's password could fill the server's memory.
+- A reassignment that an earlier release saved keeps the names that its two agents had at the time, and someone else may have one of those now.
 
 ## What's proved
 
@@ -74,7 +75,7 @@ These hold for every way of saving, including any that's added later.
 - **The size of the group.** When the number of travelers changes, each unconfirmed flight and tour that had the old number takes the new one, in the same save. That save changes nothing else about any piece, and adds or removes none. A confirmed piece doesn't follow, so it can be left too small for the group.
 - **Confirmations.** Only an agreed piece is confirmed, and while its hold runs, only at the held price. It then can't be changed or removed, and its trip keeps its departure date and destination, until a supervisor takes the confirmation back.
 - **Releases.** Only a running hold of a declined trip is released. It's held again only while the trip is open.
-- **The history.** No trip is deleted, or started without a customer. Each change to a trip or its customer adds an entry with its author and time, and no entry is ever rewritten. What an entry says happened is only tested.
+- **The history.** No trip is deleted, or started without a customer. Each change to a trip or its customer adds an entry with its author and time, and no entry is ever rewritten. No new reassignment is saved with names in it. What an entry says happened, and whom it names, is only tested.
 - **Agents.** An agent can't reassign a trip, take back an acceptance or set someone else's name. On a colleague's trip they can change only the holds, and only while it's open.
 - **Names.** Nobody is given a name that someone else has. No new name has a control character or a change of direction. Which characters those are, and which spellings count as the same name, is only tested. So is all that's done about a name that two people were let share by an earlier release.
 - **Settings.** Only an admin changes them. Once there's a trip, no change to them alters the currency or today's date.
@@ -92,7 +93,7 @@ That no other request gives anything away is only tested, and so is that the tri
 - The checks that a screen wasn't out of date are proved of today's ways to accept, reopen, log a call and record a supplier's news. A new way would need its own proof.
 - The rules are about changes, so they say nothing of what was saved before a rule was added. That a trip which was accepted by an earlier release has the right pieces to confirm was only tried by hand. The privacy proofs suppose that each customer and history entry is filed under its own trip, which every change keeps true.
 
-The rules under "Every change" are also checked at each save, apart from the one on an entry's author and time. No change may skip their proof.
+The rules under "Every change" are also checked at each save, apart from those on an entry's author, time and names. No change may skip their proof.
 
 ## What's only tested
 

@@ -19,6 +19,8 @@ pub data Promise { day: Date?, changes: Int }
 // `followed` names the pieces whose quantity went from `was` to `now` along with the travelers.
 pub data Resizing { was: Count, now: Count, followed: List<Text>, has_other_edits: Bool }
 
+// A reassignment is saved as `handed_over`, and sent to the page as `reassigned` with the names
+// that both people have then. Earlier releases saved it as `reassigned`.
 pub type Event =
   | started
   | details_changed
@@ -35,3 +37,4 @@ pub type Event =
   | released(Terms)
   | held_again(Terms)
   | resized(Resizing)
+  | handed_over(from_id: Text, to_id: Text)

@@ -22,11 +22,16 @@ export query of_trip(user: User, db: State, trip_id: Text) -> List<ShownEntry> {
       id: row.key().1,
       at: entry.at,
       author: db.name_in_history(entry.author_id),
-      event: entry.event,
+      event: with_names(db, entry.event),
     })
   }
 
   entries
+}
+
+fn with_names(db: State, event: Event) -> Event {
+  :handed_over(from_id, to_id) = event else return event
+  :reassigned(db.name_in_history(from_id), db.name_in_history(to_id))
 }
 
 spec fn is_outsider(db: State, user: User, trip_id: Str) -> Bool {

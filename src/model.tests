@@ -390,6 +390,7 @@ fn word_for(event: Event) -> Text {
     :declined(_) => "declined"
     :reopened => "reopened"
     :reassigned(from_name, to_name) => "reassigned from {from_name} to {to_name}"
+    :handed_over(_, _) => panic("a page is sent names, and not ids")
     :confirmed(terms, confirmation) => "confirmed {terms.name} at {confirmation.price}"
     :taken_back(terms, _) => "took back {terms.name}"
     :released(terms) => "released {terms.name}"

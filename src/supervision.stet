@@ -208,7 +208,7 @@ export mutation reassign(
   }
 
   if agent_id == trip.agent_id { return }
-  event = Event.reassigned(account.name_of(db, trip.agent_id), account.name_of(db, agent_id))
+  event = Event.handed_over(trip.agent_id, agent_id)
   trip.agent_id = agent_id
   db.save_trip(edit tx, trip_id, trip, event)
 }

@@ -50,6 +50,7 @@ fn describe(event: Event, currency: Currency) -> Text {
     :declined(note) => with_note("Declined", note)
     :reopened => "Reopened the trip"
     :reassigned(from_name, to_name) => "Reassigned from {from_name} to {to_name}"
+    :handed_over(_, _) => panic("the server sends this as :reassigned")
     :confirmed(terms, confirmation) =>
       "Confirmed {terms.name}, {words.confirmation(terms, confirmation, currency)}"
     :taken_back(terms, confirmation) => "Took back the confirmation of {terms.name}, {words.confirmation(terms, confirmation, currency)}"
