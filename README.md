@@ -54,7 +54,7 @@ The first four are for a trip's agent or a supervisor. Each is saved whenever it
 ### Lists
 
 - **Calls** has all of an agent's open trips, or of everyone's, and no others. Each has its saved plan and holds, and whether its customer was reached that day. They're in order of deadline. Every trip that can be booked has a deadline, and none of its prices changes before then. The order within a day is only tested.
-- **A call-back** is found too late exactly when a running hold ends before it, or a group that hasn't left yet leaves before it, whether or not the trip can be booked. The call dialog's warning of the departure is only tested.
+- **A call-back.** Until the group has left, one is found too late exactly when a running hold ends or the group leaves before it, whether or not the trip can be booked. The call dialog's warning of the departure is only tested.
 - **Suppliers** has each agreed piece of an accepted trip that isn't confirmed, and each confirmed piece and running hold of a declined trip, until the group has left. It has nothing else.
   - Pieces to confirm come first, by deadline, then those that would stop a trip, then the largest rise. Next come those to cancel, and then the holds to release, soonest first.
   - Each deadline is as NOTES.md says, and the piece's price doesn't change between the acceptance and that day.
@@ -108,7 +108,7 @@ src/model.tests compares the server with a plain model of the agency after each 
 ## Finding your way
 
 - share/ has the holds and their prices, which the server and the page both use. Start at hold.stet and pricing.stet. booking.stet has what follows an answer, group_size.stet what follows the number of travelers, and seating.stet whether they all have a seat.
-- src/ is the server. state.stet has the data, rules.stet how it may change, and access.stet who may do what. privacy.stet has only proofs.
+- src/ is the server. state.stet has the data, rules.stet how it may change, and access.stet who may do what. spelling.stet says which names count as the same. privacy.stet has only proofs.
 - site/ is the page, which starts in site/src/app.stet.
 
 The page uses Stet's look, data tables, dialogs, toasts, combobox, avatars and icons. Stet has no chart, so the staircase is drawn by hand. The call list isn't a data table, since its order is the point and mustn't be changed, and nor are the short lists of steps, agreed prices, new quantities and people. The switches on Calls, Suppliers and At risk are the look's segmented buttons and not tabs, since they filter one list. An agent is picked from a plain select, since there are few. A history writes its times out, since the relative-time widget keeps the exact one in a tooltip.
