@@ -232,19 +232,19 @@ test "a call-back after the departure is warned of, though the trip can't be boo
 }
 
 test "a hold that ends first is still named, and a group that has left gets no warning" {
+  (days, shown, in_dialog): (Int, Str, Int) = each(
+    (0, "Call again Wed, Mar 10, but a hold ends first", 1),
+    (4, "Call again Wed, Mar 10, but the group leaves first", 1),
+    (5, "Call again Wed, Mar 10", 0),
+  )
   play(() => {
     ann = joined("ann")
     id = trip_leaving(ann, march(5), [hotel()])
     phone(ann, id, :deciding, march(10))
+    wait(24h * days)
     tab = ann.open_tab("/trips/{id}")
-    expect tab.is_visible("Call again Wed, Mar 10, but a hold ends first")
+    expect tab.is_visible(shown)
     tab.click("No decision yet")
-    expect tab.count(css("dialog .alert")) == 1
-
-    wait(24h * 4)
-    expect tab.is_visible("Call again Wed, Mar 10, but the group leaves first")
-    expect tab.count(css("dialog .alert")) == 1
-    wait(24h)
-    expect tab.is_visible("Call again Wed, Mar 10") and tab.count(css("dialog .alert")) == 0
+    expect tab.count(css("dialog .alert")) == in_dialog
   })
 }

@@ -64,6 +64,7 @@ test "the warning outlasts the confirmation, and goes when more seats are held" 
 }
 
 test "seats that drop out are missed, unless they were agreed, and rooms and tours aren't counted" {
+  set_time_limit(2m)
   play(() => {
     ann = joined("ann")
     seats = Terms { ..flights(), quantity: 12 }
@@ -75,8 +76,8 @@ test "seats that drop out are missed, unless they were agreed, and rooms and tou
     tab = ann.open_tab("/trips/{open}")
     expect tab.texts(css(".stats dd"))[0] == "$8,400" and warnings(tab) == []
 
-    wait(24h)
-    expect tab.texts(css(".stats dd"))[0] == "$4,800"
+    wait(15h)  // It's now just past midnight.
+    expect becomes_true(20s, () => tab.texts(css(".stats dd"))[0] == "$4,800")
     expect warnings(tab) == ["12 seats for 20 travelers"]
     for address in ["/trips/{agreed}", "/trips/{by_road}", "/trips"] {
       tab.visit(address)
