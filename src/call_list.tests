@@ -5,7 +5,7 @@ import ../share/pricing { flights, hotel, march, tram_tour }
 import ./account { joined, signed_in }
 import ./agency { set_up_agency }
 import ./answers { acceptance, phone, reopen_trip }
-import ./holds { change_hold, trip_leaving, trip_with }
+import ./holds { change_hold, lisbon, trip_leaving, trip_with }
 import ./main { play }
 
 with scenarios, test_tabs
@@ -63,6 +63,21 @@ test "at midnight an open list puts itself in the new day's order" {
       "Flights expired with no fallback price.",
       "Flights expired with no fallback price.",
     ]
+  })
+}
+
+test "a trip whose pieces have all dropped out isn't on offer, and sorts below any total" {
+  play(() => {
+    ann = joined("ann")
+    _ = lisbon(ann)
+    ann.send(acceptance(ann, lisbon(ann)))
+    _ = trip_with(ann, [tram_tour()])
+    wait(24h * 5)
+    tab = ann.open_tab("/")
+    expect tab.texts(css(".stats dd"))[2..] == ["$15,255", "In 1 trip", "1", "Of 2 open trips"]
+    expect tab.texts(css(".blocked small")) == ["All of its pieces have dropped out."]
+    tab.visit("/trips?sort=total")
+    expect tab.texts(css("td:nth-child(7)")) == ["Can't be booked", "$14,910", "$15,255"]
   })
 }
 

@@ -103,3 +103,27 @@ test "a reassignment gives both people's present names, even if one has left" wi
     expect tab.texts(css(".history p"))[0] == "Reassigned from Ann Lee to Bo Diaz"
   })
 }
+
+test "one save can change a hold's supplier, reference, fallback and need" with test_tabs {
+  play(() => {
+    ann = joined("ann")
+    id = lisbon(ann)
+    bos = joined("bo").open_tab("/trips/{id}")
+    bos.click("Edit Hotel")
+    bos.type("Supplier", "Avenida")
+    bos.type("Their reference, if any", "AV-7")
+    bos.type("Fallback price, each (USD)", "")
+    bos.click("The trip can't go without this")
+    bos.click("Save")
+
+    tab = ann.open_tab("/trips/{id}")
+    expect tab.texts(css(".history p"))[0]
+      == "Changed Hotel: supplier from Tivoli to Avenida, reference from none to AV-7, fallback from $725.50 to none, need from essential to optional"
+    expect tab.texts(css(".steps li > *")) == [
+      "Today to Wed, Mar 3", "Today's price", "$14,910",
+      "Thu, Mar 4 to Fri, Mar 5", "Hotel: drops out", "$8,910",
+      "Sat, Mar 6 to Tue, Mar 9", "Tram tour: drops out", "$8,000",
+      "Wed, Mar 10 onward", "Flights: lost", "Can't be booked",
+    ]
+  })
+}

@@ -98,6 +98,20 @@ test "a colleague extends one hold and removes another, and the agent's screen f
   })
 }
 
+test "removing an essential piece that's been lost puts the rest back on offer" with test_tabs {
+  play(() => {
+    (ann, bo) = (joined("ann"), joined("bo"))
+    id = lisbon(ann)
+    wait(24h * 9)
+    tab = bo.open_tab("/trips/{id}")
+    tab.click("Remove Flights")
+    tab.click("Remove")
+    expect tab.texts(css(".stats dd"))[..3] == ["$7,255", "$362.75 a traveler", "Thu, Jun 10"]
+    expect tab.count(css(".short-of-seats")) == 0
+    expect ann.open_tab("/").texts(css(".due h2, .deadline small")) == ["Later", "The group leaves"]
+  })
+}
+
 test "an expired hold can be given a fallback price, but not another date in the past" {
   play(() => {
     ann = joined("ann")

@@ -76,6 +76,23 @@ test "a name that's taken is refused, but its owner can retype it" with scenario
   })
 }
 
+test "an invitation keeps its name from others until it's deleted" with scenarios, test_tabs {
+  play(() => {
+    ((bo, _), (sue, _)) = (invited("bo"), invited("sue", :supervisor))
+    sue.send(Server.people.invite("Dee", "dee@example.com", :agent))
+    (bos, sues) = (bo.open_tab("/account"), sue.open_tab("/people"))
+    bos.type("Your name", "dee")
+    bos.click("Change name")
+    expect bos.screen().contains("Someone else has that name.")
+
+    expect sues.has_text(test_tabs.css(".people"), "Dee")
+    sues.click("Delete dee@example.com")
+    expect not sues.has_text(test_tabs.css(".people"), "Dee")
+    bos.click("Change name")
+    expect bo.send(Server.account.my_name()) == "dee"
+  })
+}
+
 test "of two people who take a name at once, just one gets it" with scenarios {
   play(() => {
     agents = [invited("ann").0, invited("bo").0]

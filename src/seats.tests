@@ -86,6 +86,23 @@ test "seats that drop out are missed, unless they were agreed, and rooms and tou
   })
 }
 
+test "a flight that's cut to one seat is warned of only once the other flight has gone" {
+  play(() => {
+    ann = joined("ann")
+    tab = ann.open_tab(
+      "/trips/{trip_with(ann, [flights(), Terms { ..flights(), name: "Charter" }])}"
+    )
+    tab.click("Edit Flights")
+    tab.type("How many", "1")
+    tab.click("Save")
+    expect tab.texts(css(".stats dd"))[0] == "$8,400" and warnings(tab) == []
+    wait(1s)
+    tab.click("Remove Charter")
+    tab.click("Remove")
+    expect warnings(tab) == ["1 seat for 20 travelers"]
+  })
+}
+
 // ## Any trip
 
 // What has become of a piece by March 2.

@@ -310,6 +310,24 @@ test "a reopened trip's confirmed pieces set no deadline, and it's booked as soo
   })
 }
 
+test "a piece that had dropped out by the acceptance is never overdue, as the agreed ones are"
+    with test_tabs {
+  play(() => {
+    ann = joined("ann")
+    id = lisbon(ann)
+    wait(24h * 5)
+    ann.send(acceptance(ann, id))
+    expect accepted_total(ann, id) == some(15_255)
+    wait(24h * 5)
+    tab = ann.open_tab("/trips/{id}")
+    expect tab.texts(css(".stats dd")) == ["0 of 2 confirmed"]
+    expect tab.has_text(css(".holds th:nth-child(5)"), "Cost when answered")
+    expect tab.texts(css(".holds td:nth-child(5)")) == ["$7,255", "Dropped", "$8,000"]
+    expect tab.texts(css(".standing > *"))
+      == ["To confirm", "Overdue", "Not in the trip", "To confirm", "Overdue"]
+  })
+}
+
 test "a trip whose group has left still says what was never confirmed" with test_tabs {
   play(() => {
     ann = joined("ann")
