@@ -1,66 +1,20 @@
-import ./hold { Confirmation, Price, Terms, Told }
+import ./hold { Price, Terms }
+import ./samples { confirmed, flights, held, hotel, march, released, tram_tour }
 
-pub fn march(day: Int) -> Date { Date.of(2027, 3, day) else panic("that isn't in March") }
-
-// These three make a trip of 6,000 + 8,000 + 910 = 14,910.
-pub fn hotel() -> Terms {
-  Terms {
-    name: "Hotel",
-    supplier: "Tivoli",
-    quantity: 10,
-    price: 600,
-    held_until: march(3),
-    fallback: 725.50,
-  }
-}
-
-pub fn tram_tour() -> Terms {
-  Terms {
-    kind: :tour,
-    name: "Tram tour",
-    supplier: "Carris",
-    quantity: 20,
-    price: 45.50,
-    held_until: march(5),
-    is_essential: false,
-  }
-}
-
-pub fn flights() -> Terms {
-  Terms {
-    kind: :flight,
-    name: "Flights",
-    supplier: "TAP",
-    quantity: 20,
-    price: 400,
-    held_until: march(9),
-  }
-}
-
-pub fn held(pieces: [Terms]) -> List<Hold> { pieces.map(terms => Hold { id: terms.name, terms }) }
-
-pub fn confirmed(terms: Terms, price: Price) -> Hold {
-  Hold { id: terms.name, terms, told: Told { confirmation: Confirmation { price, number: "" } } }
-}
-
-pub fn released(terms: Terms) -> Hold {
-  Hold { id: terms.name, terms, told: Told { released_on: march(1) } }
-}
-
-fn lisbon() -> List<Hold> { held([flights(), hotel(), tram_tour()]) }
+fn three_holds() -> List<Hold> { held([flights(), hotel(), tram_tour()]) }
 
 fn leaving(departs: Date) -> Plan {
   Plan { group: "Choir", destination: "Lisbon", departs, travelers: 20 }
 }
 
 test "a held price lasts through its date, and then the fallback applies" {
-  expect total(lisbon(), march(3)) == some(14_910)
-  expect total(lisbon(), march(4)) == some(16_165)
+  expect total(three_holds(), march(3)) == some(14_910)
+  expect total(three_holds(), march(4)) == some(16_165)
 }
 
 test "an optional piece with no fallback drops out, and an essential one stops the trip" {
-  expect total(lisbon(), march(each(6, 9))) == some(15_255)
-  expect total(lisbon(), march(10)) is none
+  expect total(three_holds(), march(each(6, 9))) == some(15_255)
+  expect total(three_holds(), march(10)) is none
 }
 
 test "a trip with nothing in it can't be booked" {
@@ -69,13 +23,13 @@ test "a trip with nothing in it can't be booked" {
 }
 
 test "the next expiry leaves out the holds that have already ended" {
-  expect next_expiry(lisbon(), march(3)) == march(3)
-  expect next_expiry(lisbon(), march(4)) == march(5)
-  expect next_expiry(lisbon(), march(10)) is none
+  expect next_expiry(three_holds(), march(3)) == march(3)
+  expect next_expiry(three_holds(), march(4)) == march(5)
+  expect next_expiry(three_holds(), march(10)) is none
 }
 
 test "the staircase has a step after each expiry" {
-  expect staircase(leaving(march(31)), lisbon(), march(1), march(20)) == [
+  expect staircase(leaving(march(31)), three_holds(), march(1), march(20)) == [
     Step { first: march(1), last: march(3), total: 14_910 },
     Step { first: march(4), last: march(5), total: 16_165 },
     Step { first: march(6), last: march(9), total: 15_255 },
@@ -84,20 +38,20 @@ test "the staircase has a step after each expiry" {
 }
 
 test "the staircase stops at its last day, even the last that there is" {
-  expect staircase(leaving(march(31)), lisbon(), march(4), march(4)).map(step => step.last)
+  expect staircase(leaving(march(31)), three_holds(), march(4), march(4)).map(step => step.last)
     == [march(4)]
-  expect staircase(leaving(march(31)), lisbon(), march(5), march(4)).is_empty()
+  expect staircase(leaving(march(31)), three_holds(), march(5), march(4)).is_empty()
   end = Date.of(9999, 12, 31) else never
   expect staircase(leaving(end), held([Terms { ..hotel(), held_until: end }]), march(1), end).size
     == 1
 }
 
 test "the staircase stops on the day that the group leaves" {
-  expect staircase(leaving(march(4)), lisbon(), march(1), march(20)) == [
+  expect staircase(leaving(march(4)), three_holds(), march(1), march(20)) == [
     Step { first: march(1), last: march(3), total: 14_910 },
     Step { first: march(4), last: march(4), total: 16_165 },
   ]
-  expect staircase(leaving(march(4)), lisbon(), march(5), march(20)).is_empty()
+  expect staircase(leaving(march(4)), three_holds(), march(5), march(20)).is_empty()
 }
 
 test "a confirmed piece costs its confirmed price on every day, and makes no step" {

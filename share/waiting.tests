@@ -1,4 +1,4 @@
-import ./pricing { confirmed, flights, held, hotel, march, released, tram_tour }
+import ./samples { confirmed, flights, held, hotel, march, released, tram_tour }
 
 test "waiting costs each rise since today, and a piece that goes isn't a saving" {
   holds = held([flights(), hotel(), tram_tour()])

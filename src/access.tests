@@ -4,7 +4,7 @@ import server/scenarios { TestClient, anonymous }
 import server/two_worlds
 import ../share/event { Note }
 import ../share/hold { Terms }
-import ../share/pricing { flights, hotel, march }
+import ../share/samples { flights, hotel, march }
 import ./account { UserName, joined, signed_in }
 import ./agency { set_up_agency }
 import ./answers { acceptance, call_from, phone, reopen_trip }

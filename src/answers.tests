@@ -4,14 +4,14 @@ import test_tabs { BrowserTab, css }
 import server/scenarios { TestClient, becomes_true, kill, start, wait }
 import ../share/hold { Money, Price, Terms }
 import ../share/plan { Plan }
-import ../share/pricing { flights, hotel, march, tram_tour }
+import ../share/samples { date, flights, hotel, march, tram_tour }
 import ./account { joined, signed_in }
 import ./agency { set_up_agency }
 import ./holds { change_hold, hold_named, lisbon, trip_with }
 import ./main { play }
 import ./people { invited }
 import ./supervision { hand_over }
-import ./trips { Details, ShownTrip, choir, date, trip_of }
+import ./trips { Details, ShownTrip, choir, trip_of }
 import ./history
 
 with scenarios

@@ -1,7 +1,7 @@
 import test_tabs { css }
 import server/scenarios { TestClient, becomes_true, wait }
 import ../share/hold { Terms }
-import ../share/pricing { flights, hotel, march, tram_tour }
+import ../share/samples { flights, hotel, march, tram_tour }
 import ./account { joined, signed_in }
 import ./agency { set_up_agency }
 import ./answers { acceptance, phone, reopen_trip }

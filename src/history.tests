@@ -3,7 +3,7 @@ import test_tabs { css }
 import time
 import server/scenarios { wait }
 import ../share/hold { Terms }
-import ../share/pricing { hotel, march }
+import ../share/samples { hotel, march }
 import ./account { joined, signed_in }
 import ./agency { set_up_agency }
 import ./answers { acceptance }

@@ -1,10 +1,10 @@
 import test_tabs { css }
 import server/scenarios { TestClient, becomes_true, wait }
 import ../share/plan { Name }
-import ../share/pricing { flights, hotel, march, tram_tour }
+import ../share/samples { date, flights, hotel, march, tram_tour }
 import ./account { joined }
 import ./main { play }
-import ./trips { choir, date, trip_of }
+import ./trips { choir, trip_of }
 
 with scenarios
 

@@ -3,7 +3,7 @@ import test_tabs { css }
 import server/scenarios { anonymous, wait }
 import ../share/hold { Terms }
 import ../share/plan { Name }
-import ../share/pricing { flights, hotel }
+import ../share/samples { flights, hotel }
 import ./account { joined, signed_in }
 import ./answers { acceptance, reopen_trip }
 import ./call_list

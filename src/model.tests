@@ -9,7 +9,7 @@ import ../share/event { Event, Outcome }
 import ../share/hold { Kind, Money, Price, Terms }
 import ../share/offer { Line, Offer }
 import ../share/plan { Count, Name, Plan }
-import ../share/pricing { march }
+import ../share/samples { march }
 import ../share/seating
 import ./account { UserName }
 import ./main { play }

@@ -3,7 +3,7 @@ import test_tabs { BrowserTab, css }
 import server/scenarios { TestClient, becomes_true, wait }
 import ../share/hold { Kind, Terms }
 import ../share/plan { Count, Name, Plan }
-import ../share/pricing { flights, hotel, march, tram_tour }
+import ../share/samples { flights, hotel, march, tram_tour }
 import ./account { joined }
 import ./answers { acceptance, reopen_trip }
 import ./holds { trip_with }

@@ -4,8 +4,8 @@
 import server/saved_state { Tx }
 import ../share/hold { Confirmation, Price }
 import ../share/plan { Name }
-import ../share/pricing { confirmed, flights, held, hotel, march, released, tram_tour }
-import ./trips { choir, date }
+import ../share/samples { confirmed, date, flights, held, hotel, march, released, tram_tour }
+import ./trips { choir }
 
 table Person | role: Role {
   ann        | :agent

@@ -3,7 +3,7 @@ import tasks
 import test_tabs { css }
 import server/scenarios { TestClient, becomes_true, wait }
 import ../share/hold { Terms }
-import ../share/pricing { flights, hotel, march, tram_tour }
+import ../share/samples { flights, hotel, march, tram_tour }
 import ./account { joined, signed_in }
 import ./answers { acceptance, reopen_trip }
 import ./holds { change_hold, lisbon, trip_leaving, trip_with }

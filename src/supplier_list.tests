@@ -1,7 +1,7 @@
 import test_tabs { css }
 import server/scenarios { TestClient, becomes_true, wait }
 import ../share/hold { Terms }
-import ../share/pricing { flights, hotel, march, tram_tour }
+import ../share/samples { flights, hotel, march, tram_tour }
 import ./account { joined }
 import ./answers { acceptance, accepted_total, reopen_trip }
 import ./holds { lisbon, trip_leaving, trip_with }

@@ -4,7 +4,7 @@ import test_tabs { css }
 import time { Date }
 import server/scenarios { TestClient, becomes_true, kill, start, wait }
 import ../share/hold { Terms }
-import ../share/pricing { flights, hotel, march }
+import ../share/samples { flights, hotel, march }
 import ./account { joined, signed_in }
 import ./answers { acceptance, accepted_total, offer_of, reopen_trip }
 import ./holds { change_hold, hold_named, lisbon, trip_leaving }

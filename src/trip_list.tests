@@ -1,7 +1,7 @@
 import test_tabs { css }
 import server/scenarios { TestClient, anonymous, wait }
 import ../share/hold { Terms }
-import ../share/pricing { flights, hotel, march }
+import ../share/samples { flights, hotel, march }
 import ./account { joined }
 import ./answers { acceptance }
 import ./holds { trip_with }

@@ -4,7 +4,7 @@ import test_tabs { BrowserTab, css }
 import server/scenarios { TestClient, becomes_true, kill, start, wait }
 import ../share/hold { Terms }
 import ../share/plan { Count, Name }
-import ../share/pricing { flights, hotel, march, tram_tour }
+import ../share/samples { date, flights, hotel, march, tram_tour }
 import ./account { joined, signed_in }
 import ./answers { acceptance, offer_of, reopen_trip }
 import ./history
@@ -16,8 +16,6 @@ import ./suppliers {
 }
 
 with scenarios
-
-pub fn date(text: Str) -> Date { Date.parse(text) else panic("that isn't a date") }
 
 pub fn choir() -> Details {
   Details {
