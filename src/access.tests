@@ -5,16 +5,18 @@ import server/two_worlds
 import ../share/event { Note }
 import ../share/hold { Terms }
 import ../share/samples { flights, hotel, march }
-import ./account { UserName, joined, signed_in }
-import ./agency { set_up_agency }
-import ./answers { acceptance, call_from, phone, reopen_trip }
-import ./holds { change_hold, hold_named, lisbon }
-import ./main { play }
-import ./people { invited }
-import ./supervision { hand_over }
-import ./suppliers { confirm_piece, hold_piece_again, release_piece, take_back_piece }
-import ./trips { Details, choir, trip_of }
+import ./account { UserName }
+import ./answers
 import ./call_list
+import ./holds
+import ./main { play }
+import ./people
+import ./scenes {
+  acceptance, call_from, change_hold, choir, confirm_piece, hand_over, hold_named, hold_piece_again,
+  id_of, invited, lisbon, phone, release_piece, reopen_trip, set_up_agency, signed_in,
+  take_back_piece, trip_of,
+}
+import ./trips { Details }
 
 // This fails if a user can see or change what's another's, or use what's only for staff. It finds
 // each export by itself. The whole agency shares its trips and their holds, so those are listed.
@@ -36,7 +38,7 @@ test "each route keeps users apart" with scenarios {
 test "only a supervisor can tell what an agent's email address is" with scenarios {
   set_time_limit(5m)
   two_worlds.run(play, worlds => {
-    (admin, (bo, _)) = (signed_in("admin"), invited("bo"))
+    (admin, bo) = (signed_in("admin"), invited("bo"))
     _ = worlds.secretly_either(
       owner: admin,
       outsiders: [bo, anonymous()],
@@ -50,7 +52,7 @@ test "only a supervisor can tell what an agent's email address is" with scenario
 test "a colleague can't tell who a trip's customer is" with scenarios {
   set_time_limit(5m)
   two_worlds.run(play, worlds => {
-    (ann, bo) = (joined("ann"), joined("bo"))
+    (ann, bo) = (invited("ann"), invited("bo"))
     other = Details { ..choir(), customer: Customer { name: "Nuno", phone: "555-0111" } }
     _ = worlds.secretly_either(
       owner: ann,
@@ -65,7 +67,7 @@ test "a colleague can't tell who a trip's customer is" with scenarios {
 test "a colleague can't tell what a customer said" with scenarios {
   set_time_limit(5m)
   two_worlds.run(play, worlds => {
-    (ann, bo) = (joined("ann"), joined("bo"))
+    (ann, bo) = (invited("ann"), invited("bo"))
     id = ann.send(Server.trips.start(choir()))
     seen = trip_of(ann, id)
     _ = worlds.secretly_either(
@@ -94,10 +96,10 @@ const only_for_admins = """
 // This is called for each of two users, on one server. If the test can't make an export work, it
 // prints a line to add here, and a release waits for that.
 fn set_up_users(name: Str) -> access_test.Customer {
-  (user, signed_out, admin) = (joined(name), joined("old-{name}"), signed_in("admin"))
+  (user, signed_out, admin) = (invited(name), invited("old-{name}"), signed_in("admin"))
   expect signed_out.post("/_calls/sign_out", "").status() == 204
-  ((clerk, _), (leaver, leaver_id)) =
-    (invited("clerk-{name}", :supervisor), invited("left-{name}", :supervisor))
+  (clerk, leaver) = (invited("clerk-{name}", :supervisor), invited("left-{name}", :supervisor))
+  leaver_id = id_of("left-{name}")
   agent_name = UserName.of("Agent {name}") else never
   _ = user.send(Server.account.rename(Edit.of(user.send(Server.account.my_name()), agent_name)))
   trip_id = work_on_a_trip(user, name)

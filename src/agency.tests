@@ -1,18 +1,10 @@
 import test_tabs { BrowserTab, css }
-import server/scenarios { TestClient, wait }
-import ./account { joined, signed_in }
-import ./answers { acceptance, offer_of }
-import ./holds { lisbon }
+import server/scenarios { wait }
 import ./main { play }
-import ./people { invited }
-import ./trips { choir, trip_of }
+import ./scenes { acceptance, choir, invited, lisbon, offer_of, set_up_agency, signed_in, trip_of }
+import ./trips
 
 with scenarios
-
-pub fn set_up_agency(person: TestClient, time_zone: Text, currency: Currency = :usd) {
-  was = signed_in("admin").send(Server.agency.setup()).settings
-  _ = person.send(Server.agency.save(Edit.of(was, Settings { time_zone, currency })))
-}
 
 test "an admin chooses the time zone and the currency" with test_tabs {
   play(() => {
@@ -29,8 +21,7 @@ test "an admin chooses the time zone and the currency" with test_tabs {
 
 test "a supervisor can't change the settings, and a made-up time zone is refused" {
   play(() => {
-    expect set_up_agency(invited("sue", :supervisor).0, "Asia/Tokyo") fails e
-      and e.kind is :forbidden
+    expect set_up_agency(invited("sue", :supervisor), "Asia/Tokyo") fails e and e.kind is :forbidden
     expect set_up_agency(signed_in("admin"), "Mars/Olympus") fails e
       and e.message == "Choose a time zone from the list."
   })
@@ -39,7 +30,7 @@ test "a supervisor can't change the settings, and a made-up time zone is refused
 test "once there's a trip, the time zone can change but the currency can't" with test_tabs {
   play(() => {
     admin = signed_in("admin")
-    _ = joined("ann").send(Server.trips.start(choir()))
+    _ = invited("ann").send(Server.trips.start(choir()))
     expect admin.open_tab("/agency").is_disabled("Currency")
     expect set_up_agency(admin, "Europe/Paris", :eur) fails e
       and e.message.contains("already priced")
@@ -50,7 +41,7 @@ test "once there's a trip, the time zone can change but the currency can't" with
 test "a zone where it's still yesterday is refused, so an expired hold stays expired"
     with test_tabs {
   play(() => {
-    (admin, ann) = (signed_in("admin"), joined("ann"))
+    (admin, ann) = (signed_in("admin"), invited("ann"))
     id = lisbon(ann)
     at_held_price = acceptance(ann, id)
     wait(65h)  // It's 02:00 on March 4 in UTC.
@@ -99,7 +90,7 @@ test "a currency that's chosen too late is put back, and the zone can still be s
     with test_tabs {
   is_on_its_way = each(false, true)
   play(() => {
-    (admin, ann) = (signed_in("admin"), joined("ann"))
+    (admin, ann) = (signed_in("admin"), invited("ann"))
     tab = admin.open_tab("/agency")
     choose_lisbon(tab)
     tab.type("Currency", "eur")
@@ -133,7 +124,7 @@ test "whatever happens before the first trip, the locked currency is the trip's,
   choices: List<Happening> = [:choose(:eur), :save, :other_admin_saves(:gbp), :reload, :go_offline]
   steps = [choices[each(0..5)], choices[each(0..5)], choices[each(0..5)]]
   play(() => {
-    (admin, (other, _)) = (signed_in("admin"), invited("al", :admin))
+    (admin, other) = (signed_in("admin"), invited("al", :admin))
     tab = admin.open_tab("/agency")
     choose_lisbon(tab)
     var is_offline = false

@@ -1,56 +1,24 @@
-import calls { Edit, ExportCall }
+import calls { Edit }
 import tasks
 import test_tabs { BrowserTab, css }
 import server/scenarios { TestClient, becomes_true, kill, start, wait }
 import ../share/hold { Money, Price, Terms }
 import ../share/plan { Plan }
 import ../share/samples { date, flights, hotel, march, tram_tour }
-import ./account { joined, signed_in }
-import ./agency { set_up_agency }
-import ./holds { change_hold, hold_named, lisbon, trip_with }
-import ./main { play }
-import ./people { invited }
-import ./supervision { hand_over }
-import ./trips { Details, ShownTrip, choir, trip_of }
 import ./history
+import ./holds
+import ./main { play }
+import ./scenes {
+  acceptance, accepted_total, call_from, change_hold, choir, hand_over, hold_named, id_of, invited,
+  lisbon, offer_of, phone, reopen_trip, reopening, set_up_agency, signed_in, trip_of, trip_with,
+}
+import ./trips { Details }
 
 with scenarios
 
-pub fn offer_of(person: TestClient, id: Str) -> Offer {
-  trip = trip_of(person, id)
-  Offer.on(trip.today, trip.plan, trip.holds) else panic("it can't be booked")
-}
-
-// The call that a screen would send if it were drawn now.
-pub fn acceptance(person: TestClient, id: Str) -> ExportCall<()> {
-  Server.answers.accept(id, Seen.of(offer_of(person, id)))
-}
-
-// The call that a dialog would send if it was opened when the trip looked like this.
-pub fn call_from(seen: ShownTrip, outcome: Outcome, day: Date?, note: Note = "") -> ExportCall<()> {
-  Server.answers.log_call(seen.id, Seen.of(seen.promise), outcome, day, note)
-}
-
-pub fn phone(person: TestClient, id: Str, outcome: Outcome, day: Date? = none, note: Note = "") {
-  person.send(call_from(trip_of(person, id), outcome, day, note))
-}
-
-pub fn reopening(seen: ShownTrip) -> ExportCall<()> {
-  Server.answers.reopen(seen.id, Seen.of(Answer {
-    status: seen.status,
-    reopenings: seen.reopenings,
-  }))
-}
-
-pub fn reopen_trip(person: TestClient, id: Str) { person.send(reopening(trip_of(person, id))) }
-
-pub fn accepted_total(person: TestClient, id: Str) -> Money? {
-  if trip_of(person, id).status is :accepted(offer, _) { offer.total } else { none }
-}
-
 test "an accepted trip keeps its total after its holds expire, and can't be changed" {
   play(() => {
-    ann = joined("ann")
+    ann = invited("ann")
     id = lisbon(ann)
     accepting = acceptance(ann, id)
     ann.send(accepting)
@@ -72,7 +40,7 @@ test "an accepted trip keeps its total after its holds expire, and can't be chan
 
 test "an acceptance is refused if a colleague has changed the total, up or down" {
   play(() => {
-    (ann, bo) = (joined("ann"), joined("bo"))
+    (ann, bo) = (invited("ann"), invited("bo"))
     id = lisbon(ann)
     stale = acceptance(ann, id)
     (price, total): (Price, Money) = each((600.01, 14_910.10), (500, 13_910))
@@ -86,10 +54,10 @@ test "an acceptance is refused if a colleague has changed the total, up or down"
 
 test "an acceptance is refused if the total is the same, but the pieces aren't" {
   play(() => {
-    ann = joined("ann")
+    ann = invited("ann")
     id = lisbon(ann)
     stale = acceptance(ann, id)
-    change_hold(joined("bo"), id, Terms { ..hotel(), quantity: 5, price: 1_200 })
+    change_hold(invited("bo"), id, Terms { ..hotel(), quantity: 5, price: 1_200 })
     expect ann.send(stale) fails e and e.message.starts_with("What's in the trip has changed")
   })
 }
@@ -105,7 +73,7 @@ fn lisbon_in_pairs(agent: TestClient) -> Text {
 
 test "an acceptance is refused if just the destination, the date or the travelers have changed" {
   play(() => {
-    ann = joined("ann")
+    ann = invited("ann")
     id = lisbon_in_pairs(ann)
     stale = acceptance(ann, id)
     plan = each(
@@ -127,7 +95,7 @@ test "an acceptance is refused if just the destination, the date or the traveler
 
 test "an acceptance is refused if a piece has another name or supplier, or a free one has gone" {
   play(() => {
-    ann = joined("ann")
+    ann = invited("ann")
     free_tour = Terms { ..tram_tour(), price: 0, held_until: march(1) }
     id = trip_with(ann, [hotel(), free_tour])
     (stale, hotel_id) = (acceptance(ann, id), hold_named(ann, id, "Hotel").id)
@@ -136,7 +104,7 @@ test "an acceptance is refused if a piece has another name or supplier, or a fre
       (Terms { ..hotel(), supplier: "Ibis" }, 1h),
       (hotel(), 24h),
     )
-    _ = joined("bo").send(Server.holds.update(id, hotel_id, Edit.of(hotel(), terms)))
+    _ = invited("bo").send(Server.holds.update(id, hotel_id, Edit.of(hotel(), terms)))
     wait(delay)
     expect ann.send(stale) fails e and e.message.starts_with("What's in the trip has changed")
   })
@@ -144,10 +112,10 @@ test "an acceptance is refused if a piece has another name or supplier, or a fre
 
 test "an acceptance goes through after a change or an expiry that makes no difference" {
   play(() => {
-    ann = joined("ann")
+    ann = invited("ann")
     id = trip_with(ann, [flights(), Terms { ..hotel(), fallback: 600 }])
     earlier = acceptance(ann, id)
-    change_hold(joined("bo"), id, Terms { ..flights(), held_until: march(20), reference: "X1" })
+    change_hold(invited("bo"), id, Terms { ..flights(), held_until: march(20), reference: "X1" })
     wait(24h * 4)
     ann.send(earlier)
     expect accepted_total(ann, id) == some(14_000)
@@ -157,7 +125,7 @@ test "an acceptance goes through after a change or an expiry that makes no diffe
 test "a hold can be accepted until midnight at the agency, and not after" {
   play(() => {
     set_up_agency(signed_in("admin"), "America/New_York")
-    ann = joined("ann")
+    ann = invited("ann")
     (first, second) = (lisbon(ann), lisbon(ann))
     (in_time, too_late) = (acceptance(ann, first), acceptance(ann, second))
 
@@ -172,7 +140,7 @@ test "a hold can be accepted until midnight at the agency, and not after" {
 
 test "a trip can't be accepted once it has lost an essential piece, or has departed" {
   play(() => {
-    ann = joined("ann")
+    ann = invited("ann")
     (lost, departed) = (lisbon(ann), trip_with(ann, [Terms { ..hotel(), fallback: 600 }]))
     wait(24h * 8)
     (at_last_price, unchanged) = (acceptance(ann, lost), acceptance(ann, departed))
@@ -185,7 +153,7 @@ test "a trip can't be accepted once it has lost an essential piece, or has depar
 
 test "a caller can't name their own total" {
   play(() => {
-    ann = joined("ann")
+    ann = invited("ann")
     id = lisbon(ann)
     cheap = Offer { ..offer_of(ann, id), total: 1 }
     expect ann.send(Server.answers.accept(id, Seen.of(cheap))) fails e
@@ -195,7 +163,7 @@ test "a caller can't name their own total" {
 
 test "a colleague can't answer for someone else's customer" {
   play(() => {
-    (ann, bo) = (joined("ann"), joined("bo"))
+    (ann, bo) = (invited("ann"), invited("bo"))
     id = lisbon(ann)
     expect bo.send(acceptance(bo, id)) fails e and e.kind is :forbidden
     expect bo.send(Server.answers.decline(id, "")) fails e and e.kind is :forbidden
@@ -207,7 +175,7 @@ test "a colleague can't answer for someone else's customer" {
 
 test "an agent can reopen a declined trip, but only a supervisor can take back an acceptance" {
   play(() => {
-    (ann, (sue, _)) = (joined("ann"), invited("sue", :supervisor))
+    (ann, sue) = (invited("ann"), invited("sue", :supervisor))
     id = lisbon(ann)
     ann.send(Server.answers.decline(id, "Too dear"))
     declined = trip_of(sue, id)
@@ -223,7 +191,7 @@ test "an agent can reopen a declined trip, but only a supervisor can take back a
 
 test "of an acceptance and a new price that are sent at once, just one is saved" {
   play(() => {
-    (ann, bo) = (joined("ann"), joined("bo"))
+    (ann, bo) = (invited("ann"), invited("bo"))
     id = lisbon(ann)
     dearer = Edit.of(hotel(), Terms { ..hotel(), price: 700 })
     repricing = Server.holds.update(id, hold_named(bo, id, "Hotel").id, dearer)
@@ -244,7 +212,7 @@ test "of an acceptance and a new price that are sent at once, just one is saved"
 
 test "of an acceptance and new details that are sent at once, just one is saved" {
   play(() => {
-    (ann, admin) = (joined("ann"), signed_in("admin"))
+    (ann, admin) = (invited("ann"), signed_in("admin"))
     id = trip_with(ann, [hotel()])
     var details = choir()
     details.plan.travelers = 21
@@ -263,7 +231,7 @@ test "of an acceptance and new details that are sent at once, just one is saved"
 
 test "an acceptance is saved once, even if the server crashes or its disk fails" {
   play(() => {
-    ann = joined("ann")
+    ann = invited("ann")
     id = trip_with(ann, [tram_tour()])
     (same_call, accepting) = (ann.with_header("idempotency-key", "yes"), acceptance(ann, id))
     _ = simulate(() => same_call.post_call(accepting))
@@ -279,7 +247,7 @@ test "an acceptance is saved once, even if the server crashes or its disk fails"
 
 test "an agent reads out the trip as it is today, and accepts it" with test_tabs {
   play(() => {
-    ann = joined("ann")
+    ann = invited("ann")
     id = lisbon(ann)
     wait(24h * 5)
     tab = ann.open_tab("/trips/{id}")
@@ -305,7 +273,7 @@ test "an agent reads out the trip as it is today, and accepts it" with test_tabs
 
 test "an agent who is reading out a total is stopped when a colleague changes it" with test_tabs {
   play(() => {
-    (ann, bo) = (joined("ann"), joined("bo"))
+    (ann, bo) = (invited("ann"), invited("bo"))
     id = lisbon(ann)
     tab = ann.open_tab("/trips/{id}")
     tab.click("They accept")
@@ -322,7 +290,7 @@ test "an agent who is reading out a total is stopped when a colleague changes it
 test "an agent who is reading out a trip is stopped when just its date or its travelers change"
     with test_tabs {
   play(() => {
-    ann = joined("ann")
+    ann = invited("ann")
     id = lisbon_in_pairs(ann)
     tab = ann.open_tab("/trips/{id}")
     tab.click("They accept")
@@ -346,7 +314,7 @@ test "an agent who is reading out a trip is stopped when just its date or its tr
 
 test "an acceptance that arrives just after midnight is refused, and says why" with test_tabs {
   play(() => {
-    ann = joined("ann")
+    ann = invited("ann")
     id = lisbon(ann)
     wait(62h + 59m + 45s)
     tab = ann.open_tab("/trips/{id}")
@@ -363,7 +331,7 @@ test "an acceptance that arrives just after midnight is refused, and says why" w
 
 test "a declined trip is reopened from its page" with test_tabs {
   play(() => {
-    ann = joined("ann")
+    ann = invited("ann")
     tab = ann.open_tab("/trips/{lisbon(ann)}")
     tab.click("They decline")
     tab.type("Why, if they said", "Going to Porto")
@@ -377,7 +345,7 @@ test "a declined trip is reopened from its page" with test_tabs {
 
 test "a customer asks for time, and the agent sees what that would cost" with test_tabs {
   play(() => {
-    ann = joined("ann")
+    ann = invited("ann")
     tab = ann.open_tab("/trips/{lisbon(ann)}")
     expect tab.texts(css(".last-call > *")) == ["Not called yet"]
     tab.click("No decision yet")
@@ -400,7 +368,7 @@ test "a customer asks for time, and the agent sees what that would cost" with te
 
 test "an unanswered call keeps the date that was promised, which then falls due" with test_tabs {
   play(() => {
-    ann = joined("ann")
+    ann = invited("ann")
     id = lisbon(ann)
     phone(ann, id, :deciding, note: "An older note")
     phone(ann, id, :deciding, march(3), "Asking the others")
@@ -440,7 +408,7 @@ test "a call isn't saved over a colleague's newer date until the agent has been 
     with test_tabs {
   (is_on_calls, is_offline) = (each(true, false), each(true, false))
   play(() => {
-    (ann, (sue, _)) = (joined("ann"), invited("sue", :supervisor))
+    (ann, sue) = (invited("ann"), invited("sue", :supervisor))
     id = lisbon(ann)
     phone(ann, id, :deciding, march(3))
     tab = open_call_dialog(ann, id, is_on_calls)
@@ -466,7 +434,7 @@ test "a call isn't saved over a colleague's newer date until the agent has been 
 test "a colleague's call that leaves the date as it was stops nothing" with test_tabs {
   is_on_calls = each(true, false)
   play(() => {
-    (ann, (sue, _)) = (joined("ann"), invited("sue", :supervisor))
+    (ann, sue) = (invited("ann"), invited("sue", :supervisor))
     id = lisbon(ann)
     phone(ann, id, :deciding, march(3))
     tab = open_call_dialog(ann, id, is_on_calls)
@@ -488,7 +456,7 @@ test "an agent who is told of a date that was set, moved or cleared can save wit
   )
   types_own = each(true, false)
   play(() => {
-    (ann, (sue, _)) = (joined("ann"), invited("sue", :supervisor))
+    (ann, sue) = (invited("ann"), invited("sue", :supervisor))
     id = lisbon(ann)
     phone(ann, id, :deciding, was)
     tab = open_call_dialog(ann, id, true)
@@ -507,7 +475,7 @@ test "an agent who is told of a date that was set, moved or cleared can save wit
 test "a date that moves again stops the call again, even if the call was already on its way"
     with test_tabs {
   play(() => {
-    (ann, (sue, _)) = (joined("ann"), invited("sue", :supervisor))
+    (ann, sue) = (invited("ann"), invited("sue", :supervisor))
     id = lisbon(ann)
     tab = open_call_dialog(ann, id, false)
     for (day, news) in [(2, "It's now Tue, Mar 2."), (4, "It's now Thu, Mar 4.")] {
@@ -526,7 +494,7 @@ test "a date that moves again stops the call again, even if the call was already
 
 test "a call whose reply is lost isn't stopped by its own date, and is saved once" with test_tabs {
   play(() => {
-    ann = joined("ann")
+    ann = invited("ann")
     id = lisbon(ann)
     tab = open_call_dialog(ann, id, true)
     tab.type("Call again on", "2027-03-02")
@@ -539,7 +507,7 @@ test "a call whose reply is lost isn't stopped by its own date, and is saved onc
 
 test "the dialog names a call-back that has fallen due, since the call replaces it" with test_tabs {
   play(() => {
-    ann = joined("ann")
+    ann = invited("ann")
     id = lisbon(ann)
     phone(ann, id, :deciding, march(1))
     tab = open_call_dialog(ann, id, true)
@@ -550,7 +518,7 @@ test "the dialog names a call-back that has fallen due, since the call replaces 
 
 test "of two calls with different dates that are sent at once, just one is saved" {
   play(() => {
-    people = [joined("ann"), signed_in("admin")]
+    people = [invited("ann"), signed_in("admin")]
     id = trip_with(people[0], [])
     seen = trip_of(people[0], id)
     statuses = simulate(only: [], () => tasks.map_index(2, i => {
@@ -575,7 +543,7 @@ fn times_reopened(person: TestClient, id: Str) -> Int {
 test "a late Reopen doesn't take back a newer answer that looks the same" with test_tabs {
   is_yes = each(true, false)
   play(() => {
-    (ann, (sue, _), admin) = (joined("ann"), invited("sue", :supervisor), signed_in("admin"))
+    (ann, sue, admin) = (invited("ann"), invited("sue", :supervisor), signed_in("admin"))
     id = lisbon(ann)
     give_answer(ann, id, is_yes)
     first = trip_of(ann, id).status
@@ -594,14 +562,14 @@ test "a late Reopen doesn't take back a newer answer that looks the same" with t
 
 test "a late Reopen goes through if the trip has only been reassigned" with test_tabs {
   play(() => {
-    (ann, (sue, _), (_, bo_id)) = (joined("ann"), invited("sue", :supervisor), invited("bo"))
+    (ann, sue, _) = (invited("ann"), invited("sue", :supervisor), invited("bo"))
     id = lisbon(ann)
     ann.send(acceptance(ann, id))
     tab = sue.open_tab("/trips/{id}")
     tab.click("Reopen the trip")
     tab.set_network(:late_request(5s), only: "/_calls/answers/reopen")
     tab.click("Reopen")
-    hand_over(signed_in("admin"), id, bo_id)
+    hand_over(signed_in("admin"), id, id_of("bo"))
     expect accepted_total(sue, id) == some(14_910)
     wait(6s)
     expect trip_of(sue, id).status is :open
@@ -611,7 +579,7 @@ test "a late Reopen goes through if the trip has only been reassigned" with test
 test "a Reopen that's still being confirmed doesn't take back a newer answer" with test_tabs {
   (is_yes, pause) = (each(true, false), each(0s, 5s))
   play(() => {
-    (ann, (sue, _), admin) = (joined("ann"), invited("sue", :supervisor), signed_in("admin"))
+    (ann, sue, admin) = (invited("ann"), invited("sue", :supervisor), signed_in("admin"))
     id = lisbon(ann)
     give_answer(ann, id, is_yes)
     tab = sue.open_tab("/trips/{id}")

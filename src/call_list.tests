@@ -2,11 +2,11 @@ import test_tabs { css }
 import server/scenarios { TestClient, becomes_true, wait }
 import ../share/hold { Terms }
 import ../share/samples { flights, hotel, march, tram_tour }
-import ./account { joined, signed_in }
-import ./agency { set_up_agency }
-import ./answers { acceptance, phone, reopen_trip }
-import ./holds { change_hold, lisbon, trip_leaving, trip_with }
+import ./answers
 import ./main { play }
+import ./scenes {
+  acceptance, change_hold, invited, lisbon, phone, reopen_trip, set_up_agency, signed_in, trip_with,
+}
 
 with scenarios, test_tabs
 
@@ -23,7 +23,7 @@ fn start_trips(ann: TestClient) {
 
 test "calls go by the next expiry, and on one day by how much is at stake" {
   play(() => {
-    ann = joined("ann")
+    ann = invited("ann")
     start_trips(ann)
     tab = ann.open_tab("/")
     expect tab.texts(css(".calls .title"))
@@ -48,7 +48,7 @@ test "calls go by the next expiry, and on one day by how much is at stake" {
 
 test "at midnight an open list puts itself in the new day's order" {
   play(() => {
-    ann = joined("ann")
+    ann = invited("ann")
     start_trips(ann)
     wait(62h + 59m + 50s)
     tab = ann.open_tab("/")
@@ -68,7 +68,7 @@ test "at midnight an open list puts itself in the new day's order" {
 
 test "a trip whose pieces have all dropped out isn't on offer, and sorts below any total" {
   play(() => {
-    ann = joined("ann")
+    ann = invited("ann")
     _ = lisbon(ann)
     ann.send(acceptance(ann, lisbon(ann)))
     _ = trip_with(ann, [tram_tour()])
@@ -83,7 +83,7 @@ test "a trip whose pieces have all dropped out isn't on offer, and sorts below a
 
 test "a week ahead is the seventh day from now, and no later" {
   play(() => {
-    ann = joined("ann")
+    ann = invited("ann")
     for day in [8, 9] {
       _ = trip_with(ann, [Terms { ..hotel(), held_until: march(day) }])
     }
@@ -96,7 +96,7 @@ test "a week ahead is the seventh day from now, and no later" {
 
 test "a call is logged from the list, and an answered trip leaves it" {
   play(() => {
-    ann = joined("ann")
+    ann = invited("ann")
     ending = [Terms { ..hotel(), held_until: march(1) }]
     (singers, scouts) = (trip_with(ann, ending), trip_with(ann, ending, "Scouts"))
     tab = ann.open_tab("/")
@@ -115,7 +115,7 @@ test "a call is logged from the list, and an answered trip leaves it" {
 
 test "everyone's list has colleagues' trips too, without their customers" {
   play(() => {
-    (ann, bo) = (joined("ann"), joined("bo"))
+    (ann, bo) = (invited("ann"), invited("bo"))
     _ = (trip_with(ann, [flights()], "Rowers"), trip_with(bo, [hotel()], "Scouts"))
     tab = ann.open_tab("/")
     expect tab.texts(css(".calls .title")) == ["Rowers"]
@@ -146,12 +146,12 @@ test "an admin is reminded to choose a time zone until they have" {
 
 test "a note that's being typed stays when a colleague moves its trip down the list" {
   play(() => {
-    ann = joined("ann")
+    ann = invited("ann")
     id = trip_with(ann, [hotel()])
     tab = ann.open_tab("/")
     tab.click("Log a call about Choir")
     tab.type("Note", "Wants sea views")
-    change_hold(joined("bo"), id, Terms { ..hotel(), held_until: march(20) })
+    change_hold(invited("bo"), id, Terms { ..hotel(), held_until: march(20) })
     expect becomes_true(5s, () => tab.count(css(".due-later li")) == 1)
     expect tab.value("Note") == "Wants sea views"
   })
@@ -159,9 +159,9 @@ test "a note that's being typed stays when a colleague moves its trip down the l
 
 test "a group that leaves before its first hold ends is called by the day that it leaves" {
   play(() => {
-    ann = joined("ann")
+    ann = invited("ann")
     _ = trip_with(ann, [hotel()], "Rowers")
-    _ = trip_leaving(ann, march(2), [flights()])
+    _ = trip_with(ann, [flights()], departs: march(2))
     tab = ann.open_tab("/")
     expect tab.texts(css(".deadline > *"))
       == ["Tue, Mar 2", "The group leaves", "Wed, Mar 3", "Hotel"]
@@ -171,9 +171,9 @@ test "a group that leaves before its first hold ends is called by the day that i
 
 test "a trip that's at its fallback prices is still called by the day that it leaves" {
   play(() => {
-    ann = joined("ann")
+    ann = invited("ann")
     _ = trip_with(ann, [tram_tour()], "Painters")
-    id = trip_leaving(ann, march(4), [hotel()])
+    id = trip_with(ann, [hotel()], departs: march(4))
     wait(72h)
     tab = ann.open_tab("/")
     expect tab.texts(css(".calls .title")) == ["Choir", "Painters"]
@@ -189,7 +189,7 @@ test "a trip that's at its fallback prices is still called by the day that it le
 
 test "a call that was being logged doesn't pop up again when its trip is reopened" {
   play(() => {
-    (ann, admin) = (joined("ann"), signed_in("admin"))
+    (ann, admin) = (invited("ann"), signed_in("admin"))
     id = trip_with(ann, [hotel()])
     tab = ann.open_tab("/")
     tab.click("Log a call about Choir")
@@ -203,14 +203,14 @@ test "a call that was being logged doesn't pop up again when its trip is reopene
 
 test "a customer who was reached stays reached until the agency's day is over" {
   play(() => {
-    ann = joined("ann")
+    ann = invited("ann")
     id = trip_with(ann, [
       Terms { ..hotel(), held_until: march(1) },
       Terms { ..flights(), held_until: march(2), fallback: 480 },
     ])
     phone(ann, id, :deciding)
     phone(ann, id, :no_answer)
-    for (person, address) in [(copy ann, "/"), (joined("bo"), "/?everyone=true")] {
+    for (person, address) in [(copy ann, "/"), (invited("bo"), "/?everyone=true")] {
       tab = person.open_tab(address)
       expect tab.texts(css(".stats dd"))[..2] == ["1", "0 not reached yet"]
       expect tab.texts(css(".calls .status.warning:not(.success)")) == ["No answer, today"]
@@ -225,8 +225,8 @@ test "a customer who was reached stays reached until the agency's day is over" {
 test "a call-back after the departure is warned of, though the trip can't be booked" {
   pieces: List<Terms> = each([Terms { ..flights(), held_until: march(1) }], [])
   play(() => {
-    ann = joined("ann")
-    id = trip_leaving(ann, march(5), pieces)
+    ann = invited("ann")
+    id = trip_with(ann, pieces, departs: march(5))
     wait(24h)
     tab = ann.open_tab("/")
     tab.click("Log a call about Choir")
@@ -253,8 +253,8 @@ test "a hold that ends first is still named, and a group that has left gets no w
     (5, "Call again Wed, Mar 10", 0),
   )
   play(() => {
-    ann = joined("ann")
-    id = trip_leaving(ann, march(5), [hotel()])
+    ann = invited("ann")
+    id = trip_with(ann, [hotel()], departs: march(5))
     phone(ann, id, :deciding, march(10))
     wait(24h * days)
     tab = ann.open_tab("/trips/{id}")

@@ -4,20 +4,22 @@ import time
 import server/scenarios { wait }
 import ../share/hold { Terms }
 import ../share/samples { hotel, march }
-import ./account { joined, signed_in }
-import ./agency { set_up_agency }
-import ./answers { acceptance }
-import ./holds { change_hold, hold_named, lisbon, trip_with }
+import ./account
+import ./answers
+import ./holds
 import ./main { play }
-import ./people { invited }
-import ./supervision { hand_over }
-import ./trips { choir, trip_of }
+import ./people
+import ./scenes {
+  acceptance, change_hold, choir, hand_over, hold_named, id_of, invited, lisbon, set_up_agency,
+  signed_in, trip_of, trip_with,
+}
+import ./trips
 
 with scenarios
 
 test "the history says who changed what, newest first" with test_tabs {
   play(() => {
-    (ann, bo) = (joined("ann"), joined("bo"))
+    (ann, bo) = (invited("ann"), invited("bo"))
     id = lisbon(ann)
     change_hold(bo, id, Terms { ..hotel(), price: 640, held_until: march(8), fallback: none })
     ann.send(Server.holds.remove(id, Seen.of(hold_named(ann, id, "Tram tour"))))
@@ -41,7 +43,7 @@ test "the history says who changed what, newest first" with test_tabs {
 
 test "each entry has who made it and when, and an answer has the agency's date" {
   play(() => {
-    (ann, admin) = (joined("ann"), signed_in("admin"))
+    (ann, admin) = (invited("ann"), signed_in("admin"))
     set_up_agency(admin, "Pacific/Honolulu")
     id = trip_with(ann, [hotel()])
     wait(24h)
@@ -58,7 +60,7 @@ test "each entry has who made it and when, and an answer has the agency's date" 
 
 test "saving a form as it was adds nothing to the history" {
   play(() => {
-    ann = joined("ann")
+    ann = invited("ann")
     id = lisbon(ann)
     change_hold(ann, id, hotel())
     _ = ann.send(Server.trips.update(id, Edit.of(choir(), choir())))
@@ -68,7 +70,7 @@ test "saving a form as it was adds nothing to the history" {
 
 test "a colleague can't put their change down to someone else by taking that person's name" {
   play(() => {
-    (ann, bo) = (joined("ann"), joined("bo"))
+    (ann, bo) = (invited("ann"), invited("bo"))
     id = trip_with(ann, [hotel()])
     change_hold(bo, id, Terms { ..hotel(), price: 1 })
     _ = bo.post_call(Server.account.rename(Edit.of("bo", "ann")))
@@ -78,7 +80,7 @@ test "a colleague can't put their change down to someone else by taking that per
 
 test "the history shows the day and the time of each change" with test_tabs {
   play(() => {
-    ann = joined("ann")
+    ann = invited("ann")
     id = trip_with(ann, [])
     wait(24h * 20)
     tab = ann.open_tab("/trips/{id}")
@@ -88,17 +90,17 @@ test "the history shows the day and the time of each change" with test_tabs {
 
 test "a reassignment gives both people's present names, even if one has left" with test_tabs {
   play(() => {
-    ((ann, ann_id), (bo, bo_id)) = (invited("ann"), invited("bo"))
-    (cy, (sue, _)) = (joined("cy"), invited("sue", :supervisor))
+    (ann, bo) = (invited("ann"), invited("bo"))
+    (cy, sue) = (invited("cy"), invited("sue", :supervisor))
     id = lisbon(ann)
-    hand_over(sue, id, bo_id)
+    hand_over(sue, id, id_of("bo"))
     _ = ann.send(Server.account.rename(Edit.of("ann", "Ann Lee")))
     _ = cy.send(Server.account.rename(Edit.of("cy", "ann")))
     _ = bo.send(Server.account.rename(Edit.of("bo", "Bo Diaz")))
     tab = sue.open_tab("/trips/{id}")
     expect tab.texts(css(".history p"))[0] == "Reassigned from Ann Lee to Bo Diaz"
 
-    sue.send(Server.people.set_disabled(ann_id, true))
+    sue.send(Server.people.set_disabled(id_of("ann"), true))
     tab.reload()
     expect tab.texts(css(".history p"))[0] == "Reassigned from Ann Lee to Bo Diaz"
   })
@@ -106,9 +108,9 @@ test "a reassignment gives both people's present names, even if one has left" wi
 
 test "one save can change a hold's supplier, reference, fallback and need" with test_tabs {
   play(() => {
-    ann = joined("ann")
+    ann = invited("ann")
     id = lisbon(ann)
-    bos = joined("bo").open_tab("/trips/{id}")
+    bos = invited("bo").open_tab("/trips/{id}")
     bos.click("Edit Hotel")
     bos.type("Supplier", "Avenida")
     bos.type("Their reference, if any", "AV-7")

@@ -1,48 +1,15 @@
 import test_tabs { css }
-import server/scenarios { TestClient, becomes_true, wait }
-import ../share/plan { Name }
-import ../share/samples { date, flights, hotel, march, tram_tour }
-import ./account { joined }
+import server/scenarios { becomes_true, wait }
+import ../share/samples { date, flights, hotel, march }
 import ./main { play }
-import ./trips { choir, trip_of }
+import ./scenes { change_hold, choir, hold_named, invited, lisbon, trip_of, trip_with }
+import ./trips
 
 with scenarios
 
-// Starts a trip that has these holds, and returns its id.
-pub fn trip_with(agent: TestClient, pieces: [Terms], group: Name = "Choir") -> Text {
-  var details = choir()
-  details.plan.group = group
-  id = agent.send(Server.trips.start(details))
-  for terms in pieces { agent.send(Server.holds.add(id, terms)) }
-  id
-}
-
-pub fn trip_leaving(agent: TestClient, departs: Date, pieces: [Terms]) -> Text {
-  var details = choir()
-  details.plan.departs = departs
-  id = agent.send(Server.trips.start(details))
-  for terms in pieces { agent.send(Server.holds.add(id, terms)) }
-  id
-}
-
-// A scene starts on March 1. This trip costs 14,910 through the 3rd, 16,165 through the 5th and
-// 15,255 through the 9th. After that it can't be booked.
-pub fn lisbon(agent: TestClient) -> Text { trip_with(agent, [flights(), hotel(), tram_tour()]) }
-
-pub fn hold_named(person: TestClient, trip_id: Str, name: Str) -> Hold {
-  holds = trip_of(person, trip_id).holds
-  holds.first_where(hold => hold.terms.name == name) else panic("there's no such hold")
-}
-
-// Changes the hold that has the same name.
-pub fn change_hold(person: TestClient, trip_id: Str, terms: Terms) {
-  was = hold_named(person, trip_id, terms.name)
-  _ = person.send(Server.holds.update(trip_id, was.id, Edit.of(was.terms, terms)))
-}
-
 test "an agent records a hold, and is told about each mistake" with test_tabs {
   play(() => {
-    ann = joined("ann")
+    ann = invited("ann")
     id = trip_with(ann, [])
     tab = ann.open_tab("/trips/{id}")
     tab.click("Add a hold")
@@ -69,7 +36,7 @@ test "an agent records a hold, and is told about each mistake" with test_tabs {
 
 test "the holds are listed by expiry, each at what it costs today" with test_tabs {
   play(() => {
-    ann = joined("ann")
+    ann = invited("ann")
     id = lisbon(ann)
     wait(24h * 7)
     tab = ann.open_tab("/trips/{id}")
@@ -85,9 +52,9 @@ test "the holds are listed by expiry, each at what it costs today" with test_tab
 test "a colleague extends one hold and removes another, and the agent's screen follows"
     with test_tabs {
   play(() => {
-    ann = joined("ann")
+    ann = invited("ann")
     address = "/trips/{lisbon(ann)}"
-    (anns, bos) = (ann.open_tab(address), joined("bo").open_tab(address))
+    (anns, bos) = (ann.open_tab(address), invited("bo").open_tab(address))
     bos.click("Edit Hotel")
     bos.type("Held until the end of", "2027-03-12")
     bos.click("Save")
@@ -100,7 +67,7 @@ test "a colleague extends one hold and removes another, and the agent's screen f
 
 test "removing an essential piece that's been lost puts the rest back on offer" with test_tabs {
   play(() => {
-    (ann, bo) = (joined("ann"), joined("bo"))
+    (ann, bo) = (invited("ann"), invited("bo"))
     id = lisbon(ann)
     wait(24h * 9)
     tab = bo.open_tab("/trips/{id}")
@@ -114,7 +81,7 @@ test "removing an essential piece that's been lost puts the rest back on offer" 
 
 test "an expired hold can be given a fallback price, but not another date in the past" {
   play(() => {
-    ann = joined("ann")
+    ann = invited("ann")
     id = lisbon(ann)
     wait(24h * 10)
     change_hold(ann, id, Terms { ..flights(), fallback: 520 })
@@ -126,7 +93,7 @@ test "an expired hold can be given a fallback price, but not another date in the
 
 test "a screen that's out of date can't overwrite or remove a colleague's change" {
   play(() => {
-    (ann, bo) = (joined("ann"), joined("bo"))
+    (ann, bo) = (invited("ann"), invited("bo"))
     id = lisbon(ann)
     seen = hold_named(ann, id, "Hotel")
     change_hold(bo, id, Terms { ..hotel(), price: 640 })
@@ -142,7 +109,7 @@ test "a screen that's out of date can't overwrite or remove a colleague's change
 
 test "a trip can be filled with the dearest holds that there are, and no more" {
   play(() => {
-    ann = joined("ann")
+    ann = invited("ann")
     dearest = Terms { ..hotel(), quantity: 9_999, price: 1_000_000 }
     id = trip_with(ann, List.filled(max_holds, dearest))
     expect ann.send(Server.holds.add(id, dearest)) fails e and e.message.contains("up to 100 holds")
@@ -153,7 +120,7 @@ test "a trip can be filled with the dearest holds that there are, and no more" {
 
 test "a trip's page shows today's total, its deadline and each step after that" with test_tabs {
   play(() => {
-    ann = joined("ann")
+    ann = invited("ann")
     tab = ann.open_tab("/trips/{lisbon(ann)}")
     expect tab.texts(css(".stats dd"))
       == ["$14,910", "$745.50 a traveler", "Wed, Mar 3", "Ends in 2 days", "$16,165", "$1,255 more"]
@@ -171,7 +138,7 @@ test "a trip's page shows today's total, its deadline and each step after that" 
 
 test "each step is drawn as wide as its days, and as high as its total" with test_tabs {
   play(() => {
-    ann = joined("ann")
+    ann = invited("ann")
     tab = ann.open_tab("/trips/{lisbon(ann)}")
     expect tab.texts(css(".step .price")) == ["$14,910", "$16,165", "$15,255", "Can't be booked"]
     expect tab.texts(css(".axis span"))
@@ -199,7 +166,7 @@ test "each step is drawn as wide as its days, and as high as its total" with tes
 
 test "the slider says what answering on a later day would cost" with test_tabs {
   play(() => {
-    ann = joined("ann")
+    ann = invited("ann")
     tab = ann.open_tab("/trips/{lisbon(ann)}")
     for (days, day, total, cost) in [
       ("2", "Wed, Mar 3", "$14,910", "No extra cost"),
@@ -217,7 +184,7 @@ test "the slider says what answering on a later day would cost" with test_tabs {
 test "a fallback may be lower or the same, and a traveler's share is rounded to the nearest cent"
     with test_tabs {
   play(() => {
-    ann = joined("ann")
+    ann = invited("ann")
     id = trip_with(ann, [
       Terms { ..hotel(), price: 600.01, fallback: 550 },
       Terms { ..flights(), fallback: 400 },
@@ -231,7 +198,7 @@ test "a fallback may be lower or the same, and a traveler's share is rounded to 
 
 test "a trip that has lost an essential piece says which, and shows no price" with test_tabs {
   play(() => {
-    ann = joined("ann")
+    ann = invited("ann")
     id = lisbon(ann)
     wait(24h * 9)
     tab = ann.open_tab("/trips/{id}")
@@ -242,7 +209,7 @@ test "a trip that has lost an essential piece says which, and shows no price" wi
 
 test "the staircase can be copied into a message for the customer" with test_tabs {
   play(() => {
-    ann = joined("ann")
+    ann = invited("ann")
     tab = ann.open_tab("/trips/{lisbon(ann)}")
     tab.click("Copy for the customer")
     expect tab.copied() == """
@@ -259,7 +226,7 @@ test "the staircase can be copied into a message for the customer" with test_tab
 test "a trip is drawn on its day of departure, and can't be booked once that's over"
     with test_tabs {
   play(() => {
-    ann = joined("ann")
+    ann = invited("ann")
     var details = choir()
     details.plan.departs = march(1)
     id = ann.send(Server.trips.start(details))
@@ -277,7 +244,7 @@ test "a trip is drawn on its day of departure, and can't be booked once that's o
 test "an expiry that's years away is listed, and the drawing stops after three months"
     with test_tabs {
   play(() => {
-    ann = joined("ann")
+    ann = invited("ann")
     var details = choir()
     details.plan.departs = date("9999-12-31")
     id = ann.send(Server.trips.start(details))
@@ -292,7 +259,7 @@ test "an expiry that's years away is listed, and the drawing stops after three m
 
 test "a price can be typed with a comma for its thousands" with test_tabs {
   play(() => {
-    ann = joined("ann")
+    ann = invited("ann")
     id = lisbon(ann)
     tab = ann.open_tab("/trips/{id}")
     tab.click("Edit Hotel")

@@ -1,18 +1,18 @@
-// Scenes run the real main on a simulated network, disk and clock.
+// Starting the server, and what has to be true of every screen.
 import test_tabs { css }
 import server/scenarios { anonymous, wait }
 import ../share/hold { Terms }
 import ../share/plan { Name }
 import ../share/samples { flights, hotel }
-import ./account { joined, signed_in }
-import ./answers { acceptance, reopen_trip }
+import ./answers
 import ./call_list
-import ./holds { lisbon, trip_with }
-import ./people { invited }
-import ./supervision { hand_over }
-import ./suppliers { accepted_lisbon, confirm_piece, declined_lisbon, release_piece }
+import ./scenes {
+  acceptance, accepted_lisbon, confirm_piece, declined_lisbon, hand_over, id_of, invited, lisbon,
+  release_piece, reopen_trip, signed_in, trip_with,
+}
 
-// Starts the server and runs a scene. Put any settings that the server needs here, as in "LIMIT=5".
+// Starts the server, with an admin who is `signed_in("admin")`, and runs a scene. It's here and not
+// in scenes.tests, since this is where `stet eval` looks for it.
 pub fn play(scene: fn()) {
   settings: [Str] = [
     "ADMIN_EMAIL=admin@example.com",
@@ -35,7 +35,7 @@ test "the server starts with no settings and no data, and lets nobody in" with s
 test "no screen breaks, whatever a supervisor presses" with scenarios, test_tabs {
   set_time_limit(5m)
   play(() => {
-    id = lisbon(joined("ann"))
+    id = lisbon(invited("ann"))
     address: Text = each("/?everyone=true", "/trips", "/trips/{id}", "/at-risk?days=14")
     signed_in("admin").open_tab(address).run_random_steps(40)
   })
@@ -44,7 +44,7 @@ test "no screen breaks, whatever a supervisor presses" with scenarios, test_tabs
 test "no screen about suppliers breaks, whatever a supervisor presses" with scenarios, test_tabs {
   set_time_limit(5m)
   play(() => {
-    ann = joined("ann")
+    ann = invited("ann")
     (yes, no) = (accepted_lisbon(ann), declined_lisbon(ann))
     confirm_piece(ann, yes, "Hotel", 600)
     release_piece(ann, no, "Hotel")
@@ -114,7 +114,7 @@ test "no dialog opens by itself when a trip goes away and comes back" with scena
   )
   is_reassigned = each(false, true)
   play(() => {
-    ((ann, ann_id), (sue, sue_id)) = (invited("ann"), invited("sue", :supervisor))
+    (ann, sue) = (invited("ann"), invited("sue", :supervisor))
     id = lisbon(ann)
     address: Text = if is_on_calls { "/" } else { "/trips/{id}" }
     tab = ann.open_tab(address)
@@ -122,14 +122,14 @@ test "no dialog opens by itself when a trip goes away and comes back" with scena
     expect tab.count(css("dialog[open]")) == 1
 
     if is_reassigned {
-      hand_over(sue, id, sue_id)
+      hand_over(sue, id, id_of("sue"))
     } else {
       sue.send(Server.answers.decline(id, ""))
     }
 
     wait(5s)
     while_away = tab.count(css("dialog[open]"))
-    if is_reassigned { hand_over(sue, id, ann_id) } else { reopen_trip(sue, id) }
+    if is_reassigned { hand_over(sue, id, id_of("ann")) } else { reopen_trip(sue, id) }
     wait(5s)
     expect tab.count(css("dialog[open]")) == while_away
   })

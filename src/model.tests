@@ -12,16 +12,18 @@ import ../share/plan { Count, Name, Plan }
 import ../share/samples { march }
 import ../share/seating
 import ./account { UserName }
-import ./main { play }
-import ./people { invited }
-import ./supervision { hand_over }
-import ./trips { Details, ShownTrip, choir, trip_of }
-import ./answers { call_from, reopening }
+import ./answers
 import ./call_list
 import ./history
 import ./holds
+import ./main { play }
+import ./scenes {
+  call_from, change_hold, choir, hand_over, id_of, invited, reopening, seen_piece, trip_of,
+}
+import ./supervision
 import ./supplier_list
 import ./suppliers
+import ./trips { Details, ShownTrip }
 
 // Sue is a supervisor. With so few values, trips often tie and steps often meet.
 type Person = ann | bo | sue
@@ -402,7 +404,8 @@ fn word_for(event: Event) -> Text {
 // ## Both together
 
 type World {
-  people: List<(TestClient, Text)>,
+  clients: List<TestClient>,
+  user_ids: List<Text>,
   names: List<Alias> = [:ann, :bo, :sue],
   ids: List<Text> = [],
   sales: List<Sale> = [],
@@ -411,11 +414,15 @@ type World {
   today: Int = 1,
 }
 
-fn World.client(self, person: Person) -> TestClient { @people[Int(person)].0 }
+fn World.client(self, person: Person) -> TestClient { @clients[Int(person)] }
 
 // The trips start out tied on March 2, where each stands to lose something different.
 fn World.new() -> World {
-  var world = World { people: [invited("ann"), invited("bo"), invited("sue", :supervisor)] }
+  var world = World {
+    clients: [invited("ann"), invited("bo"), invited("sue", :supervisor)],
+    user_ids: Person.all.map(person => id_of(person.name)),
+  }
+
   hotel = Quote { price: 1, fallback: 2, ahead: 1, is_essential: true }
   world.start_trip(:ann, [
     hotel,
@@ -494,7 +501,7 @@ fn World.shown(self, screen: Screen, at: Int) -> ShownTrip {
 
 fn seen_on(screen: ShownTrip, hold_id: Str) -> Seen<booking.Piece>? {
   hold = try screen.holds.first_where(it => it.id == hold_id)
-  Seen.of(booking.Piece.on(screen.today, hold, screen.status, screen.reopenings))
+  seen_piece(screen, hold)
 }
 
 fn change_journey(client: TestClient, id: Str, sale: Sale, journey: Journey) {
@@ -530,7 +537,7 @@ fn World.send(self, person: Person, at: Int, act: Act) -> Bool {
       client.send(Server.answers.accept(id, Seen.of(@first_deals[at].offer())))
     :decline => client.send(Server.answers.decline(id, ""))
     :reopen(screen) => client.send(reopening(@shown(screen, at)))
-    :reassign(agent) => hand_over(client, id, @people[Int(agent)].1)
+    :reassign(agent) => hand_over(client, id, @user_ids[Int(agent)])
     :tell(screen, index, news) => {
       hold = saved.holds.get(index) else return false
       seen = seen_on(@shown(screen, at), hold.id) else return false

@@ -1,25 +1,10 @@
 import calls { Edit }
 import tasks
-import test_tabs { open_tab }
-import server/scenarios { TestClient, anonymous, checkpoint }
-import ./account { mailed_code, signed_in }
+import test_tabs { css }
+import server/scenarios { anonymous, checkpoint }
 import ./main { play }
-import ./people
 import ./reset
-import ./roles { Role }
-
-// Returns someone whom the admin has invited, and their account's id.
-pub fn invited(name: Str, role: Role = :agent) -> (TestClient, Text) {
-  (admin, since) = (signed_in("admin"), checkpoint())
-  admin.send(Server.people.invite(name, "{name}@example.com", role))
-  anonymous().send(Server.reset.set_password(mailed_code(name, since), "a-password"))
-  (signed_in(name), id_of(admin, name))
-}
-
-fn id_of(staff: TestClient, name: Str) -> Text {
-  everyone = staff.send(Server.people.list())
-  copy (everyone.first_where(it => it.email == "{name}@example.com") else panic("not listed")).id
-}
+import ./scenes { id_of, invited, mailed_code, signed_in }
 
 test "an admin invites a supervisor, demotes them, and disables them" with scenarios, test_tabs {
   play(() => {
@@ -42,7 +27,7 @@ test "an admin invites a supervisor, demotes them, and disables them" with scena
 
 test "a supervisor can't give a role, or change their equals or an admin" with scenarios {
   play(() => {
-    ((ann, _), _) = (invited("ann", :supervisor), invited("bo", :supervisor))
+    (ann, _) = (invited("ann", :supervisor), invited("bo", :supervisor))
     inviting = Server.people.invite("cy", "cy@example.com", :supervisor)
     expect ann.send(inviting) fails e and e.kind is :forbidden
     for person in ann.send(Server.people.list()) {
@@ -53,8 +38,9 @@ test "a supervisor can't give a role, or change their equals or an admin" with s
 
 test "an admin can disable another, even the first, but not themselves" with scenarios {
   play(() => {
-    ((ann, ann_id), first) = (invited("ann", :admin), signed_in("admin"))
-    ann.send(Server.people.set_disabled(id_of(ann, "admin"), true))
+    (ann, first) = (invited("ann", :admin), signed_in("admin"))
+    ann_id = id_of("ann")
+    ann.send(Server.people.set_disabled(id_of("admin"), true))
     expect first.send(Server.people.list()) fails e and e.kind is :signed_out
     expect ann.send(Server.people.set_disabled(ann_id, true)) fails e and e.kind is :forbidden
   })
@@ -62,7 +48,7 @@ test "an admin can disable another, even the first, but not themselves" with sce
 
 test "a name that's taken is refused, but its owner can retype it" with scenarios {
   play(() => {
-    (admin, (ann, _)) = (signed_in("admin"), invited("ann"))
+    (admin, ann) = (signed_in("admin"), invited("ann"))
     expect admin.send(Server.people.invite("Ann", "other@example.com", :agent)) fails e
       and e.message.starts_with("Someone else has that name.")
     expect admin.send(Server.people.list()).size == 2
@@ -78,16 +64,16 @@ test "a name that's taken is refused, but its owner can retype it" with scenario
 
 test "an invitation keeps its name from others until it's deleted" with scenarios, test_tabs {
   play(() => {
-    ((bo, _), (sue, _)) = (invited("bo"), invited("sue", :supervisor))
+    (bo, sue) = (invited("bo"), invited("sue", :supervisor))
     sue.send(Server.people.invite("Dee", "dee@example.com", :agent))
     (bos, sues) = (bo.open_tab("/account"), sue.open_tab("/people"))
     bos.type("Your name", "dee")
     bos.click("Change name")
     expect bos.screen().contains("Someone else has that name.")
 
-    expect sues.has_text(test_tabs.css(".people"), "Dee")
+    expect sues.has_text(css(".people"), "Dee")
     sues.click("Delete dee@example.com")
-    expect not sues.has_text(test_tabs.css(".people"), "Dee")
+    expect not sues.has_text(css(".people"), "Dee")
     bos.click("Change name")
     expect bo.send(Server.account.my_name()) == "dee"
   })
@@ -95,7 +81,7 @@ test "an invitation keeps its name from others until it's deleted" with scenario
 
 test "of two people who take a name at once, just one gets it" with scenarios {
   play(() => {
-    agents = [invited("ann").0, invited("bo").0]
+    agents = [invited("ann"), invited("bo")]
     renames = [Edit<UserName>.of("ann", "Lee"), Edit<UserName>.of("bo", "Lee")]
     statuses = simulate(only: [], () => tasks.map_index(2, i => {
       agents[i].post_call(Server.account.rename(renames[i])).status()
@@ -115,12 +101,12 @@ test "an invisible character doesn't let an agent take a colleague's name"
     with scenarios, test_tabs {
   name: Text = each("ann\u{fff9}", "ann\u{2800}", "ann\u{1}", "\u{202e}nna")
   play(() => {
-    (_, (bo, _)) = (invited("ann"), invited("bo"))
+    (_, bo) = (invited("ann"), invited("bo"))
     tab = bo.open_tab("/account")
     tab.type("Your name", name)
     tab.click("Change name")
     expect bo.send(Server.account.my_name()) == "bo"
-    expect tab.count(test_tabs.css("form [role=alert]")) == 1
+    expect tab.count(css("form [role=alert]")) == 1
   })
 }
 
@@ -139,7 +125,7 @@ test "an ordinary name in any alphabet is saved as it was typed" with scenarios 
   name: UserName =
     each("Zoë O'Neil-Lee", "山田 太郎", "ليلى", "علی\u{200c}رضا", "葛\u{e0100}城", "ليلى\u{200f}")
   play(() => {
-    (bo, _) = invited("bo")
+    bo = invited("bo")
     _ = bo.send(Server.account.rename(Edit.of("bo", name)))
     expect bo.send(Server.account.my_name()) == name
   })

@@ -4,13 +4,13 @@ import server/scenarios { TestClient, becomes_true, wait }
 import ../share/hold { Kind, Terms }
 import ../share/plan { Count, Name, Plan }
 import ../share/samples { flights, hotel, march, tram_tour }
-import ./account { joined }
-import ./answers { acceptance, reopen_trip }
-import ./holds { trip_with }
+import ./answers
+import ./holds
 import ./main { play }
-import ./people { invited }
-import ./suppliers { accepted_lisbon, confirm_piece, take_back_piece }
-import ./trips { change_plan, choir }
+import ./scenes {
+  acceptance, accepted_lisbon, change_plan, choir, confirm_piece, invited, reopen_trip,
+  take_back_piece, trip_with,
+}
 
 with scenarios, test_tabs
 
@@ -30,7 +30,7 @@ fn outgrown(agent: TestClient, supervisor: TestClient) -> Text {
 test "a group that has outgrown its seats is warned of, until it's booked and after" {
   set_time_limit(2m)
   play(() => {
-    (ann, (sue, _)) = (joined("ann"), invited("sue", :supervisor))
+    (ann, sue) = (invited("ann"), invited("sue", :supervisor))
     id = outgrown(ann, sue)
     tab = ann.open_tab("/trips/{id}")
     tab.resize(360, 740)
@@ -52,7 +52,7 @@ test "a group that has outgrown its seats is warned of, until it's booked and af
 
 test "the warning outlasts the confirmation, and goes when more seats are held" {
   play(() => {
-    (ann, bo, (sue, _)) = (joined("ann"), joined("bo"), invited("sue", :supervisor))
+    (ann, bo, sue) = (invited("ann"), invited("bo"), invited("sue", :supervisor))
     id = outgrown(ann, sue)
     take_back_piece(sue, id, "Flights")
     tab = ann.open_tab("/trips/{id}")
@@ -66,7 +66,7 @@ test "the warning outlasts the confirmation, and goes when more seats are held" 
 test "seats that drop out are missed, unless they were agreed, and rooms and tours aren't counted" {
   set_time_limit(2m)
   play(() => {
-    ann = joined("ann")
+    ann = invited("ann")
     seats = Terms { ..flights(), quantity: 12 }
     extra = Terms { ..seats, quantity: 8, price: 450, held_until: march(2), is_essential: false }
     (open, agreed) = (trip_with(ann, [seats, extra]), trip_with(ann, [seats, extra]))
@@ -88,7 +88,7 @@ test "seats that drop out are missed, unless they were agreed, and rooms and tou
 
 test "a flight that's cut to one seat is warned of only once the other flight has gone" {
   play(() => {
-    ann = joined("ann")
+    ann = invited("ann")
     tab = ann.open_tab(
       "/trips/{trip_with(ann, [flights(), Terms { ..flights(), name: "Charter" }])}"
     )
@@ -136,7 +136,7 @@ fn check_screens(pieces: [Drawn], ending: Ending) {
   remaining = pieces.filter(it => it.fate is :held | :at_fallback)
   can_book = not remaining.is_empty() and pieces.all(it => it.fate is not :lost)
   play(() => {
-    ann = joined("ann")
+    ann = invited("ann")
     id = trip_with(ann, List.filled_by(pieces.size, i => pieces[i].terms(i)))
     var agreed = List<Drawn>()
     if ending is :accepted_before and not pieces.is_empty() {

@@ -5,7 +5,7 @@ import server/saved_state { Tx }
 import ../share/hold { Confirmation, Price }
 import ../share/plan { Name }
 import ../share/samples { confirmed, date, flights, held, hotel, march, released, tram_tour }
-import ./trips { choir }
+import ./scenes { choir }
 
 table Person | role: Role {
   ann        | :agent

@@ -1,32 +1,27 @@
 import calls { Edit }
 import tasks
 import test_tabs { css }
-import server/scenarios { TestClient, becomes_true, wait }
+import server/scenarios { becomes_true, wait }
 import ../share/hold { Terms }
 import ../share/samples { flights, hotel, march, tram_tour }
-import ./account { joined, signed_in }
-import ./answers { acceptance, reopen_trip }
-import ./holds { change_hold, lisbon, trip_leaving, trip_with }
-import ./main { play }
-import ./people { invited }
-import ./suppliers { accepted_lisbon, confirm_piece, release_piece }
-import ./trips { choir, trip_of }
+import ./answers
 import ./call_list
 import ./history
+import ./main { play }
+import ./people
+import ./scenes {
+  acceptance, accepted_lisbon, change_hold, choir, confirm_piece, hand_over, id_of, invited, lisbon,
+  release_piece, reopen_trip, signed_in, trip_of, trip_with,
+}
 
 with scenarios
 
 fn flights_until(day: Int) -> Terms { Terms { ..flights(), held_until: march(day) } }
 
-pub fn hand_over(person: TestClient, trip_id: Str, agent_id: Str) {
-  seen = Seen.of(trip_of(person, trip_id).agent_id)
-  person.send(Server.supervision.reassign(trip_id, seen, agent_id))
-}
-
 test "a supervisor sees just the open and accepted trips that are losing an essential piece"
     with test_tabs {
   play(() => {
-    (ann, bo, (sue, _)) = (joined("ann"), joined("bo"), invited("sue", :supervisor))
+    (ann, bo, sue) = (invited("ann"), invited("bo"), invited("sue", :supervisor))
     _ = trip_with(ann, [flights_until(2), Terms { ..hotel(), held_until: march(2) }], "Lost")
     _ = trip_with(ann, [hotel(), tram_tour()], "Only dearer")
     _ = trip_with(ann, [flights_until(6)], "Fourth day")
@@ -74,8 +69,8 @@ test "a trip that has lost an essential piece is listed, whatever the address sa
 
 test "a piece that's held until the group leaves isn't at risk, before they go or after" {
   play(() => {
-    ann = joined("ann")
-    ids = [3, 4, 9].map(day => trip_leaving(ann, march(4), [flights_until(day)]))
+    ann = invited("ann")
+    ids = [3, 4, 9].map(day => trip_with(ann, [flights_until(day)], departs: march(4)))
     days = each(0, 3, 5, 12)
     wait(24h * days)
     risks = signed_in("admin").send(Server.supervision.at_risk(14))
@@ -86,8 +81,8 @@ test "a piece that's held until the group leaves isn't at risk, before they go o
 test "a group whose departure date has passed is off At risk, until its date is moved"
     with test_tabs {
   play(() => {
-    (ann, (sue, _)) = (joined("ann"), invited("sue", :supervisor))
-    id = trip_leaving(ann, march(4), [flights_until(2)])
+    (ann, sue) = (invited("ann"), invited("sue", :supervisor))
+    id = trip_with(ann, [flights_until(2)], departs: march(4))
     wait(86h + 59m + 40s)  // It's nearly the end of March 4.
     tab = sue.open_tab("/at-risk")
     expect tab.texts(css("td:nth-child(3) small")) == ["Already lost"]
@@ -107,14 +102,14 @@ test "a group whose departure date has passed is off At risk, until its date is 
 test "a reassigned trip takes its calls, its customer and its history to the new agent"
     with test_tabs {
   play(() => {
-    (ann, (bo, bo_id), (sue, _)) = (joined("ann"), invited("bo"), invited("sue", :supervisor))
+    (ann, bo, sue) = (invited("ann"), invited("bo"), invited("sue", :supervisor))
     id = trip_with(ann, [flights_until(2)])
     late_acceptance = acceptance(ann, id)
     tab = sue.open_tab("/at-risk")
     tab.click("Reassign Choir")
     expect tab.texts(css("dialog option"))
       == ["Choose someone", "Admin (0 open trips)", "bo (0 open trips)", "sue (0 open trips)"]
-    tab.type("New agent", bo_id)
+    tab.type("New agent", id_of("bo"))
     tab.click("Hand it over")
     expect tab.texts(css("td:nth-child(5)")) == ["bo"]
 
@@ -130,7 +125,8 @@ test "a reassigned trip takes its calls, its customer and its history to the new
 test "an agent can't reassign a trip, even their own, or see the supervisor's screen"
     with test_tabs {
   play(() => {
-    (ann, (bo, bo_id)) = (joined("ann"), invited("bo"))
+    (ann, bo) = (invited("ann"), invited("bo"))
+    bo_id = id_of("bo")
     id = lisbon(ann)
     expect hand_over(ann, id, bo_id) fails e and e.kind is :forbidden
     expect hand_over(bo, id, bo_id) fails e and e.kind is :forbidden
@@ -144,7 +140,8 @@ test "an agent can't reassign a trip, even their own, or see the supervisor's sc
 test "a trip is never given to someone who can't sign in, and a leaver's trips are pointed out"
     with test_tabs {
   play(() => {
-    (admin, (ann, ann_id), bo) = (signed_in("admin"), invited("ann"), joined("bo"))
+    (admin, ann, bo) = (signed_in("admin"), invited("ann"), invited("bo"))
+    ann_id = id_of("ann")
     (_, bos_trip) = (lisbon(ann), lisbon(bo))
     admin.send(Server.people.set_disabled(ann_id, true))
     admin.send(Server.people.invite("cy", "cy@example.com", :agent))
@@ -164,8 +161,9 @@ test "a trip is never given to someone who can't sign in, and a leaver's trips a
 
 test "of two supervisors who reassign a trip at once, the second is told" {
   play(() => {
-    (ann, ann_id) = invited("ann")
-    supervisors = [invited("sue", :supervisor), invited("sam", :supervisor)]
+    ann = invited("ann")
+    ann_id = id_of("ann")
+    supervisors = ["sue", "sam"].map(name => (invited(name, :supervisor), id_of(name)))
     id = lisbon(ann)
     replies = simulate(only: [], () => tasks.map(supervisors, ((person, own_id)) => {
       person.post_call(Server.supervision.reassign(id, Seen.of(ann_id), own_id))
@@ -181,7 +179,7 @@ test "of two supervisors who reassign a trip at once, the second is told" {
 
 test "an accepted trip is at risk until its essential piece is confirmed" with test_tabs {
   play(() => {
-    (ann, (bo, bo_id), (sue, _)) = (joined("ann"), invited("bo"), invited("sue", :supervisor))
+    (ann, bo, sue) = (invited("ann"), invited("bo"), invited("sue", :supervisor))
     id = lisbon(ann)
     wait(24h * 5)
     ann.send(acceptance(ann, id))
@@ -194,7 +192,7 @@ test "an accepted trip is at risk until its essential piece is confirmed" with t
     expect tab.texts(css(".team li:nth-child(2) .lines > *")) == ["ann", "0 open · 1 at risk"]
     expect tab.texts(css("td:nth-child(6)")) == ["Said yes, Sat, Mar 6"]
 
-    hand_over(sue, id, bo_id)
+    hand_over(sue, id, id_of("bo"))
     confirm_piece(bo, id, "Flights", 400)
     expect becomes_true(5s, () => tab.count(css("td .title")) == 0)
     tab.close()
@@ -206,7 +204,7 @@ test "an accepted trip is at risk until its essential piece is confirmed" with t
 test "an accepted trip whose piece is held past its departure is never at risk" {
   play(() => {
     admin = signed_in("admin")
-    admin.send(acceptance(admin, trip_leaving(admin, march(4), [flights()])))
+    admin.send(acceptance(admin, trip_with(admin, [flights()], departs: march(4))))
     wait(24h * each(0, 3, 4, 9))
     expect admin.send(Server.supervision.at_risk(14)).is_empty()
   })
@@ -216,10 +214,11 @@ test "a released essential piece is lost at once, even if it was held past the d
     with test_tabs {
   play(() => {
     admin = signed_in("admin")
-    id = trip_leaving(admin, march(each(1, 20)), [
-      flights(),
-      Terms { ..flights_until(1), name: "Coach" },
-    ])
+    id = trip_with(
+      admin,
+      [flights(), Terms { ..flights_until(1), name: "Coach" }],
+      departs: march(each(1, 20)),
+    )
     admin.send(Server.answers.decline(id, ""))
     release_piece(admin, id, "Flights")
     reopen_trip(admin, id)
@@ -231,16 +230,16 @@ test "a released essential piece is lost at once, even if it was held past the d
 
 test "someone who has left is pointed out while they have suppliers to tell" with test_tabs {
   play(() => {
-    (admin, (ann, ann_id), (_, bo_id)) = (signed_in("admin"), invited("ann"), invited("bo"))
+    (admin, ann, _) = (signed_in("admin"), invited("ann"), invited("bo"))
     (id, _) = (accepted_lisbon(ann), trip_with(admin, [], "Rowers"))
-    admin.send(Server.people.set_disabled(ann_id, true))
+    admin.send(Server.people.set_disabled(id_of("ann"), true))
     tab = admin.open_tab("/at-risk?days=14")
     expect tab.texts(css(".team li:nth-child(2) .lines > *"))
       == ["ann", "0 open · 1 at risk", "Has left, so nobody is calling these"]
     tab.click(css(".team a", text: "ann"))
     expect tab.texts(css("td .title")) == ["Choir"]
 
-    hand_over(admin, id, bo_id)
+    hand_over(admin, id, id_of("bo"))
     tab.visit("/at-risk")
     expect tab.texts(css(".team a")) == ["Admin", "bo"]
     tab.click(css(".team a", text: "Admin"))

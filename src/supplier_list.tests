@@ -2,14 +2,11 @@ import test_tabs { css }
 import server/scenarios { TestClient, becomes_true, wait }
 import ../share/hold { Terms }
 import ../share/samples { flights, hotel, march, tram_tour }
-import ./account { joined }
-import ./answers { acceptance, accepted_total, reopen_trip }
-import ./holds { lisbon, trip_leaving, trip_with }
+import ./answers
 import ./main { play }
-import ./people { invited }
-import ./supervision { hand_over }
-import ./suppliers {
-  accepted_lisbon, confirm_piece, declined_lisbon, release_piece, take_back_piece,
+import ./scenes {
+  acceptance, accepted_lisbon, accepted_total, confirm_piece, declined_lisbon, hand_over, id_of,
+  invited, lisbon, release_piece, reopen_trip, take_back_piece, trip_with,
 }
 
 with scenarios
@@ -21,7 +18,7 @@ fn errands(person: TestClient, everyone: Bool = false) -> List<(Text, Errand)> {
 
 test "a piece that had expired is due at the acceptance, and moves with its trip" {
   play(() => {
-    (ann, (bo, bo_id), (sue, _)) = (joined("ann"), invited("bo"), invited("sue", :supervisor))
+    (ann, bo, sue) = (invited("ann"), invited("bo"), invited("sue", :supervisor))
     id = lisbon(ann)
     expect errands(ann).is_empty()
     wait(24h * 5)
@@ -32,14 +29,14 @@ test "a piece that had expired is due at the acceptance, and moves with its trip
     expect errands(ann) == both and errands(bo).is_empty() and errands(bo, everyone: true) == both
 
     wait(24h)
-    hand_over(sue, id, bo_id)
+    hand_over(sue, id, id_of("bo"))
     expect errands(bo) == both and errands(ann).is_empty()
   })
 }
 
 test "within a day, a piece that would stop its trip comes first, and then the largest rise" {
   play(() => {
-    ann = joined("ann")
+    ann = invited("ann")
     for terms in [
       Terms { ..hotel(), name: "Cheaper", fallback: 550 },
       Terms { ..tram_tour(), held_until: march(3) },
@@ -58,7 +55,7 @@ test "within a day, a piece that would stop its trip comes first, and then the l
 
 test "pieces to confirm come before those to cancel, and those before holds to release" {
   play(() => {
-    (ann, (sue, _)) = (joined("ann"), invited("sue", :supervisor))
+    (ann, sue) = (invited("ann"), invited("sue", :supervisor))
     id = accepted_lisbon(ann)
     confirm_piece(ann, id, "Tram tour", 45.50)
     reopen_trip(sue, id)
@@ -81,7 +78,7 @@ test "pieces to confirm come before those to cancel, and those before holds to r
 
 test "a declined trip is off the list once its holds have expired and its pieces are cancelled" {
   play(() => {
-    (ann, (sue, _)) = (joined("ann"), invited("sue", :supervisor))
+    (ann, sue) = (invited("ann"), invited("sue", :supervisor))
     id = accepted_lisbon(ann)
     confirm_piece(ann, id, "Hotel", 600)
     confirm_piece(ann, id, "Flights", 400)
@@ -97,7 +94,7 @@ test "a declined trip is off the list once its holds have expired and its pieces
 
 test "a piece that was agreed while confirmed is listed once that's taken back" {
   play(() => {
-    (ann, (sue, _)) = (joined("ann"), invited("sue", :supervisor))
+    (ann, sue) = (invited("ann"), invited("sue", :supervisor))
     id = accepted_lisbon(ann)
     wait(24h * 9)
     confirm_piece(ann, id, "Hotel", 700)
@@ -115,7 +112,7 @@ test "a piece that was agreed while confirmed is listed once that's taken back" 
 
 test "a released piece is due at the acceptance, even after a confirmation is taken back" {
   play(() => {
-    (ann, (sue, _)) = (joined("ann"), invited("sue", :supervisor))
+    (ann, sue) = (invited("ann"), invited("sue", :supervisor))
     id = declined_lisbon(ann)
     for name in ["Hotel", "Tram tour"] { release_piece(ann, id, name) }
     reopen_trip(ann, id)
@@ -131,10 +128,10 @@ test "a released piece is due at the acceptance, even after a confirmation is ta
 
 test "a piece is due by the departure, and a trip is off the list from the day after" {
   play(() => {
-    ann = joined("ann")
+    ann = invited("ann")
     long_hold = Terms { ..hotel(), held_until: march(9) }
-    ann.send(acceptance(ann, trip_leaving(ann, march(4), [long_hold, flights()])))
-    ann.send(Server.answers.decline(trip_leaving(ann, march(4), [tram_tour()]), ""))
+    ann.send(acceptance(ann, trip_with(ann, [long_hold, flights()], departs: march(4))))
+    ann.send(Server.answers.decline(trip_with(ann, [tram_tour()], departs: march(4)), ""))
     everyone = each(true, false)
     wait(24h * 3)
     expect errands(ann, everyone) == [
@@ -149,7 +146,7 @@ test "a piece is due by the departure, and a trip is off the list from the day a
 
 test "each row says what to confirm, by when, and what missing that costs" with test_tabs {
   play(() => {
-    (ann, bo) = (joined("ann"), joined("bo"))
+    (ann, bo) = (invited("ann"), invited("bo"))
     id = trip_with(ann, [flights(), Terms { ..hotel(), reference: "H-12" }, tram_tour()])
     ann.send(acceptance(ann, id))
     tab = ann.open_tab("/")
@@ -180,7 +177,7 @@ test "each row says what to confirm, by when, and what missing that costs" with 
 
 test "a number that was typed for one piece isn't offered for another" with test_tabs {
   play(() => {
-    ann = joined("ann")
+    ann = invited("ann")
     _ = accepted_lisbon(ann)
     tab = ann.open_tab("/suppliers")
     tab.click("Confirm Hotel for Choir")
@@ -194,8 +191,8 @@ test "a number that was typed for one piece isn't offered for another" with test
 
 test "overdue pieces are marked, and each cost is measured from what was agreed" with test_tabs {
   play(() => {
-    ann = joined("ann")
-    ann.send(acceptance(ann, trip_leaving(ann, march(7), [hotel(), tram_tour(), flights()])))
+    ann = invited("ann")
+    ann.send(acceptance(ann, trip_with(ann, [hotel(), tram_tour(), flights()], departs: march(7))))
     at_fallback = trip_with(ann, [hotel()])
     wait(24h * 5)
     ann.send(acceptance(ann, at_fallback))
@@ -211,7 +208,7 @@ test "overdue pieces are marked, and each cost is measured from what was agreed"
 test "an agent releases a hold from its row, and a supervisor records a cancellation"
     with test_tabs {
   play(() => {
-    (ann, (sue, _)) = (joined("ann"), invited("sue", :supervisor))
+    (ann, sue) = (invited("ann"), invited("sue", :supervisor))
     id = accepted_lisbon(ann)
     confirm_piece(ann, id, "Flights", 400)
     reopen_trip(sue, id)
@@ -239,7 +236,7 @@ test "an agent releases a hold from its row, and a supervisor records a cancella
 test "a row's dialog stops a save after midnight, and says so if a colleague gets there first"
     with test_tabs {
   play(() => {
-    (ann, (sue, _)) = (joined("ann"), invited("sue", :supervisor))
+    (ann, sue) = (invited("ann"), invited("sue", :supervisor))
     id = accepted_lisbon(ann)
     wait(62h + 50m)
     tab = ann.open_tab("/suppliers")
@@ -257,7 +254,7 @@ test "a row's dialog stops a save after midnight, and says so if a colleague get
 
 test "Calls says how many pieces are due today or overdue, and links to them" with test_tabs {
   play(() => {
-    (ann, bo) = (joined("ann"), joined("bo"))
+    (ann, bo) = (invited("ann"), invited("bo"))
     (id, _, _) = (accepted_lisbon(ann), accepted_lisbon(bo), declined_lisbon(ann))
     wait(38h + 59m + 40s)  // It's nearly the end of March 2.
     tab = ann.open_tab("/")

@@ -1,68 +1,21 @@
-import calls { ExportCall }
 import tasks
 import test_tabs { css }
-import time { Date }
 import server/scenarios { TestClient, becomes_true, kill, start, wait }
 import ../share/hold { Terms }
 import ../share/samples { flights, hotel, march }
-import ./account { joined, signed_in }
-import ./answers { acceptance, accepted_total, offer_of, reopen_trip }
-import ./holds { change_hold, hold_named, lisbon, trip_leaving }
-import ./main { play }
-import ./people { invited }
-import ./supervision { hand_over }
-import ./trips { trip_of }
+import ./answers
 import ./history
+import ./main { play }
+import ./scenes {
+  acceptance, accepted_lisbon, accepted_total, change_hold, confirm_piece, confirming,
+  declined_lisbon, hand_over, hold_named, hold_piece_again, id_of, invited, lisbon, offer_of,
+  release_piece, releasing, reopen_trip, signed_in, take_back_piece, taking_back, trip_with,
+}
+import ./supervision
 
 with scenarios
 
-pub fn accepted_lisbon(agent: TestClient) -> Text {
-  id = lisbon(agent)
-  agent.send(acceptance(agent, id))
-  id
-}
-
-pub fn declined_lisbon(agent: TestClient) -> Text {
-  id = lisbon(agent)
-  agent.send(Server.answers.decline(id, ""))
-  id
-}
-
-// The piece as a screen would show it if it were drawn now.
-fn seen_piece(person: TestClient, id: Str, name: Str) -> Seen<Piece> {
-  trip = trip_of(person, id)
-  Seen.of(Piece.on(trip.today, hold_named(person, id, name), trip.status, trip.reopenings))
-}
-
-fn confirming(person: TestClient, id: Str, name: Str, price: Price) -> ExportCall<()> {
-  Server.suppliers.confirm(id, seen_piece(person, id, name), price, "")
-}
-
-pub fn confirm_piece(person: TestClient, id: Str, name: Str, price: Price) {
-  person.send(confirming(person, id, name, price))
-}
-
-fn taking_back(person: TestClient, id: Str, name: Str) -> ExportCall<()> {
-  Server.suppliers.take_back(id, seen_piece(person, id, name))
-}
-
-pub fn take_back_piece(person: TestClient, id: Str, name: Str) {
-  person.send(taking_back(person, id, name))
-}
-
-fn releasing(person: TestClient, id: Str, name: Str) -> ExportCall<()> {
-  Server.suppliers.release(id, seen_piece(person, id, name))
-}
-
-pub fn release_piece(person: TestClient, id: Str, name: Str) {
-  person.send(releasing(person, id, name))
-}
-
-pub fn hold_piece_again(person: TestClient, id: Str, name: Str, until: Date) {
-  person.send(Server.holds.hold_again(id, seen_piece(person, id, name), until))
-}
-
-pub fn confirmed_prices(person: TestClient, id: Str) -> List<Price> {
+fn confirmed_prices(person: TestClient, id: Str) -> List<Price> {
   person.send(Server.history.of_trip(id)).reversed().filter_map(entry => {
     :confirmed(_, confirmation) = entry.event else return none
     some(confirmation.price)
@@ -71,7 +24,7 @@ pub fn confirmed_prices(person: TestClient, id: Str) -> List<Price> {
 
 test "only its agent or a supervisor confirms a piece, and only one that the customer agreed to" {
   play(() => {
-    (ann, bo, admin) = (joined("ann"), joined("bo"), signed_in("admin"))
+    (ann, bo, admin) = (invited("ann"), invited("bo"), signed_in("admin"))
     (id, not_agreed) = (lisbon(ann), "The customer hasn't agreed to this piece.")
     expect confirm_piece(ann, id, "Flights", 400) fails e and e.message == not_agreed
     wait(24h * 5)
@@ -90,7 +43,7 @@ test "only its agent or a supervisor confirms a piece, and only one that the cus
 
 test "a confirmation that was begun while the hold ran is refused after it, even at the same price" {
   play(() => {
-    ann = joined("ann")
+    ann = invited("ann")
     id = lisbon(ann)
     change_hold(ann, id, Terms { ..hotel(), fallback: 600 })
     ann.send(acceptance(ann, id))
@@ -102,7 +55,7 @@ test "a confirmation that was begun while the hold ran is refused after it, even
 
 test "a confirmed piece stays through a reopening, and nobody can edit or remove it" {
   play(() => {
-    (ann, (sue, _)) = (joined("ann"), invited("sue", :supervisor))
+    (ann, sue) = (invited("ann"), invited("sue", :supervisor))
     id = accepted_lisbon(ann)
     confirm_piece(ann, id, "Hotel", 600)
     confirm_piece(ann, id, "Flights", 400)
@@ -120,7 +73,7 @@ test "a confirmed piece stays through a reopening, and nobody can edit or remove
 
 test "a confirmation from before a new acceptance is refused, and of two at once, one is saved" {
   play(() => {
-    (ann, (sue, _)) = (joined("ann"), invited("sue", :supervisor))
+    (ann, sue) = (invited("ann"), invited("sue", :supervisor))
     id = accepted_lisbon(ann)
     late = confirming(ann, id, "Hotel", 600)
     reopen_trip(sue, id)
@@ -137,7 +90,7 @@ test "a confirmation from before a new acceptance is refused, and of two at once
 
 test "a confirmation is saved once, even if the server crashes or its disk fails" {
   play(() => {
-    ann = joined("ann")
+    ann = invited("ann")
     id = accepted_lisbon(ann)
     (same_call, call) =
       (ann.with_header("idempotency-key", "rooms"), confirming(ann, id, "Hotel", 600))
@@ -153,7 +106,7 @@ test "a confirmation is saved once, even if the server crashes or its disk fails
 
 test "only a supervisor takes back a confirmation, and the piece is then on its old terms" {
   play(() => {
-    (ann, (sue, _)) = (joined("ann"), invited("sue", :supervisor))
+    (ann, sue) = (invited("ann"), invited("sue", :supervisor))
     id = accepted_lisbon(ann)
     confirm_piece(ann, id, "Hotel", 600)
     confirm_piece(ann, id, "Flights", 400)
@@ -171,7 +124,7 @@ test "only a supervisor takes back a confirmation, and the piece is then on its 
 
 test "a piece that has changed and changed back refuses what was sent before that" {
   play(() => {
-    (ann, (sue, _)) = (joined("ann"), invited("sue", :supervisor))
+    (ann, sue) = (invited("ann"), invited("sue", :supervisor))
     id = accepted_lisbon(ann)
     late_confirmation = confirming(ann, id, "Hotel", 600)
     confirm_piece(sue, id, "Hotel", 600)
@@ -185,7 +138,7 @@ test "a piece that has changed and changed back refuses what was sent before tha
 
 test "a confirmation isn't taken back if the customer has answered since" {
   play(() => {
-    (ann, (sue, _)) = (joined("ann"), invited("sue", :supervisor))
+    (ann, sue) = (invited("ann"), invited("sue", :supervisor))
     id = accepted_lisbon(ann)
     confirm_piece(ann, id, "Hotel", 600)
     reopen_trip(sue, id)
@@ -198,11 +151,11 @@ test "a confirmation isn't taken back if the customer has answered since" {
 
 test "a change to another piece, or a new agent, stops nothing" {
   play(() => {
-    (ann, (sue, _), (_, bo_id)) = (joined("ann"), invited("sue", :supervisor), invited("bo"))
+    (ann, sue, _) = (invited("ann"), invited("sue", :supervisor), invited("bo"))
     id = accepted_lisbon(ann)
     earlier = confirming(sue, id, "Hotel", 600)
     confirm_piece(ann, id, "Flights", 400)
-    hand_over(sue, id, bo_id)
+    hand_over(sue, id, id_of("bo"))
     sue.send(earlier)
     expect confirmed_prices(sue, id) == [400, 600]
   })
@@ -212,7 +165,7 @@ test "a change to another piece, or a new agent, stops nothing" {
 
 test "a released hold counts as expired, whatever is edited, until it's held again" {
   play(() => {
-    (ann, bo) = (joined("ann"), joined("bo"))
+    (ann, bo) = (invited("ann"), invited("bo"))
     id = declined_lisbon(ann)
     release_piece(ann, id, "Hotel")
     expect hold_piece_again(ann, id, "Hotel", march(3)) fails e
@@ -232,7 +185,7 @@ test "a released hold counts as expired, whatever is edited, until it's held aga
 
 test "only its agent or a supervisor releases a hold, and only a running one of a declined trip" {
   play(() => {
-    ann = joined("ann")
+    ann = invited("ann")
     id = declined_lisbon(ann)
     for other in [lisbon(ann), accepted_lisbon(ann)] {
       expect release_piece(ann, other, "Flights") fails e
@@ -240,7 +193,7 @@ test "only its agent or a supervisor releases a hold, and only a running one of 
     }
 
     wait(24h * 3)
-    expect release_piece(joined("bo"), id, "Flights") fails e and e.kind is :forbidden
+    expect release_piece(invited("bo"), id, "Flights") fails e and e.kind is :forbidden
     release_piece(signed_in("admin"), id, "Flights")
     for name in ["Hotel", "Flights"] {
       expect release_piece(ann, id, name) fails e and e.message.starts_with("Only a running hold")
@@ -250,7 +203,7 @@ test "only its agent or a supervisor releases a hold, and only a running one of 
 
 test "a release is refused if the trip has been reopened and declined again" {
   play(() => {
-    ann = joined("ann")
+    ann = invited("ann")
     id = declined_lisbon(ann)
     late = releasing(ann, id, "Hotel")
     reopen_trip(ann, id)
@@ -264,7 +217,7 @@ test "a release is refused if the trip has been reopened and declined again" {
 test "any agent sees how each piece stands, and how far the confirmed ones are over or under"
     with test_tabs {
   play(() => {
-    (ann, bo) = (joined("ann"), joined("bo"))
+    (ann, bo) = (invited("ann"), invited("bo"))
     id = accepted_lisbon(ann)
     wait(24h * 5)
     confirm_piece(ann, id, "Tram tour", 40)
@@ -291,7 +244,7 @@ test "any agent sees how each piece stands, and how far the confirmed ones are o
 test "a reopened trip's confirmed pieces set no deadline, and it's booked as soon as it's accepted"
     with test_tabs {
   play(() => {
-    (ann, (sue, _)) = (joined("ann"), invited("sue", :supervisor))
+    (ann, sue) = (invited("ann"), invited("sue", :supervisor))
     id = accepted_lisbon(ann)
     confirm_piece(ann, id, "Hotel", 600)
     confirm_piece(ann, id, "Flights", 400)
@@ -313,7 +266,7 @@ test "a reopened trip's confirmed pieces set no deadline, and it's booked as soo
 test "a piece that had dropped out by the acceptance is never overdue, as the agreed ones are"
     with test_tabs {
   play(() => {
-    ann = joined("ann")
+    ann = invited("ann")
     id = lisbon(ann)
     wait(24h * 5)
     ann.send(acceptance(ann, id))
@@ -330,8 +283,8 @@ test "a piece that had dropped out by the acceptance is never overdue, as the ag
 
 test "a trip whose group has left still says what was never confirmed" with test_tabs {
   play(() => {
-    ann = joined("ann")
-    id = trip_leaving(ann, march(4), [flights()])
+    ann = invited("ann")
+    id = trip_with(ann, [flights()], departs: march(4))
     ann.send(acceptance(ann, id))
     wait(24h * 4)
     expect ann.open_tab("/trips/{id}").texts(css(".stats dd")) == ["0 of 1 confirmed"]
@@ -342,7 +295,7 @@ test "a trip whose group has left still says what was never confirmed" with test
 
 test "an agent confirms a piece at its held price, with the supplier's number" with test_tabs {
   play(() => {
-    ann = joined("ann")
+    ann = invited("ann")
     id = accepted_lisbon(ann)
     tab = ann.open_tab("/trips/{id}")
     tab.click("Confirm Hotel")
@@ -362,7 +315,7 @@ test "if a hold ends while its dialog is open, nothing is saved until the agent 
     with test_tabs {
   is_offline = each(false, true)
   play(() => {
-    ann = joined("ann")
+    ann = invited("ann")
     id = accepted_lisbon(ann)
     wait(62h + 50m)  // It's 23:50 on March 3.
     tab = ann.open_tab("/trips/{id}")
@@ -397,7 +350,7 @@ test "if a hold ends while its dialog is open, nothing is saved until the agent 
 
 test "an open confirmation is stopped by a change, even one that's changed back" with test_tabs {
   play(() => {
-    (ann, (sue, _)) = (joined("ann"), invited("sue", :supervisor))
+    (ann, sue) = (invited("ann"), invited("sue", :supervisor))
     id = accepted_lisbon(ann)
     tab = ann.open_tab("/trips/{id}")
     tab.click("Confirm Hotel")
@@ -417,7 +370,7 @@ test "an open confirmation is stopped by a change, even one that's changed back"
 test "a supervisor takes back a confirmation, which stops an acceptance that's open"
     with test_tabs {
   play(() => {
-    (ann, (sue, _)) = (joined("ann"), invited("sue", :supervisor))
+    (ann, sue) = (invited("ann"), invited("sue", :supervisor))
     id = accepted_lisbon(ann)
     confirm_piece(ann, id, "Hotel", 600)
     confirm_piece(ann, id, "Flights", 400)
@@ -437,7 +390,7 @@ test "a supervisor takes back a confirmation, which stops an acceptance that's o
 
 test "an agent releases a hold, reopens the trip, and records it as held again" with test_tabs {
   play(() => {
-    ann = joined("ann")
+    ann = invited("ann")
     tab = ann.open_tab("/trips/{declined_lisbon(ann)}")
     tab.click("Release Hotel")
     tab.click("Save as released")
@@ -470,7 +423,7 @@ test "a release that's still being asked about, or is on its way, doesn't follow
     with test_tabs {
   is_sent = each(true, false)
   play(() => {
-    ann = joined("ann")
+    ann = invited("ann")
     id = declined_lisbon(ann)
     tab = ann.open_tab("/trips/{id}")
     tab.click("Release Hotel")

@@ -2,12 +2,9 @@ import test_tabs { css }
 import server/scenarios { TestClient, anonymous, wait }
 import ../share/hold { Terms }
 import ../share/samples { flights, hotel, march }
-import ./account { joined }
-import ./answers { acceptance }
-import ./holds { trip_with }
+import ./answers
 import ./main { play }
-import ./people { invited }
-import ./trips { trip_of }
+import ./scenes { acceptance, id_of, invited, trip_of, trip_with }
 
 with scenarios
 
@@ -18,7 +15,8 @@ fn groups(person: TestClient, query: Query) -> List<Text> {
 test "an open trip is listed at today's total, and an accepted one at its agreed total"
     with test_tabs {
   play(() => {
-    (ann, (bo, bo_id)) = (joined("ann"), invited("bo"))
+    (ann, bo) = (invited("ann"), invited("bo"))
+    bo_id = id_of("bo")
     ann.send(acceptance(ann, trip_with(ann, [hotel()], "Choir")))
     _ = trip_with(bo, [hotel()], "Rowers")
     _ = trip_with(ann, [Terms { ..flights(), held_until: march(2) }], "Golfers")
@@ -40,7 +38,7 @@ test "an open trip is listed at today's total, and an accepted one at its agreed
 
 test "anyone finds a trip by a supplier's reference, but by its customer only if they may see them" {
   play(() => {
-    (ann, bo) = (joined("ann"), joined("bo"))
+    (ann, bo) = (invited("ann"), invited("bo"))
     _ = trip_with(ann, [Terms { ..flights(), reference: "QX7L2M" }], "Choir")
     _ = trip_with(bo, [hotel()], "Rowers")
     expect groups(bo, Query { search: "tap qx7l2m" }) == ["Choir"]
@@ -51,7 +49,7 @@ test "anyone finds a trip by a supplier's reference, but by its customer only if
 
 test "a search ignores case and accents, in the trip and in what's typed" {
   play(() => {
-    ann = joined("ann")
+    ann = invited("ann")
     _ = (trip_with(ann, [], "Chœur de Nîmes"), trip_with(ann, [], "Rowers"))
     expect groups(ann, Query { search: each("nimes", "NÎMES lísbon", "chœur") })
       == ["Chœur de Nîmes"]
@@ -60,7 +58,8 @@ test "a search ignores case and accents, in the trip and in what's typed" {
 
 test "the trips can be filtered by 400 agents at once" {
   play(() => {
-    (ann, ann_id) = invited("ann")
+    ann = invited("ann")
+    ann_id = id_of("ann")
     _ = trip_with(ann, [])
     var query = Query { search: "lisbon", sort: "-total" }.with_filter("agent", ann_id, true)
     for i in 1..400 {
@@ -73,7 +72,7 @@ test "the trips can be filtered by 400 agents at once" {
 
 test "a visitor sees no trips" {
   play(() => {
-    id = trip_with(joined("ann"), [])
+    id = trip_with(invited("ann"), [])
     expect groups(anonymous(), Query {}) fails e and e.kind is :signed_out
     expect trip_of(anonymous(), id) fails e and e.kind is :signed_out
   })
@@ -87,6 +86,6 @@ test "a search, a filter or an order that's far too long to be meant is refused"
       Query { filter: many.join(",") },
       Query { sort: many.join(",") },
     )
-    expect groups(joined("ann"), query) fails e and e.kind is :invalid
+    expect groups(invited("ann"), query) fails e and e.kind is :invalid
   })
 }

@@ -5,41 +5,20 @@ import server/scenarios { TestClient, becomes_true, kill, start, wait }
 import ../share/hold { Terms }
 import ../share/plan { Count, Name }
 import ../share/samples { date, flights, hotel, march, tram_tour }
-import ./account { joined, signed_in }
-import ./answers { acceptance, offer_of, reopen_trip }
 import ./history
-import ./holds { change_hold, hold_named, lisbon, trip_leaving, trip_with }
+import ./holds
 import ./main { play }
-import ./people { invited }
-import ./suppliers {
-  accepted_lisbon, confirm_piece, declined_lisbon, release_piece, take_back_piece,
+import ./scenes {
+  acceptance, accepted_lisbon, change_hold, change_plan, choir, confirm_piece, declined_lisbon,
+  hold_named, invited, lisbon, offer_of, release_piece, reopen_trip, signed_in, take_back_piece,
+  trip_of, trip_with,
 }
 
 with scenarios
 
-pub fn choir() -> Details {
-  Details {
-    plan: Plan {
-      group: "Choir",
-      destination: "Lisbon",
-      departs: date("2027-06-10"),
-      travelers: 20,
-    },
-    customer: Customer { name: "Maria", phone: "555-0100", email: "maria@example.org" },
-  }
-}
-
-pub fn trip_of(person: TestClient, id: Str) -> ShownTrip { person.send(Server.trips.one(id)) }
-
-// Edits the trip as it's saved now.
-pub fn change_plan(person: TestClient, id: Str, plan: Plan) {
-  was = Details { ..choir(), plan: trip_of(person, id).plan }
-  _ = person.send(Server.trips.update(id, Edit.of(was, Details { ..was, plan })))
-}
-
 test "an agent starts a trip, and is told if its date has passed" with test_tabs {
   play(() => {
-    tab = joined("ann").open_tab("/")
+    tab = invited("ann").open_tab("/")
     tab.click("New trip")
     tab.type("Group", "Choir")
     tab.type("Destination", "Lisbon")
@@ -58,9 +37,9 @@ test "an agent starts a trip, and is told if its date has passed" with test_tabs
 
 test "a supervisor corrects a trip's details" with test_tabs {
   play(() => {
-    ann = joined("ann")
+    ann = invited("ann")
     id = ann.send(Server.trips.start(choir()))
-    tab = invited("sue", :supervisor).0.open_tab("/trips/{id}")
+    tab = invited("sue", :supervisor).open_tab("/trips/{id}")
     tab.click("Edit details")
     tab.type("Travelers", "24")
     tab.type("Phone", "555-0199")
@@ -72,7 +51,7 @@ test "a supervisor corrects a trip's details" with test_tabs {
 
 test "a colleague sees the trip, but can't see or change its customer" with test_tabs {
   play(() => {
-    (id, bo) = (joined("ann").send(Server.trips.start(choir())), joined("bo"))
+    (id, bo) = (invited("ann").send(Server.trips.start(choir())), invited("bo"))
     tab = bo.open_tab("/trips/{id}")
     expect tab.texts(css("h1")) == ["Choir"] and not tab.is_visible("Edit details")
     expect not tab.received_text().contains("Maria")
@@ -83,7 +62,7 @@ test "a colleague sees the trip, but can't see or change its customer" with test
 
 test "a trip's date and destination wait until its confirmations are taken back" with test_tabs {
   play(() => {
-    (ann, (sue, _)) = (joined("ann"), invited("sue", :supervisor))
+    (ann, sue) = (invited("ann"), invited("sue", :supervisor))
     id = accepted_lisbon(ann)
     confirm_piece(ann, id, "Hotel", 600)
     reopen_trip(sue, id)
@@ -131,7 +110,7 @@ fn sizes(person: TestClient, id: Str) -> List<Int> {
 
 test "seats and tour places follow the group up and down, and the history says so" with test_tabs {
   play(() => {
-    ann = joined("ann")
+    ann = invited("ann")
     id = lisbon(ann)
     stale = acceptance(ann, id)
     change_plan(ann, id, plan_for(24))
@@ -158,7 +137,7 @@ test "seats and tour places follow the group up and down, and the history says s
 
 test "a tour that has dropped out follows too, and counts again once its hold is extended" {
   play(() => {
-    (ann, bo) = (joined("ann"), joined("bo"))
+    (ann, bo) = (invited("ann"), invited("bo"))
     id = lisbon(ann)
     wait(24h * 5)
     change_plan(ann, id, plan_for(24))
@@ -170,7 +149,7 @@ test "a tour that has dropped out follows too, and counts again once its hold is
 
 test "a released piece follows, and stays released" {
   play(() => {
-    ann = joined("ann")
+    ann = invited("ann")
     id = declined_lisbon(ann)
     release_piece(ann, id, "Tram tour")
     reopen_trip(ann, id)
@@ -184,7 +163,7 @@ test "a released piece follows, and stays released" {
 
 test "a refused edit changes no quantity, and editing a hold doesn't change the travelers" {
   play(() => {
-    (ann, bo) = (joined("ann"), joined("bo"))
+    (ann, bo) = (invited("ann"), invited("bo"))
     id = lisbon(ann)
     expect change_plan(ann, id, Plan { ..plan_for(24), departs: date("2027-02-28") }) fails e
       and e.message == "That date has already passed."
@@ -197,7 +176,7 @@ test "a refused edit changes no quantity, and editing a hold doesn't change the 
 
 test "a new size and a colleague's edit of the tour that are sent at once don't undo each other" {
   play(() => {
-    (ann, bo) = (joined("ann"), joined("bo"))
+    (ann, bo) = (invited("ann"), invited("bo"))
     id = lisbon(ann)
     fewer = Edit.of(tram_tour(), Terms { ..tram_tour(), quantity: 15 })
     editing = Server.holds.update(id, hold_named(bo, id, "Tram tour").id, fewer)
@@ -212,7 +191,7 @@ test "a new size and a colleague's edit of the tour that are sent at once don't 
 
 test "a new size is saved whole or not at all, and once, even if the server crashes" {
   play(() => {
-    ann = joined("ann")
+    ann = invited("ann")
     id = lisbon(ann)
     same_call = ann.with_header("idempotency-key", "24")
     _ = simulate(() => same_call.post_call(going_to_24(id)))
@@ -240,7 +219,7 @@ fn preview(tab: BrowserTab) -> List<Text> {
 
 test "the dialog says what a new size would do, and only while one is typed" with test_tabs {
   play(() => {
-    ann = joined("ann")
+    ann = invited("ann")
     id = lisbon(ann)
     tab = typing_travelers(ann, id, "24")
     for typed in ["20", "", "0", "10000", "many"] {
@@ -273,7 +252,7 @@ test "the dialog says what a new size would do, and only while one is typed" wit
 
 test "rooms stay, and so does a flight or a tour with another quantity" with test_tabs {
   play(() => {
-    ann = joined("ann")
+    ann = invited("ann")
     id = trip_with(ann, [
       Terms { ..hotel(), quantity: 20, price: 100 },
       Terms { ..flights(), name: "Early flight", quantity: 12 },
@@ -296,7 +275,7 @@ test "rooms stay, and so does a flight or a tour with another quantity" with tes
 
 test "a trip that can't be booked says so, and can still change its size" with test_tabs {
   play(() => {
-    ann = joined("ann")
+    ann = invited("ann")
     id = lisbon(ann)
     wait(24h * 9)
     tab = typing_travelers(ann, id, "24")
@@ -310,8 +289,8 @@ test "a trip that can't be booked says so, and can still change its size" with t
 test "the dialog's total goes by a new departure date too, and a trip with no holds has none"
     with test_tabs {
   play(() => {
-    ann = joined("ann")
-    id = trip_leaving(ann, march(1), [flights()])
+    ann = invited("ann")
+    id = trip_with(ann, [flights()], departs: march(1))
     wait(24h)
     tab = typing_travelers(ann, id, "24")
     expect preview(tab)[1..3] == ["Total today: Can't be booked", "Its departure date has passed."]
@@ -326,7 +305,7 @@ test "the dialog's total goes by a new departure date too, and a trip with no ho
 test "what follows goes by the trip as it's saved, whether or not the dialog has caught up"
     with test_tabs {
   play(() => {
-    (ann, bo) = (joined("ann"), joined("bo"))
+    (ann, bo) = (invited("ann"), invited("bo"))
     id = lisbon(ann)
     tab = typing_travelers(ann, id, "24")
     is_cut_off = each(true, false)
@@ -344,7 +323,7 @@ test "what follows goes by the trip as it's saved, whether or not the dialog has
 
 test "if someone else changes the size first, the pieces follow from their number" with test_tabs {
   play(() => {
-    ann = joined("ann")
+    ann = invited("ann")
     id = lisbon(ann)
     tab = typing_travelers(ann, id, "24")
     change_plan(signed_in("admin"), id, plan_for(22))
@@ -356,7 +335,7 @@ test "if someone else changes the size first, the pieces follow from their numbe
 
 test "a colleague's open form for the seats doesn't put their old quantity back" with test_tabs {
   play(() => {
-    (ann, bo) = (joined("ann"), joined("bo"))
+    (ann, bo) = (invited("ann"), invited("bo"))
     id = lisbon(ann)
     tab = bo.open_tab("/trips/{id}")
     tab.click("Edit Flights")
@@ -374,7 +353,7 @@ test "a colleague's open form for the seats doesn't put their old quantity back"
 
 test "a confirmed piece keeps its quantity, and the dialog says why" with test_tabs {
   play(() => {
-    (ann, (sue, _)) = (joined("ann"), invited("sue", :supervisor))
+    (ann, sue) = (invited("ann"), invited("sue", :supervisor))
     id = accepted_lisbon(ann)
     confirm_piece(ann, id, "Flights", 400)
     reopen_trip(sue, id)
