@@ -1,6 +1,7 @@
+// Accepting and declining. phone_calls.tests and reopening.tests have the rest of answers.stet.
 import calls { Edit }
 import tasks
-import test_tabs { BrowserTab, css }
+import test_tabs { css }
 import server/scenarios { TestClient, becomes_true, kill, start, wait }
 import ../share/hold { Money, Price, Terms }
 import ../share/plan { Plan }
@@ -9,8 +10,8 @@ import ./history
 import ./holds
 import ./main { play }
 import ./scenes {
-  acceptance, accepted_total, call_from, change_hold, choir, hand_over, hold_named, id_of, invited,
-  lisbon, offer_of, phone, reopen_trip, reopening, set_up_agency, signed_in, trip_of, trip_with,
+  acceptance, accepted_total, change_hold, choir, hold_named, invited, lisbon, offer_of, phone,
+  reopen_trip, set_up_agency, signed_in, trip_of, trip_with,
 }
 import ./trips { Details }
 
@@ -173,22 +174,6 @@ test "a colleague can't answer for someone else's customer" {
   })
 }
 
-test "an agent can reopen a declined trip, but only a supervisor can take back an acceptance" {
-  play(() => {
-    (ann, sue) = (invited("ann"), invited("sue", :supervisor))
-    id = lisbon(ann)
-    ann.send(Server.answers.decline(id, "Too dear"))
-    declined = trip_of(sue, id)
-    reopen_trip(ann, id)
-    ann.send(acceptance(ann, id))
-    expect reopen_trip(ann, id) fails e
-      and e.message == "Only a supervisor can take back an acceptance."
-    expect sue.send(reopening(declined)) fails e and e.code == "changed_elsewhere"
-    reopen_trip(sue, id)
-    expect trip_of(ann, id).status is :open
-  })
-}
-
 test "of an acceptance and a new price that are sent at once, just one is saved" {
   play(() => {
     (ann, bo) = (invited("ann"), invited("bo"))
@@ -326,271 +311,5 @@ test "an acceptance that arrives just after midnight is refused, and says why" w
     expect becomes_true(40s, () => tab.has_text(css("dialog"), "so the trip wasn't accepted"))
     expect becomes_true(20s, () => tab.has_text(css("dialog"), "has just changed to $16,165"))
     expect accepted_total(ann, id) is none
-  })
-}
-
-test "a declined trip is reopened from its page" with test_tabs {
-  play(() => {
-    ann = invited("ann")
-    tab = ann.open_tab("/trips/{lisbon(ann)}")
-    tab.click("They decline")
-    tab.type("Why, if they said", "Going to Porto")
-    tab.click("Save as declined")
-    expect tab.is_visible("Declined on Mon, Mar 1") and tab.is_visible("Declined: “Going to Porto”")
-    tab.click("Reopen the trip")
-    tab.click("Reopen")
-    expect tab.is_enabled("They accept")
-  })
-}
-
-test "a customer asks for time, and the agent sees what that would cost" with test_tabs {
-  play(() => {
-    ann = invited("ann")
-    tab = ann.open_tab("/trips/{lisbon(ann)}")
-    expect tab.texts(css(".last-call > *")) == ["Not called yet"]
-    tab.click("No decision yet")
-    tab.type("Call again on", "2027-02-28")
-    tab.click("Save the call")
-    expect tab.is_visible("That date has already passed.")
-
-    tab.type("Call again on", "2027-03-04")
-    expect tab.texts(css(".by-then > *"))
-      == ["If they answer on Thu, Mar 4", "$16,165", "$1,255 more"]
-    tab.type("Note", "The committee meets on Wednesday")
-    tab.click("Save the call")
-    expect tab.texts(css(".last-call > *"))
-      == ["Still deciding, today", "Call again Thu, Mar 4, but a hold ends first"]
-    expect tab.texts(css("blockquote")) == ["The committee meets on Wednesday"]
-    expect tab.texts(css(".history p"))[0]
-      == "Still deciding, call again on Mar 4: “The committee meets on Wednesday”"
-  })
-}
-
-test "an unanswered call keeps the date that was promised, which then falls due" with test_tabs {
-  play(() => {
-    ann = invited("ann")
-    id = lisbon(ann)
-    phone(ann, id, :deciding, note: "An older note")
-    phone(ann, id, :deciding, march(3), "Asking the others")
-    tab = ann.open_tab("/trips/{id}")
-    tab.click("No decision yet")
-    tab.click("No answer")
-    tab.click("Save the call")
-    expect tab.texts(css(".last-call > *")) == ["No answer, today", "Call again Wed, Mar 3"]
-    expect tab.texts(css("blockquote")) == ["Asking the others"]
-    tab.close()
-
-    (days, reminder) = each((2, "Call again today"), (3, "A call was due Wed, Mar 3"))
-    wait(24h * days)
-    expect ann.open_tab("/trips/{id}").texts(css(".last-call > *"))
-      == ["No answer, Mon, Mar 1", reminder]
-  })
-}
-
-// ## A colleague calls while the dialog is open
-
-fn open_call_dialog(person: TestClient, id: Str, is_on_calls: Bool) -> BrowserTab {
-  address: Text = if is_on_calls { "/" } else { "/trips/{id}" }
-  tab = person.open_tab(address)
-  tab.click(if is_on_calls { "Log a call about Choir" } else { "No decision yet" })
-  tab
-}
-
-// Each call's outcome, call-back date and note, oldest first.
-fn calls_logged(person: TestClient, id: Str) -> List<(Outcome, Date?, Text)> {
-  person.send(Server.history.of_trip(id)).reversed().filter_map(entry => {
-    :called(call, note) = entry.event else return none
-    some((call.outcome, call.call_back, "{note}"))
-  })
-}
-
-test "a call isn't saved over a colleague's newer date until the agent has been told"
-    with test_tabs {
-  (is_on_calls, is_offline) = (each(true, false), each(true, false))
-  play(() => {
-    (ann, sue) = (invited("ann"), invited("sue", :supervisor))
-    id = lisbon(ann)
-    phone(ann, id, :deciding, march(3))
-    tab = open_call_dialog(ann, id, is_on_calls)
-    tab.type("Note", "Rang twice")
-    if is_offline { tab.set_network(:offline) }
-    phone(sue, id, :deciding, march(2))
-    wait(5s)
-    tab.click("No answer")
-    tab.click("Save the call")
-    tab.set_network(:ok)
-    wait(20s)
-    expect trip_of(ann, id).last_call?.call_back == march(2)
-    expect calls_logged(ann, id).size == 2
-    expect tab.has_text(css("dialog [role=alert]"), "It's now Tue, Mar 2.")
-    expect (tab.value("Note"), tab.value("Call again on")) == ("Rang twice", "2027-03-02")
-
-    tab.click("Save the call")
-    expect calls_logged(ann, id)[2..] == [(:no_answer, some(march(2)), "Rang twice")]
-    expect tab.count(css("dialog[open]")) == 0
-  })
-}
-
-test "a colleague's call that leaves the date as it was stops nothing" with test_tabs {
-  is_on_calls = each(true, false)
-  play(() => {
-    (ann, sue) = (invited("ann"), invited("sue", :supervisor))
-    id = lisbon(ann)
-    phone(ann, id, :deciding, march(3))
-    tab = open_call_dialog(ann, id, is_on_calls)
-    tab.type("Note", "Rang twice")
-    phone(sue, id, :deciding, march(3))
-    wait(5s)
-    tab.click("No answer")
-    tab.click("Save the call")
-    expect calls_logged(ann, id)[2..] == [(:no_answer, some(march(3)), "Rang twice")]
-  })
-}
-
-test "an agent who is told of a date that was set, moved or cleared can save with their own"
-    with test_tabs {
-  (was, now, news): (Date?, Date?, Text) = each(
-    (none, some(march(1)), "It's now Mon, Mar 1."),
-    (some(march(3)), some(march(2)), "It's now Tue, Mar 2."),
-    (some(march(3)), none, "The call-back date has been cleared"),
-  )
-  types_own = each(true, false)
-  play(() => {
-    (ann, sue) = (invited("ann"), invited("sue", :supervisor))
-    id = lisbon(ann)
-    phone(ann, id, :deciding, was)
-    tab = open_call_dialog(ann, id, true)
-    if types_own { tab.type("Call again on", "2027-03-05") }
-    phone(sue, id, :deciding, now)
-    wait(5s)
-    tab.double_click("Save the call")
-    expect calls_logged(ann, id).size == 2 and tab.has_text(css("dialog"), news)
-    wait(1s)
-    tab.click("Save the call")
-    expect calls_logged(ann, id)[2..]
-      == [(:deciding, if types_own { some(march(5)) } else { now }, "")]
-  })
-}
-
-test "a date that moves again stops the call again, even if the call was already on its way"
-    with test_tabs {
-  play(() => {
-    (ann, sue) = (invited("ann"), invited("sue", :supervisor))
-    id = lisbon(ann)
-    tab = open_call_dialog(ann, id, false)
-    for (day, news) in [(2, "It's now Tue, Mar 2."), (4, "It's now Thu, Mar 4.")] {
-      tab.set_network(:late_request(5s), only: "/_calls/answers/log_call")
-      tab.click("Save the call")
-      phone(sue, id, :no_answer, march(day))
-      wait(10s)
-      expect tab.has_text(css("dialog"), news)
-    }
-
-    tab.click("Save the call")
-    expect calls_logged(ann, id).map(call => call.1)
-      == [some(march(2)), some(march(4)), some(march(4))]
-  })
-}
-
-test "a call whose reply is lost isn't stopped by its own date, and is saved once" with test_tabs {
-  play(() => {
-    ann = invited("ann")
-    id = lisbon(ann)
-    tab = open_call_dialog(ann, id, true)
-    tab.type("Call again on", "2027-03-02")
-    tab.set_network(:lost_reply(1), only: "/_calls/answers/log_call")
-    tab.click("Save the call")
-    expect becomes_true(45s, () => tab.count(css("dialog[open]")) == 0)
-    expect calls_logged(ann, id) == [(:deciding, some(march(2)), "")]
-  })
-}
-
-test "the dialog names a call-back that has fallen due, since the call replaces it" with test_tabs {
-  play(() => {
-    ann = invited("ann")
-    id = lisbon(ann)
-    phone(ann, id, :deciding, march(1))
-    tab = open_call_dialog(ann, id, true)
-    expect tab.value("Call again on") == ""
-    expect tab.is_visible("This replaces the call-back on Mon, Mar 1.")
-  })
-}
-
-test "of two calls with different dates that are sent at once, just one is saved" {
-  play(() => {
-    people = [invited("ann"), signed_in("admin")]
-    id = trip_with(people[0], [])
-    seen = trip_of(people[0], id)
-    statuses = simulate(only: [], () => tasks.map_index(2, i => {
-      people[i].post_call(call_from(seen, :deciding, march(2 + i))).status()
-    }))
-
-    winner = statuses.find(200) else panic("neither was saved")
-    expect calls_logged(people[0], id) == [(:deciding, some(march(2 + winner)), "")]
-  })
-}
-
-// ## A Reopen that's late
-
-fn give_answer(person: TestClient, id: Str, is_yes: Bool) {
-  person.send(if is_yes { acceptance(person, id) } else { Server.answers.decline(id, "") })
-}
-
-fn times_reopened(person: TestClient, id: Str) -> Int {
-  person.send(Server.history.of_trip(id)).count(entry => entry.event is :reopened)
-}
-
-test "a late Reopen doesn't take back a newer answer that looks the same" with test_tabs {
-  is_yes = each(true, false)
-  play(() => {
-    (ann, sue, admin) = (invited("ann"), invited("sue", :supervisor), signed_in("admin"))
-    id = lisbon(ann)
-    give_answer(ann, id, is_yes)
-    first = trip_of(ann, id).status
-    tab = sue.open_tab("/trips/{id}")
-    tab.click("Reopen the trip")
-    tab.set_network(:late_request(5s), only: "/_calls/answers/reopen")
-    tab.click("Reopen")
-    reopen_trip(admin, id)
-    give_answer(ann, id, is_yes)
-    wait(6s)
-    expect trip_of(ann, id).status == first
-    expect times_reopened(ann, id) == 1
-    expect tab.screen().contains("wasn't reopened")
-  })
-}
-
-test "a late Reopen goes through if the trip has only been reassigned" with test_tabs {
-  play(() => {
-    (ann, sue, _) = (invited("ann"), invited("sue", :supervisor), invited("bo"))
-    id = lisbon(ann)
-    ann.send(acceptance(ann, id))
-    tab = sue.open_tab("/trips/{id}")
-    tab.click("Reopen the trip")
-    tab.set_network(:late_request(5s), only: "/_calls/answers/reopen")
-    tab.click("Reopen")
-    hand_over(signed_in("admin"), id, id_of("bo"))
-    expect accepted_total(sue, id) == some(14_910)
-    wait(6s)
-    expect trip_of(sue, id).status is :open
-  })
-}
-
-test "a Reopen that's still being confirmed doesn't take back a newer answer" with test_tabs {
-  (is_yes, pause) = (each(true, false), each(0s, 5s))
-  play(() => {
-    (ann, sue, admin) = (invited("ann"), invited("sue", :supervisor), signed_in("admin"))
-    id = lisbon(ann)
-    give_answer(ann, id, is_yes)
-    tab = sue.open_tab("/trips/{id}")
-    tab.click("Reopen the trip")
-    reopen_trip(admin, id)
-    wait(pause)
-    give_answer(ann, id, is_yes)
-    wait(5s)
-
-    // The question goes away if her page saw the trip while it was open.
-    if pause > 0s { expect tab.count(css("dialog[open]")) == 0 } else { tab.click("Reopen") }
-    expect times_reopened(ann, id) == 1
   })
 }
