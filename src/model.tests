@@ -1,6 +1,6 @@
 // Runs generated days at the agency on the server and on a plain model, and compares them after
-// each step. The model is written from NOTES.md, in whole dollars and days of March. It mustn't
-// call the code that it checks.
+// each step. The model is written from SPEC.md and NOTES.md, in whole dollars and days of March. It
+// mustn't call the code that it checks.
 import calls { Edit, Seen }
 import time { Date }
 import server/scenarios { TestClient, kill, start, wait }
@@ -92,10 +92,8 @@ type Answer = waiting | yes(Deal, Int) | no(Int)
 
 data Sale {
   agent: Person,
-  departs: Int,
-  destination: Text = "Lisbon",
-  travelers: Int = 20,
-  pieces: List<Piece>,
+  journey: Journey = Journey {},
+  pieces: List<Piece> = [],
   answer: Answer = :waiting,
   call_back: Int? = none,
   days_reached: List<Int> = [],
@@ -126,10 +124,6 @@ fn Piece.runs(self, day: Int) -> Bool {
   @confirmed_at is none and not @is_released and day <= @until
 }
 
-fn Sale.journey(self) -> Journey {
-  Journey { departs: @departs, destination: @destination, travelers: @travelers }
-}
-
 fn Sale.deal(self, day: Int) -> Deal? {
   var prices = List<(Text, Int, Int)>()
   for piece in @pieces {
@@ -142,15 +136,19 @@ fn Sale.deal(self, day: Int) -> Deal? {
     }
   }
 
-  if prices.is_empty() or day > @departs { none } else { Deal { journey: @journey(), prices } }
+  if prices.is_empty() or day > @journey.departs {
+    none
+  } else {
+    Deal { journey: @journey, prices }
+  }
 }
 
 // Calls are made in this order, lowest first.
 fn Sale.rank(self, today: Int) -> (Int, Int, Int) {
-  if @departs < today { return (99, 0, 0) }
+  if @journey.departs < today { return (99, 0, 0) }
   expiry = @pieces.filter(it => it.runs(today)).map(it => it.until).min()
   if expiry is none and @deal(today) is none { return (99, 0, 0) }
-  deadline = min(expiry else @departs, @departs)
+  deadline = min(expiry else @journey.departs, @journey.departs)
   ending = @pieces.filter(it => it.runs(today) and it.until == deadline)
   rise = ending.sum(it => ((it.fallback else it.price) - it.price) * it.quantity)
   (deadline, if ending.any(it => it.is_vital()) { 0 } else { 1 }, -rise)
@@ -171,165 +169,196 @@ fn Sale.too_few_seats(self, today: Int) -> Int? {
 
   flights = @pieces.filter(it => it.kind is :flight).map(it => it.name)
   seats = deal.prices.filter(it => flights.has(it.0)).sum(it => it.2)
-  if 0 < seats < @travelers { seats } else { none }
+  if 0 < seats < @journey.travelers { seats } else { none }
 }
 
 // Suppliers is in this order, lowest first. It starts with 0 to confirm, 1 to cancel or 2 to
 // release.
 fn Sale.chore(self, piece: Piece, today: Int) -> (Int, Int, Int, Int)? {
-  if @departs < today { return none }
+  if @journey.departs < today { return none }
   match @answer {
     :yes(_, day) if piece.confirmed_at is none => {
       agreed = try @agreed_price(piece)
-      due = if piece.runs(day) { min(piece.until, @departs) } else { day }
+      due = if piece.runs(day) { min(piece.until, @journey.departs) } else { day }
       rise = if piece.runs(due + 1) { 0 } else { (piece.fallback else agreed) - agreed }
       some((0, due, if piece.is_vital() { 0 } else { 1 }, -rise * piece.quantity))
     }
-    :no(_) if piece.confirmed_at is not none => some((1, @departs, 0, 0))
+    :no(_) if piece.confirmed_at is not none => some((1, @journey.departs, 0, 0))
     :no(_) if piece.runs(today) => some((2, piece.until, 0, 0))
     else => none
   }
 }
 
-// Returns what goes in the history, or none if it's refused.
-fn Sale.tell(edit self, person: Person, at: Int, news: News, today: Int) -> Text? {
-  piece = copy @pieces[at]
-  if person != @agent and person is not :sue { return none }
-  match news {
+// ## What each act does to the model
+
+// An act that's `saved` has its line for the history.
+type Verdict = refused | unchanged | saved(Text)
+
+// Returns whether it's allowed. `first_deal` is the one on a screen that has been open all along.
+fn Sale.apply(edit self, person: Person, act: Act, today: Int, first_deal: Deal) -> Bool {
+  if not @lets(person, act) { return false }
+  verdict = match act {
+    :add_hold(quote) => @add_hold(quote, today)
+    :change_hold(at, quote) => @change_hold(at, quote, today)
+    :remove_hold(at) => @remove_hold(at)
+    :move_departure(ahead) => @move_departure(today + ahead, today)
+    :go_to_porto => @go_to_porto()
+    :resize(tens) => @resize(tens * 10)
+    :log_call(screen, outcome, ahead) => @log_call(screen, outcome, ahead, today)
+    :accept_as_now => @accept(@deal(today), today)
+    :accept_as_on_first_day => @accept(first_deal, today)
+    :decline => @decline(today)
+    :reopen(screen) => @reopen(screen)
+    :reassign(agent) => @reassign(agent)
+    :tell(screen, at, news) => @tell(screen, at, news, today)
+    :hold_again(at, ahead) => @hold_again(at, today + ahead, today)
+  }
+
+  if verdict is :saved(line) { @history.push("<{person.name}>: {line}") }
+  verdict is not :refused
+}
+
+// Whether this person may try the act at all, with the answer as it stands.
+fn Sale.lets(self, person: Person, act: Act) -> Bool {
+  is_open = @answer is :waiting
+  handles = person == @agent or person is :sue
+  match act {
+    :add_hold(_) | :change_hold(_, _) | :remove_hold(_) | :hold_again(_, _) => is_open
+    :move_departure(_) | :go_to_porto | :resize(_) => is_open and handles
+    :log_call(_, _, _) | :accept_as_now | :accept_as_on_first_day | :decline => is_open and handles
+    :reopen(_) => not is_open and handles and (@answer is :no(_) or person is :sue)
+    :reassign(_) | :tell(_, _, :take_back) => person is :sue
+    :tell(_, _, _) => handles
+  }
+}
+
+fn Sale.add_hold(edit self, quote: Quote, today: Int) -> Verdict {
+  if quote.ahead < 0 { return :refused }
+  @pieces.push(quote.piece("Piece {@history.size}", today))
+  @missed_pieces.push("Piece {@history.size}")
+  :saved("hold_added")
+}
+
+fn Sale.change_hold(edit self, at: Int, quote: Quote, today: Int) -> Verdict {
+  was = copy (@pieces.get(at) else return :refused)
+  piece = Piece { ..quote.piece(was.name, today), is_released: was.is_released }
+  if was.confirmed_at is not none { return :refused }
+  if piece.until < today and piece.until != was.until { return :refused }
+  if piece == was { return :unchanged }
+  @pieces[at] = piece
+  :saved("hold_changed")
+}
+
+fn Sale.remove_hold(edit self, at: Int) -> Verdict {
+  if at >= @pieces.size or @pieces[at].confirmed_at is not none { return :refused }
+  _ = @pieces.remove(at)
+  :saved("hold_removed")
+}
+
+fn Sale.move_departure(edit self, day: Int, today: Int) -> Verdict {
+  if day == @journey.departs { return :unchanged }
+  if day < today or @pieces.any(it => it.confirmed_at is not none) { return :refused }
+  @journey.departs = day
+  :saved("details_changed")
+}
+
+fn Sale.go_to_porto(edit self) -> Verdict {
+  if @journey.destination == "Porto" { return :unchanged }
+  if @pieces.any(it => it.confirmed_at is not none) { return :refused }
+  @journey.destination = "Porto"
+  :saved("details_changed")
+}
+
+fn Sale.resize(edit self, travelers: Int) -> Verdict {
+  was = copy @journey.travelers
+  if travelers == was { return :unchanged }
+  var followed = List<Text>()
+  for edit piece in @pieces {
+    if piece.kind is :room or piece.quantity != was or piece.confirmed_at is not none { continue }
+    piece.quantity = travelers
+    followed.push(piece.name)
+  }
+
+  @journey.travelers = travelers
+  :saved("travelers from {was} to {travelers}, with {followed.join(", ")}")
+}
+
+fn Sale.log_call(
+  edit self,
+  screen: Screen,
+  outcome: Outcome,
+  ahead: Ahead?,
+  today: Int,
+) -> Verdict {
+  if ahead is some(days) and days < 0 { return :refused }
+  if screen is :older and @missed_call_back { return :refused }
+  call_back = ahead.map(days => today + days)
+  if call_back != @call_back { @missed_call_back = true }
+  @call_back = call_back
+  if outcome is :deciding { @days_reached.push(today) }
+  :saved("called")
+}
+
+fn Sale.accept(edit self, seen: Deal?, today: Int) -> Verdict {
+  deal = @deal(today) else return :refused
+  if seen != deal { return :refused }
+  @answer = :yes(deal, today)
+  @missed_answer = true
+  :saved("accepted at {deal.offer().total}")
+}
+
+fn Sale.decline(edit self, today: Int) -> Verdict {
+  @answer = :no(today)
+  @missed_answer = true
+  :saved("declined")
+}
+
+fn Sale.reopen(edit self, screen: Screen) -> Verdict {
+  if screen is :older and @missed_answer { return :refused }
+  @answer = :waiting
+  @missed_answer = true
+  :saved("reopened")
+}
+
+fn Sale.reassign(edit self, agent: Person) -> Verdict {
+  was = replace(edit @agent, agent)
+  if agent == was { :unchanged } else { :saved("reassigned from <{was.name}> to <{agent.name}>") }
+}
+
+fn Sale.tell(edit self, screen: Screen, at: Int, news: News, today: Int) -> Verdict {
+  piece = copy (@pieces.get(at) else return :refused)
+  is_out_of_date =
+    @missed_answer or @missed_pieces.has(piece.name) or piece.runs(@looked_on) != piece.runs(today)
+  if screen is :older and is_out_of_date { return :refused }
+  line: Text = match news {
     :confirm(price) => {
-      if @agreed_price(piece) is none or piece.confirmed_at is not none { return none }
-      if piece.runs(today) and price != piece.price { return none }
+      if @agreed_price(piece) is none or piece.confirmed_at is not none { return :refused }
+      if piece.runs(today) and price != piece.price { return :refused }
       @pieces[at].confirmed_at = price
       "confirmed {piece.name} at {price_of(price)}"
     }
     :take_back => {
-      if person is not :sue or piece.confirmed_at is none { return none }
+      if piece.confirmed_at is none { return :refused }
       @pieces[at].confirmed_at = none
       "took back {piece.name}"
     }
     :release => {
-      if @answer is not :no(_) or not piece.runs(today) { return none }
+      if @answer is not :no(_) or not piece.runs(today) { return :refused }
       @pieces[at].is_released = true
       "released {piece.name}"
     }
   }
+
+  @missed_pieces.push(piece.name)
+  :saved(line)
 }
 
-// Returns whether it's allowed. `first_deal` is the one on a screen that has been open all along.
-fn Sale.apply(edit self, person: Person, act: Act, today: Int, first_deal: Deal) -> Bool {
-  is_open = @answer is :waiting
-  handles = person == @agent or person is :sue
-  var event = ""
-  match act {
-    :add_hold(quote) => {
-      if not is_open or quote.ahead < 0 { return false }
-      @pieces.push(quote.piece("Piece {@history.size}", today))
-      @missed_pieces.push("Piece {@history.size}")
-      event = "hold_added"
-    }
-    :change_hold(at, quote) => {
-      was = copy (@pieces.get(at) else return false)
-      piece = Piece { ..quote.piece(was.name, today), is_released: was.is_released }
-      if was.confirmed_at is not none { return false }
-      if not is_open or (piece.until < today and piece.until != was.until) { return false }
-      if piece == was { return true }
-      @pieces[at] = piece
-      event = "hold_changed"
-    }
-    :remove_hold(at) => {
-      if not is_open or at >= @pieces.size or @pieces[at].confirmed_at is not none { return false }
-      _ = @pieces.remove(at)
-      event = "hold_removed"
-    }
-    :move_departure(ahead) => {
-      if not (is_open and handles) { return false }
-      if today + ahead == @departs { return true }
-      if ahead < 0 or @pieces.any(it => it.confirmed_at is not none) { return false }
-      @departs = today + ahead
-      event = "details_changed"
-    }
-    :go_to_porto => {
-      if not (is_open and handles) { return false }
-      if @destination == "Porto" { return true }
-      if @pieces.any(it => it.confirmed_at is not none) { return false }
-      @destination = "Porto"
-      event = "details_changed"
-    }
-    :resize(tens) => {
-      if not (is_open and handles) { return false }
-      if tens * 10 == @travelers { return true }
-      var followed = List<Text>()
-      for edit piece in @pieces {
-        if piece.kind is :room or piece.quantity != @travelers { continue }
-        if piece.confirmed_at is not none { continue }
-        piece.quantity = tens * 10
-        followed.push(piece.name)
-      }
-
-      event = "travelers from {@travelers} to {tens * 10}, with {followed.join(", ")}"
-      @travelers = tens * 10
-    }
-    :log_call(screen, outcome, ahead) => {
-      if not (is_open and handles) or (ahead is some(days) and days < 0) { return false }
-      if screen is :older and @missed_call_back { return false }
-      call_back = ahead.map(days => today + days)
-      if call_back != @call_back { @missed_call_back = true }
-      @call_back = call_back
-      if outcome is :deciding { @days_reached.push(today) }
-      event = "called"
-    }
-    :accept_as_now | :accept_as_on_first_day => {
-      deal = @deal(today) else return false
-      if not (is_open and handles) or (act is :accept_as_on_first_day and deal != first_deal) {
-        return false
-      }
-
-      event = "accepted at {deal.offer().total}"
-      @answer = :yes(deal, today)
-      @missed_answer = true
-    }
-    :decline => {
-      if not (is_open and handles) { return false }
-      @answer = :no(today)
-      @missed_answer = true
-      event = "declined"
-    }
-    :reopen(screen) => {
-      if is_open or not handles or (@answer is :yes(_, _) and person is not :sue) { return false }
-      if screen is :older and @missed_answer { return false }
-      @answer = :waiting
-      @missed_answer = true
-      event = "reopened"
-    }
-    :reassign(agent) => {
-      if person is not :sue { return false }
-      if agent == @agent { return true }
-      event = "reassigned from <{@agent.name}> to <{agent.name}>"
-      @agent = agent
-    }
-    :tell(screen, at, news) => {
-      piece = copy (@pieces.get(at) else return false)
-      is_out_of_date = @missed_answer
-        or @missed_pieces.has(piece.name)
-        or piece.runs(@looked_on) != piece.runs(today)
-      if screen is :older and is_out_of_date { return false }
-      event = @tell(person, at, news, today) else return false
-      @missed_pieces.push(piece.name)
-    }
-    :hold_again(at, ahead) => {
-      piece = copy (@pieces.get(at) else return false)
-      if not is_open or ahead < 0 or not piece.is_released or piece.confirmed_at is not none {
-        return false
-      }
-
-      @pieces[at] = Piece { ..piece, until: today + ahead, is_released: false }
-      @missed_pieces.push(piece.name)
-      event = "held {piece.name} again"
-    }
-  }
-
-  @history.push("<{person.name}>: {event}")
-  true
+fn Sale.hold_again(edit self, at: Int, until: Int, today: Int) -> Verdict {
+  piece = copy (@pieces.get(at) else return :refused)
+  if until < today or not piece.is_released or piece.confirmed_at is not none { return :refused }
+  @pieces[at] = Piece { ..piece, until, is_released: false }
+  @missed_pieces.push(piece.name)
+  :saved("held {piece.name} again")
 }
 
 // ## The model's values as the server writes them
@@ -439,7 +468,7 @@ fn World.new() -> World {
 fn World.start_trip(edit self, agent: Person, quotes: [Quote]) {
   at = @ids.size
   @ids.push(@client(agent).send(Server.trips.start(Journey {}.details())))
-  @sales.push(Sale { agent, departs: 6, pieces: [], history: ["<{agent.name}>: started"] })
+  @sales.push(Sale { agent, history: ["<{agent.name}>: started"] })
   @first_deals.push(Deal { journey: Journey {}, prices: [] })
   @older_screens.push(trip_of(@client(agent), @ids[at]))
   for quote in quotes { @act(agent, at, :add_hold(quote)) }
@@ -505,7 +534,7 @@ fn seen_on(screen: ShownTrip, hold_id: Str) -> Seen<booking.Piece>? {
 }
 
 fn change_journey(client: TestClient, id: Str, sale: Sale, journey: Journey) {
-  _ = client.send(Server.trips.update(id, Edit.of(sale.journey().details(), journey.details())))
+  _ = client.send(Server.trips.update(id, Edit.of(sale.journey.details(), journey.details())))
 }
 
 fn World.send(self, person: Person, at: Int, act: Act) -> Bool {
@@ -522,11 +551,11 @@ fn World.send(self, person: Person, at: Int, act: Act) -> Bool {
     :remove_hold(index) =>
       client.send(Server.holds.remove(id, Seen.of(saved.holds.get(index) else return false)))
     :move_departure(ahead) =>
-      change_journey(client, id, sale, Journey { ..sale.journey(), departs: @today + ahead })
+      change_journey(client, id, sale, Journey { ..sale.journey, departs: @today + ahead })
     :go_to_porto =>
-      change_journey(client, id, sale, Journey { ..sale.journey(), destination: "Porto" })
+      change_journey(client, id, sale, Journey { ..sale.journey, destination: "Porto" })
     :resize(tens) =>
-      change_journey(client, id, sale, Journey { ..sale.journey(), travelers: tens * 10 })
+      change_journey(client, id, sale, Journey { ..sale.journey, travelers: tens * 10 })
     :log_call(screen, outcome, ahead) =>
       client.send(call_from(@shown(screen, at), outcome, ahead.map(days => date_of(@today + days))))
     :accept_as_now => {
@@ -570,7 +599,7 @@ fn World.compare_trip(self, at: Int) {
   (sue, sale) = (@client(:sue), @sales[at])
   trip = trip_of(sue, @ids[at])
   expect (trip.agent, trip.plan, trip.today)
-    == (@names[Int(sale.agent)].name, sale.journey().details().plan, date_of(@today))
+    == (@names[Int(sale.agent)].name, sale.journey.details().plan, date_of(@today))
   expect trip.holds.map(hold => hold.terms) == sale.pieces.map(piece => piece.terms())
   expect trip.last_call?.call_back == sale.call_back.map(day => date_of(day))
   expect trip.is_reached_today == sale.days_reached.has(@today)
@@ -653,11 +682,11 @@ fn World.compare_risks(self, days: Int) {
   expect risks.map(risk => risk.trip.id).sorted() == @ids.sorted().filter(id => {
     sale = @sale(id)
     sale.answer is not :no(_)
-      and @today <= sale.departs
+      and @today <= sale.journey.departs
       and sale.pieces.any(
         it => it.is_vital()
           and it.confirmed_at is none
-          and not it.runs(min(@today + days, sale.departs))
+          and not it.runs(min(@today + days, sale.journey.departs))
       )
   })
 }
