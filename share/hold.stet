@@ -44,6 +44,12 @@ pub data Hold {
 
 pub Hold is fields.Fields
 
+// Each change is counted, so that one that has been changed back can't pass for unchanged.
+pub fn Hold.tell(edit self, take told: Told) {
+  @told = told
+  @told_changes += 1
+}
+
 // The hold as it was when the customer answered, whatever its supplier has been told since.
 pub fn Hold.as_answered(self) -> Hold {
   Hold { ..self, told: @told_when_answered, told_changes: 0 }

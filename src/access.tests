@@ -28,6 +28,7 @@ test "each route keeps users apart" with scenarios {
     :shared("/_calls/call_list/calls"),
     :shared("/_calls/holds/*"),
     :shared("/_calls/supplier_list/list"),
+    :shared("/_calls/suppliers/hold_again"),
     :shared("/_calls/trip_list/list"),
     :shared("/_calls/trips/one"),
   ])

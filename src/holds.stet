@@ -3,7 +3,6 @@
 import calls { Edit, Seen }
 import time { Date }
 import server/backend { Tx }
-import ../share/booking { Piece }
 import ../share/hold { Hold, Terms, max_holds }
 import ./access
 import ./state { State, Trip }
@@ -65,44 +64,7 @@ export mutation remove(edit db: State, edit tx: Tx, trip_id: Text, seen: Seen<Ho
   db.save_trip(edit tx, trip_id, trip, :hold_removed(removed.terms))
 }
 
-// This isn't an edit of the terms, since they may all be as they were.
-export mutation hold_again(
-  edit db: State,
-  edit tx: Tx,
-  trip_id: Text,
-  seen: Seen<Piece>,
-  held_until: Date,
-) {
-  var trip = access.open_trip(db, access.writer(tx), trip_id, :change_holds)
-  today = db.agency.today(tx.now)
-  index = index_if_unchanged(trip, seen, today)
-  if not trip.holds[index].is_released() { fail calls.invalid("This hold isn't released.") }
-  terms = Terms { ..trip.holds[index].terms, held_until }
-  check_running(terms, today)
-  trip.holds[index].terms = terms
-  trip.holds[index].told.released_on = none
-  trip.holds[index].told_changes += 1
-  db.save_trip(edit tx, trip_id, trip, :held_again(terms))
-}
-
-pub fn index_if_unchanged(trip: Trip, seen: Seen<Piece>, today: Date) -> Size {
-  index = index_of(trip, seen.value.hold.id)
-  current = Piece.on(today, trip.holds[index], trip.status, trip.reopenings)
-  seen.check_unchanged(current, message: what_changed(seen.value, current))
-  index
-}
-
-fn what_changed(seen: Piece, current: Piece) -> Str {
-  if (seen.is_answered, seen.reopenings) != (current.is_answered, current.reopenings) {
-    "The customer's answer has changed since you saw it, so nothing was saved."
-  } else if seen.hold != current.hold {
-    "This piece has changed since you saw it, so nothing was saved."
-  } else {
-    "The hold has ended since you saw it, so nothing was saved."
-  }
-}
-
-fn index_of(trip: Trip, hold_id: Str) -> Size {
+pub fn index_of(trip: Trip, hold_id: Str) -> Size {
   trip.holds.find_where(hold => hold.id == hold_id)
     else fail calls.not_found("Someone has removed that hold.")
 }
@@ -113,7 +75,7 @@ fn check_unconfirmed(hold: Hold) {
   }
 }
 
-fn check_running(terms: Terms, today: Date) {
+pub fn check_running(terms: Terms, today: Date) {
   if terms.held_until < today {
     fail calls.invalid("That date has already passed.", field: "held_until")
   }

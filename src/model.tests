@@ -579,7 +579,7 @@ fn World.send(self, person: Person, at: Int, act: Act) -> Bool {
     :hold_again(index, ahead) => {
       hold = saved.holds.get(index) else return false
       seen = seen_on(saved, hold.id) else never
-      client.send(Server.holds.hold_again(id, seen, date_of(@today + ahead)))
+      client.send(Server.suppliers.hold_again(id, seen, date_of(@today + ahead)))
     }
   }
 

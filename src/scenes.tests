@@ -165,7 +165,7 @@ pub fn release_piece(person: TestClient, id: Str, name: Str) {
 }
 
 pub fn hold_piece_again(person: TestClient, id: Str, name: Str, until: Date) {
-  person.send(Server.holds.hold_again(id, piece_named(person, id, name), until))
+  person.send(Server.suppliers.hold_again(id, piece_named(person, id, name), until))
 }
 
 // ## Calls that aren't sent yet, so that a scene can let them go out of date

@@ -9,7 +9,7 @@ import server/members
 import server/private_rows { Private }
 import server/saved_state
 import server/store
-import ../share/booking
+import ../share/booking { Errand, Piece }
 import ../share/currency { Currency }
 import ../share/customer { Customer }
 import ../share/event { Event, PhoneCall, Promise }
@@ -73,6 +73,14 @@ pub fn Trip.offer(self, today: Date) -> Offer? {
   }
 
   Offer.on(today, @plan, @holds)
+}
+
+pub fn Trip.piece(self, hold: Hold, today: Date) -> Piece {
+  Piece.on(today, hold, @status, @reopenings)
+}
+
+pub fn Trip.errand(self, hold: Hold, today: Date) -> Errand? {
+  booking.errand(hold, @status, @plan.departs, today)
 }
 
 // `open` finds the trips that are waiting for an answer, by their agent. `answered` finds the

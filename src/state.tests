@@ -212,13 +212,8 @@ test "seats and tour places follow the number of travelers, and nothing else cha
 
 const told_rule = "what a supplier is told fits the answer, and is counted"
 
-fn tell(edit trip: Trip, told: Told) {
-  trip.holds[0].told = told
-  trip.holds[0].told_changes += 1
-}
-
 fn confirm_at(edit trip: Trip, price: Price) {
-  tell(edit trip, Told { confirmation: Confirmation { price, number: "" } })
+  trip.holds[0].tell(Told { confirmation: Confirmation { price, number: "" } })
 }
 
 test "only an agreed piece is confirmed, at its held price while that runs, and it's counted" {
@@ -241,26 +236,32 @@ test "only an agreed piece is confirmed, at its held price while that runs, and 
 test "only a declined trip's running hold is released, and only an open trip's is held again" {
   (no, seats, today) =
     (Status.declined(march(2)), held([flights()])[0], Told { released_on: march(4) })
-  expect trip_refusal(:ann, no, seats, trip => tell(edit trip, today)) == ""
-  expect trip_refusal(:bo, no, seats, trip => tell(edit trip, today))
+  expect trip_refusal(:ann, no, seats, trip => trip.holds[0].tell(today)) == ""
+  expect trip_refusal(:bo, no, seats, trip => trip.holds[0].tell(today))
     == "only its agent or a supervisor handles a trip's customer"
-  expect trip_refusal(:ann, no, seats, trip => tell(edit trip, Told { released_on: march(5) }))
+  expect trip_refusal(:ann, no, seats, trip => trip.holds[0].tell(Told { released_on: march(5) }))
     == told_rule
-  expect trip_refusal(:ann, no, trip => tell(edit trip, today)) == told_rule
-  expect trip_refusal(:ann, each(:open, accepted_as_on(3)), seats, trip => tell(edit trip, today))
-    == told_rule
+  expect trip_refusal(:ann, no, trip => trip.holds[0].tell(today)) == told_rule
+  expect trip_refusal(
+    :ann,
+    each(:open, accepted_as_on(3)),
+    seats,
+    trip => trip.holds[0].tell(today),
+  ) == told_rule
 
-  expect trip_refusal(:bo, hold: released(flights()), trip => tell(edit trip, Told {})) == ""
-  expect trip_refusal(:bo, hold: released(hotel()), trip => tell(edit trip, Told {})) == told_rule
-  expect trip_refusal(:ann, no, released(flights()), trip => tell(edit trip, Told {})) == told_rule
+  expect trip_refusal(:bo, hold: released(flights()), trip => trip.holds[0].tell(Told {})) == ""
+  expect trip_refusal(:bo, hold: released(hotel()), trip => trip.holds[0].tell(Told {}))
+    == told_rule
+  expect trip_refusal(:ann, no, released(flights()), trip => trip.holds[0].tell(Told {}))
+    == told_rule
   expect trip_refusal(:ann, hold: released(flights()), trip => trip.holds[0] = seats) == told_rule
 }
 
 test "a confirmed piece stays as it is until a supervisor takes that back" {
   rule = "a confirmed piece stays as it is until a supervisor takes that back"
   rooms = confirmed(hotel(), 700)
-  expect trip_refusal(:sue, hold: rooms, trip => tell(edit trip, Told {})) == ""
-  expect trip_refusal(:ann, hold: rooms, trip => tell(edit trip, Told {})) == rule
+  expect trip_refusal(:sue, hold: rooms, trip => trip.holds[0].tell(Told {})) == ""
+  expect trip_refusal(:ann, hold: rooms, trip => trip.holds[0].tell(Told {})) == rule
   expect trip_refusal(:sue, hold: rooms, trip => trip.holds.clear()) == rule
   expect trip_refusal(:sue, hold: rooms, trip => trip.holds[0].terms.quantity = 9) == rule
   expect trip_refusal(:sue, accepted_as_on(3), rooms, trip => confirm_at(edit trip, 701)) == rule

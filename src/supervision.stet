@@ -4,7 +4,6 @@ import fields
 import time { Date }
 import server/backend { Now, Staff, Tx }
 import server/members { Member }
-import ../share/booking
 import ../share/event { Event }
 import ../share/hold { Hold }
 import ../share/pricing
@@ -185,9 +184,8 @@ export query team(_staff: Staff, now: Now) -> List<Colleague> {
 
 fn has_errands(db: State, agent_id: Str, now: Moment) -> Bool {
   today = db.agency.today(now)
-  db.answered_trips_of(agent_id, today).any(((_, trip)) => {
-    trip.holds.any(hold => booking.errand(hold, trip.status, trip.plan.departs, today) is not none)
-  })
+  db.answered_trips_of(agent_id, today)
+    .any(((_, trip)) => { trip.holds.any(hold => trip.errand(hold, today) is not none) })
 }
 
 fn is_working(member: Member) -> Bool { not member.disabled and not member.invited }

@@ -99,8 +99,7 @@ spec fn may_precede(first: SupplierRow, second: SupplierRow) -> Bool {
 // How many of that list's pieces to confirm are due today or overdue.
 pub fn count_due(db: State, agent_id: Str, everyone: Bool, today: Date) -> Int {
   trips_for(db, agent_id, everyone, today).sum(((_, trip)) => trip.holds.count(hold => {
-    booking.errand(hold, trip.status, trip.plan.departs, today) is some(:confirm(due, _))
-      and due <= today
+    trip.errand(hold, today) is some(:confirm(due, _)) and due <= today
   }))
 }
 
@@ -166,13 +165,13 @@ fn rows_of(db: State, viewer: Viewer, id: Str, trip: Trip, today: Date) -> List<
 }
 
 fn row_of(db: State, viewer: Viewer, id: Str, trip: Trip, hold: Hold, today: Date) -> SupplierRow? {
-  errand = try booking.errand(hold, trip.status, trip.plan.departs, today)
+  errand = try trip.errand(hold, today)
   SupplierRow {
     trip_id: id,
     group: trip.plan.group,
     departs: trip.plan.departs,
     agent: account.name_of(db, trip.agent_id),
-    piece: Piece.on(today, hold, trip.status, trip.reopenings),
+    piece: trip.piece(hold, today),
     errand,
     may_record: viewer.may(if errand is :cancel { :take_back } else { :tell_supplier }, trip),
   }

@@ -1,9 +1,10 @@
-// Recording what a trip's suppliers have been told.
+// Recording a supplier's news of a piece: that it's confirmed, no longer confirmed, released or
+// held again. Each is refused if its sender's screen was out of date.
 import calls { Seen }
 import time { Date }
 import server/backend { Staff, Tx }
 import ../share/booking { Piece }
-import ../share/hold { Confirmation, Hold, Price, Reference, Told }
+import ../share/hold { Confirmation, Hold, Price, Reference, Terms, Told }
 import ./access
 import ./holds
 import ./roles { Role }
@@ -35,7 +36,7 @@ export mutation confirm(
 
   var trip = access.trip(db, access.writer(tx), trip_id, :tell_supplier)
   today = db.agency.today(tx.now)
-  index = holds.index_if_unchanged(trip, seen, today)
+  index = index_if_unchanged(trip, seen, today)
   hold = copy trip.holds[index]
   if booking.agreed_price(hold, trip.status) is none {
     fail calls.invalid("The customer hasn't agreed to this piece.")
@@ -50,8 +51,7 @@ export mutation confirm(
   }
 
   confirmation = Confirmation { price, number }
-  trip.holds[index].told.confirmation = confirmation
-  trip.holds[index].told_changes += 1
+  trip.holds[index].tell(Told { ..hold.told, confirmation })
   db.save_trip(edit tx, trip_id, trip, :confirmed(hold.terms, confirmation))
 }
 
@@ -68,11 +68,10 @@ export mutation take_back(_: Staff, edit db: State, edit tx: Tx, trip_id: Text, 
   }
 
   var trip = access.trip(db, access.writer(tx), trip_id, :take_back)
-  index = holds.index_if_unchanged(trip, seen, db.agency.today(tx.now))
+  index = index_if_unchanged(trip, seen, db.agency.today(tx.now))
   hold = copy trip.holds[index]
   confirmation = hold.told.confirmation else fail calls.invalid("This piece isn't confirmed.")
-  trip.holds[index].told.confirmation = none
-  trip.holds[index].told_changes += 1
+  trip.holds[index].tell(Told { ..hold.told, confirmation: none })
   db.save_trip(edit tx, trip_id, trip, :taken_back(hold.terms, confirmation))
 }
 
@@ -90,15 +89,14 @@ export mutation release(edit db: State, edit tx: Tx, trip_id: Text, seen: Seen<P
 
   var trip = access.trip(db, access.writer(tx), trip_id, :tell_supplier)
   today = db.agency.today(tx.now)
-  index = holds.index_if_unchanged(trip, seen, today)
+  index = index_if_unchanged(trip, seen, today)
   hold = copy trip.holds[index]
   if trip.status is not :declined(_) or not hold.is_running(today) {
     fail calls.invalid("Only a running hold of a declined trip can be released.")
   }
 
   spec earlier = trip.holds
-  trip.holds[index].told.released_on = today
-  trip.holds[index].told_changes += 1
+  trip.holds[index].tell(Told { ..hold.told, released_on: today })
 
   // For the rule on what a supplier is told: each hold follows from the one in the same place.
   prove every i in 0..trip.holds.size {
@@ -107,6 +105,44 @@ export mutation release(edit db: State, edit tx: Tx, trip_id: Text, seen: Seen<P
   }
 
   db.save_trip(edit tx, trip_id, trip, :released(hold.terms))
+}
+
+// This isn't an edit of the terms, since they may all be as they were. But like one, it's open to
+// any agent.
+export mutation hold_again(
+  edit db: State,
+  edit tx: Tx,
+  trip_id: Text,
+  seen: Seen<Piece>,
+  held_until: Date,
+) {
+  var trip = access.open_trip(db, access.writer(tx), trip_id, :change_holds)
+  today = db.agency.today(tx.now)
+  index = index_if_unchanged(trip, seen, today)
+  hold = copy trip.holds[index]
+  if not hold.is_released() { fail calls.invalid("This hold isn't released.") }
+  terms = Terms { ..hold.terms, held_until }
+  holds.check_running(terms, today)
+  trip.holds[index].terms = terms
+  trip.holds[index].tell(Told { ..hold.told, released_on: none })
+  db.save_trip(edit tx, trip_id, trip, :held_again(terms))
+}
+
+fn index_if_unchanged(trip: Trip, seen: Seen<Piece>, today: Date) -> Size {
+  index = holds.index_of(trip, seen.value.hold.id)
+  current = trip.piece(trip.holds[index], today)
+  seen.check_unchanged(current, message: what_changed(seen.value, current))
+  index
+}
+
+fn what_changed(seen: Piece, current: Piece) -> Str {
+  if (seen.is_answered, seen.reopenings) != (current.is_answered, current.reopenings) {
+    "The customer's answer has changed since you saw it, so nothing was saved."
+  } else if seen.hold != current.hold {
+    "This piece has changed since you saw it, so nothing was saved."
+  } else {
+    "The hold has ended since you saw it, so nothing was saved."
+  }
 }
 
 // Neither the trip's answer nor the piece has changed, and its hold hasn't ended meanwhile.

@@ -1,8 +1,6 @@
 // Adding a hold, and changing one.
-import calls
 import editing { Draft }
 import widgets/dialog { AlertDialog }
-import ../../share/booking { Piece }
 import ../../share/currency { Currency }
 import ../../share/hold { Hold, Kind, Terms }
 import ../../src/holds
@@ -53,36 +51,6 @@ pub view EditHoldDialog(trip: ShownTrip, hold: Hold, on.close) {
       <footer>
         <button type="button" on.click={on.close()}>"Cancel"</button>
         <button class="primary">"Save"</button>
-      </footer>
-    </form>
-  </AlertDialog>
-}
-
-pub view HeldAgainDialog(trip_id: Text, piece: Piece, on.close) {
-  live decision = calls.deciding_on(piece)
-  live terms = piece.hold.terms
-
-  <AlertDialog aria-label="Held again" on.close={on.close()}>
-    <h2>"Record {@terms.name} as held again"</h2>
-    <form
-      on.submit={
-        await Server.holds.hold_again(trip_id, @decision.seen, form)
-        on.close()
-      }
-    >
-      <p class="muted">
-        "Its held price applies again. If {@terms.supplier} asks for another, edit the hold first."
-      </p>
-      <Field
-        label="Held until the end of"
-        name="held_until"
-        type="date"
-        value="{@terms.held_until}"
-        required
-      />
-      <footer>
-        <button type="button" on.click={on.close()}>"Cancel"</button>
-        <button class="primary">"Save as held"</button>
       </footer>
     </form>
   </AlertDialog>

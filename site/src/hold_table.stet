@@ -8,7 +8,8 @@ import ../../share/hold { Hold, Kind, Terms, max_holds }
 import ../../src/holds
 import ../../src/trips { ShownTrip }
 import ./confirmation_dialog { ConfirmationDialog }
-import ./hold_form { EditHoldDialog, HeldAgainDialog, NewHoldDialog }
+import ./held_again_dialog { HeldAgainDialog }
+import ./hold_form { EditHoldDialog, NewHoldDialog }
 import ./piece_standing { PieceStanding }
 import ./supplier_buttons { ReleaseButton, TakeBackButton }
 import ./words
