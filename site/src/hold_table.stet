@@ -1,24 +1,15 @@
 // A trip's holds, in the order that they expire.
-import calls
 import icons { Icon }
 import extra/data_table
-import widgets/dialog
-import ../../share/booking
-import ../../share/hold { Hold, Kind, Terms, max_holds }
-import ../../src/holds
+import ../../share/hold { Hold, Kind, max_holds }
 import ../../src/trips { ShownTrip }
-import ./confirmation_dialog { ConfirmationDialog }
-import ./held_again_dialog { HeldAgainDialog }
-import ./hold_form { EditHoldDialog, NewHoldDialog }
+import ./hold_actions { HoldButtons, HoldDialogs, Opened }
 import ./piece_standing { PieceStanding }
-import ./supplier_buttons { ReleaseButton, TakeBackButton }
+import ./pieces { PieceName }
 import ./words
 
 pub view HoldTable(trip: ShownTrip) {
-  var is_adding = false
-  var editing: Hold? = none
-  var confirming: booking.Piece? = none
-  var holding_again: Hold? = none
+  var opened: Opened? = none
   var query = data_table.Query { page_size: max_holds }
   live is_open = trip.status is :open
   live columns = [
@@ -51,7 +42,7 @@ pub view HoldTable(trip: ShownTrip) {
     <header>
       <h2>"Holds"</h2>
       if @is_open {
-        <button on.click={@is_adding = true}><Icon name={icons.plus}/>"Add a hold"</button>
+        <button on.click={@opened = :add}><Icon name={icons.plus}/>"Add a hold"</button>
       }
     </header>
     <data_table.Table
@@ -60,89 +51,19 @@ pub view HoldTable(trip: ShownTrip) {
       empty="Add the rooms, flights and tours that suppliers are holding for this group."
     >
       view cell(hold, field) {
-        if field != "actions" {
+        if field == "actions" {
+          <HoldButtons trip={trip} hold={hold} on.open={@opened = value}/>
+        } else {
           <HoldCell trip={trip} hold={hold} field={field}/>
-        } else if errand_for(trip, hold) is some(:confirm(_, _)) {
-          <button
-            class="small"
-            aria-label="Confirm {hold.terms.name}"
-            on.click={@confirming = piece_of(trip, hold)}
-          >
-            "Confirm"
-          </button>
-        } else if errand_for(trip, hold) is some(:release) {
-          <ReleaseButton
-            label="Release {hold.terms.name}"
-            trip_id={trip.id}
-            piece={piece_of(trip, hold)}
-          />
-        } else if hold.is_confirmed() {
-          if trip.may_take_back {
-            <TakeBackButton
-              label="Take back {hold.terms.name}"
-              trip_id={trip.id}
-              piece={piece_of(trip, hold)}
-            />
-          }
-        } else if @is_open {
-          <div class="hold-buttons">
-            if hold.is_released() {
-              <button
-                class="small"
-                aria-label="Held again: {hold.terms.name}"
-                on.click={@holding_again = hold}
-              >
-                "Held again"
-              </button>
-            }
-            <HoldButtons trip_id={trip.id} hold={hold} on.edit={@editing = hold}/>
-          </div>
         }
       }
     </data_table.Table>
   </section>
-  if @is_adding {
-    <NewHoldDialog trip={trip} on.close={@is_adding = false}/>
-  }
 
-  // If a colleague removes the hold meanwhile, the form stays, and saving it says what happened.
-  if @editing is some(opened) {
-    latest = trip.holds.first_where(hold => hold.id == opened.id) else opened
-    <EditHoldDialog trip={trip} hold={latest} on.close={@editing = none}/>
+  // This isn't in the hold's row, so that it can say what happened if that row goes.
+  if @opened is some(dialog) {
+    <HoldDialogs trip={trip} opened={dialog} on.close={@opened = none}/>
   }
-  if @holding_again is some(opened) {
-    latest = trip.holds.first_where(hold => hold.id == opened.id) else opened
-    <HeldAgainDialog
-      key={opened.id}
-      trip_id={trip.id}
-      piece={piece_of(trip, latest)}
-      on.close={@holding_again = none}
-    />
-  }
-  if @confirming is some(opened) {
-    <ConfirmationDialog
-      key={opened.hold.id}
-      trip_id={trip.id}
-      group={trip.plan.group}
-      opened_with={opened}
-      current={trip.holds
-        .first_where(hold => hold.id == opened.hold.id)
-        .map(hold => piece_of(trip, hold))}
-      today={trip.today}
-      currency={trip.currency}
-      on.close={@confirming = none}
-    />
-  }
-}
-
-fn piece_of(trip: ShownTrip, hold: Hold) -> booking.Piece {
-  booking.Piece.on(trip.today, hold, trip.status, trip.reopenings)
-}
-
-// It's none for someone who may not record it.
-fn errand_for(trip: ShownTrip, hold: Hold) -> booking.Errand? {
-  if not trip.may_tell_suppliers { return none }
-  booking.errand(hold, trip.status, trip.plan.departs, trip.today)
 }
 
 view HoldCell(trip: ShownTrip, hold: Hold, field: Str) {
@@ -154,7 +75,10 @@ view HoldCell(trip: ShownTrip, hold: Hold, field: Str) {
   terms = hold.terms
 
   match field {
-    "terms.name" => <Piece terms={terms}/>
+    "terms.name" => <div class="piece">
+      <KindIcon kind={terms.kind}/>
+      <div class="lines"><PieceName terms={terms}/></div>
+    </div>
     "terms.held_until" => <div class="lines">
       is_told = hold.is_confirmed() or hold.is_released()
       <span class.expired={is_told}>{words.day(terms.held_until, trip.today)}</span>
@@ -187,19 +111,6 @@ view HoldCell(trip: ShownTrip, hold: Hold, field: Str) {
   }
 }
 
-view Piece(terms: Terms) {
-  <div class="piece">
-    <KindIcon kind={terms.kind}/>
-    <div class="lines">
-      <strong>{terms.name}</strong>
-      <small>
-        {words.supplier(terms)}
-        if not terms.is_essential { " · Optional" }
-      </small>
-    </div>
-  </div>
-}
-
 view KindIcon(kind: Kind) {
   <span class="kind" role="img" aria-label={kind.label}>
     match kind {
@@ -208,24 +119,4 @@ view KindIcon(kind: Kind) {
       :tour => <Icon name={icons.map}/>
     }
   </span>
-}
-
-view HoldButtons(trip_id: Text, hold: Hold, on.edit) {
-  live decision = calls.deciding_on(hold)
-  live name = hold.terms.name
-
-  <button class="ghost icon small" aria-label="Edit {@name}" on.click={on.edit()}>
-    <Icon name={icons.pencil}/>
-  </button>
-  <button
-    class="ghost icon small"
-    aria-label="Remove {@name}"
-    on.click={
-      if await dialog.confirm("Remove {@name}?", accept: "Remove", is_destructive: true) {
-        await Server.holds.remove(trip_id, @decision.seen)
-      }
-    }
-  >
-    <Icon name={icons.trash}/>
-  </button>
 }

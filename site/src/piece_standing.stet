@@ -1,11 +1,11 @@
 // How a piece stands with its supplier.
-import ../../share/booking
 import ../../share/hold { Hold }
 import ../../src/trips { ShownTrip }
+import ./pieces { errand_of }
 import ./words
 
 pub view PieceStanding(trip: ShownTrip, hold: Hold) {
-  live errand = booking.errand(hold, trip.status, trip.plan.departs, trip.today)
+  live errand = errand_of(trip, hold)
 
   <div class="lines standing">
     if hold.told.confirmation is some(confirmation) {

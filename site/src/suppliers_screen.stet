@@ -9,6 +9,7 @@ import ../../share/hold { Money }
 import ../../src/supplier_list { SupplierList, SupplierRow }
 import ./confirmation_dialog { ConfirmationDialog }
 import ./layout { Shell }
+import ./pieces { PieceName }
 import ./supplier_buttons { ReleaseButton, TakeBackButton }
 import ./words
 
@@ -91,11 +92,7 @@ view PartTable(list: SupplierList, part: Part, shows_agent: Bool, on.confirm: Su
             if shows_agent { <small>{row.agent}</small> }
           </div>
           "piece" => <div class="lines">
-            <strong>{terms.name}</strong>
-            <small>
-              {words.supplier(terms)}
-              if not terms.is_essential { " · Optional" }
-            </small>
+            <PieceName terms={terms}/>
             if row.piece.hold.told.confirmation is some(confirmation) {
               <small>{words.confirmation(terms, confirmation, list.currency)}</small>
             }

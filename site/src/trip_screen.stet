@@ -1,7 +1,6 @@
 // One trip, with all that an agent needs while the customer is on the phone.
 import icons { Icon }
 import locale
-import ../../share/booking
 import ../../src/history
 import ../../src/trips { Details, ShownTrip }
 import ./accept_dialog { OfferLines }
@@ -10,6 +9,7 @@ import ./history_list { HistoryList, last_note }
 import ./hold_table { HoldTable }
 import ./layout { Shell }
 import ./outlook { obstacle }
+import ./pieces { errand_of }
 import ./price_panel { PricePanel }
 import ./reassign { ReassignButton }
 import ./seat_warning { SeatWarning }
@@ -66,8 +66,7 @@ view EditDetailsButton(trip: ShownTrip, details: Details) {
 }
 
 view MainPanel(trip: ShownTrip) {
-  live errands =
-    trip.holds.filter_map(hold => booking.errand(hold, trip.status, trip.plan.departs, trip.today))
+  live errands = trip.holds.filter_map(hold => errand_of(trip, hold))
 
   match trip.status {
     :open => if obstacle(trip) is some(reason) {
