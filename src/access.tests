@@ -5,7 +5,7 @@ import server/two_worlds
 import ../share/event { Note }
 import ../share/hold { Terms }
 import ../share/samples { flights, hotel, march }
-import ./account { UserName }
+import ./account
 import ./answers
 import ./call_list
 import ./holds
@@ -17,6 +17,7 @@ import ./scenes {
   take_back_piece, trip_of,
 }
 import ./trips { Details }
+import ./user_names { UserName }
 
 // This fails if a user can see or change what's another's, or use what's only for staff. It finds
 // each export by itself. The whole agency shares its trips and their holds, so those are listed.

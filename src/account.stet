@@ -5,10 +5,7 @@ import ../share/joining { anyone_may_join }
 import ./account_mail
 import ./roles { Role }
 import ./state { database, State }
-
-pub type UserName = state.UserName
-
-pub fn name_of(db: State, user_id: Str) -> Text { db.names.get(user_id) else "" }
+import ./user_names { UserName }
 
 fn own_name(db: State, user_id: Str) -> UserName {
   db.names.get(user_id) else panic("every account has a name")
@@ -18,7 +15,7 @@ export query my_name(user: User, db: State) -> UserName { own_name(db, user.id) 
 
 export mutation rename(edit db: State, edit tx: Tx, change: Edit<UserName>) -> UserName {
   name = change.over(own_name(db, tx.user_id))
-  db.set_name(tx.user_id, name)
+  user_names.set_name(edit db, tx.user_id, name)
   name
 }
 
@@ -41,7 +38,7 @@ export mutation join(
   if not anyone_may_join { fail calls.forbidden("You need an invitation to join.") }
   account_mail.check_can_send()
   backend.sign_up_with_code(edit session, email, password, code, database, (draft, user) => {
-    draft.state.set_name(user.id, name)
+    user_names.set_name(edit draft.state, user.id, name)
   })
 }
 

@@ -4,6 +4,7 @@ import ../share/event { Event }
 import ./access
 import ./roles { Role }
 import ./state { State }
+import ./user_names
 
 pub data ShownEntry { key id: Text, at: Moment, author: Text, event: Event }
 
@@ -21,7 +22,7 @@ export query of_trip(user: User, db: State, trip_id: Text) -> List<ShownEntry> {
     entries.push(ShownEntry {
       id: row.key().1,
       at: entry.at,
-      author: db.name_in_history(entry.author_id),
+      author: user_names.name_in_history(db, entry.author_id),
       event: with_names(db, entry.event),
     })
   }
@@ -31,7 +32,7 @@ export query of_trip(user: User, db: State, trip_id: Text) -> List<ShownEntry> {
 
 fn with_names(db: State, event: Event) -> Event {
   :handed_over(from_id, to_id) = event else return event
-  :reassigned(db.name_in_history(from_id), db.name_in_history(to_id))
+  :reassigned(user_names.name_in_history(db, from_id), user_names.name_in_history(db, to_id))
 }
 
 spec fn is_outsider(db: State, user: User, trip_id: Str) -> Bool {

@@ -11,7 +11,7 @@ import ../share/offer { Line, Offer }
 import ../share/plan { Count, Name, Plan }
 import ../share/samples { march }
 import ../share/seating
-import ./account { UserName }
+import ./account
 import ./answers
 import ./call_list
 import ./history
@@ -24,6 +24,7 @@ import ./supervision
 import ./supplier_list
 import ./suppliers
 import ./trips { Details, ShownTrip }
+import ./user_names { UserName }
 
 // Sue is a supervisor. With so few values, trips often tie and steps often meet.
 type Person = ann | bo | sue

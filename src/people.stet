@@ -7,12 +7,10 @@
 import server/backend { After, Staff, Tx }
 import server/members
 import server/password_reset
-import ./account
-import ./account { UserName }
 import ./account_mail
-import ./roles
 import ./roles { Role }
 import ./state { database, State }
+import ./user_names { UserName }
 
 // If the role went to whoever joined first, a stranger could take over a new server. If no admin
 // can sign in, a new ADMIN_EMAIL adds another, who can then disable the old ones.
@@ -22,14 +20,16 @@ pub fn add_first_admin() {
     "ADMIN_PASSWORD",
     database,
     Role.admin.rank(),
-    (draft, admin) => { draft.state.set_name(admin.id, admin_name(draft.state)) },
+    (draft, admin) => {
+      user_names.set_name(edit draft.state, admin.id, admin_name(draft.state))
+    },
   )
 }
 
 // An admin who is added later is "Admin 2", and so on.
 fn admin_name(db: State) -> UserName {
   var name: Text = "Admin", number = 1
-  while db.is_name_taken(name) {
+  while user_names.is_taken(db, name) {
     number += 1
     name = "Admin {number}"
   }
@@ -50,7 +50,7 @@ pub data Person {
 export query list(staff: Staff) -> List<Person> {
   database.members().list().items.map(member => Person {
     id: member.id,
-    name: account.name_of(database.state(), member.id),
+    name: user_names.name_of(database.state(), member.id),
     email: member.name,
     role: roles.with_rank(member.role),
     is_invited: member.invited,
@@ -75,7 +75,7 @@ Invitation is backend.Change {
     if @role is not :agent { roles.check_at_least(staff.role, :admin) }
     member = password_reset.invite(edit tx, @email, members.as_staff(staff), database)
     members.set_role(edit tx, member.id, @role.rank(), members.as_staff(staff), database)
-    db.set_name(member.id, @name)
+    user_names.set_name(edit db, member.id, @name)
   }
 }
 

@@ -2,6 +2,7 @@ import calls { Edit }
 import tasks
 import test_tabs { css }
 import server/scenarios { anonymous, checkpoint }
+import ./account
 import ./main { play }
 import ./reset
 import ./scenes { id_of, invited, mailed_code, signed_in }
@@ -93,7 +94,7 @@ test "of two people who take a name at once, just one gets it" with scenarios {
 
 test "an admin who is added later gets a name of their own" {
   var db = State {}
-  for id in ["1", "2", "3"] { db.set_name(id, admin_name(db)) }
+  for id in ["1", "2", "3"] { user_names.set_name(edit db, id, admin_name(db)) }
   expect db.names.all().values() == ["Admin", "Admin 2", "Admin 3"]
 }
 

@@ -143,7 +143,7 @@ pub State is saved_state.Stored {
     proved require kept_apart
 
     reads_as_typed =
-      names.all_new_values(before.names, name => name, name => not spelling.has_controls(name))
+      names.all_new_values(before.names, name => name, name => not user_names.has_controls(name))
     kept_readable = tx.keeps_rule("no new name has a control or changes direction", reads_as_typed)
     proved require kept_readable
 

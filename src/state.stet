@@ -2,7 +2,6 @@
 // the reply is sent. rules.stet says how they may change.
 part rules
 
-import error
 import time { Date }
 import tzdata
 import server/members
@@ -18,11 +17,7 @@ import ../share/offer { Answer, Offer, Status }
 import ../share/plan { Plan }
 import ../share/pricing
 import ./roles { Role }
-import ./spelling { name_key }
-
-// A form shows the message that follows each `where`.
-pub type UserName = Text
-  where not it.is_blank() and it.char_count() <= 100, "Enter a name of up to 100 characters."
+import ./user_names { UserName, name_key }
 
 pub data NameIndexes { name_key: store.Index<Text> }
 
@@ -191,44 +186,6 @@ pub fn State.answered_trips_of(self, agent_id: Str, today: Date) -> List<(Text, 
 
   found = @trips.all_with_key(it => it.answered_by_agent, agent_id).to_list()
   found.filter(((_, trip)) => today <= trip.plan.departs)
-}
-
-pub fn State.is_name_taken(self, name: Str) -> Bool {
-  @names.count_by(it => it.name_key, name_key(name)) > 0
-}
-
-// An earlier release let people save a colleague's name with some invisible characters added.
-fn State.is_name_shared(self, name: Str) -> Bool {
-  @names.count_by(it => it.name_key, name_key(name)) > 1
-}
-
-pub fn State.set_name(edit self, user_id: Str, name: UserName) {
-  saved = @names.get(user_id)
-  if saved == name { return }
-  if spelling.has_controls(name) {
-    fail error.bad_request("That name has a hidden control or direction character. Type it afresh.")
-  }
-
-  if name_key(name).is_empty() { fail error.bad_request("Enter a name that can be seen.") }
-
-  // A shared name belongs to whoever has it with nothing invisible.
-  is_own = saved is some(own)
-    and name_key(own) == name_key(name)
-    and not (@is_name_shared(own) and spelling.has_invisibles(own + name))
-  if not is_own and @is_name_taken(name) {
-    fail error.conflict("Someone else has that name. Add an initial or a surname.")
-  }
-
-  @names.put(user_id, name)
-}
-
-// A name that's saved but would be refused today shows what's invisible in it, so that it can't
-// pass for a colleague's.
-pub fn State.name_in_history(self, user_id: Str) -> Text {
-  name: Text = @names.get(user_id) else ""
-  if not spelling.has_invisibles(name) { return name }
-  if spelling.has_controls(name) or @is_name_shared(name) { return spelling.spelled_out(name) }
-  spelling.without_end_marks(name)
 }
 
 // Every change to a trip comes through here, so that its history says what happened.

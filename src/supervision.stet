@@ -8,9 +8,9 @@ import ../share/event { Event }
 import ../share/hold { Hold }
 import ../share/pricing
 import ./access { Viewer }
-import ./account
 import ./state { State, Trip, database }
 import ./trips { ShownTrip }
+import ./user_names
 
 // `pieces` are the essential ones that have been lost already, or else those that are lost after
 // `last_day`.
@@ -172,7 +172,7 @@ pub data Colleague { key id: Text, name: Text, open_trips: Int, can_take_trips: 
 export query team(_staff: Staff, now: Now) -> List<Colleague> {
   everyone = database.members().list().items.map(member => Colleague {
     id: member.id,
-    name: account.name_of(database.state(), member.id),
+    name: user_names.name_of(database.state(), member.id),
     open_trips: database.state().trips.count_by(it => it.open, member.id),
     can_take_trips: is_working(member),
   })

@@ -6,8 +6,8 @@ import ../share/booking { Errand, Piece }
 import ../share/currency { Currency }
 import ../share/hold { Hold }
 import ./access { Viewer }
-import ./account
 import ./state { State, Trip }
+import ./user_names
 
 pub data SupplierRow {
   trip_id: Text,
@@ -170,7 +170,7 @@ fn row_of(db: State, viewer: Viewer, id: Str, trip: Trip, hold: Hold, today: Dat
     trip_id: id,
     group: trip.plan.group,
     departs: trip.plan.departs,
-    agent: account.name_of(db, trip.agent_id),
+    agent: user_names.name_of(db, trip.agent_id),
     piece: trip.piece(hold, today),
     errand,
     may_record: viewer.may(if errand is :cancel { :take_back } else { :tell_supplier }, trip),

@@ -11,8 +11,8 @@ import ../share/currency { Currency }
 import ../share/hold { Money }
 import ../share/seating { Shortfall }
 import ./access { Viewer }
-import ./account
 import ./state { State, Trip }
+import ./user_names
 
 pub table Stage | label: Str {
   open          | "Open"
@@ -131,7 +131,7 @@ fn listed(db: State, id: Str, trip: Trip, today: Date) -> Listed {
     destination: trip.plan.destination,
     departs: trip.plan.departs,
     travelers: trip.plan.travelers,
-    agent: account.name_of(db, trip.agent_id),
+    agent: user_names.name_of(db, trip.agent_id),
     status: stage(trip),
     progress: booking.progress(trip.holds, trip.status),
     shortfall: if trip.status is :accepted(_, _) {

@@ -11,8 +11,8 @@ import ../share/hold { Hold }
 import ../share/offer { Status }
 import ../share/plan { Plan }
 import ./access { Viewer }
-import ./account
 import ./state { SavedCustomer, State, Trip }
+import ./user_names
 
 // A trip as one person sees it today. `customer` is none unless they may handle the customer.
 pub data ShownTrip {
@@ -54,7 +54,7 @@ pub fn shown(db: State, viewer: Viewer, id: Str, trip: Trip, today: Date) -> Sho
     id,
     plan: trip.plan,
     agent_id: trip.agent_id,
-    agent: account.name_of(db, trip.agent_id),
+    agent: user_names.name_of(db, trip.agent_id),
     customer: access.customer(db, viewer, id),
     holds: trip.holds,
     status: trip.status,

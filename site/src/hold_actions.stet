@@ -57,7 +57,9 @@ view SupplierButton(trip: ShownTrip, hold: Hold, on.confirm: Piece) {
   live name = hold.terms.name
 
   if @errand is some(:confirm(_, _)) {
-    <button class="small" aria-label="Confirm {@name}" on.click={on.confirm(@piece)}>"Confirm"</button>
+    <button class="small" aria-label="Confirm {@name}" on.click={on.confirm(@piece)}>
+      "Confirm"
+    </button>
   } else if @errand is some(:release) {
     <ReleaseButton label="Release {@name}" trip_id={trip.id} piece={@piece}/>
   } else if hold.is_confirmed() and trip.may_take_back {
@@ -69,7 +71,11 @@ view SupplierButton(trip: ShownTrip, hold: Hold, on.confirm: Piece) {
 pub view HoldDialogs(trip: ShownTrip, opened: Opened, on.close) {
   match opened {
     :add => <NewHoldDialog trip={trip} on.close={on.close()}/>
-    :change(hold) => <EditHoldDialog trip={trip} hold={latest(trip, hold) else hold} on.close={on.close()}/>
+    :change(hold) => <EditHoldDialog
+      trip={trip}
+      hold={latest(trip, hold) else hold}
+      on.close={on.close()}
+    />
     :hold_again(hold) => <HeldAgainDialog
       key={hold.id}
       trip_id={trip.id}

@@ -1,6 +1,5 @@
-// These go by Unicode's own lists, and not by the code's.
-import unicode
-import ./state { State, UserName }
+// Which characters count as invisible or as controls is taken from Unicode's own lists here, and
+// not from the code's.
 
 fn chars_of(property: Str) -> List<Char> {
   var chars = List<Char>()
@@ -25,7 +24,7 @@ fn is_given(name: Str, anns: UserName = "Zoë Lee") -> Bool {
   var db = State {}
   db.names.put("ann", anns)
   db.names.put("bo", "bo")
-  db.set_name("bo", UserName.of(name) else return false) catch _ { return false }
+  set_name(edit db, "bo", UserName.of(name) else return false) catch _ { return false }
   true
 }
 
@@ -70,16 +69,16 @@ test "a saved name stays, but a history doesn't let it pass for a colleague's" {
     ("\u{200f}1 2", "1 2"),
   )
   var db = saved_earlier(name)
-  db.set_name("bo", name)
+  set_name(edit db, "bo", name)
   expect db.names.get("bo") == name
-  expect db.name_in_history("bo") == shown and db.name_in_history("ann") == "ann"
+  expect name_in_history(db, "bo") == shown and name_in_history(db, "ann") == "ann"
 }
 
 test "a name that's shared can be retyped only by its owner, and given up by either" {
   var db = saved_earlier("ann\u{fff9}")
-  expect db.set_name("bo", each("ann", "Ann", "ann\u{2800}")) fails _
-  expect db.set_name("ann", "ann\u{fff9}") fails _
-  db.set_name("ann", "Ann")
-  db.set_name("bo", "Bo")
+  expect set_name(edit db, "bo", each("ann", "Ann", "ann\u{2800}")) fails _
+  expect set_name(edit db, "ann", "ann\u{fff9}") fails _
+  set_name(edit db, "ann", "Ann")
+  set_name(edit db, "bo", "Bo")
   expect db.names.all().values() == ["Ann", "Bo"]
 }
