@@ -19,8 +19,8 @@ pub data Promise { day: Date?, changes: Int }
 // `followed` names the pieces whose quantity went from `was` to `now` along with the travelers.
 pub data Resizing { was: Count, now: Count, followed: List<Text>, has_other_edits: Bool }
 
-// A reassignment is saved as `handed_over`, and sent to the page as `reassigned` with the names
-// that both people have then. Earlier releases saved it as `reassigned`.
+// This is what's saved, and the page is sent a `history.ShownEvent`. A reassignment is saved as
+// `handed_over`. `reassigned` is only here to read those that an earlier release saved by name.
 pub type Event =
   | started
   | details_changed

@@ -106,6 +106,10 @@ test "a reassignment gives both people's present names, even if one has left" wi
   })
 }
 
+test "a reassignment that an earlier release saved keeps the names that it was saved with" {
+  expect shown(State {}, :reassigned("ann", "bo")) == :reassigned("ann", "bo")
+}
+
 test "one save can change a hold's supplier, reference, fallback and need" with test_tabs {
   play(() => {
     ann = invited("ann")

@@ -5,7 +5,7 @@ import calls { Edit, Seen }
 import time { Date }
 import server/scenarios { TestClient, kill, start, wait }
 import ../share/booking { Errand, Progress }
-import ../share/event { Event, Outcome }
+import ../share/event { Outcome }
 import ../share/hold { Kind, Money, Price, Terms }
 import ../share/offer { Line, Offer }
 import ../share/plan { Count, Name, Plan }
@@ -14,7 +14,7 @@ import ../share/seating
 import ./account
 import ./answers
 import ./call_list
-import ./history
+import ./history { ShownEvent }
 import ./holds
 import ./main { play }
 import ./scenes {
@@ -410,7 +410,7 @@ fn Journey.details(self) -> Details {
   Details { ..choir(), plan }
 }
 
-fn word_for(event: Event) -> Text {
+fn word_for(event: ShownEvent) -> Text {
   match event {
     :started => "started"
     :details_changed => "details_changed"
@@ -422,7 +422,6 @@ fn word_for(event: Event) -> Text {
     :declined(_) => "declined"
     :reopened => "reopened"
     :reassigned(from_name, to_name) => "reassigned from {from_name} to {to_name}"
-    :handed_over(_, _) => panic("a page is sent names, and not ids")
     :confirmed(terms, confirmation) => "confirmed {terms.name} at {confirmation.price}"
     :taken_back(terms, _) => "took back {terms.name}"
     :released(terms) => "released {terms.name}"

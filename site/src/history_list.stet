@@ -1,9 +1,9 @@
 // A trip's history, in words.
 import locale
 import ../../share/currency { Currency }
-import ../../share/event { Event, PhoneCall, Resizing }
+import ../../share/event { PhoneCall, Resizing }
 import ../../share/hold { Terms }
-import ../../src/history { ShownEntry }
+import ../../src/history { ShownEntry, ShownEvent }
 import ./words
 
 const first_shown = 5
@@ -37,7 +37,7 @@ pub fn last_note(entries: [ShownEntry]) -> Text? {
   none
 }
 
-fn describe(event: Event, currency: Currency) -> Text {
+fn describe(event: ShownEvent, currency: Currency) -> Text {
   match event {
     :started => "Started the trip"
     :details_changed => "Edited the trip's details"
@@ -50,7 +50,6 @@ fn describe(event: Event, currency: Currency) -> Text {
     :declined(note) => with_note("Declined", note)
     :reopened => "Reopened the trip"
     :reassigned(from_name, to_name) => "Reassigned from {from_name} to {to_name}"
-    :handed_over(_, _) => panic("the server sends this as :reassigned")
     :confirmed(terms, confirmation) =>
       "Confirmed {terms.name}, {words.confirmation(terms, confirmation, currency)}"
     :taken_back(terms, confirmation) => "Took back the confirmation of {terms.name}, {words.confirmation(terms, confirmation, currency)}"
