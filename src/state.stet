@@ -1,6 +1,13 @@
 // What the server saves. Rows are held in memory, and each change is synced to a log on disk before
 // the reply is sent. rules.stet says how they may change.
 part rules
+part rules/answers
+part rules/group_size
+part rules/names
+part rules/record
+part rules/roles
+part rules/settings
+part rules/suppliers
 
 import time { Date }
 import tzdata

@@ -103,7 +103,7 @@ test "midnight follows the clocks when they change, and can be half an hour off 
   expect Agency { time_zone }.today(midnight) == march(day)
 }
 
-// ## Prices and answers
+// ## Answers
 
 test "a trip is only accepted at what it costs that day, and not by a colleague" {
   expect trip_refusal(:ann, trip => trip.status = accepted_as_on(4)) == ""
@@ -172,6 +172,8 @@ test "only a call that's answered changes when a customer was reached" {
     db.save_trip(edit tx, "1", trip, :called(call_on(4), ""))
   }) == if kept is none { rule } else { "" }
 }
+
+// ## Settings
 
 test "no setting changes today's date once there's a trip" {
   rule = "no setting changes today's date once there's a trip"
@@ -323,6 +325,8 @@ test "only a supervisor can set someone else's name" {
     == if person is :bo { "only a supervisor can set someone else's name" } else { "" }
 }
 
+// ## Names
+
 test "nobody takes a name that someone else has, however it's typed" {
   (name, is_taken): (UserName, Bool) = each(
     ("Zoë Lee", true),
@@ -344,13 +348,13 @@ test "no new name has a control character, or changes the text's direction" {
     == "no new name has a control or changes direction"
 }
 
+// ## The record
+
 test "a private row belongs to its own trip" {
   rule = "a private row belongs to its own trip"
   expect customer_refusal(:ann, customer("2", "Maria")) == rule
   expect refusal(:al, (db, tx) => db.history.put(("1", "b"), entry("2", "al", tx.now))) == rule
 }
-
-// ## The record
 
 test "no trip is ever deleted" {
   expect refusal(:al, (db, tx) => {

@@ -98,10 +98,10 @@ export mutation release(edit db: State, edit tx: Tx, trip_id: Text, seen: Seen<P
   spec earlier = trip.holds
   trip.holds[index].tell(Told { ..hold.told, released_on: today })
 
-  // For the rule on what a supplier is told: each hold follows from the one in the same place.
+  // For the rule on what a supplier is told: each hold matches the one that was in its place.
   prove every i in 0..trip.holds.size {
     earlier[i].id == trip.holds[i].id
-      and state.may_follow(earlier[i], trip.holds[i], trip.status, today)
+      and state.is_fitting_news(earlier[i], trip.holds[i], trip.status, today)
   }
 
   db.save_trip(edit tx, trip_id, trip, :released(hold.terms))
