@@ -117,7 +117,7 @@ fn step_from(holds: [Hold], first: Date, last_day: Date) -> Step {
   Step { first, last: last_day, total: price }
 }
 
-pub fn day_after(day: Date) -> Date? {
+fn day_after(day: Date) -> Date? {
   claim if result is some(next) { day < next }
   claim every later: Date {
     if day < later { result is some(next) and next <= later }
@@ -125,3 +125,7 @@ pub fn day_after(day: Date) -> Date? {
 
   day.plus_days(1)
 }
+
+// The day whose price shows what missing a deadline costs. The calendar's last day has none after
+// it, and so stands for itself.
+pub fn day_past(deadline: Date) -> Date { day_after(deadline) else deadline }

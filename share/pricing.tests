@@ -1,5 +1,5 @@
 import ./hold { Price, Terms }
-import ./samples { confirmed, flights, held, hotel, march, released, tram_tour }
+import ./samples { confirmed, date, flights, held, hotel, march, released, tram_tour }
 
 fn three_holds() -> List<Hold> { held([flights(), hotel(), tram_tour()]) }
 
@@ -44,6 +44,11 @@ test "the staircase stops at its last day, even the last that there is" {
   end = Date.of(9999, 12, 31) else never
   expect staircase(leaving(end), held([Terms { ..hotel(), held_until: end }]), march(1), end).size
     == 1
+}
+
+test "a deadline is past on the next day, unless the calendar has none" {
+  expect day_past(march(3)) == march(4)
+  expect day_past(date("9999-12-31")) == date("9999-12-31")
 }
 
 test "the staircase stops on the day that the group leaves" {

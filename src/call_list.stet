@@ -80,6 +80,6 @@ fn deadline(trip: ShownTrip) -> Date? { offer.deadline(trip.today, trip.plan, tr
 // piece goes first, and then the one whose price would rise most.
 fn urgency(trip: ShownTrip) -> (Bool, Date, Bool, Int) {
   expiry = deadline(trip) else return (true, trip.plan.departs, false, 0)
-  cost = waiting.cost(trip.holds, trip.today, pricing.day_after(expiry) else expiry)
+  cost = waiting.cost(trip.holds, trip.today, pricing.day_past(expiry))
   (false, expiry, cost.lost.is_empty(), -cost.extra.units)
 }

@@ -81,7 +81,7 @@ view Stakes(trip: ShownTrip) {
   <div class="lines stakes">
     <strong>{words.total(outlook.total_on(trip, trip.today), trip.currency)}</strong>
     if outlook.deadline(trip) is some(expiry) {
-      after = pricing.day_after(expiry) else expiry
+      after = pricing.day_past(expiry)
       <small class={if outlook.total_on(trip, after) is none { "danger" } else { "warning" }}>
         "After that: {outlook.cost_of_waiting(trip, after)}"
       </small>

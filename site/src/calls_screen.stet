@@ -1,7 +1,6 @@
 // The first screen: who to call, in the order that their holds run out.
 import icons { Icon }
 import locale
-import router
 import time
 import ../../src/account
 import ../../src/call_list { CallList }
@@ -10,6 +9,7 @@ import ./call_dialog { CallDialog }
 import ./call_row { CallRow }
 import ./layout { Shell }
 import ./outlook
+import ./whose_switch { WhoseSwitch }
 import ./words
 
 table Due     | heading: Str {
@@ -49,12 +49,7 @@ view CallsScreen(everyone: Bool = false) at "/" in Shell {
       <h1>"Calls"</h1>
       <p>"{locale.date(@list.today, :full)}"</p>
     </hgroup>
-    <div class="segmented" role="group" aria-label="Whose calls">
-      <button aria-pressed={not everyone} on.click={router.replace("/")}>"Mine"</button>
-      <button aria-pressed={everyone} on.click={router.replace("/?everyone=true")}>
-        "Everyone's"
-      </button>
-    </div>
+    <WhoseSwitch label="Whose calls" screen="/" everyone={everyone}/>
     <a class="button primary" href="/new-trip"><Icon name={icons.plus}/>"New trip"</a>
   </header>
   if @is_admin and @list.needs_setup {

@@ -1,4 +1,5 @@
-// Adding a hold, and changing one.
+// Adding a hold, and changing one. The two dialogs share all but their `<form>`, since a form's own
+// view has to say whether its draft starts blank or from what's saved.
 import editing { Draft }
 import widgets/dialog { AlertDialog }
 import ../../share/currency { Currency }
@@ -10,8 +11,7 @@ import ./layout { Field }
 pub view NewHoldDialog(trip: ShownTrip, on.close) {
   var draft = Draft<Terms>.blank()
 
-  <AlertDialog class="medium" aria-label="New hold" on.close={on.close()}>
-    <h2>"New hold"</h2>
+  <Frame title="New hold" on.close={on.close()}>
     <form
       edits={edit @draft}
       key={trip.id}
@@ -20,20 +20,15 @@ pub view NewHoldDialog(trip: ShownTrip, on.close) {
         on.close()
       }
     >
-      <TermsFields terms={edit @draft} currency={trip.currency}/>
-      <footer>
-        <button type="button" on.click={on.close()}>"Cancel"</button>
-        <button class="primary">"Save"</button>
-      </footer>
+      <FormBody terms={edit @draft} currency={trip.currency} on.cancel={on.close()}/>
     </form>
-  </AlertDialog>
+  </Frame>
 }
 
 pub view EditHoldDialog(trip: ShownTrip, hold: Hold, on.close) {
   var draft = Draft.of(hold.terms)
 
-  <AlertDialog class="medium" aria-label="Edit hold" on.close={on.close()}>
-    <h2>"Edit hold"</h2>
+  <Frame title="Edit hold" on.close={on.close()}>
     if hold.is_released() {
       <p class="alert warning">
         "This hold was released. It counts as expired, whatever its date, until it's recorded as held again."
@@ -47,16 +42,19 @@ pub view EditHoldDialog(trip: ShownTrip, hold: Hold, on.close) {
         on.close()
       }
     >
-      <TermsFields terms={edit @draft} currency={trip.currency}/>
-      <footer>
-        <button type="button" on.click={on.close()}>"Cancel"</button>
-        <button class="primary">"Save"</button>
-      </footer>
+      <FormBody terms={edit @draft} currency={trip.currency} on.cancel={on.close()}/>
     </form>
+  </Frame>
+}
+
+view Frame(title: Str, children: view(), on.close) {
+  <AlertDialog class="medium" aria-label={title} on.close={on.close()}>
+    <h2>{title}</h2>
+    children()
   </AlertDialog>
 }
 
-view TermsFields(edit terms: Draft<Terms>, currency: Currency) {
+view FormBody(edit terms: Draft<Terms>, currency: Currency, on.cancel) {
   <div class="fields">
     <Field label="What's held" value={edit @terms.name} required autofocus/>
     <label>
@@ -96,4 +94,8 @@ view TermsFields(edit terms: Draft<Terms>, currency: Currency) {
       "it drops out of the trip, unless you enter a fallback price."
     }
   </p>
+  <footer>
+    <button type="button" on.click={on.cancel()}>"Cancel"</button>
+    <button class="primary">"Save"</button>
+  </footer>
 }

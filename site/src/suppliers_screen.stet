@@ -1,7 +1,6 @@
 // What the suppliers of answered trips have yet to be told.
 import icons { Icon }
 import locale
-import router
 import time { Date }
 import extra/data_table
 import ../../share/currency { Currency }
@@ -11,6 +10,7 @@ import ./confirmation_dialog { ConfirmationDialog }
 import ./layout { Shell }
 import ./pieces { PieceName }
 import ./supplier_buttons { ReleaseButton, TakeBackButton }
+import ./whose_switch { WhoseSwitch }
 import ./words
 
 table Part | heading: Str | date_label: Str {
@@ -37,12 +37,7 @@ view SuppliersScreen(everyone: Bool = false) at "/suppliers" in Shell {
       <h1>"Suppliers"</h1>
       <p>"{locale.date(@list.today, :full)}"</p>
     </hgroup>
-    <div class="segmented" role="group" aria-label="Whose suppliers">
-      <button aria-pressed={not everyone} on.click={router.replace("/suppliers")}>"Mine"</button>
-      <button aria-pressed={everyone} on.click={router.replace("/suppliers?everyone=true")}>
-        "Everyone's"
-      </button>
-    </div>
+    <WhoseSwitch label="Whose suppliers" screen="/suppliers" everyone={everyone}/>
   </header>
   if @list.rows.is_empty() {
     <div class="empty">

@@ -8,7 +8,7 @@ import ./words
 pub view TripFigures(trip: ShownTrip) {
   total = outlook.total_on(trip, trip.today) else return
   expiry = outlook.deadline(trip) else panic("a trip that can be booked has a deadline")
-  after = pricing.day_after(expiry) else expiry
+  after = pricing.day_past(expiry)
   each_traveler = total.div(trip.plan.travelers, :half_up)
 
   <dl class="stats">

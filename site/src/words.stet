@@ -25,20 +25,18 @@ pub fn day(date: Date, today: Date) -> Text {
 
 // Says how long is left until the end of `last_day`.
 pub fn countdown(last_day: Date, today: Date) -> Text {
-  match time.days_between(today, last_day) {
-    0 => "Ends today"
-    1 => "Ends tomorrow"
-    days if days < 0 => "Expired"
-    days => "Ends in {days} days"
-  }
+  if last_day < today { "Expired" } else { "Ends {how_soon(last_day, today)}" }
 }
 
 pub fn due(deadline: Date, today: Date) -> Text {
-  match time.days_between(today, deadline) {
-    0 => "Due today"
-    1 => "Due tomorrow"
-    days if days < 0 => "Overdue"
-    days => "Due in {days} days"
+  if deadline < today { "Overdue" } else { "Due {how_soon(deadline, today)}" }
+}
+
+fn how_soon(date: Date, today: Date) -> Text {
+  match time.days_between(today, date) {
+    0 => "today"
+    1 => "tomorrow"
+    days => "in {days} days"
   }
 }
 
