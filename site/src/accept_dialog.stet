@@ -1,12 +1,12 @@
 // Recording a yes.
 import calls { Seen }
-import locale
 import widgets/dialog { AlertDialog }
 import widgets/toasts
 import ../../share/currency { Currency }
 import ../../share/offer { Offer }
 import ../../src/answers
 import ../../src/trips { ShownTrip }
+import ./offer_lines { OfferLines }
 import ./seat_warning { SeatWarning }
 import ./words
 
@@ -52,25 +52,4 @@ fn what_changed(quoted: Offer, current: Offer, currency: Currency) -> Text {
   }
 
   "The total has just changed to {words.money(current.total, currency)}. Check it with the customer."
-}
-
-pub view OfferLines(offer: Offer, currency: Currency) {
-  <p class="muted">
-    "{offer.destination}, {locale.date(offer.departs)}, for {offer.travelers.with_noun("traveler", "travelers")}"
-  </p>
-  <ul class="list receipt">
-    for i, line in offer.lines key i {
-      <li>
-        <div>
-          {line.name}
-          <small>"{line.supplier} · {line.quantity} × {words.money(line.price, currency)}"</small>
-        </div>
-        <span class="number">{words.money(line.cost(), currency)}</span>
-      </li>
-    }
-    <li class="total">
-      <div>"Total"</div>
-      <span class="number">{words.money(offer.total, currency)}</span>
-    </li>
-  </ul>
 }

@@ -4,7 +4,7 @@ import locale
 import router
 import extra/data_table
 import ../../src/supervision { Colleague, Risk }
-import ./call_dialog { LastCall }
+import ./last_call { LastCall }
 import ./layout { Shell }
 import ./outlook
 import ./reassign { ReassignButton }

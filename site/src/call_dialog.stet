@@ -51,11 +51,16 @@ pub view CallDialog(trip: ShownTrip, on.close) {
       } else if trip.promise.day is some(day) and @call_back != day {
         <p class="muted">"This replaces the call-back on {words.day(day, trip.today)}."</p>
       }
+
+      // This doesn't ask `clash`, which names only what comes first. An agent has to be told that
+      // the group will have left, even if a hold ends before that.
       if @call_back is some(day) and trip.today <= trip.plan.departs < day {
         <div class="alert warning" role="status">
           "That's too late: the group leaves first, on {words.day(trip.plan.departs, trip.today)}."
         </div>
       }
+
+      // The price is marked as late whichever comes first, an expiry or the departure.
       if @call_back is some(day) and day >= trip.today and outlook.obstacle(trip) is none {
         <output class="lines by-then" class.late={outlook.clash(trip, day) is not none}>
           <small>"If they answer on {words.day(day, trip.today)}"</small>
@@ -80,36 +85,4 @@ fn still_promised(trip: ShownTrip) -> Date? {
 fn what_changed(trip: ShownTrip) -> Text {
   day = trip.promise.day else return "The call-back date has been cleared since you opened this."
   "The call-back date has changed since you opened this. It's now {words.day(day, trip.today)}."
-}
-
-// How the last call went, and when the next is due.
-pub view LastCall(trip: ShownTrip) {
-  <div class="last-call">
-    if trip.last_call is some(call) {
-      when = if call.day == trip.today { "today" } else { words.day(call.day, trip.today) }
-      <span
-        class="status"
-        class.success={call.outcome is :deciding and call.day == trip.today}
-        class.warning={call.outcome is :no_answer}
-      >
-        "{call.outcome.label}, {when}"
-      </span>
-      if call.call_back is some(day) { <CallBack trip={trip} day={day}/> }
-    } else {
-      <span class="status">"Not called yet"</span>
-    }
-  </div>
-}
-
-view CallBack(trip: ShownTrip, day: Date) {
-  if day < trip.today {
-    <small class="danger">"A call was due {words.day(day, trip.today)}"</small>
-  } else if day == trip.today {
-    <small class="warning">"Call again today"</small>
-  } else if outlook.clash(trip, day) is some(clash) {
-    what = if clash is :group_leaves { "the group leaves" } else { "a hold ends" }
-    <small class="danger">"Call again {words.day(day, trip.today)}, but {what} first"</small>
-  } else {
-    <small class="muted">"Call again {words.day(day, trip.today)}"</small>
-  }
 }

@@ -3,7 +3,7 @@ import icons { Icon }
 import locale
 import ../../share/pricing
 import ../../src/trips { ShownTrip }
-import ./call_dialog { LastCall }
+import ./last_call { LastCall }
 import ./outlook
 import ./staircase { Staircase }
 import ./words

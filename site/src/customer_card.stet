@@ -3,7 +3,7 @@ import icons { Icon }
 import ../../share/customer { Customer }
 import ../../src/trips { ShownTrip }
 import ./answer_buttons { AnswerButtons, ReopenButton }
-import ./call_dialog { LastCall }
+import ./last_call { LastCall }
 
 pub view CustomerCard(trip: ShownTrip, last_note: Text?) {
   <section class="card stack customer">

@@ -3,11 +3,11 @@ import icons { Icon }
 import locale
 import ../../src/history
 import ../../src/trips { Details, ShownTrip }
-import ./accept_dialog { OfferLines }
 import ./customer_card { CustomerCard }
 import ./history_list { HistoryList, last_note }
 import ./hold_table { HoldTable }
 import ./layout { Shell }
+import ./offer_lines { OfferLines }
 import ./outlook { obstacle }
 import ./pieces { errand_of }
 import ./price_panel { PricePanel }

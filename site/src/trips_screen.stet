@@ -22,6 +22,7 @@ view TripsScreen(
     page_size: @page_size,
   }
 
+  // This repeats `query`, since an awaited call's arguments can use only the view's parameters.
   live found = await Server.trip_list.list(Query {
     search: @search,
     filter: @filter,
