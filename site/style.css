@@ -1,6 +1,6 @@
 @import "stet/look";
 
-/* The build works out the page's colors from this one. `stet doc PAGE-PARTS.look` has the other settings, and the classes. */
+/* The build works out the page's colors from this one. */
 @palette { color: #1d4e89 }
 
 :root { --extra-cost: light-dark(#fcd581, #a87a1c) }
@@ -27,7 +27,6 @@
 .sign-in-again[open] { display: grid; gap: 1rem }
 .sign-in-again > .row { order: -1 }
 .sign-in-again::backdrop { background: var(--background) }
-fieldset[name=code] { display: contents }
 
 /* The frame and the forms */
 .me { display: flex; align-items: center; gap: 0.5rem; color: inherit; text-decoration: none }

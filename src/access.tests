@@ -89,7 +89,7 @@ fn try_exact_calls(outsider: TestClient, trip_id: Str) {
   _ = outsider.send(Server.account.rename(Edit.of("bo", "Bo")))
 }
 
-// List what a lower role may use after `except`, so that a route that's added later is refused too.
+// What a supervisor may use comes after `except`, so a route that's added later is refused too.
 const only_for_admins = """
   /_calls/agency/* /_calls/people/* except /_calls/people/list /_calls/people/invite /_calls/people/withdraw
   /_calls/people/set_disabled

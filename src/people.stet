@@ -12,7 +12,7 @@ import ./roles { Role }
 import ./state { database, State }
 import ./user_names { UserName }
 
-// If the role went to whoever joined first, a stranger could take over a new server. If no admin
+// The first admin comes from the settings, since nobody is there to invite them. If no admin
 // can sign in, a new ADMIN_EMAIL adds another, who can then disable the old ones.
 pub fn add_first_admin() {
   members.add_admin_from_env_with(

@@ -1,7 +1,6 @@
 // The page. Each screen is a view with an address. To add one, write it in a file of its own and
 // import that file here.
 import calls { CallError }
-import site
 import ./layout { Layout }
 import ./account_screen
 import ./agency_screen
@@ -14,9 +13,6 @@ import ./suppliers_screen
 import ./trip_forms
 import ./trip_screen
 import ./trips_screen
-
-// The page's settings, which an ordinary app leaves as they are.
-const config = site.Config {}
 
 // This takes a screen's place if there's no such address, or if a query that the screen awaits is
 // refused.
