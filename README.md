@@ -40,7 +40,7 @@ Stop the server with Ctrl+C.
 
 ## Using it at an agency
 
-Start it without `DATA`, and it saves in the folder data/. Choose the time zone and the currency under Agency, and then invite the others under People. Until mail is set up, each invitation's link is printed in the terminal. Without `ADMIN_EMAIL` and `ADMIN_PASSWORD`, a new server has nobody who can sign in.
+Start it without `DATA`, and it saves in the folder data/. The time zone is UTC and the currency is US dollars until you choose others under Agency. Do that first, and then invite the others under People. Until mail is set up, each invitation's link is printed in the terminal. Without `ADMIN_EMAIL` and `ADMIN_PASSWORD`, a new server has nobody who can sign in.
 
 - **Calls** lists the *open* trips, whose customers have yet to answer, by the first hold to expire.
 - **A trip's page** has its holds, its staircase, its customer's answer and its history. The staircase can be copied into a message.
@@ -52,6 +52,7 @@ Start it without `DATA`, and it saves in the folder data/. Choose the time zone 
 
 ## Limits
 
+- A trip can have up to 100 holds. A search of the trips, with its filters and its order, can be up to 20,000 bytes long.
 - The warning of too few seats counts only flights, and not rooms or tours. Outward and return flights that are held separately are added together, so 20 seats each way pass for a group of 24.
 - The first trip fixes the currency, even if no admin has chosen one. It's then US dollars for good, so choose it before inviting anyone.
 - A delayed yes or no is still saved if the trip was answered and reopened meanwhile. A yes still has to be for that day's offer.
